@@ -1,0 +1,122 @@
+// Where a file is, below the top of a drive or of the tree, and how to find a free name there.
+import system
+
+pub const discard_folder = "Discard"
+pub const state_folder = ".standin"       // at the top of a tree
+pub const marker_file = ".standin-drive"  // at the top of a drive
+
+const max_name_bytes = 255  // This is the limit of Linux's own file systems.
+
+// `folder` is a path such as "2019/braids", or empty for the top.
+pub data Place { folder: Text, name: Text }
+
+pub fn Place.of(path: Str) -> Place {
+  match path.cut_last('/') {
+    (folder, some(name)) => Place { folder, name }
+    (name, none) => Place { folder: "", name }
+  }
+}
+
+pub fn Place.path(self) -> Text { join(@folder, @name) }
+
+pub fn join(folder: Str, name: Str) -> Text {
+  if folder.is_empty() { name } else { "{folder}/{name}" }
+}
+
+// Returns "a", "a/b" and "a/b/c" for a file in a/b/c.
+pub fn Place.folders_above(self) -> List<Text> {
+  var folders = List<Text>(), path = ""
+  if @folder.is_empty() { return folders }
+  for name in @folder.split('/') {
+    path = join(path, name)
+    folders.push(path)
+  }
+
+  folders
+}
+
+pub fn Place.is_discarded(self) -> Bool {
+  claim result == (@folder == "Discard" or @folder.starts_with("Discard/"))
+
+  @folder == discard_folder or @folder.starts_with("{discard_folder}/")
+}
+
+const system_names: List<Text> = [
+  "lost+found",
+  "System Volume Information",
+  "$RECYCLE.BIN",
+  ".Spotlight-V100",
+  ".fseventsd",
+  ".TemporaryItems",
+  ".DocumentRevisions-V100",
+]
+
+// Whether this name, at the top of a drive or a tree, belongs to this program or to a system.
+pub fn is_reserved(name: Str) -> Bool {
+  name.starts_with(state_folder) or name.starts_with(".Trash") or system_names.has(name)
+}
+
+// The paths that files and their folders take up.
+pub type Space { files: Set<Text> = Set(), folders: Set<Text> = Set() }
+
+pub fn Space.new() -> Space { Space {} }
+
+pub fn Space.add(edit self, place: Place) {
+  @files.add(place.path())
+  if not @folders.has(place.folder) { @folders.extend(place.folders_above()) }
+}
+
+pub fn Space.add_folder(edit self, path: Str) { @folders.add(path) }
+
+// Whether a file could be put there: nothing has its name, and no file has one of its folders'.
+pub fn Space.has_room_for(self, place: Place) -> Bool {
+  path = place.path()
+  not @files.has(path)
+    and not @folders.has(path)
+    and not @files.has_any(Set.of(place.folders_above()))
+}
+
+// Chooses where a new stand-in goes. That's the real file's own place if it can be. Otherwise the
+// drive's name is added to the part that's in the way, as in "braids (Blue).mp4".
+pub fn Space.free_place(self, real: Place, drive_name: Str) -> Place {
+  // Only the owner discards. A drive's own folder called Discard must not pass for the tree's.
+  claim not result.is_discarded()
+
+  var folder = ""
+  if not real.folder.is_empty() {
+    for name in real.folder.split('/') {
+      folder = join(folder, @free_name(folder, name, drive_name, is_folder: true))
+    }
+  }
+
+  place = Place { name: @free_name(folder, real.name, drive_name, is_folder: false), folder }
+  if place.is_discarded() { panic("free_name never chooses the discard folder") }
+  place
+}
+
+fn Space.free_name(self, folder: Str, name: Str, drive_name: Str, is_folder: Bool) -> Text {
+  var candidate = copy name, attempt = 0
+  loop {
+    path = join(folder, candidate)
+    is_taken = @files.has(path)
+      or (not is_folder and @folders.has(path))
+      or path.equals_no_case_ascii(discard_folder)
+    if not is_taken and system.raw_name_bytes(candidate).size <= max_name_bytes { return candidate }
+
+    attempt += 1
+    label = drive_name.first_bytes(60)
+    candidate = with_label(name, if attempt == 1 { label } else { "{label} {attempt}" }, is_folder)
+  }
+}
+
+// Keeps a file's extension last, so that file managers still know its kind.
+fn with_label(name: Str, label: Str, is_folder: Bool) -> Text {
+  (stem, extension) = match name.cut_last('.') {
+    (before, some(after)) if not is_folder and not before.is_empty() and after.size <= 16 =>
+      (before, ".{after}")
+    else => (name, "")
+  }
+
+  ending = " ({label}){extension}"
+  "{stem.first_bytes(max_name_bytes - ending.size)}{ending}"
+}
