@@ -1,0 +1,72 @@
+// Lists everything below the top of a drive or a tree.
+import file_details
+import io
+import system { FileTime }
+import unix { Metadata }
+import ./places { Place }
+
+pub data File { place: Place, metadata: Metadata }
+pub data Subfolder { path: Text, changed: FileTime }
+pub data Unreadable { path: Text, error: io.Error }
+
+pub data Listing {
+  files: List<File> = [],
+  folders: List<Subfolder> = [],  // The first is the top itself.
+  others: List<Place> = [],       // links, devices, and whatever else isn't ours to enter
+  unreadable: List<Unreadable> = [],
+}
+
+// Follows no link, and stays out of other disks, other drives and other trees.
+pub fn of(top: io.Folder) -> Listing {
+  var listing = Listing {}
+  listing.add_folder(top, "")
+  listing
+}
+
+fn Listing.add_folder(edit self, folder: io.Folder, path: Str) fails io.Error {
+  own = file_details.metadata_of(folder)
+  names = folder.list_names()
+  if not path.is_empty() and (names.has(places.marker_file) or names.has(places.state_folder)) {
+    @others.push(Place.of(path))
+    return
+  }
+
+  @folders.push(Subfolder { path, changed: own.changed })
+  for name in names {
+    if path.is_empty() and places.is_reserved(name) { continue }
+    place = Place { folder: path, name }
+    @add_entry(folder, place, own.device) catch error {
+      @unreadable.push(Unreadable { path: place.path(), error })
+    }
+  }
+}
+
+fn Listing.add_entry(edit self, folder: io.Folder, place: Place, device: Int) fails io.Error {
+  metadata = file_details.metadata_in(folder, place.name) else return
+  match metadata.kind {
+    :file => @files.push(File { place, metadata })
+    :folder if metadata.device == device => @add_folder(folder.subfolder(place.name), place.path())
+    else => @others.push(place)
+  }
+}
+
+// Whether the listing couldn't see what's at this place.
+pub fn Listing.hides(self, place: Place) -> Bool {
+  @unreadable.any(each => "{place.path()}/".starts_with("{each.path}/"))
+}
+
+// Whether every folder is still as it was when it was listed. If one isn't, a file that was moved
+// meanwhile may have been missed, or seen twice.
+pub fn Listing.is_current(self, top: io.Folder) -> Bool {
+  for folder in @folders {
+    now = if folder.path.is_empty() {
+      file_details.metadata_of(top)
+    } else {
+      file_details.metadata_in(top, folder.path) else return false
+    }
+
+    if now.changed != folder.changed { return false }
+  }
+
+  true
+}
