@@ -1,0 +1,46 @@
+// What the program remembers about each drive and each real file.
+import bytes { Bytes }
+import ./places { Place }
+import ./versions { Version }
+
+pub type FileId = distinct Int
+pub type DriveId = distinct Text
+
+// A real file. `shown` is where its stand-in was when the tree and the drive last agreed. That's
+// `home`, unless the name was taken in the tree. The owner's moves aren't recorded: they're the
+// difference between `shown` and where the stand-in is now.
+pub data Entry { drive: DriveId, home: Place, shown: Place, version: Version }
+
+pub data Drive { name: Text, last_seen_at: Text }
+
+pub data Catalog { drives: Map<DriveId, Drive> = Map(), entries: Map<FileId, Entry> = Map() }
+
+pub Catalog is Bytes { is_saved = true }
+
+pub fn Catalog.drive(self, id: DriveId) -> read Drive {
+  @drives.get(id) else panic("every drive that's referred to is in the catalog")
+}
+
+pub fn Catalog.drive_named(self, name: Str) -> DriveId? {
+  for id, drive in @drives {
+    if drive.name == name { return id }
+  }
+
+  none
+}
+
+pub fn Catalog.files_on(self, drive: DriveId) -> List<FileId> {
+  @entries.filter_map((id, entry) => if entry.drive == drive { id } else { none })
+}
+
+// Ids are random, so that no stand-in of another tree, or from before the catalog was restored
+// from a backup, is taken for this file's.
+pub fn Catalog.add_file(edit self, take entry: Entry) {
+  loop {
+    id = FileId(Random.below(Int.max_value()))
+    if not @entries.has(id) {
+      @entries[id] = entry
+      return
+    }
+  }
+}

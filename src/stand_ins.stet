@@ -1,0 +1,58 @@
+// A stand-in is a read-only sparse file. An extended attribute says which real file it stands for,
+// and follows it through any move or rename.
+import file_details
+import io
+import ./catalog { FileId }
+import ./versions { Content }
+
+const attribute = "user.standin"
+const read_only = 0o444
+const piece_bytes = 65_536
+
+// Turns a new, empty file into a stand-in.
+pub fn make(file: io.File, id: FileId, content: Content) {
+  // The attribute comes first, since a disk that has none would also fill the file with real zeros.
+  if FileControl.set_attribute(file.handle, attribute, "{Int(id)}") is :failed(reason) {
+    fail file.error(reason)
+  }
+
+  imitate(file, content)
+}
+
+// Gives a stand-in the real file's size and date.
+pub fn imitate(file: io.File, content: Content) {
+  file.resize(content.size)
+  file_details.set_metadata(file, mode: read_only, modified: content.modified)
+}
+
+// Returns none for any other file. That includes a stand-in that a video has been saved over,
+// which keeps the attribute.
+pub fn identify(file: io.File) -> FileId? {
+  tag = match FileInfo.get_attribute(file.handle, attribute) {
+    :ok(value) => value
+    :failed(:missing | :unsupported) => return none
+    :failed(reason) => fail file.error(reason)
+  }
+
+  number = try tag.to_int()
+  if is_hollow(file, max_bytes: piece_bytes) { FileId(number) } else { none }
+}
+
+// Like `identify`, but it makes sure of the whole file, as a change to it has to.
+pub fn is_surely(file: io.File, id: FileId) -> Bool {
+  identify(file) == id and is_hollow(file, max_bytes: file.size())
+}
+
+// A stand-in usually has no blocks. One that has, from a backup or for its attributes, is read.
+fn is_hollow(file: io.File, max_bytes: Size) -> Bool {
+  metadata = file_details.metadata_of(file)
+  if metadata.blocks == 0 { return true }
+
+  end = min(max_bytes, metadata.size)
+  for at in 0..end by piece_bytes {
+    piece = file.read_exact(at, min(piece_bytes, end - at)) else return false
+    if piece.any(byte => byte != 0) { return false }
+  }
+
+  true
+}

@@ -1,0 +1,144 @@
+// The combined tree of stand-ins, and the catalog that's kept inside it.
+import bytes
+import error
+import file_details
+import io
+import system { FileTime }
+import tasks
+import ./catalog { Catalog, FileId }
+import ./listing
+import ./places { Place, Space, discard_folder, state_folder }
+import ./stand_ins
+import ./versions { Content }
+
+const catalog_file = "{state_folder}/catalog"
+const drafts_folder = "{state_folder}/drafts"
+const survey_attempts = 10
+
+// Other runs wait until this is dropped.
+pub type Tree { top: io.Folder, lock: io.Lock, pub catalog: Catalog }
+
+pub fn Tree.open(path: Path) -> Tree {
+  top = io.Folder.open_to_edit(path)
+  lock = top.lock()
+  Tree { catalog: load(top), top, lock }
+}
+
+// Makes a tree only in an empty folder, so that mixing up the operands can't fill a drive.
+pub fn Tree.open_or_create(path: Path) -> Tree {
+  top = io.Folder.open_or_create(path)
+  lock = top.lock()
+  if not top.exists(catalog_file) {
+    if top.list_names().any(name => name != state_folder and name != "lost+found") {
+      fail error.other("{top.name} isn't empty, so it can't become a tree")
+    }
+
+    top.make_folders(state_folder)
+    top.save(catalog_file, bytes.encode(Catalog {}))
+  }
+
+  Tree { catalog: load(top), top, lock }
+}
+
+fn load(top: io.Folder) -> Catalog {
+  saved = top.read(catalog_file) catch io.Error { reason: :missing, .. } {
+    fail error.other("{top.name} isn't a tree of stand-ins. Start one with `standin add`")
+  }
+
+  bytes.try_decode<Catalog>(saved) else fail error.other("{top.name_of(catalog_file)} is damaged")
+}
+
+pub fn Tree.save(self) { @top.save(catalog_file, bytes.encode(@catalog)) }
+
+pub data StandIn { place: Place, size: Int, modified: FileTime }
+
+// What's in the tree. A file has several stand-ins if the owner has copied one.
+pub type Survey {
+  pub stand_ins: Map<FileId, List<StandIn>>,
+  pub strangers: List<Place>,  // files that aren't stand-ins of this tree
+  pub space: Space,
+}
+
+pub fn Survey.places_of(self, id: FileId) -> List<Place> {
+  found = @stand_ins.get(id) else return []
+  found.map(stand_in => stand_in.place)
+}
+
+// Looks again if the tree changes meanwhile, since a stand-in in motion could be missed.
+pub fn Tree.survey(self) -> Survey {
+  for _ in 0..survey_attempts {
+    found = listing.of(@top)
+    survey = @identify_all(found)
+    if found.is_current(@top) {
+      if found.unreadable.first() is some(unreadable) { fail unreadable.error }
+      return survey
+    }
+
+    _ = tasks.sleep(500ms)
+  }
+
+  fail error.other("the tree keeps changing. Try again when it's at rest")
+}
+
+fn Tree.identify_all(self, found: listing.Listing) -> Survey {
+  var survey = Survey { stand_ins: Map(), strangers: [], space: Space.new() }
+  for folder in found.folders { survey.space.add_folder(folder.path) }
+  for place in found.others { survey.space.add(place) }
+  for file in found.files {
+    survey.space.add(file.place)
+    if @identify(file.place) is some(id) and @catalog.entries.has(id) {
+      survey.stand_ins.get_or_insert(id, []).push(StandIn {
+        place: file.place,
+        size: file.metadata.size,
+        modified: file.metadata.modified,
+      })
+    } else {
+      survey.strangers.push(file.place)
+    }
+  }
+
+  survey
+}
+
+fn Tree.identify(self, place: Place) -> FileId? {
+  file = @top.open(place.path()) catch io.Error { reason: :missing | :not_folder | :denied, .. } {
+    return none
+  }
+
+  stand_ins.identify(file)
+}
+
+// Makes a stand-in for each file that has none, and returns their number.
+pub fn Tree.make_missing(edit self, edit survey: Survey) -> Int {
+  @top.make_folders(discard_folder)
+  missing = @catalog.entries.keys().filter(id => not survey.stand_ins.has(id))
+  if missing.is_empty() { return 0 }
+
+  // They're drafted out of sight and synced, so that a crash can't leave half of one in the tree.
+  @top.remove_tree(drafts_folder)
+  @top.make_folders(drafts_folder)
+  drafts = @top.subfolder(drafts_folder)
+  for id in missing {
+    edit entry = @catalog.entries[id]
+    name = @catalog.drives[entry.drive].name
+    entry.shown = survey.space.free_place(entry.home, name)
+    survey.space.add(entry.shown)
+    stand_ins.make(drafts.create_new("{Int(id)}", none), id, entry.version.content)
+  }
+
+  drafts.sync_tree()
+  @save()
+
+  for id in missing {
+    entry = @catalog.entries[id]
+    if not entry.shown.folder.is_empty() { @top.make_folders(entry.shown.folder, durable: false) }
+    drafts.rename_new("{Int(id)}", entry.shown.path(), durable: false, into: @top)
+    content = entry.version.content
+    survey.stand_ins[id] = [
+      StandIn { place: entry.shown, size: content.size, modified: content.modified },
+    ]
+  }
+
+  @top.sync_tree()
+  missing.size
+}

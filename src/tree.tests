@@ -1,0 +1,58 @@
+import system { FakeDisk }
+import ./catalog { Drive, DriveId, Entry }
+import ./versions { Version }
+
+with Fs, Disk, FileInfo, FileControl = FakeDisk.new()
+
+const filmed = FileTime.from_seconds(1_500_000_000)
+const video = Content { size: 200_000, modified: filmed, sample: 0 }
+
+// Returns a tree with a stand-in at a/video, and that stand-in's id.
+fn small_tree() -> (Tree, FileId) {
+  var tree = Tree.open_or_create("tree")
+  drive = DriveId("1")
+  home = Place.of("a/video")
+  tree.catalog.drives[drive] = Drive { name: "Red", last_seen_at: "/red" }
+  version = Version { content: video, touched: filmed }
+  tree.catalog.add_file(Entry { drive, home, shown: home, version })
+  var survey = tree.survey()
+  expect tree.make_missing(edit survey) == 1
+  id = tree.catalog.entries.keys()[0]
+  (tree, id)
+}
+
+fn write_into_stand_in(at: Size) {
+  file_details.chmod("tree/a/video", 0o644)
+  io.open_to_write("tree/a/video").write_at(at, "real")
+}
+
+test "a stand-in has the real size and date, and is known wherever it's moved" {
+  (tree, id) = small_tree()
+  expect file_details.metadata("tree/a/video", false) is some(shown)
+    and shown.size == 200_000
+    and shown.modified == filmed
+    and shown.mode == 0o444
+
+  io.rename("tree/a/video", "tree/other")
+  expect tree.survey().places_of(id) == [Place.of("other")]
+}
+
+test "a stand-in that has been saved over is a real file" {
+  (tree, id) = small_tree()
+  write_into_stand_in(0)
+  survey = tree.survey()
+  expect survey.places_of(id).is_empty() and survey.strangers == [Place.of("a/video")]
+}
+
+test "real data is found even at the end of a stand-in" {
+  (_, id) = small_tree()
+  expect stand_ins.is_surely(io.open("tree/a/video"), id)
+  write_into_stand_in(199_990)
+  expect not stand_ins.is_surely(io.open("tree/a/video"), id)
+}
+
+test "a folder with files in it doesn't become a tree" {
+  io.make_folders("drive/videos")
+  expect Tree.open_or_create("drive") fails _
+  expect io.list_names("drive") == ["videos"]
+}
