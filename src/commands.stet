@@ -1,0 +1,42 @@
+// What each command does.
+import error
+import io
+import ./catalog { Drive }
+import ./drives { Mounted }
+import ./places { Place }
+import ./report { Report, say }
+import ./tree { Tree }
+import ./visit
+
+pub fn add(tree_path: Path, drive_path: Path, given_name: Text?, edit report: Report) {
+  name = given_name else Place.of(io.real_path(drive_path)).name
+  if name.is_blank() or name.has('/') {
+    fail error.other("a drive's name can't be blank or have a slash. Choose one with --name")
+  }
+
+  if io.stat(drive_path)?.kind != :folder { fail error.other("{drive_path} isn't a folder") }
+  if io.is_within(tree_path, drive_path) or io.is_within(drive_path, tree_path) {
+    fail error.other("the tree can't be on the drive, or the drive in the tree")
+  }
+
+  var tree = Tree.open_or_create(tree_path)
+  marked_as = Mounted.open(drive_path)?.id()
+  if tree.catalog.drive_named(name) is some(namesake) and marked_as != namesake {
+    fail error.other("another drive is called {name}. Choose a name for this one with --name")
+  }
+
+  if marked_as is some(id) and tree.catalog.drives.get(id) is some(known) and known.name != name {
+    fail error.other("that drive was already added, as {known.name}")
+  }
+
+  drive = Mounted.open_or_mark(drive_path)
+  _ = tree.catalog.drives.get_or_insert(drive.id(), Drive { name, last_seen_at: drive.path })
+  visit.run(edit tree, drive, edit report)
+  finish(edit tree)
+}
+
+fn finish(edit tree: Tree) {
+  var survey = tree.survey()
+  made = tree.make_missing(edit survey)
+  if made > 0 { say("Made {made.with_noun("stand-in")}.") }
+}

@@ -1,0 +1,35 @@
+// What the owner does and sees, on a simulated machine. Each video holds the path that it began at.
+import io
+import tasks
+import server/scenarios { CommandResult, main_host, run_command, write_file }
+
+pub fn film(paths: [Str]) {
+  for path in paths { write_file(path, path) }
+}
+
+// Runs a command that has to succeed, and returns what it printed.
+pub fn standin(arguments: Str) -> Text {
+  _ = tasks.sleep(1s)
+  ran = run_command(arguments)
+  expect ran.stderr == "" and ran.exit_code == 0
+  ran.stdout
+}
+
+// Runs a command that has to report a problem, and returns that.
+pub fn complaint(arguments: Str) -> Text {
+  _ = tasks.sleep(1s)
+  ran = run_command(arguments)
+  expect ran.exit_code == 1
+  ran.stderr
+}
+
+// The paths of the files below a folder, apart from the program's own.
+pub fn files_in(top: Path) -> List<Text> {
+  main_host().run_function(() => {
+    io
+      .walk(top, below => below != ".standin")
+      .filter(entry => entry.stat.kind == :file and entry.name != ".standin-drive")
+      .map(entry => entry.name)
+      .sorted()
+  })
+}

@@ -1,0 +1,27 @@
+// Brings one drive and the tree into agreement.
+import ./catalog { Entry }
+import ./drives { Mounted }
+import ./report { Report }
+import ./tree { Tree }
+
+pub fn run(edit tree: Tree, drive: Mounted, edit report: Report) {
+  name = tree.catalog.drive(drive.id()).name
+  tree.catalog.drives[drive.id()].last_seen_at = drive.path
+  known = Set.of(tree.catalog.files_on(drive.id()).map(id => tree.catalog.entries[id].home))
+  found = drive.list()
+  for each in found.unreadable {
+    report.problem("{name}: can't read {each.path}: {each.error.reason}")
+  }
+
+  for file in found.files {
+    if known.has(file.place) { continue }
+    version = drive.version_of(file.place) catch e {
+      report.problem("{name}: can't read {file.place.path()}: {e.reason}")
+      continue
+    }
+
+    tree.catalog.add_file(Entry { drive: drive.id(), home: file.place, shown: file.place, version })
+  }
+
+  tree.save()
+}
