@@ -5,6 +5,7 @@ import ./catalog { Drive }
 import ./drives { Mounted }
 import ./places { Place }
 import ./report { Report, say }
+import ./status
 import ./tree { Tree }
 import ./visit
 
@@ -33,6 +34,11 @@ pub fn add(tree_path: Path, drive_path: Path, given_name: Text?, edit report: Re
   _ = tree.catalog.drives.get_or_insert(drive.id(), Drive { name, last_seen_at: drive.path })
   visit.run(edit tree, drive, edit report)
   finish(edit tree)
+}
+
+pub fn show_status(tree_path: Path) {
+  tree = Tree.open(tree_path)
+  for line in status.lines(tree.catalog, tree.survey()) { say(line) }
 }
 
 fn finish(edit tree: Tree) {

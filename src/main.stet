@@ -10,6 +10,7 @@ data Options { command: Command }
 
 type Command =
   | add(tree: cli.File, drive: cli.File, Add)  // make stand-ins for a drive's files
+  | status(tree: cli.File)                     // list what's waiting, and change nothing
 
 data Add {
   name: Text?,  // what to call the drive, if not by its folder's name
@@ -21,6 +22,7 @@ Add is cli.Cli { name as "--name NAME" }
 fn run(command: Command, edit report: Report) {
   match command {
     :add(tree, drive, add) => commands.add(tree.path(), drive.path(), add.name, edit report)
+    :status(tree) => commands.show_status(tree.path())
   }
 }
 

@@ -1,6 +1,6 @@
 // These tests run the real main on a simulated machine.
 import server/scenarios { read_file, run_command }
-import ./salon { complaint, files_in, film, standin }
+import ./salon { complaint, drag, duplicate, files_in, film, standin }
 
 // Starts with two drives that have been added to a tree.
 fn with_drives(scene: fn()) {
@@ -40,5 +40,50 @@ test "add refuses what would mix drives up" with scenarios {
     expect complaint("add tree absent --name A").contains("isn't a folder")
     expect read_file("green/.standin-drive") is none and files_in("green") == ["e"]
     expect run_command("add tree").exit_code == 2
+  })
+}
+
+test "status lists the final result of several rearrangements" with scenarios {
+  with_drives(() => {
+    drag("tree/c", "tree/Discard/c")
+    drag("tree/Discard/c", "tree/c")
+    drag("tree/d", "tree/x/d")
+    drag("tree/x/d", "tree/Discard/old")
+    drag("tree/2019", "tree/trenzas")
+    drag("tree/trenzas/b", "tree/trenzas/boda")
+    expect standin("status tree").lines() == [
+      "red has 2 changes waiting:",
+      "  move 2019/a -> trenzas/a",
+      "  move 2019/b -> trenzas/boda",
+      "Blue has 2 changes waiting:",
+      "  delete d (6 B)",
+      "  move 2019/a -> trenzas/a",
+    ]
+  })
+}
+
+test "status points out copies of stand-ins, and real files" with scenarios {
+  with_drives(() => {
+    duplicate("tree/c", "tree/c2")
+    duplicate("tree/d", "tree/d2")
+    drag("tree/d", "tree/d3")
+    film(["tree/real"])
+    expect standin("status tree").lines() == [
+      "red has nothing waiting.",
+      "Blue has 1 change waiting:",
+      "  move d, once just one of these is left: d2, d3",
+      "These are in the tree, but stand for nothing and are left alone:",
+      "  real",
+      "  c2",
+    ]
+  })
+}
+
+test "a missing or damaged catalog is reported" with scenarios {
+  with_drives(() => {
+    expect complaint("status red").contains("isn't a tree")
+    film(["tree/.standin/catalog"])
+    expect complaint("status tree").contains("is damaged")
+    expect complaint("add tree red").contains("is damaged")
   })
 }

@@ -1,7 +1,9 @@
 // What the owner does and sees, on a simulated machine. Each video holds the path that it began at.
+import file_details
 import io
 import tasks
-import server/scenarios { CommandResult, main_host, run_command, write_file }
+import server/scenarios { main_host, run_command, write_file }
+import ./places { Place }
 
 pub fn film(paths: [Str]) {
   for path in paths { write_file(path, path) }
@@ -31,5 +33,27 @@ pub fn files_in(top: Path) -> List<Text> {
       .filter(entry => entry.stat.kind == :file and entry.name != ".standin-drive")
       .map(entry => entry.name)
       .sorted()
+  })
+}
+
+// Moves a file or a folder, as a file manager does.
+pub fn drag(from: Str, to: Str) {
+  main_host().run_function(() => {
+    here = io.Folder.open_to_edit(".")
+    folder = Place.of(to).folder
+    if not folder.is_empty() { here.make_folders(folder) }
+    here.rename_new(from, to)
+  })
+}
+
+// Copies a file with its times and attributes, as a file manager does.
+pub fn duplicate(from: Str, to: Str) {
+  main_host().run_function(() => {
+    here = io.Folder.open_to_edit(".")
+    twin = here.create_new(to, replacing: from)
+    twin.add(here.read(from))
+    file_details.set_metadata(twin, modified: here.stat(from)?.modified)
+    twin.sync()
+    here.sync(Place.of(to).folder)
   })
 }
