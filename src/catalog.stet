@@ -9,7 +9,28 @@ pub type DriveId = distinct Text
 // A real file. `shown` is where its stand-in was when the tree and the drive last agreed. That's
 // `home`, unless the name was taken in the tree. The owner's moves aren't recorded: they're the
 // difference between `shown` and where the stand-in is now.
-pub data Entry { drive: DriveId, home: Place, shown: Place, version: Version }
+pub data Entry {
+  drive: DriveId,
+  home: Place,
+  shown: Place,
+  version: Version,
+  is_parked: Bool = false,  // It has left `home` to make way for another file.
+  under_way: Step? = none,  // a rename that may or may not have been made
+}
+
+pub type Step = park | arrive(home: Place, shown: Place)
+
+// Where the file is on its drive. It's parked in plain sight, in case the drive is pulled out.
+pub fn Entry.place(self, id: FileId) -> Place {
+  if @is_parked { Place { folder: "Being moved/{Int(id)}", name: @home.name } } else { @home }
+}
+
+pub fn Entry.after(self, step: Step) -> Entry {
+  match step {
+    :park => Entry { ..self, is_parked: true }
+    :arrive(home, shown) => Entry { ..self, home, shown, is_parked: false }
+  }
+}
 
 pub data Drive { name: Text, last_seen_at: Text }
 

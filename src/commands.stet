@@ -36,6 +36,17 @@ pub fn add(tree_path: Path, drive_path: Path, given_name: Text?, edit report: Re
   finish(edit tree)
 }
 
+pub fn sync(tree_path: Path, drive_paths: [Path], edit report: Report) {
+  var tree = Tree.open(tree_path)
+  for path in drive_paths {
+    drive = Mounted.open(path) else fail error.other("{path} hasn't been added")
+    if not tree.catalog.drives.has(drive.id()) { fail error.other("{path} hasn't been added") }
+    visit.run(edit tree, drive, edit report)
+  }
+
+  finish(edit tree)
+}
+
 pub fn show_status(tree_path: Path) {
   tree = Tree.open(tree_path)
   for line in status.lines(tree.catalog, tree.survey()) { say(line) }
@@ -45,4 +56,5 @@ fn finish(edit tree: Tree) {
   var survey = tree.survey()
   made = tree.make_missing(edit survey)
   if made > 0 { say("Made {made.with_noun("stand-in")}.") }
+  for line in status.lines(tree.catalog, survey) { say(line) }
 }

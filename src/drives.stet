@@ -1,8 +1,10 @@
 // A drive that's plugged in. This is the only module that changes one.
 import codec
 import error
+import file_details
 import io
 import json { Json }
+import system { FileTime }
 import ./catalog { DriveId }
 import ./listing { Listing }
 import ./places { Place, marker_file }
@@ -49,10 +51,42 @@ pub fn Mounted.id(self) -> DriveId { @marker.id }
 
 pub fn Mounted.list(self) -> Listing {
   found = listing.of(@top)
-
-  // A drive that's pulled out meanwhile can look empty.
-  if read_marker(@top)?.id != @id() { fail error.other("{@path} was unplugged") }
+  @check_still_plugged_in()
   found
 }
 
+// A drive that has been pulled out can look empty, so call this before believing a file is gone.
+pub fn Mounted.check_still_plugged_in(self) {
+  if read_marker(@top)?.id != @id() { fail error.other("{@path} was unplugged") }
+}
+
+pub fn Mounted.has(self, place: Place) -> Bool { @top.exists(place.path()) }
+
 pub fn Mounted.version_of(self, place: Place) -> Version { versions.of(@top.open(place.path())) }
+
+pub fn Mounted.touched_at(self, place: Place) -> FileTime {
+  metadata =
+    file_details.metadata_in(@top, place.path()) else fail @top.error(place.path(), :missing)
+  metadata.changed
+}
+
+pub fn Mounted.make_folders_for(self, place: Place) {
+  if not place.folder.is_empty() { @top.make_folders(place.folder, durable: false) }
+}
+
+// Fails if `to` is taken. The system checks that and renames in one step.
+pub fn Mounted.rename(self, from: Place, to: Place) {
+  @top.rename_new(from.path(), to.path(), durable: false)
+}
+
+pub fn Mounted.sync_folders_of(self, files: [Place]) {
+  @top.sync_all(places.folders_of(files))
+  @top.sync()
+}
+
+pub fn Mounted.remove_empty_folders_of(self, files: [Place]) {
+  for folder in places.folders_of(files) {
+    // Some of these could never be made, as on a read-only drive. One that stays does no harm.
+    _ = @top.remove_folder_if_empty(folder, durable: false) catch _ { false }
+  }
+}

@@ -9,8 +9,9 @@ import ./report { Report }
 data Options { command: Command }
 
 type Command =
-  | add(tree: cli.File, drive: cli.File, Add)  // make stand-ins for a drive's files
-  | status(tree: cli.File)                     // list what's waiting, and change nothing
+  | add(tree: cli.File, drive: cli.File, Add)     // make stand-ins for a drive's files
+  | sync(tree: cli.File, drives: List<cli.File>)  // make the changes on the drives that are here
+  | status(tree: cli.File)                        // list what's waiting, and change nothing
 
 data Add {
   name: Text?,  // what to call the drive, if not by its folder's name
@@ -22,6 +23,8 @@ Add is cli.Cli { name as "--name NAME" }
 fn run(command: Command, edit report: Report) {
   match command {
     :add(tree, drive, add) => commands.add(tree.path(), drive.path(), add.name, edit report)
+    :sync(tree, drives) =>
+      commands.sync(tree.path(), drives.map(drive => drive.path()), edit report)
     :status(tree) => commands.show_status(tree.path())
   }
 }

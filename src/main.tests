@@ -1,13 +1,15 @@
 // These tests run the real main on a simulated machine.
-import server/scenarios { read_file, run_command }
-import ./salon { complaint, drag, duplicate, files_in, film, standin }
+import server/scenarios { main_host, read_file, run_command }
+import ./salon { complaint, drag, duplicate, files_in, film, standin, videos_on }
+
+const all_done = "red has nothing waiting.\nBlue has nothing waiting.\n"
 
 // Starts with two drives that have been added to a tree.
 fn with_drives(scene: fn()) {
   scenarios.run(main, autostart: false, () => {
     film(["red/2019/a", "red/2019/b", "red/c", "blue/2019/a", "blue/d"])
-    expect standin("add tree red") == "Made 3 stand-ins.\n"
-    expect standin("add tree blue --name Blue") == "Made 2 stand-ins.\n"
+    expect standin("add tree red") == "Made 3 stand-ins.\nred has nothing waiting.\n"
+    expect standin("add tree blue --name Blue") == "Made 2 stand-ins.\n{all_done}"
     scene()
   })
 }
@@ -16,7 +18,7 @@ test "the drives' files are combined in one tree" with scenarios {
   with_drives(() => {
     expect files_in("tree") == ["2019/a", "2019/a (Blue)", "2019/b", "c", "d"]
     expect read_file("tree/c") == "\0".repeat("red/c".size)
-    expect standin("add tree red") == ""
+    expect standin("add tree red") == all_done
   })
 }
 
@@ -85,5 +87,72 @@ test "a missing or damaged catalog is reported" with scenarios {
     film(["tree/.standin/catalog"])
     expect complaint("status tree").contains("is damaged")
     expect complaint("add tree red").contains("is damaged")
+  })
+}
+
+test "a drive gets its own moves, and the others' are listed" with scenarios {
+  with_drives(() => {
+    drag("tree/2019", "tree/old/2019")
+    expect standin("sync tree red").lines() == [
+      "red: moved 2019/a -> old/2019/a",
+      "red: moved 2019/b -> old/2019/b",
+      "red has nothing waiting.",
+      "Blue has 1 change waiting:",
+      "  move 2019/a -> old/2019/a",
+    ]
+    expect videos_on("red") == ["c = red/c", "old/2019/a = red/2019/a", "old/2019/b = red/2019/b"]
+    expect not main_host().edit_disk(disk => disk.is_folder("red/2019"))
+
+    drag("tree/old/2019/a (Blue)", "tree/rolos")
+    expect standin("sync tree blue") == "Blue: moved 2019/a -> rolos\n{all_done}"
+    expect standin("sync tree red blue") == all_done
+  })
+}
+
+// Each of red's three files goes where another one is, and a folder becomes a file.
+fn rotate_red() {
+  drag("tree/2019/a (Blue)", "tree/a (Blue)")
+  drag("tree/2019", "tree/spare")
+  drag("tree/c", "tree/2019")
+  drag("tree/spare", "tree/c")
+}
+
+const rotated: List<Text> = ["2019 = red/c", "c/a = red/2019/a", "c/b = red/2019/b"]
+
+test "files and folders can trade places" with scenarios {
+  with_drives(() => {
+    rotate_red()
+    _ = standin("sync tree red")
+    expect videos_on("red") == rotated
+    expect not main_host().edit_disk(disk => disk.is_folder("red/Being moved"))
+  })
+}
+
+test "a real file in the way holds up a move, and those that depend on it" with scenarios {
+  with_drives(() => {
+    drag("tree/c", "tree/new")
+    drag("tree/2019/b", "tree/c")
+    film(["red/new"])
+    before = videos_on("red")
+    expect complaint("sync tree red").lines() == [
+      "standin: red: can't move 2019/b: a real file is in the way of c",
+      "standin: red: can't move c: a real file is in the way of new",
+    ]
+    expect videos_on("red") == before
+
+    drag("tree/new (red)", "tree/newer")
+    _ = standin("sync tree red")
+    expect videos_on("red")
+      == ["2019/a = red/2019/a", "c = red/2019/b", "new = red/c", "newer = red/new"]
+  })
+}
+
+test "on a drive that ignores case, a rename may change just that" with scenarios {
+  with_drives(() => {
+    main_host().edit_disk(disk => { disk.ignores_case = true })
+    drag("tree/c", "tree/spare")
+    drag("tree/spare", "tree/C")
+    _ = standin("sync tree red")
+    expect videos_on("red") == ["2019/a = red/2019/a", "2019/b = red/2019/b", "C = red/c"]
   })
 }

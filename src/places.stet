@@ -35,6 +35,11 @@ pub fn Place.folders_above(self) -> List<Text> {
   folders
 }
 
+// Returns all the folders above these files, each before the one that it's in.
+pub fn folders_of(files: [Place]) -> List<Text> {
+  Set.of(files.flat_map(file => file.folders_above())).keys().sorted().reversed()
+}
+
 pub fn Place.is_discarded(self) -> Bool {
   claim result == (@folder == "Discard" or @folder.starts_with("Discard/"))
 

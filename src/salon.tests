@@ -2,7 +2,7 @@
 import file_details
 import io
 import tasks
-import server/scenarios { main_host, run_command, write_file }
+import server/scenarios { main_host, read_file, run_command, write_file }
 import ./places { Place }
 
 pub fn film(paths: [Str]) {
@@ -34,6 +34,11 @@ pub fn files_in(top: Path) -> List<Text> {
       .map(entry => entry.name)
       .sorted()
   })
+}
+
+// Each video's path, followed by the one that it began at.
+pub fn videos_on(drive: Path) -> List<Text> {
+  files_in(drive).map(path => "{path} = {read_file("{drive.display()}/{path}") else "?"}")
 }
 
 // Moves a file or a folder, as a file manager does.

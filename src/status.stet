@@ -1,6 +1,6 @@
 // Lists what each drive still has to do.
 import printf
-import ./catalog { Catalog, Entry }
+import ./catalog { Catalog, Entry, FileId }
 import ./places { Place }
 import ./rules
 import ./tree { Survey }
@@ -9,7 +9,7 @@ pub fn lines(catalog: Catalog, survey: Survey) -> List<Text> {
   var lines = List<Text>()
   for drive_id, drive in catalog.drives {
     waiting = catalog.files_on(drive_id)
-      .filter_map(id => waiting_change(catalog.entries[id], survey.places_of(id)))
+      .filter_map(id => waiting_change(id, catalog.entries[id], survey.places_of(id)))
     if waiting.is_empty() {
       lines.push("{drive.name} has nothing waiting.")
     } else {
@@ -27,20 +27,21 @@ pub fn lines(catalog: Catalog, survey: Survey) -> List<Text> {
   lines
 }
 
-fn waiting_change(entry: Entry, stand_ins: [Place]) -> Text? {
-  home = entry.home.path()
+fn waiting_change(id: FileId, entry: Entry, stand_ins: [Place]) -> Text? {
+  path = entry.place(id).path()
   match rules.wish(entry, stand_ins) {
-    :stay | :no_stand_in => none
-    :move(stand_in) => {
-      to = rules.destination(entry, stand_in)
-      if to == entry.home { none } else { "move {home} -> {to.path()}" }
-    }
-    :discard => "delete {home} ({printf.format_size(entry.version.content.size, :decimal)})"
+    :stay | :no_stand_in => waiting_move(path, entry.home)
+    :move(stand_in) => waiting_move(path, rules.destination(entry, stand_in))
+    :discard => "delete {path} ({printf.format_size(entry.version.content.size, :decimal)})"
     :unclear => {
       copies = stand_ins.filter(at => not at.is_discarded()).map(at => at.path()).join(", ")
-      "move {home}, once just one of these is left: {copies}"
+      "move {path}, once just one of these is left: {copies}"
     }
   }
+}
+
+fn waiting_move(path: Str, to: Place) -> Text? {
+  if to.path() == path { none } else { "move {path} -> {to.path()}" }
 }
 
 // Real files, and the copies of a stand-in that's still in its place.

@@ -1,13 +1,16 @@
 // Brings one drive and the tree into agreement.
 import ./catalog { Entry }
 import ./drives { Mounted }
+import ./moves
 import ./report { Report }
 import ./tree { Tree }
 
 pub fn run(edit tree: Tree, drive: Mounted, edit report: Report) {
   name = tree.catalog.drive(drive.id()).name
   tree.catalog.drives[drive.id()].last_seen_at = drive.path
-  known = Set.of(tree.catalog.files_on(drive.id()).map(id => tree.catalog.entries[id].home))
+  moves.settle(edit tree, drive)
+
+  known = Set.of(tree.catalog.files_on(drive.id()).map(id => tree.catalog.entries[id].place(id)))
   found = drive.list()
   for each in found.unreadable {
     report.problem("{name}: can't read {each.path}: {each.error.reason}")
@@ -23,5 +26,6 @@ pub fn run(edit tree: Tree, drive: Mounted, edit report: Report) {
     tree.catalog.add_file(Entry { drive: drive.id(), home: file.place, shown: file.place, version })
   }
 
+  moves.apply(edit tree, drive, found, tree.survey(), edit report)
   tree.save()
 }

@@ -1,0 +1,140 @@
+// Moves the real files of a drive to match their stand-ins.
+import io
+import ./catalog { FileId, Step }
+import ./drives { Mounted }
+import ./listing { Listing }
+import ./places { Space }
+import ./plan { Move }
+import ./report { Report, say }
+import ./rules
+import ./tree { Survey, Tree }
+
+pub fn apply(edit tree: Tree, drive: Mounted, found: Listing, survey: Survey, edit report: Report) {
+  name = tree.catalog.drive(drive.id()).name
+  var moves = List<Move>(), arrivals = Map<FileId, Step>()
+  for id in tree.catalog.files_on(drive.id()) {
+    edit entry = tree.catalog.entries[id]
+    if found.hides(entry.place(id)) { continue }
+    shown = match rules.wish(entry, survey.places_of(id)) {
+      :move(stand_in) => stand_in
+      :stay | :discard | :no_stand_in | :unclear => entry.shown
+    }
+
+    home = rules.destination(entry, shown)
+    if home == entry.place(id) {
+      entry.shown = shown
+    } else {
+      moves.push(Move { id, from: entry.place(id), to: home })
+      arrivals[id] = :arrive(home, shown)
+    }
+  }
+
+  if moves.is_empty() { return }
+  moving = plan.make(moves, space_without(tree, drive, found, arrivals))
+  for move in moving.blocked {
+    report.problem(
+      "{name}: can't move {move.from.path()}: a real file is in the way of {move.to.path()}"
+    )
+  }
+
+  var failures = take_steps(edit tree, drive, Map.of(moving.to_park, id => (id, Step.park)))
+  arrivals = Map.of(
+    moving.ready.filter(move => not failures.has(move.id)),
+    move => (move.id, arrivals[move.id]),
+  )
+  for id, failure in take_steps(edit tree, drive, arrivals) { failures[id] = failure }
+  for move in moving.ready {
+    change = "{move.from.path()} -> {move.to.path()}"
+    if failures.get(move.id) is some(failure) {
+      report.problem("{name}: can't move {change}: {failure.reason}")
+    } else {
+      say("{name}: moved {change}")
+    }
+  }
+
+  // A file that couldn't arrive goes back. If its old place has been taken, it stays parked, and
+  // is listed as waiting.
+  var returns = Map<FileId, Step>()
+  for move in moves {
+    entry = tree.catalog.entries[move.id]
+    if entry.is_parked { returns[move.id] = :arrive(entry.home, entry.shown) }
+  }
+
+  _ = take_steps(edit tree, drive, returns)
+}
+
+// What takes up places on the drive, apart from the files that are about to move.
+fn space_without(tree: Tree, drive: Mounted, found: Listing, moving: Map<FileId, Step>) -> Space {
+  var space = Space.new()
+  for place in found.others { space.add(place) }
+  for id in tree.catalog.files_on(drive.id()) {
+    if not moving.has(id) { space.add(tree.catalog.entries[id].place(id)) }
+  }
+
+  space
+}
+
+// Makes one round of renames, and returns the failures. No rename may go to a place that another
+// one leaves. The steps are saved first, so that `settle` can finish the round after a crash.
+fn take_steps(edit tree: Tree, drive: Mounted, steps: Map<FileId, Step>) -> Map<FileId, io.Error> {
+  var failures = Map<FileId, io.Error>()
+  if steps.is_empty() { return failures }
+  for id, step in steps { tree.catalog.entries[id].under_way = step }
+  tree.save()
+
+  var prepared = List<Move>()
+  for move in under_way(tree, drive) {
+    drive.make_folders_for(move.to) catch failure {
+      failures[move.id] = failure
+      continue
+    }
+
+    prepared.push(move)
+  }
+
+  // A file must not move into a folder that a power cut could take away.
+  drive.sync_folders_of(prepared.map(move => move.to))
+  for move in prepared {
+    drive.rename(move.from, move.to) catch failure {
+      failures[move.id] = failure
+      continue
+    }
+
+    // The rename has set the file's ctime, which must not count as a change.
+    tree.catalog.entries[move.id].version.touched = drive.touched_at(move.to)
+  }
+
+  settle(edit tree, drive)
+  failures
+}
+
+fn under_way(tree: Tree, drive: Mounted) -> List<Move> {
+  tree.catalog.files_on(drive.id()).filter_map(id => {
+    entry = tree.catalog.entries[id]
+    Move { id, from: entry.place(id), to: entry.after(try entry.under_way).place(id) }
+  })
+}
+
+// Finds out which of the saved steps were taken, and records that. Every visit starts with this.
+pub fn settle(edit tree: Tree, drive: Mounted) {
+  moves = under_way(tree, drive)
+  if moves.is_empty() { return }
+
+  var done = List<Move>()
+  for move in moves {
+    if not drive.has(move.from) and drive.has(move.to) { done.push(move) }
+  }
+
+  drive.sync_folders_of(done.map(move => move.to))
+  drive.sync_folders_of(done.map(move => move.from))
+  drive.remove_empty_folders_of(moves.flat_map(move => [move.from, move.to]))
+  drive.check_still_plugged_in()
+
+  for move in done {
+    edit entry = tree.catalog.entries[move.id]
+    entry = entry.after(entry.under_way else panic("these moves are under way"))
+  }
+
+  for move in moves { tree.catalog.entries[move.id].under_way = none }
+  tree.save()
+}
