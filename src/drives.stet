@@ -90,3 +90,11 @@ pub fn Mounted.remove_empty_folders_of(self, files: [Place]) {
     _ = @top.remove_folder_if_empty(folder, durable: false) catch _ { false }
   }
 }
+
+// It's false if the system can't tell.
+pub fn Mounted.is_being_written(self, place: Place) -> Bool {
+  @top.is_open_for_writing(place.path()) == true
+}
+
+// Only `discards.delete_if_allowed` may call this, as a claim in main.stet makes sure.
+pub fn Mounted.delete(self, place: Place) { @top.remove(place.path(), durable: false) }

@@ -2,6 +2,8 @@
 import cli
 import io
 import ./commands
+import ./discards
+import ./drives
 import ./report { Report }
 
 // Keeps a tree of weightless stand-ins for the files on your drives. Move or rename them, or put
@@ -19,6 +21,8 @@ data Add {
 
 Options is cli.Cli { command as "COMMAND" }
 Add is cli.Cli { name as "--name NAME" }
+
+claim never uses drives.Mounted.delete except [discards.delete_if_allowed]
 
 fn run(command: Command, edit report: Report) {
   match command {

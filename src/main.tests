@@ -1,6 +1,8 @@
 // These tests run the real main on a simulated machine.
 import server/scenarios { main_host, read_file, run_command }
-import ./salon { complaint, drag, duplicate, files_in, film, standin, videos_on }
+import ./salon {
+  complaint, drag, duplicate, edit_quietly, erase, files_in, film, standin, videos_on,
+}
 
 const all_done = "red has nothing waiting.\nBlue has nothing waiting.\n"
 
@@ -154,5 +156,75 @@ test "on a drive that ignores case, a rename may change just that" with scenario
     drag("tree/spare", "tree/C")
     _ = standin("sync tree red")
     expect videos_on("red") == ["2019/a = red/2019/a", "2019/b = red/2019/b", "C = red/c"]
+  })
+}
+
+test "a discarded file is deleted when its drive appears" with scenarios {
+  with_drives(() => {
+    drag("tree/2019", "tree/Discard/2019")
+    drag("tree/c", "tree/2019/b")
+    expect standin("sync tree red").lines() == [
+      "red: deleted 2019/a (10 B)",
+      "red: deleted 2019/b (10 B)",
+      "red: moved c -> 2019/b",
+      "red has nothing waiting.",
+      "Blue has 1 change waiting:",
+      "  delete 2019/a (11 B)",
+    ]
+    expect videos_on("red") == ["2019/b = red/c"] and files_in("blue") == ["2019/a", "d"]
+    expect files_in("tree") == ["2019/b", "Discard/2019/a (Blue)", "d"]
+  })
+}
+
+test "a file that changed after it was discarded is kept until it's discarded again"
+    with scenarios {
+  with_drives(() => {
+    drag("tree/c", "tree/Discard/c")
+    duplicate("tree/Discard/c", "saved")
+    edit_quietly("red/c", "new")
+    expect complaint("sync tree red")
+      == "standin: red: kept c: it has changed, so its stand-in was put back\n"
+    expect files_in("tree").has("c") and files_in("tree/Discard").is_empty()
+
+    // The old stand-in has no say over the new version.
+    erase("tree/c")
+    drag("saved", "tree/Discard/saved")
+    _ = standin("sync tree red")
+    expect read_file("red/c") == "new/c"
+
+    drag("tree/c", "tree/Discard/c")
+    _ = standin("sync tree red")
+    expect read_file("red/c") is none
+  })
+}
+
+test "deleting a stand-in deletes nothing, and it comes back" with scenarios {
+  with_drives(() => {
+    erase("tree/2019")
+    erase("tree/Discard")
+    drag("tree/c", "tree/.Trash-1000/c")
+    expect standin("sync tree red") == "Made 4 stand-ins.\n{all_done}"
+    expect files_in("red") == ["2019/a", "2019/b", "c"]
+    expect files_in("tree") == [".Trash-1000/c", "2019/a", "2019/a (Blue)", "2019/b", "c", "d"]
+    expect main_host().edit_disk(disk => disk.is_folder("tree/Discard"))
+  })
+}
+
+test "discarding a copy of a stand-in removes only that copy" with scenarios {
+  with_drives(() => {
+    duplicate("tree/c", "tree/Discard/c")
+    expect standin("sync tree red") == all_done
+    expect files_in("red").has("c") and files_in("tree/Discard").is_empty()
+  })
+}
+
+test "real data in Discard is left alone, and condemns nothing" with scenarios {
+  with_drives(() => {
+    film(["tree/Discard/2019/a"])
+    edit_quietly("tree/c", "real!")
+    drag("tree/c", "tree/Discard/c")
+    _ = standin("sync tree red")
+    expect files_in("red") == ["2019/a", "2019/b", "c"]
+    expect videos_on("tree/Discard") == ["2019/a = tree/Discard/2019/a", "c = real!"]
   })
 }

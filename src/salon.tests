@@ -51,6 +51,25 @@ pub fn drag(from: Str, to: Str) {
   })
 }
 
+// Deletes a file or a folder outright, as the Delete key does.
+pub fn erase(path: Str) {
+  main_host().run_function(() => io.Folder.open_to_edit(".").remove_tree(path))
+}
+
+// Writes over the start of a file, and puts its modification time back.
+pub fn edit_quietly(path: Str, start: Str) {
+  _ = tasks.sleep(1s)
+  main_host().run_function(() => {
+    here = io.Folder.open_to_edit(".")
+    modified = here.stat(path)?.modified
+    file_details.set_metadata(here, path, mode: 0o644)
+    file = here.open_to_write(path)
+    file.write_at(0, start)
+    file_details.set_metadata(file, modified: modified)
+    file.sync()
+  })
+}
+
 // Copies a file with its times and attributes, as a file manager does.
 pub fn duplicate(from: Str, to: Str) {
   main_host().run_function(() => {

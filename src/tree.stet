@@ -86,7 +86,9 @@ fn Tree.identify_all(self, found: listing.Listing) -> Survey {
   for place in found.others { survey.space.add(place) }
   for file in found.files {
     survey.space.add(file.place)
-    if @identify(file.place) is some(id) and @catalog.entries.has(id) {
+    if @open_file(file.place) is some(opened)
+        and stand_ins.identify(opened) is some(id)
+        and @catalog.entries.has(id) {
       survey.stand_ins.get_or_insert(id, []).push(StandIn {
         place: file.place,
         size: file.metadata.size,
@@ -100,12 +102,60 @@ fn Tree.identify_all(self, found: listing.Listing) -> Survey {
   survey
 }
 
-fn Tree.identify(self, place: Place) -> FileId? {
-  file = @top.open(place.path()) catch io.Error { reason: :missing | :not_folder | :denied, .. } {
+// Returns none if the file has gone, or isn't ours to read.
+fn Tree.open_file(self, place: Place) -> io.File? {
+  @top.open(place.path()) catch io.Error { reason: :missing | :not_folder | :denied, .. } {
     return none
   }
+}
 
-  stand_ins.identify(file)
+pub fn Tree.has_stand_in(self, id: FileId, place: Place) -> Bool {
+  @open_file(place) is some(file) and stand_ins.is_surely(file, id)
+}
+
+// The only way that a file in the tree is removed.
+fn Tree.remove_stand_in(self, id: FileId, place: Place) {
+  claim before io.Folder.remove(_, path, _) {
+    path == place.path() and last Tree.has_stand_in(_, id, place) returned true
+  }
+
+  if @has_stand_in(id, place) { @top.remove(place.path(), durable: false) }
+}
+
+fn Tree.remove_stand_ins(self, unwanted: [(FileId, Place)]) {
+  if unwanted.is_empty() { return }
+  for (id, place) in unwanted { @remove_stand_in(id, place) }
+
+  folders = places.folders_of(unwanted.map(((_, place)) => place))
+  @top.sync_all(folders)
+  for folder in folders {
+    if folder != discard_folder { _ = @top.remove_folder_if_empty(folder, durable: false) }
+  }
+
+  @top.sync()
+}
+
+// Removes these files' stand-ins, and takes them out of the catalog.
+pub fn Tree.retire(edit self, ids: [FileId], survey: Survey) {
+  @remove_stand_ins(ids.flat_map(id => survey.places_of(id).map(place => (id, place))))
+  retired = Set.of(ids)
+  @catalog.entries.retain((id, _) => not retired.has(id))
+}
+
+// Discarding one copy of a stand-in only gets rid of that copy. It mustn't stay in Discard, where
+// it would condemn the real file once the other copy was deleted.
+pub fn Tree.remove_discarded_copies(self, edit survey: Survey) {
+  var unwanted = List<(FileId, Place)>()
+  for id, edit copies in survey.stand_ins {
+    if copies.all(each => each.place.is_discarded()) { continue }
+    for each in copies {
+      if each.place.is_discarded() { unwanted.push((id, each.place)) }
+    }
+
+    copies.retain(each => not each.place.is_discarded())
+  }
+
+  @remove_stand_ins(unwanted)
 }
 
 // Makes a stand-in for each file that has none, and returns their number.

@@ -1,5 +1,5 @@
 // Brings one drive and the tree into agreement.
-import ./catalog { Entry }
+import ./discards
 import ./drives { Mounted }
 import ./moves
 import ./report { Report }
@@ -23,9 +23,12 @@ pub fn run(edit tree: Tree, drive: Mounted, edit report: Report) {
       continue
     }
 
-    tree.catalog.add_file(Entry { drive: drive.id(), home: file.place, shown: file.place, version })
+    tree.catalog.add_file(drive.id(), file.place, version)
   }
 
-  moves.apply(edit tree, drive, found, tree.survey(), edit report)
+  // Deleting comes first, since it may free a place that a move needs.
+  survey = tree.survey()
+  discards.apply(edit tree, drive, found, survey, edit report)
+  moves.apply(edit tree, drive, found, survey, edit report)
   tree.save()
 }

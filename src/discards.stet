@@ -1,0 +1,86 @@
+// Deletes the real files whose stand-ins are in Discard.
+import printf
+import ./catalog { Entry, FileId }
+import ./drives { Mounted }
+import ./listing { Listing }
+import ./places { Place }
+import ./report { Report, say }
+import ./rules
+import ./tree { Survey, Tree }
+import ./versions { Version }
+
+pub type Outcome = deleted | not_discarded | being_written | changed(Version)
+
+// The only way that a real file is deleted. A long sync leaves time for a change of heart, so it
+// looks at the file and at its stand-in once more.
+pub fn delete_if_allowed(
+  tree: Tree,
+  drive: Mounted,
+  id: FileId,
+  entry: Entry,
+  stand_ins: [Place],
+) -> Outcome {
+  // The owner has discarded it, and has kept no copy of its stand-in.
+  claim before Mounted.delete(_, _) {
+    stand_ins.all(at => at.is_discarded())
+      and any Tree.has_stand_in(_, found, at) returned true { found == id and at.is_discarded() }
+  }
+
+  // What's deleted is that file, as it was when its stand-in was made.
+  claim before Mounted.delete(_, place) {
+    place == entry.place(id)
+      and last Mounted.version_of(_, place) returned now
+      and now.content == entry.version.content
+      and now.touched <= entry.version.touched
+  }
+
+  claim if succeeds and result is :deleted { Mounted.delete returned _ }
+
+  if rules.wish(entry, stand_ins) is not :discard { return :not_discarded }
+  if not tree.has_stand_in(id, stand_ins[0]) { return :not_discarded }
+
+  place = entry.place(id)
+  if drive.is_being_written(place) { return :being_written }
+  now = drive.version_of(place)
+  if not now.is_unchanged_since(entry.version) { return :changed(now) }
+  drive.delete(place)
+  :deleted
+}
+
+pub fn apply(edit tree: Tree, drive: Mounted, found: Listing, survey: Survey, edit report: Report) {
+  name = tree.catalog.drive(drive.id()).name
+  var finished = List<FileId>(), deleted = List<Place>()
+  for id in tree.catalog.files_on(drive.id()) {
+    entry = tree.catalog.entries[id]
+    place = entry.place(id)
+    if found.hides(place) { continue }
+    outcome = delete_if_allowed(tree, drive, id, entry, survey.places_of(id)) catch e {
+      report.problem("{name}: can't delete {place.path()}: {e.reason}")
+      continue
+    }
+
+    match outcome {
+      :not_discarded => {}
+      :being_written => report.problem("{name}: can't delete {place.path()}: it's being written to")
+      :deleted => {
+        size = printf.format_size(entry.version.content.size, :decimal)
+        say("{name}: deleted {place.path()} ({size})")
+        deleted.push(place)
+        finished.push(id)
+      }
+      :changed(version) => {
+        // It gets a new id, so that the discarded stand-in can never count against this version.
+        report.problem("{name}: kept {place.path()}: it has changed, so its stand-in was put back")
+        tree.catalog.add_file(drive.id(), place, version)
+        finished.push(id)
+      }
+    }
+  }
+
+  if not deleted.is_empty() {
+    drive.sync_folders_of(deleted)
+    drive.remove_empty_folders_of(deleted)
+  }
+
+  tree.retire(finished, survey)
+}
