@@ -55,6 +55,7 @@ pub fn show_status(tree_path: Path) {
 fn finish(edit tree: Tree) {
   var survey = tree.survey()
   tree.remove_discarded_copies(edit survey)
+  tree.refresh(survey)
   made = tree.make_missing(edit survey)
   if made > 0 { say("Made {made.with_noun("stand-in")}.") }
   for line in status.lines(tree.catalog, survey) { say(line) }

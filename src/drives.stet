@@ -8,6 +8,7 @@ import system { FileTime }
 import ./catalog { DriveId }
 import ./listing { Listing }
 import ./places { Place, marker_file }
+import ./stand_ins
 import ./versions { Version }
 
 // A drive is known by this file and not by its path, since drives take turns at one mount point.
@@ -63,6 +64,10 @@ pub fn Mounted.check_still_plugged_in(self) {
 pub fn Mounted.has(self, place: Place) -> Bool { @top.exists(place.path()) }
 
 pub fn Mounted.version_of(self, place: Place) -> Version { versions.of(@top.open(place.path())) }
+
+pub fn Mounted.is_stand_in(self, place: Place) -> Bool {
+  stand_ins.identify(@top.open(place.path())) is not none
+}
 
 pub fn Mounted.touched_at(self, place: Place) -> FileTime {
   metadata =

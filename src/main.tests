@@ -1,5 +1,6 @@
 // These tests run the real main on a simulated machine.
-import server/scenarios { main_host, read_file, run_command }
+import file_details
+import server/scenarios { main_host, read_file, run_command, write_file }
 import ./salon {
   complaint, drag, duplicate, edit_quietly, erase, files_in, film, standin, videos_on,
 }
@@ -226,5 +227,65 @@ test "real data in Discard is left alone, and condemns nothing" with scenarios {
     _ = standin("sync tree red")
     expect files_in("red") == ["2019/a", "2019/b", "c"]
     expect videos_on("tree/Discard") == ["2019/a = tree/Discard/2019/a", "c = real!"]
+  })
+}
+
+test "the tree follows what's done on a drive itself" with scenarios {
+  with_drives(() => {
+    erase("red/2019/a")
+    drag("red/2019/b", "red/boda")
+    write_file("red/c", "a longer cut")
+    film(["red/e"])
+    expect standin("sync tree red").lines()[..3]
+      == ["red: found 2019/b at boda", "red: 2019/a is no longer on the drive", "Made 2 stand-ins."]
+    expect files_in("tree") == ["2019/a (Blue)", "boda", "c", "d", "e"]
+    expect read_file("tree/c") == "\0".repeat("a longer cut".size)
+  })
+}
+
+test "a waiting move follows its file, and a waiting discard doesn't" with scenarios {
+  with_drives(() => {
+    drag("tree/2019/b", "tree/boda")
+    drag("red/2019/b", "red/elsewhere")
+    write_file("red/2019/b", "newcomer")
+    drag("tree/c", "tree/Discard/c")
+    drag("red/c", "red/favorite")
+    expect complaint("sync tree red")
+      == "standin: red: kept c: it's now at favorite, so its stand-in was put there\n"
+    _ = standin("sync tree red")
+    expect videos_on("red")
+      == ["2019/a = red/2019/a", "2019/b = newcomer", "boda = red/2019/b", "favorite = red/c"]
+    expect files_in("tree") == ["2019/a", "2019/a (Blue)", "2019/b", "boda", "d", "favorite"]
+  })
+}
+
+test "a file can be discarded after an edit that a sync has seen, or after a move" with scenarios {
+  with_drives(() => {
+    edit_quietly("red/c", "new")
+    drag("tree/2019/b", "tree/b")
+    _ = standin("sync tree red")
+    drag("tree/c", "tree/Discard/c")
+    drag("tree/b", "tree/Discard/b")
+    _ = standin("sync tree red")
+    expect files_in("red") == ["2019/a"]
+  })
+}
+
+test "files in a folder that can't be read aren't taken for gone" with scenarios {
+  with_drives(() => {
+    drag("tree/2019/b", "tree/b")
+    main_host().run_function(() => file_details.chmod("red/2019", 0))
+    expect complaint("sync tree red").starts_with("standin: red: can't read 2019: ")
+    main_host().run_function(() => file_details.chmod("red/2019", 0o755))
+    expect standin("sync tree red") == "red: moved 2019/b -> b\n{all_done}"
+  })
+}
+
+test "a stand-in that was dragged onto a drive isn't taken for a video" with scenarios {
+  with_drives(() => {
+    duplicate("tree/d", "red/d")
+    expect complaint("sync tree red")
+      == "standin: red: d is only a stand-in, which was copied to the drive\n"
+    expect not files_in("tree").has("d (red)")
   })
 }

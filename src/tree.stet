@@ -3,13 +3,11 @@ import bytes
 import error
 import file_details
 import io
-import system { FileTime }
 import tasks
 import ./catalog { Catalog, FileId }
 import ./listing
 import ./places { Place, Space, discard_folder, state_folder }
 import ./stand_ins
-import ./versions { Content }
 
 const catalog_file = "{state_folder}/catalog"
 const drafts_folder = "{state_folder}/drafts"
@@ -50,7 +48,7 @@ fn load(top: io.Folder) -> Catalog {
 
 pub fn Tree.save(self) { @top.save(catalog_file, bytes.encode(@catalog)) }
 
-pub data StandIn { place: Place, size: Int, modified: FileTime }
+pub data StandIn { place: Place, is_stale: Bool }  // stale: with the wrong size or date
 
 // What's in the tree. A file has several stand-ins if the owner has copied one.
 pub type Survey {
@@ -86,20 +84,23 @@ fn Tree.identify_all(self, found: listing.Listing) -> Survey {
   for place in found.others { survey.space.add(place) }
   for file in found.files {
     survey.space.add(file.place)
-    if @open_file(file.place) is some(opened)
-        and stand_ins.identify(opened) is some(id)
-        and @catalog.entries.has(id) {
-      survey.stand_ins.get_or_insert(id, []).push(StandIn {
-        place: file.place,
-        size: file.metadata.size,
-        modified: file.metadata.modified,
-      })
+    if @recognize(file) is some((id, stand_in)) {
+      survey.stand_ins.get_or_insert(id, []).push(stand_in)
     } else {
       survey.strangers.push(file.place)
     }
   }
 
   survey
+}
+
+fn Tree.recognize(self, file: listing.File) -> (FileId, StandIn)? {
+  opened = try @open_file(file.place)
+  id = try stand_ins.identify(opened)
+  real = (try @catalog.entries.get(id)).version.content
+  is_stale = file.metadata.size != real.size or file.metadata.modified != real.modified
+  if is_stale and not stand_ins.is_surely(opened, id) { return none }
+  (id, StandIn { place: file.place, is_stale })
 }
 
 // Returns none if the file has gone, or isn't ours to read.
@@ -158,6 +159,24 @@ pub fn Tree.remove_discarded_copies(self, edit survey: Survey) {
   @remove_stand_ins(unwanted)
 }
 
+// Gives each stale stand-in its file's size and date.
+pub fn Tree.refresh(self, survey: Survey) {
+  for id, copies in survey.stand_ins {
+    for stand_in in copies {
+      // One that's open may be in the middle of being saved over.
+      path = stand_in.place.path()
+      if not stand_in.is_stale or @top.is_open_for_writing(path) == true { continue }
+      if not @has_stand_in(id, stand_in.place) { continue }
+
+      file_details.set_metadata(@top, path, mode: 0o644)
+      file = @top.open_to_write(path, create: false)
+      if stand_ins.is_surely(file, id) {
+        stand_ins.imitate(file, @catalog.entries[id].version.content)
+      }
+    }
+  }
+}
+
 // Makes a stand-in for each file that has none, and returns their number.
 pub fn Tree.make_missing(edit self, edit survey: Survey) -> Int {
   @top.make_folders(discard_folder)
@@ -183,10 +202,7 @@ pub fn Tree.make_missing(edit self, edit survey: Survey) -> Int {
     entry = @catalog.entries[id]
     if not entry.shown.folder.is_empty() { @top.make_folders(entry.shown.folder, durable: false) }
     drafts.rename_new("{Int(id)}", entry.shown.path(), durable: false, into: @top)
-    content = entry.version.content
-    survey.stand_ins[id] = [
-      StandIn { place: entry.shown, size: content.size, modified: content.modified },
-    ]
+    survey.stand_ins[id] = [StandIn { place: entry.shown, is_stale: false }]
   }
 
   @top.sync_tree()

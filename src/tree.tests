@@ -1,6 +1,6 @@
-import system { FakeDisk }
+import system { FakeDisk, FileTime }
 import ./catalog { Drive, DriveId }
-import ./versions { Version }
+import ./versions { Content, Version }
 
 with Fs, Disk, FileInfo, FileControl = FakeDisk.new()
 

@@ -1,4 +1,5 @@
 // Brings one drive and the tree into agreement.
+import ./changes
 import ./discards
 import ./drives { Mounted }
 import ./moves
@@ -10,24 +11,17 @@ pub fn run(edit tree: Tree, drive: Mounted, edit report: Report) {
   tree.catalog.drives[drive.id()].last_seen_at = drive.path
   moves.settle(edit tree, drive)
 
-  known = Set.of(tree.catalog.files_on(drive.id()).map(id => tree.catalog.entries[id].place(id)))
   found = drive.list()
   for each in found.unreadable {
     report.problem("{name}: can't read {each.path}: {each.error.reason}")
   }
 
-  for file in found.files {
-    if known.has(file.place) { continue }
-    version = drive.version_of(file.place) catch e {
-      report.problem("{name}: can't read {file.place.path()}: {e.reason}")
-      continue
-    }
-
-    tree.catalog.add_file(drive.id(), file.place, version)
-  }
+  differences = changes.find(tree.catalog, drive, found, edit report)
+  var survey = tree.survey()
+  tree.remove_discarded_copies(edit survey)
+  changes.record(edit tree, drive.id(), differences, survey, edit report)
 
   // Deleting comes first, since it may free a place that a move needs.
-  survey = tree.survey()
   discards.apply(edit tree, drive, found, survey, edit report)
   moves.apply(edit tree, drive, found, survey, edit report)
   tree.save()

@@ -1,0 +1,123 @@
+// Takes in what has happened on a drive behind the program's back.
+import ./catalog { Catalog, DriveId, Entry, FileId }
+import ./drives { Mounted }
+import ./listing { Listing }
+import ./places { Place }
+import ./report { Report, say }
+import ./rules
+import ./tree { Survey, Tree }
+import ./versions { Content, Version }
+
+type Change = gone | edited(Version) | moved(Place, Version)
+
+pub type Changes { known: Map<FileId, Change>, new_files: Map<Place, Version> }
+
+pub fn find(catalog: Catalog, drive: Mounted, found: Listing, edit report: Report) -> Changes {
+  name = catalog.drive(drive.id()).name
+  expected = Map.of(catalog.files_on(drive.id()), id => (catalog.entries[id].place(id), id))
+  var accounted_for = Set<FileId>(), unexpected = Map<Place, Version>()
+  for file in found.files {
+    id = expected.get(file.place)
+    if id is some(known) and catalog.entries[known].version.still_describes(file.metadata) {
+      accounted_for.add(known)
+      continue
+    }
+
+    path = file.place.path()
+    {
+      if drive.is_stand_in(file.place) {
+        report.problem("{name}: {path} is only a stand-in, which was copied to the drive")
+      } else {
+        unexpected[file.place] = drive.version_of(file.place)
+      }
+    } catch e {
+      report.problem("{name}: can't read {path}: {e.reason}")
+      if id is some(known) { accounted_for.add(known) }
+    }
+  }
+
+  lost = expected.values()
+    .filter(id => not accounted_for.has(id))
+    .filter(id => not found.hides(catalog.entries[id].place(id)))
+  pair_up(catalog, lost, unexpected)
+}
+
+// Says what became of each lost file. One is taken to have been moved only if its content is in
+// just one unexpected file, and no other lost file had the same.
+fn pair_up(catalog: Catalog, lost: [FileId], take unexpected: Map<Place, Version>) -> Changes {
+  var places_with = Map<Content, List<Place>>(), times_lost = Map<Content, Int>()
+  for place, version in unexpected { places_with.get_or_insert(version.content, []).push(place) }
+  for id in lost { times_lost.increment(catalog.entries[id].version.content) }
+
+  var known = Map<FileId, Change>()
+  for id in lost {
+    entry = catalog.entries[id]
+    content = entry.version.content
+    if times_lost[content] == 1
+        and places_with.get(content) is some([place])
+        and place != entry.place(id) {
+      known[id] = :moved(place, unexpected.swap_remove(place) else panic("it's paired only once"))
+    }
+  }
+
+  for id in lost {
+    if known.has(id) { continue }
+    replacement = unexpected.swap_remove(catalog.entries[id].place(id))
+    known[id] = if replacement is some(version) { :edited(version) } else { :gone }
+  }
+
+  Changes { known, new_files: unexpected }
+}
+
+// `survey` has to be newer than `changes`. Then a version is only ever recorded for a stand-in
+// that was still outside Discard after the version was read.
+pub fn record(
+  edit tree: Tree,
+  drive: DriveId,
+  changes: Changes,
+  survey: Survey,
+  edit report: Report,
+) {
+  name = tree.catalog.drive(drive).name
+  var retired = List<FileId>(), new_files = copy changes.new_files
+  for id, change in changes.known {
+    edit entry = tree.catalog.entries[id]
+    path = entry.place(id).path()
+    match (change, rules.wish(entry, survey.places_of(id))) {
+      (:gone, _) => {
+        say("{name}: {path} is no longer on the drive")
+        retired.push(id)
+      }
+      // The old version stays, and so stops the deletion.
+      (:edited(_), :discard) => {}
+      (:edited(version), :stay | :move(_) | :unclear) => entry.version = version
+      // The stand-in may yet come back from the trash, and mustn't count against this version.
+      (:edited(version), :no_stand_in) => {
+        new_files[entry.place(id)] = version
+        retired.push(id)
+      }
+      // It was moved on the drive and in the tree. The tree wins.
+      (:moved(home, version), :move(_) | :unclear) => entry = Entry {
+        drive,
+        home,
+        shown: home,
+        version,
+      }
+      (:moved(home, version), :stay | :no_stand_in) => {
+        say("{name}: found {path} at {home.path()}")
+        new_files[home] = version
+        retired.push(id)
+      }
+      (:moved(home, version), :discard) => {
+        report.problem(
+          "{name}: kept {path}: it's now at {home.path()}, so its stand-in was put there"
+        )
+        new_files[home] = version
+        retired.push(id)
+      }
+    }
+  }
+
+  tree.retire(retired, survey)
+  for home, version in new_files { tree.catalog.add_file(drive, home, version) }
+}
