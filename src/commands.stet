@@ -1,8 +1,9 @@
 // What each command does.
 import error
 import io
-import ./catalog { Drive }
+import ./catalog { Drive, DriveId }
 import ./drives { Mounted }
+import ./mounts
 import ./places { Place }
 import ./report { Report, say }
 import ./status
@@ -36,15 +37,29 @@ pub fn add(tree_path: Path, drive_path: Path, given_name: Text?, edit report: Re
   finish(edit tree)
 }
 
+// Visits the drives at these paths, or if there are none, all that can be found.
 pub fn sync(tree_path: Path, drive_paths: [Path], edit report: Report) {
-  var tree = Tree.open(tree_path)
-  for path in drive_paths {
-    drive = Mounted.open(path) else fail error.other("{path} hasn't been added")
-    if not tree.catalog.drives.has(drive.id()) { fail error.other("{path} hasn't been added") }
-    visit.run(edit tree, drive, edit report)
+  var tree = Tree.open(tree_path), visited = Set<DriveId>()
+  present = if drive_paths.is_empty() {
+    mounts.find_drives(tree.catalog.drives, edit report)
+  } else {
+    drive_paths.map(path => open_added(tree, path))
+  }
+
+  for drive in present {
+    if not visited.add(drive.id()) { continue }
+    visit.run(edit tree, drive, edit report) catch e {
+      report.problem("{tree.catalog.drive(drive.id()).name}: {e}")
+      tree.reload()  // The visit may have left the catalog half changed.
+    }
   }
 
   finish(edit tree)
+}
+
+fn open_added(tree: Tree, path: Path) -> Mounted {
+  if Mounted.open(path) is some(drive) and tree.catalog.drives.has(drive.id()) { return drive }
+  fail error.other("{path} hasn't been added to this tree")
 }
 
 pub fn show_status(tree_path: Path) {

@@ -289,3 +289,36 @@ test "a stand-in that was dragged onto a drive isn't taken for a video" with sce
     expect not files_in("tree").has("d (red)")
   })
 }
+
+test "drives are found by their markers, even when they take turns at one path" with scenarios {
+  with_drives(() => {
+    drag("tree/c", "tree/e")
+    drag("tree/d", "tree/Discard/d")
+    drag("red", "drawer")
+    drag("blue", "red")
+    expect standin("sync tree").lines() == [
+      "Blue: deleted d (6 B)",
+      "red has 1 change waiting:",
+      "  move c -> e",
+      "Blue has nothing waiting.",
+    ]
+
+    drag("drawer", "media/My Passport")
+    expect standin("sync tree").contains("red has 1 change waiting")
+    write_file("/proc/mounts", `/dev/sdb1 /here/media/My\040Passport exfat rw 0 0`)
+    expect standin("sync tree") == "red: moved c -> e\n{all_done}"
+  })
+}
+
+test "an empty mount point or a stranger's drive is left alone" with scenarios {
+  with_drives(() => {
+    drag("tree/c", "tree/Discard/c")
+    drag("red", "drawer")
+    film(["red/c"])
+    expect standin("sync tree").contains("red has 1 change waiting")
+    expect complaint("sync tree red").contains("hasn't been added")
+    film(["red/.standin-drive"])
+    expect complaint("sync tree").contains("is damaged")
+    expect files_in("red") == ["c"] and files_in("tree/Discard") == ["c"]
+  })
+}

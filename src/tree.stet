@@ -46,6 +46,8 @@ fn load(top: io.Folder) -> Catalog {
   bytes.try_decode<Catalog>(saved) else fail error.other("{top.name_of(catalog_file)} is damaged")
 }
 
+pub fn Tree.reload(edit self) { @catalog = load(@top) }
+
 pub fn Tree.save(self) { @top.save(catalog_file, bytes.encode(@catalog)) }
 
 pub data StandIn { place: Place, is_stale: Bool }  // stale: with the wrong size or date

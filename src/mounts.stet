@@ -1,0 +1,60 @@
+// Finds the drives that are plugged in, wherever they have been mounted.
+import io
+import system
+import ./catalog { Drive, DriveId }
+import ./drives { Mounted }
+import ./report { Report }
+
+// Returns the drives that are plugged in. It looks first where each was last seen, and then on
+// each mounted disk.
+pub fn find_drives(known: Map<DriveId, Drive>, edit report: Report) -> List<Mounted> {
+  mounts = io.read("/proc/mounts") catch io.Error { reason: :missing, .. } { [] }
+  last_seen_at = known.values().map(drive => drive.last_seen_at)
+  var present = List<Mounted>()
+  for folder in likely_folders(last_seen_at, mount_points(mounts)) {
+    found = open_if_there(folder) catch e {
+      // The other folders are only guesses, and many belong to someone else.
+      if last_seen_at.has(folder) { report.problem("{e}") }
+      continue
+    }
+
+    if take found is some(drive) and known.has(drive.id()) { present.push(drive) }
+  }
+
+  present
+}
+
+fn open_if_there(folder: Str) -> Mounted? {
+  Mounted.open(system.any_path(folder)) catch io.Error { reason: :missing | :not_folder, .. } {
+    none
+  }
+}
+
+// A drive may be a folder on a disk, so /media/a/Videos is also looked for as /media/b/Videos.
+fn likely_folders(last_seen_at: [Text], mount_points: [Text]) -> List<Text> {
+  var folders = Set.of(last_seen_at)
+  for mount_point in mount_points {
+    folders.add(mount_point)
+    for path in last_seen_at {
+      names = path.split('/').filter(name => not name.is_empty())
+      for first in 0..names.size {
+        folders.add("{mount_point.trim_suffix("/")}/{names[first..].join("/")}")
+      }
+    }
+  }
+
+  folders.keys()
+}
+
+// Only devices are listed, since looking at a network mount that's down can hang.
+fn mount_points(mounts: [u8]) -> List<Text> {
+  system.decode_file_name(mounts).split('\n').filter_map(line => {
+    [device, mount_point, ..] = line.split(' ').list() else return none
+    if device.starts_with("/dev/") { unescape(mount_point) } else { none }
+  })
+}
+
+// The kernel escapes just these four characters. The backslash has to be restored last.
+fn unescape(field: Str) -> Text {
+  field.replace(`\040`, " ").replace(`\011`, "\t").replace(`\012`, "\n").replace(`\134`, `\`)
+}
