@@ -32,7 +32,9 @@ pub fn Entry.after(self, step: Step) -> Entry {
   }
 }
 
-pub data Drive { name: Text, last_seen_at: Text }
+// `revision` counts the syncs that changed the drive. The drive's marker has it too, so a backup
+// of the drive, which has the same id, falls behind and can be told apart.
+pub data Drive { name: Text, last_seen_at: Text, revision: Int = 0 }
 
 pub data Catalog { drives: Map<DriveId, Drive> = Map(), entries: Map<FileId, Entry> = Map() }
 

@@ -47,7 +47,14 @@ pub fn delete_if_allowed(
   :deleted
 }
 
-pub fn apply(edit tree: Tree, drive: Mounted, found: Listing, survey: Survey, edit report: Report) {
+// Returns the number of files that were deleted.
+pub fn apply(
+  edit tree: Tree,
+  drive: Mounted,
+  found: Listing,
+  survey: Survey,
+  edit report: Report,
+) -> Int {
   name = tree.catalog.drive(drive.id()).name
   var finished = List<FileId>(), deleted = List<Place>()
   for id in tree.catalog.files_on(drive.id()) {
@@ -83,4 +90,5 @@ pub fn apply(edit tree: Tree, drive: Mounted, found: Listing, survey: Survey, ed
   }
 
   tree.retire(finished, survey)
+  deleted.size
 }

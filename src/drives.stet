@@ -11,8 +11,10 @@ import ./places { Place, marker_file }
 import ./stand_ins
 import ./versions { Version }
 
+pub const advice_for_a_copy = "To add a copy as a drive of its own, first delete its {marker_file}"
+
 // A drive is known by this file and not by its path, since drives take turns at one mount point.
-data Marker { id: DriveId }
+data Marker { id: DriveId, revision: Int = 0 }
 
 Marker is Json { is_saved = true }
 
@@ -49,6 +51,16 @@ pub fn Mounted.open_or_mark(path: Path) -> Mounted {
 }
 
 pub fn Mounted.id(self) -> DriveId { @marker.id }
+
+// The revision that the drive had when it was opened.
+pub fn Mounted.revision(self) -> Int { @marker.revision }
+
+// Records that the drive has been changed, and returns its new revision.
+pub fn Mounted.advance_revision(self) -> Int {
+  revision = @marker.revision.checked_add(1) else fail @top.error(marker_file, :too_large)
+  @top.save(marker_file, json.encode(Marker { ..@marker, revision }))
+  revision
+}
 
 pub fn Mounted.list(self) -> Listing {
   found = listing.of(@top)

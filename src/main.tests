@@ -322,3 +322,19 @@ test "an empty mount point or a stranger's drive is left alone" with scenarios {
     expect files_in("red") == ["c"] and files_in("tree/Discard") == ["c"]
   })
 }
+
+test "an old backup of a drive doesn't undo the rearranging" with scenarios {
+  with_drives(() => {
+    film(["backup/c"])
+    duplicate("red/.standin-drive", "backup/.standin-drive")
+    drag("tree/c", "tree/e")
+    _ = standin("sync tree red")
+    before = files_in("tree")
+    expect complaint("sync tree backup").contains("is an old copy")
+    expect complaint("add tree backup").contains("first delete its .standin-drive")
+    expect files_in("tree") == before and files_in("backup") == ["c"]
+
+    erase("backup/.standin-drive")
+    expect standin("add tree backup").starts_with("Made 1 stand-in.")
+  })
+}

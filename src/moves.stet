@@ -9,7 +9,14 @@ import ./report { Report, say }
 import ./rules
 import ./tree { Survey, Tree }
 
-pub fn apply(edit tree: Tree, drive: Mounted, found: Listing, survey: Survey, edit report: Report) {
+// Returns the number of files that were moved.
+pub fn apply(
+  edit tree: Tree,
+  drive: Mounted,
+  found: Listing,
+  survey: Survey,
+  edit report: Report,
+) -> Int {
   name = tree.catalog.drive(drive.id()).name
   var moves = List<Move>(), arrivals = Map<FileId, Step>()
   for id in tree.catalog.files_on(drive.id()) {
@@ -29,7 +36,7 @@ pub fn apply(edit tree: Tree, drive: Mounted, found: Listing, survey: Survey, ed
     }
   }
 
-  if moves.is_empty() { return }
+  if moves.is_empty() { return 0 }
   moving = plan.make(moves, space_without(tree, drive, found, arrivals))
   for move in moving.blocked {
     report.problem(
@@ -61,6 +68,7 @@ pub fn apply(edit tree: Tree, drive: Mounted, found: Listing, survey: Survey, ed
   }
 
   _ = take_steps(edit tree, drive, returns)
+  moving.ready.size - failures.size
 }
 
 // What takes up places on the drive, apart from the files that are about to move.

@@ -1,4 +1,5 @@
 // Brings one drive and the tree into agreement.
+import error
 import ./changes
 import ./discards
 import ./drives { Mounted }
@@ -8,6 +9,11 @@ import ./tree { Tree }
 
 pub fn run(edit tree: Tree, drive: Mounted, edit report: Report) {
   name = tree.catalog.drive(drive.id()).name
+  if drive.revision() < tree.catalog.drive(drive.id()).revision {
+    // Following it would undo all that has been rearranged since it was made.
+    fail error.other("{drive.path} is an old copy of this drive. {drives.advice_for_a_copy}")
+  }
+
   tree.catalog.drives[drive.id()].last_seen_at = drive.path
   moves.settle(edit tree, drive)
 
@@ -22,7 +28,13 @@ pub fn run(edit tree: Tree, drive: Mounted, edit report: Report) {
   changes.record(edit tree, drive.id(), differences, survey, edit report)
 
   // Deleting comes first, since it may free a place that a move needs.
-  discards.apply(edit tree, drive, found, survey, edit report)
-  moves.apply(edit tree, drive, found, survey, edit report)
+  deleted = discards.apply(edit tree, drive, found, survey, edit report)
+  moved = moves.apply(edit tree, drive, found, survey, edit report)
   tree.save()
+
+  // This comes last, since a full drive has no room for it until something has been deleted.
+  if deleted > 0 or moved > 0 {
+    tree.catalog.drives[drive.id()].revision = drive.advance_revision()
+    tree.save()
+  }
 }
