@@ -62,6 +62,17 @@ fn open_added(tree: Tree, path: Path) -> Mounted {
   fail error.other("{path} hasn't been added to this tree")
 }
 
+// Takes a drive's stand-ins out of the tree, with whatever was waiting. The drive isn't touched.
+pub fn forget(tree_path: Path, name: Str) {
+  var tree = Tree.open(tree_path)
+  drive = tree.catalog.drive_named(name) else fail error.other("no drive is called {name}")
+  files = tree.catalog.files_on(drive)
+  tree.retire(files, tree.survey())
+  tree.catalog.drives.retain((id, _) => id != drive)
+  tree.save()
+  say("Forgot {name} and its {files.size.with_noun("file")}.")
+}
+
 pub fn show_status(tree_path: Path) {
   tree = Tree.open(tree_path)
   for line in status.lines(tree.catalog, tree.survey()) { say(line) }

@@ -11,9 +11,10 @@ import ./report { Report }
 data Options { command: Command }
 
 type Command =
-  | add(tree: cli.File, drive: cli.File, Add)     // make stand-ins for a drive's files
+  | add(tree: cli.File, drive: cli.File, Add)  // make stand-ins for a drive's files
   | sync(tree: cli.File, drives: List<cli.File>)  // make the changes on the drives that are here
-  | status(tree: cli.File)                        // list what's waiting, and change nothing
+  | status(tree: cli.File)  // list what's waiting, and change nothing
+  | forget(tree: cli.File, name: Text)  // drop the stand-ins of a drive that's gone for good
 
 data Add {
   name: Text?,  // what to call the drive, if not by its folder's name
@@ -29,6 +30,7 @@ fn run(command: Command, edit report: Report) {
     :add(tree, drive, add) => commands.add(tree.path(), drive.path(), add.name, edit report)
     :sync(tree, drives) =>
       commands.sync(tree.path(), drives.map(drive => drive.path()), edit report)
+    :forget(tree, name) => commands.forget(tree.path(), name)
     :status(tree) => commands.show_status(tree.path())
   }
 }

@@ -338,3 +338,16 @@ test "an old backup of a drive doesn't undo the rearranging" with scenarios {
     expect standin("add tree backup").starts_with("Made 1 stand-in.")
   })
 }
+
+test "forgetting a drive removes its stand-ins and nothing else" with scenarios {
+  with_drives(() => {
+    drag("tree/d", "tree/Discard/d")
+    expect complaint("forget tree green").contains("no drive is called green")
+    expect standin("forget tree Blue") == "Forgot Blue and its 2 files.\n"
+    expect standin("sync tree") == "red has nothing waiting.\n"
+    expect files_in("tree") == ["2019/a", "2019/b", "c"]
+
+    _ = standin("add tree blue")
+    expect files_in("blue") == ["2019/a", "d"] and files_in("tree").has("d")
+  })
+}
