@@ -1,5 +1,6 @@
 // What the program remembers about each drive and each real file.
 import bytes { Bytes }
+import xxh
 import ./places { Place }
 import ./versions { Version }
 
@@ -39,6 +40,19 @@ pub data Drive { name: Text, last_seen_at: Text, revision: Int = 0 }
 pub data Catalog { drives: Map<DriveId, Drive> = Map(), entries: Map<FileId, Entry> = Map() }
 
 pub Catalog is Bytes { is_saved = true }
+
+// It's saved with a checksum, since a damaged catalog could send real files anywhere.
+pub fn Catalog.encode(self) -> List<u8> {
+  var saved = bytes.encode(self)
+  saved.extend(xxh.xxh64(saved).be_bytes())
+  saved
+}
+
+pub fn Catalog.decode(saved: [u8]) -> Catalog? {
+  end = try Size.of(saved.size - 8)
+  if saved.be64(end) != xxh.xxh64(saved[..end]) { return none }
+  bytes.try_decode<Catalog>(saved[..end])
+}
 
 pub fn Catalog.drive(self, id: DriveId) -> read Drive {
   @drives.get(id) else panic("every drive that's referred to is in the catalog")

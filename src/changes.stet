@@ -39,6 +39,13 @@ pub fn find(catalog: Catalog, drive: Mounted, found: Listing, edit report: Repor
   lost = expected.values()
     .filter(id => not accounted_for.has(id))
     .filter(id => not found.hides(catalog.entries[id].place(id)))
+  if not lost.is_empty() {
+    // A deletion that was cut short may not be on the disk yet.
+    remaining = Set.of(found.folders.map(folder => folder.path))
+    emptier = places.folders_of(lost.map(id => catalog.entries[id].place(id)))
+    drive.sync_folders(emptier.filter(folder => remaining.has(folder)))
+  }
+
   pair_up(catalog, lost, unexpected)
 }
 

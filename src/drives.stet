@@ -5,6 +5,7 @@ import file_details
 import io
 import json { Json }
 import system { FileTime }
+import unix { Metadata }
 import ./catalog { DriveId }
 import ./listing { Listing }
 import ./places { Place, marker_file }
@@ -73,7 +74,14 @@ pub fn Mounted.check_still_plugged_in(self) {
   if read_marker(@top)?.id != @id() { fail error.other("{@path} was unplugged") }
 }
 
-pub fn Mounted.has(self, place: Place) -> Bool { @top.exists(place.path()) }
+// No file has a name that the disk forbids, and none of ours is behind a link.
+fn Mounted.look_up(self, place: Place) -> Metadata? {
+  file_details.metadata_in(@top, place.path()) catch io.Error { reason: :invalid | :link, .. } {
+    none
+  }
+}
+
+pub fn Mounted.has(self, place: Place) -> Bool { @look_up(place) is not none }
 
 pub fn Mounted.version_of(self, place: Place) -> Version { versions.of(@top.open(place.path())) }
 
@@ -91,15 +99,27 @@ pub fn Mounted.make_folders_for(self, place: Place) {
   if not place.folder.is_empty() { @top.make_folders(place.folder, durable: false) }
 }
 
-// Fails if `to` is taken. The system checks that and renames in one step.
+// Fails if a file is at `to`. The system checks that and renames in one step.
 pub fn Mounted.rename(self, from: Place, to: Place) {
+  // The tree doesn't show empty folders, so the owner couldn't know that one had the name.
+  _ = @top.remove_folder_if_empty(to.path(), durable: false)
   @top.rename_new(from.path(), to.path(), durable: false)
 }
 
-pub fn Mounted.sync_folders_of(self, files: [Place]) {
-  @top.sync_all(places.folders_of(files))
+// On some disks, a crash in a rename leaves the file with both names. This drops the new one.
+pub fn Mounted.undo_half_rename(self, from: Place, to: Place) {
+  if from.without_case() == to.without_case() { return }
+  original = @look_up(from) else return
+  twin = @look_up(to) else return
+  if twin.is_same_file(original) and twin.links > 1 { @top.remove(to.path()) }
+}
+
+pub fn Mounted.sync_folders(self, folders: [Text]) {
+  @top.sync_all(folders)
   @top.sync()
 }
+
+pub fn Mounted.sync_folders_of(self, files: [Place]) { @sync_folders(places.folders_of(files)) }
 
 pub fn Mounted.remove_empty_folders_of(self, files: [Place]) {
   for folder in places.folders_of(files) {

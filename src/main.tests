@@ -1,6 +1,10 @@
 // These tests run the real main on a simulated machine.
 import file_details
-import server/scenarios { main_host, read_file, run_command, write_file }
+import io
+import sim
+import server/scenarios {
+  check_concurrent, main_host, power_loss, read_file, run_command, write_file,
+}
 import ./salon {
   complaint, drag, duplicate, edit_quietly, erase, files_in, film, standin, videos_on,
 }
@@ -147,6 +151,14 @@ test "a real file in the way holds up a move, and those that depend on it" with 
     _ = standin("sync tree red")
     expect videos_on("red")
       == ["2019/a = red/2019/a", "c = red/2019/b", "new = red/c", "newer = red/new"]
+  })
+}
+
+test "an empty folder on the drive doesn't hold up a move" with scenarios {
+  with_drives(() => {
+    main_host().run_function(() => io.make_folders("red/e"))
+    drag("tree/c", "tree/e")
+    expect standin("sync tree red") == "red: moved c -> e\n{all_done}"
   })
 }
 
@@ -349,5 +361,118 @@ test "forgetting a drive removes its stand-ins and nothing else" with scenarios 
 
     _ = standin("add tree blue")
     expect files_in("blue") == ["2019/a", "d"] and files_in("tree").has("d")
+  })
+}
+
+test "whatever cuts an add short, running it again makes each stand-in once" with scenarios {
+  set_time_limit(120s)
+  scenarios.run(main, autostart: false, () => {
+    film(["red/2019/a", "red/c"])
+    _ = simulate(() => run_command("add tree red"))
+    _ = standin("add tree red")
+    power_loss()
+    expect standin("status tree") == "red has nothing waiting.\n"
+    expect files_in("tree") == ["2019/a", "c"]
+  })
+}
+
+test "whatever cuts the moves short, no video is lost and the next sync finishes" with scenarios {
+  set_time_limit(120s)
+  with_drives(() => {
+    rotate_red()
+    _ = simulate(() => run_command("sync tree red"))
+
+    // Until the next sync, a torn rename may leave a video with both of its names.
+    contents = Set.of(files_in("red").filter_map(path => read_file("red/{path}")))
+    expect contents.keys().sorted() == ["red/2019/a", "red/2019/b", "red/c"]
+
+    _ = standin("sync tree red")
+    power_loss()
+    expect videos_on("red") == rotated
+    expect files_in("tree") == ["2019", "a (Blue)", "c/a", "c/b", "d"]
+  })
+}
+
+test "a move that was cut short can still be taken back" with scenarios {
+  set_time_limit(120s)
+  with_drives(() => {
+    drag("tree/c", "tree/x/e")
+    _ = simulate(() => run_command("sync tree red"))
+    drag("tree/x/e", "tree/c")
+    _ = standin("sync tree red")
+    expect videos_on("red") == ["2019/a = red/2019/a", "2019/b = red/2019/b", "c = red/c"]
+  })
+}
+
+test "whatever cuts the discards short, the changed file is kept" with scenarios {
+  set_time_limit(120s)
+  with_drives(() => {
+    drag("tree/c", "tree/Discard/c")
+    drag("tree/2019/b", "tree/Discard/b")
+    edit_quietly("red/c", "new")
+    _ = simulate(() => run_command("sync tree red"))
+    _ = run_command("sync tree red")  // It complains of the change, unless the first one did.
+    power_loss()
+    expect standin("sync tree red") == all_done
+    expect videos_on("red") == ["2019/a = red/2019/a", "c = new/c"]
+    expect files_in("tree") == ["2019/a", "2019/a (Blue)", "c", "d"]
+  })
+}
+
+table Concurrent | arguments: Str {
+  sync_red       | "sync tree red"
+  status         | "status tree"
+  add_green      | "add tree green"
+  forget         | "forget tree Blue"
+}
+
+test "two commands at once act as if one ran after the other" with scenarios {
+  set_time_limit(120s)
+  with_drives(() => {
+    film(["green/c"])
+    drag("tree/c", "tree/e")
+    check_concurrent("sync tree red", each(Concurrent.all).arguments, reads: ["status tree"])
+  })
+}
+
+// Pauses a sync before one of its file operations, and does `meanwhile`. Returns false if the sync
+// had ended first, in which case that's done afterward.
+fn during_sync(operation: Int, meanwhile: concurrent fn() fails io.Error) -> Bool {
+  (_, interrupted) = sim.pause_at_file_operation(
+    operation,
+    1m,
+    () => run_command("sync tree red"),
+    _ => meanwhile() catch e { panic("{e}") },
+  )
+  if interrupted is none { meanwhile() }
+  interrupted is not none
+}
+
+const most_operations = 500
+
+test "a stand-in that's moved during a sync is neither missed nor made twice" with scenarios {
+  set_time_limit(120s)
+  with_drives(() => {
+    operation = each(1..=most_operations)
+    was_during = during_sync(operation, () => drag("tree/2019/b", "tree/a"))
+    if operation == most_operations { expect not was_during }
+    _ = standin("sync tree red")
+    expect files_in("tree") == ["2019/a", "2019/a (Blue)", "a", "c", "d"]
+    expect files_in("red") == ["2019/a", "a", "c"]
+  })
+}
+
+test "a video that takes a move's place during a sync isn't overwritten" with scenarios {
+  set_time_limit(120s)
+  with_drives(() => {
+    drag("tree/c", "tree/e")
+    operation = each(1..=most_operations)
+    was_during = during_sync(operation, () => {
+      if read_file("red/e") is none { film(["red/e"]) } else { film(["red/late"]) }
+    })
+
+    if operation == most_operations { expect not was_during }
+    expect videos_on("red")[2..] == ["c = red/c", "e = red/e"]
+      or videos_on("red")[2..] == ["e = red/c", "late = red/late"]
   })
 }

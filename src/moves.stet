@@ -130,12 +130,16 @@ pub fn settle(edit tree: Tree, drive: Mounted) {
 
   var done = List<Move>()
   for move in moves {
+    drive.undo_half_rename(move.from, move.to)
     if not drive.has(move.from) and drive.has(move.to) { done.push(move) }
   }
 
   drive.sync_folders_of(done.map(move => move.to))
   drive.sync_folders_of(done.map(move => move.from))
   drive.remove_empty_folders_of(moves.flat_map(move => [move.from, move.to]))
+
+  // A folder that came back after a power cut could be in the way of the next round.
+  drive.sync_folders_of(done.map(move => move.from))
   drive.check_still_plugged_in()
 
   for move in done {

@@ -1,5 +1,6 @@
 // Where a file is, below the top of a drive or of the tree, and how to find a free name there.
 import system
+import unicode
 
 pub const discard_folder = "Discard"
 pub const state_folder = ".standin"       // at the top of a tree
@@ -18,6 +19,11 @@ pub fn Place.of(path: Str) -> Place {
 }
 
 pub fn Place.path(self) -> Text { join(@folder, @name) }
+
+// Most portable drives ignore case, and so take two places for one if these are equal.
+pub fn Place.without_case(self) -> Place {
+  Place { folder: unicode.name_key(@folder), name: unicode.name_key(@name) }
+}
 
 pub fn join(folder: Str, name: Str) -> Text {
   if folder.is_empty() { name } else { "{folder}/{name}" }
@@ -58,7 +64,12 @@ const system_names: List<Text> = [
 
 // Whether this name, at the top of a drive or a tree, belongs to this program or to a system.
 pub fn is_reserved(name: Str) -> Bool {
-  name.starts_with(state_folder) or name.starts_with(".Trash") or system_names.has(name)
+  is_marker_draft = name.starts_with(".{marker_file}.")  // An interrupted save leaves one.
+  name == state_folder
+    or name == marker_file
+    or is_marker_draft
+    or name.starts_with(".Trash")
+    or system_names.has(name)
 }
 
 // The paths that files and their folders take up.

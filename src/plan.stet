@@ -1,6 +1,5 @@
 // Arranges a drive's moves so that none needs a place that's taken. Files that are in the way of a
 // move are parked first. After that the moves don't depend on each other, even if they were a swap.
-import unicode
 import ./catalog { FileId }
 import ./places { Place, Space }
 
@@ -16,10 +15,12 @@ pub data Plan {
 pub fn make(moves: [Move], take staying: Space) -> Plan {
   blocked = blocked_ids(moves, staying)
   ready = moves.filter(move => not blocked.has(move.id))
-  var wanted = Space.new()
-  for move in ready { wanted.add(without_case(move.to)) }
 
-  in_the_way = ready.filter(move => not wanted.has_room_for(without_case(move.from)))
+  // On a drive that ignores case, a.mp4 is in the way of its own rename to A.mp4.
+  var wanted = Space.new()
+  for move in ready { wanted.add(move.to.without_case()) }
+
+  in_the_way = ready.filter(move => not wanted.has_room_for(move.from.without_case()))
   Plan {
     to_park: in_the_way.map(move => move.id),
     blocked: moves.filter(move => blocked.has(move.id)),
@@ -51,9 +52,4 @@ fn blocked_ids(moves: [Move], take staying: Space) -> Set<FileId> {
 
     if blocked.size == blocked_before { return blocked }
   }
-}
-
-// Most portable drives ignore case, so there a.mp4 is in the way of its own rename to A.mp4.
-fn without_case(place: Place) -> Place {
-  Place { folder: unicode.name_key(place.folder), name: unicode.name_key(place.name) }
 }

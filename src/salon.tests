@@ -30,7 +30,7 @@ pub fn files_in(top: Path) -> List<Text> {
   main_host().run_function(() => {
     io
       .walk(top, below => below != ".standin")
-      .filter(entry => entry.stat.kind == :file and entry.name != ".standin-drive")
+      .filter(entry => entry.stat.kind == :file and not entry.name.contains(".standin-drive"))
       .map(entry => entry.name)
       .sorted()
   })

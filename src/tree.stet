@@ -1,5 +1,4 @@
 // The combined tree of stand-ins, and the catalog that's kept inside it.
-import bytes
 import error
 import file_details
 import io
@@ -32,7 +31,7 @@ pub fn Tree.open_or_create(path: Path) -> Tree {
     }
 
     top.make_folders(state_folder)
-    top.save(catalog_file, bytes.encode(Catalog {}))
+    top.save(catalog_file, Catalog {}.encode())
   }
 
   Tree { catalog: load(top), top, lock }
@@ -43,12 +42,12 @@ fn load(top: io.Folder) -> Catalog {
     fail error.other("{top.name} isn't a tree of stand-ins. Start one with `standin add`")
   }
 
-  bytes.try_decode<Catalog>(saved) else fail error.other("{top.name_of(catalog_file)} is damaged")
+  Catalog.decode(saved) else fail error.other("{top.name_of(catalog_file)} is damaged")
 }
 
 pub fn Tree.reload(edit self) { @catalog = load(@top) }
 
-pub fn Tree.save(self) { @top.save(catalog_file, bytes.encode(@catalog)) }
+pub fn Tree.save(self) { @top.save(catalog_file, @catalog.encode()) }
 
 pub data StandIn { place: Place, is_stale: Bool }  // stale: with the wrong size or date
 
@@ -182,11 +181,11 @@ pub fn Tree.refresh(self, survey: Survey) {
 // Makes a stand-in for each file that has none, and returns their number.
 pub fn Tree.make_missing(edit self, edit survey: Survey) -> Int {
   @top.make_folders(discard_folder)
+  if @top.exists(drafts_folder) { @finish_drafts() }  // The last run was cut short.
   missing = @catalog.entries.keys().filter(id => not survey.stand_ins.has(id))
   if missing.is_empty() { return 0 }
 
   // They're drafted out of sight and synced, so that a crash can't leave half of one in the tree.
-  @top.remove_tree(drafts_folder)
   @top.make_folders(drafts_folder)
   drafts = @top.subfolder(drafts_folder)
   for id in missing {
@@ -207,6 +206,12 @@ pub fn Tree.make_missing(edit self, edit survey: Survey) -> Int {
     survey.stand_ins[id] = [StandIn { place: entry.shown, is_stale: false }]
   }
 
-  @top.sync_tree()
+  @finish_drafts()
   missing.size
+}
+
+// Makes the new stand-ins' places durable, and drops any draft that didn't get one.
+fn Tree.finish_drafts(self) {
+  @top.sync_tree()
+  @top.remove_tree(drafts_folder)
 }

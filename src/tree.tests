@@ -51,6 +51,17 @@ test "real data is found even at the end of a stand-in" {
   expect not stand_ins.is_surely(io.open("tree/a/video"), id)
 }
 
+test "damage to any byte of the catalog is noticed" {
+  (tree, _) = small_tree()
+  var saved = tree.catalog.encode()
+  expect Catalog.decode(saved) == tree.catalog
+  for at in 0..saved.size {
+    saved[at] ^= 1
+    expect Catalog.decode(saved) is none and Catalog.decode(saved[..at]) is none
+    saved[at] ^= 1
+  }
+}
+
 test "a folder with files in it doesn't become a tree" {
   io.make_folders("drive/videos")
   expect Tree.open_or_create("drive") fails _
