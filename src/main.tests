@@ -6,7 +6,8 @@ import server/scenarios {
   check_concurrent, main_host, power_loss, read_file, run_command, write_file,
 }
 import ./salon {
-  complaint, drag, duplicate, edit_quietly, erase, files_in, film, standin, videos_on,
+  complaint, drag, duplicate, edit_quietly, erase, files_in, film, remove_empty_folders, standin,
+  videos_on,
 }
 
 const all_done = "red has nothing waiting.\nBlue has nothing waiting.\n"
@@ -474,5 +475,99 @@ test "a video that takes a move's place during a sync isn't overwritten" with sc
     if operation == most_operations { expect not was_during }
     expect videos_on("red")[2..] == ["c = red/c", "e = red/e"]
       or videos_on("red")[2..] == ["e = red/c", "late = red/late"]
+  })
+}
+
+// A model of the spec, in which a stand-in's path is simply what the owner wants.
+data Video { drive: Text, path: Text, contents: Text, stand_in: Text, was_edited: Bool = false }
+
+table Spot  | path: Str {
+  a         | "a"
+  b         | "b"
+  c         | "c"
+  in_a      | "a/x"
+  in_e      | "e/x"
+  discarded | "Discard/a"
+  deep      | "Discard/e/x"
+}
+
+type Which = Int where 0 <= it < 4
+type Act = rearrange(Which, Spot) | retouch(Which) | plug_in(is_red: Bool)
+
+fn overlap(a: Str, b: Str) -> Bool { "{a}/".starts_with("{b}/") or "{b}/".starts_with("{a}/") }
+
+// The model has no labels for names that are taken, so it keeps an edited video's own place free.
+fn is_free_for(videos: [Video], video: Video, path: Str) -> Bool {
+  videos.all(other => {
+    other == video
+      or not (overlap(path, other.stand_in) or (other.was_edited and overlap(path, other.path)))
+  })
+}
+
+fn model_sync(edit videos: List<Video>, drive: Str) {
+  videos.retain(video => {
+    video.drive != drive or not video.stand_in.starts_with("Discard/") or video.was_edited
+  })
+
+  for edit video in videos {
+    if video.drive != drive { continue }
+    if video.stand_in.starts_with("Discard/") { video.stand_in = video.path }
+    video.path = video.stand_in
+    video.was_edited = false
+  }
+}
+
+fn play(edit videos: List<Video>, act: Act) {
+  match act {
+    :rearrange(which, spot) => {
+      if which >= videos.size or not is_free_for(videos, videos[which], spot.path) { return }
+      drag("tree/{videos[which].stand_in}", "tree/in hand")
+      remove_empty_folders("tree", ["a", "e", "Discard/e"])
+      drag("tree/in hand", "tree/{spot.path}")
+      videos[which].stand_in = spot.path
+    }
+    :retouch(which) => {
+      if which >= videos.size or not is_free_for(videos, videos[which], videos[which].path) {
+        return
+      }
+
+      edit video = videos[which]
+      video.contents.add("+")
+      video.was_edited = true
+      write_file("{video.drive}/{video.path}", video.contents)
+    }
+    :plug_in(is_red) => {
+      drive = if is_red { "red" } else { "blue" }
+      keeps_one = videos.any(video => {
+        video.drive == drive and video.was_edited and video.stand_in.starts_with("Discard/")
+      })
+
+      expect run_command("sync tree {drive}").exit_code == if keeps_one { 1 } else { 0 }
+      model_sync(edit videos, drive)
+    }
+  }
+}
+
+test "any rearranging ends as a simple model says" (acts: List<Act>) with scenarios {
+  set_time_limit(120s)
+  scenarios.run(main, autostart: false, () => {
+    var videos = [("red", "a"), ("red", "b"), ("red", "e/x"), ("blue", "c")].map(
+      ((drive, path)) => {
+        Video { drive, path, contents: "{drive}/{path}", stand_in: path }
+      }
+    )
+    film(["red/a", "red/b", "red/e/x", "blue/c"])
+    _ = standin("add tree red")
+    _ = standin("add tree blue")
+
+    for act in acts + [:plug_in(true), :plug_in(false)] {
+      play(edit videos, act)
+      expect files_in("tree") == videos.map(video => video.stand_in).sorted()
+      on = Map.of_pairs([("red", videos_on("red")), ("blue", videos_on("blue"))])
+      for drive, found in on {
+        expected = videos.filter(video => video.drive == drive)
+        expect found.sorted() == expected.map(video => "{video.path} = {video.contents}").sorted()
+      }
+    }
   })
 }

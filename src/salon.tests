@@ -81,3 +81,11 @@ pub fn duplicate(from: Str, to: Str) {
     here.sync(Place.of(to).folder)
   })
 }
+
+pub fn remove_empty_folders(top: Path, folders: [Str]) {
+  main_host().run_function(() => {
+    for folder in folders {
+      _ = io.Folder.open_to_edit(top).remove_folder_if_empty(folder)
+    }
+  })
+}
