@@ -34,7 +34,7 @@ pub fn add(tree_path: Path, drive_path: Path, given_name: Text?, edit report: Re
   drive = Mounted.open_or_mark(drive_path)
   _ = tree.catalog.drives.get_or_insert(drive.id(), Drive { name, last_seen_at: drive.path })
   visit.run(edit tree, drive, edit report)
-  finish(edit tree)
+  finish(edit tree, edit report)
 }
 
 // Visits the drives at these paths, or if there are none, all that can be found.
@@ -54,7 +54,7 @@ pub fn sync(tree_path: Path, drive_paths: [Path], edit report: Report) {
     }
   }
 
-  finish(edit tree)
+  finish(edit tree, edit report)
 }
 
 fn open_added(tree: Tree, path: Path) -> Mounted {
@@ -73,16 +73,17 @@ pub fn forget(tree_path: Path, name: Str) {
   say("Forgot {name} and its {files.size.with_noun("file")}.")
 }
 
-pub fn show_status(tree_path: Path) {
+pub fn show_status(tree_path: Path, edit report: Report) {
   tree = Tree.open(tree_path)
-  for line in status.lines(tree.catalog, tree.survey()) { say(line) }
+  report.set_waiting(status.lines(tree.catalog, tree.survey()))
 }
 
-fn finish(edit tree: Tree) {
+// Puts the stand-ins in order, which needs no drive, and lists what's waiting.
+fn finish(edit tree: Tree, edit report: Report) {
   var survey = tree.survey()
   tree.remove_discarded_copies(edit survey)
   tree.refresh(survey)
   made = tree.make_missing(edit survey)
   if made > 0 { say("Made {made.with_noun("stand-in")}.") }
-  for line in status.lines(tree.catalog, survey) { say(line) }
+  report.set_waiting(status.lines(tree.catalog, survey))
 }

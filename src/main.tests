@@ -3,7 +3,7 @@ import file_details
 import io
 import sim
 import server/scenarios {
-  check_concurrent, main_host, power_loss, read_file, run_command, write_file,
+  check_concurrent, main_host, power_loss, read_file, run_command, start_command, wait, write_file,
 }
 import ./salon {
   complaint, drag, duplicate, edit_quietly, erase, files_in, film, remove_empty_folders, standin,
@@ -362,6 +362,38 @@ test "forgetting a drive removes its stand-ins and nothing else" with scenarios 
 
     _ = standin("add tree blue")
     expect files_in("blue") == ["2019/a", "d"] and files_in("tree").has("d")
+  })
+}
+
+test "watch makes the changes as drives come and go, and doesn't repeat itself" with scenarios {
+  with_drives(() => {
+    drag("blue", "drawer")
+    watcher = start_command("watch tree")
+    wait(10s)
+    drag("tree/c", "tree/e")
+    drag("tree/d", "tree/Discard/d")
+    wait(10s)
+    expect files_in("red").has("e") and standin("status tree").contains("delete d")
+
+    drag("drawer", "blue")
+    wait(10s)
+    expect files_in("blue") == ["2019/a"]
+
+    film(["red/new"])
+    wait(11m)
+    expect watcher.stdout().lines() == [
+      "red has nothing waiting.",
+      "Blue has nothing waiting.",
+      "red: moved c -> e",
+      "red has nothing waiting.",
+      "Blue has 1 change waiting:",
+      "  delete d (6 B)",
+      "Blue: deleted d (6 B)",
+      "red has nothing waiting.",
+      "Blue has nothing waiting.",
+      "Made 1 stand-in.",
+    ]
+    watcher.signal(:kill)
   })
 }
 

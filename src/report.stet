@@ -1,12 +1,22 @@
 // What the owner is told.
+import io
 import printf
 
-// What was done is printed at once. Problems are kept for the end, where she'll see them.
-pub type Report { pub readonly problems: List<Text> = [] }
+// What was done is said at once. What's waiting and what went wrong are kept for the end.
+pub type Report { waiting: List<Text> = [], problems: List<Text> = [] }
 
 pub fn Report.new() -> Report { Report {} }
 
-pub fn Report.problem(edit self, message: Str) { @problems.push(printable(message)) }
+pub fn Report.set_waiting(edit self, take lines: List<Text>) { @waiting = lines }
+
+pub fn Report.problem(edit self, message: Str) { @problems.push(message) }
+
+pub fn Report.has_problems(self) -> Bool { not @problems.is_empty() }
+
+pub fn Report.print(self) {
+  for line in @waiting { say(line) }
+  for problem in @problems { io.print_error("standin: {printable(problem)}") }
+}
 
 pub fn say(line: Str) { Console.print(printable(line)) }
 
