@@ -1,0 +1,24 @@
+#!/bin/sh
+# Sorts a drive of 20,000 files, or as many as FILES says. It starts in an empty folder.
+set -eu
+
+per_folder=$((${FILES:-20000} / 4))
+for folder in a b c d; do
+  mkdir -p "drive/$folder"
+  (cd "drive/$folder" && seq "$per_folder" | xargs truncate -s "$(printf %d "'$folder")")
+done
+"$PROGRAM" add tree drive > out
+
+# Two folders trade places, one is renamed and one is discarded. The sizes tell them apart.
+mv tree/a tree/spare
+mv tree/b tree/a
+mv tree/spare tree/b
+mv tree/c tree/e
+mv tree/d tree/Discard/
+"$PROGRAM" sync tree > out
+
+sizes=$(cd drive && stat -c '%n %s' -- */1 | xargs)
+[ "$sizes" = 'a/1 98 b/1 97 e/1 99' ]
+[ "$(ls drive | xargs)" = 'a b e' ]
+[ "$(ls drive/a drive/b drive/e | grep -c '^[0-9]')" = $((per_folder * 3)) ]
+[ "$("$PROGRAM" sync tree)" = 'drive has nothing waiting.' ]
