@@ -47,11 +47,14 @@ pub fn sync(tree_path: Path, drive_paths: [Path], edit report: Report) {
   }
 
   for drive in present {
-    if not visited.add(drive.id()) { continue }
+    if visited.has(drive.id()) { continue }  // A disk can be mounted in two places.
     visit.run(edit tree, drive, edit report) catch e {
       report.problem("{tree.catalog.drive(drive.id()).name}: {e}")
       tree.reload()  // The visit may have left the catalog half changed.
+      continue
     }
+
+    visited.add(drive.id())
   }
 
   finish(edit tree, edit report)

@@ -163,6 +163,30 @@ test "an empty folder on the drive doesn't hold up a move" with scenarios {
   })
 }
 
+test "a parked file that can't arrive goes back, or is listed as waiting" with scenarios {
+  with_drives(() => {
+    main_host().run_function(() => file_details.make_folder("red/locked", 0o555))
+    drag("tree/c", "tree/locked/c")
+    drag("tree/2019/b", "tree/c")
+    expect complaint("sync tree red").starts_with("standin: red: can't move c -> locked/c: ")
+    expect videos_on("red")[1].starts_with("Being moved/")
+    expect standin("status tree").contains("/c -> locked/c")
+
+    drag("tree/locked/c", "tree/e")
+    _ = standin("sync tree red")
+    expect videos_on("red") == ["2019/a = red/2019/a", "c = red/2019/b", "e = red/c"]
+
+    // Here both moves fail, so the old place is still free. The first failure took its empty
+    // folder.
+    main_host().run_function(() => file_details.make_folder("red/locked", 0o555))
+    main_host().run_function(() => file_details.chmod("red/2019", 0o555))
+    drag("tree/e", "tree/locked/e")
+    drag("tree/2019/a", "tree/e")
+    expect complaint("sync tree red").lines().size == 2
+    expect videos_on("red") == ["2019/a = red/2019/a", "c = red/2019/b", "e = red/c"]
+  })
+}
+
 test "on a drive that ignores case, a rename may change just that" with scenarios {
   with_drives(() => {
     main_host().edit_disk(disk => { disk.ignores_case = true })
@@ -347,6 +371,10 @@ test "an old backup of a drive doesn't undo the rearranging" with scenarios {
     expect complaint("add tree backup").contains("first delete its .standin-drive")
     expect files_in("tree") == before and files_in("backup") == ["c"]
 
+    drag("tree/e", "tree/f")
+    expect complaint("sync tree backup red").contains("is an old copy")
+    expect files_in("red").has("f")
+
     erase("backup/.standin-drive")
     expect standin("add tree backup").starts_with("Made 1 stand-in.")
   })
@@ -507,6 +535,27 @@ test "a video that takes a move's place during a sync isn't overwritten" with sc
     if operation == most_operations { expect not was_during }
     expect videos_on("red")[2..] == ["c = red/c", "e = red/e"]
       or videos_on("red")[2..] == ["e = red/c", "late = red/late"]
+  })
+}
+
+test "a change of heart or an edit during a sync saves a file" with scenarios {
+  set_time_limit(120s)
+  with_drives(() => {
+    drag("tree/2019/b", "tree/Discard/b")
+    drag("tree/c", "tree/Discard/c")
+    operation = each(1..=most_operations)
+    takes_it_back = each(true, false)
+
+    // 2019/b is deleted first, so c's turn hasn't come while that's still there.
+    was_during = during_sync(operation, () => {
+      if read_file("red/2019/b") is none { return }
+      film(["was in time"])
+      if takes_it_back { drag("tree/Discard/c", "tree/c") } else { write_file("red/c", "recut") }
+    })
+
+    if operation == most_operations { expect not was_during }
+    _ = run_command("sync tree red")
+    expect files_in("red").has("c") == (read_file("was in time") is not none)
   })
 }
 
