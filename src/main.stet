@@ -1,9 +1,11 @@
 // standin: sort the files on drives that aren't plugged in.
 import cli
+import io
 import ./commands
 import ./discards
 import ./drives
 import ./report { Report }
+import ./tree
 import ./watch
 
 // Keeps a tree of weightless stand-ins for the files on your drives. Move or rename them, or put
@@ -24,16 +26,42 @@ data Add {
 Options is cli.Cli { command as "COMMAND" }
 Add is cli.Cli { name as "--name NAME" }
 
+// These are all the ways in which a file can be changed. The calls of std's can't replace or remove
+// a file, apart from `save`, and each of the program's own has a check for what it touches.
+claim never uses files except [
+  files.read,
+  io.Folder.open_to_edit,
+  io.Folder.open_or_create,
+  io.Folder.lock,
+  io.Folder.sync,
+  io.Folder.sync_all,
+  io.Folder.sync_tree,
+  io.Folder.make_folders,
+  io.Folder.remove_folder_if_empty,
+  io.Folder.rename_new,
+  io.Folder.save_new,
+  io.Folder.save,
+  drives.Mounted.delete,
+  drives.Mounted.undo_half_rename,
+  tree.make_draft,
+  tree.Tree.finish_drafts,
+  tree.Tree.refresh,
+  tree.Tree.remove_stand_in,
+]
+
+claim before io.Folder.save(_, path, _, _, _) {
+  path == ".standin/catalog" or path == ".standin-drive"
+}
+
 claim never uses drives.Mounted.delete except [discards.delete_if_allowed]
 
 fn run(command: Command, edit report: Report) {
   match command {
-    :add(tree, drive, add) => commands.add(tree.path(), drive.path(), add.name, edit report)
-    :sync(tree, drives) =>
-      commands.sync(tree.path(), drives.map(drive => drive.path()), edit report)
-    :forget(tree, name) => commands.forget(tree.path(), name)
-    :status(tree) => commands.show_status(tree.path(), edit report)
-    :watch(tree) => watch.run(tree.path())
+    :add(top, drive, add) => commands.add(top.path(), drive.path(), add.name, edit report)
+    :sync(top, named) => commands.sync(top.path(), named.map(drive => drive.path()), edit report)
+    :watch(top) => watch.run(top.path())
+    :status(top) => commands.show_status(top.path(), edit report)
+    :forget(top, name) => commands.forget(top.path(), name)
   }
 }
 

@@ -7,6 +7,7 @@ import ./catalog { Catalog, FileId }
 import ./listing
 import ./places { Place, Space, discard_folder, state_folder }
 import ./stand_ins
+import ./versions { Content }
 
 const catalog_file = "{state_folder}/catalog"
 const drafts_folder = "{state_folder}/drafts"
@@ -193,7 +194,7 @@ pub fn Tree.make_missing(edit self, edit survey: Survey) -> Int {
     name = @catalog.drives[entry.drive].name
     entry.shown = survey.space.free_place(entry.home, name)
     survey.space.add(entry.shown)
-    stand_ins.make(drafts.create_new("{Int(id)}", none), id, entry.version.content)
+    make_draft(drafts, id, entry.version.content)
   }
 
   drafts.sync_tree()
@@ -208,6 +209,13 @@ pub fn Tree.make_missing(edit self, edit survey: Survey) -> Int {
 
   @finish_drafts()
   missing.size
+}
+
+fn make_draft(drafts: io.Folder, id: FileId, content: Content) {
+  file = drafts.create_new("{Int(id)}", replacing: none)
+  stand_ins.make(file, id, content) catch io.Error { reason: :unsupported, .. } {
+    fail error.other("the tree needs a disk with extended attributes, such as ext4 or Btrfs")
+  }
 }
 
 // Makes the new stand-ins' places durable, and drops any draft that didn't get one.

@@ -1,6 +1,6 @@
 import system { FakeDisk, FileTime }
 import ./catalog { Drive, DriveId }
-import ./versions { Content, Version }
+import ./versions { Version }
 
 with Fs, Disk, FileInfo, FileControl = FakeDisk.new()
 
@@ -16,7 +16,8 @@ fn small_tree() -> (Tree, FileId) {
   version = Version { content: video, touched: filmed }
   tree.catalog.add_file(drive, home, version)
   var survey = tree.survey()
-  expect tree.make_missing(edit survey) == 1
+  made = tree.make_missing(edit survey)
+  expect made == 1
   id = tree.catalog.entries.keys()[0]
   (tree, id)
 }
@@ -66,4 +67,16 @@ test "a folder with files in it doesn't become a tree" {
   io.make_folders("drive/videos")
   expect Tree.open_or_create("drive") fails _
   expect io.list_names("drive") == ["videos"]
+}
+
+test "a disk with no attributes gets no stand-ins, and the message says why" {
+  FileControl.set_attribute.answer_next(:failed(:unsupported))
+  message = {
+    _ = small_tree()
+    ""
+  } catch e {
+    "{e}"
+  }
+
+  expect message.contains("extended attributes") and not io.exists("tree/a/video")
 }
