@@ -18,3 +18,28 @@
 6. Whatever still waits for a drive is listed.
 
 ## Other rules
+- A change is a different size, modification time or sample (64 KiB from the start, the middle and
+  the end), or a later ctime. So a chmod, or a change to another hard link, also saves a discarded
+  file once. On FAT and exFAT, which keep no ctime, an edit that hides from the rest is missed.
+- A discarded file that has been moved on its drive counts as changed. One that's open for writing
+  waits.
+- A file that was moved on its drive is known by its size, time and sample, if no other file that's
+  missing or new has the same. Its stand-in follows it, unless that was moved too, and then the tree
+  wins.
+- A move waits if a real file has its place, and so do the moves that depend on it. Moving or
+  renaming either stand-in settles it.
+- Files that trade places pass through `Being moved` on the drive. One stays there, listed as
+  waiting, only after an interruption, or if it can reach neither its new place nor its old one.
+- Empty folders aren't mirrored. A folder on a drive is removed if it's empty after a move or a
+  deletion from it, or after a failed move into it, or when a file needs its name.
+- A copy of a stand-in doesn't copy the video. The one that's still in its place counts. If none is
+  and several are outside Discard, the move waits. Discarding a copy removes only that copy.
+- Real files in the tree, including stand-ins that were saved over, are listed and left alone.
+- Stand-ins are read-only. One that's found on a drive is reported, if it kept its attribute.
+- Hidden files get stand-ins. Links, devices, other mounts, nested drives and trees don't, and nor
+  do the system's folders at the top, such as `lost+found` and `.Trash-1000`.
+- A drive's own `Discard` folder is shown as `Discard (Blue)`. A name that's too long for the tree
+  is cut and labeled.
+- A drive is looked for where it was last seen, and on each mounted device. Name any other place.
+- A backup that has the drive's marker passes for the drive until a sync moves or deletes something
+  on one of the two. From then on the other is refused.

@@ -26,8 +26,8 @@ data Add {
 Options is cli.Cli { command as "COMMAND" }
 Add is cli.Cli { name as "--name NAME" }
 
-// These are all the ways in which a file can be changed. The calls of std's can't replace or remove
-// a file, apart from `save`, and each of the program's own has a check for what it touches.
+// These are all the ways in which a file can be changed. Of std's calls, only `save` can replace
+// one. The program's own either check what they touch, or keep to the folder of drafts.
 claim never uses files except [
   files.read,
   io.Folder.open_to_edit,
