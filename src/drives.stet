@@ -83,6 +83,10 @@ fn Mounted.look_up(self, place: Place) -> Metadata? {
 
 pub fn Mounted.has(self, place: Place) -> Bool { @look_up(place) is not none }
 
+pub fn Mounted.check_no_file_at(self, place: Place) {
+  if @look_up(place)?.kind == :file { fail @top.error(place.path(), :exists) }
+}
+
 pub fn Mounted.version_of(self, place: Place) -> Version { versions.of(@top.open(place.path())) }
 
 pub fn Mounted.is_stand_in(self, place: Place) -> Bool {

@@ -187,6 +187,21 @@ test "a parked file that can't arrive goes back, or is listed as waiting" with s
   })
 }
 
+test "the owner's own hard link isn't taken for half a rename" with scenarios {
+  with_drives(() => {
+    main_host().run_function(() => {
+      file_details.make_hard_link("red/c", "red/twin")
+      file_details.make_folder("red/locked", 0o555)
+    })
+
+    _ = standin("sync tree red")
+    drag("tree/c", "tree/locked/c")
+    drag("tree/twin", "tree/c")
+    _ = complaint("sync tree red")
+    expect files_in("red").has("c") and files_in("red").size == 4
+  })
+}
+
 test "on a drive that ignores case, a rename may change just that" with scenarios {
   with_drives(() => {
     main_host().edit_disk(disk => { disk.ignores_case = true })

@@ -87,7 +87,17 @@ fn space_without(tree: Tree, drive: Mounted, found: Listing, moving: Map<FileId,
 fn take_steps(edit tree: Tree, drive: Mounted, steps: Map<FileId, Step>) -> Map<FileId, io.Error> {
   var failures = Map<FileId, io.Error>()
   if steps.is_empty() { return failures }
-  for id, step in steps { tree.catalog.entries[id].under_way = step }
+  for id, step in steps {
+    // `settle` takes a file at a saved step's destination for that step's work.
+    edit entry = tree.catalog.entries[id]
+    drive.check_no_file_at(entry.after(step).place(id)) catch failure {
+      failures[id] = failure
+      continue
+    }
+
+    entry.under_way = step
+  }
+
   tree.save()
 
   var prepared = List<Move>()
