@@ -486,8 +486,16 @@ test "whatever cuts the discards short, the changed file is kept" with scenarios
     drag("tree/c", "tree/Discard/c")
     drag("tree/2019/b", "tree/Discard/b")
     edit_quietly("red/c", "new")
-    _ = simulate(() => run_command("sync tree red"))
-    _ = run_command("sync tree red")  // It complains of the change, unless the first one did.
+    first = simulate(() => run_command("sync tree red"))
+    second = run_command("sync tree red")  // It complains of the change, unless the first one did.
+
+    // A power cut can undo a deletion and keep the ctime that it set, which counts as a change.
+    if second.stderr.contains("kept 2019/b") {
+      expect first.exit_code == 137
+      drag("tree/2019/b", "tree/Discard/b")
+      _ = standin("sync tree red")
+    }
+
     power_loss()
     expect standin("sync tree red") == all_done
     expect videos_on("red") == ["2019/a = red/2019/a", "c = new/c"]
