@@ -582,6 +582,23 @@ test "a change of heart or an edit during a sync saves a file" with scenarios {
   })
 }
 
+test "a file that's discarded and then edited during a sync is kept" with scenarios {
+  set_time_limit(120s)
+  with_drives(() => {
+    edit_quietly("red/c", "old")  // This gives the sync a reason to read the file.
+    operation = each(1..=most_operations)
+    was_during = during_sync(operation, () => {
+      drag("tree/c", "tree/Discard/c")
+      edit_quietly("red/c", "new")
+    })
+
+    if operation == most_operations { expect not was_during }
+    _ = run_command("sync tree red")
+    expect standin("sync tree red") == all_done
+    expect read_file("red/c") == "new/c" and files_in("tree").has("c")
+  })
+}
+
 // A model of the spec, in which a stand-in's path is simply what the owner wants.
 data Video { drive: Text, path: Text, contents: Text, stand_in: Text, was_edited: Bool = false }
 

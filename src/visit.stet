@@ -8,6 +8,11 @@ import ./report { Report }
 import ./tree { Tree }
 
 pub fn run(edit tree: Tree, drive: Mounted, edit report: Report) {
+  // The tree is looked at only after the drive's versions have been read. Otherwise a file could be
+  // discarded and edited in between, and the edit would pass for the version that was discarded.
+  claim before changes.find(_, _, _, _) { Tree.survey never called }
+  claim before changes.record(_, _, _, _, _) { changes.find returned _ and Tree.survey returned _ }
+
   name = tree.catalog.drive(drive.id()).name
   if drive.revision() < tree.catalog.drive(drive.id()).revision {
     // Following it would undo all that has been rearranged since it was made.
