@@ -73,7 +73,11 @@ pub fn Catalog.files_on(self, drive: DriveId) -> List<FileId> {
 // Ids are random, so that no stand-in of another tree, or from before the catalog was restored
 // from a backup, is taken for this file's.
 pub fn Catalog.add_file(edit self, drive: DriveId, home: Place, version: Version) {
+  claim every id, entry in old @entries { @entries.get(id) == entry }
+
   loop {
+    invariant identical(self, old self)
+
     id = FileId(Random.below(Int.max_value()))
     if not @entries.has(id) {
       @entries[id] = Entry { drive, home, shown: home, version }

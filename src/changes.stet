@@ -85,9 +85,23 @@ pub fn record(
   survey: Survey,
   edit report: Report,
 ) {
+  // An id is given a new version only if one of its stand-ins was seen outside Discard. So one that
+  // was discarded, even if it's out of the tree for now, never stands for a later version.
+  claim every id, before in old tree.catalog.entries {
+    if tree.catalog.entries.get(id) is some(entry) and entry.version != before.version {
+      survey.places_of(id).any(at => not at.is_discarded())
+    }
+  }
+
   name = tree.catalog.drive(drive).name
   var retired = List<FileId>(), new_files = copy changes.new_files
   for id, change in changes.known {
+    invariant every other, before in old tree.catalog.entries {
+      tree.catalog.entries.get(other) is some(entry)
+        and (entry.version == before.version
+          or survey.places_of(other).any(at => not at.is_discarded()))
+    }
+
     edit entry = tree.catalog.entries[id]
     path = entry.place(id).path()
     match (change, rules.wish(entry, survey.places_of(id))) {
@@ -125,6 +139,13 @@ pub fn record(
     }
   }
 
+  // The new ids are drawn first, so that none can be one of the retired.
+  spec updated = tree.catalog.entries
+  for home, version in new_files {
+    invariant every id, entry in updated { tree.catalog.entries.get(id) == entry }
+
+    tree.catalog.add_file(drive, home, version)
+  }
+
   tree.retire(retired, survey)
-  for home, version in new_files { tree.catalog.add_file(drive, home, version) }
 }

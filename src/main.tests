@@ -251,6 +251,21 @@ test "a file that changed after it was discarded is kept until it's discarded ag
   })
 }
 
+test "a discarded stand-in that comes back from the trash has no say over a later version"
+    with scenarios {
+  with_drives(() => {
+    drag("tree/c", "tree/Discard/c")
+    drag("tree/Discard/c", "trash/c")
+    if each(true, false) { edit_quietly("red/c", "new") } else { write_file("red/c", "new/c") }
+    expect standin("sync tree red") == "Made 1 stand-in.\n{all_done}"
+
+    erase("tree/c")
+    drag("trash/c", "tree/Discard/c")
+    expect standin("sync tree red").ends_with("left alone:\n  Discard/c\n")
+    expect read_file("red/c") == "new/c"
+  })
+}
+
 test "deleting a stand-in deletes nothing, and it comes back" with scenarios {
   with_drives(() => {
     erase("tree/2019")

@@ -140,6 +140,11 @@ fn Tree.remove_stand_ins(self, unwanted: [(FileId, Place)]) {
 
 // Removes these files' stand-ins, and takes them out of the catalog.
 pub fn Tree.retire(edit self, ids: [FileId], survey: Survey) {
+  claim every id, entry in @catalog.entries { (old @catalog.entries).get(id) == entry }
+  claim if succeeds {
+    every id in ids { not @catalog.entries.has(id) }
+  }
+
   @remove_stand_ins(ids.flat_map(id => survey.places_of(id).map(place => (id, place))))
   retired = Set.of(ids)
   @catalog.entries.retain((id, _) => not retired.has(id))
