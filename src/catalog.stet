@@ -67,6 +67,11 @@ pub fn Catalog.drive_named(self, name: Str) -> DriveId? {
 }
 
 pub fn Catalog.files_on(self, drive: DriveId) -> List<FileId> {
+  claim every id in result { @entries.get(id) is some(entry) and entry.drive == drive }
+  claim every id, entry in @entries {
+    if entry.drive == drive { result.has(id) }
+  }
+
   @entries.filter_map((id, entry) => if entry.drive == drive { id } else { none })
 }
 

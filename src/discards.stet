@@ -27,8 +27,9 @@ pub fn delete_if_allowed(
   }
 
   // What's deleted is that file, as it was when its stand-in was made.
-  claim before Mounted.delete(_, place) {
-    place == entry.place(id)
+  claim before Mounted.delete(on, place) {
+    on.id() == drive.id()
+      and place == entry.place(id)
       and last Mounted.version_of(_, place) returned now
       and now.content == entry.version.content
       and now.touched <= entry.version.touched
@@ -55,9 +56,35 @@ pub fn apply(
   survey: Survey,
   edit report: Report,
 ) -> Int {
+  // Each file is judged by its own record and its own stand-ins, and only on its own drive.
+  claim before delete_if_allowed(_, on, id, entry, stand_ins) {
+    (old tree).catalog.entries.get(id) == entry
+      and entry.drive == on.id()
+      and stand_ins == survey.places_of(id)
+  }
+
+  // No id is given a new version here, and one whose file had changed is out of use.
+  claim every id, before in old tree.catalog.entries {
+    if tree.catalog.entries.get(id) is some(entry) { entry == before }
+  }
+
+  claim if succeeds {
+    every delete_if_allowed(_, _, id, _, _) returned outcome {
+      if outcome is :changed(_) { not tree.catalog.entries.has(id) }
+    }
+  }
+
   name = tree.catalog.drive(drive.id()).name
   var finished = List<FileId>(), deleted = List<Place>()
   for id in tree.catalog.files_on(drive.id()) {
+    invariant every other, before in old tree.catalog.entries {
+      tree.catalog.entries.get(other) == before
+    }
+
+    invariant every delete_if_allowed(_, _, other, _, _) returned earlier {
+      if earlier is :changed(_) { finished.has(other) }
+    }
+
     entry = tree.catalog.entries[id]
     place = entry.place(id)
     if found.hides(place) { continue }

@@ -138,4 +138,9 @@ pub fn Mounted.is_being_written(self, place: Place) -> Bool {
 }
 
 // Only `discards.delete_if_allowed` may call this, as a claim in main.stet makes sure.
-pub fn Mounted.delete(self, place: Place) { @top.remove(place.path(), durable: false) }
+pub fn Mounted.delete(self, place: Place) {
+  claim never uses files except [io.Folder.remove]
+  claim before io.Folder.remove(_, path, _) { path == place.path() }
+
+  @top.remove(place.path(), durable: false)
+}

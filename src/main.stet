@@ -53,7 +53,9 @@ claim before io.Folder.save(_, path, _, _, _) {
   path == ".standin/catalog" or path == ".standin-drive"
 }
 
+// The functions that remove a name from a drive have no callers but those whose claims say when.
 claim never uses drives.Mounted.delete except [discards.delete_if_allowed]
+claim never uses discards.delete_if_allowed except [discards.apply]
 
 fn run(command: Command, edit report: Report) {
   match command {
