@@ -19,9 +19,10 @@
 
 ## Other rules
 - A change is a different size, modification time or sample (64 KiB from the start, the middle and
-  the end), or a later ctime. So a chmod, a change to another hard link, or a crash as the file was
-  being moved or deleted may also save a discarded file once. On FAT and exFAT, which keep no ctime,
-  an edit that hides from the rest is missed.
+  the end), or a later ctime. So a discarded file may also be saved once by a chmod, a change to
+  another hard link, a crash as it was being moved or deleted, or a sync that moved it after its
+  stand-in was discarded. On FAT and exFAT, which keep no ctime, an edit that hides from the rest is
+  missed.
 - A discarded file that has been moved on its drive counts as changed. One that's open for writing
   waits.
 - A file that was moved on its drive is known by its size, time and sample, if no other file that's

@@ -614,6 +614,25 @@ test "a file that's discarded and then edited during a sync is kept" with scenar
   })
 }
 
+test "moving a file doesn't hide an edit that came after it was discarded" with scenarios {
+  set_time_limit(120s)
+  scenarios.run(main, autostart: false, () => {
+    write_file("red/c", "x".repeat(200_000))
+    _ = standin("add tree red")
+    drag("tree/c", "tree/e")
+    operation = each(1..=most_operations)
+    was_during = during_sync(operation, () => {
+      drag("tree/e", "tree/Discard/e")
+      edit_quietly("red/{files_in("red")[0]}", "!", at: 66_000)  // It's between two samples.
+    })
+
+    if operation == most_operations { expect not was_during }
+    _ = run_command("sync tree red")
+    expect standin("sync tree red") == "red has nothing waiting.\n"
+    expect files_in("red").size == 1
+  })
+}
+
 // A model of the spec, in which a stand-in's path is simply what the owner wants.
 data Video { drive: Text, path: Text, contents: Text, stand_in: Text, was_edited: Bool = false }
 

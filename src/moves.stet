@@ -44,12 +44,12 @@ pub fn apply(
     )
   }
 
-  var failures = take_steps(edit tree, drive, Map.of(moving.to_park, id => (id, Step.park)))
+  var failures = take_steps(edit tree, drive, survey, Map.of(moving.to_park, id => (id, Step.park)))
   arrivals = Map.of(
     moving.ready.filter(move => not failures.has(move.id)),
     move => (move.id, arrivals[move.id]),
   )
-  for id, failure in take_steps(edit tree, drive, arrivals) { failures[id] = failure }
+  for id, failure in take_steps(edit tree, drive, survey, arrivals) { failures[id] = failure }
   for move in moving.ready {
     change = "{move.from.path()} -> {move.to.path()}"
     if failures.get(move.id) is some(failure) {
@@ -67,7 +67,7 @@ pub fn apply(
     if entry.is_parked { returns[move.id] = :arrive(entry.home, entry.shown) }
   }
 
-  _ = take_steps(edit tree, drive, returns)
+  _ = take_steps(edit tree, drive, survey, returns)
   moving.ready.size - failures.size
 }
 
@@ -84,7 +84,12 @@ fn space_without(tree: Tree, drive: Mounted, found: Listing, moving: Map<FileId,
 
 // Makes one round of renames, and returns the failures. No rename may go to a place that another
 // one leaves. The steps are saved first, so that `settle` can finish the round after a crash.
-fn take_steps(edit tree: Tree, drive: Mounted, steps: Map<FileId, Step>) -> Map<FileId, io.Error> {
+fn take_steps(
+  edit tree: Tree,
+  drive: Mounted,
+  survey: Survey,
+  steps: Map<FileId, Step>,
+) -> Map<FileId, io.Error> {
   var failures = Map<FileId, io.Error>()
   if steps.is_empty() { return failures }
   for id, step in steps {
@@ -118,12 +123,27 @@ fn take_steps(edit tree: Tree, drive: Mounted, steps: Map<FileId, Step>) -> Map<
       continue
     }
 
-    // The rename has set the file's ctime, which must not count as a change.
-    tree.catalog.entries[move.id].version.touched = drive.touched_at(move.to)
+    excuse_rename(edit tree, drive, survey, move)
   }
 
   settle(edit tree, drive)
   failures
+}
+
+// A rename sets the file's ctime, which shouldn't count as a change. But recording that would also
+// hide an edit, so the stand-in has to be still outside Discard after the ctime is read.
+fn excuse_rename(edit tree: Tree, drive: Mounted, survey: Survey, move: Move) {
+  claim before Mounted.touched_at(_, _) { Tree.seems_to_have_stand_in never called }
+  claim identical(tree.catalog, old tree.catalog)
+    or any Tree.seems_to_have_stand_in(_, id, at) returned true {
+      id == move.id and not at.is_discarded()
+    }
+
+  touched = drive.touched_at(move.to)
+  kept = survey.places_of(move.id).first_where(at => not at.is_discarded()) else return
+  if tree.seems_to_have_stand_in(move.id, kept) {
+    tree.catalog.entries[move.id].version.touched = touched
+  }
 }
 
 fn under_way(tree: Tree, drive: Mounted) -> List<Move> {

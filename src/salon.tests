@@ -56,15 +56,15 @@ pub fn erase(path: Str) {
   main_host().run_function(() => io.Folder.open_to_edit(".").remove_tree(path))
 }
 
-// Writes over the start of a file, and puts its modification time back.
-pub fn edit_quietly(path: Str, start: Str) {
+// Writes over a part of a file, and puts its modification time back.
+pub fn edit_quietly(path: Str, part: Str, at: Size = 0) {
   _ = tasks.sleep(1s)
   main_host().run_function(() => {
     here = io.Folder.open_to_edit(".")
     modified = here.stat(path)?.modified
     file_details.set_metadata(here, path, mode: 0o644)
     file = here.open_to_write(path)
-    file.write_at(0, start)
+    file.write_at(at, part)
     file_details.set_metadata(file, modified: modified)
     file.sync()
   })

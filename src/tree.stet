@@ -116,6 +116,11 @@ pub fn Tree.has_stand_in(self, id: FileId, place: Place) -> Bool {
   @open_file(place) is some(file) and stand_ins.is_surely(file, id)
 }
 
+// A quicker check, like the survey's, for when nothing is to be removed or changed.
+pub fn Tree.seems_to_have_stand_in(self, id: FileId, place: Place) -> Bool {
+  @open_file(place) is some(file) and stand_ins.identify(file) == id
+}
+
 // The only way that a file in the tree is removed.
 fn Tree.remove_stand_in(self, id: FileId, place: Place) {
   claim before io.Folder.remove(_, path, _) {
