@@ -297,6 +297,23 @@ test "real data in Discard is left alone, and condemns nothing" with scenarios {
   })
 }
 
+test "real data deep in a stand-in is never removed or cut off, and condemns nothing"
+    with scenarios {
+  scenarios.run(main, autostart: false, () => {
+    write_file("red/c", "x".repeat(70_000))
+    _ = standin("add tree red")
+    edit_quietly("tree/c", "real", at: 69_996)
+    place = each("tree/kept", "tree/Discard/c")
+    drag("tree/c", place)
+    if each(true, false) { write_file("red/c", "a shorter cut") }
+
+    _ = standin("sync tree red")
+    expect files_in("red").size == 1
+    _ = standin("forget tree red")
+    expect read_file(place) == "{"\0".repeat(69_996)}real"
+  })
+}
+
 test "the tree follows what's done on a drive itself" with scenarios {
   with_drives(() => {
     erase("red/2019/a")
@@ -630,6 +647,22 @@ test "moving a file doesn't hide an edit that came after it was discarded" with 
     _ = run_command("sync tree red")
     expect standin("sync tree red") == "red has nothing waiting.\n"
     expect files_in("red").size == 1
+  })
+}
+
+test "a video that takes a stale stand-in's name during a sync isn't resized" with scenarios {
+  set_time_limit(120s)
+  with_drives(() => {
+    write_file("red/c", "a longer cut")
+    film(["exported"])
+    operation = each(1..=most_operations)
+    was_during = during_sync(operation, () => {
+      main_host().run_function(() => io.rename("exported", "tree/c"))
+    })
+
+    if operation == most_operations { expect not was_during }
+    _ = standin("sync tree red")
+    expect read_file("tree/c") == "exported" and read_file("red/c") == "a longer cut"
   })
 }
 

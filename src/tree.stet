@@ -113,6 +113,9 @@ fn Tree.open_file(self, place: Place) -> io.File? {
 }
 
 pub fn Tree.has_stand_in(self, id: FileId, place: Place) -> Bool {
+  claim before io.Folder.open(_, path) { path == place.path() }
+  claim if succeeds and result { stand_ins.is_surely(_, id) returned true }
+
   @open_file(place) is some(file) and stand_ins.is_surely(file, id)
 }
 
@@ -123,6 +126,7 @@ pub fn Tree.seems_to_have_stand_in(self, id: FileId, place: Place) -> Bool {
 
 // The only way that a file in the tree is removed.
 fn Tree.remove_stand_in(self, id: FileId, place: Place) {
+  claim never uses files except [files.read, io.Folder.remove]
   claim before io.Folder.remove(_, path, _) {
     path == place.path() and last Tree.has_stand_in(_, id, place) returned true
   }
@@ -173,6 +177,15 @@ pub fn Tree.remove_discarded_copies(self, edit survey: Survey) {
 
 // Gives each stale stand-in its file's size and date.
 pub fn Tree.refresh(self, survey: Survey) {
+  // A video may take the stand-in's name at any moment, so it's the opened file that's checked.
+  claim before stand_ins.imitate(file, _) { last stand_ins.is_surely(file, _) returned true }
+  claim never uses files except [
+    files.read,
+    file_details.set_metadata,
+    io.Folder.open_to_write,
+    stand_ins.imitate,
+  ]
+
   for id, copies in survey.stand_ins {
     for stand_in in copies {
       // One that's open may be in the middle of being saved over.
@@ -222,6 +235,9 @@ pub fn Tree.make_missing(edit self, edit survey: Survey) -> Int {
 }
 
 fn make_draft(drafts: io.Folder, id: FileId, content: Content) {
+  claim before stand_ins.make(_, _, _) { io.Folder.create_new returned _ }
+  claim never uses files except [io.Folder.create_new, stand_ins.make]
+
   file = drafts.create_new("{Int(id)}", replacing: none)
   stand_ins.make(file, id, content) catch io.Error { reason: :unsupported, .. } {
     fail error.other("the tree needs a disk with extended attributes, such as ext4 or Btrfs")
@@ -230,6 +246,9 @@ fn make_draft(drafts: io.Folder, id: FileId, content: Content) {
 
 // Makes the new stand-ins' places durable, and drops any draft that didn't get one.
 fn Tree.finish_drafts(self) {
+  claim before io.Folder.remove_tree(_, path) { path == ".standin/drafts" }
+  claim never uses files except [io.Folder.sync_tree, io.Folder.remove_tree]
+
   @top.sync_tree()
   @top.remove_tree(drafts_folder)
 }
