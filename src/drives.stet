@@ -112,6 +112,19 @@ pub fn Mounted.rename(self, from: Place, to: Place) {
 
 // On some disks, a crash in a rename leaves the file with both names. This drops the new one.
 pub fn Mounted.undo_half_rename(self, from: Place, to: Place) {
+  // The name is removed only if the same file was just seen under another. On a drive that ignores
+  // case, a name that differs only in that isn't another.
+  claim before io.Folder.remove(_, path, _) {
+    path == to.path()
+      and from.without_case() != to.without_case()
+      and last Mounted.look_up(_, from) returned some(original)
+      and last Mounted.look_up(_, to) returned some(twin)
+      and (twin.device, twin.inode) == (original.device, original.inode)
+      and twin.links > 1
+  }
+
+  claim never uses files except [files.read, io.Folder.remove]
+
   if from.without_case() == to.without_case() { return }
   original = @look_up(from) else return
   twin = @look_up(to) else return

@@ -4,6 +4,7 @@ import io
 import ./commands
 import ./discards
 import ./drives
+import ./moves
 import ./report { Report }
 import ./tree
 import ./watch
@@ -56,6 +57,7 @@ claim before io.Folder.save(_, path, _, _, _) {
 // The functions that remove a name from a drive have no callers but those whose claims say when.
 claim never uses drives.Mounted.delete except [discards.delete_if_allowed]
 claim never uses discards.delete_if_allowed except [discards.apply]
+claim never uses drives.Mounted.undo_half_rename except [moves.settle]
 
 fn run(command: Command, edit report: Report) {
   match command {

@@ -1,9 +1,9 @@
 // Moves the real files of a drive to match their stand-ins.
 import io
-import ./catalog { FileId, Step }
+import ./catalog { Catalog, FileId, Step }
 import ./drives { Mounted }
 import ./listing { Listing }
-import ./places { Space }
+import ./places { Place, Space }
 import ./plan { Move }
 import ./report { Report, say }
 import ./rules
@@ -146,7 +146,19 @@ fn excuse_rename(edit tree: Tree, drive: Mounted, survey: Survey, move: Move) {
   }
 }
 
+// Whether the catalog says that a rename between these places on this drive is under way.
+spec fn is_under_way(catalog: Catalog, drive: Mounted, from: Place, to: Place) -> Bool {
+  any id, entry in catalog.entries {
+    entry.drive == drive.id()
+      and entry.under_way is some(step)
+      and from == entry.place(id)
+      and to == entry.after(step).place(id)
+  }
+}
+
 fn under_way(tree: Tree, drive: Mounted) -> List<Move> {
+  claim every move in result { is_under_way(tree.catalog, drive, move.from, move.to) }
+
   tree.catalog.files_on(drive.id()).filter_map(id => {
     entry = tree.catalog.entries[id]
     Move { id, from: entry.place(id), to: entry.after(try entry.under_way).place(id) }
@@ -155,6 +167,10 @@ fn under_way(tree: Tree, drive: Mounted) -> List<Move> {
 
 // Finds out which of the saved steps were taken, and records that. Every visit starts with this.
 pub fn settle(edit tree: Tree, drive: Mounted) {
+  claim before Mounted.undo_half_rename(_, from, to) {
+    is_under_way((old tree).catalog, drive, from, to)
+  }
+
   moves = under_way(tree, drive)
   if moves.is_empty() { return }
 

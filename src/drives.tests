@@ -1,0 +1,33 @@
+import system { FakeDisk }
+
+with Fs, Disk, FileInfo, FileControl = FakeDisk.new()
+
+// Returns a drive with two videos, a and b, each of which also has a name in links/.
+fn linked_drive() -> Mounted {
+  io.make_folders("drive/links")
+  for name in ["a", "b"] {
+    io.save("drive/{name}", name)
+    file_details.make_hard_link("drive/{name}", "drive/links/{name}")
+  }
+
+  Mounted.open_or_mark("drive")
+}
+
+test "half a rename is undone by dropping the new name" {
+  linked_drive().undo_half_rename(Place.of("a"), Place.of("links/a"))
+  expect io.read_text("drive/a") == "a" and io.list_names("drive/links") == ["b"]
+}
+
+test "no name is dropped unless the same file is still at the old one" {
+  drive = linked_drive()
+  file_details.make_symlink_below(drive.top, "here", ".")
+  drive.undo_half_rename(Place.of(each("a", "b", "absent", "here/b")), Place.of("b"))
+  expect io.read_text("drive/b") == "b"
+}
+
+test "on a drive that ignores case, two spellings aren't two names" {
+  drive = linked_drive()
+  Fs.ignores_case = true
+  drive.undo_half_rename(Place.of("a"), Place.of("A"))
+  expect io.read_text("drive/a") == "a"
+}
