@@ -1,4 +1,5 @@
 // Takes in what has happened on a drive behind the program's back.
+import error
 import ./catalog { Catalog, DriveId, Entry, FileId }
 import ./drives { Mounted }
 import ./listing { Listing }
@@ -13,6 +14,10 @@ type Change = gone | edited(Version) | moved(Place, Version)
 pub type Changes { known: Map<FileId, Change>, new_files: Map<Place, Version> }
 
 pub fn find(catalog: Catalog, drive: Mounted, found: Listing, edit report: Report) -> Changes {
+  // No file is given up for lost until the drive has been listed again, after all the reading.
+  claim before pair_up(_, lost, _) { lost.is_empty() or Mounted.list returned _ }
+  claim before Mounted.version_of(_, _) { Mounted.list never called }
+
   name = catalog.drive(drive.id()).name
   expected = Map.of(catalog.files_on(drive.id()), id => (catalog.entries[id].place(id), id))
   var accounted_for = Set<FileId>(), unexpected = Map<Place, Version>()
@@ -44,9 +49,23 @@ pub fn find(catalog: Catalog, drive: Mounted, found: Listing, edit report: Repor
     remaining = Set.of(found.folders.map(folder => folder.path))
     emptier = places.folders_of(lost.map(id => catalog.entries[id].place(id)))
     drive.sync_folders(emptier.filter(folder => remaining.has(folder)))
+    check_none_was_missed(drive, found, lost.map(id => catalog.entries[id].version.content))
   }
 
   pair_up(catalog, lost, unexpected)
+}
+
+// A file seems lost if it was moved while the drive was being read, or if the drive was pulled out.
+// Believing that would cost the owner its waiting move. A second listing shows either.
+fn check_none_was_missed(drive: Mounted, found: Listing, lost: [Content]) {
+  seen = Set.of(found.files.map(file => file.place))
+  sizes_and_dates = Set.of(lost.map(content => (Int(content.size), content.modified)))
+  for file in drive.list().files {
+    if not seen.has(file.place)
+        and sizes_and_dates.has((file.metadata.size, file.metadata.modified)) {
+      fail error.other("files are being moved on the drive. Try again when it's at rest")
+    }
+  }
 }
 
 // Says what became of each lost file. One is taken to have been moved only if its content is in

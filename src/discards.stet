@@ -74,6 +74,12 @@ pub fn apply(
     }
   }
 
+  // A discard isn't forgotten until its deletion is known to be on the drive.
+  claim before Tree.retire(_, _, _) {
+    not delete_if_allowed returned :deleted
+      or (Mounted.sync_folders_of returned _ and Mounted.check_still_plugged_in returned _)
+  }
+
   name = tree.catalog.drive(drive.id()).name
   var finished = List<FileId>(), deleted = List<Place>()
   for id in tree.catalog.files_on(drive.id()) {
@@ -84,6 +90,8 @@ pub fn apply(
     invariant every delete_if_allowed(_, _, other, _, _) returned earlier {
       if earlier is :changed(_) { finished.has(other) }
     }
+
+    invariant not delete_if_allowed returned :deleted or not deleted.is_empty()
 
     entry = tree.catalog.entries[id]
     place = entry.place(id)
@@ -114,6 +122,7 @@ pub fn apply(
   if not deleted.is_empty() {
     drive.sync_folders_of(deleted)
     drive.remove_empty_folders_of(deleted)
+    drive.check_still_plugged_in()  // Removing a file from a drive that looks empty succeeds.
   }
 
   tree.retire(finished, survey)

@@ -64,6 +64,9 @@ pub fn Mounted.advance_revision(self) -> Int {
 }
 
 pub fn Mounted.list(self) -> Listing {
+  claim if succeeds { Mounted.check_still_plugged_in returned _ }
+  claim before Mounted.check_still_plugged_in(_) { listing.of returned _ }
+
   found = listing.of(@top)
   @check_still_plugged_in()
   found

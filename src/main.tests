@@ -6,8 +6,8 @@ import server/scenarios {
   check_concurrent, main_host, power_loss, read_file, run_command, start_command, wait, write_file,
 }
 import ./salon {
-  complaint, drag, duplicate, edit_quietly, erase, files_in, film, remove_empty_folders, standin,
-  videos_on,
+  complaint, drag, duplicate, edit_quietly, erase, files_in, film, pull_out, push_back_in,
+  remove_empty_folders, standin, videos_on,
 }
 
 const all_done = "red has nothing waiting.\nBlue has nothing waiting.\n"
@@ -663,6 +663,45 @@ test "a video that takes a stale stand-in's name during a sync isn't resized" wi
     if operation == most_operations { expect not was_during }
     _ = standin("sync tree red")
     expect read_file("tree/c") == "exported" and read_file("red/c") == "a longer cut"
+  })
+}
+
+test "a drive that's pulled out during a sync loses no video and no rearranging" with scenarios {
+  set_time_limit(120s)
+  scenarios.run(main, autostart: false, () => {
+    film(["red/x/a", "red/x/b", "red/x/c", "red/x/d"])
+    _ = standin("add tree red")
+    drag("tree/x/a", "tree/y/a")
+    drag("tree/x/b", "tree/x/a")
+    drag("tree/x/c", "tree/y/c")
+    drag("red/x/c", "red/x/elsewhere")
+    drag("tree/x/d", "tree/Discard/d")
+
+    operation = each(1..=most_operations)
+    was_during = during_sync(operation, () => pull_out("red"))
+    if operation == most_operations { expect not was_during }
+    _ = standin("sync tree")
+    expect files_in("tree").filter(path => path != "Discard/d") == ["x/a", "y/a", "y/c"]
+
+    push_back_in("red")
+    expect standin("sync tree").ends_with("red has nothing waiting.\n")
+    expect videos_on("red") == ["x/a = red/x/b", "y/a = red/x/a", "y/c = red/x/c"]
+    expect files_in("tree") == ["x/a", "y/a", "y/c"]
+  })
+}
+
+test "a file that's moved on its drive during a sync keeps its waiting move" with scenarios {
+  set_time_limit(120s)
+  with_drives(() => {
+    drag("tree/c", "tree/e")
+    operation = each(1..=most_operations)
+    was_during = during_sync(operation, () => {
+      if read_file("red/c") is not none { drag("red/c", "red/2019/c") }
+    })
+
+    if operation == most_operations { expect not was_during }
+    _ = standin("sync tree red")
+    expect videos_on("red") == ["2019/a = red/2019/a", "2019/b = red/2019/b", "e = red/c"]
   })
 }
 

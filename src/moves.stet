@@ -90,6 +90,10 @@ fn take_steps(
   survey: Survey,
   steps: Map<FileId, Step>,
 ) -> Map<FileId, io.Error> {
+  claim before Mounted.rename(_, _, _) {
+    Tree.save returned _ and Mounted.sync_folders_of returned _
+  }
+
   var failures = Map<FileId, io.Error>()
   if steps.is_empty() { return failures }
   for id, step in steps {
@@ -170,6 +174,10 @@ pub fn settle(edit tree: Tree, drive: Mounted) {
   claim before Mounted.undo_half_rename(_, from, to) {
     is_under_way((old tree).catalog, drive, from, to)
   }
+
+  // On a drive that has been pulled out, no step would seem to have been taken.
+  claim before Tree.save(_) { Mounted.check_still_plugged_in returned _ }
+  claim before Mounted.has(_, _) { Mounted.check_still_plugged_in never called }
 
   moves = under_way(tree, drive)
   if moves.is_empty() { return }

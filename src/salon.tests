@@ -89,3 +89,24 @@ pub fn remove_empty_folders(top: Path, folders: [Str]) {
     }
   })
 }
+
+// Leaves a drive's folder empty and unwritable, as a drive that's pulled out can look to a program
+// that has it open.
+pub fn pull_out(drive: Str) {
+  main_host().run_function(() => {
+    io.make_folders("pocket")
+    move_everything("./{drive}", "pocket")
+    file_details.chmod("./{drive}", 0o555)
+  })
+}
+
+pub fn push_back_in(drive: Str) {
+  main_host().run_function(() => {
+    file_details.chmod("./{drive}", 0o755)
+    move_everything("pocket", "./{drive}")
+  })
+}
+
+fn move_everything(from: Path, to: Path) {
+  for name in io.list_names(from) { io.rename_new("{from}/{name}", "{to}/{name}") }
+}
