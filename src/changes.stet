@@ -68,15 +68,60 @@ fn check_none_was_missed(drive: Mounted, found: Listing, lost: [Content]) {
   }
 }
 
+spec fn content_of(catalog: Catalog, id: FileId) -> Content? {
+  catalog.entries.get(id)?.version.content
+}
+
+// Whether the file at `place` has this lost file's content, and no other of either kind has it.
+spec fn is_only_match(
+  catalog: Catalog,
+  lost: [FileId],
+  unexpected: Map<Place, Version>,
+  id: FileId,
+  place: Place,
+) -> Bool {
+  unexpected.get(place) is some(version)
+    and content_of(catalog, id) == version.content
+    and lost.count(other => content_of(catalog, other) == version.content) == 1
+    and every at, other in unexpected { at == place or other.content != version.content }
+}
+
 // Says what became of each lost file. One is taken to have been moved only if its content is in
 // just one unexpected file, and no other lost file had the same.
 fn pair_up(catalog: Catalog, lost: [FileId], take unexpected: Map<Place, Version>) -> Changes {
+  claim every id in lost { result.known.has(id) }
+  claim every id, change in result.known {
+    if change is :moved(place, _) { is_only_match(catalog, lost, old unexpected, id, place) }
+  }
+
   var places_with = Map<Content, List<Place>>(), times_lost = Map<Content, Int>()
-  for place, version in unexpected { places_with.get_or_insert(version.content, []).push(place) }
-  for id in lost { times_lost.increment(catalog.entries[id].version.content) }
+  for place, version in unexpected {
+    invariant every at, found in unexpected {
+      _rest.has(at) or (places_with.get(found.content) is some(same) and same.has(at))
+    }
+
+    invariant every content, same in places_with {
+      every at in same { unexpected.get(at)?.content == content }
+    }
+
+    places_with.get_or_insert(version.content, []).push(place)
+  }
+
+  for done, id in lost {
+    invariant every content: Content {
+      (times_lost.get(content) else 0)
+        == lost[..done].count(other => content_of(catalog, other) == content)
+    }
+
+    times_lost.increment(catalog.entries[id].version.content)
+  }
 
   var known = Map<FileId, Change>()
   for id in lost {
+    invariant every other, change in known {
+      if change is :moved(at, _) { is_only_match(catalog, lost, old unexpected, other, at) }
+    }
+
     entry = catalog.entries[id]
     content = entry.version.content
     if times_lost[content] == 1
@@ -87,6 +132,10 @@ fn pair_up(catalog: Catalog, lost: [FileId], take unexpected: Map<Place, Version
   }
 
   for id in lost {
+    invariant every other, change in known {
+      if change is :moved(at, _) { is_only_match(catalog, lost, old unexpected, other, at) }
+    }
+
     if known.has(id) { continue }
     replacement = unexpected.swap_remove(catalog.entries[id].place(id))
     known[id] = if replacement is some(version) { :edited(version) } else { :gone }
