@@ -72,6 +72,10 @@ pub fn Catalog.files_on(self, drive: DriveId) -> List<FileId> {
     if entry.drive == drive { result.has(id) }
   }
 
+  claim every i in 0..result.size {
+    every j in 0..i { result[i] != result[j] }
+  }
+
   @entries.filter_map((id, entry) => if entry.drive == drive { id } else { none })
 }
 

@@ -52,7 +52,11 @@ fn Listing.add_entry(edit self, folder: io.Folder, place: Place, device: Int) fa
 
 // Whether the listing couldn't see what's at this place.
 pub fn Listing.hides(self, place: Place) -> Bool {
-  @unreadable.any(each => "{place.path()}/".starts_with("{each.path}/"))
+  for each in @unreadable {
+    if "{place.path()}/".starts_with("{each.path}/") { return true }
+  }
+
+  false
 }
 
 // Whether every folder is still as it was when it was listed. If one isn't, a file that was moved

@@ -9,6 +9,13 @@ import ./report { Report, say }
 import ./rules
 import ./tree { Survey, Tree }
 
+// The one move that takes this file from where it is to where the tree now says, if it needs one.
+spec fn wanted_move(catalog: Catalog, survey: Survey, id: FileId) -> Move? {
+  entry = try catalog.entries.get(id)
+  to = rules.final_place(entry, survey.places_of(id))
+  if to == entry.place(id) { none } else { Move { id, from: entry.place(id), to } }
+}
+
 // Returns the number of files that were moved.
 pub fn apply(
   edit tree: Tree,
@@ -17,9 +24,42 @@ pub fn apply(
   survey: Survey,
   edit report: Report,
 ) -> Int {
+  // What's planned is the wanted move of each file that can be seen on this drive, and no other.
+  claim before plan.make(moves, _) {
+    every move in moves {
+      wanted_move((old tree).catalog, survey, move.id) == move
+        and (old tree).catalog.entries.get(move.id)?.drive == drive.id()
+    }
+  }
+
+  claim before plan.make(moves, _) {
+    every id, entry in (old tree).catalog.entries {
+      if entry.drive == drive.id() and wanted_move((old tree).catalog, survey, id) is some(move) {
+        found.hides(move.from) or moves.has(move)
+      }
+    }
+  }
+
   name = tree.catalog.drive(drive.id()).name
   var moves = List<Move>(), arrivals = Map<FileId, Step>()
-  for id in tree.catalog.files_on(drive.id()) {
+  ids = tree.catalog.files_on(drive.id())
+  for done, id in ids {
+    invariant every later in done..ids.size {
+      tree.catalog.entries.get(ids[later]) == (old tree).catalog.entries.get(ids[later])
+    }
+
+    invariant every move in moves {
+      ids[..done].has(move.id) and wanted_move((old tree).catalog, survey, move.id) == move
+    }
+
+    invariant every earlier in ids[..done] {
+      if wanted_move((old tree).catalog, survey, earlier) is some(move) {
+        found.hides(move.from) or moves.has(move)
+      }
+    }
+
+    invariant plan.moves_each_once(moves)
+
     edit entry = tree.catalog.entries[id]
     if found.hides(entry.place(id)) { continue }
     shown = match rules.wish(entry, survey.places_of(id)) {

@@ -72,20 +72,37 @@ pub fn is_reserved(name: Str) -> Bool {
     or system_names.has(name)
 }
 
+// Whether files can't be at both places, since they're the same or one is the other's folder.
+pub spec fn clash(a: Place, b: Place) -> Bool {
+  a.path() == b.path() or a.folders_above().has(b.path()) or b.folders_above().has(a.path())
+}
+
 // The paths that files and their folders take up.
 pub type Space { files: Set<Text> = Set(), folders: Set<Text> = Set() }
 
 pub fn Space.new() -> Space { Space {} }
 
 pub fn Space.add(edit self, place: Place) {
+  claim every other: Place {
+    @fits(other) == ((old self).fits(other) and not clash(place, other))
+  }
+
   @files.add(place.path())
-  if not @folders.has(place.folder) { @folders.extend(place.folders_above()) }
+  @folders.extend(place.folders_above())
 }
 
 pub fn Space.add_folder(edit self, path: Str) { @folders.add(path) }
 
 // Whether a file could be put there: nothing has its name, and no file has one of its folders'.
+pub spec fn Space.fits(self, place: Place) -> Bool {
+  not @files.has(place.path())
+    and not @folders.has(place.path())
+    and every folder in place.folders_above() { not @files.has(folder) }
+}
+
 pub fn Space.has_room_for(self, place: Place) -> Bool {
+  claim result == @fits(place)
+
   path = place.path()
   not @files.has(path)
     and not @folders.has(path)

@@ -40,3 +40,8 @@ pub fn destination(entry: Entry, stand_in: Place) -> Place {
     name: if stand_in.name == entry.shown.name { entry.home.name } else { stand_in.name },
   }
 }
+
+// Where a file belongs on its drive, if it's kept.
+pub spec fn final_place(entry: Entry, stand_ins: [Place]) -> Place {
+  if wish(entry, stand_ins) is :move(to) { destination(entry, to) } else { entry.home }
+}
