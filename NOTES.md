@@ -32,6 +32,8 @@
   renaming either stand-in settles it.
 - Files that trade places pass through `Being moved` on the drive. One stays there, listed as
   waiting, only after an interruption, or if it can reach neither its new place nor its old one.
+- A move that's taken back after an interrupted sync is listed until the drive is seen again, since
+  it may have been made.
 - Empty folders aren't mirrored. A folder on a drive is removed if it's empty after a move or a
   deletion from it, or after a failed move into it, or when a file needs its name.
 - A copy of a stand-in doesn't copy the video. The one that's still in its place counts. If none is

@@ -507,6 +507,7 @@ test "a move that was cut short can still be taken back" with scenarios {
     drag("tree/c", "tree/x/e")
     _ = simulate(() => run_command("sync tree red"))
     drag("tree/x/e", "tree/c")
+    if files_in("red").has("x/e") { expect standin("status tree").contains("move x/e -> c") }
     _ = standin("sync tree red")
     expect videos_on("red") == ["2019/a = red/2019/a", "2019/b = red/2019/b", "c = red/c"]
   })

@@ -1,37 +1,73 @@
 // Lists what each drive still has to do.
 import printf
-import ./catalog { Catalog, Entry, FileId }
+import ./catalog { Catalog, DriveId, Entry, FileId }
 import ./places { Place }
 import ./rules
 import ./tree { Survey }
 
 pub fn lines(catalog: Catalog, survey: Survey) -> List<Text> {
+  claim every id, entry in catalog.entries {
+    if catalog.drives.has(entry.drive)
+        and waiting_change(id, entry, survey.places_of(id)) is some(change) {
+      result.has(indented(change))
+    }
+  }
+
   var lines = List<Text>()
   for drive_id, drive in catalog.drives {
-    waiting = catalog.files_on(drive_id)
-      .filter_map(id => waiting_change(id, catalog.entries[id], survey.places_of(id)))
-    if waiting.is_empty() {
-      lines.push("{drive.name} has nothing waiting.")
-    } else {
-      lines.push("{drive.name} has {waiting.size.with_noun("change")} waiting:")
-      for change in waiting.sorted() { lines.push("  {change}") }
+    invariant every id, entry in catalog.entries {
+      if catalog.drives.has(entry.drive)
+          and not _rest.has(entry.drive)
+          and waiting_change(id, entry, survey.places_of(id)) is some(change) {
+        lines.has(indented(change))
+      }
     }
+
+    lines.append(drive_lines(catalog, survey, drive_id, drive.name))
   }
 
   ignored = ignored_files(catalog, survey)
   if not ignored.is_empty() {
     lines.push("These are in the tree, but stand for nothing and are left alone:")
-    for place in ignored { lines.push("  {place.path()}") }
+    lines.append(ignored.map(place => indented(place.path())))
   }
 
   lines
 }
 
+fn drive_lines(catalog: Catalog, survey: Survey, drive: DriveId, name: Str) -> List<Text> {
+  claim every id, entry in catalog.entries {
+    if entry.drive == drive and waiting_change(id, entry, survey.places_of(id)) is some(change) {
+      result.has(indented(change))
+    }
+  }
+
+  waiting = catalog.files_on(drive)
+    .filter_map(id => waiting_change(id, catalog.entries[id], survey.places_of(id)))
+  if waiting.is_empty() { return ["{name} has nothing waiting."] }
+  var lines: List<Text> = ["{name} has {waiting.size.with_noun("change")} waiting:"]
+  lines.append(waiting.sorted().map(change => indented(change)))
+  lines
+}
+
+fn indented(line: Str) -> Text { "  {line}" }
+
 fn waiting_change(id: FileId, entry: Entry, stand_ins: [Place]) -> Text? {
+  // It says nothing just if the file is known to be where it belongs, and is to be kept there.
+  claim (result is none)
+    == (rules.wish(entry, stand_ins) is not (:discard | :unclear)
+      and entry.place(id).path() == rules.final_place(entry, stand_ins).path()
+      and entry.under_way is none)
+
+  // No deletion comes unannounced.
+  claim if rules.wish(entry, stand_ins) is :discard {
+    result is some(line) and line.starts_with("delete ")
+  }
+
   path = entry.place(id).path()
   match rules.wish(entry, stand_ins) {
-    :stay | :no_stand_in => waiting_move(path, entry.home)
-    :move(stand_in) => waiting_move(path, rules.destination(entry, stand_in))
+    :stay | :no_stand_in => waiting_move(id, entry, entry.home)
+    :move(stand_in) => waiting_move(id, entry, rules.destination(entry, stand_in))
     :discard => "delete {path} ({printf.format_size(entry.version.content.size, :decimal)})"
     :unclear => {
       copies = stand_ins.filter(at => not at.is_discarded()).map(at => at.path()).join(", ")
@@ -40,8 +76,13 @@ fn waiting_change(id: FileId, entry: Entry, stand_ins: [Place]) -> Text? {
   }
 }
 
-fn waiting_move(path: Str, to: Place) -> Text? {
-  if to.path() == path { none } else { "move {path} -> {to.path()}" }
+fn waiting_move(id: FileId, entry: Entry, to: Place) -> Text? {
+  path = entry.place(id).path()
+  if to.path() != path { return "move {path} -> {to.path()}" }
+
+  // The owner has taken back a move that may have been made.
+  elsewhere = entry.after(try entry.under_way).place(id)
+  "move {elsewhere.path()} -> {path}, if an interrupted sync left it there"
 }
 
 // Real files, and the copies of a stand-in that's still in its place.
