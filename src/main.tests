@@ -5,9 +5,10 @@ import sim
 import server/scenarios {
   check_concurrent, main_host, power_loss, read_file, run_command, start_command, wait, write_file,
 }
+import ./model { Act, Model, random_acts }
 import ./salon {
-  complaint, drag, duplicate, edit_quietly, erase, files_in, film, pull_out, push_back_in,
-  remove_empty_folders, standin, videos_on,
+  complaint, drag, duplicate, edit_quietly, erase, files_in, film, pull_out, push_back_in, standin,
+  videos_on,
 }
 
 const all_done = "red has nothing waiting.\nBlue has nothing waiting.\n"
@@ -706,96 +707,20 @@ test "a file that's moved on its drive during a sync keeps its waiting move" wit
   })
 }
 
-// A model of the spec, in which a stand-in's path is simply what the owner wants.
-data Video { drive: Text, path: Text, contents: Text, stand_in: Text, was_edited: Bool = false }
-
-table Spot  | path: Str {
-  a         | "a"
-  b         | "b"
-  c         | "c"
-  in_a      | "a/x"
-  in_e      | "e/x"
-  discarded | "Discard/a"
-  deep      | "Discard/e/x"
-}
-
-type Which = Int where 0 <= it < 4
-type Act = rearrange(Which, Spot) | retouch(Which) | plug_in(is_red: Bool)
-
-fn overlap(a: Str, b: Str) -> Bool { "{a}/".starts_with("{b}/") or "{b}/".starts_with("{a}/") }
-
-// The model has no labels for names that are taken, so it keeps an edited video's own place free.
-fn is_free_for(videos: [Video], video: Video, path: Str) -> Bool {
-  videos.all(other => {
-    other == video
-      or not (overlap(path, other.stand_in) or (other.was_edited and overlap(path, other.path)))
+fn follow_model(acts: [Act]) {
+  scenarios.run(main, autostart: false, () => {
+    var model = Model.start()
+    for act in acts + [:plug_in(:red), :plug_in(:blue)] { model.play(act) }
   })
-}
-
-fn model_sync(edit videos: List<Video>, drive: Str) {
-  videos.retain(video => {
-    video.drive != drive or not video.stand_in.starts_with("Discard/") or video.was_edited
-  })
-
-  for edit video in videos {
-    if video.drive != drive { continue }
-    if video.stand_in.starts_with("Discard/") { video.stand_in = video.path }
-    video.path = video.stand_in
-    video.was_edited = false
-  }
-}
-
-fn play(edit videos: List<Video>, act: Act) {
-  match act {
-    :rearrange(which, spot) => {
-      if which >= videos.size or not is_free_for(videos, videos[which], spot.path) { return }
-      drag("tree/{videos[which].stand_in}", "tree/in hand")
-      remove_empty_folders("tree", ["a", "e", "Discard/e"])
-      drag("tree/in hand", "tree/{spot.path}")
-      videos[which].stand_in = spot.path
-    }
-    :retouch(which) => {
-      if which >= videos.size or not is_free_for(videos, videos[which], videos[which].path) {
-        return
-      }
-
-      edit video = videos[which]
-      video.contents.add("+")
-      video.was_edited = true
-      write_file("{video.drive}/{video.path}", video.contents)
-    }
-    :plug_in(is_red) => {
-      drive = if is_red { "red" } else { "blue" }
-      keeps_one = videos.any(video => {
-        video.drive == drive and video.was_edited and video.stand_in.starts_with("Discard/")
-      })
-
-      expect run_command("sync tree {drive}").exit_code == if keeps_one { 1 } else { 0 }
-      model_sync(edit videos, drive)
-    }
-  }
 }
 
 test "any rearranging ends as a simple model says" (acts: List<Act>) with scenarios {
   set_time_limit(120s)
-  scenarios.run(main, autostart: false, () => {
-    var videos = [("red", "a"), ("red", "b"), ("red", "e/x"), ("blue", "c")].map(
-      ((drive, path)) => {
-        Video { drive, path, contents: "{drive}/{path}", stand_in: path }
-      }
-    )
-    film(["red/a", "red/b", "red/e/x", "blue/c"])
-    _ = standin("add tree red")
-    _ = standin("add tree blue")
+  follow_model(acts)
+}
 
-    for act in acts + [:plug_in(true), :plug_in(false)] {
-      play(edit videos, act)
-      expect files_in("tree") == videos.map(video => video.stand_in).sorted()
-      on = Map.of_pairs([("red", videos_on("red")), ("blue", videos_on("blue"))])
-      for drive, found in on {
-        expected = videos.filter(video => video.drive == drive)
-        expect found.sorted() == expected.map(video => "{video.path} = {video.contents}").sorted()
-      }
-    }
-  })
+// Generated lists are mostly too short to reach a tangle.
+test "a long day of rearranging goes as the model says" with scenarios {
+  set_time_limit(120s)
+  follow_model(random_acts(seed: each(0..30), count: 40))
 }

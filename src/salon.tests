@@ -25,16 +25,18 @@ pub fn complaint(arguments: Str) -> Text {
   ran.stderr
 }
 
-// The paths of the files below a folder, apart from the program's own.
-pub fn files_in(top: Path) -> List<Text> {
+// The path and the size of each file below a folder, apart from the program's own.
+pub fn sizes_in(top: Path) -> List<(Text, Int)> {
   main_host().run_function(() => {
     io
       .walk(top, below => below != ".standin")
       .filter(entry => entry.stat.kind == :file and not entry.name.contains(".standin-drive"))
-      .map(entry => entry.name)
+      .map(entry => (entry.name, Int(entry.stat.size)))
       .sorted()
   })
 }
+
+pub fn files_in(top: Path) -> List<Text> { sizes_in(top).map(((path, _)) => path) }
 
 // Each video's path, followed by the one that it began at.
 pub fn videos_on(drive: Path) -> List<Text> {
@@ -82,10 +84,13 @@ pub fn duplicate(from: Str, to: Str) {
   })
 }
 
-pub fn remove_empty_folders(top: Path, folders: [Str]) {
+// Leaves the tree's Discard.
+pub fn remove_empty_folders(top: Path) {
   main_host().run_function(() => {
-    for folder in folders {
-      _ = io.Folder.open_to_edit(top).remove_folder_if_empty(folder)
+    folder = io.Folder.open_to_edit(top)
+    below = io.walk(top, path => path != ".standin").filter(entry => entry.stat.kind == :folder)
+    for path in reverse below.map(entry => entry.name).sorted() {
+      if "{top.display()}/{path}" != "tree/Discard" { _ = folder.remove_folder_if_empty(path) }
     }
   })
 }

@@ -1,0 +1,271 @@
+// A plain model of README.md and NOTES.md, which shares no code with the program. Each act is done
+// both to the model and on the simulated machine, and then the two are compared.
+import random
+import tasks
+import server/scenarios { run_command, write_file }
+import ./salon { drag, remove_empty_folders, sizes_in, standin }
+
+pub table Drive | folder: Str {
+  red           | "red"
+  blue          | "blue"
+}
+
+pub table Folder | path: Str {
+  top            | ""
+  a              | "a"
+  e              | "e"
+  deep           | "a/e"
+  discard        | "Discard"
+  discard_e      | "Discard/e"
+}
+
+pub type Name = a | b | x
+pub type Which = Int where 0 <= it < 8
+
+// A folder or a name that's none is left as it was.
+pub type Act =
+  | drag_stand_in(Which, Folder?, Name?)
+  | drag_folder_of(Which, to: Folder)
+  | retouch(Which)
+  | plug_in(Drive)
+
+pub fn random_acts(seed: Int, count: Size) -> List<Act> {
+  var rng = random.new(seed)
+  List.filled_by(count, _ => {
+    which = Which(rng.below(8))
+    drive = Drive.all[rng.below(Drive.all.size)]
+    folder = Folder.all[rng.below(Folder.all.size)]
+    name = Name.all[rng.below(Name.all.size)]
+    acts: List<Act> = [
+      :drag_stand_in(which, folder, none),
+      :drag_stand_in(which, none, name),
+      :drag_stand_in(which, folder, name),
+      :drag_folder_of(which, folder),
+      :retouch(which),
+      :plug_in(drive),
+    ]
+    acts[rng.below(acts.size)]
+  })
+}
+
+// A real file. No two ever have the same size, so that tells them and their stand-ins apart.
+data Video { drive: Drive, path: Text, size: Int }
+
+// A video as the last sync of its drive left it. `shown` is where its stand-in was then.
+data Known { video: Video, shown: Text, stand_ins: List<Text> }
+
+pub type Model { videos: List<Video> = [], known: List<Known> = [], last_size: Int = 0 }
+
+fn folder_of(path: Str) -> Str {
+  if path.has('/') { path.cut_last('/').0 } else { "" }
+}
+
+fn name_of(path: Str) -> Str { path.cut_last('/').1 else path }
+fn joined(folder: Str, name: Str) -> Text { "{folder}/{name}".trim_prefix("/") }
+fn overlap(a: Str, b: Str) -> Bool { "{a}/".starts_with("{b}/") or "{b}/".starts_with("{a}/") }
+fn is_in_discard(path: Str) -> Bool { path.starts_with("Discard/") }
+fn without_labels(path: Str) -> Text { path.split('/').map(name => name.cut(' ').0).join("/") }
+
+fn changed_path(path: Str, folder: Folder?, name: Name?) -> Text {
+  joined(folder?.path else folder_of(path), name?.name else name_of(path))
+}
+
+fn Known.kept(self) -> List<Text> { @stand_ins.filter(path => not is_in_discard(path)) }
+fn Known.is_discarded(self) -> Bool { @kept().is_empty() and not @stand_ins.is_empty() }
+
+// The video gets its stand-in's folder and its name, but only if the owner has changed them.
+fn Known.wanted(self) -> Text {
+  [path] = @kept() else return @video.path
+  joined(
+    folder_of(if folder_of(path) == folder_of(@shown) { @video.path } else { path }),
+    name_of(if name_of(path) == name_of(@shown) { @video.path } else { path }),
+  )
+}
+
+// Starts with two drives whose names clash, one of which has a Discard folder of its own.
+pub fn Model.start() -> Model {
+  var model = Model {}
+  for path in ["a", "b", "e/x"] { model.film(:red, path) }
+  for path in ["a/x", "b", "Discard/a"] { model.film(:blue, path) }
+  for drive in Drive.all {
+    _ = standin("add tree {drive.folder}")
+    _ = model.sync(drive)
+  }
+
+  model
+}
+
+fn Model.film(edit self, drive: Drive, path: Str) {
+  @last_size += 1
+  write_file("{drive.folder}/{path}", "x".repeat(@last_size))
+  @videos.retain(video => video.drive != drive or video.path != path)
+  @videos.push(Video { drive, path, size: @last_size })
+}
+
+fn Model.stand_ins(self) -> List<Text> { @known.flat_map(known => known.stand_ins) }
+
+fn Model.stand_in(self, which: Which) -> Text? {
+  all = @stand_ins()
+  if all.is_empty() { none } else { all[which % all.size] }
+}
+
+fn Model.video(self, which: Which) -> Video? {
+  if @videos.is_empty() { none } else { @videos[which % @videos.size] }
+}
+
+// Does nothing if the act makes no sense just now.
+fn Model.perform(edit self, act: Act) {
+  match act {
+    :drag_stand_in(which, folder, name) => {
+      from = @stand_in(which) else return
+      @drag_in_tree(from, changed_path(from, folder, name))
+    }
+    :drag_folder_of(which, to) => {
+      path = @stand_in(which) else return
+      if [folder_of(path), to.path].any(folder => folder is "" | "Discard") { return }
+      @drag_in_tree(folder_of(path), to.path)
+    }
+    :retouch(which) => {
+      video = @video(which) else return
+      @film(video.drive, video.path)
+    }
+    :plug_in(drive) => {
+      ran = run_command("sync tree {drive.folder}")
+      has_problem = @sync(drive)
+      expect ran.exit_code == if has_problem { 1 } else { 0 }
+      expect ran.stdout.ends_with(standin("status tree"))
+    }
+  }
+}
+
+fn Model.drag_in_tree(edit self, from: Str, to: Str) {
+  if @stand_ins().any(path => overlap(path, to) and not overlap(path, from)) { return }
+  drag("tree/{from}", "in hand")
+  remove_empty_folders("tree")
+  drag("in hand", "tree/{to}")
+  for edit known in @known {
+    for edit path in known.stand_ins {
+      if overlap(path, from) { path = "{to}{path.trim_prefix(from)}" }
+    }
+  }
+}
+
+// Returns true if the sync should report a problem.
+fn Model.sync(edit self, drive: Drive) -> Bool {
+  kept_one = @take_in_and_delete(drive)
+  held_one_up = @make_moves(drive)
+  for video in @videos {
+    if video.drive == drive and not @known.any(known => known.video == video) {
+      @known.push(Known { video, shown: video.path, stand_ins: [] })
+    }
+  }
+
+  @find_new_stand_ins()
+  kept_one or held_one_up
+}
+
+// Returns true if a discarded video was kept.
+fn Model.take_in_and_delete(edit self, drive: Drive) -> Bool {
+  var remaining = @known.filter(known => known.video.drive != drive), kept_one = false
+  for known in @known.filter(each => each.video.drive == drive) {
+    now = @videos.first_where(video => video.drive == drive and video.path == known.video.path)
+      else continue
+    if not known.is_discarded() {
+      remaining.push(Known { ..known, video: now })
+    } else if now == known.video {
+      @videos.retain(video => video != known.video)
+    } else {
+      kept_one = true
+    }
+  }
+
+  @known = remaining
+  kept_one
+}
+
+// Returns true if a move had to wait.
+fn Model.make_moves(edit self, drive: Drive) -> Bool {
+  asked = @known.filter(known => known.video.drive == drive and known.wanted() != known.video.path)
+
+  // Nothing says which of two moves to the same place is made, so the program may choose.
+  on_drive = sizes_in("./{drive.folder}")
+  var moving = asked.filter(known => {
+    not on_drive.has((known.video.path, known.video.size))
+      or asked.all(other => other == known or not overlap(other.wanted(), known.wanted()))
+  })
+
+  for _ in asked {
+    staying = @videos.filter(video => {
+      video.drive == drive and not moving.any(known => known.video == video)
+    })
+
+    moving.retain(known => not staying.any(video => overlap(video.path, known.wanted())))
+  }
+
+  for edit known in @known {
+    if known.video.drive != drive or (asked.has(known) and not moving.has(known)) { continue }
+    [stand_in] = known.kept() else continue
+    wanted = known.wanted()
+    for edit video in @videos {
+      if video == known.video { video.path = wanted }
+    }
+
+    known.video.path = wanted
+    known.shown = stand_in
+  }
+
+  moving.size < asked.size
+}
+
+// A new stand-in has its video's path. Only if that's taken, or in Discard, does it get a label.
+fn Model.find_new_stand_ins(edit self) {
+  in_tree = sizes_in("tree")
+  for edit known in @known {
+    if not known.stand_ins.is_empty() { continue }
+    known.stand_ins = in_tree.filter(((_, size)) => size == known.video.size).map(found => found.0)
+    expect known.stand_ins.size == 1
+    known.shown = known.stand_ins[0]
+
+    own = known.video.path
+    is_taken = in_tree.any(((path, size)) => size != known.video.size and overlap(path, own))
+    expect (known.shown != own) == (is_taken or is_in_discard(own))
+    expect without_labels(known.shown) == without_labels(own) and not is_in_discard(known.shown)
+  }
+}
+
+fn Known.waiting(self) -> Text? {
+  if @is_discarded() { return "delete {@video.path} ({@video.size} B)" }
+  if @wanted() == @video.path { none } else { "move {@video.path} -> {@wanted()}" }
+}
+
+fn Model.status(self) -> List<Text> {
+  var lines = List<Text>()
+  for drive in Drive.all {
+    waiting =
+      @known.filter(known => known.video.drive == drive).filter_map(known => known.waiting())
+    lines.push(
+      if waiting.is_empty() {
+        "{drive.folder} has nothing waiting."
+      } else {
+        "{drive.folder} has {waiting.size.with_noun("change")} waiting:"
+      }
+    )
+    lines.append(waiting.sorted().map(line => "  {line}"))
+  }
+
+  lines
+}
+
+pub fn Model.play(edit self, act: Act) {
+  _ = tasks.sleep(1s)
+  @perform(act)
+
+  stand_ins = @known.flat_map(known => known.stand_ins.map(path => (path, known.video.size)))
+  expect sizes_in("tree") == stand_ins.sorted()
+  for drive in Drive.all {
+    videos = @videos.filter(video => video.drive == drive).map(video => (video.path, video.size))
+    expect sizes_in("./{drive.folder}") == videos.sorted()
+  }
+
+  expect standin("status tree").lines().map(line => copy line) == @status()
+}
