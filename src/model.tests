@@ -3,7 +3,7 @@
 import random
 import tasks
 import server/scenarios { run_command, write_file }
-import ./salon { drag, remove_empty_folders, sizes_in, standin }
+import ./salon { drag, duplicate, erase, remove_empty_folders, sizes_in, standin }
 
 pub table Drive | folder: Str {
   red           | "red"
@@ -26,6 +26,8 @@ pub type Which = Int where 0 <= it < 8
 pub type Act =
   | drag_stand_in(Which, Folder?, Name?)
   | drag_folder_of(Which, to: Folder)
+  | copy_stand_in(Which, Folder, Name)
+  | erase_stand_in(Which)
   | retouch(Which)
   | plug_in(Drive)
 
@@ -41,6 +43,8 @@ pub fn random_acts(seed: Int, count: Size) -> List<Act> {
       :drag_stand_in(which, none, name),
       :drag_stand_in(which, folder, name),
       :drag_folder_of(which, folder),
+      :copy_stand_in(which, folder, name),
+      :erase_stand_in(which),
       :retouch(which),
       :plug_in(drive),
     ]
@@ -125,6 +129,22 @@ fn Model.perform(edit self, act: Act) {
       if [folder_of(path), to.path].any(folder => folder is "" | "Discard") { return }
       @drag_in_tree(folder_of(path), to.path)
     }
+    :copy_stand_in(which, folder, name) => {
+      from = @stand_in(which) else return
+      to = joined(folder.path, name.name)
+      if @stand_ins().any(path => overlap(path, to)) { return }
+      duplicate("tree/{from}", "in hand")
+      drag("in hand", "tree/{to}")
+      for edit known in @known {
+        if known.stand_ins.has(from) { known.stand_ins.push(to) }
+      }
+    }
+    :erase_stand_in(which) => {
+      erased = @stand_in(which) else return
+      erase("tree/{erased}")
+      remove_empty_folders("tree")
+      for edit known in @known { known.stand_ins.retain(path => path != erased) }
+    }
     :retouch(which) => {
       video = @video(which) else return
       @film(video.drive, video.path)
@@ -152,6 +172,10 @@ fn Model.drag_in_tree(edit self, from: Str, to: Str) {
 
 // Returns true if the sync should report a problem.
 fn Model.sync(edit self, drive: Drive) -> Bool {
+  for edit known in @known {
+    if not known.is_discarded() { known.stand_ins = known.kept() }
+  }
+
   kept_one = @take_in_and_delete(drive)
   held_one_up = @make_moves(drive)
   for video in @videos {
@@ -235,6 +259,11 @@ fn Model.find_new_stand_ins(edit self) {
 
 fn Known.waiting(self) -> Text? {
   if @is_discarded() { return "delete {@video.path} ({@video.size} B)" }
+  if @kept().size > 1 and not @kept().has(@shown) {
+    copies = @kept().sorted().join(", ")
+    return "move {@video.path}, once just one of these is left: {copies}"
+  }
+
   if @wanted() == @video.path { none } else { "move {@video.path} -> {@wanted()}" }
 }
 
@@ -253,6 +282,25 @@ fn Model.status(self) -> List<Text> {
     lines.append(waiting.sorted().map(line => "  {line}"))
   }
 
+  spare = @known
+    .filter(known => known.stand_ins.has(known.shown))
+    .flat_map(known => known.stand_ins.filter(path => path != known.shown))
+  if not spare.is_empty() {
+    lines.push("These are in the tree, but stand for nothing and are left alone:")
+    lines.append(spare.sorted().map(path => "  {path}"))
+  }
+
+  lines
+}
+
+// What `status` prints, with its lists of copies sorted, since nothing says what order they're in.
+fn printed_status() -> List<Text> {
+  var lines = standin("status tree").lines().map(line => match line.cut_text("left: ") {
+    (start, some(copies)) => "{start}left: {copies.split_text(", ").list().sorted().join(", ")}"
+    (_, none) => copy line
+  })
+
+  if lines.find_where(line => line.ends_with("left alone:")) is some(at) { lines[at + 1..].sort() }
   lines
 }
 
@@ -267,5 +315,5 @@ pub fn Model.play(edit self, act: Act) {
     expect sizes_in("./{drive.folder}") == videos.sorted()
   }
 
-  expect standin("status tree").lines().map(line => copy line) == @status()
+  expect printed_status() == @status()
 }
