@@ -44,6 +44,9 @@
   do the system's folders at the top, such as `lost+found` and `.Trash-1000`.
 - A drive's own `Discard` folder is shown as `Discard (Blue)`. A name that's too long for the tree
   is cut and labeled.
+- A label stays off the drive as long as the stand-in keeps that same name, or that same folder. It
+  does reach the drive with a labeled folder that's itself moved, or if the part that it stood for
+  was changed on the drive while the move waited.
 - A drive is looked for where it was last seen, and on each mounted device. Name any other place.
 - A backup that has the drive's marker passes for the drive until a sync moves or deletes something
   on one of the two. From then on the other is refused.

@@ -189,7 +189,7 @@ pub fn record(
       (:moved(home, version), :move(_) | :unclear) => entry = Entry {
         drive,
         home,
-        shown: home,
+        shown: rules.shown_after_move(entry, home),
         version,
       }
       (:moved(home, version), :stay | :no_stand_in) => {

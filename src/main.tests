@@ -344,6 +344,14 @@ test "a waiting move follows its file, and a waiting discard doesn't" with scena
   })
 }
 
+test "a label stays off a file that was moved both in the tree and on its drive" with scenarios {
+  with_drives(() => {
+    drag("tree/2019/a (Blue)", "tree/x/a (Blue)")
+    drag("blue/2019/a", "blue/elsewhere/a")
+    expect standin("sync tree blue") == "Blue: moved elsewhere/a -> x/a\n{all_done}"
+  })
+}
+
 test "a file can be discarded after an edit that a sync has seen, or after a move" with scenarios {
   with_drives(() => {
     edit_quietly("red/c", "new")
@@ -722,5 +730,5 @@ test "any rearranging ends as a simple model says" (acts: List<Act>) with scenar
 // Generated lists are mostly too short to reach a tangle.
 test "a long day of rearranging goes as the model says" with scenarios {
   set_time_limit(120s)
-  follow_model(random_acts(seed: each(0..30), count: 40))
+  follow_model(random_acts(seed: each(0..100), count: 40))
 }

@@ -29,6 +29,9 @@ pub type Act =
   | copy_stand_in(Which, Folder, Name)
   | erase_stand_in(Which)
   | retouch(Which)
+  | add_video(Drive, Folder, Name)
+  | drag_video(Which, Folder?, Name?)
+  | erase_video(Which)
   | plug_in(Drive)
 
 pub fn random_acts(seed: Int, count: Size) -> List<Act> {
@@ -46,6 +49,11 @@ pub fn random_acts(seed: Int, count: Size) -> List<Act> {
       :copy_stand_in(which, folder, name),
       :erase_stand_in(which),
       :retouch(which),
+      :add_video(drive, folder, name),
+      :drag_video(which, folder, none),
+      :drag_video(which, none, name),
+      :erase_video(which),
+      :plug_in(drive),
       :plug_in(drive),
     ]
     acts[rng.below(acts.size)]
@@ -53,7 +61,7 @@ pub fn random_acts(seed: Int, count: Size) -> List<Act> {
 }
 
 // A real file. No two ever have the same size, so that tells them and their stand-ins apart.
-data Video { drive: Drive, path: Text, size: Int }
+data Video { drive: Drive, path: Text, size: Int, was_moved: Bool = false }
 
 // A video as the last sync of its drive left it. `shown` is where its stand-in was then.
 data Known { video: Video, shown: Text, stand_ins: List<Text> }
@@ -76,6 +84,17 @@ fn changed_path(path: Str, folder: Folder?, name: Name?) -> Text {
 
 fn Known.kept(self) -> List<Text> { @stand_ins.filter(path => not is_in_discard(path)) }
 fn Known.is_discarded(self) -> Bool { @kept().is_empty() and not @stand_ins.is_empty() }
+
+fn Known.has_left_its_place(self) -> Bool { not @kept().is_empty() and not @kept().has(@shown) }
+
+// A label goes on standing for a folder or a name, as long as the video has that on its drive.
+fn Known.with_video(self, video: Video) -> Known {
+  shown = joined(
+    folder_of(if folder_of(video.path) == folder_of(@video.path) { @shown } else { video.path }),
+    name_of(if name_of(video.path) == name_of(@video.path) { @shown } else { video.path }),
+  )
+  Known { ..self, video, shown }
+}
 
 // The video gets its stand-in's folder and its name, but only if the owner has changed them.
 fn Known.wanted(self) -> Text {
@@ -117,6 +136,10 @@ fn Model.video(self, which: Which) -> Video? {
   if @videos.is_empty() { none } else { @videos[which % @videos.size] }
 }
 
+fn Model.has_room(self, drive: Drive, path: Str) -> Bool {
+  not @videos.any(video => video.drive == drive and overlap(video.path, path))
+}
+
 // Does nothing if the act makes no sense just now.
 fn Model.perform(edit self, act: Act) {
   match act {
@@ -148,6 +171,24 @@ fn Model.perform(edit self, act: Act) {
     :retouch(which) => {
       video = @video(which) else return
       @film(video.drive, video.path)
+    }
+    :add_video(drive, folder, name) => {
+      path = joined(folder.path, name.name)
+      if @has_room(drive, path) { @film(drive, path) }
+    }
+    :drag_video(which, folder, name) => {
+      video = @video(which) else return
+      to = changed_path(video.path, folder, name)
+      if not @has_room(video.drive, to) { return }
+      drag("{video.drive.folder}/{video.path}", "{video.drive.folder}/{to}")
+      remove_empty_folders("./{video.drive.folder}")
+      @videos[which % @videos.size] = Video { ..video, path: to, was_moved: true }
+    }
+    :erase_video(which) => {
+      video = @video(which) else return
+      erase("{video.drive.folder}/{video.path}")
+      remove_empty_folders("./{video.drive.folder}")
+      @videos.retain(other => other != video)
     }
     :plug_in(drive) => {
       ran = run_command("sync tree {drive.folder}")
@@ -188,19 +229,31 @@ fn Model.sync(edit self, drive: Drive) -> Bool {
   kept_one or held_one_up
 }
 
-// Returns true if a discarded video was kept.
+// A video is known wherever it has been moved. A new one in its place passes for an edit of it.
+fn Model.what_became_of(self, before: Video) -> Video? {
+  if @videos.first_where(video => video.size == before.size) is some(same) { return same }
+  in_its_place =
+    try @videos.first_where(video => video.drive == before.drive and video.path == before.path)
+  if @known.any(known => known.video.size == in_its_place.size) { none } else { in_its_place }
+}
+
+// Returns true if a discarded video was kept. Any video that's left out of `known` here starts
+// afresh, with a new stand-in.
 fn Model.take_in_and_delete(edit self, drive: Drive) -> Bool {
-  var remaining = @known.filter(known => known.video.drive != drive), kept_one = false
+  var remaining = @known.filter(known => known.video.drive != drive)
+  var deleted = List<Video>(), kept_one = false
   for known in @known.filter(each => each.video.drive == drive) {
-    now = @videos.first_where(video => video.drive == drive and video.path == known.video.path)
-      else continue
-    if not known.is_discarded() {
-      remaining.push(Known { ..known, video: now })
-    } else if now == known.video {
-      @videos.retain(video => video != known.video)
-    } else {
-      kept_one = true
+    now = @what_became_of(known.video) else continue
+    if known.is_discarded() {
+      if now == known.video { deleted.push(now) } else { kept_one = true }
+    } else if now.path == known.video.path or known.has_left_its_place() {
+      remaining.push(known.with_video(Video { ..now, was_moved: false }))
     }
+  }
+
+  @videos.retain(video => not deleted.has(video))
+  for edit video in @videos {
+    if video.drive == drive { video.was_moved = false }
   }
 
   @known = remaining
@@ -259,7 +312,7 @@ fn Model.find_new_stand_ins(edit self) {
 
 fn Known.waiting(self) -> Text? {
   if @is_discarded() { return "delete {@video.path} ({@video.size} B)" }
-  if @kept().size > 1 and not @kept().has(@shown) {
+  if @kept().size > 1 and @has_left_its_place() {
     copies = @kept().sorted().join(", ")
     return "move {@video.path}, once just one of these is left: {copies}"
   }

@@ -41,6 +41,23 @@ pub fn destination(entry: Entry, stand_in: Place) -> Place {
   }
 }
 
+// What `shown` becomes when a file is found to have been moved to `home` on its drive. A label
+// stays if the folder or the name that it stands for does, and so still doesn't reach the drive.
+pub fn shown_after_move(entry: Entry, home: Place) -> Place {
+  Place {
+    folder: if home.folder == entry.home.folder { entry.shown.folder } else { home.folder },
+    name: if home.name == entry.home.name { entry.shown.name } else { home.name },
+  }
+}
+
+// The tree wins: a waiting move ends where it would have, unless the drive lost a labeled part.
+pub proof fn waiting_move_is_kept(entry: Entry, home: Place, stand_in: Place) {
+  require home.folder == entry.home.folder or entry.shown.folder == entry.home.folder
+  require home.name == entry.home.name or entry.shown.name == entry.home.name
+  claim destination(Entry { ..entry, home, shown: shown_after_move(entry, home) }, stand_in)
+    == destination(entry, stand_in)
+}
+
 // Where a file belongs on its drive, if it's kept.
 pub spec fn final_place(entry: Entry, stand_ins: [Place]) -> Place {
   if wish(entry, stand_ins) is :move(to) { destination(entry, to) } else { entry.home }
