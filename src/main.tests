@@ -3,7 +3,8 @@ import file_details
 import io
 import sim
 import server/scenarios {
-  check_concurrent, main_host, power_loss, read_file, run_command, start_command, wait, write_file,
+  CommandResult, check_concurrent, main_host, power_loss, read_file, run_command, start_command,
+  wait, write_file,
 }
 import ./model { Act, Model, random_acts }
 import ./salon {
@@ -522,13 +523,14 @@ test "a move that was cut short can still be taken back" with scenarios {
   })
 }
 
-test "whatever cuts the discards short, the changed file is kept" with scenarios {
-  set_time_limit(120s)
+// Discards two files and edits one of them. Then it makes a sync that may be cut short, and checks
+// that later ones finish its work.
+fn check_discards_despite(cut_short_sync: fn() -> CommandResult) {
   with_drives(() => {
     drag("tree/c", "tree/Discard/c")
     drag("tree/2019/b", "tree/Discard/b")
     edit_quietly("red/c", "new")
-    first = simulate(() => run_command("sync tree red"))
+    first = cut_short_sync()
     second = run_command("sync tree red")  // It complains of the change, unless the first one did.
 
     // A power cut can undo a deletion and keep the ctime that it set, which counts as a change.
@@ -542,6 +544,33 @@ test "whatever cuts the discards short, the changed file is kept" with scenarios
     expect standin("sync tree red") == all_done
     expect videos_on("red") == ["2019/a = red/2019/a", "c = new/c"]
     expect files_in("tree") == ["2019/a", "2019/a (Blue)", "c", "d"]
+  })
+}
+
+test "whatever cuts the discards short, the changed file is kept" with scenarios {
+  set_time_limit(120s)
+  check_discards_despite(() => simulate(() => run_command("sync tree red")))
+}
+
+// Only a long search by `simulate` finds a power cut that half undoes a deletion. These include
+// one.
+test "wherever the power is cut during the discards, the changed file is kept" with scenarios {
+  set_time_limit(120s)
+  operation = each(1..=most_operations)
+  what_survives = each(1..=4)
+  check_discards_despite(() => {
+    (ran, cut) = sim.pause_at_file_operation(
+      operation,
+      1m,
+      () => run_command("sync tree red"),
+      caller => {
+        sim.kill(caller)
+        main_host().edit_disk(disk => disk.restart(what_survives))
+      },
+    )
+
+    if operation == most_operations { expect cut is none }
+    ran
   })
 }
 
@@ -730,5 +759,6 @@ test "any rearranging ends as a simple model says" (acts: List<Act>) with scenar
 // Generated lists are mostly too short to reach a tangle.
 test "a long day of rearranging goes as the model says" with scenarios {
   set_time_limit(120s)
+  run_as_written()  // The test above is run with damaged inputs.
   follow_model(random_acts(seed: each(0..100), count: 40))
 }
