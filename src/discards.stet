@@ -35,6 +35,7 @@ pub fn delete_if_allowed(
       and now.touched <= entry.version.touched
   }
 
+  claim before Mounted.delete(_, place) { last Mounted.is_being_written(_, place) returned false }
   claim if succeeds and result is :deleted { Mounted.delete returned _ }
 
   if rules.wish(entry, stand_ins) is not :discard { return :not_discarded }

@@ -288,6 +288,19 @@ test "discarding a copy of a stand-in removes only that copy" with scenarios {
   })
 }
 
+test "a discarded copy is removed while its drive is away, and so can't condemn the file later"
+    with scenarios {
+  with_drives(() => {
+    drag("red", "drawer")
+    drag("blue", "shelf")
+    duplicate("tree/c", "tree/Discard/c")
+    expect standin("sync tree") == all_done
+    erase("tree/c")
+    expect standin("sync tree drawer") == "Made 1 stand-in.\n{all_done}"
+    expect read_file("drawer/c") == "red/c"
+  })
+}
+
 test "real data in Discard is left alone, and condemns nothing" with scenarios {
   with_drives(() => {
     film(["tree/Discard/2019/a"])
@@ -372,6 +385,31 @@ test "files in a folder that can't be read aren't taken for gone" with scenarios
     expect complaint("sync tree red").starts_with("standin: red: can't read 2019: ")
     main_host().run_function(() => file_details.chmod("red/2019", 0o755))
     expect standin("sync tree red") == "red: moved 2019/b -> b\n{all_done}"
+  })
+}
+
+test "a file that can't be read keeps its waiting move" with scenarios {
+  with_drives(() => {
+    drag("tree/c", "tree/e")
+    main_host().run_function(() => file_details.chmod("red/c", 0))
+    expect complaint("sync tree red").starts_with("standin: red: can't read c: ")
+    expect files_in("red").has("e") and files_in("tree").has("e")
+  })
+}
+
+test "a link or an empty folder isn't replaced by a stand-in, nor a link by a move" with scenarios {
+  with_drives(() => {
+    main_host().run_function(() => {
+      file_details.make_symlink("c", "tree/linked")
+      io.make_folders("tree/empty")
+      file_details.make_symlink("c", "red/shortcut")
+    })
+
+    film(["red/linked", "red/empty"])
+    drag("tree/c", "tree/shortcut")
+    expect complaint("sync tree red")
+      == "standin: red: can't move c: a real file is in the way of shortcut\n"
+    expect files_in("tree").has("linked (red)") and files_in("tree").has("empty (red)")
   })
 }
 
@@ -478,6 +516,18 @@ test "watch makes the changes as drives come and go, and doesn't repeat itself" 
       "Blue has nothing waiting.",
       "Made 1 stand-in.",
     ]
+    watcher.signal(:kill)
+  })
+}
+
+test "watch lists a move that's held up, and says why once" with scenarios {
+  with_drives(() => {
+    drag("tree/c", "tree/e")
+    film(["red/e"])
+    watcher = start_command("watch tree")
+    wait(11m)
+    expect watcher.stdout().contains("red has 1 change waiting:\n  move c -> e\n")
+    expect watcher.stderr() == "standin: red: can't move c: a real file is in the way of e\n"
     watcher.signal(:kill)
   })
 }

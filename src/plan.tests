@@ -67,3 +67,8 @@ test "every move that's ready finds its place free" (files: List<(Spot, Spot?)>)
   has_clash = any at in 0..final.size { clashes(final[at], final[..at]) }
   expect plan.blocked.is_empty() == not has_clash
 }
+
+test "of two moves to one place, one is made" {
+  plan = plan_of([("a", "c"), ("b", each("c", "c/b"))])
+  expect plan.ready.size == 1 and plan.blocked.size == 1
+}

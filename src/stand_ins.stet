@@ -40,6 +40,10 @@ pub fn identify(file: io.File) -> FileId? {
 
 // Like `identify`, but it makes sure of the whole file, as a change to it has to.
 pub fn is_surely(file: io.File, id: FileId) -> Bool {
+  claim if succeeds and result {
+    any identify(_) returned found { found == id }
+  }
+
   identify(file) == id and is_hollow(file, max_bytes: file.size())
 }
 

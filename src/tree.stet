@@ -179,6 +179,10 @@ pub fn Tree.remove_discarded_copies(self, edit survey: Survey) {
 pub fn Tree.refresh(self, survey: Survey) {
   // A video may take the stand-in's name at any moment, so it's the opened file that's checked.
   claim before stand_ins.imitate(file, _) { last stand_ins.is_surely(file, _) returned true }
+  claim before io.Folder.open_to_write(_, path, _, _) {
+    last io.Folder.is_open_for_writing(_, path) returned is_open and is_open != true
+  }
+
   claim never uses files except [
     files.read,
     file_details.set_metadata,

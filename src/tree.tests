@@ -80,3 +80,17 @@ test "a disk with no attributes gets no stand-ins, and the message says why" {
 
   expect message.contains("extended attributes") and not io.exists("tree/a/video")
 }
+
+test "one file's stand-in doesn't pass for another's" {
+  (tree, id) = small_tree()
+  other = FileId(Int(id) ^ 1)
+  place = Place.of("a/video")
+  expect tree.has_stand_in(id, place) and not tree.has_stand_in(other, place)
+  expect tree.seems_to_have_stand_in(id, place) and not tree.seems_to_have_stand_in(other, place)
+}
+
+test "a stand-in that has been written to far from its start is a real file" {
+  (tree, _) = small_tree()
+  write_into_stand_in(199_990)
+  expect tree.survey().strangers == [Place.of("a/video")]
+}

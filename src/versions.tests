@@ -34,3 +34,12 @@ test "a ctime that has fallen back, as on exFAT, isn't a change" {
   before = of(io.open("empty"))
   expect Version { ..before, touched: long_ago }.is_unchanged_since(before)
 }
+
+test "a new size or date is a change even where the ctime says nothing" {
+  io.save("video", "cut")
+  now = of(io.open("video"))
+  content = each(Content { ..now.content, size: 4 }, Content { ..now.content, modified: long_ago })
+  before = Version { ..now, content }
+  expect not now.is_unchanged_since(before)
+  expect not before.still_describes(file_details.metadata_of(io.open("video")))
+}

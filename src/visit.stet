@@ -13,6 +13,9 @@ pub fn run(edit tree: Tree, drive: Mounted, edit report: Report) {
   claim before changes.find(_, _, _, _) { Tree.survey never called }
   claim before changes.record(_, _, _, _, _) { changes.find returned _ and Tree.survey returned _ }
 
+  // Nor may a discarded copy still be there when a new version is recorded for its id.
+  claim before changes.record(_, _, _, _, _) { Tree.remove_discarded_copies returned _ }
+
   name = tree.catalog.drive(drive.id()).name
   if drive.revision() < tree.catalog.drive(drive.id()).revision {
     // Following it would undo all that has been rearranged since it was made.
