@@ -544,11 +544,28 @@ test "whatever cuts an add short, running it again makes each stand-in once" wit
   })
 }
 
-test "whatever cuts the moves short, no video is lost and the next sync finishes" with scenarios {
-  set_time_limit(120s)
+// Tries a power cut before each file operation, with several choices of what survives it.
+fn sync_until_power_cut() -> CommandResult {
+  operation = each(1..=most_operations)
+  what_survives = each(1..=4)
+  (ran, cut) = sim.pause_at_file_operation(
+    operation,
+    1m,
+    () => run_command("sync tree red"),
+    caller => {
+      sim.kill(caller)
+      main_host().edit_disk(disk => disk.restart(what_survives))
+    },
+  )
+
+  if operation == most_operations { expect cut is none }
+  ran
+}
+
+fn check_moves_despite(cut_short_sync: fn() -> CommandResult) {
   with_drives(() => {
     rotate_red()
-    _ = simulate(() => run_command("sync tree red"))
+    _ = cut_short_sync()
 
     // Until the next sync, a torn rename may leave a video with both of its names.
     contents = Set.of(files_in("red").filter_map(path => read_file("red/{path}")))
@@ -559,6 +576,16 @@ test "whatever cuts the moves short, no video is lost and the next sync finishes
     expect videos_on("red") == rotated
     expect files_in("tree") == ["2019", "a (Blue)", "c/a", "c/b", "d"]
   })
+}
+
+test "whatever cuts the moves short, no video is lost and the next sync finishes" with scenarios {
+  set_time_limit(120s)
+  check_moves_despite(() => simulate(() => run_command("sync tree red")))
+}
+
+test "wherever the power is cut during the moves, the next sync finishes them" with scenarios {
+  set_time_limit(120s)
+  check_moves_despite(sync_until_power_cut)
 }
 
 test "a move that was cut short can still be taken back" with scenarios {
@@ -606,22 +633,7 @@ test "whatever cuts the discards short, the changed file is kept" with scenarios
 // one.
 test "wherever the power is cut during the discards, the changed file is kept" with scenarios {
   set_time_limit(120s)
-  operation = each(1..=most_operations)
-  what_survives = each(1..=4)
-  check_discards_despite(() => {
-    (ran, cut) = sim.pause_at_file_operation(
-      operation,
-      1m,
-      () => run_command("sync tree red"),
-      caller => {
-        sim.kill(caller)
-        main_host().edit_disk(disk => disk.restart(what_survives))
-      },
-    )
-
-    if operation == most_operations { expect cut is none }
-    ran
-  })
+  check_discards_despite(sync_until_power_cut)
 }
 
 table Concurrent | arguments: Str {
