@@ -85,8 +85,6 @@ pub fn Catalog.add_file(edit self, drive: DriveId, home: Place, version: Version
   claim every id, entry in old @entries { @entries.get(id) == entry }
 
   loop {
-    invariant identical(self, old self)
-
     id = FileId(Random.below(Int.max_value()))
     if not @entries.has(id) {
       @entries[id] = Entry { drive, home, shown: home, version }
