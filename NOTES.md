@@ -28,6 +28,7 @@
 - A file that was moved on its drive is known by its size, time and sample, if no other file that's
   missing or new has the same. Its stand-in follows it, unless that was moved too, and then the tree
   wins.
+- A sync stops, and says to try again, if it missed a file that was being moved on the drive.
 - A move waits if a real file has its place, and so do the moves that depend on it. Moving or
   renaming either stand-in settles it.
 - Files that trade places pass through `Being moved` on the drive. One stays there, listed as
@@ -49,4 +50,4 @@
   was changed on the drive while the move waited.
 - A drive is looked for where it was last seen, and on each mounted device. Name any other place.
 - A backup that has the drive's marker passes for the drive until a sync moves or deletes something
-  on one of the two. From then on the other is refused.
+  on one of the two, and runs to its end. From then on the other is refused.

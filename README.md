@@ -48,28 +48,54 @@ NOTES.md has the finer rules.
 
 ## What's proved
 
-- A file is deleted only if every stand-in that was found for it is in `Discard`, and one was
-  checked to be there still. The latest look at the file must have shown the recorded size, date
-  and sample, and no later ctime. Finding stand-ins, reading a file's version and deciding when to
-  record one are only tested, as is dropping the second name that a crash in a rename can leave.
-- What's asked of a file with one stand-in depends only on where that is now. Left in or returned to
-  its place, it asks for nothing. Moved elsewhere outside `Discard`, it gives the file that same
-  path, unless it had been given a drive's label. Making the moves is only tested.
-- The only files that are ever saved over are the program's catalog and its marker. The compiler
-  checks that it has no other call that copies a file or replaces one, and that only the six
-  functions of its own that are named in src/main.stet can remove a file or write to a stand-in.
-- A stand-in is removed only after a check that it is one. That check, which looks for real data in
-  it, is only tested.
+Each item ends with where its proof stops.
+
+- **Deleting.** A file is deleted only from its own drive, only if every stand-in that was found for
+  it is in `Discard`, and only after one was checked to be there still. The latest look at the file
+  must have shown the recorded size, date and sample, and no later ctime. Finding stand-ins and
+  reading a file's version are only tested.
+- **Keeping a changed file.** A version that's found on a drive is recorded for a stand-in only if
+  that was seen outside `Discard` after the file was read. So is the ctime that a move sets. If a
+  deletion is refused because the file has changed, the discarded stand-in leaves the catalog. That
+  no other step records a version, and that the catalog is then saved, are only tested.
+- **Not overwriting.** The only files that are ever saved over are the program's catalog and its
+  marker. The compiler checks that it has no other call that copies a file or replaces one, and that
+  only the six functions that are named in src/main.stet can remove a file or write to a stand-in.
+  Apart from the deletion above, they only make and clear drafts in `.standin`, and do these things:
+  - Remove a stand-in, after a check that it is one, or resize it, after the same check of the
+    opened file. That check, which looks for real data in it, is only tested.
+  - Drop the new name of a rename that the catalog says is under way, and only if the same file was
+    just seen under its old name too. That's what a crash in a rename can leave.
+- **The final result.** What's asked of a file with one stand-in depends only on where that is now.
+  Left in or returned to its place, it asks for nothing. Moved elsewhere outside `Discard`, it gives
+  the file that same path, unless it had been given a drive's label. A sync plans just that one move
+  for each file, unless its folder can't be read. Each move is either ready or held up, and none is
+  held up if all of them fit. One that's ready has a place that no other file keeps or is going to.
+  Splitting a path into its folders, listing what stays on the drive and carrying out the plan are
+  only tested.
+- **Files moved on the drive.** A missing file is taken to have been moved only if just one new file
+  has its size, date and sample, and no other missing file had them. That such a file is always
+  followed is only tested.
+- **Interruptions.** No round of renames starts until the catalog has been saved. No file is given
+  up for lost, no rename is recorded and no deletion is crossed off without a check that the drive
+  is still there. That check, and that the next sync finishes the work, are only tested.
+- **The list.** Each file of each drive has a line, unless it's known to be where it belongs and is
+  to be kept there. A discarded file's line begins with "delete". The rest of the wording, and the
+  printing, are only tested.
 
 That a new stand-in isn't placed in `Discard` is checked on every call.
 
 ## What's tested
 
-- Generated rearranging, editing and syncing, against a plain model.
+- Generated days of work, against a plain model that also predicts what's listed as waiting. They
+  move stand-ins and folders, copy and erase stand-ins, make names clash, and add, edit, move and
+  erase files on the drives.
 - Kills, power cuts and disk errors during an add, moves and discards, on a simulated disk.
-- Two commands at once, and the owner changing things at each step of a sync.
+- Two commands at once. At each step of a sync: pulling the drive out, moving or discarding a
+  stand-in, putting a video in its place, and editing or moving the real file.
 - The built program on a real file system. A drive of 200,000 files took 9 s to add and 21 s to
   rearrange completely, on a fast disk.
 
-Real USB drives, exFAT and NTFS haven't been tried. A change in the instant between the last check
-of a file and its removal would be missed.
+Real USB drives, exFAT and NTFS haven't been tried, and a drive that's pulled out is simulated by an
+empty folder. A change in the instant between the last check of a file or a stand-in and its removal
+or resizing would be missed.
