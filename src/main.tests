@@ -715,6 +715,34 @@ test "a change of heart or an edit during a sync saves a file" with scenarios {
   })
 }
 
+// Reading a video can take many seconds, as when its drive has to spin up.
+test "a change of heart or an edit saves a file that's still being read" with scenarios {
+  set_time_limit(120s)
+  scenarios.run(main, autostart: false, () => {
+    write_file("red/c", "x".repeat(200_000))
+    _ = standin("add tree red")
+    drag("tree/c", "tree/Discard/c")
+    operation = each(1..=most_operations)
+    takes_it_back = each(true, false)
+
+    samples_before = last_samples_read()
+    was_during = during_sync(operation, () => {
+      if last_samples_read() > samples_before { return }
+      film(["was in time"])
+      if takes_it_back { drag("tree/Discard/c", "tree/c") } else { edit_quietly("red/c", "!") }
+    })
+
+    if operation == most_operations { expect not was_during }
+    _ = run_command("sync tree red")
+    expect files_in("red").has("c") == (read_file("was in time") is not none)
+  })
+}
+
+// How often the last sample of a video of 200,000 bytes has been read.
+fn last_samples_read() -> Int {
+  Disk.read_at.calls.count(call => call.args.at == 200_000 - 65_536)
+}
+
 test "a file that's discarded and then edited during a sync is kept" with scenarios {
   set_time_limit(120s)
   with_drives(() => {
