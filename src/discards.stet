@@ -11,6 +11,12 @@ import ./versions { Version }
 
 pub type Outcome = deleted | not_discarded | being_written | changed(Version)
 
+spec fn is_before_last_look() -> Bool {
+  Tree.seems_to_have_stand_in never called
+    and Mounted.is_being_written never called
+    and Mounted.look_up never called
+}
+
 // The only way that a real file is deleted. A long sync leaves time for a change of heart, so it
 // looks at the file and at its stand-in once more.
 pub fn delete_if_allowed(
@@ -34,6 +40,17 @@ pub fn delete_if_allowed(
       and now.content == entry.version.content
       and now.touched <= entry.version.touched
   }
+
+  // Reading can take many seconds, so all that can save the file is looked at after the last read.
+  claim before Mounted.delete(_, place) {
+    last Tree.seems_to_have_stand_in(_, id, at) returned true
+      and at.is_discarded()
+      and last Mounted.look_up(_, place) returned some(file)
+      and entry.version.still_describes(file)
+  }
+
+  claim before Tree.has_stand_in(_, _, _) { is_before_last_look() }
+  claim before Mounted.version_of(_, _) { is_before_last_look() }
 
   claim before Mounted.delete(_, place) { last Mounted.is_being_written(_, place) returned false }
   claim if succeeds and result is :deleted { Mounted.delete returned _ }
