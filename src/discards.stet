@@ -14,7 +14,7 @@ pub type Outcome = deleted | not_discarded | being_written | changed(Version)
 spec fn is_before_last_look() -> Bool {
   Tree.seems_to_have_stand_in never called
     and Mounted.is_being_written never called
-    and Mounted.look_up never called
+    and Mounted.metadata_at never called
 }
 
 // The only way that a real file is deleted. A long sync leaves time for a change of heart, so it
@@ -45,7 +45,7 @@ pub fn delete_if_allowed(
   claim before Mounted.delete(_, place) {
     last Tree.seems_to_have_stand_in(_, id, at) returned true
       and at.is_discarded()
-      and last Mounted.look_up(_, place) returned some(file)
+      and last Mounted.metadata_at(_, place) returned file
       and entry.version.still_describes(file)
   }
 
@@ -59,9 +59,12 @@ pub fn delete_if_allowed(
   if not tree.has_stand_in(id, stand_ins[0]) { return :not_discarded }
 
   place = entry.place(id)
-  if drive.is_being_written(place) { return :being_written }
   now = drive.version_of(place)
   if not now.is_unchanged_since(entry.version) { return :changed(now) }
+
+  if drive.is_being_written(place) { return :being_written }
+  if not entry.version.still_describes(drive.metadata_at(place)) { return :being_written }
+  if not tree.seems_to_have_stand_in(id, stand_ins[0]) { return :not_discarded }
   drive.delete(place)
   :deleted
 }

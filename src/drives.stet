@@ -4,7 +4,6 @@ import error
 import file_details
 import io
 import json { Json }
-import system { FileTime }
 import unix { Metadata }
 import ./catalog { DriveId }
 import ./listing { Listing }
@@ -96,10 +95,8 @@ pub fn Mounted.is_stand_in(self, place: Place) -> Bool {
   stand_ins.identify(@top.open(place.path())) is not none
 }
 
-pub fn Mounted.touched_at(self, place: Place) -> FileTime {
-  metadata =
-    file_details.metadata_in(@top, place.path()) else fail @top.error(place.path(), :missing)
-  metadata.changed
+pub fn Mounted.metadata_at(self, place: Place) -> Metadata {
+  file_details.metadata_in(@top, place.path()) else fail @top.error(place.path(), :missing)
 }
 
 pub fn Mounted.make_folders_for(self, place: Place) {

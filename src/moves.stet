@@ -177,13 +177,13 @@ fn take_steps(
 // A rename sets the file's ctime, which shouldn't count as a change. But recording that would also
 // hide an edit, so the stand-in has to be still outside Discard after the ctime is read.
 fn excuse_rename(edit tree: Tree, drive: Mounted, survey: Survey, move: Move) {
-  claim before Mounted.touched_at(_, _) { Tree.seems_to_have_stand_in never called }
+  claim before Mounted.metadata_at(_, _) { Tree.seems_to_have_stand_in never called }
   claim identical(tree.catalog, old tree.catalog)
     or any Tree.seems_to_have_stand_in(_, id, at) returned true {
       id == move.id and not at.is_discarded()
     }
 
-  touched = drive.touched_at(move.to)
+  touched = drive.metadata_at(move.to).changed
   kept = survey.places_of(move.id).first_where(at => not at.is_discarded()) else return
   if tree.seems_to_have_stand_in(move.id, kept) {
     tree.catalog.entries[move.id].version.touched = touched

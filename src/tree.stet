@@ -119,7 +119,7 @@ pub fn Tree.has_stand_in(self, id: FileId, place: Place) -> Bool {
   @open_file(place) is some(file) and stand_ins.is_surely(file, id)
 }
 
-// A quicker check, like the survey's, for when nothing is to be removed or changed.
+// A quicker check, like the survey's. It isn't enough to remove or change the stand-in.
 pub fn Tree.seems_to_have_stand_in(self, id: FileId, place: Place) -> Bool {
   @open_file(place) is some(file) and stand_ins.identify(file) == id
 }
