@@ -715,6 +715,12 @@ test "a change of heart or an edit during a sync saves a file" with scenarios {
   })
 }
 
+// Where the last read begins, in a video of 200,000 bytes and in its stand-in.
+const last_sample = 200_000 - 65_536
+const last_piece = 3 * 65_536
+
+fn reads_at(at: Int) -> Int { Disk.read_at.calls.count(call => call.args.at == at) }
+
 // Reading a video can take many seconds, as when its drive has to spin up.
 test "a change of heart or an edit saves a file that's still being read" with scenarios {
   set_time_limit(120s)
@@ -725,9 +731,9 @@ test "a change of heart or an edit saves a file that's still being read" with sc
     operation = each(1..=most_operations)
     takes_it_back = each(true, false)
 
-    samples_before = last_samples_read()
+    samples_before = reads_at(last_sample)
     was_during = during_sync(operation, () => {
-      if last_samples_read() > samples_before { return }
+      if reads_at(last_sample) > samples_before { return }
       film(["was in time"])
       if takes_it_back { drag("tree/Discard/c", "tree/c") } else { edit_quietly("red/c", "!") }
     })
@@ -738,9 +744,29 @@ test "a change of heart or an edit saves a file that's still being read" with sc
   })
 }
 
-// How often the last sample of a video of 200,000 bytes has been read.
-fn last_samples_read() -> Int {
-  Disk.read_at.calls.count(call => call.args.at == 200_000 - 65_536)
+test "a video that replaces a stand-in that's still being read isn't removed" with scenarios {
+  set_time_limit(120s)
+  scenarios.run(main, autostart: false, () => {
+    write_file("red/c", "x".repeat(200_000))
+    _ = standin("add tree red")
+    duplicate("tree/c", "tree/Discard/c")  // This one takes up space, so all of it is read.
+    operation = each(1..=most_operations)
+    is_saved_over = each(true, false)
+
+    pieces_before = reads_at(last_piece)
+    was_during = during_sync(operation, () => {
+      if reads_at(last_piece) > pieces_before { return }
+      film(["was in time", "exported"])
+      if is_saved_over {
+        edit_quietly("tree/Discard/c", "exported")
+      } else {
+        main_host().run_function(() => io.rename("exported", "tree/Discard/c"))
+      }
+    })
+
+    if operation == most_operations { expect not was_during }
+    expect files_in("tree").has("Discard/c") == (read_file("was in time") is not none)
+  })
 }
 
 test "a file that's discarded and then edited during a sync is kept" with scenarios {
