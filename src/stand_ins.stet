@@ -44,11 +44,15 @@ pub fn is_surely(file: io.File, id: FileId) -> Bool {
     any identify(_) returned found { found == id }
   }
 
-  identify(file) == id and is_hollow(file, max_bytes: file.size())
+  // That can take long. A write in the meantime shows in the ctime.
+  touched = file_details.metadata_of(file).changed
+  identify(file) == id
+    and is_hollow(file, max_bytes: file.size())
+    and file_details.metadata_of(file).changed == touched
 }
 
 // A stand-in usually has no blocks. One that has, from a backup or for its attributes, is read.
-fn is_hollow(file: io.File, max_bytes: Size) -> Bool {
+pub fn is_hollow(file: io.File, max_bytes: Size) -> Bool {
   metadata = file_details.metadata_of(file)
   if metadata.blocks == 0 { return true }
 

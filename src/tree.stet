@@ -101,7 +101,7 @@ fn Tree.recognize(self, file: listing.File) -> (FileId, StandIn)? {
   id = try stand_ins.identify(opened)
   real = (try @catalog.entries.get(id)).version.content
   is_stale = file.metadata.size != real.size or file.metadata.modified != real.modified
-  if is_stale and not stand_ins.is_surely(opened, id) { return none }
+  if is_stale and not stand_ins.is_hollow(opened, max_bytes: opened.size()) { return none }
   (id, StandIn { place: file.place, is_stale })
 }
 
@@ -116,7 +116,11 @@ pub fn Tree.has_stand_in(self, id: FileId, place: Place) -> Bool {
   claim before io.Folder.open(_, path) { path == place.path() }
   claim if succeeds and result { stand_ins.is_surely(_, id) returned true }
 
-  @open_file(place) is some(file) and stand_ins.is_surely(file, id)
+  // Another file may take its name while it's being read.
+  @open_file(place) is some(file)
+    and stand_ins.is_surely(file, id)
+    and file_details.metadata_in(@top, place.path()) is some(named)
+    and named.is_same_file(file_details.metadata_of(file))
 }
 
 // A quicker check, like the survey's. It isn't enough to remove or change the stand-in.
