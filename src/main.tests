@@ -8,8 +8,8 @@ import server/scenarios {
 }
 import ./model { Act, Model, random_acts }
 import ./salon {
-  complaint, drag, duplicate, edit_quietly, erase, files_in, film, pull_out, push_back_in, standin,
-  videos_on,
+  back_up, complaint, drag, duplicate, edit_quietly, erase, files_in, film, pull_out, push_back_in,
+  standin, videos_on,
 }
 
 const all_done = "red has nothing waiting.\nBlue has nothing waiting.\n"
@@ -472,6 +472,18 @@ test "an old backup of a drive doesn't undo the rearranging" with scenarios {
 
     erase("backup/.standin-drive")
     expect standin("add tree backup").starts_with("Made 1 stand-in.")
+  })
+}
+
+test "a backup that's kept on another disk doesn't get its drive's changes" with scenarios {
+  with_drives(() => {
+    back_up("red", "media/Green/red")
+    write_file("/proc/mounts", "/dev/sdb1 /here/media/Green ext4 rw 0 0")
+    drag("tree/c", "tree/e")
+    drag("red", "drawer")
+    expect complaint("sync tree").contains("is a copy of this drive")
+    expect files_in("media/Green/red") == ["2019/a", "2019/b", "c"]
+    expect standin("sync tree drawer") == "red: moved c -> e\n{all_done}"
   })
 }
 

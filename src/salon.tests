@@ -84,6 +84,15 @@ pub fn duplicate(from: Str, to: Str) {
   })
 }
 
+// Copies a whole drive, with its marker.
+pub fn back_up(drive: Path, to: Str) {
+  _ = tasks.sleep(1s)
+  for path in files_in(drive) + [".standin-drive"] {
+    duplicate("{drive.display()}/{path}", "in hand")
+    drag("in hand", "{to}/{path}")
+  }
+}
+
 // Leaves the tree's Discard.
 pub fn remove_empty_folders(top: Path) {
   main_host().run_function(() => {
