@@ -487,6 +487,50 @@ test "a backup that's kept on another disk doesn't get its drive's changes" with
   })
 }
 
+type Meanwhile = nothing | new_video | move | interrupted_move
+
+table Sighting     | place: Str      | arguments: Str {
+  at_the_same_path | "red"           | "sync tree"
+  on_another_disk  | "media/red"     | "sync tree"
+  as_a_whole_disk  | "media"         | "sync tree"
+  named            | "elsewhere"     | "sync tree elsewhere"
+  added            | "elsewhere/red" | "add tree elsewhere/red"
+}
+
+test "however a backup turns up, nothing changes, and its drive still gets what waits"
+    with scenarios {
+  set_time_limit(120s)
+  with_drives(() => {
+    back_up("red", "backup")
+    meanwhile = each(Meanwhile.all)
+    if meanwhile is :new_video { film(["red/new"]) }
+    if meanwhile is :move | :interrupted_move { drag("tree/2019/b", "tree/b") }
+    if meanwhile is :interrupted_move {
+      // The move is made, but the marker can't be saved.
+      drag("tree/b", "tree/2019/boda")
+      main_host().run_function(() => file_details.chmod("red", 0o555))
+      _ = complaint("sync tree red")
+      main_host().run_function(() => file_details.chmod("red", 0o755))
+    } else {
+      _ = standin("sync tree red")
+    }
+
+    drag("tree/2019/a", "tree/a")
+    drag("tree/c", "tree/Discard/c")
+    sighting = each(Sighting.all)
+    write_file("/proc/mounts", "/dev/sdb1 /here/media ext4 rw 0 0")
+    drag("red", "drawer")
+    drag("backup", sighting.place)
+
+    before = (files_in("tree"), standin("status tree"))
+    expect complaint(sighting.arguments).contains("copy of this drive")
+    expect (files_in("tree"), standin("status tree")) == before
+    drag(sighting.place, "backup")
+    expect files_in("backup") == ["2019/a", "2019/b", "c"]
+    expect standin("sync tree drawer") == "red: deleted c (5 B)\nred: moved 2019/a -> a\n{all_done}"
+  })
+}
+
 test "forgetting a drive removes its stand-ins and nothing else" with scenarios {
   with_drives(() => {
     drag("tree/d", "tree/Discard/d")

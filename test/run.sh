@@ -64,6 +64,16 @@ mv tree/old/trenzas.mp4 tree/Discard/
 "$PROGRAM" sync tree > out
 same "$(cat red/old/trenzas.mp4 tree/Discard/trenzas.mp4 | xargs) $(ls blue)" 'braids braids rolos.mp4'
 
+# A backup isn't taken for its drive, though cp keeps all the times that it can.
+sleep 1
+mv blue drawer
+cp -a drawer blue
+code=0
+"$PROGRAM" sync tree > out 2> err || code=$?
+same "$code $(grep -c 'is a copy of this drive' err)" '1 1'
+rm -r blue
+mv drawer blue
+
 # The watcher notices both a rearrangement and a drive.
 eventually() {
   for _ in $(seq 60); do
