@@ -49,5 +49,6 @@
   does reach the drive with a labeled folder that's itself moved, or if the part that it stood for
   was changed on the drive while the move waited.
 - A drive is looked for where it was last seen, and on each mounted device. Name any other place.
-- A backup that has the drive's marker passes for the drive until a sync moves or deletes something
-  on one of the two, and runs to its end. From then on the other is refused.
+- A copy of a drive is refused, since its `.standin-drive` was created later. An image of the whole
+  disk keeps that time, and passes for the drive until a sync moves or deletes something on one of
+  the two, and runs to its end. That's counted in `.standin-drive.revision`.

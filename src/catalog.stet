@@ -1,5 +1,6 @@
 // What the program remembers about each drive and each real file.
 import bytes { Bytes }
+import system { FileTime }
 import xxh
 import ./places { Place }
 import ./versions { Version }
@@ -33,9 +34,22 @@ pub fn Entry.after(self, step: Step) -> Entry {
   }
 }
 
-// `revision` counts the syncs that changed the drive. The drive's marker has it too, so a backup
-// of the drive, which has the same id, falls behind and can be told apart.
-pub data Drive { name: Text, last_seen_at: Text, revision: Int = 0 }
+// A backup of a drive has its id, but its marker was created later. An image of the whole disk
+// keeps even that, and is told apart once it has fallen behind in `revision`.
+pub data Drive {
+  name: Text,
+  last_seen_at: Text,
+  revision: Int = 0,       // counts the syncs that changed the drive
+  origin: Origin? = none,  // its marker's
+}
+
+// When a file was created, which a copy on Linux can't keep. On a disk that doesn't say, `time` is
+// the ctime. A chmod advances that too, but leaves the inode as it was.
+pub data Origin { time: FileTime, inode: Int? = none }
+
+pub fn Origin.is_copy_of(self, original: Origin) -> Bool {
+  @time > original.time and (@inode is none or @inode != original.inode)
+}
 
 pub data Catalog { drives: Map<DriveId, Drive> = Map(), entries: Map<FileId, Entry> = Map() }
 

@@ -28,7 +28,7 @@ pub fn add(tree_path: Path, drive_path: Path, given_name: Text?, edit report: Re
   }
 
   if marked_as is some(id) and tree.catalog.drives.get(id) is some(known) and known.name != name {
-    fail error.other("that drive was already added, as {known.name}. {drives.advice_for_a_copy}")
+    fail error.other("that drive was already added, as {known.name}. {drives.advice_for_a_copy()}")
   }
 
   drive = Mounted.open_or_mark(drive_path)

@@ -4,16 +4,20 @@ import error
 import file_details
 import io
 import json { Json }
+import system { FileTime }
 import unix { Metadata }
-import ./catalog { DriveId }
+import ./catalog { Drive, DriveId, Origin }
 import ./listing { Listing }
-import ./places { Place, marker_file }
+import ./places { Place, marker_file, revision_file }
 import ./stand_ins
 import ./versions { Version }
 
-pub const advice_for_a_copy = "To add a copy as a drive of its own, first delete its {marker_file}"
+pub fn advice_for_a_copy() -> LogLine {
+  "To add a copy as a drive of its own, first delete its {marker_file}"
+}
 
 // A drive is known by this file and not by its path, since drives take turns at one mount point.
+// It's never replaced, so that it keeps its `Origin`. Later revisions go in `revision_file`.
 data Marker { id: DriveId, revision: Int = 0 }
 
 Marker is Json { is_saved = true }
@@ -21,20 +25,18 @@ Marker is Json { is_saved = true }
 // It's held open, so another drive that's mounted at the same path can't be changed by mistake.
 pub type Mounted { top: io.Folder, pub readonly path: Text, marker: Marker }
 
-fn read_marker(top: io.Folder) -> Marker? {
-  saved = top.read(marker_file, max_bytes: 4096) catch io.Error { reason: :missing, .. } {
-    return none
-  }
+fn read_marker(top: io.Folder, name: Str = marker_file) -> Marker? {
+  saved = top.read(name, max_bytes: 4096) catch io.Error { reason: :missing, .. } { return none }
 
-  json.decode_saved<Marker>(saved) catch _ {
-    fail error.other("{top.name_of(marker_file)} is damaged")
-  }
+  json.decode_saved<Marker>(saved) catch _ { fail error.other("{top.name_of(name)} is damaged") }
 }
 
 // Returns none if the folder has no marker.
 pub fn Mounted.open(path: Path) -> Mounted? {
   top = io.Folder.open_to_edit(path)
-  marker = try read_marker(top)
+  first = try read_marker(top)
+  latest = read_marker(top, revision_file) else first
+  marker = if latest.id == first.id { latest } else { first }
   Mounted { top, path: io.real_path(path), marker }
 }
 
@@ -52,13 +54,39 @@ pub fn Mounted.open_or_mark(path: Path) -> Mounted {
 
 pub fn Mounted.id(self) -> DriveId { @marker.id }
 
-// The revision that the drive had when it was opened.
-pub fn Mounted.revision(self) -> Int { @marker.revision }
+// Fails if this is a copy of the drive that's `known`. Otherwise it notes where it was seen.
+pub fn Mounted.check_in(self, edit known: Drive) {
+  origin = @marker_origin()
+  if @marker.revision < known.revision {
+    // Following it would undo all that has been rearranged since it was made.
+    fail error.other("{@path} is an old copy of this drive. {advice_for_a_copy()}")
+  }
+
+  if known.origin is some(original) and origin.is_copy_of(original) {
+    fail error.other("{@path} is a copy of this drive. {advice_for_a_copy()}")
+  }
+
+  if known.origin is none { known.origin = origin }
+  known.last_seen_at = @path
+}
+
+fn Mounted.marker_origin(self) -> Origin {
+  file = @top.open(marker_file)
+  created = match FileInfo.id_of(file.handle) {
+    :ok(identity) => identity.created
+    :unsupported => none
+    :failed(reason) => fail file.error(reason)
+  }
+
+  if created is some(nanos) { return Origin { time: FileTime.from_nanos(nanos) } }
+  metadata = file_details.metadata_of(file)
+  Origin { time: metadata.changed, inode: metadata.inode }
+}
 
 // Records that the drive has been changed, and returns its new revision.
 pub fn Mounted.advance_revision(self) -> Int {
-  revision = @marker.revision.checked_add(1) else fail @top.error(marker_file, :too_large)
-  @top.save(marker_file, json.encode(Marker { ..@marker, revision }))
+  revision = @marker.revision.checked_add(1) else fail @top.error(revision_file, :too_large)
+  @top.save(revision_file, json.encode(Marker { ..@marker, revision }))
   revision
 }
 

@@ -1,4 +1,5 @@
 import system { FakeDisk }
+import unix
 
 with Fs, Disk, FileInfo, FileControl = FakeDisk.new()
 
@@ -30,4 +31,23 @@ test "on a drive that ignores case, two spellings aren't two names" {
   Fs.ignores_case = true
   drive.undo_half_rename(Place.of("a"), Place.of("A"))
   expect io.read_text("drive/a") == "a"
+}
+
+// Checks in the drive as if its marker had been created at this second.
+fn check_in_as_of(second: Int, edit known: Drive) {
+  drive = Mounted.open_or_mark("drive")
+  created = second * 1_000_000_000
+  FileInfo.id_of.answer_next(:ok(unix.FileIdentity { mount: 1, created }))
+  drive.check_in(edit known)
+}
+
+test "a marker that was created later is a copy's, even with the same inode and ctime" {
+  io.make_folders("drive")
+  var known = Drive { name: "Red", last_seen_at: "" }
+  check_in_as_of(100, edit known)
+  expect check_in_as_of(101, edit known) fails _
+
+  // A disk that rounds its times may show an earlier one at the next mount.
+  check_in_as_of(99, edit known)
+  check_in_as_of(100, edit known)
 }

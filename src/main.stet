@@ -51,7 +51,7 @@ claim never uses files except [
 ]
 
 claim before io.Folder.save(_, path, _, _, _) {
-  path == ".standin/catalog" or path == ".standin-drive"
+  path == ".standin/catalog" or path == ".standin-drive.revision"
 }
 
 // The functions that remove a name from a drive have no callers but those whose claims say when.

@@ -501,12 +501,20 @@ test "however a backup turns up, nothing changes, and its drive still gets what 
     with scenarios {
   set_time_limit(120s)
   with_drives(() => {
+    if each(true, false) {
+      // The drive has been changed before.
+      film(["red/blurry"])
+      _ = standin("sync tree red")
+      drag("tree/blurry", "tree/Discard/blurry")
+      _ = standin("sync tree red")
+    }
+
     back_up("red", "backup")
     meanwhile = each(Meanwhile.all)
     if meanwhile is :new_video { film(["red/new"]) }
     if meanwhile is :move | :interrupted_move { drag("tree/2019/b", "tree/b") }
     if meanwhile is :interrupted_move {
-      // The move is made, but the marker can't be saved.
+      // The move is made, but the revision can't be saved.
       drag("tree/b", "tree/2019/boda")
       main_host().run_function(() => file_details.chmod("red", 0o555))
       _ = complaint("sync tree red")

@@ -5,6 +5,7 @@ import unicode
 pub const discard_folder = "Discard"
 pub const state_folder = ".standin"       // at the top of a tree
 pub const marker_file = ".standin-drive"  // at the top of a drive
+pub const revision_file = "{marker_file}.revision"
 
 const max_name_bytes = 255  // This is the limit of Linux's own file systems.
 
@@ -67,6 +68,7 @@ pub fn is_reserved(name: Str) -> Bool {
   is_marker_draft = name.starts_with(".{marker_file}.")  // An interrupted save leaves one.
   name == state_folder
     or name == marker_file
+    or name == revision_file
     or is_marker_draft
     or name.starts_with(".Trash")
     or system_names.has(name)

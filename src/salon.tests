@@ -87,7 +87,8 @@ pub fn duplicate(from: Str, to: Str) {
 // Copies a whole drive, with its marker.
 pub fn back_up(drive: Path, to: Str) {
   _ = tasks.sleep(1s)
-  for path in files_in(drive) + [".standin-drive"] {
+  for path in files_in(drive) + [".standin-drive", ".standin-drive.revision"] {
+    if read_file("{drive.display()}/{path}") is none { continue }
     duplicate("{drive.display()}/{path}", "in hand")
     drag("in hand", "{to}/{path}")
   }

@@ -1,5 +1,4 @@
 // Brings one drive and the tree into agreement.
-import error
 import ./changes
 import ./discards
 import ./drives { Mounted }
@@ -8,6 +7,10 @@ import ./report { Report }
 import ./tree { Tree }
 
 pub fn run(edit tree: Tree, drive: Mounted, edit report: Report) {
+  // Nothing is read from a drive, or done to it, until it's known not to be a copy.
+  claim before moves.settle(_, _) { Mounted.check_in returned _ }
+  claim before Mounted.list(_) { Mounted.check_in returned _ }
+
   // The tree is looked at only after the drive's versions have been read. Otherwise a file could be
   // discarded and edited in between, and the edit would pass for the version that was discarded.
   claim before changes.find(_, _, _, _) { Tree.survey never called }
@@ -17,12 +20,7 @@ pub fn run(edit tree: Tree, drive: Mounted, edit report: Report) {
   claim before changes.record(_, _, _, _, _) { Tree.remove_discarded_copies returned _ }
 
   name = tree.catalog.drive(drive.id()).name
-  if drive.revision() < tree.catalog.drive(drive.id()).revision {
-    // Following it would undo all that has been rearranged since it was made.
-    fail error.other("{drive.path} is an old copy of this drive. {drives.advice_for_a_copy}")
-  }
-
-  tree.catalog.drives[drive.id()].last_seen_at = drive.path
+  drive.check_in(edit tree.catalog.drives[drive.id()])
   moves.settle(edit tree, drive)
 
   found = drive.list()
