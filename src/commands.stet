@@ -28,7 +28,8 @@ pub fn add(tree_path: Path, drive_path: Path, given_name: Text?, edit report: Re
   }
 
   if marked_as is some(id) and tree.catalog.drives.get(id) is some(known) and known.name != name {
-    fail error.other("that drive was already added, as {known.name}. {drives.advice_for_a_copy()}")
+    advice: LogLine = "To add a copy of it, first delete its {places.marker_file}"
+    fail error.other("that drive was already added, as {known.name}. {advice}")
   }
 
   drive = Mounted.open_or_mark(drive_path)
@@ -63,6 +64,15 @@ pub fn sync(tree_path: Path, drive_paths: [Path], edit report: Report) {
 fn open_added(tree: Tree, path: Path) -> Mounted {
   if Mounted.open(path) is some(drive) and tree.catalog.drives.has(drive.id()) { return drive }
   fail error.other("{path} hasn't been added to this tree")
+}
+
+// Lets a copy take its drive's place, with whatever was waiting. The drive is refused from then on.
+pub fn adopt(tree_path: Path, drive_path: Path) {
+  var tree = Tree.open(tree_path)
+  drive = open_added(tree, drive_path)
+  drive.take_over(edit tree.catalog.drives[drive.id()])
+  tree.save()
+  say("{drive.path} is now {tree.catalog.drive(drive.id()).name}.")
 }
 
 // Takes a drive's stand-ins out of the tree, with whatever was waiting. The drive isn't touched.

@@ -12,8 +12,8 @@ import ./places { Place, marker_file, revision_file }
 import ./stand_ins
 import ./versions { Version }
 
-pub fn advice_for_a_copy() -> LogLine {
-  "To add a copy as a drive of its own, first delete its {marker_file}"
+fn advice_for_a_copy() -> LogLine {
+  "To use it as the drive, run `standin adopt`. To add it as well, first delete its {marker_file}"
 }
 
 // A drive is known by this file and not by its path, since drives take turns at one mount point.
@@ -83,9 +83,18 @@ fn Mounted.marker_origin(self) -> Origin {
   Origin { time: metadata.changed, inode: metadata.inode }
 }
 
+// Makes this the drive that's `known`, and every other with its id an old copy.
+pub fn Mounted.take_over(self, edit known: Drive) {
+  origin = @marker_origin()
+  revision = @save_revision_after(max(@marker.revision, known.revision))
+  known = Drive { ..known, last_seen_at: @path, revision, origin }
+}
+
 // Records that the drive has been changed, and returns its new revision.
-pub fn Mounted.advance_revision(self) -> Int {
-  revision = @marker.revision.checked_add(1) else fail @top.error(revision_file, :too_large)
+pub fn Mounted.advance_revision(self) -> Int { @save_revision_after(@marker.revision) }
+
+fn Mounted.save_revision_after(self, last: Int) -> Int {
+  revision = last.checked_add(1) else fail @top.error(revision_file, :too_large)
   @top.save(revision_file, json.encode(Marker { ..@marker, revision }))
   revision
 }

@@ -18,6 +18,7 @@ type Command =
   | sync(tree: cli.File, drives: List<cli.File>)  // make the changes on the drives that are here
   | watch(tree: cli.File)  // keep running, and sync whenever there is something to do
   | status(tree: cli.File)  // list what's waiting, and change nothing
+  | adopt(tree: cli.File, copy_of_drive: cli.File)  // let a copy take its drive's place for good
   | forget(tree: cli.File, name: Text)  // drop the stand-ins of a drive that's gone for good
 
 data Add {
@@ -65,6 +66,7 @@ fn run(command: Command, edit report: Report) {
     :sync(top, named) => commands.sync(top.path(), named.map(drive => drive.path()), edit report)
     :watch(top) => watch.run(top.path())
     :status(top) => commands.show_status(top.path(), edit report)
+    :adopt(top, drive) => commands.adopt(top.path(), drive.path())
     :forget(top, name) => commands.forget(top.path(), name)
   }
 }

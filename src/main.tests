@@ -539,6 +539,27 @@ test "however a backup turns up, nothing changes, and its drive still gets what 
   })
 }
 
+test "a copy that's adopted gets what was waiting, and its drive is refused" with scenarios {
+  with_drives(() => {
+    back_up("red", "bigger")
+    if each(true, false) {
+      // It's an old copy.
+      drag("tree/2019/b", "tree/b")
+      _ = standin("sync tree red")
+    }
+
+    drag("tree/c", "tree/e")
+    expect complaint("sync tree bigger").contains("standin adopt")
+    expect standin("adopt tree bigger") == "/here/bigger is now red.\n"
+    expect complaint("sync tree red").contains("is an old copy")
+    expect standin("sync tree").ends_with(all_done)
+    expect files_in("bigger") == ["2019/a", "2019/b", "e"] and files_in("red").has("c")
+
+    film(["green/e"])
+    expect complaint("adopt tree green").contains("hasn't been added")
+  })
+}
+
 test "forgetting a drive removes its stand-ins and nothing else" with scenarios {
   with_drives(() => {
     drag("tree/d", "tree/Discard/d")
