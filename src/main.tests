@@ -55,6 +55,13 @@ test "add refuses what would mix drives up" with scenarios {
   })
 }
 
+test "a folder of a drive that was added can't be added too" with scenarios {
+  with_drives(() => {
+    expect complaint("add tree red/2019").contains("is part of red")
+    expect read_file("red/2019/.standin-drive") is none
+  })
+}
+
 test "status lists the final result of several rearrangements" with scenarios {
   with_drives(() => {
     drag("tree/c", "tree/Discard/c")
