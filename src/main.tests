@@ -9,7 +9,7 @@ import server/scenarios {
 import ./model { Act, Model, random_acts }
 import ./salon {
   back_up, complaint, drag, duplicate, edit_quietly, erase, files_in, film, pull_out, push_back_in,
-  standin, videos_on,
+  sizes_in, standin, videos_on,
 }
 
 const all_done = "red has nothing waiting.\nBlue has nothing waiting.\n"
@@ -59,6 +59,29 @@ test "a folder of a drive that was added can't be added too" with scenarios {
   with_drives(() => {
     expect complaint("add tree red/2019").contains("is part of red")
     expect read_file("red/2019/.standin-drive") is none
+  })
+}
+
+test "whichever folders are added, no video gets two stand-ins or loses its move" with scenarios {
+  scenarios.run(main, autostart: false, () => {
+    // Each has a size of its own.
+    film(["red/a", "red/x/b", "red/x/y/c", "red/disk/d"])
+    main_host().run_function(() => file_details.make_symlink("red/x/y", "link"))
+    main_host().edit_disk(disk => disk.mount("red/disk"))
+    folders = ["red", "red/x", "red/x/y", "link", "red/disk"]
+    first = each(folders)
+    second = each(folders)
+
+    _ = standin("add tree {first} --name First")
+    drag("tree/{files_in("tree").last() else panic("each folder has a video")}", "tree/moved")
+    ran = run_command("add tree {second} --name Second")
+    sizes = sizes_in("tree").map(((_, size)) => size)
+    expect Set.of(sizes).size == sizes.size
+
+    // Another disk is no part of the one that it's mounted on.
+    if (first, second) == ("red", "red/disk") { expect ran.exit_code == 0 }
+    _ = standin("sync tree")
+    expect files_in("tree").has("moved") and files_in("red").any(path => path.ends_with("moved"))
   })
 }
 
