@@ -32,6 +32,12 @@ pub fn add(tree_path: Path, drive_path: Path, given_name: Text?, edit report: Re
     fail error.other("that drive was already added, as {known.name}. {advice}")
   }
 
+  if marked_as is none
+      and mounts.drive_holding(drive_path) is some(outer)
+      and tree.catalog.drives.get(outer.id()) is some(known) {
+    fail error.other("{drive_path} is part of {known.name}, which was already added")
+  }
+
   drive = Mounted.open_or_mark(drive_path)
   _ = tree.catalog.drives.get_or_insert(drive.id(), Drive { name, last_seen_at: drive.path })
   visit.run(edit tree, drive, edit report)

@@ -1,8 +1,10 @@
 // Finds the drives that are plugged in, wherever they have been mounted.
+import file_details
 import io
 import system
 import ./catalog { Drive, DriveId }
 import ./drives { Mounted }
+import ./places { Place }
 import ./report { Report }
 
 // Returns the drives that are plugged in. It looks first where each was last seen, and then on
@@ -22,6 +24,19 @@ pub fn find_drives(known: Map<DriveId, Drive>, edit report: Report) -> List<Moun
   }
 
   present
+}
+
+// Returns the drive whose listing takes in this folder's files, which may be the folder itself.
+pub fn drive_holding(path: Path) -> Mounted? {
+  device = file_details.metadata(path, true)?.device
+  marker = Place { folder: io.real_path(path).trim_prefix("/"), name: places.marker_file }
+  for folder in reverse marker.folders_above() {
+    at = system.any_path("/{folder}")
+    if file_details.metadata(at, true)?.device != device { break }
+    if io.exists("{at}/{marker.name}") { return Mounted.open(at) }
+  }
+
+  none
 }
 
 fn open_if_there(folder: Str) -> Mounted? {
