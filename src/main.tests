@@ -975,6 +975,29 @@ test "a file that's moved on its drive during a sync keeps its waiting move" wit
   })
 }
 
+// The listing misses a file that goes to a folder that it has passed, and sees one twice that goes
+// to a folder that's still to come.
+test "a waiting move is kept whichever way its file or folder goes during a sync" with scenarios {
+  set_time_limit(120s)
+  scenarios.run(main, autostart: false, () => {
+    film(["red/a/first", "red/m/video", "red/z/last"])
+    _ = standin("add tree red")
+    drag("tree/m/video", "tree/boda")
+    from = each("m/video", "m")
+    to = each("a/moved", "z/moved")
+    operation = each(1..=most_operations)
+    was_during = during_sync(operation, () => {
+      if read_file("red/m/video") is not none { drag("red/{from}", "red/{to}") }
+    })
+
+    if operation == most_operations { expect not was_during }
+    _ = standin("sync tree red")
+    expect videos_on("red")
+      == ["a/first = red/a/first", "boda = red/m/video", "z/last = red/z/last"]
+    expect files_in("tree") == ["a/first", "boda", "z/last"]
+  })
+}
+
 fn follow_model(acts: [Act]) {
   scenarios.run(main, autostart: false, () => {
     var model = Model.start()
