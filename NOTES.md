@@ -28,7 +28,8 @@
 - A file that was moved on its drive is known by its size, time and sample, if no other file that's
   missing or new has the same. Its stand-in follows it, unless that was moved too, and then the tree
   wins.
-- A sync stops, and says to try again, if it missed a file that was being moved on the drive.
+- A sync stops, and says to try again, if it missed a file that was being moved on the drive, or saw
+  one twice.
 - A move waits if a real file has its place, and so do the moves that depend on it. Moving or
   renaming either stand-in settles it.
 - Files that trade places pass through `Being moved` on the drive. One stays there, listed as

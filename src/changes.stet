@@ -52,7 +52,31 @@ pub fn find(catalog: Catalog, drive: Mounted, found: Listing, edit report: Repor
     check_none_was_missed(drive, found, lost.map(id => catalog.entries[id].version.content))
   }
 
+  check_none_was_seen_twice(catalog, drive, Set.of(lost), unexpected)
   pair_up(catalog, lost, unexpected)
+}
+
+fn being_moved() -> error.Error {
+  error.other("files are being moved on the drive. Try again when it's at rest")
+}
+
+// A file that was moved while the drive was being listed may also seem to have a new twin. Then the
+// twin would get an id of its own, and the file would be lost at the next sync.
+fn check_none_was_seen_twice(
+  catalog: Catalog,
+  drive: Mounted,
+  lost: Set<FileId>,
+  unexpected: Map<Place, Version>,
+) {
+  new_contents = Set.of(unexpected.map((_, version) => version.content))
+  for id in catalog.files_on(drive.id()) {
+    entry = catalog.entries[id]
+    if lost.has(id) or not new_contents.has(entry.version.content) { continue }
+
+    // A file in a folder that can't be read is taken to be there, as it is above.
+    is_there = drive.has(entry.place(id)) catch _ { true }
+    if not is_there { fail being_moved() }
+  }
 }
 
 // A file seems lost if it was moved while the drive was being read, or if the drive was pulled out.
@@ -63,7 +87,7 @@ fn check_none_was_missed(drive: Mounted, found: Listing, lost: [Content]) {
   for file in drive.list().files {
     if not seen.has(file.place)
         and sizes_and_dates.has((file.metadata.size, file.metadata.modified)) {
-      fail error.other("files are being moved on the drive. Try again when it's at rest")
+      fail being_moved()
     }
   }
 }

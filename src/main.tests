@@ -418,6 +418,15 @@ test "files in a folder that can't be read aren't taken for gone" with scenarios
   })
 }
 
+test "a new copy of a video gets a stand-in, even if the first can't be read" with scenarios {
+  with_drives(() => {
+    duplicate("red/2019/b", "red/twin")
+    main_host().run_function(() => file_details.chmod("red/2019", each(0, 0o755)))
+    _ = run_command("sync tree red")
+    expect files_in("tree") == ["2019/a", "2019/a (Blue)", "2019/b", "c", "d", "twin"]
+  })
+}
+
 test "a file that can't be read keeps its waiting move" with scenarios {
   with_drives(() => {
     drag("tree/c", "tree/e")
