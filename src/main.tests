@@ -244,6 +244,18 @@ test "on a drive that ignores case, a rename may change just that" with scenario
   })
 }
 
+test "on a drive that ignores case, a move to a folder that it spells otherwise isn't undone"
+    with scenarios {
+  with_drives(() => {
+    main_host().edit_disk(disk => { disk.ignores_case = true })
+    main_host().run_function(() => io.make_folders("red/bodas"))
+    drag("tree/c", "tree/Bodas/c")
+    _ = standin("sync tree red")
+    expect standin("sync tree red") == all_done
+    expect files_in("tree").has("Bodas/c") and files_in("red").has("bodas/c")
+  })
+}
+
 test "a discarded file is deleted when its drive appears" with scenarios {
   with_drives(() => {
     drag("tree/2019", "tree/Discard/2019")
