@@ -256,6 +256,32 @@ test "on a drive that ignores case, a move to a folder that it spells otherwise 
   })
 }
 
+test "however a drive spells a folder, its stand-ins stay where they were put" with scenarios {
+  scenarios.run(main, autostart: false, () => {
+    main_host().edit_disk(disk => { disk.ignores_case = true })
+    film(["red/a", "red/b"])
+    on_drive = each("años/bodas", "Años/bodas", "AÑOS", "otros")
+    main_host().run_function(() => io.Folder.open_to_edit("red").make_folders(on_drive))
+    _ = standin("add tree red")
+
+    // One at a time, and then once more within the folder.
+    folder = each("Años", "Años/Bodas", "años/Bodas/2019")
+    for (from, to) in [("a", "a"), ("b", "b"), ("{folder}/a", "c")] {
+      drag("tree/{from}", "tree/{folder}/{to}")
+      wanted = files_in("tree")
+      _ = standin("sync tree red")
+      expect standin("sync tree red") == "red has nothing waiting.\n"
+      expect files_in("tree") == wanted and read_file("red/{folder}/{to}") is not none
+    }
+
+    drag("tree/{folder}/b", "tree/{folder}/d")
+    _ = standin("sync tree red")
+    drag("tree/{folder}/d", "tree/Discard/d")
+    _ = standin("sync tree red")
+    expect files_in("red").size == 1 and read_file("red/{folder}/c") == "red/a"
+  })
+}
+
 test "a discarded file is deleted when its drive appears" with scenarios {
   with_drives(() => {
     drag("tree/2019", "tree/Discard/2019")
