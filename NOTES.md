@@ -38,6 +38,8 @@
   it may have been made.
 - Empty folders aren't mirrored. A folder on a drive is removed if it's empty after a move or a
   deletion from it, or after a failed move into it, or when a file needs its name.
+- On a drive that ignores case, a folder that's already there keeps its spelling, and the tree keeps
+  its own.
 - A copy of a stand-in doesn't copy the video. The one that's still in its place counts. If none is
   and several are outside Discard, the move waits. Discarding a copy removes only that copy.
 - Real files in the tree, including stand-ins that were saved over, are listed and left alone.

@@ -9,8 +9,9 @@ pub type FileId = distinct Int
 pub type DriveId = distinct Text
 
 // A real file. `shown` is where its stand-in was when the tree and the drive last agreed. That's
-// `home`, unless the name was taken in the tree. The owner's moves aren't recorded: they're the
-// difference between `shown` and where the stand-in is now.
+// `home`, unless the name was taken in the tree, or the drive spells its folder in another case.
+// The owner's moves aren't recorded: they're the difference between `shown` and where the stand-in
+// is now.
 pub data Entry {
   drive: DriveId,
   home: Place,

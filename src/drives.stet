@@ -122,6 +122,20 @@ fn Mounted.look_up(self, place: Place) -> Metadata? {
 
 pub fn Mounted.has(self, place: Place) -> Bool { @look_up(place) is not none }
 
+// Says how the drive spells the folder of each of these files, which have to be on it. One that
+// ignores case puts a file for Bodas in the bodas that it already has.
+pub fn Mounted.spell_folders_of(self, files: [Place]) -> Map<Text, Text> {
+  var spellings: Map<Text, Text> = Map.of_pairs([("", "")])
+  var names_in = Map<Text, Set<Text>>()
+  for folder in reverse places.folders_of(files) {
+    Place { folder: parent, name } = Place.of(folder)
+    if not names_in.has(parent) { names_in[parent] = Set.of(@top.list_names(parent)) }
+    spellings[folder] = places.join(spellings[parent], places.spelling_of(name, names_in[parent]))
+  }
+
+  spellings
+}
+
 pub fn Mounted.check_no_file_at(self, place: Place) {
   if @look_up(place)?.kind == :file { fail @top.error(place.path(), :exists) }
 }

@@ -2,6 +2,7 @@
 import file_details
 import io
 import sim
+import unicode
 import server/scenarios {
   CommandResult, check_concurrent, main_host, power_loss, read_file, run_command, start_command,
   wait, write_file,
@@ -256,6 +257,8 @@ test "on a drive that ignores case, a move to a folder that it spells otherwise 
   })
 }
 
+fn without_case(paths: [Text]) -> Set<Text> { Set.of(paths.map(path => unicode.lower(path))) }
+
 test "however a drive spells a folder, its stand-ins stay where they were put" with scenarios {
   scenarios.run(main, autostart: false, () => {
     main_host().edit_disk(disk => { disk.ignores_case = true })
@@ -271,14 +274,14 @@ test "however a drive spells a folder, its stand-ins stay where they were put" w
       wanted = files_in("tree")
       _ = standin("sync tree red")
       expect standin("sync tree red") == "red has nothing waiting.\n"
-      expect files_in("tree") == wanted and read_file("red/{folder}/{to}") is not none
+      expect files_in("tree") == wanted and without_case(files_in("red")) == without_case(wanted)
     }
 
     drag("tree/{folder}/b", "tree/{folder}/d")
     _ = standin("sync tree red")
     drag("tree/{folder}/d", "tree/Discard/d")
     _ = standin("sync tree red")
-    expect files_in("red").size == 1 and read_file("red/{folder}/c") == "red/a"
+    expect without_case(videos_on("red")) == without_case(["{folder}/c = red/a"])
   })
 }
 

@@ -234,11 +234,13 @@ pub fn settle(edit tree: Tree, drive: Mounted) {
 
   // A folder that came back after a power cut could be in the way of the next round.
   drive.sync_folders_of(done.map(move => move.from))
+  spellings = drive.spell_folders_of(done.map(move => move.to))
   drive.check_still_plugged_in()
 
   for move in done {
     edit entry = tree.catalog.entries[move.id]
     entry = entry.after(entry.under_way else panic("these moves are under way"))
+    if not entry.is_parked { entry.home.folder = spellings[move.to.folder] }
   }
 
   for move in moves { tree.catalog.entries[move.id].under_way = none }

@@ -26,6 +26,17 @@ pub fn Place.without_case(self) -> Place {
   Place { folder: unicode.name_key(@folder), name: unicode.name_key(@name) }
 }
 
+// Returns the one of `names` that a drive would take this name for.
+pub fn spelling_of(name: Str, names: Set<Text>) -> Text {
+  if names.has(name) { return name }
+  key = unicode.name_key(name)
+  for other in names {
+    if unicode.name_key(other) == key { return other }
+  }
+
+  name
+}
+
 pub fn join(folder: Str, name: Str) -> Text {
   if folder.is_empty() { name } else { "{folder}/{name}" }
 }
