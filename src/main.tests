@@ -522,6 +522,38 @@ test "drives are found by their markers, even when they take turns at one path" 
   })
 }
 
+test "naming a drive that's away doesn't hold up the other, or the list" with scenarios {
+  with_drives(() => {
+    drag("tree/c", "tree/e")
+    drag("tree/d", "tree/f")
+    drag("blue", "drawer")
+    ran = run_command("sync tree blue red")
+    expect ran.exit_code == 1
+      and ran.stdout.lines() == [
+        "red: moved c -> e",
+        "red has nothing waiting.",
+        "Blue has 1 change waiting:",
+        "  move d -> f",
+      ]
+  })
+}
+
+test "what waits is listed even if the tree can't be put in order" with scenarios {
+  with_drives(() => {
+    drag("tree/d", "tree/f")
+    if each(true, false) {
+      erase("tree/Discard")
+      film(["tree/Discard"])
+    } else {
+      film(["red/2019/new"])
+      main_host().run_function(() => file_details.chmod("tree/2019", 0o555))
+    }
+
+    ran = run_command(each("sync tree red", "add tree red"))
+    expect ran.exit_code == 1 and ran.stdout.contains("Blue has 1 change waiting:\n  move d -> f\n")
+  })
+}
+
 test "an empty mount point or a stranger's drive is left alone" with scenarios {
   with_drives(() => {
     drag("tree/c", "tree/Discard/c")
