@@ -10,7 +10,14 @@ import ./status
 import ./tree { Tree }
 import ./visit
 
+// Only a tree that can't be read excuses a command from listing what waits.
+spec fn has_listed_if_able() -> Bool {
+  Report.set_waiting called or Tree.open failed _ or Tree.reload failed _ or Tree.survey failed _
+}
+
 pub fn add(tree_path: Path, drive_path: Path, given_name: Text?, edit report: Report) {
+  claim visit.run never called or has_listed_if_able()
+
   name = given_name else Place.of(io.real_path(drive_path)).name
   if name.is_blank() or name.has('/') {
     fail error.other("a drive's name can't be blank or have a slash. Choose one with --name")
@@ -46,6 +53,8 @@ pub fn add(tree_path: Path, drive_path: Path, given_name: Text?, edit report: Re
 
 // Visits the drives at these paths, or if there are none, all that can be found.
 pub fn sync(tree_path: Path, drive_paths: [Path], edit report: Report) {
+  claim has_listed_if_able()
+
   var tree = Tree.open(tree_path), visited = Set<DriveId>()
   present = if drive_paths.is_empty() {
     mounts.find_drives(tree.catalog.drives, edit report)
@@ -99,6 +108,8 @@ pub fn show_status(tree_path: Path, edit report: Report) {
 
 // Puts the stand-ins in order, which needs no drive, and lists what's waiting.
 fn finish(edit tree: Tree, edit report: Report) {
+  claim has_listed_if_able()
+
   var survey = tree.survey()
   tree.remove_discarded_copies(edit survey)
   tree.refresh(survey)
