@@ -7,7 +7,7 @@ import ./mounts
 import ./places { Place }
 import ./report { Report, say }
 import ./status
-import ./tree { Tree }
+import ./tree { Survey, Tree }
 import ./visit
 
 // Only a tree that can't be read excuses a command from listing what waits.
@@ -47,7 +47,7 @@ pub fn add(tree_path: Path, drive_path: Path, given_name: Text?, edit report: Re
 
   drive = Mounted.open_or_mark(drive_path)
   _ = tree.catalog.drives.get_or_insert(drive.id(), Drive { name, last_seen_at: drive.path })
-  visit.run(edit tree, drive, edit report)
+  _ = try_visit(edit tree, drive, edit report)
   finish(edit tree, edit report)
 }
 
@@ -56,24 +56,33 @@ pub fn sync(tree_path: Path, drive_paths: [Path], edit report: Report) {
   claim has_listed_if_able()
 
   var tree = Tree.open(tree_path), visited = Set<DriveId>()
-  present = if drive_paths.is_empty() {
-    mounts.find_drives(tree.catalog.drives, edit report)
-  } else {
-    drive_paths.map(path => open_added(tree, path))
-  }
-
-  for drive in present {
+  for drive in present_drives(tree, drive_paths, edit report) {
     if visited.has(drive.id()) { continue }  // A disk can be mounted in two places.
-    visit.run(edit tree, drive, edit report) catch e {
-      report.problem("{tree.catalog.drive(drive.id()).name}: {e}")
-      tree.reload()  // The visit may have left the catalog half changed.
-      continue
-    }
-
-    visited.add(drive.id())
+    if try_visit(edit tree, drive, edit report) { visited.add(drive.id()) }
   }
 
   finish(edit tree, edit report)
+}
+
+fn present_drives(tree: Tree, paths: [Path], edit report: Report) -> List<Mounted> {
+  if paths.is_empty() { return mounts.find_drives(tree.catalog.drives, edit report) }
+  paths.filter_map(path => open_added(tree, path) catch e {
+    report.problem("{e}")
+    return none
+  })
+}
+
+// Returns false if the visit failed, which it reports.
+fn try_visit(edit tree: Tree, drive: Mounted, edit report: Report) -> Bool {
+  claim succeeds or Tree.reload failed _
+
+  visit.run(edit tree, drive, edit report) catch e {
+    report.problem("{tree.catalog.drive(drive.id()).name}: {e}")
+    tree.reload()  // The visit may have left the catalog half changed.
+    return false
+  }
+
+  true
 }
 
 fn open_added(tree: Tree, path: Path) -> Mounted {
@@ -111,9 +120,13 @@ fn finish(edit tree: Tree, edit report: Report) {
   claim has_listed_if_able()
 
   var survey = tree.survey()
+  put_in_order(edit tree, edit survey) catch e { report.problem("{e}") }
+  report.set_waiting(status.lines(tree.catalog, survey))
+}
+
+fn put_in_order(edit tree: Tree, edit survey: Survey) {
   tree.remove_discarded_copies(edit survey)
   tree.refresh(survey)
   made = tree.make_missing(edit survey)
   if made > 0 { say("Made {made.with_noun("stand-in")}.") }
-  report.set_waiting(status.lines(tree.catalog, survey))
 }

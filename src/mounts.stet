@@ -10,7 +10,11 @@ import ./report { Report }
 // Returns the drives that are plugged in. It looks first where each was last seen, and then on
 // each mounted disk.
 pub fn find_drives(known: Map<DriveId, Drive>, edit report: Report) -> List<Mounted> {
-  mounts = io.read("/proc/mounts") catch io.Error { reason: :missing, .. } { [] }
+  mounts = io.read("/proc/mounts") catch e {
+    if e.reason is not :missing { report.problem("{e}") }
+    []
+  }
+
   last_seen_at = known.values().map(drive => drive.last_seen_at)
   var present = List<Mounted>()
   for folder in likely_folders(last_seen_at, mount_points(mounts)) {
