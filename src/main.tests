@@ -742,9 +742,9 @@ test "whatever cuts an add short, running it again makes each stand-in once" wit
 }
 
 // Tries a power cut before each file operation, with several choices of what survives it.
-fn sync_until_power_cut() -> CommandResult {
+fn sync_until_power_cut(ways: Int = 4) -> CommandResult {
   operation = each(1..=most_operations)
-  what_survives = each(1..=4)
+  what_survives = each(1..=ways)
   (ran, cut) = sim.pause_at_file_operation(
     operation,
     1m,
@@ -782,7 +782,29 @@ test "whatever cuts the moves short, no video is lost and the next sync finishes
 
 test "wherever the power is cut during the moves, the next sync finishes them" with scenarios {
   set_time_limit(120s)
-  check_moves_despite(sync_until_power_cut)
+  check_moves_despite(() => sync_until_power_cut())
+}
+
+test "no video is forgotten in Being moved, whatever becomes of its stand-in" with scenarios {
+  set_time_limit(120s)
+  scenarios.run(main, autostart: false, () => {
+    film(["red/x/a", "red/x/b"])
+    _ = standin("add tree red")
+    drag("tree/x/a", "tree/x/c")
+    drag("tree/x/b", "tree/x/a")
+    _ = sync_until_power_cut(ways: 1)
+
+    // The rename may count as a change, in which case a discarded video is kept.
+    if each(true, false) { drag("tree/x", "tree/Discard/x") } else { erase("tree/x") }
+    _ = run_command("sync tree red")
+    waiting = standin("status tree")
+    expect files_in("tree").all(path => path.starts_with("x/"))
+    expect files_in("tree").size == files_in("red").size
+    for path in files_in("red").filter(path => not path.starts_with("x/")) {
+      // It may wait there only if the other video has taken its old place.
+      expect waiting.contains("move {path} -> x/a\n") and read_file("red/x/a") == "red/x/b"
+    }
+  })
 }
 
 test "a move that was cut short can still be taken back" with scenarios {
@@ -830,7 +852,7 @@ test "whatever cuts the discards short, the changed file is kept" with scenarios
 // one.
 test "wherever the power is cut during the discards, the changed file is kept" with scenarios {
   set_time_limit(120s)
-  check_discards_despite(sync_until_power_cut)
+  check_discards_despite(() => sync_until_power_cut())
 }
 
 table Concurrent | arguments: Str {
