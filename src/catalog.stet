@@ -17,15 +17,30 @@ pub data Entry {
   home: Place,
   shown: Place,
   version: Version,
-  is_parked: Bool = false,  // It has left `home` to make way for another file.
-  under_way: Step? = none,  // a rename that may or may not have been made
+  is_parked: Bool = false,    // It has left `home` to make way for another file.
+  under_way: Step? = none,    // a rename that may or may not have been made
+  parked_as: FileId? = none,  // the id that it had when it was parked, if it has a new one
 }
 
 pub type Step = park | arrive(home: Place, shown: Place)
 
 // Where the file is on its drive. It's parked in plain sight, in case the drive is pulled out.
 pub fn Entry.place(self, id: FileId) -> Place {
-  if @is_parked { Place { folder: "Being moved/{Int(id)}", name: @home.name } } else { @home }
+  if not @is_parked { return @home }
+  Place { folder: "Being moved/{Int(@parked_as else id)}", name: @home.name }
+}
+
+pub fn Entry.new(drive: DriveId, home: Place, version: Version) -> Entry {
+  Entry { drive, home, shown: home, version }
+}
+
+// The entry for a later version of this file, which is to get a new id and a new stand-in.
+pub fn Entry.renewed(self, id: FileId, version: Version) -> Entry {
+  claim result.home == @home and result.is_parked == @is_parked
+  claim every new_id: FileId { result.place(new_id) == @place(id) }
+
+  parked_as = if @is_parked { some(@parked_as else id) } else { none }
+  Entry { ..self, shown: @home, version, parked_as }
 }
 
 pub fn Entry.after(self, step: Step) -> Entry {
@@ -96,13 +111,13 @@ pub fn Catalog.files_on(self, drive: DriveId) -> List<FileId> {
 
 // Ids are random, so that no stand-in of another tree, or from before the catalog was restored
 // from a backup, is taken for this file's.
-pub fn Catalog.add_file(edit self, drive: DriveId, home: Place, version: Version) {
+pub fn Catalog.add_file(edit self, take file: Entry) {
   claim every id, entry in old @entries { @entries.get(id) == entry }
 
   loop {
     id = FileId(Random.below(Int.max_value()))
     if not @entries.has(id) {
-      @entries[id] = Entry { drive, home, shown: home, version }
+      @entries[id] = file
       return
     }
   }

@@ -186,7 +186,8 @@ pub fn record(
   }
 
   name = tree.catalog.drive(drive).name
-  var retired = List<FileId>(), new_files = copy changes.new_files
+  var retired = List<FileId>()
+  var new_files = changes.new_files.map((home, version) => Entry(drive, home, version))
   for id, change in changes.known {
     invariant every other, before in old tree.catalog.entries {
       tree.catalog.entries.get(other) is some(entry)
@@ -206,7 +207,7 @@ pub fn record(
       (:edited(version), :stay | :move(_) | :unclear) => entry.version = version
       // The stand-in may yet come back from the trash, and mustn't count against this version.
       (:edited(version), :no_stand_in) => {
-        new_files[entry.place(id)] = version
+        new_files.push(entry.renewed(id, version))
         retired.push(id)
       }
       // It was moved on the drive and in the tree. The tree wins.
@@ -218,14 +219,14 @@ pub fn record(
       }
       (:moved(home, version), :stay | :no_stand_in) => {
         say("{name}: found {path} at {home.path()}")
-        new_files[home] = version
+        new_files.push(Entry(drive, home, version))
         retired.push(id)
       }
       (:moved(home, version), :discard) => {
         report.problem(
           "{name}: kept {path}: it's now at {home.path()}, so its stand-in was put there"
         )
-        new_files[home] = version
+        new_files.push(Entry(drive, home, version))
         retired.push(id)
       }
     }
@@ -233,10 +234,10 @@ pub fn record(
 
   // The new ids are drawn first, so that none can be one of the retired.
   spec updated = tree.catalog.entries
-  for home, version in new_files {
+  for file in take new_files {
     invariant every id, entry in updated { tree.catalog.entries.get(id) == entry }
 
-    tree.catalog.add_file(drive, home, version)
+    tree.catalog.add_file(file)
   }
 
   tree.retire(retired, survey)

@@ -11,7 +11,7 @@ fn version_of(sample: u64) -> Version {
 fn outcome(lost: [(Str, u64)], unexpected: [(Str, u64)]) -> List<Text> {
   var catalog = Catalog {}
   for (path, sample) in lost {
-    catalog.add_file(DriveId("1"), Place.of(path), version_of(sample))
+    catalog.add_file(Entry(DriveId("1"), Place.of(path), version_of(sample)))
   }
 
   ids = catalog.entries.keys()

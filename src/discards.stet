@@ -134,7 +134,7 @@ pub fn apply(
       :changed(version) => {
         // It gets a new id, so that the discarded stand-in can never count against this version.
         report.problem("{name}: kept {place.path()}: it has changed, so its stand-in was put back")
-        tree.catalog.add_file(drive.id(), place, version)
+        tree.catalog.add_file(entry.renewed(id, version))
         finished.push(id)
       }
     }

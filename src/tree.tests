@@ -1,5 +1,5 @@
 import system { FakeDisk, FileTime }
-import ./catalog { Drive, DriveId }
+import ./catalog { Drive, DriveId, Entry }
 import ./versions { Version }
 
 with Fs, Disk, FileInfo, FileControl = FakeDisk.new()
@@ -14,7 +14,7 @@ fn small_tree() -> (Tree, FileId) {
   home = Place.of("a/video")
   tree.catalog.drives[drive] = Drive { name: "Red", last_seen_at: "/red" }
   version = Version { content: video, touched: filmed }
-  tree.catalog.add_file(drive, home, version)
+  tree.catalog.add_file(Entry(drive, home, version))
   var survey = tree.survey()
   made = tree.make_missing(edit survey)
   expect made == 1
