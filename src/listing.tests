@@ -39,3 +39,16 @@ test "a listing knows when a file has been moved since" {
   top.rename("c/d", "a/d")
   expect not listing.is_current(top)
 }
+
+// A damaged drive can have thousands, and a sync asks about each of its files.
+test "many folders that can't be read don't slow down the rest" {
+  for n in 0..3000 {
+    io.make_folders("top/{n}", durable: false)
+    file_details.chmod("top/{n}", 0)
+  }
+
+  listing = of(top_with([]))
+  for n in 0..200_000 {
+    expect listing.hides(Place { folder: "{n}/2019", name: "a.mp4" }) == (n < 3000)
+  }
+}
