@@ -7,13 +7,12 @@ import ./places { Place }
 
 pub data File { place: Place, metadata: Metadata }
 pub data Subfolder { path: Text, changed: FileTime }
-pub data Unreadable { path: Text, error: io.Error }
 
 pub data Listing {
   files: List<File> = [],
-  folders: List<Subfolder> = [],  // The first is the top itself.
-  others: List<Place> = [],       // links, devices, and whatever else isn't ours to enter
-  unreadable: List<Unreadable> = [],
+  folders: List<Subfolder> = [],            // The first is the top itself.
+  others: List<Place> = [],                 // links, devices, and whatever else isn't ours to enter
+  unreadable: Map<Text, io.Error> = Map(),  // by path
 }
 
 // Follows no link, and stays out of other disks, other drives and other trees.
@@ -35,9 +34,7 @@ fn Listing.add_folder(edit self, folder: io.Folder, path: Str) fails io.Error {
   for name in names {
     if path.is_empty() and places.is_reserved(name) { continue }
     place = Place { folder: path, name }
-    @add_entry(folder, place, own.device) catch error {
-      @unreadable.push(Unreadable { path: place.path(), error })
-    }
+    @add_entry(folder, place, own.device) catch error { @unreadable[place.path()] = error }
   }
 }
 
@@ -52,11 +49,11 @@ fn Listing.add_entry(edit self, folder: io.Folder, place: Place, device: Int) fa
 
 // Whether the listing couldn't see what's at this place.
 pub fn Listing.hides(self, place: Place) -> Bool {
-  for each in @unreadable {
-    if "{place.path()}/".starts_with("{each.path}/") { return true }
+  for folder in place.folders_above() {
+    if @unreadable.has(folder) { return true }
   }
 
-  false
+  @unreadable.has(place.path())
 }
 
 // Whether every folder is still as it was when it was listed. If one isn't, a file that was moved

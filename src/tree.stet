@@ -70,7 +70,7 @@ pub fn Tree.survey(self) -> Survey {
     found = listing.of(@top)
     survey = @identify_all(found)
     if found.is_current(@top) {
-      if found.unreadable.first() is some(unreadable) { fail unreadable.error }
+      if found.unreadable.values().first() is some(failure) { fail failure }
       return survey
     }
 

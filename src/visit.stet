@@ -24,8 +24,8 @@ pub fn run(edit tree: Tree, drive: Mounted, edit report: Report) {
   moves.settle(edit tree, drive)
 
   found = drive.list()
-  for each in found.unreadable {
-    report.problem("{name}: can't read {each.path}: {each.error.reason}")
+  for path, error in found.unreadable {
+    report.problem("{name}: can't read {path}: {error.reason}")
   }
 
   differences = changes.find(tree.catalog, drive, found, edit report)
