@@ -40,6 +40,14 @@ test "a listing knows when a file has been moved since" {
   expect not listing.is_current(top)
 }
 
+test "a listing knows when a folder has gone, even if its parent doesn't show that" {
+  top = top_with(["a/b"])
+  var listing = of(top)
+  top.remove_tree("a")
+  listing.folders[0].changed = file_details.metadata_of(top).changed
+  expect not listing.is_current(top)
+}
+
 // A damaged drive can have thousands, and a sync asks about each of its files.
 test "many folders that can't be read don't slow down the rest" {
   for n in 0..3000 {

@@ -459,6 +459,16 @@ test "files in a folder that can't be read aren't taken for gone" with scenarios
   })
 }
 
+test "a discard waits while its folder can't be read, which is said just once" with scenarios {
+  with_drives(() => {
+    drag("tree/2019/b", "tree/Discard/b")
+    main_host().run_function(() => file_details.chmod("red/2019", 0))
+    expect complaint("sync tree red").lines().size == 1
+    main_host().run_function(() => file_details.chmod("red/2019", 0o755))
+    expect standin("sync tree red") == "red: deleted 2019/b (10 B)\n{all_done}"
+  })
+}
+
 test "a new copy of a video gets a stand-in, even if the first can't be read" with scenarios {
   with_drives(() => {
     duplicate("red/2019/b", "red/twin")

@@ -219,6 +219,14 @@ pub fn settle(edit tree: Tree, drive: Mounted) {
   claim before Tree.save(_) { Mounted.check_still_plugged_in returned _ }
   claim before Mounted.has(_, _) { Mounted.check_still_plugged_in never called }
 
+  // A round isn't closed while a file may have two names, or a removed folder could come back.
+  claim before Tree.save(_) {
+    Mounted.undo_half_rename never failed _
+      and after Mounted.remove_empty_folders_of(_, _) returned _ {
+        Mounted.sync_folders_of returned _
+      }
+  }
+
   moves = under_way(tree, drive)
   if moves.is_empty() { return }
 

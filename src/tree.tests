@@ -94,3 +94,13 @@ test "a stand-in that has been written to far from its start is a real file" {
   write_into_stand_in(199_990)
   expect tree.survey().strangers == [Place.of("a/video")]
 }
+
+test "a video that has taken a stale stand-in's name keeps its permissions" {
+  (tree, _) = small_tree()
+  file_details.set_times("tree/a/video", FileTime.from_seconds(0), filmed)
+  survey = tree.survey()
+  io.save_private("private", "real")
+  io.rename("private", "tree/a/video")
+  tree.refresh(survey)
+  expect file_details.metadata("tree/a/video", false)?.mode == 0o600
+}
