@@ -790,6 +790,30 @@ test "whatever cuts the moves short, no video is lost and the next sync finishes
   check_moves_despite(() => simulate(() => run_command("sync tree red")))
 }
 
+// NTFS and exFAT under FUSE can't check a name and rename in one step, and exFAT has no links.
+test "the same goes for a drive that lacks some of ext4's calls" with scenarios {
+  set_time_limit(120s)
+  has_links = each(true, false)
+  check_moves_despite(() => {
+    main_host().edit_disk(disk => {
+      disk.supports_new_renames = false
+      disk.supports_links = has_links
+    })
+
+    sync_until_power_cut(ways: 2)
+  })
+}
+
+test "a full disk loses nothing, and the sync is finished once there's room" with scenarios {
+  set_time_limit(120s)
+  check_moves_despite(() => {
+    main_host().edit_disk(disk => { disk.free_bytes = each(0, 500, 1000, 2000) })
+    ran = run_command("sync tree red")
+    main_host().edit_disk(disk => { disk.free_bytes = 1_000_000 })
+    ran
+  })
+}
+
 test "wherever the power is cut during the moves, the next sync finishes them" with scenarios {
   set_time_limit(120s)
   check_moves_despite(() => sync_until_power_cut())
