@@ -1136,6 +1136,28 @@ test "a waiting move is kept whichever way its file or folder goes during a sync
   })
 }
 
+test "a file that leaves during a sync doesn't pass its move to the one that wants its place"
+    with scenarios {
+  set_time_limit(120s)
+  with_drives(() => {
+    (first, second) = each(("c", "2019/b"), ("2019/b", "c"))
+    drag("tree/{first}", "tree/e")
+    drag("tree/{second}", "tree/{first}")
+    destination = each("red/elsewhere", "off the drive")
+    operation = each(1..=most_operations)
+    was_during = during_sync(operation, () => {
+      if read_file("red/{first}") == "red/{first}" { drag("red/{first}", destination) }
+    })
+
+    if operation == most_operations { expect not was_during }
+    _ = standin("sync tree red")
+    var wanted: List<Text> = ["2019/a = red/2019/a", "{first} = red/{second}"]
+    if read_file("off the drive") is none { wanted.push("e = red/{first}") }
+    expect videos_on("red") == wanted
+    expect standin("sync tree red") == all_done
+  })
+}
+
 fn follow_model(acts: [Act]) {
   scenarios.run(main, autostart: false, () => {
     var model = Model.start()
