@@ -109,6 +109,10 @@ pub fn Catalog.files_on(self, drive: DriveId) -> List<FileId> {
   @entries.filter_map((id, entry) => if entry.drive == drive { id } else { none })
 }
 
+pub fn Catalog.places_on(self, drive: DriveId) -> Map<Place, FileId> {
+  Map.of(@files_on(drive), id => (@entries[id].place(id), id))
+}
+
 // Ids are random, so that no stand-in of another tree, or from before the catalog was restored
 // from a backup, is taken for this file's.
 pub fn Catalog.add_file(edit self, take file: Entry) {

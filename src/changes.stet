@@ -19,7 +19,7 @@ pub fn find(catalog: Catalog, drive: Mounted, found: Listing, edit report: Repor
   claim before Mounted.version_of(_, _) { Mounted.list never called }
 
   name = catalog.drive(drive.id()).name
-  expected = Map.of(catalog.files_on(drive.id()), id => (catalog.entries[id].place(id), id))
+  expected = catalog.places_on(drive.id())
   var accounted_for = Set<FileId>(), unexpected = Map<Place, Version>()
   for file in found.files {
     id = expected.get(file.place)

@@ -6,7 +6,7 @@ import io
 import json { Json }
 import system { FileTime }
 import unix { Metadata }
-import ./catalog { Drive, DriveId, Origin }
+import ./catalog { Drive, DriveId, FileId, Origin }
 import ./listing { Listing }
 import ./places { Place, marker_file, revision_file }
 import ./stand_ins
@@ -136,8 +136,10 @@ pub fn Mounted.spell_folders_of(self, files: [Place]) -> Map<Text, Text> {
   spellings
 }
 
-pub fn Mounted.check_no_file_at(self, place: Place) {
-  if @look_up(place)?.kind == :file { fail @top.error(place.path(), :exists) }
+// A place that the catalog gives to a file is taken even if that has just left. Otherwise two files
+// would be recorded there, and the next sync could take one for the other.
+pub fn Mounted.check_is_free(self, place: Place, taken: Map<Place, FileId>) {
+  if taken.has(place) or @look_up(place)?.kind == :file { fail @top.error(place.path(), :exists) }
 }
 
 pub fn Mounted.version_of(self, place: Place) -> Version { versions.of(@top.open(place.path())) }

@@ -136,10 +136,11 @@ fn take_steps(
 
   var failures = Map<FileId, io.Error>()
   if steps.is_empty() { return failures }
+  taken = tree.catalog.places_on(drive.id())
   for id, step in steps {
     // `settle` takes a file at a saved step's destination for that step's work.
     edit entry = tree.catalog.entries[id]
-    drive.check_no_file_at(entry.after(step).place(id)) catch failure {
+    drive.check_is_free(entry.after(step).place(id), taken) catch failure {
       failures[id] = failure
       continue
     }
