@@ -487,6 +487,21 @@ test "a file that can't be read keeps its waiting move" with scenarios {
   })
 }
 
+test "so does one that was moved on its drive, and can't be read there" with scenarios {
+  with_drives(() => {
+    drag("tree/c", "tree/e")
+    if each(true, false) { drag("tree/2019/b", "tree/c") }
+    drag("red/c", "red/elsewhere")
+    main_host().run_function(() => file_details.chmod("red/elsewhere", 0))
+    expect complaint("sync tree red").starts_with("standin: red: can't read elsewhere: ")
+    expect standin("status tree").contains("move c -> e")
+
+    main_host().run_function(() => file_details.chmod("red/elsewhere", 0o644))
+    _ = standin("sync tree red")
+    expect read_file("red/e") == "red/c" and files_in("red").size == 3
+  })
+}
+
 test "a link or an empty folder isn't replaced by a stand-in, nor a link by a move" with scenarios {
   with_drives(() => {
     main_host().run_function(() => {
