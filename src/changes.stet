@@ -1,5 +1,6 @@
 // Takes in what has happened on a drive behind the program's back.
 import error
+import system { FileTime }
 import ./catalog { Catalog, DriveId, Entry, FileId }
 import ./drives { Mounted }
 import ./listing { Listing }
@@ -21,6 +22,7 @@ pub fn find(catalog: Catalog, drive: Mounted, found: Listing, edit report: Repor
   name = catalog.drive(drive.id()).name
   expected = catalog.places_on(drive.id())
   var accounted_for = Set<FileId>(), unexpected = Map<Place, Version>()
+  var unread = Set<(Int, FileTime)>()  // the sizes and dates of new files that couldn't be read
   for file in found.files {
     id = expected.get(file.place)
     if id is some(known) and catalog.entries[known].version.still_describes(file.metadata) {
@@ -37,7 +39,18 @@ pub fn find(catalog: Catalog, drive: Mounted, found: Listing, edit report: Repor
       }
     } catch e {
       report.problem("{name}: can't read {path}: {e.reason}")
-      if id is some(known) { accounted_for.add(known) }
+      match id {
+        some(known) => _ = accounted_for.add(known)
+        none => _ = unread.add((file.metadata.size, file.metadata.modified))
+      }
+    }
+  }
+
+  // One of those may be a missing file, which waits until that can be told.
+  for place, id in expected {
+    content = catalog.entries[id].version.content
+    if unread.has((content.size, content.modified)) and not unexpected.has(place) {
+      accounted_for.add(id)
     }
   }
 
