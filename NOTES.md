@@ -8,6 +8,17 @@
   file manager that's told to drag a stand-in onto a drive and replace what's there.
 - **Does a change mean any byte?** Reading whole drives of video would take hours, so a file is
   judged by its size, its times and samples of its contents.
+- **Should a label ever reach a drive?** It does in the cases under "Other rules", so that the drive
+  ends up as the tree shows it. Always stripping it would put files in a folder that the tree never
+  showed, such as `Discard`.
+- **Does a stand-in that comes back from the trash still count?** It does, even after a sync has
+  made another, so a folder can be taken out of the tree and put back. But if it's restored to
+  `Discard` and the other is erased, the video is deleted, even with an edit that a sync took in
+  meanwhile. The alternative is that a stand-in stands for nothing once it has been made again.
+- **Is it worth reading a whole stand-in before removing it?** One that takes up any space is read,
+  in case real data was written into it. On ext4 a long comment or tag is enough for that, and a
+  discard then takes about a second for each gigabyte. The alternative is to trust its size and
+  date.
 
 ## Rules that must always hold
 1. A video is deleted only if I put its stand-in in Discard, and it's still there.
@@ -24,10 +35,10 @@
   stand-in was discarded. On FAT and exFAT, which keep no ctime, an edit that hides from the rest is
   missed.
 - A discarded file that has been moved on its drive counts as changed. One that's open for writing
-  waits.
+  waits, if the system can tell.
 - A file that was moved on its drive is known by its size, time and sample, if no other file that's
   missing or new has the same. Its stand-in follows it, unless that was moved too, and then the tree
-  wins.
+  wins. One that was moved into a folder that can't be read counts as gone.
 - A sync stops, and says to try again, if it missed a file that was being moved on the drive, or saw
   one twice.
 - A move waits if a real file has its place, and so do the moves that depend on it. Moving or
@@ -37,7 +48,8 @@
 - A move that's taken back after an interrupted sync is listed until the drive is seen again, since
   it may have been made.
 - Empty folders aren't mirrored. A folder on a drive is removed if it's empty after a move or a
-  deletion from it, or after a failed move into it, or when a file needs its name.
+  deletion from it, or after a failed move into it, or when a file needs its name. One that
+  holds only empty folders stays, and holds up that file's move.
 - On a drive that ignores case, a folder that's already there keeps its spelling, and the tree keeps
   its own.
 - A copy of a stand-in doesn't copy the video. The one that's still in its place counts. If none is
@@ -51,9 +63,10 @@
 - A drive's own `Discard` folder is shown as `Discard (Blue)`. A name that's too long for the tree
   is cut and labeled.
 - A label stays off the drive as long as the stand-in keeps that same name, or that same folder. It
-  does reach the drive with a labeled folder that's itself moved, or if the part that it stood for
-  was changed on the drive while the move waited.
+  does reach the drive with a labeled folder that's itself moved, with a file that's moved into or
+  around in one, or if the part that it stood for was changed on the drive while the move waited.
 - A drive is looked for where it was last seen, and on each mounted device. Name any other place.
+  A named place that has no drive is reported, and the others are still synced.
 - A copy of a drive is refused, since its `.standin-drive` was created later. An image of the whole
   disk keeps that time, and passes for the drive until a sync moves or deletes something on one of
   the two, and runs to its end. That's counted in `.standin-drive.revision`.

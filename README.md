@@ -27,7 +27,7 @@ Rearrange `~/Videos-salon` whenever you like. Then, with either drive plugged in
 
 | Command | What it does |
 |-|-|
-| `add TREE DRIVE [--name NAME]` | Makes stand-ins for a drive, or for a folder on one. It leaves a small `.standin-drive` file there, by which the drive is known. |
+| `add TREE DRIVE [--name NAME]` | Makes stand-ins for a drive, or for a folder on one. It leaves a small `.standin-drive` file there, by which the drive is known. Its changes are later counted in `.standin-drive.revision`. |
 | `sync TREE [DRIVE...]` | Makes the changes on the drives that it finds, or on those that you name, and lists what's waiting. It also takes in files that were added, edited, moved or removed on the drive. |
 | `watch TREE` | Keeps running. It syncs when a drive appears, a few seconds after you rearrange, and every five minutes. |
 | `status TREE` | Lists what's waiting, and changes nothing. |
@@ -35,13 +35,13 @@ Rearrange `~/Videos-salon` whenever you like. Then, with either drive plugged in
 | `forget TREE NAME` | Removes a drive's stand-ins, with whatever was waiting for it. The drive isn't touched. |
 
 A command exits with 1 if something needs your attention, and with 2 for a wrong command line. A
-drive that's away isn't a problem.
+drive that's away isn't a problem, unless you named it.
 
 - **Only `Discard` deletes, and it's for good.** Drag a stand-in out before the sync to keep its
   file. One that's deleted or sent to the trash just comes back.
 - **A file that has changed is kept,** and its stand-in is put back. Discard it again if you mean it.
 - **Files stay on their own drive.** If two drives have the same path, the second stand-in is shown
-  as `name (Blue).mp4`. That label isn't added to the real file.
+  as `name (Blue).mp4`. The real file doesn't get that label, apart from a few cases in NOTES.md.
 - **Don't drag stand-ins onto a drive yourself.** They hold nothing, and your file manager would
   replace a real video with one if you told it to.
 
@@ -53,16 +53,18 @@ Each item ends with where its proof stops.
 
 - **Deleting.** A file is deleted only from its own drive, only if every stand-in that was found for
   it is in `Discard`, and only after one was checked to be there still. The latest look at the file
-  must have shown the recorded size, date and sample, and no later ctime. Finding stand-ins and
-  reading a file's version are only tested.
+  must have shown the recorded size, date and sample, and no later ctime. After all that reading,
+  the stand-in and the file's size and times are checked once more. Finding stand-ins, reading a
+  file's version and telling a drive from a copy of it are only tested.
 - **Keeping a changed file.** A version that's found on a drive is recorded for a stand-in only if
   that was seen outside `Discard` after the file was read. So is the ctime that a move sets. If a
   deletion is refused because the file has changed, the discarded stand-in leaves the catalog. That
   no other step records a version, and that the catalog is then saved, are only tested.
-- **Not overwriting.** The only files that are ever saved over are the program's catalog and its
-  marker. The compiler checks that it has no other call that copies a file or replaces one, and that
-  only the six functions that are named in src/main.stet can remove a file or write to a stand-in.
-  Apart from the deletion above, they only make and clear drafts in `.standin`, and do these things:
+- **Not overwriting.** The only files that are ever saved over are the program's catalog and a
+  drive's revision. The compiler checks that it has no other call that copies a file or replaces
+  one, and that only the six functions that are named in src/main.stet can remove a file or write to
+  a stand-in. Apart from the deletion above, they only make and clear drafts in `.standin`, and do
+  these things:
   - Remove a stand-in, after a check that it is one, or resize it, after the same check of the
     opened file. That check, which looks for real data in it, is only tested.
   - Drop the new name of a rename that the catalog says is under way, and only if the same file was
@@ -79,10 +81,12 @@ Each item ends with where its proof stops.
   followed is only tested.
 - **Interruptions.** No round of renames starts until the catalog has been saved. No file is given
   up for lost, no rename is recorded and no deletion is crossed off without a check that the drive
-  is still there. That check, and that the next sync finishes the work, are only tested.
+  is still there. That check, what the catalog says at that point, and that the next sync finishes
+  the work, are only tested.
 - **The list.** Each file of each drive has a line, unless it's known to be where it belongs and is
-  to be kept there. A discarded file's line begins with "delete". The rest of the wording, and the
-  printing, are only tested.
+  to be kept there. A discarded file's line begins with "delete". Whatever else fails, a sync makes
+  the list unless the tree can't be read. The rest of the wording, and the printing, are only
+  tested.
 
 That a new stand-in isn't placed in `Discard` is checked on every call.
 
@@ -91,7 +95,9 @@ That a new stand-in isn't placed in `Discard` is checked on every call.
 - Generated days of work, against a plain model that also predicts what's listed as waiting. They
   move stand-ins and folders, copy and erase stand-ins, make names clash, and add, edit, move and
   erase files on the drives.
-- Kills, power cuts and disk errors during an add, moves and discards, on a simulated disk.
+- Kills, power cuts and disk errors during an add, moves and discards, on a simulated disk. Moves
+  are also tried on one that's full, ignores case, or has no links.
+- A backup that turns up in place of its drive, in each way that a drive is found.
 - Two commands at once. At each step of a sync: pulling the drive out, moving or discarding a
   stand-in, putting a video in its place, and editing or moving the real file.
 - The built program on a real file system. A drive of 200,000 files took 9 s to add and 21 s to
@@ -99,4 +105,5 @@ That a new stand-in isn't placed in `Discard` is checked on every call.
 
 Real USB drives, exFAT and NTFS haven't been tried, and a drive that's pulled out is simulated by an
 empty folder. A change in the instant between the last check of a file or a stand-in and its removal
-or resizing would be missed.
+or resizing would be missed. So would a file that arrives in the instant before a move to its place,
+on a drive that has no links and can't check and rename in one step, as with exFAT under FUSE.

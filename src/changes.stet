@@ -191,7 +191,7 @@ pub fn record(
   edit report: Report,
 ) {
   // An id is given a new version only if one of its stand-ins was seen outside Discard. So one that
-  // was discarded, even if it's out of the tree for now, never stands for a later version.
+  // was discarded stands for no later version, unless it left the tree and was made again.
   claim every id, before in old tree.catalog.entries {
     if tree.catalog.entries.get(id) is some(entry) and entry.version != before.version {
       survey.places_of(id).any(at => not at.is_discarded())

@@ -156,7 +156,7 @@ pub fn Mounted.make_folders_for(self, place: Place) {
   if not place.folder.is_empty() { @top.make_folders(place.folder, durable: false) }
 }
 
-// Fails if a file is at `to`. The system checks that and renames in one step.
+// Fails if a file is at `to`. Most disks check that and rename in one step.
 pub fn Mounted.rename(self, from: Place, to: Place) {
   // The tree doesn't show empty folders, so the owner couldn't know that one had the name.
   _ = @top.remove_folder_if_empty(to.path(), durable: false)
