@@ -339,6 +339,75 @@ test "a discarded stand-in that comes back from the trash has no say over a late
   })
 }
 
+// Starts with one video, whose first stand-in is in the trash. A sync has made another.
+fn with_stand_in_in_trash(scene: fn()) {
+  scenarios.run(main, autostart: false, () => {
+    write_file("red/boda.mp4", "first")
+    _ = standin("add tree red")
+    drag("tree/boda.mp4", "tree/Discard/boda.mp4")
+    drag("tree/Discard/boda.mp4", "trash/boda.mp4")
+    expect standin("sync tree") == "Made 1 stand-in.\nred has nothing waiting.\n"
+    scene()
+  })
+}
+
+// The list when nothing waits for red, and the file at this path stands for nothing.
+fn only_left_alone(path: Str) -> Text {
+  heading = "These are in the tree, but stand for nothing and are left alone:"
+  "red has nothing waiting.\n{heading}\n  {path}\n"
+}
+
+test "a stand-in that missed an edit deletes nothing, even if another had been made"
+    with scenarios {
+  with_stand_in_in_trash(() => {
+    cut = each("final cut", "FINAL")
+    if cut == "FINAL" { edit_quietly("red/boda.mp4", cut) } else { write_file("red/boda.mp4", cut) }
+    _ = standin("sync tree")
+    drag("trash/boda.mp4", "tree/Discard/boda.mp4")
+    erase("tree/boda.mp4")
+    expect standin("status tree") == only_left_alone("Discard/boda.mp4")
+    expect standin("sync tree") == "Made 1 stand-in.\n{only_left_alone("Discard/boda.mp4")}"
+    expect read_file("red/boda.mp4") == cut
+    expect sizes_in("tree") == [("Discard/boda.mp4", 5), ("boda.mp4", cut.size)]
+
+    drag("tree/boda.mp4", "tree/Discard/again.mp4")
+    _ = standin("sync tree")
+    expect files_in("red").is_empty()
+  })
+}
+
+test "without an edit, a stand-in that comes back still counts" with scenarios {
+  with_stand_in_in_trash(() => {
+    path = each("boda.mp4", "moved.mp4")
+    if path != "boda.mp4" {
+      drag("tree/boda.mp4", "tree/{path}")
+      _ = standin("sync tree")
+      _ = standin("sync tree")
+    }
+
+    drag("trash/boda.mp4", "tree/Discard/boda.mp4")
+    erase("tree/{path}")
+    expect standin("sync tree") == "red: deleted {path} (5 B)\nred has nothing waiting.\n"
+  })
+}
+
+test "a stand-in in the tree keeps its move through an edit, and one outside moves nothing"
+    with scenarios {
+  with_stand_in_in_trash(() => {
+    drag("tree/boda.mp4", "tree/Bodas/boda.mp4")
+    write_file("red/boda.mp4", "final cut")
+    _ = standin("sync tree")
+    expect videos_on("red") == ["Bodas/boda.mp4 = final cut"]
+    expect sizes_in("tree") == [("Bodas/boda.mp4", 9)]
+
+    drag("trash/boda.mp4", "tree/vieja.mp4")
+    erase("tree/Bodas/boda.mp4")
+    expect standin("sync tree") == "Made 1 stand-in.\n{only_left_alone("vieja.mp4")}"
+    expect files_in("red") == ["Bodas/boda.mp4"]
+    expect files_in("tree") == ["Bodas/boda.mp4", "vieja.mp4"]
+  })
+}
+
 test "deleting a stand-in deletes nothing, and it comes back" with scenarios {
   with_drives(() => {
     erase("tree/2019")
