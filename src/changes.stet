@@ -198,6 +198,11 @@ pub fn record(
     }
   }
 
+  // A stand-in in the trash has an id too, so that must never come to mean another version.
+  claim every id, before in old tree.catalog.entries {
+    if tree.catalog.entries.get(id) is some(entry) { entry.version == before.version }
+  }
+
   name = tree.catalog.drive(drive).name
   var retired = List<FileId>()
   var new_files = changes.new_files.map((home, version) => Entry(drive, home, version))

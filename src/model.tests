@@ -3,7 +3,7 @@
 import random
 import tasks
 import server/scenarios { run_command, write_file }
-import ./salon { drag, duplicate, erase, remove_empty_folders, sizes_in, standin }
+import ./salon { drag, duplicate, edit_quietly, erase, remove_empty_folders, sizes_in, standin }
 
 pub table Drive | folder: Str {
   red           | "red"
@@ -28,7 +28,10 @@ pub type Act =
   | drag_folder_of(Which, to: Folder)
   | copy_stand_in(Which, Folder, Name)
   | erase_stand_in(Which)
+  | trash_stand_in(Which)
+  | restore_stand_in(Which, Folder?, Name?)
   | retouch(Which)
+  | retouch_quietly(Which)
   | add_video(Drive, Folder, Name)
   | drag_video(Which, Folder?, Name?)
   | erase_video(Which)
@@ -48,7 +51,10 @@ pub fn random_acts(seed: Int, count: Size) -> List<Act> {
       :drag_folder_of(which, folder),
       :copy_stand_in(which, folder, name),
       :erase_stand_in(which),
+      :trash_stand_in(which),
+      :restore_stand_in(which, folder, none),
       :retouch(which),
+      :retouch_quietly(which),
       :add_video(drive, folder, name),
       :drag_video(which, folder, none),
       :drag_video(which, none, name),
@@ -61,12 +67,22 @@ pub fn random_acts(seed: Int, count: Size) -> List<Act> {
 }
 
 // A real file. No two ever have the same size, so that tells them and their stand-ins apart.
-data Video { drive: Drive, path: Text, size: Int, was_moved: Bool = false }
+data Video { drive: Drive, path: Text, size: Int, was_touched: Bool = false }
 
-// A video as the last sync of its drive left it. `shown` is where its stand-in was then.
-data Known { video: Video, shown: Text, stand_ins: List<Text> }
+// A video as the last sync of its drive left it. `shown` is where its stand-in was then. `trashed`
+// has the numbers of the stand-ins in the trash that would count for it if they came back.
+data Known { video: Video, shown: Text, stand_ins: List<Text>, trashed: List<Int> = [] }
 
-pub type Model { videos: List<Video> = [], known: List<Known> = [], last_size: Int = 0 }
+data Trashed { number: Int, path: Text, size: Int }
+
+pub type Model {
+  videos: List<Video> = [],
+  known: List<Known> = [],
+  trash: List<Trashed> = [],
+  strays: List<(Text, Int)> = [],  // the paths and sizes of stand-ins that stand for nothing
+  last_size: Int = 0,
+  last_trashed: Int = 0,
+}
 
 fn folder_of(path: Str) -> Str {
   if path.has('/') { path.cut_last('/').0 } else { "" }
@@ -125,7 +141,22 @@ fn Model.film(edit self, drive: Drive, path: Str) {
   @videos.push(Video { drive, path, size: @last_size })
 }
 
-fn Model.stand_ins(self) -> List<Text> { @known.flat_map(known => known.stand_ins) }
+// The path and the size of each file in the tree.
+fn Model.in_tree(self) -> List<(Text, Int)> {
+  @known.flat_map(known => known.stand_ins.map(path => (path, known.video.size))) + @strays
+}
+
+fn Model.stand_ins(self) -> List<Text> { @in_tree().map(((path, _)) => path) }
+
+fn Model.size_at(self, path: Str) -> Int {
+  @in_tree().first_where(((at, _)) => at == path)?.1 else panic("a stand-in is there")
+}
+
+fn Model.take_out_of_tree(edit self, gone: Str) {
+  remove_empty_folders("tree")
+  for edit known in @known { known.stand_ins.retain(path => path != gone) }
+  @strays.retain(((path, _)) => path != gone)
+}
 
 fn Model.stand_in(self, which: Which) -> Text? {
   all = @stand_ins()
@@ -158,6 +189,7 @@ fn Model.perform(edit self, act: Act) {
       if @stand_ins().any(path => overlap(path, to)) { return }
       duplicate("tree/{from}", "in hand")
       drag("in hand", "tree/{to}")
+      if @strays.any(((path, _)) => path == from) { @strays.push((to, @size_at(from))) }
       for edit known in @known {
         if known.stand_ins.has(from) { known.stand_ins.push(to) }
       }
@@ -165,12 +197,41 @@ fn Model.perform(edit self, act: Act) {
     :erase_stand_in(which) => {
       erased = @stand_in(which) else return
       erase("tree/{erased}")
-      remove_empty_folders("tree")
-      for edit known in @known { known.stand_ins.retain(path => path != erased) }
+      @take_out_of_tree(erased)
+    }
+    :trash_stand_in(which) => {
+      path = @stand_in(which) else return
+      @last_trashed += 1
+      drag("tree/{path}", "trash/{@last_trashed}")
+      @trash.push(Trashed { number: @last_trashed, path, size: @size_at(path) })
+      for edit known in @known {
+        if known.stand_ins.has(path) { known.trashed.push(@last_trashed) }
+      }
+
+      @take_out_of_tree(path)
+    }
+    :restore_stand_in(which, folder, name) => {
+      if @trash.is_empty() { return }
+      restored = @trash[which % @trash.size]
+      to = changed_path(restored.path, folder, name)
+      if @stand_ins().any(path => overlap(path, to)) { return }
+      drag("trash/{restored.number}", "tree/{to}")
+      match @known.find_where(known => known.trashed.has(restored.number)) {
+        some(at) => @known[at].stand_ins.push(to)
+        none => @strays.push((to, restored.size))
+      }
+
+      @trash.retain(other => other != restored)
     }
     :retouch(which) => {
       video = @video(which) else return
       @film(video.drive, video.path)
+    }
+    :retouch_quietly(which) => {
+      // As with an edit between the samples, only the ctime shows it.
+      video = @video(which) else return
+      edit_quietly("{video.drive.folder}/{video.path}", "x")
+      @videos[which % @videos.size].was_touched = true
     }
     :add_video(drive, folder, name) => {
       path = joined(folder.path, name.name)
@@ -182,7 +243,7 @@ fn Model.perform(edit self, act: Act) {
       if not @has_room(video.drive, to) { return }
       drag("{video.drive.folder}/{video.path}", "{video.drive.folder}/{to}")
       remove_empty_folders("./{video.drive.folder}")
-      @videos[which % @videos.size] = Video { ..video, path: to, was_moved: true }
+      @videos[which % @videos.size] = Video { ..video, path: to, was_touched: true }
     }
     :erase_video(which) => {
       video = @video(which) else return
@@ -208,6 +269,10 @@ fn Model.drag_in_tree(edit self, from: Str, to: Str) {
     for edit path in known.stand_ins {
       if overlap(path, from) { path = "{to}{path.trim_prefix(from)}" }
     }
+  }
+
+  for edit stray in @strays {
+    if overlap(stray.0, from) { stray.0 = "{to}{stray.0.trim_prefix(from)}" }
   }
 }
 
@@ -247,13 +312,15 @@ fn Model.take_in_and_delete(edit self, drive: Drive) -> Bool {
     if known.is_discarded() {
       if now == known.video { deleted.push(now) } else { kept_one = true }
     } else if now.path == known.video.path or known.has_left_its_place() {
-      remaining.push(known.with_video(Video { ..now, was_moved: false }))
+      var updated = known.with_video(Video { ..now, was_touched: false })
+      if now != known.video { updated.trashed.clear() }
+      remaining.push(updated)
     }
   }
 
   @videos.retain(video => not deleted.has(video))
   for edit video in @videos {
-    if video.drive == drive { video.was_moved = false }
+    if video.drive == drive { video.was_touched = false }
   }
 
   @known = remaining
@@ -297,14 +364,15 @@ fn Model.make_moves(edit self, drive: Drive) -> Bool {
 // A new stand-in has its video's path. Only if that's taken, or in Discard, does it get a label.
 fn Model.find_new_stand_ins(edit self) {
   in_tree = sizes_in("tree")
+  standing = in_tree.filter(found => not @strays.has(found))
   for edit known in @known {
     if not known.stand_ins.is_empty() { continue }
-    known.stand_ins = in_tree.filter(((_, size)) => size == known.video.size).map(found => found.0)
+    known.stand_ins = standing.filter(((_, size)) => size == known.video.size).map(found => found.0)
     expect known.stand_ins.size == 1
     known.shown = known.stand_ins[0]
 
     own = known.video.path
-    is_taken = in_tree.any(((path, size)) => size != known.video.size and overlap(path, own))
+    is_taken = in_tree.any(((path, _)) => path != known.shown and overlap(path, own))
     expect (known.shown != own) == (is_taken or is_in_discard(own))
     expect without_labels(known.shown) == without_labels(own) and not is_in_discard(known.shown)
   }
@@ -335,9 +403,10 @@ fn Model.status(self) -> List<Text> {
     lines.append(waiting.sorted().map(line => "  {line}"))
   }
 
-  spare = @known
+  copies = @known
     .filter(known => known.stand_ins.has(known.shown))
     .flat_map(known => known.stand_ins.filter(path => path != known.shown))
+  spare = copies + @strays.map(((path, _)) => path)
   if not spare.is_empty() {
     lines.push("These are in the tree, but stand for nothing and are left alone:")
     lines.append(spare.sorted().map(path => "  {path}"))
@@ -361,8 +430,7 @@ pub fn Model.play(edit self, act: Act) {
   _ = tasks.sleep(1s)
   @perform(act)
 
-  stand_ins = @known.flat_map(known => known.stand_ins.map(path => (path, known.video.size)))
-  expect sizes_in("tree") == stand_ins.sorted()
+  expect sizes_in("tree") == @in_tree().sorted()
   for drive in Drive.all {
     videos = @videos.filter(video => video.drive == drive).map(video => (video.path, video.size))
     expect sizes_in("./{drive.folder}") == videos.sorted()
