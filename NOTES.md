@@ -11,10 +11,6 @@
 - **Should a label ever reach a drive?** It does in the cases under "Other rules", so that the drive
   ends up as the tree shows it. Always stripping it would put files in a folder that the tree never
   showed, such as `Discard`.
-- **Does a stand-in that comes back from the trash still count?** It does, even after a sync has
-  made another, so a folder can be taken out of the tree and put back. But if it's restored to
-  `Discard` and the other is erased, the video is deleted, even with an edit that a sync took in
-  meanwhile. The alternative is that a stand-in stands for nothing once it has been made again.
 - **Is it worth reading a whole stand-in before removing it?** One that takes up any space is read,
   in case real data was written into it. On ext4 a long comment or tag is enough for that, and a
   discard then takes about a second for each gigabyte. The alternative is to trust its size and
@@ -22,7 +18,8 @@
 
 ## Rules that must always hold
 1. A video is deleted only if I put its stand-in in Discard, and it's still there.
-2. A video that has changed since I discarded it is kept, now and at every later sync.
+2. A video that has changed since I discarded it is kept, now and at every later sync. Discarding an
+   earlier version never deletes a later one.
 3. Nothing is ever written over a real file, whether it's on a drive or I left it in the tree.
 4. However often I rearrange while a drive is away, only the final result is applied.
 5. Pulling a drive out, or losing power, loses no video and none of my rearranging.
@@ -36,6 +33,12 @@
   missed.
 - A discarded file that has been moved on its drive counts as changed. One that's open for writing
   waits, if the system can tell.
+- A stand-in that's out of the tree when a sync takes in a change stands for nothing from then on.
+  Those in the tree still count, with their waiting moves, and so does a hard link to one. Without a
+  change, one that comes back counts, even if another was made. A move that was made on the drive
+  itself is a change here, since the ctime that it sets could hide an edit.
+- A change isn't taken in while one of the file's stand-ins can't be updated, as when that's moved
+  just then or belongs to another user. That's reported, and the rest of the sync goes on.
 - A file that was moved on its drive is known by its size, time and sample, if no other file that's
   missing or new has the same. Its stand-in follows it, unless that was moved too, and then the tree
   wins. One that was moved into a folder that can't be read counts as gone.

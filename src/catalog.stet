@@ -115,14 +115,18 @@ pub fn Catalog.places_on(self, drive: DriveId) -> Map<Place, FileId> {
 
 // Ids are random, so that no stand-in of another tree, or from before the catalog was restored
 // from a backup, is taken for this file's.
-pub fn Catalog.add_file(edit self, take file: Entry) {
-  claim every id, entry in old @entries { @entries.get(id) == entry }
+pub fn Catalog.unused_id(self) -> FileId {
+  claim not @entries.has(result)
 
   loop {
     id = FileId(Random.below(Int.max_value()))
-    if not @entries.has(id) {
-      @entries[id] = file
-      return
-    }
+    if not @entries.has(id) { return id }
   }
+}
+
+pub fn Catalog.add_file(edit self, take file: Entry) {
+  claim every id, entry in old @entries { @entries.get(id) == entry }
+
+  id = @unused_id()
+  @entries[id] = file
 }

@@ -187,15 +187,12 @@ pub fn record(
   edit tree: Tree,
   drive: DriveId,
   changes: Changes,
-  survey: Survey,
+  edit survey: Survey,
   edit report: Report,
 ) {
-  // An id is given a new version only if one of its stand-ins was seen outside Discard. So one that
-  // was discarded stands for no later version, unless it left the tree and was made again.
-  claim every id, before in old tree.catalog.entries {
-    if tree.catalog.entries.get(id) is some(entry) and entry.version != before.version {
-      survey.places_of(id).any(at => not at.is_discarded())
-    }
+  // A file's stand-ins pass to a new version only if one of them was seen outside Discard.
+  claim before Tree.renew(_, edits, _) {
+    every id, _ in edits { (old survey).places_of(id).any(at => not at.is_discarded()) }
   }
 
   // A stand-in in the trash has an id too, so that must never come to mean another version.
@@ -204,14 +201,14 @@ pub fn record(
   }
 
   name = tree.catalog.drive(drive).name
-  var retired = List<FileId>()
+  var retired = List<FileId>(), edits = Map<FileId, Version>()
   var new_files = changes.new_files.map((home, version) => Entry(drive, home, version))
   for id, change in changes.known {
     invariant every other, before in old tree.catalog.entries {
-      tree.catalog.entries.get(other) is some(entry)
-        and (entry.version == before.version
-          or survey.places_of(other).any(at => not at.is_discarded()))
+      tree.catalog.entries.get(other) is some(entry) and entry.version == before.version
     }
+
+    invariant every other, _ in edits { survey.places_of(other).any(at => not at.is_discarded()) }
 
     edit entry = tree.catalog.entries[id]
     path = entry.place(id).path()
@@ -222,18 +219,18 @@ pub fn record(
       }
       // The old version stays, and so stops the deletion.
       (:edited(_), :discard) => {}
-      (:edited(version), :stay | :move(_) | :unclear) => entry.version = version
+      (:edited(version), :stay | :move(_) | :unclear) => edits[id] = version
       // The stand-in may yet come back from the trash, and mustn't count against this version.
       (:edited(version), :no_stand_in) => {
         new_files.push(entry.renewed(id, version))
         retired.push(id)
       }
-      // It was moved on the drive and in the tree. The tree wins.
-      (:moved(home, version), :move(_) | :unclear) => entry = Entry {
-        drive,
-        home,
-        shown: rules.shown_after_move(entry, home),
-        version,
+      // It was moved on the drive and in the tree. The tree wins. The ctime that the move set may
+      // hide an edit.
+      (:moved(home, version), :move(_) | :unclear) => {
+        if not version.is_unchanged_since(entry.version) { edits[id] = version }
+        shown = rules.shown_after_move(entry, home)
+        entry = Entry { drive, home, shown, version: entry.version }
       }
       (:moved(home, version), :stay | :no_stand_in) => {
         say("{name}: found {path} at {home.path()}")
@@ -256,6 +253,11 @@ pub fn record(
     invariant every id, entry in updated { tree.catalog.entries.get(id) == entry }
 
     tree.catalog.add_file(file)
+  }
+
+  for id, failure in tree.renew(edits, edit survey) {
+    path = tree.catalog.entries[id].place(id).path()
+    report.problem("{name}: can't take in the change to {path} yet: {failure.unquoted()}")
   }
 
   tree.retire(retired, survey)

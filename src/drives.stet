@@ -145,7 +145,7 @@ pub fn Mounted.check_is_free(self, place: Place, taken: Map<Place, FileId>) {
 pub fn Mounted.version_of(self, place: Place) -> Version { versions.of(@top.open(place.path())) }
 
 pub fn Mounted.is_stand_in(self, place: Place) -> Bool {
-  stand_ins.identify(@top.open(place.path())) is not none
+  not stand_ins.identify(@top.open(place.path())).is_empty()
 }
 
 pub fn Mounted.metadata_at(self, place: Place) -> Metadata {

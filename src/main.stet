@@ -46,6 +46,7 @@ claim never uses files except [
   drives.Mounted.delete,
   drives.Mounted.undo_half_rename,
   tree.make_draft,
+  tree.Tree.add_id,
   tree.Tree.finish_drafts,
   tree.Tree.refresh,
   tree.Tree.remove_stand_in,

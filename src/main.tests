@@ -925,6 +925,48 @@ test "no video is forgotten in Being moved, whatever becomes of its stand-in" wi
   })
 }
 
+// Edits three videos, whose stand-ins have a move waiting, two copies and a twin in the trash. Then
+// it makes a sync that may be cut short, and checks that just the one in the trash loses its say.
+fn check_edits_despite(cut_short_sync: fn() -> CommandResult) {
+  scenarios.run(main, autostart: false, () => {
+    film(["red/a", "red/b", "red/c"])
+    _ = standin("add tree red")
+    drag("tree/a", "tree/x/a")
+    drag("tree/b", "tree/b1")
+    duplicate("tree/b1", "tree/b2")
+    duplicate("tree/c", "trashed")
+    write_file("red/a", "a longer cut")
+    edit_quietly("red/b", "new")
+    edit_quietly("red/c", "new")
+    _ = cut_short_sync()
+    expect not standin("status tree").contains("stand for nothing")
+
+    // Nor may what was begun for one edit let a stand-in outlast the next.
+    duplicate("tree/c", "trashed later")
+    edit_quietly("red/c", "end")
+    _ = standin("sync tree red")
+    power_loss()
+    expect standin("status tree").contains("move b, once just one of these is left: b1, b2\n")
+
+    erase("tree/b1")
+    erase("tree/c")
+    for name in ["trashed", "trashed later"] { drag(name, "tree/Discard/{name}") }
+    _ = standin("sync tree red")
+    expect videos_on("red") == ["b2 = new/b", "c = end/c", "x/a = a longer cut"]
+    expect files_in("tree") == ["Discard/trashed", "Discard/trashed later", "b2", "c", "x/a"]
+  })
+}
+
+test "whatever cuts short the taking in of an edit, no rearranging is lost" with scenarios {
+  set_time_limit(120s)
+  check_edits_despite(() => simulate(() => run_command("sync tree red")))
+}
+
+test "wherever the power is cut as an edit is taken in, no rearranging is lost" with scenarios {
+  set_time_limit(120s)
+  check_edits_despite(() => sync_until_power_cut())
+}
+
 test "a move that was cut short can still be taken back" with scenarios {
   set_time_limit(120s)
   with_drives(() => {
@@ -1002,7 +1044,7 @@ fn during_sync(operation: Int, meanwhile: concurrent fn() fails io.Error) -> Boo
   interrupted is not none
 }
 
-const most_operations = 500
+const most_operations = 600
 
 test "a stand-in that's moved during a sync is neither missed nor made twice" with scenarios {
   set_time_limit(120s)
@@ -1013,6 +1055,18 @@ test "a stand-in that's moved during a sync is neither missed nor made twice" wi
     _ = standin("sync tree red")
     expect files_in("tree") == ["2019/a", "2019/a (Blue)", "a", "c", "d"]
     expect files_in("red") == ["2019/a", "a", "c"]
+  })
+}
+
+test "a stand-in that's moved while its video's edit is taken in still counts" with scenarios {
+  set_time_limit(120s)
+  with_drives(() => {
+    write_file("red/c", "a longer cut")
+    operation = each(1..=most_operations)
+    was_during = during_sync(operation, () => drag("tree/c", "tree/e"))
+    if operation == most_operations { expect not was_during }
+    expect standin("sync tree red").ends_with(all_done)
+    expect read_file("red/e") == "a longer cut" and sizes_in("tree").has(("e", 12))
   })
 }
 

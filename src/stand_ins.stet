@@ -1,5 +1,6 @@
 // A stand-in is a read-only sparse file. An extended attribute says which real file it stands for,
-// and follows it through any move or rename.
+// and follows it through any move or rename. It holds one id, or two once the file has been edited,
+// of which the catalog has just one.
 import file_details
 import io
 import ./catalog { FileId }
@@ -12,11 +13,23 @@ const piece_bytes = 65_536
 // Turns a new, empty file into a stand-in.
 pub fn make(file: io.File, id: FileId, content: Content) {
   // The attribute comes first, since a disk that has none would also fill the file with real zeros.
-  if FileControl.set_attribute(file.handle, attribute, "{Int(id)}") is :failed(reason) {
+  set_attribute(file, "{Int(id)}")
+  imitate(file, content)
+}
+
+// Makes a stand-in count under either id, and under no earlier one.
+pub fn add_id(file: io.File, id: FileId, new_id: FileId) {
+  claim never uses files except [FileControl.set_attribute, file_details.set_metadata]
+
+  file_details.set_metadata(file, mode: 0o644)  // A read-only file's attributes can't be set.
+  set_attribute(file, "{Int(id)} {Int(new_id)}")
+  file_details.set_metadata(file, mode: read_only)
+}
+
+fn set_attribute(file: io.File, value: Str) {
+  if FileControl.set_attribute(file.handle, attribute, value) is :failed(reason) {
     fail file.error(reason)
   }
-
-  imitate(file, content)
 }
 
 // Gives a stand-in the real file's size and date.
@@ -25,28 +38,28 @@ pub fn imitate(file: io.File, content: Content) {
   file_details.set_metadata(file, mode: read_only, modified: content.modified)
 }
 
-// Returns none for any other file. That includes a stand-in that a video has been saved over,
-// which keeps the attribute.
-pub fn identify(file: io.File) -> FileId? {
+// Returns a stand-in's ids. Any other file has none. That includes a stand-in that a video has been
+// saved over, which keeps the attribute.
+pub fn identify(file: io.File) -> List<FileId> {
   tag = match FileInfo.get_attribute(file.handle, attribute) {
     :ok(value) => value
-    :failed(:missing | :unsupported) => return none
+    :failed(:missing | :unsupported) => return []
     :failed(reason) => fail file.error(reason)
   }
 
-  number = try tag.to_int()
-  if is_hollow(file, max_bytes: piece_bytes) { FileId(number) } else { none }
+  ids = tag.split(' ').filter_map(word => FileId(try word.to_int()))
+  if ids.is_empty() or is_hollow(file, max_bytes: piece_bytes) { ids } else { [] }
 }
 
 // Like `identify`, but it makes sure of the whole file, as a change to it has to.
 pub fn is_surely(file: io.File, id: FileId) -> Bool {
   claim if succeeds and result {
-    any identify(_) returned found { found == id }
+    any identify(_) returned found { found.has(id) }
   }
 
   // That can take long. A write in the meantime shows in the ctime.
   touched = file_details.metadata_of(file).changed
-  identify(file) == id
+  identify(file).has(id)
     and is_hollow(file, max_bytes: file.size())
     and file_details.metadata_of(file).changed == touched
 }

@@ -3,11 +3,11 @@ import error
 import file_details
 import io
 import tasks
-import ./catalog { Catalog, FileId }
+import ./catalog { Catalog, Entry, FileId }
 import ./listing
 import ./places { Place, Space, discard_folder, state_folder }
 import ./stand_ins
-import ./versions { Content }
+import ./versions { Content, Version }
 
 const catalog_file = "{state_folder}/catalog"
 const drafts_folder = "{state_folder}/drafts"
@@ -98,8 +98,8 @@ fn Tree.identify_all(self, found: listing.Listing) -> Survey {
 
 fn Tree.recognize(self, file: listing.File) -> (FileId, StandIn)? {
   opened = try @open_file(file.place)
-  id = try stand_ins.identify(opened)
-  real = (try @catalog.entries.get(id)).version.content
+  id = try stand_ins.identify(opened).first_where(each => @catalog.entries.has(each))
+  real = @catalog.entries[id].version.content
   is_stale = file.metadata.size != real.size or file.metadata.modified != real.modified
   if is_stale and not stand_ins.is_hollow(opened, max_bytes: opened.size()) { return none }
   (id, StandIn { place: file.place, is_stale })
@@ -123,9 +123,9 @@ pub fn Tree.has_stand_in(self, id: FileId, place: Place) -> Bool {
     and named.is_same_file(file_details.metadata_of(file))
 }
 
-// A quicker check, like the survey's. It isn't enough to remove or change the stand-in.
+// A quicker check, like the survey's. It isn't enough to remove or resize the stand-in.
 pub fn Tree.seems_to_have_stand_in(self, id: FileId, place: Place) -> Bool {
-  @open_file(place) is some(file) and stand_ins.identify(file) == id
+  @open_file(place) is some(file) and stand_ins.identify(file).has(id)
 }
 
 // The only way that a file in the tree is removed.
@@ -161,6 +161,64 @@ pub fn Tree.retire(edit self, ids: [FileId], survey: Survey) {
   @remove_stand_ins(ids.flat_map(id => survey.places_of(id).map(place => (id, place))))
   retired = Set.of(ids)
   @catalog.entries.retain((id, _) => not retired.has(id))
+}
+
+// Gives each edited file a new id, which only its stand-ins in `survey` get. They keep the old one
+// too, so they count whether or not the catalog is then saved. A file stays as it was if one of
+// them can't be reached, and its failure is returned.
+pub fn Tree.renew(
+  edit self,
+  edits: Map<FileId, Version>,
+  edit survey: Survey,
+) -> Map<FileId, io.Error> {
+  claim every id, before in old @catalog.entries {
+    if @catalog.entries.get(id) is some(entry) { entry == before }
+  }
+
+  var failures = Map<FileId, io.Error>()
+  if edits.is_empty() { return failures }
+
+  // The ids that the stand-ins are about to lose mustn't come back with an earlier catalog.
+  @top.sync(state_folder)
+
+  order = @catalog.entries.keys()
+  var new_ids = Map<FileId, FileId>()
+  for id, version in edits {
+    invariant every other, before in old @catalog.entries { @catalog.entries.get(other) == before }
+
+    new_id = @catalog.unused_id()
+    {
+      for place in survey.places_of(id) { @add_id(id, place, new_id) }
+    } catch failure {
+      failures[id] = failure
+      continue
+    }
+
+    entry = @catalog.entries[id]
+    renewed = Entry { ..entry.renewed(id, version), shown: entry.shown }
+    @catalog.entries[new_id] = renewed
+    new_ids[id] = new_id
+    survey.stand_ins[new_id] = survey.stand_ins.swap_remove(id) else []
+  }
+
+  @top.sync_tree()
+
+  // Each keeps its turn, so an edit doesn't change the order in which things are done.
+  ids = order.map(id => new_ids.get(id) else id)
+  @catalog.entries = Map.of(ids, id => (id, @catalog.entries[id]))
+  failures
+}
+
+fn Tree.add_id(self, id: FileId, place: Place, new_id: FileId) {
+  claim before stand_ins.add_id(file, _, _) {
+    last stand_ins.identify(file) returned found and found.has(id)
+  }
+
+  claim never uses files except [files.read, stand_ins.add_id]
+
+  file = @top.open(place.path())
+  if not stand_ins.identify(file).has(id) { fail file.error(:changed) }
+  stand_ins.add_id(file, id, new_id)
 }
 
 // Discarding one copy of a stand-in only gets rid of that copy. It mustn't stay in Discard, where

@@ -31,7 +31,7 @@ pub fn run(edit tree: Tree, drive: Mounted, edit report: Report) {
   differences = changes.find(tree.catalog, drive, found, edit report)
   var survey = tree.survey()
   tree.remove_discarded_copies(edit survey)
-  changes.record(edit tree, drive.id(), differences, survey, edit report)
+  changes.record(edit tree, drive.id(), differences, edit survey, edit report)
 
   // Deleting comes first, since it may free a place that a move needs.
   deleted = discards.apply(edit tree, drive, found, survey, edit report)
