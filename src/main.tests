@@ -1196,6 +1196,31 @@ test "moving a file doesn't hide an edit that came after it was discarded" with 
   })
 }
 
+test "nor does it hide an edit from a stand-in that's in the trash" with scenarios {
+  set_time_limit(120s)
+  scenarios.run(main, autostart: false, () => {
+    write_file("red/c", "x".repeat(200_000))
+    _ = standin("add tree red")
+    duplicate("tree/c", "trashed")
+    drag("tree/c", "tree/x/c")
+    operation = each(1..=most_operations)
+
+    // The folder is made and synced before the rename.
+    was_during = during_sync(operation, () => {
+      if main_host().edit_disk(disk => disk.is_folder("red/x")) { return }
+      film(["was in time"])
+      edit_quietly("red/c", "!", at: 66_000)  // It's between two samples.
+    })
+
+    if operation == most_operations { expect not was_during }
+    _ = standin("sync tree red")
+    erase("tree/x/c")
+    drag("trashed", "tree/Discard/c")
+    _ = standin("sync tree red")
+    expect files_in("red").has("x/c") == (read_file("was in time") is not none)
+  })
+}
+
 test "a video that takes a stale stand-in's name during a sync isn't resized" with scenarios {
   set_time_limit(120s)
   with_drives(() => {
