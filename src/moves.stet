@@ -134,6 +134,13 @@ fn take_steps(
     Tree.save returned _ and Mounted.sync_folders_of returned _
   }
 
+  // The ctime that a rename sets is excused only for a file that was as recorded just before it.
+  claim before excuse_rename(current, _, _, move) {
+    last Mounted.metadata_at(_, move.from) returned file
+      and current.catalog.entries.get(move.id) is some(entry)
+      and entry.version.still_describes(file)
+  }
+
   var failures = Map<FileId, io.Error>()
   if steps.is_empty() { return failures }
   taken = tree.catalog.places_on(drive.id())
