@@ -170,12 +170,18 @@ fn take_steps(
   // A file must not move into a folder that a power cut could take away.
   drive.sync_folders_of(prepared.map(move => move.to))
   for move in prepared {
-    drive.rename(move.from, move.to) catch failure {
+    before_rename = {
+      file = drive.metadata_at(move.from)
+      drive.rename(move.from, move.to)
+      file
+    } catch failure {
       failures[move.id] = failure
       continue
     }
 
-    excuse_rename(edit tree, drive, survey, move)
+    if tree.catalog.entries[move.id].version.still_describes(before_rename) {
+      excuse_rename(edit tree, drive, survey, move)
+    }
   }
 
   settle(edit tree, drive)
