@@ -376,6 +376,22 @@ test "a stand-in that missed an edit deletes nothing, even if another had been m
   })
 }
 
+test "nor does one that missed an edit under an earlier build, if its size shows that"
+    with scenarios {
+  with_stand_in_in_trash(() => {
+    // Such a stand-in has the video's present id, and the size of an earlier version.
+    main_host().run_function(() => {
+      file_details.chmod("trash/boda.mp4", 0o644)
+      io.open_to_write("trash/boda.mp4").resize(each(3, 9))
+    })
+
+    drag("trash/boda.mp4", "tree/Discard/boda.mp4")
+    erase("tree/boda.mp4")
+    expect standin("sync tree") == "Made 1 stand-in.\n{only_left_alone("Discard/boda.mp4")}"
+    expect files_in("red") == ["boda.mp4"]
+  })
+}
+
 test "without an edit, a stand-in that comes back still counts" with scenarios {
   with_stand_in_in_trash(() => {
     path = each("boda.mp4", "moved.mp4")
