@@ -37,6 +37,8 @@
   Those in the tree still count, with their waiting moves, and so does a hard link to one. Without a
   change, one that comes back counts, even if another was made. A move that was made on the drive
   itself is a change here, since the ctime that it sets could hide an edit.
+- A stand-in that missed an edit under an earlier build is told only by its size. In Discard, one
+  of the wrong size stands for nothing, unless this build has seen it through an edit.
 - A change isn't taken in while one of the file's stand-ins can't be updated, as when that's moved
   just then or belongs to another user. That's reported, and the rest of the sync goes on.
 - A file that was moved on its drive is known by its size, time and sample, if no other file that's

@@ -376,19 +376,32 @@ test "a stand-in that missed an edit deletes nothing, even if another had been m
   })
 }
 
+fn resize(path: Path, size: Size) {
+  main_host().run_function(() => {
+    file_details.chmod(path, 0o644)
+    io.open_to_write(path).resize(size)
+  })
+}
+
 test "nor does one that missed an edit under an earlier build, if its size shows that"
     with scenarios {
   with_stand_in_in_trash(() => {
     // Such a stand-in has the video's present id, and the size of an earlier version.
-    main_host().run_function(() => {
-      file_details.chmod("trash/boda.mp4", 0o644)
-      io.open_to_write("trash/boda.mp4").resize(each(3, 9))
-    })
-
+    resize("trash/boda.mp4", each(3, 9))
     drag("trash/boda.mp4", "tree/Discard/boda.mp4")
     erase("tree/boda.mp4")
     expect standin("sync tree") == "Made 1 stand-in.\n{only_left_alone("Discard/boda.mp4")}"
     expect files_in("red") == ["boda.mp4"]
+  })
+}
+
+test "one that was in the tree at the edit counts, even with its old size" with scenarios {
+  with_stand_in_in_trash(() => {
+    write_file("red/boda.mp4", "final cut")
+    _ = standin("sync tree")
+    resize("tree/boda.mp4", 5)  // A sync that's cut short can leave it so.
+    drag("tree/boda.mp4", "tree/Discard/boda.mp4")
+    expect standin("sync tree") == "red: deleted boda.mp4 (9 B)\nred has nothing waiting.\n"
   })
 }
 

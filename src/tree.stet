@@ -98,8 +98,13 @@ fn Tree.identify_all(self, found: listing.Listing) -> Survey {
 
 fn Tree.recognize(self, file: listing.File) -> (FileId, StandIn)? {
   opened = try @open_file(file.place)
-  id = try stand_ins.identify(opened).first_where(each => @catalog.entries.has(each))
+  ids = stand_ins.identify(opened)
+  id = try ids.first_where(each => @catalog.entries.has(each))
   real = @catalog.entries[id].version.content
+
+  // In a tree from an earlier build, one with a single id may have missed an edit.
+  if ids.size == 1 and file.metadata.size != real.size and file.place.is_discarded() { return none }
+
   is_stale = file.metadata.size != real.size or file.metadata.modified != real.modified
   if is_stale and not stand_ins.is_hollow(opened, max_bytes: opened.size()) { return none }
   (id, StandIn { place: file.place, is_stale })
