@@ -63,7 +63,19 @@ pub data Drive {
 // the ctime. A chmod advances that too, but leaves the inode as it was.
 pub data Origin { time: FileTime, inode: Int? = none }
 
+spec fn Origin.exact_nanos(self) -> Int { @time.seconds * 1_000_000_000 + @time.subsecond_nanos }
+
 pub fn Origin.is_copy_of(self, original: Origin) -> Bool {
+  // Where the disk says when a marker was created, it passes only within 2 s before the original.
+  claim if @inode is none and not result {
+    0 <= original.exact_nanos() - @exact_nanos() <= 2_000_000_000
+  }
+
+  // The original passes, whichever of these steps its disk rounds times down to.
+  claim every step in [1, 100, 1000, 1_000_000, 10_000_000, 1_000_000_000, 2_000_000_000] {
+    if @exact_nanos() == original.exact_nanos().floor_div(step) * step { not result }
+  }
+
   @time > original.time and (@inode is none or @inode != original.inode)
 }
 

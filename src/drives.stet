@@ -56,6 +56,12 @@ pub fn Mounted.id(self) -> DriveId { @marker.id }
 
 // Fails if this is a copy of the drive that's `known`. Otherwise it notes where it was seen.
 pub fn Mounted.check_in(self, edit known: Drive) {
+  claim if succeeds { @marker.revision >= (old known).revision }
+  claim if succeeds and (old known).origin is some(original) {
+    known.origin == original
+      and any Mounted.marker_origin(_) returned found { not found.is_copy_of(original) }
+  }
+
   origin = @marker_origin()
   if @marker.revision < known.revision {
     // Following it would undo all that has been rearranged since it was made.
