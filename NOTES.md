@@ -24,6 +24,7 @@
 4. However often I rearrange while a drive is away, only the final result is applied.
 5. Pulling a drive out, or losing power, loses no video and none of my rearranging.
 6. Whatever still waits for a drive is listed.
+7. A copy that's refused is left untouched, and its drive still gets what waits.
 
 ## Other rules
 - A change is a different size, modification time or sample (64 KiB from the start, the middle and
@@ -72,6 +73,5 @@
   around in one, or if the part that it stood for was changed on the drive while the move waited.
 - A drive is looked for where it was last seen, and on each mounted device. Name any other place.
   A named place that has no drive is reported, and the others are still synced.
-- A copy of a drive is refused, since its `.standin-drive` was created later. An image of the whole
-  disk keeps that time, and passes for the drive until a sync moves or deletes something on one of
+- An image of a whole disk passes for the drive until a sync moves or deletes something on one of
   the two, and runs to its end. That's counted in `.standin-drive.revision`.

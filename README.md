@@ -47,6 +47,35 @@ drive that's away isn't a problem, unless you named it.
 
 NOTES.md has the finer rules.
 
+## Copies of a drive
+
+A copy is refused and left untouched, and its drive still gets what waits. It's told by when its
+`.standin-drive` was created. That has limits:
+
+- On a disk that rounds times, such as FAT or exFAT, a marker that was created up to two seconds
+  before the drive's own passes for it. On ext4 that's a millisecond.
+- A disk that doesn't say when a file was created is judged by the marker's ctime and inode. There a
+  copy passes if it has the same inode number, or if `cp` could keep the ctime, as on exFAT under
+  FUSE.
+- An image of the whole disk keeps all the times.
+
+Such a copy is still refused if a sync has moved or deleted something on the drive since it was
+made. If a real drive is ever refused, as when a change of time zone shifts FAT's times, `adopt` it.
+
+**If you copied Blue over Red,** as with `cp -a Blue/. Red/`, Red's marker was overwritten, and Red
+is refused as a copy of Blue. To use it as Red again:
+
+- If you have a backup of Red, copy its `.standin-drive` back, and run `standin adopt TREE
+  /media/yoli/Red`. That keeps what was waiting for Red.
+- Otherwise add it afresh. That drops what was waiting for Red, so note what `status` lists first.
+
+      rm /media/yoli/Red/.standin-drive
+      standin forget TREE Red
+      standin add TREE /media/yoli/Red
+
+Either way, the files from Blue get stand-ins as Red's own. To make it Blue instead, `forget` Red and
+then `adopt` it. Don't skip `forget`, or Red's videos will each seem to be on two drives.
+
 ## What's proved
 
 Each item ends with where its proof stops.

@@ -50,8 +50,8 @@ pub fn Entry.after(self, step: Step) -> Entry {
   }
 }
 
-// A backup of a drive has its id, but its marker was created later. An image of the whole disk
-// keeps even that, and is told apart once it has fallen behind in `revision`.
+// A backup of a drive has its id, but its marker was created at another time. An image of the whole
+// disk keeps even that, and is told apart once it has fallen behind in `revision`.
 pub data Drive {
   name: Text,
   last_seen_at: Text,
@@ -76,8 +76,19 @@ pub fn Origin.is_copy_of(self, original: Origin) -> Bool {
     if @exact_nanos() == original.exact_nanos().floor_div(step) * step { not result }
   }
 
-  @time > original.time and (@inode is none or @inode != original.inode)
+  earlier_by = original.nanos() - @nanos()
+
+  // Writing over a marker advances its ctime. An earlier one says nothing, since FAT keeps none.
+  if @inode is not none { return earlier_by < 0 and @inode != original.inode }
+
+  // A marker that was written over keeps its time of creation, so only rounding excuses an earlier
+  // one. A time with a fraction of a millisecond can't have been rounded by more than that.
+  is_precise = original.inode is none and @time.subsecond_nanos % 1_000_000 != 0
+  most_rounding = if is_precise { 1_000_000 } else { 2_000_000_000 }
+  earlier_by < 0 or earlier_by > most_rounding
 }
+
+fn Origin.nanos(self) -> i128 { i128(@time.seconds) * 1_000_000_000 + @time.subsecond_nanos }
 
 pub data Catalog { drives: Map<DriveId, Drive> = Map(), entries: Map<FileId, Entry> = Map() }
 

@@ -795,6 +795,25 @@ test "a copy that's adopted gets what was waiting, and its drive is refused" wit
   })
 }
 
+test "a drive whose marker was overwritten gets what waits, once that's restored and adopted"
+    with scenarios {
+  with_drives(() => {
+    back_up("red", "backup")
+    drag("tree/2019/b", "tree/b")
+    drag("tree/d", "tree/f")
+    _ = standin("sync tree")
+    drag("tree/c", "tree/e")
+    for name in [".standin-drive", ".standin-drive.revision"] {
+      write_file("red/{name}", read_file("blue/{name}") else panic("blue has been changed"))
+    }
+
+    expect complaint("sync tree red").contains("is a copy of this drive")
+    write_file("red/.standin-drive", read_file("backup/.standin-drive") else panic("it's copied"))
+    expect standin("adopt tree red") == "/here/red is now red.\n"
+    expect standin("sync tree") == "red: moved c -> e\n{all_done}"
+  })
+}
+
 test "forgetting a drive removes its stand-ins and nothing else" with scenarios {
   with_drives(() => {
     drag("tree/d", "tree/Discard/d")

@@ -14,7 +14,7 @@ refuses_red() {
   before=$(snapshot Red)
   code=0
   "$PROGRAM" sync tree "$@" > out 2> err || code=$?
-  same "$code $(grep -c '/Red is a copy of this drive' err)" '1 1'
+  same "$code $(grep -c '/Red" is a copy of this drive' err)" '1 1'
   same "$(snapshot Red)" "$before"
 }
 
@@ -45,6 +45,13 @@ Blue has 1 change waiting:
 mv drawer Blue
 "$PROGRAM" sync tree Blue > out
 same "$(head -1 out), $(ls Blue)" 'Blue: moved b.mp4 -> boda.mp4, boda.mp4'
+
+# Red is put back in use as README.md says.
+rm Red/.standin-drive
+"$PROGRAM" forget tree Red > out
+"$PROGRAM" add tree Red > out
+"$PROGRAM" sync tree > out
+same "$(ls tree | grep mp4 | xargs)" 'a.mp4 b.mp4 boda.mp4'
 
 # Nor does it if it had been forgotten, until it's adopted.
 cd ../forgotten
