@@ -774,6 +774,33 @@ test "however a backup turns up, nothing changes, and its drive still gets what 
   })
 }
 
+test "a copy is reported whether it's seen before its drive or after" with scenarios {
+  with_drives(() => {
+    // Red is looked for first, and then Blue.
+    (drive, other) = each(("red", "blue"), ("blue", "red"))
+    write_file(
+      "{other}/.standin-drive",
+      read_file("{drive}/.standin-drive") else panic("it's added"),
+    )
+    drag("tree/c", "tree/e")
+    drag("tree/d", "tree/f")
+    before = videos_on("./{other}")
+
+    arguments = each("sync tree", "sync tree red blue", "sync tree blue red")
+    expect complaint(arguments).contains("copy of this drive")
+    expect videos_on("./{other}") == before
+    expect files_in("./{drive}").has(if drive == "red" { "e" } else { "f" })
+  })
+}
+
+test "a drive that's seen twice isn't taken for a copy of itself" with scenarios {
+  with_drives(() => {
+    main_host().run_function(() => file_details.make_symlink("red", "link"))
+    drag("tree/c", "tree/e")
+    expect standin("sync tree red link") == "red: moved c -> e\n{all_done}"
+  })
+}
+
 test "a copy that's adopted gets what was waiting, and its drive is refused" with scenarios {
   with_drives(() => {
     back_up("red", "bigger")
