@@ -72,6 +72,7 @@
   does reach the drive with a labeled folder that's itself moved, with a file that's moved into or
   around in one, or if the part that it stood for was changed on the drive while the move waited.
 - A drive is looked for where it was last seen, and on each mounted device. Name any other place.
-  A named place that has no drive is reported, and the others are still synced.
+  A named place that has no drive is reported, and the others are still synced. So is every copy
+  that's found, even with its drive plugged in too.
 - An image of a whole disk passes for the drive until a sync moves or deletes something on one of
   the two, and runs to its end. That's counted in `.standin-drive.revision`.

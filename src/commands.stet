@@ -56,9 +56,15 @@ pub fn sync(tree_path: Path, drive_paths: [Path], edit report: Report) {
   claim has_listed_if_able()
 
   var tree = Tree.open(tree_path), visited = Set<DriveId>()
+  at_start = copy tree.catalog.drives  // A visit may advance a revision after it has been read.
   for drive in present_drives(tree, drive_paths, edit report) {
-    if visited.has(drive.id()) { continue }  // A disk can be mounted in two places.
-    if try_visit(edit tree, drive, edit report) { visited.add(drive.id()) }
+    if visited.has(drive.id()) {
+      // A disk can be mounted in two places, but this may also be a copy.
+      known = at_start[drive.id()]
+      _ = drive.check_is_original(known) catch e { report.problem("{known.name}: {e}") }
+    } else if try_visit(edit tree, drive, edit report) {
+      visited.add(drive.id())
+    }
   }
 
   finish(edit tree, edit report)

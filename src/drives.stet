@@ -54,7 +54,7 @@ pub fn Mounted.open_or_mark(path: Path) -> Mounted {
 
 pub fn Mounted.id(self) -> DriveId { @marker.id }
 
-// Fails if this is a copy of the drive that's `known`. Otherwise it notes where it was seen.
+// Notes where the drive that's `known` was seen, or fails if this is a copy of it.
 pub fn Mounted.check_in(self, edit known: Drive) {
   claim if succeeds { @marker.revision >= (old known).revision }
   claim if succeeds and (old known).origin is some(original) {
@@ -62,6 +62,13 @@ pub fn Mounted.check_in(self, edit known: Drive) {
       and any Mounted.marker_origin(_) returned found { not found.is_copy_of(original) }
   }
 
+  origin = @check_is_original(known)
+  if known.origin is none { known.origin = origin }
+  known.last_seen_at = @path
+}
+
+// Fails if this is a copy of the drive that's `known`. Otherwise it returns its marker's origin.
+pub fn Mounted.check_is_original(self, known: Drive) -> Origin {
   origin = @marker_origin()
   if @marker.revision < known.revision {
     // Following it would undo all that has been rearranged since it was made.
@@ -72,8 +79,7 @@ pub fn Mounted.check_in(self, edit known: Drive) {
     fail error.other("{@path} is a copy of this drive. {advice_for_a_copy()}")
   }
 
-  if known.origin is none { known.origin = origin }
-  known.last_seen_at = @path
+  origin
 }
 
 fn Mounted.marker_origin(self) -> Origin {
