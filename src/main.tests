@@ -9,8 +9,8 @@ import server/scenarios {
 }
 import ./model { Act, Model, random_acts }
 import ./salon {
-  back_up, complaint, drag, duplicate, edit_quietly, erase, files_in, film, pull_out, push_back_in,
-  sizes_in, standin, videos_on,
+  all_in, back_up, complaint, drag, duplicate, edit_quietly, erase, files_in, film, make_folders,
+  pull_out, push_back_in, sizes_in, standin, videos_on,
 }
 
 const all_done = "red has nothing waiting.\nBlue has nothing waiting.\n"
@@ -193,6 +193,26 @@ test "an empty folder on the drive doesn't hold up a move" with scenarios {
     main_host().run_function(() => io.make_folders("red/e"))
     drag("tree/c", "tree/e")
     expect standin("sync tree red") == "red: moved c -> e\n{all_done}"
+  })
+}
+
+test "nor does one that holds only empty folders, but a link in it does" with scenarios {
+  scenarios.run(main, autostart: false, () => {
+    film(["red/clip"])
+    make_folders(["red/boda/old/2019", "red/boda/new"])
+    _ = standin("add tree red")
+    drag("tree/clip", "tree/boda")
+    if each(true, false) {
+      main_host().run_function(() => file_details.make_symlink("2019", "red/boda/old/link"))
+      ran = run_command("sync tree")
+      expect ran.exit_code == 1 and ran.stdout.contains("  move clip -> boda\n")
+      expect all_in("red")
+        == ["boda", "boda/new", "boda/old", "boda/old/2019", "boda/old/link", "clip"]
+      erase("red/boda/old/link")
+    }
+
+    expect standin("sync tree") == "red: moved clip -> boda\nred has nothing waiting.\n"
+    expect videos_on("red") == ["boda = red/clip"]
   })
 }
 

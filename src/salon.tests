@@ -9,6 +9,12 @@ pub fn film(paths: [Str]) {
   for path in paths { write_file(path, path) }
 }
 
+pub fn make_folders(paths: [Str]) {
+  main_host().run_function(() => {
+    for path in paths { io.Folder.open_to_edit(".").make_folders(path) }
+  })
+}
+
 // Runs a command that has to succeed, and returns what it printed.
 pub fn standin(arguments: Str) -> Text {
   _ = tasks.sleep(1s)
@@ -37,6 +43,17 @@ pub fn sizes_in(top: Path) -> List<(Text, Int)> {
 }
 
 pub fn files_in(top: Path) -> List<Text> { sizes_in(top).map(((path, _)) => path) }
+
+// The folders and links as well as the files. It doesn't see into a folder that can't be read.
+pub fn all_in(top: Path) -> List<Text> {
+  main_host().run_function(() => {
+    io
+      .walk(top, _ => true, on_failure: (_, _) => {})
+      .map(entry => entry.name)
+      .filter(path => not path.starts_with(".standin-drive"))
+      .sorted()
+  })
+}
 
 // Each video's path, followed by the one that it began at.
 pub fn videos_on(drive: Path) -> List<Text> {
