@@ -216,6 +216,57 @@ test "nor does one that holds only empty folders, but a link in it does" with sc
   })
 }
 
+type Contents =
+  | nothing
+  | moving_video
+  | discarded_video
+  | video
+  | link
+  | pipe
+  | locked_folder
+  | mount
+
+fn put_in_folder(contents: Contents, path: Path) {
+  main_host().run_function(() => match contents {
+    :nothing | :mount => io.make_folders(path)
+    :moving_video | :discarded_video | :video => io.save(path, "")
+    :link => file_details.make_symlink(".", path)
+    :pipe => file_details.make_pipe(path, 0o644)
+    :locked_folder => file_details.make_folder(path, 0)
+  })
+
+  if contents is :mount { main_host().edit_disk(disk => disk.mount(path.display())) }
+}
+
+test "a folder gives way to a file just if nothing but folders would be left in it" with scenarios {
+  set_time_limit(120s)
+  scenarios.run(main, autostart: false, () => {
+    wanted = each("boda", "x/boda")
+    inner = "{wanted}{"/old".repeat(each(0, 1, 12))}"
+    contents = each(Contents.all)
+    name = each("thing", ".Trash-1000")  // Only at the top of a drive is that the system's.
+    film(["red/clip"])
+    make_folders(["red/{inner}", "red/{wanted}/a/b", "red/{wanted}/z", "red/other/empty"])
+    red: Path = "red"
+    put_in_folder(contents, red.inside("{inner}/{name}") else panic("it's a plain path"))
+    _ = run_command("add tree red")
+
+    if contents is :moving_video { drag("tree/{inner}/{name}", "tree/out") }
+    if contents is :discarded_video { drag("tree/{inner}/{name}", "tree/Discard/out") }
+    erase("tree/{wanted}")
+    drag("tree/clip", "tree/{wanted}")
+    before = all_in("red")
+    ran = run_command("sync tree")
+    if contents is :nothing | :moving_video | :discarded_video {
+      expect ran.exit_code == 0 and ran.stdout.ends_with("red has nothing waiting.\n")
+      expect read_file("red/{wanted}") == "red/clip" and all_in("red").has("other/empty")
+    } else {
+      expect ran.exit_code == 1 and ran.stdout.contains("  move clip -> {wanted}\n")
+      expect all_in("red") == before
+    }
+  })
+}
+
 test "a parked file that can't arrive goes back, or is listed as waiting" with scenarios {
   with_drives(() => {
     main_host().run_function(() => file_details.make_folder("red/locked", 0o555))
