@@ -54,8 +54,9 @@
 - A move that's taken back after an interrupted sync is listed until the drive is seen again, since
   it may have been made.
 - Empty folders aren't mirrored. A folder on a drive is removed if it's empty after a move or a
-  deletion from it, or after a failed move into it, or when a file needs its name. One that
-  holds only empty folders stays, and holds up that file's move.
+  deletion from it, or after a failed move into it.
+- A folder that holds only empty folders, at any depth, gives way to a file that needs its name. If
+  it holds anything else, even a link or something unreadable, all of it stays and the move waits.
 - On a drive that ignores case, a folder that's already there keeps its spelling, and the tree keeps
   its own.
 - A copy of a stand-in doesn't copy the video. The one that's still in its place counts. If none is

@@ -171,8 +171,22 @@ pub fn Mounted.make_folders_for(self, place: Place) {
 // Fails if a file is at `to`. Most disks check that and rename in one step.
 pub fn Mounted.rename(self, from: Place, to: Place) {
   // The tree doesn't show empty folders, so the owner couldn't know that one had the name.
-  _ = @top.remove_folder_if_empty(to.path(), durable: false)
+  if @look_up(to)?.kind == :folder { @remove_if_only_folders(to.path()) }
   @top.rename_new(from.path(), to.path(), durable: false)
+}
+
+// Removes a folder that holds only empty folders, at any depth. Any other is left whole.
+fn Mounted.remove_if_only_folders(self, folder: Str) {
+  claim never uses files except [files.read, io.Folder.remove_folder_if_empty]
+
+  if @top.remove_folder_if_empty(folder, durable: false) { return }
+  inside = @top.walk(folder, _ => true)
+  if inside.any(entry => entry.stat.kind != :folder) { return }
+  for path in reverse inside.map(entry => places.join(folder, entry.name)).sorted() {
+    _ = @top.remove_folder_if_empty(path, durable: false)
+  }
+
+  _ = @top.remove_folder_if_empty(folder, durable: false)
 }
 
 // On some disks, a crash in a rename leaves the file with both names. This drops the new one.

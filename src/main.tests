@@ -1049,6 +1049,21 @@ test "wherever the power is cut during the moves, the next sync finishes them" w
   check_moves_despite(() => sync_until_power_cut())
 }
 
+test "wherever the power is cut as empty folders give way, the next sync finishes" with scenarios {
+  set_time_limit(120s)
+  scenarios.run(main, autostart: false, () => {
+    film(["red/clip"])
+    make_folders(["red/boda/old/2019", "red/boda/new"])
+    _ = standin("add tree red")
+    drag("tree/clip", "tree/boda")
+    _ = sync_until_power_cut()
+    _ = standin("sync tree red")
+    power_loss()
+    expect all_in("red") == ["boda"] and read_file("red/boda") == "red/clip"
+    expect files_in("tree") == ["boda"]
+  })
+}
+
 test "no video is forgotten in Being moved, whatever becomes of its stand-in" with scenarios {
   set_time_limit(120s)
   scenarios.run(main, autostart: false, () => {
@@ -1227,6 +1242,22 @@ test "a video that takes a move's place during a sync isn't overwritten" with sc
 
     if operation == most_operations { expect not was_during }
     expect videos_on("red")[2..] == ["c = red/c", "e = red/e"]
+      or videos_on("red")[2..] == ["e = red/c", "late = red/late"]
+  })
+}
+
+test "nor is one that's put in an empty folder that's giving way" with scenarios {
+  set_time_limit(120s)
+  with_drives(() => {
+    make_folders(["red/e/old/2019"])
+    drag("tree/c", "tree/e")
+    operation = each(1..=most_operations)
+    was_during = during_sync(operation, () => {
+      if read_file("red/e") is none { film(["red/e/old/late"]) } else { film(["red/late"]) }
+    })
+
+    if operation == most_operations { expect not was_during }
+    expect videos_on("red")[2..] == ["c = red/c", "e/old/late = red/e/old/late"]
       or videos_on("red")[2..] == ["e = red/c", "late = red/late"]
   })
 }

@@ -50,7 +50,7 @@ pub fn all_in(top: Path) -> List<Text> {
     io
       .walk(top, _ => true, on_failure: (_, _) => {})
       .map(entry => entry.name)
-      .filter(path => not path.starts_with(".standin-drive"))
+      .filter(path => not path.contains(".standin-drive"))
       .sorted()
   })
 }
