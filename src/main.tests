@@ -893,6 +893,46 @@ test "a copy that's adopted gets what was waiting, and its drive is refused" wit
   })
 }
 
+test "a copy whose marker is deleted is a drive of its own, whatever revision it has"
+    with scenarios {
+  scenarios.run(main, autostart: false, () => {
+    film(["red/a.mp4"])
+    _ = standin("add tree red")
+    drag("tree/a.mp4", "tree/b.mp4")
+    _ = standin("sync tree")
+    back_up("red", "gray")
+    erase("gray/.standin-drive")
+    _ = standin("add tree gray")
+
+    drag("tree/b (gray).mp4", "tree/c.mp4")
+    expect standin("sync tree").lines()
+      == ["gray: moved b.mp4 -> c.mp4", "red has nothing waiting.", "gray has nothing waiting."]
+    expect files_in("red") == ["b.mp4"] and files_in("gray") == ["c.mp4"]
+  })
+}
+
+test "an image of a disk is refused once a sync has deleted or moved something on the drive"
+    with scenarios {
+  scenarios.run(main, autostart: false, () => {
+    film(["red/a.mp4", "red/b.mp4"])
+    _ = standin("add tree red")
+    back_up("red", "image")
+    erase("image/.standin-drive")
+    main_host().run_function(() => {
+      file_details.make_hard_link("red/.standin-drive", "image/.standin-drive")
+    })
+
+    drag("tree/a.mp4", each("tree/Discard/a.mp4", "tree/moved.mp4"))
+    _ = standin("sync tree red")
+    drag("red", "drawer")
+    drag("tree/b.mp4", "tree/c.mp4")
+    ran = run_command("sync tree image")
+    expect ran.exit_code == 1 and ran.stderr.contains("is an old copy")
+    expect ran.stdout == "red has 1 change waiting:\n  move b.mp4 -> c.mp4\n"
+    expect files_in("image") == ["a.mp4", "b.mp4"]
+  })
+}
+
 test "a drive whose marker was overwritten gets what waits, once that's restored and adopted"
     with scenarios {
   with_drives(() => {
