@@ -508,6 +508,21 @@ test "a stand-in in the tree keeps its move through an edit, and one outside mov
   })
 }
 
+test "an edit waits for a stand-in that can't be updated, and its move doesn't" with scenarios {
+  with_stand_in_in_trash(() => {
+    drag("tree/boda.mp4", "tree/e")
+    edit_quietly("red/boda.mp4", "f")  // Only the ctime shows it.
+    FileControl.set_attribute.answer_next(:failed(:denied))
+    expect complaint("sync tree").starts_with("standin: red: can't take in the change to boda.mp4")
+    expect files_in("red") == ["e"]
+
+    expect standin("sync tree") == "red has nothing waiting.\n"
+    drag("trash/boda.mp4", "tree/Discard/boda.mp4")
+    erase("tree/e")
+    expect standin("status tree") == only_left_alone("Discard/boda.mp4")
+  })
+}
+
 test "deleting a stand-in deletes nothing, and it comes back" with scenarios {
   with_drives(() => {
     erase("tree/2019")

@@ -180,6 +180,12 @@ pub fn Tree.renew(
     if @catalog.entries.get(id) is some(entry) { entry == before }
   }
 
+  // Whichever catalog a power cut leaves, the stand-ins have an id that's in it.
+  claim before Tree.add_id(_, _, _, _) { io.Folder.sync(_, state_folder) returned _ }
+  claim if succeeds {
+    after Tree.add_id(_, _, _, _) returned _ { io.Folder.sync_tree returned _ }
+  }
+
   var failures = Map<FileId, io.Error>()
   if edits.is_empty() { return failures }
 
