@@ -1,32 +1,24 @@
 # Notes
 
 ## Open questions about the spec
-- **"Hasn't changed since" when?** The drive is usually away when a stand-in is discarded, so the
-  file is compared with how it was when its drive was last seen before that. A change in between
-  also saves the file. That errs toward keeping it.
-- **"A stand-in is never copied over real data"** is taken to bind this program. It can't stop a
-  file manager that's told to drag a stand-in onto a drive and replace what's there.
-- **Does a change mean any byte?** Reading whole drives of video would take hours, so a file is
-  judged by its size, its times and samples of its contents.
-- **Should a label ever reach a drive?** It does in the cases under "Other rules", so that the drive
-  ends up as the tree shows it. Always stripping it would put files in a folder that the tree never
-  showed, such as `Discard`.
-- **Is it worth reading a whole stand-in before removing it?** One that takes up any space is read,
-  in case real data was written into it. On ext4 a long comment or tag is enough for that, and a
-  discard then takes about a second for each gigabyte. The alternative is to trust its size and
-  date.
+- **Is a move on the drive itself an edit, for a stand-in in the trash?** It sets the file's ctime,
+  just as an edit that kept the size, date and samples would, so it's taken for one. That errs
+  toward keeping the video. A move that a sync made is no edit.
 
 ## Rules that must always hold
 1. A video is deleted only if I put its stand-in in Discard, and it's still there.
 2. A video that has changed since I discarded it is kept, now and at every later sync. Discarding an
    earlier version never deletes a later one.
-3. Nothing is ever written over a real file, whether it's on a drive or I left it in the tree.
+3. Nothing is ever written over a real file, whether it's on a drive or I left it in the tree. That
+   binds this program, and not my file manager.
 4. However often I rearrange while a drive is away, only the final result is applied.
-5. Pulling a drive out, or losing power, loses no video and none of my rearranging.
+5. Pulling a drive out, or losing power, loses no video and none of my rearranging, even while an
+   edit is being taken in. Trees that an earlier build made still open.
 6. Whatever still waits for a drive is listed.
 7. A copy that's refused is left untouched, and its drive still gets what waits.
 
 ## Other rules
+- "Changed" means since the file's drive was last seen before the discard.
 - A change is a different size, modification time or sample (64 KiB from the start, the middle and
   the end), or a later ctime. So a discarded file may also be saved once by a chmod, a change to
   another hard link, a crash as it was being moved or deleted, or a sync that moved it after its
@@ -36,8 +28,7 @@
   waits, if the system can tell.
 - A stand-in that's out of the tree when a sync takes in a change stands for nothing from then on.
   Those in the tree still count, with their waiting moves, and so does a hard link to one. Without a
-  change, one that comes back counts, even if another was made. A move that was made on the drive
-  itself is a change here, since the ctime that it sets could hide an edit.
+  change, one that comes back counts, even if another was made.
 - A stand-in that missed an edit under an earlier build is told only by its size. In Discard, one
   of the wrong size stands for nothing, unless this build has seen it through an edit.
 - A change isn't taken in while one of the file's stand-ins can't be updated, as when that's moved
@@ -62,6 +53,8 @@
 - A copy of a stand-in doesn't copy the video. The one that's still in its place counts. If none is
   and several are outside Discard, the move waits. Discarding a copy removes only that copy.
 - Real files in the tree, including stand-ins that were saved over, are listed and left alone.
+- A stand-in that takes up space is read in full before it's removed, in case real data was written
+  into it. On ext4 a long comment or tag is enough for that, and it takes about a second a gigabyte.
 - Stand-ins are read-only. One that's found on a drive is reported, if it kept its attribute.
 - Hidden files get stand-ins. Links, devices, other mounts, nested drives and trees don't, and nor
   do the system's folders at the top, such as `lost+found` and `.Trash-1000`.
@@ -70,10 +63,10 @@
 - A drive's own `Discard` folder is shown as `Discard (Blue)`. A name that's too long for the tree
   is cut and labeled.
 - A label stays off the drive as long as the stand-in keeps that same name, or that same folder. It
-  does reach the drive with a labeled folder that's itself moved, with a file that's moved into or
+  reaches the drive only with a labeled folder that's itself moved, with a file that's moved into or
   around in one, or if the part that it stood for was changed on the drive while the move waited.
 - A drive is looked for where it was last seen, and on each mounted device. Name any other place.
-  A named place that has no drive is reported, and the others are still synced. So is every copy
-  that's found, even with its drive plugged in too.
+  A named place that has no drive is reported, and the others are still synced.
+- Every copy of a drive that's found is reported, even if the drive is plugged in too.
 - An image of a whole disk passes for the drive until a sync moves or deletes something on one of
   the two, and runs to its end. That's counted in `.standin-drive.revision`.

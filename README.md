@@ -40,6 +40,7 @@ drive that's away isn't a problem, unless you named it.
 - **Only `Discard` deletes, and it's for good.** Drag a stand-in out before the sync to keep its
   file. One that's deleted or sent to the trash just comes back.
 - **A file that has changed is kept,** and its stand-in is put back. Discard it again if you mean it.
+  A stand-in that was out of the tree when a sync took in an edit stands for nothing.
 - **Files stay on their own drive.** If two drives have the same path, the second stand-in is shown
   as `name (Blue).mp4`. The real file doesn't get that label, apart from a few cases in NOTES.md.
 - **Don't drag stand-ins onto a drive yourself.** They hold nothing, and your file manager would
@@ -73,8 +74,8 @@ is refused as a copy of Blue. To use it as Red again:
       standin forget TREE Red
       standin add TREE /media/yoli/Red
 
-Either way, the files from Blue get stand-ins as Red's own. To make it Blue instead, `forget` Red and
-then `adopt` it. Don't skip `forget`, or Red's videos will each seem to be on two drives.
+Either way, the files from Blue get stand-ins as Red's own. To make it Blue instead, `forget` Red
+and then `adopt` it. Don't skip `forget`, or Red's videos will each seem to be on two drives.
 
 ## What's proved
 
@@ -83,19 +84,27 @@ Each item ends with where its proof stops.
 - **Deleting.** A file is deleted only from its own drive, only if every stand-in that was found for
   it is in `Discard`, and only after one was checked to be there still. The latest look at the file
   must have shown the recorded size, date and sample, and no later ctime. After all that reading,
-  the stand-in and the file's size and times are checked once more. Finding stand-ins, reading a
-  file's version and telling a drive from a copy of it are only tested.
-- **Keeping a changed file.** A version that's found on a drive is recorded for a stand-in only if
-  that was seen outside `Discard` after the file was read. So is the ctime that a move sets. If a
-  deletion is refused because the file has changed, the discarded stand-in leaves the catalog. That
-  no other step records a version, and that the catalog is then saved, are only tested.
+  the stand-in and the file's size and times are checked once more. Finding stand-ins and reading a
+  file's version are only tested.
+- **Keeping a changed file.** Taking in a drive's changes never gives a file's id another version,
+  so a stand-in in the trash can't come to stand for one. A file's stand-ins are given a new id only
+  if one was seen outside `Discard` after the file was read. The ctime that a move sets is recorded
+  only on that condition too, and only if the file's size and times were as recorded just before. If
+  a deletion is refused because the file has changed, the discarded stand-in leaves the catalog.
+  That just the stand-ins in the tree get the new id, that no other step records a version, and that
+  the catalog is then saved, are only tested.
+- **Copies.** A drive isn't listed or changed by a sync until it has been checked. It fails if it's
+  behind in its revision, or if its disk says that its marker was created after the recorded one, or
+  over two seconds before. A time that was only rounded down, as disks do, isn't taken for a copy's.
+  Reading those times, and telling a copy on a disk that doesn't keep them, are only tested.
 - **Not overwriting.** The only files that are ever saved over are the program's catalog and a
   drive's revision. The compiler checks that it has no other call that copies a file or replaces
-  one, and that only the six functions that are named in src/main.stet can remove a file or write to
-  a stand-in. Apart from the deletion above, they only make and clear drafts in `.standin`, and do
-  these things:
+  one, and that only the seven functions that are named in src/main.stet can remove a file or write
+  to a stand-in. Apart from the deletion above, they only make and clear drafts in `.standin`, and
+  do these things:
   - Remove a stand-in, after a check that it is one, or resize it, after the same check of the
     opened file. That check, which looks for real data in it, is only tested.
+  - Set a stand-in's attribute and mode, after a quicker check of the opened file.
   - Drop the new name of a rename that the catalog says is under way, and only if the same file was
     just seen under its old name too. That's what a crash in a rename can leave.
 - **The final result.** What's asked of a file with one stand-in depends only on where that is now.
@@ -110,8 +119,9 @@ Each item ends with where its proof stops.
   followed is only tested.
 - **Interruptions.** No round of renames starts until the catalog has been saved. No file is given
   up for lost, no rename is recorded and no deletion is crossed off without a check that the drive
-  is still there. That check, what the catalog says at that point, and that the next sync finishes
-  the work, are only tested.
+  is still there. Stand-ins get new ids only after the catalog's folder has been synced, and the
+  tree is synced before the work goes on. That check, what the catalog says at those points, and
+  that the next sync finishes the work, are only tested.
 - **The list.** Each file of each drive has a line, unless it's known to be where it belongs and is
   to be kept there. A discarded file's line begins with "delete". Whatever else fails, a sync makes
   the list unless the tree can't be read. The rest of the wording, and the printing, are only
@@ -122,11 +132,13 @@ That a new stand-in isn't placed in `Discard` is checked on every call.
 ## What's tested
 
 - Generated days of work, against a plain model that also predicts what's listed as waiting. They
-  move stand-ins and folders, copy and erase stand-ins, make names clash, and add, edit, move and
-  erase files on the drives.
-- Kills, power cuts and disk errors during an add, moves and discards, on a simulated disk. Moves
-  are also tried on one that's full, ignores case, or has no links.
-- A backup that turns up in place of its drive, in each way that a drive is found.
+  move stand-ins and folders, copy, erase, trash and restore stand-ins, make names clash, and add,
+  edit, move and erase files on the drives.
+- Kills, power cuts and disk errors during an add, moves, discards and the taking in of edits, on a
+  simulated disk. Moves are also tried on one that's full, ignores case, or has no links.
+- A backup that turns up in place of its drive, in each way that a drive is found. An image of a
+  disk, and one drive copied over another.
+- A folder in a move's way, with each kind of thing in it, at several depths.
 - Two commands at once. At each step of a sync: pulling the drive out, moving or discarding a
   stand-in, putting a video in its place, and editing or moving the real file.
 - The built program on a real file system. A drive of 200,000 files took 9 s to add and 21 s to
@@ -134,5 +146,6 @@ That a new stand-in isn't placed in `Discard` is checked on every call.
 
 Real USB drives, exFAT and NTFS haven't been tried, and a drive that's pulled out is simulated by an
 empty folder. A change in the instant between the last check of a file or a stand-in and its removal
-or resizing would be missed. So would a file that arrives in the instant before a move to its place,
-on a drive that has no links and can't check and rename in one step, as with exFAT under FUSE.
+or resizing would be missed. So would an edit in the instant of a file's rename, if it kept the size
+and date, and a file that arrives in the instant before a move to its place, on a drive that has no
+links and can't check and rename in one step, as with exFAT under FUSE.
