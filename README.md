@@ -93,7 +93,7 @@ Each item ends with where its proof stops.
   a deletion is refused because the file has changed, the discarded stand-in leaves the catalog.
   That just the stand-ins in the tree get the new id, that no other step records a version, and that
   the catalog is then saved, are only tested.
-- **Copies.** A drive isn't listed or changed by a sync until it has been checked. It fails if it's
+- **Copies.** A sync doesn't list a drive's files until it has checked the drive. That fails if it's
   behind in its revision, or if its disk says that its marker was created after the recorded one, or
   over two seconds before. A time that was only rounded down, as disks do, isn't taken for a copy's.
   Reading those times, and telling a copy on a disk that doesn't keep them, are only tested.
