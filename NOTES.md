@@ -1,9 +1,9 @@
 # Notes
 
 ## Open questions about the spec
-- **Is a move on the drive itself an edit, for a stand-in in the trash?** It sets the file's ctime,
-  just as an edit that kept the size, date and samples would, so it's taken for one. That errs
-  toward keeping the video. A move that a sync made is no edit.
+- **Should a fetch wait for a video that a program has open for writing?** It doesn't, unless the
+  video changes during that sync. So a recording that has paused is fetched as far as it has got.
+  Its deletion does wait.
 
 ## Rules that must always hold
 1. A video is deleted only if I put its stand-in in Discard, and it's still there.
@@ -16,6 +16,9 @@
    edit is being taken in. Trees that an earlier build made still open.
 6. Whatever still waits for a drive is listed.
 7. A copy that's refused is left untouched, and its drive still gets what waits.
+8. A fetched file appears whole or not at all, and replaces nothing. If I pull the drive out or lose
+   power, the next sync with that drive finishes the job and leaves no scraps.
+9. A video that I asked for is never deleted before its whole copy is safely on disk.
 
 ## Other rules
 - "Changed" means since the file's drive was last seen before the discard.
@@ -29,6 +32,8 @@
 - A stand-in that's out of the tree when a sync takes in a change stands for nothing from then on.
   Those in the tree still count, with their waiting moves, and so does a hard link to one. Without a
   change, one that comes back counts, even if another was made.
+- A move on the drive itself counts as an edit for a stand-in in the trash. One that a sync made
+  doesn't.
 - A stand-in that missed an edit under an earlier build is told only by its size. In Discard, one
   of the wrong size stands for nothing, unless this build has seen it through an edit.
 - A change isn't taken in while one of the file's stand-ins can't be updated, as when that's moved
@@ -70,3 +75,21 @@
 - Every copy of a drive that's found is reported, even if the drive is plugged in too.
 - An image of a whole disk passes for the drive until a sync moves or deletes something on one of
   the two, and runs to its end. That's counted in `.standin-drive.revision`.
+- A PATH that's a link is refused, unless it leads to the top of the tree or ends in a slash. So is
+  a real file in the tree, and the tree's own `.standin` or trash. In a folder, those are skipped.
+- `where` has a line for each copy of a stand-in, and counts their video once.
+- A video that `fetch` is given twice lands as the last PATH says. Among copies of its stand-in in
+  one folder, the one in its place is taken, or else the first that's outside Discard.
+- As with `cp -r`, a PATH that ends in `.` or `..` puts what's in it straight into FOLDER.
+- FOLDER is remembered by its full path, with links resolved. One that's renamed has gone.
+- Two videos also land on one name if one needs that name for a folder, or was asked for earlier.
+- No video lands in the tree or on one of its drives, even by way of a FOLDER that's above them.
+  That's refused, and a request waits if it has become so since. No link below FOLDER is followed.
+- A file that already has the video's bytes keeps its own date and permissions.
+- A video that changes after a sync has listed its drive is fetched by the next one.
+- A video that can't be followed on its drive, as when it's both moved and edited, is no longer on
+  the drive, so its request is dropped.
+- A discarded video that has changed gets its stand-in back even while its request waits.
+- A copy is made under a hidden name, `.standin-draft-…`, in or below FOLDER. Any later sync removes
+  one that was left, even if its request is gone, once FOLDER is at the same path.
+- Other commands on the tree wait while a sync is copying.
