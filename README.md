@@ -31,6 +31,7 @@ Rearrange `~/Videos-salon` whenever you like. Then, with either drive plugged in
 | `sync TREE [DRIVE...]` | Makes the changes on the drives that it finds, or on those that you name, and lists what's waiting. It also takes in files that were added, edited, moved or removed on the drive. |
 | `watch TREE` | Keeps running. It syncs when a drive appears, a few seconds after you rearrange, and every five minutes. |
 | `status TREE` | Lists what's waiting, and changes nothing. |
+| `where TREE PATH...` | Says which drive has the video of each stand-in, and where, with a total for each drive. It changes nothing. A PATH is a stand-in, or a folder in the tree for all those in it. |
 | `adopt TREE COPY` | Lets a copy of a drive take its place, as after a move to a new disk. Until then a copy is refused, and afterward the old drive is. The next sync takes in how the copy differs. |
 | `forget TREE NAME` | Removes a drive's stand-ins, with whatever was waiting for it. The drive isn't touched. |
 

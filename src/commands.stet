@@ -1,4 +1,5 @@
 // What each command does.
+import cli
 import error
 import io
 import ./catalog { Drive, DriveId }
@@ -6,6 +7,7 @@ import ./drives { Mounted }
 import ./mounts
 import ./places { Place }
 import ./report { Report, say }
+import ./selection
 import ./status
 import ./tree { Survey, Tree }
 import ./visit
@@ -119,6 +121,14 @@ pub fn forget(tree_path: Path, name: Str) {
 pub fn show_status(tree_path: Path, edit report: Report) {
   tree = Tree.open(tree_path)
   report.set_waiting(status.lines(tree.catalog, tree.survey()))
+}
+
+pub fn locate(tree_path: Path, paths: [cli.File]) {
+  claim never uses files except [files.read, Tree.open]
+
+  tree = Tree.open(tree_path)
+  selected = selection.of(paths, tree_path, tree.survey())
+  for line in status.whereabouts(tree.catalog, selected) { say(line) }
 }
 
 // Puts the stand-ins in order, which needs no drive, and lists what's waiting.

@@ -18,14 +18,18 @@ type Command =
   | sync(tree: cli.File, drives: List<cli.File>)  // make the changes on the drives that are here
   | watch(tree: cli.File)  // keep running, and sync whenever there is something to do
   | status(tree: cli.File)  // list what's waiting, and change nothing
+  | locate(tree: cli.File, paths: Paths)  // say which drive has each video, and where
   | adopt(tree: cli.File, copy_of_drive: cli.File)  // let a copy take its drive's place for good
   | forget(tree: cli.File, name: Text)  // drop the stand-ins of a drive that's gone for good
+
+type Paths = List<cli.File> where it.size > 0
 
 data Add {
   name: Text?,  // what to call the drive, if not by its folder's name
 }
 
 Options is cli.Cli { command as "COMMAND" }
+Command is cli.Cli { locate as "where" }
 Add is cli.Cli { name as "--name NAME" }
 
 // These are all the ways in which a file can be changed. Of std's calls, only `save` can replace
@@ -67,6 +71,7 @@ fn run(command: Command, edit report: Report) {
     :sync(top, named) => commands.sync(top.path(), named.map(drive => drive.path()), edit report)
     :watch(top) => watch.run(top.path())
     :status(top) => commands.show_status(top.path(), edit report)
+    :locate(top, paths) => commands.locate(top.path(), paths)
     :adopt(top, drive) => commands.adopt(top.path(), drive.path())
     :forget(top, name) => commands.forget(top.path(), name)
   }

@@ -1553,6 +1553,92 @@ test "a file that leaves during a sync doesn't pass its move to the one that wan
   })
 }
 
+// Starts with the drives and the folder of the ticket's first cases.
+fn with_weddings(scene: fn()) {
+  scenarios.run(main, autostart: false, () => {
+    write_file("Red/2019/trenzas.mp4", "braids")
+    write_file("Red/2019/boda.mp4", "wedding")
+    write_file("Blue/2019/boda.mp4", "other day")
+    write_file("Reel/notes.txt", "for Saturday")
+    expect standin("add tree Red") == "Made 2 stand-ins.\nRed has nothing waiting.\n"
+    expect standin("add tree Blue")
+      == "Made 1 stand-in.\nRed has nothing waiting.\nBlue has nothing waiting.\n"
+    scene()
+  })
+}
+
+test "where says which drive has each video, however its folder is named" with scenarios {
+  with_weddings(() => {
+    main_host().run_function(() => file_details.make_symlink("tree", "link"))
+    arguments = each(
+      "tree tree/2019",
+      "tree tree/2019/",
+      "tree /here/Reel/../tree/2019/.",
+      "tree tree",
+      "link link",
+      "tree link/2019",
+      "tree tree/2019/trenzas.mp4 tree/2019 tree/Discard",
+    )
+    expect standin("where {arguments}").lines() == [
+      "2019/boda (Blue).mp4 is on Blue, at 2019/boda.mp4",
+      "2019/boda.mp4 is on Red, at 2019/boda.mp4",
+      "2019/trenzas.mp4 is on Red, at 2019/trenzas.mp4",
+      "Red: 2 files (13 B)",
+      "Blue: 1 file (9 B)",
+    ]
+  })
+}
+
+test "where gives the place that a video still has, and counts it once" with scenarios {
+  with_drives(() => {
+    drag("tree/c", "tree/x/deep/e")
+    duplicate("tree/x/deep/e", "tree/x/twin")
+    drag("tree/d", "tree/x.mp4")
+    drag("tree/2019", "tree/x2")
+    film(["tree/x/real"])
+    drag("red", "drawer")
+    expect standin("where tree tree/x").lines()
+      == ["x/deep/e is on red, at c", "x/twin is on red, at c", "red: 1 file (5 B)"]
+    expect standin("where tree tree/x.mp4") == "x.mp4 is on Blue, at d\nBlue: 1 file (6 B)\n"
+    expect standin("where tree tree/Discard") == ""
+  })
+}
+
+// Returns a PATH that's neither a stand-in nor a folder in the tree.
+fn each_wrong_path() -> Text {
+  film(["tree/real", "tree2/c"])
+  duplicate("tree/c", "outside")
+  main_host().run_function(() => {
+    file_details.make_symlink("c", "tree/link")
+    file_details.make_symlink("2019", "tree/folder-link")
+    file_details.make_symlink("nowhere", "tree/broken")
+  })
+
+  each(
+    "tree/missing",
+    "tree/c/",
+    "tree/real",
+    "tree/link",
+    "tree/folder-link",
+    "tree/broken",
+    "tree/.standin",
+    "tree/..",
+    "tree2/c",
+    "red/c",
+    "outside",
+    "c",
+  )
+}
+
+test "where refuses any other path" with scenarios {
+  with_drives(() => {
+    ran = run_command("where tree tree/d {each_wrong_path()}")
+    expect ran.exit_code == 1 and ran.stdout == ""
+    expect ran.stderr.contains("isn't a stand-in or a folder in the tree")
+    expect run_command("where tree").exit_code == 2
+  })
+}
+
 fn follow_model(acts: [Act]) {
   scenarios.run(main, autostart: false, () => {
     var model = Model.start()

@@ -106,6 +106,8 @@ pub fn Space.add(edit self, place: Place) {
 
 pub fn Space.add_folder(edit self, path: Str) { @folders.add(path) }
 
+pub fn Space.has_folder(self, path: Str) -> Bool { @folders.has(path) }
+
 // Whether a file could be put there: nothing has its name, and no file has one of its folders'.
 pub spec fn Space.fits(self, place: Place) -> Bool {
   not @files.has(place.path())

@@ -1,8 +1,9 @@
-// Lists what each drive still has to do.
+// Lists what each drive still has to do, and where its files are.
 import printf
 import ./catalog { Catalog, DriveId, Entry, FileId }
 import ./places { Place }
 import ./rules
+import ./selection { Selected }
 import ./tree { Survey }
 
 pub fn lines(catalog: Catalog, survey: Survey) -> List<Text> {
@@ -96,4 +97,24 @@ fn ignored_files(catalog: Catalog, survey: Survey) -> List<Place> {
   }
 
   ignored
+}
+
+// A line for each stand-in, and then each drive's total, in which a video counts once.
+pub fn whereabouts(catalog: Catalog, selected: [Selected]) -> List<Text> {
+  stand_ins = Map.of(selected, each => (each.path, each.id))
+  var lines = stand_ins.keys().sorted().map(path => {
+    id = stand_ins[path]
+    entry = catalog.entries[id]
+    "{path} is on {catalog.drive(entry.drive).name}, at {entry.place(id).path()}"
+  })
+
+  videos = Set.of(stand_ins.values()).map(id => catalog.entries[id])
+  for id, drive in catalog.drives {
+    sizes = videos.filter(video => video.drive == id).map(video => Int(video.version.content.size))
+    if sizes.is_empty() { continue }
+    total = printf.format_size(sizes.sum(), :decimal)
+    lines.push("{drive.name}: {sizes.size.with_noun("file")} ({total})")
+  }
+
+  lines
 }
