@@ -78,8 +78,8 @@
 - A PATH that's a link is refused, unless it leads to the top of the tree or ends in a slash. So is
   a real file in the tree, and the tree's own `.standin` or trash. In a folder, those are skipped.
 - `where` has a line for each copy of a stand-in, and counts their video once.
-- A video that `fetch` is given twice lands as the last PATH says. Among copies of its stand-in in
-  one folder, the one in its place is taken, or else the first that's outside Discard.
+- A video that `fetch` is given twice lands once, as the last PATH says. But among copies of its
+  stand-in, the one in its place comes first, and one in Discard last.
 - As with `cp -r`, a PATH that ends in `.` or `..` puts what's in it straight into FOLDER.
 - FOLDER is remembered by its full path, with links resolved. One that's renamed has gone.
 - Two videos also land on one name if one needs that name for a folder, or was asked for earlier.

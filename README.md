@@ -32,6 +32,7 @@ Rearrange `~/Videos-salon` whenever you like. Then, with either drive plugged in
 | `watch TREE` | Keeps running. It syncs when a drive appears, a few seconds after you rearrange, and every five minutes. |
 | `status TREE` | Lists what's waiting, and changes nothing. |
 | `where TREE PATH...` | Says which drive has the video of each stand-in, and where, with a total for each drive. It changes nothing. A PATH is a stand-in, or a folder in the tree for all those in it. |
+| `fetch TREE PATH... --to FOLDER` | Asks for copies of those videos, which a sync makes when it finds their drive. It needs no drive, and lists what's waiting. `--cancel`, in place of `--to`, withdraws the requests. |
 | `adopt TREE COPY` | Lets a copy of a drive take its place, as after a move to a new disk. Until then a copy is refused, and afterward the old drive is. The next sync takes in how the copy differs. |
 | `forget TREE NAME` | Removes a drive's stand-ins, with whatever was waiting for it. The drive isn't touched. |
 

@@ -20,7 +20,19 @@ pub data Entry {
   is_parked: Bool = false,    // It has left `home` to make way for another file.
   under_way: Step? = none,    // a rename that may or may not have been made
   parked_as: FileId? = none,  // the id that it had when it was parked, if it has a new one
+  request: Landing? = none,   // where the owner has asked for a copy of it
 }
+
+// `folder` is the full path of the FOLDER that the owner named, and `place` is below that.
+pub data Landing { folder: Text, place: Place }
+
+// Its place below the root, by which landings in different FOLDERs can be compared.
+pub fn Landing.full_place(self) -> Place {
+  Place.of(places.join(@folder.trim_prefix("/"), @place.path()))
+}
+
+// As the owner is shown it, with FOLDER by its name alone.
+pub fn Landing.short_path(self) -> Text { "{Place.of(@folder).name}/{@place.path()}" }
 
 pub type Step = park | arrive(home: Place, shown: Place)
 

@@ -230,7 +230,7 @@ pub fn record(
       (:moved(home, version), :move(_) | :unclear) => {
         if not version.is_unchanged_since(entry.version) { edits[id] = version }
         shown = rules.shown_after_move(entry, home)
-        entry = Entry { drive, home, shown, version: entry.version }
+        entry = Entry { drive, home, shown, version: entry.version, request: entry.request }
       }
       (:moved(home, version), :stay | :no_stand_in) => {
         say("{name}: found {path} at {home.path()}")

@@ -7,6 +7,7 @@ import ./drives { Mounted }
 import ./mounts
 import ./places { Place }
 import ./report { Report, say }
+import ./requests
 import ./selection
 import ./status
 import ./tree { Survey, Tree }
@@ -42,7 +43,7 @@ pub fn add(tree_path: Path, drive_path: Path, given_name: Text?, edit report: Re
   }
 
   if marked_as is none
-      and mounts.drive_holding(drive_path) is some(outer)
+      and mounts.drive_holding(drive_path, _ => true) is some(outer)
       and tree.catalog.drives.get(outer.id()) is some(known) {
     fail error.other("{drive_path} is part of {known.name}, which was already added")
   }
@@ -129,6 +130,20 @@ pub fn locate(tree_path: Path, paths: [cli.File]) {
   tree = Tree.open(tree_path)
   selected = selection.of(paths, tree_path, tree.survey())
   for line in status.whereabouts(tree.catalog, selected) { say(line) }
+}
+
+// Asks for the videos at these paths, or with no folder, withdraws the requests for them.
+pub fn fetch(tree_path: Path, paths: [cli.File], to: Path?, edit report: Report) {
+  var tree = Tree.open(tree_path)
+  survey = tree.survey()
+  selected = selection.of(paths, tree_path, survey)
+  match to {
+    some(folder) => requests.ask(edit tree, selected, folder)
+    none => requests.cancel(edit tree.catalog, selected)
+  }
+
+  tree.save()
+  report.set_waiting(status.lines(tree.catalog, survey))
 }
 
 // Puts the stand-ins in order, which needs no drive, and lists what's waiting.

@@ -9,7 +9,7 @@ import ./rules
 import ./tree { Survey, Tree }
 import ./versions { Version }
 
-pub type Outcome = deleted | not_discarded | being_written | changed(Version)
+pub type Outcome = deleted | not_discarded | being_written | awaits_fetch | changed(Version)
 
 spec fn is_before_last_look() -> Bool {
   Tree.seems_to_have_stand_in never called
@@ -31,6 +31,9 @@ pub fn delete_if_allowed(
     stand_ins.all(at => at.is_discarded())
       and any Tree.has_stand_in(_, found, at) returned true { found == id and at.is_discarded() }
   }
+
+  // Nor is the owner still waiting for a copy of it.
+  claim before Mounted.delete(_, _) { entry.request is none }
 
   // What's deleted is that file, as it was when its stand-in was made.
   claim before Mounted.delete(on, place) {
@@ -62,6 +65,7 @@ pub fn delete_if_allowed(
   now = drive.version_of(place)
   if not now.is_unchanged_since(entry.version) { return :changed(now) }
 
+  if entry.request is not none { return :awaits_fetch }
   if drive.is_being_written(place) { return :being_written }
   if not entry.version.still_describes(drive.metadata_at(place)) { return :being_written }
   if not tree.seems_to_have_stand_in(id, stand_ins[0]) { return :not_discarded }
@@ -123,7 +127,7 @@ pub fn apply(
     }
 
     match outcome {
-      :not_discarded => {}
+      :not_discarded | :awaits_fetch => {}
       :being_written => report.problem("{name}: can't delete {place.path()}: it's being written to")
       :deleted => {
         size = printf.format_size(entry.version.content.size, :decimal)

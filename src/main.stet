@@ -19,6 +19,7 @@ type Command =
   | watch(tree: cli.File)  // keep running, and sync whenever there is something to do
   | status(tree: cli.File)  // list what's waiting, and change nothing
   | locate(tree: cli.File, paths: Paths)  // say which drive has each video, and where
+  | fetch(tree: cli.File, paths: Paths, Fetch)  // have videos copied as their drives appear
   | adopt(tree: cli.File, copy_of_drive: cli.File)  // let a copy take its drive's place for good
   | forget(tree: cli.File, name: Text)  // drop the stand-ins of a drive that's gone for good
 
@@ -28,9 +29,15 @@ data Add {
   name: Text?,  // what to call the drive, if not by its folder's name
 }
 
+data Fetch {
+  to: cli.File?,  // the folder to copy them to
+  cancel: Bool,   // withdraw the requests for them
+} where cancel == (to is none), "give either --to or --cancel"
+
 Options is cli.Cli { command as "COMMAND" }
 Command is cli.Cli { locate as "where" }
 Add is cli.Cli { name as "--name NAME" }
+Fetch is cli.Cli { to as "--to FOLDER" }
 
 // These are all the ways in which a file can be changed. Of std's calls, only `save` can replace
 // one. The program's own either check what they touch, or keep to the folder of drafts.
@@ -72,6 +79,7 @@ fn run(command: Command, edit report: Report) {
     :watch(top) => watch.run(top.path())
     :status(top) => commands.show_status(top.path(), edit report)
     :locate(top, paths) => commands.locate(top.path(), paths)
+    :fetch(top, paths, fetch) => commands.fetch(top.path(), paths, fetch.to?.path(), edit report)
     :adopt(top, drive) => commands.adopt(top.path(), drive.path())
     :forget(top, name) => commands.forget(top.path(), name)
   }

@@ -1639,6 +1639,154 @@ test "where refuses any other path" with scenarios {
   })
 }
 
+test "fetch lists its requests, and copies nothing" with scenarios {
+  with_weddings(() => {
+    printed = standin("fetch tree tree/2019 --to Reel")
+    expect printed.lines() == [
+      "Red has 2 changes waiting:",
+      "  fetch 2019/boda.mp4 -> Reel/2019/boda.mp4 (7 B)",
+      "  fetch 2019/trenzas.mp4 -> Reel/2019/trenzas.mp4 (6 B)",
+      "Blue has 1 change waiting:",
+      "  fetch 2019/boda.mp4 -> Reel/2019/boda (Blue).mp4 (9 B)",
+    ]
+    power_loss()
+    expect standin("status tree") == printed and all_in("Reel") == ["notes.txt"]
+  })
+}
+
+// Where the list says that each video is to land.
+fn landings_listed() -> List<Text> {
+  standin("status tree")
+    .lines()
+    .filter(line => line.starts_with("  fetch "))
+    .filter_map(line => copy (try line.cut_text(" -> ").1).cut_last(' ').0.cut_last(' ').0)
+}
+
+test "videos are to land as cp -r would put them" with scenarios {
+  with_drives(() => {
+    make_folders(["Reel"])
+    main_host().run_function(() => file_details.make_symlink("Reel", "link"))
+    drag("tree/c", "tree/x/y/e")
+    (paths, landing) = each(
+      ("tree/x/y/e", "Reel/e"),
+      ("tree/x/y", "Reel/y/e"),
+      ("tree/x//", "Reel/x/y/e"),
+      ("tree/x/.", "Reel/y/e"),
+      ("tree/x/y/../", "Reel/y/e"),
+      ("tree/x tree/x/y/e", "Reel/e"),
+      ("tree/x/y/e tree/x", "Reel/x/y/e"),
+    )
+    _ = standin("fetch tree {paths} --to {each("Reel", "/here/Reel/.", "link")}")
+    drag("tree/x", "tree/later")
+    expect landings_listed() == [landing]
+  })
+}
+
+test "a video whose stand-in has copies is asked for once" with scenarios {
+  with_drives(() => {
+    make_folders(["Reel"])
+    duplicate("tree/c", "tree/twin")
+    duplicate("tree/c", "tree/Discard/c")
+    (paths, landing) = each(
+      ("tree/twin", "Reel/twin"),
+      ("tree/c tree/twin tree/Discard", "Reel/c"),
+      ("tree/twin tree/Discard", "Reel/twin"),
+    )
+    _ = standin("fetch tree {paths} --to Reel")
+    expect landings_listed() == [landing]
+  })
+}
+
+// Starts as the ticket's later cases do, with one video that has been asked for.
+fn with_request(scene: fn()) {
+  scenarios.run(main, autostart: false, () => {
+    write_file("Red/a.mp4", "first")
+    make_folders(["Reel"])
+    _ = standin("add tree Red")
+    expect standin("fetch tree tree/a.mp4 --to Reel") == waiting_for("Reel")
+    scene()
+  })
+}
+
+fn waiting_for(folder: Str) -> Text {
+  "Red has 1 change waiting:\n  fetch a.mp4 -> {folder}/a.mp4 (5 B)\n"
+}
+
+const red_is_done = "Red has nothing waiting.\n"
+
+test "asking again replaces a request, a refusal leaves it, and --cancel withdraws it"
+    with scenarios {
+  with_request(() => {
+    make_folders(["Clienta", "Red/out", "Red/other/out"])
+    _ = standin("add second Red/other")
+    main_host().run_function(() => file_details.make_symlink("Red/out", "link"))
+    film(["file"])
+    expect standin("fetch tree tree/a.mp4 --to Clienta") == waiting_for("Clienta")
+    for arguments in [
+      "tree/a.mp4 --to tree/Discard",
+      "tree/a.mp4 --to tree",
+      "tree/a.mp4 --to Red/out",
+      "tree/a.mp4 --to Red",
+      "tree/a.mp4 --to Red/other/out",
+      "tree/a.mp4 --to link",
+      "tree/a.mp4 --to Nowhere",
+      "tree/a.mp4 --to file",
+      "tree/Discard --to Red",
+      "tree/a.mp4 tree/missing.mp4 --to Reel",
+      "tree/a.mp4 tree/missing.mp4 --cancel",
+    ] {
+      expect complaint("fetch tree {arguments}").starts_with("standin: ")
+      expect standin("status tree") == waiting_for("Clienta")
+    }
+
+    for arguments in ["tree/a.mp4", "tree/a.mp4 --to Reel --cancel", "--cancel", "--to Reel"] {
+      expect run_command("fetch tree {arguments}").exit_code == 2
+    }
+
+    expect standin("fetch tree tree/a.mp4 --cancel") == red_is_done
+    expect standin("fetch tree tree --cancel") == red_is_done
+    expect standin("sync tree") == red_is_done and all_in("Reel").is_empty()
+  })
+}
+
+test "fetch refuses the paths that where does" with scenarios {
+  with_drives(() => {
+    make_folders(["Reel"])
+    expect complaint("fetch tree tree/d {each_wrong_path()} --to Reel").contains("isn't a stand-in")
+    expect landings_listed().is_empty()
+  })
+}
+
+test "no video may land in the tree or on a drive by way of a folder above them" with scenarios {
+  with_drives(() => {
+    drag("tree/c", "tree/red/c")
+    expect complaint("fetch tree tree/red --to .").contains("is on the drive red")
+    expect complaint("fetch tree tree --to .").contains("is inside the tree")
+    _ = standin("fetch tree tree/d --to .")
+    expect landings_listed() == ["here/d"]
+  })
+}
+
+test "two waiting videos can't land on one name" with scenarios {
+  with_drives(() => {
+    make_folders(["Reel/2019"])
+    drag("tree/c", "tree/x/b")
+    drag("tree/d", "tree/y/2019")
+    expect complaint("fetch tree tree/2019/b tree/x/b --to Reel").contains("one name")
+    expect landings_listed().is_empty()
+
+    _ = standin("fetch tree tree/2019 --to Reel")
+    before = landings_listed()
+    expect complaint("fetch tree tree/x/b --to Reel/2019").contains("one name")
+    expect complaint("fetch tree tree/y/2019 --to Reel").contains("one name")
+    expect landings_listed() == before
+
+    // A request that's being replaced isn't in the way.
+    _ = standin("fetch tree tree/2019/. tree/y/2019 --to Reel")
+    expect landings_listed() == ["Reel/a", "Reel/b", "Reel/a (Blue)", "Reel/2019"]
+  })
+}
+
 fn follow_model(acts: [Act]) {
   scenarios.run(main, autostart: false, () => {
     var model = Model.start()

@@ -2,7 +2,7 @@
 import file_details
 import io
 import system
-import ./catalog { Drive, DriveId }
+import ./catalog { Drive, DriveId, Landing }
 import ./drives { Mounted }
 import ./places { Place }
 import ./report { Report }
@@ -30,17 +30,24 @@ pub fn find_drives(known: Map<DriveId, Drive>, edit report: Report) -> List<Moun
   present
 }
 
-// Returns the drive whose listing takes in this folder's files, which may be the folder itself.
-pub fn drive_holding(path: Path) -> Mounted? {
+// Returns the nearest drive that this folder is in, or is, of those that count.
+pub fn drive_holding(path: Path, counts: fn(DriveId) -> Bool) -> Mounted? {
   device = file_details.metadata(path, true)?.device
   marker = Place { folder: io.real_path(path).trim_prefix("/"), name: places.marker_file }
   for folder in reverse marker.folders_above() {
     at = system.any_path("/{folder}")
     if file_details.metadata(at, true)?.device != device { break }
-    if io.exists("{at}/{marker.name}") { return Mounted.open(at) }
+    if not io.exists("{at}/{marker.name}") { continue }
+    drive = try Mounted.open(at)
+    if counts(drive.id()) { return drive }
   }
 
   none
+}
+
+// Like a drive, the FOLDER of a fetch is remembered from an earlier command line.
+pub fn path_below(landing: Landing, below: Str) -> Path {
+  system.any_path(if below.is_empty() { landing.folder } else { "{landing.folder}/{below}" })
 }
 
 fn open_if_there(folder: Str) -> Mounted? {

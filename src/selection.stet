@@ -4,32 +4,40 @@ import error
 import file_details
 import io
 import ./catalog { FileId }
-import ./places
+import ./places { Place }
 import ./tree { Survey }
 
-pub data Selected { id: FileId, path: Text }
+// `copied_as` is where `cp -r` would put the stand-in, below the folder that it copied to.
+pub data Selected { id: FileId, path: Text, copied_as: Text }
 
 // Returns each PATH's stand-ins in turn. It fails if one is neither a stand-in nor a folder.
 pub fn of(paths: [cli.File], tree_path: Path, survey: Survey) -> List<Selected> {
   // They're sorted for searching, since a shell's `*` can give thousands of PATHs.
   all = survey.stand_ins.keys()
-    .flat_map(id => survey.places_of(id).map(place => Selected { id, path: place.path() }))
-    .sorted_by(each => each.path[..])
+    .flat_map(id => survey.places_of(id).map(place => (place.path(), id)))
+    .sorted_by(each => each.0[..])
   top = io.real_path(tree_path)
   paths.flat_map(path => {
     named = path_below(top, path.path()) else fail not_in_tree(path)
-    found = if survey.space.has_folder(named) {
-      inside = places.join(named, "")
-      rest = all[all.partition_point(each => each.path < inside)..]
-      rest[..rest.partition_point(each => each.path.starts_with(inside))]
-    } else {
-      at = all.partition_point(each => each.path < named)
-      if all.get(at)?.path != named { fail not_in_tree(path) }
-      all[at..at + 1]
+    name = copied_name(path)
+    if not survey.space.has_folder(named) {
+      (found, id) = all.get(all.partition_point(each => each.0 < named)) else fail not_in_tree(path)
+      if found != named { fail not_in_tree(path) }
+      return [Selected { id, path: found, copied_as: name }]
     }
 
-    copy found
+    inside = places.join(named, "")
+    rest = all[all.partition_point(each => each.0 < inside)..]
+    rest[..rest.partition_point(each => each.0.starts_with(inside))].map(((found, id)) => {
+      Selected { id, path: found, copied_as: places.join(name, found.trim_prefix(inside)) }
+    })
   })
+}
+
+// It's empty for a folder whose contents `cp -r` would copy without it.
+fn copied_name(path: cli.File) -> Text {
+  last = path.text().split('/').filter(name => not name.is_empty()).last() else ""
+  if last is "." | ".." { "" } else { Place.of(io.real_path(path.path())).name }
 }
 
 fn not_in_tree(path: cli.File) -> error.Error {

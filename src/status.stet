@@ -43,8 +43,9 @@ fn drive_lines(catalog: Catalog, survey: Survey, drive: DriveId, name: Str) -> L
     }
   }
 
-  waiting = catalog.files_on(drive)
-    .filter_map(id => waiting_change(id, catalog.entries[id], survey.places_of(id)))
+  ids = catalog.files_on(drive)
+  waiting = ids.filter_map(id => waiting_change(id, catalog.entries[id], survey.places_of(id)))
+    + ids.filter_map(id => waiting_fetch(id, catalog.entries[id]))
   if waiting.is_empty() { return ["{name} has nothing waiting."] }
   var lines: List<Text> = ["{name} has {waiting.size.with_noun("change")} waiting:"]
   lines.append(waiting.sorted().map(change => indented(change)))
@@ -84,6 +85,12 @@ fn waiting_move(id: FileId, entry: Entry, to: Place) -> Text? {
   // The owner has taken back a move that may have been made.
   elsewhere = entry.after(try entry.under_way).place(id)
   "move {elsewhere.path()} -> {path}, if an interrupted sync left it there"
+}
+
+fn waiting_fetch(id: FileId, entry: Entry) -> Text? {
+  landing = try entry.request
+  size = printf.format_size(entry.version.content.size, :decimal)
+  "fetch {entry.place(id).path()} -> {landing.short_path()} ({size})"
 }
 
 // Real files, and the copies of a stand-in that's still in its place.

@@ -14,12 +14,12 @@ const drafts_folder = "{state_folder}/drafts"
 const survey_attempts = 10
 
 // Other runs wait until this is dropped.
-pub type Tree { top: io.Folder, lock: io.Lock, pub catalog: Catalog }
+pub type Tree { pub readonly path: Path, top: io.Folder, lock: io.Lock, pub catalog: Catalog }
 
 pub fn Tree.open(path: Path) -> Tree {
   top = io.Folder.open_to_edit(path)
   lock = top.lock()
-  Tree { catalog: load(top), top, lock }
+  Tree { catalog: load(top), path, top, lock }
 }
 
 // Makes a tree only in an empty folder, so that mixing up the operands can't fill a drive.
@@ -35,7 +35,7 @@ pub fn Tree.open_or_create(path: Path) -> Tree {
     top.save(catalog_file, Catalog {}.encode())
   }
 
-  Tree { catalog: load(top), top, lock }
+  Tree { catalog: load(top), path, top, lock }
 }
 
 fn load(top: io.Folder) -> Catalog {
