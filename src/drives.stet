@@ -154,6 +154,8 @@ pub fn Mounted.check_is_free(self, place: Place, taken: Map<Place, FileId>) {
   if taken.has(place) or @look_up(place)?.kind == :file { fail @top.error(place.path(), :exists) }
 }
 
+pub fn Mounted.open_file(self, place: Place) -> io.File { @top.open(place.path()) }
+
 pub fn Mounted.version_of(self, place: Place) -> Version { versions.of(@top.open(place.path())) }
 
 pub fn Mounted.is_stand_in(self, place: Place) -> Bool {

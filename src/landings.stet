@@ -1,10 +1,14 @@
-// The folders that fetched videos land in.
+// The folders that fetched videos land in. This is the only module that changes one.
 import error
 import file_details
 import io
+import unix { Metadata }
 import ./catalog { Landing }
 import ./mounts
+import ./places { Place }
 import ./tree { Tree }
+
+const piece_bytes = 1 << 20
 
 // Fails unless the landing's FOLDER is there, and the landing is outside the tree and its drives.
 // On a drive, the copy could be discarded in its turn, or even be the video itself. Returns the
@@ -27,4 +31,96 @@ pub fn check(tree: Tree, landing: Landing) -> Text {
   }
 
   nearest
+}
+
+fn open(landing: Landing) -> io.Folder { io.Folder.open_to_edit(mounts.path_below(landing, "")) }
+
+// If this succeeds, a whole copy of the video is on the disk at `landing`. `listed` is how the
+// video was when its drive's changes were taken in, and `draft` is below the same FOLDER.
+pub fn deliver(video: io.File, listed: Metadata, landing: Landing, draft: Place) {
+  check_unchanged(video, listed)
+  folder = open(landing)
+  path = landing.place.path()
+  for above in landing.place.folders_above() {
+    if folder.stat(above) is some(other) and other.kind != :folder { fail taken(folder, above) }
+  }
+
+  if folder.exists(path) {
+    accept_if_same(video, listed, folder, path)
+  } else {
+    copy_by_draft(video, listed, folder, draft, landing)
+  }
+
+  // Even FOLDER may be so new that a power cut would take it away.
+  folder.sync(landing.place.folder)
+  for above in mounts.folders_above(landing) { io.sync_parent(above) }
+}
+
+fn taken(folder: io.Folder, path: Str) -> error.Error {
+  error.other("something else is at {folder.name_of(path)}")
+}
+
+fn check_unchanged(file: io.File, before: Metadata) {
+  now = file_details.metadata_of(file)
+  if now.size != before.size or now.modified != before.modified or now.changed > before.changed {
+    fail file.error(:changed)
+  }
+}
+
+fn piece_of(file: io.File, at: Int, size: Int) -> List<u8> {
+  file.read_exact(at, min(piece_bytes, size - at)) else fail file.error(:changed)
+}
+
+fn accept_if_same(video: io.File, listed: Metadata, folder: io.Folder, path: Str) {
+  there = file_details.metadata_in(folder, path) else fail folder.error(path, :changed)
+
+  // A folder of the drive may be mounted in a second place, which no path gives away.
+  is_video_itself = there.is_same_file(file_details.metadata_of(video)) and there.links == 1
+  if there.kind != :file or there.size != listed.size or is_video_itself {
+    fail taken(folder, path)
+  }
+
+  file = folder.open(path)
+  for at in 0..listed.size by piece_bytes {
+    if piece_of(file, at, listed.size) != piece_of(video, at, listed.size) {
+      fail taken(folder, path)
+    }
+  }
+
+  file.sync()
+  check_unchanged(file, there)
+  check_unchanged(video, listed)
+}
+
+fn copy_by_draft(
+  video: io.File,
+  listed: Metadata,
+  folder: io.Folder,
+  draft: Place,
+  landing: Landing,
+) {
+  {
+    write_draft(video, listed, folder, draft)
+    check_unchanged(video, listed)
+
+    // It's opened again, since it may have been moved to the trash during a long copy.
+    still_there = open(landing)
+    below = landing.place.folder
+    if not below.is_empty() { still_there.make_folders(below, durable: false) }
+    still_there.rename_new(draft.path(), landing.place.path(), durable: false)
+  } catch e {
+    remove_draft(folder, draft)
+    fail e
+  }
+}
+
+fn write_draft(video: io.File, listed: Metadata, folder: io.Folder, draft: Place) {
+  file = folder.create_new(draft.path(), replacing: none)
+  for at in 0..listed.size by piece_bytes { file.write_at(at, piece_of(video, at, listed.size)) }
+  file_details.set_metadata(file, modified: listed.modified)
+  file.sync()
+}
+
+fn remove_draft(folder: io.Folder, draft: Place) {
+  if folder.exists(draft.path()) { folder.remove(draft.path()) }
 }

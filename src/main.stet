@@ -4,6 +4,7 @@ import io
 import ./commands
 import ./discards
 import ./drives
+import ./landings
 import ./moves
 import ./report { Report }
 import ./tree
@@ -40,12 +41,13 @@ Add is cli.Cli { name as "--name NAME" }
 Fetch is cli.Cli { to as "--to FOLDER" }
 
 // These are all the ways in which a file can be changed. Of std's calls, only `save` can replace
-// one. The program's own either check what they touch, or keep to the folder of drafts.
+// one. The program's own either check what they touch, or touch only drafts.
 claim never uses files except [
   files.read,
   io.Folder.open_to_edit,
   io.Folder.open_or_create,
   io.Folder.lock,
+  io.File.sync,
   io.Folder.sync,
   io.Folder.sync_all,
   io.Folder.sync_tree,
@@ -54,8 +56,11 @@ claim never uses files except [
   io.Folder.rename_new,
   io.Folder.save_new,
   io.Folder.save,
+  io.sync_parent,
   drives.Mounted.delete,
   drives.Mounted.undo_half_rename,
+  landings.remove_draft,
+  landings.write_draft,
   tree.make_draft,
   tree.Tree.add_id,
   tree.Tree.finish_drafts,

@@ -3,6 +3,7 @@ import file_details
 import io
 import sim
 import unicode
+import unix { Metadata }
 import server/scenarios {
   CommandResult, check_concurrent, main_host, power_loss, read_file, run_command, start_command,
   wait, write_file,
@@ -1784,6 +1785,146 @@ test "two waiting videos can't land on one name" with scenarios {
     // A request that's being replaced isn't in the way.
     _ = standin("fetch tree tree/2019/. tree/y/2019 --to Reel")
     expect landings_listed() == ["Reel/a", "Reel/b", "Reel/a (Blue)", "Reel/2019"]
+  })
+}
+
+fn metadata_at(path: Path) -> Metadata {
+  main_host().run_function(() => file_details.metadata(path, false)) else panic("it's there")
+}
+
+test "a sync fetches its own drive's videos, and leaves them as they were" with scenarios {
+  with_weddings(() => {
+    main_host().run_function(() => file_details.chmod("Blue/2019/boda.mp4", 0o444))
+    _ = standin("fetch tree tree/2019 --to Reel")
+    video = metadata_at("Blue/2019/boda.mp4")
+    stand_ins = sizes_in("tree")
+    expect standin("sync tree Blue").lines() == [
+      "Blue: fetched 2019/boda.mp4 -> Reel/2019/boda (Blue).mp4 (9 B)",
+      "Red has 2 changes waiting:",
+      "  fetch 2019/boda.mp4 -> Reel/2019/boda.mp4 (7 B)",
+      "  fetch 2019/trenzas.mp4 -> Reel/2019/trenzas.mp4 (6 B)",
+      "Blue has nothing waiting.",
+    ]
+    expect videos_on("Reel") == ["2019/boda (Blue).mp4 = other day", "notes.txt = for Saturday"]
+
+    fetched = metadata_at("Reel/2019/boda (Blue).mp4")
+    expect fetched.modified == video.modified and fetched.mode == 0o644
+    expect metadata_at("Blue/2019/boda.mp4").changed == video.changed
+    expect sizes_in("tree") == stand_ins
+  })
+}
+
+type Obstacle = other_file | longer_file | link_to_video | folder | pipe
+
+test "a discarded video waits for its copy, which waits for its name" with scenarios {
+  with_request(() => {
+    drag("tree/a.mp4", "tree/Discard/a.mp4")
+    obstacle = each(Obstacle.all)
+    main_host().run_function(() => match obstacle {
+      :other_file => io.save("Reel/a.mp4", "other")
+      :longer_file => io.save("Reel/a.mp4", "first cut")
+      :link_to_video => file_details.make_symlink("/here/Red/a.mp4", "Reel/a.mp4")
+      :folder => io.make_folders("Reel/a.mp4")
+      :pipe => file_details.make_pipe("Reel/a.mp4", 0o644)
+    })
+
+    before = metadata_at("Reel/a.mp4")
+    ran = run_command("sync tree")
+    expect ran.exit_code == 1
+      and ran.stdout.lines() == [
+        "Red has 2 changes waiting:",
+        "  delete a.mp4 (5 B)",
+        "  fetch a.mp4 -> Reel/a.mp4 (5 B)",
+      ]
+    expect ran.stderr.starts_with("standin: Red: can't fetch a.mp4 -> Reel/a.mp4: something else")
+    expect all_in("Reel") == ["a.mp4"] and metadata_at("Reel/a.mp4").changed == before.changed
+    expect videos_on("Red") == ["a.mp4 = first"]
+
+    erase("Reel/a.mp4")
+    if each(true, false) { write_file("Reel/a.mp4", "first") }
+    expect standin("sync tree").lines() == [
+      "Red: fetched a.mp4 -> Reel/a.mp4 (5 B)",
+      "Red: deleted a.mp4 (5 B)",
+      "Red has nothing waiting.",
+    ]
+    expect videos_on("Reel") == ["a.mp4 = first"] and files_in("Red").is_empty()
+  })
+}
+
+test "every byte is copied, and every byte of a file that's there is compared" with scenarios {
+  set_time_limit(120s)
+  with_request(() => {
+    size = each(0, 1 << 20, (2 << 20) + 3)
+    video = "abcdefg".repeat(size / 7 + 1).first_bytes(size)
+    write_file("Red/a.mp4", video)
+    _ = standin("sync tree")
+    expect read_file("Reel/a.mp4") == video
+
+    _ = standin("fetch tree tree/a.mp4 --to Reel")
+    _ = standin("sync tree")
+    edit_quietly("Reel/a.mp4", "!", at: max(size - each(1, 300_000), 0))
+    _ = standin("fetch tree tree/a.mp4 --to Reel")
+    expect complaint("sync tree").contains("something else")
+  })
+}
+
+test "a request waits for a folder that has gone, and doesn't make it again" with scenarios {
+  with_request(() => {
+    erase("Reel")
+    ran = run_command("sync tree")
+    expect ran.exit_code == 1 and ran.stdout == waiting_for("Reel")
+    expect not main_host().edit_disk(disk => disk.is_folder("Reel"))
+    expect standin("fetch tree tree/a.mp4 --cancel") == red_is_done
+    expect standin("sync tree") == red_is_done
+  })
+}
+
+type Hindrance = full | read_only | unreadable | file_in_way | link_in_way | link_to_drive
+
+test "whatever holds up a fetch holds up its deletion, and nothing else" with scenarios {
+  with_drives(() => {
+    write_file("red/2019/b", "x".repeat(200_000))
+    make_folders(["Reel", "Other"])
+    _ = standin("sync tree")
+    _ = standin("fetch tree tree/2019 --to Reel")
+    _ = standin("fetch tree tree/2019/a tree/c --to Other")
+    drag("tree/2019/b", "tree/Discard/b")
+    drag("tree/2019/a", "tree/Discard/a")
+    drag("tree/c", "tree/e")
+
+    hindrance = each(Hindrance.all)
+    if hindrance is :full {
+      main_host().edit_disk(disk => { disk.free_bytes = 100_000 })
+    }
+
+    main_host().run_function(() => match hindrance {
+      :full => {}
+      :read_only => file_details.chmod("Reel", 0o555)
+      :unreadable => file_details.chmod("red/2019/b", 0)
+      :file_in_way => io.save("Reel/2019", "")
+      :link_in_way => file_details.make_symlink("/here/red/2019", "Reel/2019")
+      :link_to_drive => {
+        io.remove("Reel")
+        file_details.make_symlink("red", "Reel")
+      }
+    })
+
+    ran = run_command("sync tree red")
+    expect ran.exit_code == 1 and ran.stderr.contains("can't fetch 2019/b -> Reel/2019/b: ")
+    expect ran.stdout.contains("  fetch 2019/b -> Reel/2019/b (200.0 kB)\n")
+    expect files_in("red") == ["2019/b", "e"]
+    expect videos_on("Other") == ["a = red/2019/a", "c = red/c"]
+    if hindrance is :full | :read_only | :unreadable { expect all_in("Reel").is_empty() }
+  })
+}
+
+test "a video can land on another disk that's mounted below FOLDER" with scenarios {
+  with_drives(() => {
+    make_folders(["Reel/2019"])
+    main_host().edit_disk(disk => disk.mount("Reel/2019"))
+    _ = standin("fetch tree tree/2019 --to Reel")
+    _ = standin("sync tree")
+    expect files_in("Reel") == ["2019/a", "2019/a (Blue)", "2019/b"]
   })
 }
 

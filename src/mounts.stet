@@ -50,6 +50,10 @@ pub fn path_below(landing: Landing, below: Str) -> Path {
   system.any_path(if below.is_empty() { landing.folder } else { "{landing.folder}/{below}" })
 }
 
+pub fn folders_above(landing: Landing) -> List<Path> {
+  landing.full_place().folders_above().map(folder => system.any_path("/{folder}"))
+}
+
 fn open_if_there(folder: Str) -> Mounted? {
   Mounted.open(system.any_path(folder)) catch io.Error { reason: :missing | :not_folder, .. } {
     none

@@ -2,6 +2,7 @@
 import ./changes
 import ./discards
 import ./drives { Mounted }
+import ./fetches
 import ./moves
 import ./report { Report }
 import ./tree { Tree }
@@ -33,7 +34,13 @@ pub fn run(edit tree: Tree, drive: Mounted, edit report: Report) {
   tree.remove_discarded_copies(edit survey)
   changes.record(edit tree, drive.id(), differences, edit survey, edit report)
 
-  // Deleting comes first, since it may free a place that a move needs.
+  // Copying can take hours, which leaves time for more rearranging.
+  if fetches.apply(edit tree, drive, found, edit report) {
+    survey = tree.survey()
+    tree.remove_discarded_copies(edit survey)
+  }
+
+  // Deleting comes before moving, since it may free a place that a move needs.
   deleted = discards.apply(edit tree, drive, found, survey, edit report)
   moved = moves.apply(edit tree, drive, found, survey, edit report)
   tree.save()

@@ -1,0 +1,58 @@
+// Copies the videos that the owner has asked for from a drive.
+import codec
+import printf
+import ./catalog { FileId, Landing }
+import ./drives { Mounted }
+import ./landings
+import ./listing { Listing }
+import ./places { Place }
+import ./report { Report, say }
+import ./tree { Tree }
+
+// Returns false if there was nothing to try.
+pub fn apply(edit tree: Tree, drive: Mounted, found: Listing, edit report: Report) -> Bool {
+  // The name is random, since another tree may be fetching into the same folder.
+  draft_name = ".standin-draft-{codec.hex(Random.bytes(8))}"
+  var drafts = Map<FileId, Landing>()
+  for id in tree.catalog.files_on(drive.id()) {
+    landing = tree.catalog.entries[id].request else continue
+    nearest = landings.check(tree, landing) catch e {
+      report.problem(cannot_fetch(tree, id, landing, "{e}"))
+      continue
+    }
+
+    drafts[id] = Landing { ..landing, place: Place { folder: nearest, name: draft_name } }
+  }
+
+  if drafts.is_empty() { return false }
+
+  name = tree.catalog.drive(drive.id()).name
+  listed = Map.of(found.files, file => (file.place, file.metadata))
+  for id, draft in drafts {
+    entry = tree.catalog.entries[id]
+    landing = entry.request else panic("only requests have drafts")
+    place = entry.place(id)
+    size = {
+      video = drive.open_file(place)
+      as_listed = listed.get(place) else fail video.error(:changed)
+      landings.deliver(video, as_listed, landing, draft.place)
+      printf.format_size(as_listed.size, :decimal)
+    } catch e {
+      report.problem(cannot_fetch(tree, id, landing, "{e}"))
+      continue
+    }
+
+    say("{name}: fetched {place.path()} -> {landing.short_path()} ({size})")
+    tree.catalog.entries[id].request = none
+  }
+
+  // A request that outlasted its video's deletion would be reported as lost.
+  tree.save()
+  true
+}
+
+fn cannot_fetch(tree: Tree, id: FileId, landing: Landing, why: Str) -> Text {
+  entry = tree.catalog.entries[id]
+  name = tree.catalog.drive(entry.drive).name
+  "{name}: can't fetch {entry.place(id).path()} -> {landing.short_path()}: {why}"
+}
