@@ -55,6 +55,11 @@ pub fn Entry.renewed(self, id: FileId, version: Version) -> Entry {
   Entry { ..self, shown: @home, version, parked_as }
 }
 
+// The entry for this file once it has been moved on its drive. Only its request goes with it.
+pub fn Entry.found_at(self, home: Place, version: Version) -> Entry {
+  Entry { ..Entry(@drive, home, version), request: @request }
+}
+
 pub fn Entry.after(self, step: Step) -> Entry {
   match step {
     :park => Entry { ..self, is_parked: true }

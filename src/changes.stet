@@ -215,6 +215,10 @@ pub fn record(
     match (change, rules.wish(entry, survey.places_of(id))) {
       (:gone, _) => {
         say("{name}: {path} is no longer on the drive")
+        if entry.request is not none {
+          report.problem("{name}: can't fetch {path}: it has gone, so its request was dropped")
+        }
+
         retired.push(id)
       }
       // The old version stays, and so stops the deletion.
@@ -230,18 +234,18 @@ pub fn record(
       (:moved(home, version), :move(_) | :unclear) => {
         if not version.is_unchanged_since(entry.version) { edits[id] = version }
         shown = rules.shown_after_move(entry, home)
-        entry = Entry { drive, home, shown, version: entry.version, request: entry.request }
+        entry = Entry { ..entry.found_at(home, entry.version), shown }
       }
       (:moved(home, version), :stay | :no_stand_in) => {
         say("{name}: found {path} at {home.path()}")
-        new_files.push(Entry(drive, home, version))
+        new_files.push(entry.found_at(home, version))
         retired.push(id)
       }
       (:moved(home, version), :discard) => {
         report.problem(
           "{name}: kept {path}: it's now at {home.path()}, so its stand-in was put there"
         )
-        new_files.push(Entry(drive, home, version))
+        new_files.push(entry.found_at(home, version))
         retired.push(id)
       }
     }

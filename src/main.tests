@@ -1928,6 +1928,86 @@ test "a video can land on another disk that's mounted below FOLDER" with scenari
   })
 }
 
+test "a request follows a video that's renamed in the tree and edited" with scenarios {
+  with_request(() => {
+    drag("tree/a.mp4", "tree/b.mp4")
+    write_file("Red/a.mp4", "final cut")
+    expect standin("sync tree").lines() == [
+      "Red: fetched a.mp4 -> Reel/a.mp4 (9 B)",
+      "Red: moved a.mp4 -> b.mp4",
+      "Red has nothing waiting.",
+    ]
+    expect videos_on("Reel") == ["a.mp4 = final cut"] and videos_on("Red") == ["b.mp4 = final cut"]
+  })
+}
+
+test "and one that's renamed on its drive" with scenarios {
+  with_request(() => {
+    drag("Red/a.mp4", "Red/c.mp4")
+    expect standin("sync tree").lines() == [
+      "Red: found a.mp4 at c.mp4",
+      "Red: fetched c.mp4 -> Reel/a.mp4 (5 B)",
+      "Made 1 stand-in.",
+      "Red has nothing waiting.",
+    ]
+  })
+}
+
+test "it follows whatever becomes of the stand-in and the video, even while it waits"
+    with scenarios {
+  with_request(() => {
+    place = each("tree/a.mp4", "tree/b.mp4", "tree/Discard/a.mp4", "trash/a.mp4")
+    if place != "tree/a.mp4" { drag("tree/a.mp4", place) }
+    is_edited = each(true, false)
+    if is_edited { write_file("Red/a.mp4", "final cut") } else { drag("Red/a.mp4", "Red/c.mp4") }
+    if each(true, false) {
+      drag("Reel", "away")
+      expect complaint("sync tree").contains("can't fetch")
+      drag("away", "Reel")
+    }
+
+    expect run_command("sync tree").stdout.ends_with(red_is_done)
+    expect videos_on("Reel") == ["a.mp4 = {if is_edited { "final cut" } else { "first" }}"]
+    expect files_in("Red").size == 1
+  })
+}
+
+test "a request for a video that has gone is dropped, and that's reported once" with scenarios {
+  with_request(() => {
+    erase("Red/a.mp4")
+    ran = run_command("sync tree")
+    expect ran.exit_code == 1 and ran.stdout.ends_with(red_is_done)
+    expect ran.stderr
+      == "standin: Red: can't fetch a.mp4: it has gone, so its request was dropped\n"
+    expect standin("sync tree") == red_is_done and all_in("Reel").is_empty()
+  })
+}
+
+test "one for a video in a folder that can't be read isn't" with scenarios {
+  with_drives(() => {
+    make_folders(["Reel"])
+    _ = standin("fetch tree tree/2019/b --to Reel")
+    main_host().run_function(() => file_details.chmod("red/2019", 0))
+    expect complaint("sync tree").contains("can't fetch 2019/b -> Reel/b: ")
+    main_host().run_function(() => file_details.chmod("red/2019", 0o755))
+    expect standin("sync tree") == "red: fetched 2019/b -> Reel/b (10 B)\n{all_done}"
+  })
+}
+
+test "forget drops a drive's requests, and adopt keeps them" with scenarios {
+  with_request(() => {
+    if each(true, false) {
+      _ = standin("forget tree Red")
+      expect standin("add tree Red").ends_with(red_is_done) and all_in("Reel").is_empty()
+    } else {
+      back_up("Red", "bigger")
+      expect complaint("sync tree bigger").contains("is a copy") and all_in("Reel").is_empty()
+      _ = standin("adopt tree bigger")
+      expect standin("sync tree") == "Red: fetched a.mp4 -> Reel/a.mp4 (5 B)\n{red_is_done}"
+    }
+  })
+}
+
 fn follow_model(acts: [Act]) {
   scenarios.run(main, autostart: false, () => {
     var model = Model.start()
