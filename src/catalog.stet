@@ -107,7 +107,11 @@ pub fn Origin.is_copy_of(self, original: Origin) -> Bool {
 
 fn Origin.nanos(self) -> i128 { i128(@time.seconds) * 1_000_000_000 + @time.subsecond_nanos }
 
-pub data Catalog { drives: Map<DriveId, Drive> = Map(), entries: Map<FileId, Entry> = Map() }
+pub data Catalog {
+  drives: Map<DriveId, Drive> = Map(),
+  entries: Map<FileId, Entry> = Map(),
+  drafts: Set<Landing> = Set(),  // where a fetch may have left part of a copy
+}
 
 pub Catalog is Bytes { is_saved = true }
 

@@ -4,6 +4,7 @@ import error
 import io
 import ./catalog { Drive, DriveId }
 import ./drives { Mounted }
+import ./fetches
 import ./mounts
 import ./places { Place }
 import ./report { Report, say }
@@ -151,6 +152,7 @@ fn finish(edit tree: Tree, edit report: Report) {
   claim has_listed_if_able()
 
   var survey = tree.survey()
+  fetches.clear_drafts(edit tree, edit report) catch e { report.problem("{e}") }
   put_in_order(edit tree, edit survey) catch e { report.problem("{e}") }
   report.set_waiting(status.lines(tree.catalog, survey))
 }

@@ -26,6 +26,11 @@ pub fn apply(edit tree: Tree, drive: Mounted, found: Listing, edit report: Repor
 
   if drafts.is_empty() { return false }
 
+  // They're saved apart from their requests, which may be gone before the next sync.
+  clear_drafts(edit tree, edit report)
+  tree.catalog.drafts.extend(drafts.values())
+  tree.save()
+
   name = tree.catalog.drive(drive.id()).name
   listed = Map.of(found.files, file => (file.place, file.metadata))
   for id, draft in drafts {
@@ -55,4 +60,21 @@ fn cannot_fetch(tree: Tree, id: FileId, landing: Landing, why: Str) -> Text {
   entry = tree.catalog.entries[id]
   name = tree.catalog.drive(entry.drive).name
   "{name}: can't fetch {entry.place(id).path()} -> {landing.short_path()}: {why}"
+}
+
+// Removes what an interrupted copy left. It needs no drive.
+pub fn clear_drafts(edit tree: Tree, edit report: Report) {
+  var cleared = Set<Landing>()
+  for draft in tree.catalog.drafts {
+    is_gone = landings.clear_draft(draft) catch e {
+      report.problem("can't clear up after a fetch: {e}")
+      false
+    }
+
+    if is_gone { cleared.add(draft) }
+  }
+
+  if cleared.is_empty() { return }
+  tree.catalog.drafts.retain(draft => not cleared.has(draft))
+  tree.save()
 }

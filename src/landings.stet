@@ -109,7 +109,8 @@ fn copy_by_draft(
     if not below.is_empty() { still_there.make_folders(below, durable: false) }
     still_there.rename_new(draft.path(), landing.place.path(), durable: false)
   } catch e {
-    remove_draft(folder, draft)
+    // This makes room for the next video. If it fails, `clear_draft` tries again and says why.
+    remove_draft(folder, draft) catch _ {}
     fail e
   }
 }
@@ -121,6 +122,15 @@ fn write_draft(video: io.File, listed: Metadata, folder: io.Folder, draft: Place
   file.sync()
 }
 
-fn remove_draft(folder: io.Folder, draft: Place) {
-  if folder.exists(draft.path()) { folder.remove(draft.path()) }
+fn remove_draft(folder: io.Folder, draft: Place) { folder.remove(draft.path(), durable: false) }
+
+// Returns false if its folder can't be reached, as when that's on a disk that's away.
+pub fn clear_draft(draft: Landing) -> Bool {
+  folder = open(draft) catch _ { return false }
+  is_there = folder.exists(draft.place.path()) catch _ { return false }
+  if is_there { remove_draft(folder, draft.place) }
+
+  // The run that renamed or removed it may have been killed before it synced.
+  folder.sync(draft.place.folder)
+  true
 }

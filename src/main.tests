@@ -2008,6 +2008,183 @@ test "forget drops a drive's requests, and adopt keeps them" with scenarios {
   })
 }
 
+// Starts with a discarded video that has been asked for, in a FOLDER whose name isn't synced yet.
+fn with_discarded_request(scene: fn()) {
+  scenarios.run(main, autostart: false, () => {
+    film(["red/x/a"])
+    make_folders(["home"])
+    _ = standin("add tree red")
+    main_host().run_function(() => io.make_folders("home/Reel", durable: false))
+    _ = standin("fetch tree tree/x --to home/Reel")
+    drag("tree/x/a", "tree/Discard/a")
+    scene()
+  })
+}
+
+// The copy is whole if it's there, and the video is still there if it isn't.
+fn check_nothing_is_lost() {
+  expect (read_file("home/Reel/x/a") else read_file("red/x/a")) == "red/x/a"
+}
+
+fn check_fetch_despite(cut_short_sync: fn() -> CommandResult) {
+  with_discarded_request(() => {
+    _ = cut_short_sync()
+    check_nothing_is_lost()
+    power_loss()
+    check_nothing_is_lost()
+
+    make_folders(["home/Reel"])
+    ran = run_command("sync tree red")
+
+    // A power cut can undo a deletion and keep the ctime that it set, which counts as a change.
+    expect ran.stderr.lines().all(line => line.contains("kept x/a"))
+    expect ran.stdout.ends_with("red has nothing waiting.\n")
+    power_loss()
+    expect all_in("home/Reel") == ["x", "x/a"] and read_file("home/Reel/x/a") == "red/x/a"
+  })
+}
+
+test "whatever cuts a fetch short, the next sync finishes it and leaves no scraps" with scenarios {
+  set_time_limit(120s)
+  check_fetch_despite(() => simulate(() => run_command("sync tree red")))
+}
+
+test "so it does wherever the power is cut, even on a disk that lacks some of ext4's calls"
+    with scenarios {
+  set_time_limit(120s)
+  is_ext4 = each(true, false)
+  check_fetch_despite(() => {
+    main_host().edit_disk(disk => { disk.supports_new_renames = is_ext4 })
+    sync_until_power_cut(ways: 2)
+  })
+}
+
+test "a copy that the owner has just made is synced before its video is deleted" with scenarios {
+  with_discarded_request(() => {
+    main_host().run_function(() => {
+      io.make_folders("home/Reel/x", durable: false)
+      io.create_new("home/Reel/x/a", replacing: none).add("red/x/a")
+    })
+
+    expect standin("sync tree").contains("deleted")
+    main_host().edit_disk(disk => disk.restart(each(0..10)))
+    check_nothing_is_lost()
+  })
+}
+
+fn has_draft(folder: Path) -> Bool { all_in(folder).any(path => path.contains(".standin-draft")) }
+
+test "a draft is cleared up even if its request has gone, once its folder is back" with scenarios {
+  set_time_limit(120s)
+  with_request(() => {
+    (_, cut) = sim.pause_at_file_operation(
+      each(1..=most_operations),
+      1m,
+      () => run_command("sync tree"),
+      caller => sim.kill(caller),
+    )
+    if cut is none or not has_draft("Reel") { return }
+
+    make_folders(["Other"])
+    _ = standin(each("fetch tree tree --cancel", "fetch tree tree --to Other", "forget tree Red"))
+    drag("Reel", "away")
+    _ = standin("sync tree")
+    drag("away", "Reel")
+    _ = standin("sync tree")
+    power_loss()
+    expect all_in("Reel").is_empty()
+  })
+}
+
+// Does `meanwhile` at each step of a sync that has a discarded video to fetch, until the copy has
+// its name. Then it checks the outcome.
+fn during_fetch(meanwhile: concurrent fn() fails io.Error, check: fn()) {
+  with_discarded_request(() => {
+    operation = each(1..=most_operations)
+    was_during = during_sync(operation, () => {
+      if read_file("home/Reel/x/a") is not none { return }
+      film(["was in time"])
+      meanwhile()
+    })
+
+    if operation == most_operations { expect not was_during }
+    if read_file("was in time") is not none { check() }
+  })
+}
+
+test "a drive that's pulled out during a fetch loses no request" with scenarios {
+  set_time_limit(120s)
+  during_fetch(
+    () => pull_out("red"),
+    () => {
+      expect not has_draft("home")
+      push_back_in("red")
+      expect standin("sync tree").ends_with("red has nothing waiting.\n")
+      expect videos_on("home/Reel") == ["x/a = red/x/a"] and files_in("red").is_empty()
+    },
+  )
+}
+
+test "a file that takes the name during a fetch isn't replaced" with scenarios {
+  set_time_limit(120s)
+  during_fetch(
+    () => write_file("home/Reel/x/a", "another"),
+    () => {
+      expect videos_on("home/Reel") == ["x/a = another"] and files_in("red") == ["x/a"]
+    },
+  )
+}
+
+test "a discard can be taken back with a copy of its stand-in during a fetch" with scenarios {
+  set_time_limit(120s)
+  during_fetch(
+    () => duplicate("tree/Discard/a", "tree/kept"),
+    () => {
+      expect files_in("home/Reel") == ["x/a"] and files_in("red") == ["kept"]
+    },
+  )
+}
+
+// A video of two pieces, which the copy reads one after the other.
+const second_piece = 1 << 20
+
+test "a video that's edited, or a folder that's trashed, in mid-copy makes the request wait"
+    with scenarios {
+  set_time_limit(120s)
+  with_request(() => {
+    write_file("Red/a.mp4", "x".repeat(second_piece + 1))
+    is_edited = each(true, false)
+    reads_before = reads_at(second_piece)
+    (ran, was_in_time) = sim.pause_at_file_operation(
+      each(1..=most_operations),
+      1m,
+      () => run_command("sync tree"),
+      _ => {
+        if not has_draft("Reel") or reads_at(second_piece) > reads_before { return false }
+        if is_edited { edit_quietly("Red/a.mp4", "!") } else { drag("Reel", "trashed") }
+        true
+      },
+    )
+    if was_in_time != true { return }
+
+    expect ran.exit_code == 1 and ran.stdout.contains("  fetch a.mp4")
+    if not is_edited { drag("trashed", "Reel") }
+    expect all_in("Reel").is_empty()
+    _ = standin("sync tree")
+    expect read_file("Reel/a.mp4") == read_file("Red/a.mp4")
+  })
+}
+
+test "a request that's made during a sync is neither lost nor passed over" with scenarios {
+  set_time_limit(120s)
+  with_request(() => {
+    make_folders(["Other"])
+    drag("tree/a.mp4", "tree/b.mp4")
+    request = each("fetch tree tree/b.mp4 --to Other", "fetch tree tree/b.mp4 --cancel")
+    check_concurrent("sync tree", request, reads: ["status tree"])
+  })
+}
+
 fn follow_model(acts: [Act]) {
   scenarios.run(main, autostart: false, () => {
     var model = Model.start()
