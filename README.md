@@ -29,7 +29,7 @@ Rearrange `~/Videos-salon` whenever you like. Then, with either drive plugged in
 |-|-|
 | `add TREE DRIVE [--name NAME]` | Makes stand-ins for a drive, or for a folder on one. It leaves a small `.standin-drive` file there, by which the drive is known. Its changes are later counted in `.standin-drive.revision`. |
 | `sync TREE [DRIVE...]` | Makes the changes on the drives that it finds, or on those that you name, and lists what's waiting. It also takes in files that were added, edited, moved or removed on the drive. |
-| `watch TREE` | Keeps running. It syncs when a drive appears, a few seconds after you rearrange, and every five minutes. |
+| `watch TREE` | Keeps running. It syncs when a drive appears, a few seconds after you rearrange or ask for a video, and every five minutes. |
 | `status TREE` | Lists what's waiting, and changes nothing. |
 | `where TREE PATH...` | Says which drive has the video of each stand-in, and where, with a total for each drive. It changes nothing. A PATH is a stand-in, or a folder in the tree for all those in it. |
 | `fetch TREE PATH... --to FOLDER` | Asks for copies of those videos, which a sync makes when it finds their drive. It needs no drive, and lists what's waiting. `--cancel`, in place of `--to`, withdraws the requests. |

@@ -111,6 +111,7 @@ pub data Catalog {
   drives: Map<DriveId, Drive> = Map(),
   entries: Map<FileId, Entry> = Map(),
   drafts: Set<Landing> = Set(),  // where a fetch may have left part of a copy
+  times_asked: Int = 0,          // how `watch` tells a new request from its own saves
 }
 
 pub Catalog is Bytes { is_saved = true }

@@ -2185,6 +2185,38 @@ test "a request that's made during a sync is neither lost nor passed over" with 
   })
 }
 
+test "watch acts on a new request within seconds, even if it has just met the same one"
+    with scenarios {
+  with_drives(() => {
+    make_folders(["Reel"])
+    watcher = start_command("watch tree")
+    wait(10s)
+    for _ in 0..2 {
+      _ = run_command("fetch tree tree/c --to Reel")
+      wait(1s)
+      expect videos_on("Reel") == ["c = red/c"]
+      erase("Reel/c")
+    }
+
+    expect watcher.stdout() == "{all_done}{"red: fetched c -> Reel/c (5 B)\n".repeat(2)}"
+    watcher.signal(:kill)
+  })
+}
+
+test "watch isn't woken by its own saves while a request waits" with scenarios {
+  with_request(() => {
+    write_file("Reel/a.mp4", "other")
+    watcher = start_command("watch tree")
+    wait(10s)
+    erase("Reel/a.mp4")
+    wait(4m)
+    expect all_in("Reel").is_empty()
+    wait(1m)
+    expect videos_on("Reel") == ["a.mp4 = first"] and watcher.stderr().lines().size == 1
+    watcher.signal(:kill)
+  })
+}
+
 fn follow_model(acts: [Act]) {
   scenarios.run(main, autostart: false, () => {
     var model = Model.start()

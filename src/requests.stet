@@ -49,6 +49,7 @@ fn record(edit catalog: Catalog, wanted: Map<FileId, Landing>) {
   }
 
   for id, landing in wanted { catalog.entries[id].request = landing }
+  catalog.times_asked += 1
 }
 
 pub fn cancel(edit catalog: Catalog, selected: [Selected]) {

@@ -10,7 +10,7 @@ import ./stand_ins
 import ./versions { Content, Version }
 
 const catalog_file = "{state_folder}/catalog"
-const drafts_folder = "{state_folder}/drafts"
+pub const drafts_folder = "{state_folder}/drafts"
 const survey_attempts = 10
 
 // Other runs wait until this is dropped.
