@@ -8,7 +8,7 @@ import server/scenarios {
   CommandResult, check_concurrent, main_host, power_loss, read_file, run_command, start_command,
   wait, write_file,
 }
-import ./model { Act, Model, random_acts }
+import ./model { Act, Model, random_acts, with_requests }
 import ./salon {
   all_in, back_up, complaint, drag, duplicate, edit_quietly, erase, files_in, film, make_folders,
   pull_out, push_back_in, sizes_in, standin, videos_on,
@@ -2234,4 +2234,11 @@ test "a long day of rearranging goes as the model says" with scenarios {
   set_time_limit(120s)
   run_as_written()  // The test above is run with damaged inputs.
   follow_model(random_acts(seed: each(0..100), count: 40))
+}
+
+test "and so does one with requests" with scenarios {
+  set_time_limit(120s)
+  run_as_written()
+  seed = each(100..200)
+  follow_model(with_requests(seed + 100, random_acts(seed, count: 30)))
 }

@@ -3,7 +3,9 @@
 import random
 import tasks
 import server/scenarios { run_command, write_file }
-import ./salon { drag, duplicate, edit_quietly, erase, remove_empty_folders, sizes_in, standin }
+import ./salon {
+  drag, duplicate, edit_quietly, erase, make_folders, remove_empty_folders, sizes_in, standin,
+}
 
 pub table Drive | folder: Str {
   red           | "red"
@@ -36,6 +38,9 @@ pub type Act =
   | drag_video(Which, Folder?, Name?)
   | erase_video(Which)
   | plug_in(Drive)
+  | ask_for(Which, with_its_folder: Bool)
+  | cancel(Which)
+  | empty_reel
 
 pub fn random_acts(seed: Int, count: Size) -> List<Act> {
   var rng = random.new(seed)
@@ -66,6 +71,22 @@ pub fn random_acts(seed: Int, count: Size) -> List<Act> {
   })
 }
 
+// Mixes requests into a day's other acts.
+pub fn with_requests(seed: Int, acts: [Act]) -> List<Act> {
+  var rng = random.new(seed)
+  acts.flat_map(act => {
+    which = Which(rng.below(8))
+    extra: List<Act> = match rng.below(12) {
+      0..=2 => [:ask_for(which, false)]
+      3 | 4 => [:ask_for(which, true)]
+      5 => [if which < 4 { :cancel(which) } else { :empty_reel }]
+      else => []
+    }
+
+    extra + [act]
+  })
+}
+
 // A real file. No two ever have the same size, so that tells them and their stand-ins apart.
 data Video { drive: Drive, path: Text, size: Int, was_touched: Bool = false }
 
@@ -79,7 +100,9 @@ pub type Model {
   videos: List<Video> = [],
   known: List<Known> = [],
   trash: List<Trashed> = [],
-  strays: List<(Text, Int)> = [],  // the paths and sizes of stand-ins that stand for nothing
+  strays: List<(Text, Int)> = [],    // the paths and sizes of stand-ins that stand for nothing
+  requests: Map<Int, Text> = Map(),  // paths in Reel, by the size that a video was last seen with
+  fetched: List<(Text, Int)> = [],
   last_size: Int = 0,
   last_trashed: Int = 0,
 }
@@ -124,6 +147,7 @@ fn Known.wanted(self) -> Text {
 // Starts with two drives whose names clash, one of which has a Discard folder of its own.
 pub fn Model.start() -> Model {
   var model = Model {}
+  make_folders(["Reel"])
   for path in ["a", "b", "e/x"] { model.film(:red, path) }
   for path in ["a/x", "b", "Discard/a"] { model.film(:blue, path) }
   for drive in Drive.all {
@@ -257,7 +281,75 @@ fn Model.perform(edit self, act: Act) {
       expect ran.exit_code == if has_problem { 1 } else { 0 }
       expect ran.stdout.ends_with(standin("status tree"))
     }
+    :ask_for(which, with_its_folder) => {
+      path = @stand_in(which) else return
+      named = if with_its_folder and path.has('/') { folder_of(path) } else { path[..] }
+      ran = run_command("fetch tree 'tree/{named}' --to Reel")
+      is_recorded = @ask_for(named)
+      expect ran.exit_code == if is_recorded { 0 } else { 1 }
+      expect standin("where tree tree").lines().filter(line => line.contains(" is on ")).join("\n")
+        == @whereabouts().join("\n")
+    }
+    :cancel(which) => {
+      path = @stand_in(which) else return
+      ran = run_command("fetch tree 'tree/{path}' --cancel")
+      asked = @known.first_where(known => known.stand_ins.has(path))
+      expect ran.exit_code == if asked is none { 1 } else { 0 }
+      if asked is some(known) { _ = @requests.swap_remove(known.video.size) }
+    }
+    :empty_reel => {
+      erase("Reel")
+      make_folders(["Reel"])
+      @fetched.clear()
+    }
   }
+}
+
+fn Model.whereabouts(self) -> List<Text> {
+  @known
+    .flat_map(known => known.stand_ins.map(path => (path, known.video)))
+    .sorted_by(((path, _)) => path[..])
+    .map(((path, video)) => "{path} is on {video.drive.folder}, at {video.path}")
+}
+
+// Returns false if the request should be refused.
+fn Model.ask_for(edit self, named: Str) -> Bool {
+  if @strays.any(((path, _)) => path == named) { return false }
+  var requests = copy @requests
+  for known in @known {
+    copies = known.stand_ins.filter(path => overlap(path, named)).sorted()
+    chosen = copies.first_where(path => path == known.shown)
+      else copies.last_where(path => not is_in_discard(path))
+      else copies.last()
+      else continue
+    requests[known.video.size] = "{name_of(named)}{chosen.trim_prefix(named)}"
+  }
+
+  if requests.any((a, one) => requests.any((b, other) => a != b and overlap(one, other))) {
+    return false
+  }
+
+  @requests = requests
+  true
+}
+
+// Returns true if a request was dropped, or has to wait.
+fn Model.fetch(edit self, drive: Drive) -> Bool {
+  var has_problem = false
+  for known in @known.filter(each => each.video.drive == drive) {
+    path = @requests.swap_remove(known.video.size) else continue
+    match @what_became_of(known.video) {
+      none => has_problem = true
+      some(now) if @fetched.has((path, now.size)) => {}
+      some(now) if @fetched.any(((other, _)) => overlap(other, path)) => {
+        @requests[now.size] = path
+        has_problem = true
+      }
+      some(now) => @fetched.push((path, now.size))
+    }
+  }
+
+  has_problem
 }
 
 fn Model.drag_in_tree(edit self, from: Str, to: Str) {
@@ -282,6 +374,7 @@ fn Model.sync(edit self, drive: Drive) -> Bool {
     if not known.is_discarded() { known.stand_ins = known.kept() }
   }
 
+  missed_one = @fetch(drive)
   kept_one = @take_in_and_delete(drive)
   held_one_up = @make_moves(drive)
   for video in @videos {
@@ -291,7 +384,7 @@ fn Model.sync(edit self, drive: Drive) -> Bool {
   }
 
   @find_new_stand_ins()
-  kept_one or held_one_up
+  missed_one or kept_one or held_one_up
 }
 
 // A video is known wherever it has been moved. A new one in its place passes for an edit of it.
@@ -310,7 +403,13 @@ fn Model.take_in_and_delete(edit self, drive: Drive) -> Bool {
   for known in @known.filter(each => each.video.drive == drive) {
     now = @what_became_of(known.video) else continue
     if known.is_discarded() {
-      if now == known.video { deleted.push(now) } else { kept_one = true }
+      if now != known.video {
+        kept_one = true
+      } else if @requests.has(now.size) {
+        remaining.push(known)
+      } else {
+        deleted.push(now)
+      }
     } else if now.path == known.video.path or known.has_left_its_place() {
       var updated = known.with_video(Video { ..now, was_touched: false })
       if now != known.video { updated.trashed.clear() }
@@ -391,8 +490,11 @@ fn Known.waiting(self) -> Text? {
 fn Model.status(self) -> List<Text> {
   var lines = List<Text>()
   for drive in Drive.all {
-    waiting =
-      @known.filter(known => known.video.drive == drive).filter_map(known => known.waiting())
+    own = @known.filter(known => known.video.drive == drive)
+    waiting = own.filter_map(known => known.waiting()) + own.filter_map(known => {
+      "fetch {known.video.path} -> Reel/{try @requests.get(known.video.size)} ({known.video.size} B)"
+    })
+
     lines.push(
       if waiting.is_empty() {
         "{drive.folder} has nothing waiting."
@@ -431,6 +533,7 @@ pub fn Model.play(edit self, act: Act) {
   @perform(act)
 
   expect sizes_in("tree") == @in_tree().sorted()
+  expect sizes_in("Reel") == @fetched.sorted()
   for drive in Drive.all {
     videos = @videos.filter(video => video.drive == drive).map(video => (video.path, video.size))
     expect sizes_in("./{drive.folder}") == videos.sorted()
