@@ -22,3 +22,10 @@ sizes=$(cd drive && stat -c '%n %s' -- */1 | xargs)
 [ "$(ls drive | xargs)" = 'a b e' ]
 [ "$(ls drive/a drive/b drive/e | grep -c '^[0-9]')" = $((per_folder * 3)) ]
 [ "$("$PROGRAM" sync tree)" = 'drive has nothing waiting.' ]
+
+# Each file of a folder is named, and so is the whole tree.
+[ "$("$PROGRAM" where tree tree/e/* tree | wc -l)" = $((per_folder * 3 + 1)) ]
+mkdir reel
+"$PROGRAM" fetch tree tree/e/* --to reel > out
+"$PROGRAM" sync tree > out
+diff -r drive/e reel
