@@ -49,6 +49,7 @@ pub fn Entry.new(drive: DriveId, home: Place, version: Version) -> Entry {
 // The entry for a later version of this file, which is to get a new id and a new stand-in.
 pub fn Entry.renewed(self, id: FileId, version: Version) -> Entry {
   claim result.home == @home and result.is_parked == @is_parked
+  claim result.request == @request
   claim every new_id: FileId { result.place(new_id) == @place(id) }
 
   parked_as = if @is_parked { some(@parked_as else id) } else { none }

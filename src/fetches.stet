@@ -1,7 +1,7 @@
 // Copies the videos that the owner has asked for from a drive.
 import codec
 import printf
-import ./catalog { FileId, Landing }
+import ./catalog { Entry, FileId, Landing }
 import ./drives { Mounted }
 import ./landings
 import ./listing { Listing }
@@ -9,10 +9,27 @@ import ./places { Place }
 import ./report { Report, say }
 import ./tree { Tree }
 
+// Whether a copy has been delivered to where this request asked.
+spec fn is_met(request: Landing?) -> Bool {
+  any landings.deliver(_, _, landing, _) returned _ { request == landing }
+}
+
 // Returns false if there was nothing to try.
 pub fn apply(edit tree: Tree, drive: Mounted, found: Listing, edit report: Report) -> Bool {
+  // All that becomes of an entry is that its request is crossed off, once it has been met.
+  claim every id, before in old tree.catalog.entries {
+    tree.catalog.entries.get(id) is some(entry)
+      and (entry == before
+        or (entry == Entry { ..before, request: none } and is_met(before.request)))
+  }
+
+  // No draft is begun that the next sync wouldn't know of.
+  claim before landings.deliver(_, _, _, draft) {
+    last Tree.save(saved) returned _ and saved.catalog.drafts.any(each => each.place == draft)
+  }
+
   // The name is random, since another tree may be fetching into the same folder.
-  draft_name = ".standin-draft-{codec.hex(Random.bytes(8))}"
+  draft_name = "{landings.draft_prefix}{codec.hex(Random.bytes(8))}"
   var drafts = Map<FileId, Landing>()
   for id in tree.catalog.files_on(drive.id()) {
     landing = tree.catalog.entries[id].request else continue
@@ -34,6 +51,11 @@ pub fn apply(edit tree: Tree, drive: Mounted, found: Listing, edit report: Repor
   name = tree.catalog.drive(drive.id()).name
   listed = Map.of(found.files, file => (file.place, file.metadata))
   for id, draft in drafts {
+    invariant every other, before in old tree.catalog.entries {
+      tree.catalog.entries.get(other) is some(now)
+        and (now == before or (now == Entry { ..before, request: none } and is_met(before.request)))
+    }
+
     entry = tree.catalog.entries[id]
     landing = entry.request else panic("only requests have drafts")
     place = entry.place(id)

@@ -8,6 +8,7 @@ import ./mounts
 import ./places { Place }
 import ./tree { Tree }
 
+pub const draft_prefix = ".standin-draft-"
 const piece_bytes = 1 << 20
 
 // Fails unless the landing's FOLDER is there, and the landing is outside the tree and its drives.
@@ -38,6 +39,10 @@ fn open(landing: Landing) -> io.Folder { io.Folder.open_to_edit(mounts.path_belo
 // If this succeeds, a whole copy of the video is on the disk at `landing`. `listed` is how the
 // video was when its drive's changes were taken in, and `draft` is below the same FOLDER.
 pub fn deliver(video: io.File, listed: Metadata, landing: Landing, draft: Place) {
+  claim if succeeds { accept_if_same returned _ or copy_by_draft returned _ }
+  claim if succeeds { io.Folder.sync(_, landing.place.folder) returned _ }
+  claim before copy_by_draft(_, _, _, _, _) { io.Folder.sync never called }
+
   check_unchanged(video, listed)
   folder = open(landing)
   path = landing.place.path()
@@ -72,6 +77,9 @@ fn piece_of(file: io.File, at: Int, size: Int) -> List<u8> {
 }
 
 fn accept_if_same(video: io.File, listed: Metadata, folder: io.Folder, path: Str) {
+  claim if succeeds { io.File.sync returned _ }
+  claim never uses files except [files.read, io.File.sync]
+
   there = file_details.metadata_in(folder, path) else fail folder.error(path, :changed)
 
   // A folder of the drive may be mounted in a second place, which no path gives away.
@@ -99,6 +107,16 @@ fn copy_by_draft(
   draft: Place,
   landing: Landing,
 ) {
+  // Only a finished draft gets the name, and only if the video was unchanged after all the reading.
+  claim before io.Folder.rename_new(_, from, to, _, _) {
+    from == draft.path()
+      and to == landing.place.path()
+      and write_draft(_, _, _, draft) returned _
+      and after write_draft(_, _, _, _) returned _ { check_unchanged(_, listed) returned _ }
+  }
+
+  claim if succeeds { io.Folder.rename_new returned _ }
+
   {
     write_draft(video, listed, folder, draft)
     check_unchanged(video, listed)
@@ -116,13 +134,32 @@ fn copy_by_draft(
 }
 
 fn write_draft(video: io.File, listed: Metadata, folder: io.Folder, draft: Place) {
+  claim before io.File.write_at(_, _, _) {
+    io.Folder.create_new returned _ and io.File.sync never called
+  }
+
+  claim if succeeds { io.File.sync returned _ }
+  claim never uses files except [
+    files.read,
+    file_details.set_metadata,
+    io.File.sync,
+    io.File.write_at,
+    io.Folder.create_new,
+  ]
+
   file = folder.create_new(draft.path(), replacing: none)
   for at in 0..listed.size by piece_bytes { file.write_at(at, piece_of(video, at, listed.size)) }
   file_details.set_metadata(file, modified: listed.modified)
   file.sync()
 }
 
-fn remove_draft(folder: io.Folder, draft: Place) { folder.remove(draft.path(), durable: false) }
+fn remove_draft(folder: io.Folder, draft: Place) {
+  require draft.name.starts_with(draft_prefix)
+  claim before io.Folder.remove(_, path, _) { path == draft.path() }
+  claim never uses files except [io.Folder.remove]
+
+  folder.remove(draft.path(), durable: false)
+}
 
 // Returns false if its folder can't be reached, as when that's on a disk that's away.
 pub fn clear_draft(draft: Landing) -> Bool {

@@ -3,7 +3,7 @@ import error
 import io
 import ./catalog { Catalog, Entry, FileId, Landing }
 import ./landings
-import ./places { Place, Space }
+import ./places { Place, Space, clash }
 import ./selection { Selected }
 import ./tree { Tree }
 
@@ -34,13 +34,52 @@ fn one_for_each_video(catalog: Catalog, selected: [Selected]) -> List<Selected> 
   Map.of(best_last, each => (each.id, each)).values()
 }
 
+spec fn land_together(a: Landing, b: Landing) -> Bool { clash(a.full_place(), b.full_place()) }
+
+spec fn is_kept_clear(taken: Space, landing: Landing) -> Bool {
+  every place: Place {
+    not taken.fits(place) or not clash(landing.full_place(), place)
+  }
+}
+
 fn record(edit catalog: Catalog, wanted: Map<FileId, Landing>) {
+  claim if fails { identical(catalog, old catalog) }
+
+  // No video that's asked for would land on another's name, or on one of its folders'.
+  claim if succeeds {
+    every id, landing in wanted {
+      catalog.entries.get(id)?.request == landing and every other, entry in catalog.entries {
+        if other != id and entry.request is some(rival) { not land_together(rival, landing) }
+      }
+    }
+  }
+
   var taken = Space.new()
   for id, entry in catalog.entries {
+    invariant every other, earlier in catalog.entries {
+      if not _rest.has(other) and not wanted.has(other) and earlier.request is some(rival) {
+        is_kept_clear(taken, rival)
+      }
+    }
+
     if not wanted.has(id) and entry.request is some(landing) { taken.add(landing.full_place()) }
   }
 
   for _, landing in wanted {
+    invariant every other, entry in catalog.entries {
+      if not wanted.has(other) and entry.request is some(rival) {
+        is_kept_clear(taken, rival)
+          and every id, earlier in wanted { _rest.has(id) or not land_together(rival, earlier) }
+      }
+    }
+
+    invariant every id, earlier in wanted {
+      _rest.has(id)
+        or (is_kept_clear(taken, earlier) and every other, rival in wanted {
+          other == id or _rest.has(other) or not land_together(rival, earlier)
+        })
+    }
+
     if not taken.has_room_for(landing.full_place()) {
       fail error.other("two waiting videos would land on one name, at {landing.short_path()}")
     }
@@ -48,7 +87,19 @@ fn record(edit catalog: Catalog, wanted: Map<FileId, Landing>) {
     taken.add(landing.full_place())
   }
 
-  for id, landing in wanted { catalog.entries[id].request = landing }
+  for id, landing in wanted {
+    invariant every other: FileId {
+      catalog.entries.get(other)?.request
+        == if wanted.has(other) and not _rest.has(other) {
+          wanted.get(other)
+        } else {
+          (old catalog).entries.get(other)?.request
+        }
+    }
+
+    catalog.entries[id].request = landing
+  }
+
   catalog.times_asked += 1
 }
 

@@ -14,6 +14,12 @@ pub fn lines(catalog: Catalog, survey: Survey) -> List<Text> {
     }
   }
 
+  claim every id, entry in catalog.entries {
+    if catalog.drives.has(entry.drive) and waiting_fetch(id, entry) is some(request) {
+      result.has(indented(request))
+    }
+  }
+
   var lines = List<Text>()
   for drive_id, drive in catalog.drives {
     invariant every id, entry in catalog.entries {
@@ -21,6 +27,14 @@ pub fn lines(catalog: Catalog, survey: Survey) -> List<Text> {
           and not _rest.has(entry.drive)
           and waiting_change(id, entry, survey.places_of(id)) is some(change) {
         lines.has(indented(change))
+      }
+    }
+
+    invariant every id, entry in catalog.entries {
+      if catalog.drives.has(entry.drive)
+          and not _rest.has(entry.drive)
+          and waiting_fetch(id, entry) is some(request) {
+        lines.has(indented(request))
       }
     }
 
@@ -40,6 +54,12 @@ fn drive_lines(catalog: Catalog, survey: Survey, drive: DriveId, name: Str) -> L
   claim every id, entry in catalog.entries {
     if entry.drive == drive and waiting_change(id, entry, survey.places_of(id)) is some(change) {
       result.has(indented(change))
+    }
+  }
+
+  claim every id, entry in catalog.entries {
+    if entry.drive == drive and waiting_fetch(id, entry) is some(request) {
+      result.has(indented(request))
     }
   }
 
@@ -88,6 +108,8 @@ fn waiting_move(id: FileId, entry: Entry, to: Place) -> Text? {
 }
 
 fn waiting_fetch(id: FileId, entry: Entry) -> Text? {
+  claim (result is none) == (entry.request is none)
+
   landing = try entry.request
   size = printf.format_size(entry.version.content.size, :decimal)
   "fetch {entry.place(id).path()} -> {landing.short_path()} ({size})"

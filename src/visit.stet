@@ -20,6 +20,11 @@ pub fn run(edit tree: Tree, drive: Mounted, edit report: Report) {
   // Nor may a discarded copy still be there when a new version is recorded for its id.
   claim before changes.record(_, _, _, _, _) { Tree.remove_discarded_copies returned _ }
 
+  // A video is fetched from where it has been found, and before anything is deleted or moved.
+  claim before fetches.apply(_, _, _, _) { changes.record returned _ }
+  claim before discards.apply(_, _, _, _, _) { fetches.apply returned _ }
+  claim before moves.apply(_, _, _, _, _) { fetches.apply returned _ }
+
   name = tree.catalog.drive(drive.id()).name
   drive.check_in(edit tree.catalog.drives[drive.id()])
   moves.settle(edit tree, drive)
