@@ -52,8 +52,11 @@ pub fn deliver(video: io.File, listed: Metadata, landing: Landing, draft: Place)
 
   if folder.exists(path) {
     accept_if_same(video, listed, folder, path)
+    if not open(landing).exists(path) { fail folder.error(path, :missing) }  // That can take long.
   } else {
-    copy_by_draft(video, listed, folder, draft, landing)
+    // The draft's folder is held open, so that it's found even if that's renamed meanwhile.
+    drafts = if draft.folder.is_empty() { open(landing) } else { folder.subfolder(draft.folder) }
+    copy_by_draft(video, listed, drafts, draft.name, landing)
   }
 
   // Even FOLDER may be so new that a power cut would take it away.
@@ -104,12 +107,12 @@ fn copy_by_draft(
   video: io.File,
   listed: Metadata,
   folder: io.Folder,
-  draft: Place,
+  draft: Str,
   landing: Landing,
 ) {
   // Only a finished draft gets the name, and only if the video was unchanged after all the reading.
   claim before io.Folder.rename_new(_, from, to, _, _) {
-    from == draft.path()
+    from == draft
       and to == landing.place.path()
       and write_draft(_, _, _, draft) returned _
       and after write_draft(_, _, _, _) returned _ { check_unchanged(_, listed) returned _ }
@@ -121,11 +124,11 @@ fn copy_by_draft(
     write_draft(video, listed, folder, draft)
     check_unchanged(video, listed)
 
-    // It's opened again, since it may have been moved to the trash during a long copy.
+    // FOLDER is opened again, since it may have been moved to the trash during a long copy.
     still_there = open(landing)
     below = landing.place.folder
     if not below.is_empty() { still_there.make_folders(below, durable: false) }
-    still_there.rename_new(draft.path(), landing.place.path(), durable: false)
+    folder.rename_new(draft, landing.place.path(), durable: false, into: still_there)
   } catch e {
     // This makes room for the next video. If it fails, `clear_draft` tries again and says why.
     remove_draft(folder, draft) catch _ {}
@@ -133,7 +136,7 @@ fn copy_by_draft(
   }
 }
 
-fn write_draft(video: io.File, listed: Metadata, folder: io.Folder, draft: Place) {
+fn write_draft(video: io.File, listed: Metadata, folder: io.Folder, draft: Str) {
   claim before io.File.write_at(_, _, _) {
     io.Folder.create_new returned _ and io.File.sync never called
   }
@@ -147,25 +150,25 @@ fn write_draft(video: io.File, listed: Metadata, folder: io.Folder, draft: Place
     io.Folder.create_new,
   ]
 
-  file = folder.create_new(draft.path(), replacing: none)
+  file = folder.create_new(draft, replacing: none)
   for at in 0..listed.size by piece_bytes { file.write_at(at, piece_of(video, at, listed.size)) }
   file_details.set_metadata(file, modified: listed.modified)
   file.sync()
 }
 
-fn remove_draft(folder: io.Folder, draft: Place) {
-  require draft.name.starts_with(draft_prefix)
-  claim before io.Folder.remove(_, path, _) { path == draft.path() }
+fn remove_draft(folder: io.Folder, draft: Str) {
+  require Place.of(draft).name.starts_with(draft_prefix)
+  claim before io.Folder.remove(_, path, _) { path == draft }
   claim never uses files except [io.Folder.remove]
 
-  folder.remove(draft.path(), durable: false)
+  folder.remove(draft, durable: false)
 }
 
 // Returns false if its folder can't be reached, as when that's on a disk that's away.
 pub fn clear_draft(draft: Landing) -> Bool {
   folder = open(draft) catch _ { return false }
   is_there = folder.exists(draft.place.path()) catch _ { return false }
-  if is_there { remove_draft(folder, draft.place) }
+  if is_there { remove_draft(folder, draft.place.path()) }
 
   // The run that renamed or removed it may have been killed before it synced.
   folder.sync(draft.place.folder)

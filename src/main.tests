@@ -2175,6 +2175,36 @@ test "a video that's edited, or a folder that's trashed, in mid-copy makes the r
   })
 }
 
+test "a folder that's renamed in mid-copy keeps no draft, and doesn't pass for the landing"
+    with scenarios {
+  set_time_limit(120s)
+  scenarios.run(main, autostart: false, () => {
+    video = "x".repeat(second_piece + 1)
+    write_file("red/x/a", video)
+    make_folders(["Reel/x"])
+    is_there_already = each(true, false)
+    if is_there_already { write_file("Reel/x/a", video) }
+    _ = standin("add tree red")
+    _ = standin("fetch tree tree/x --to Reel")
+
+    reads_before = reads_at(second_piece)
+    (_, was_in_time) = sim.pause_at_file_operation(
+      each(1..=most_operations),
+      1m,
+      () => run_command("sync tree"),
+      _ => {
+        if reads_at(second_piece) > reads_before { return false }
+        drag("Reel/x", "Reel/y")
+        true
+      },
+    )
+    if was_in_time != true { return }
+
+    _ = standin("sync tree")
+    expect files_in("Reel").join(", ") == if is_there_already { "x/a, y/a" } else { "x/a" }
+  })
+}
+
 test "a request that's made during a sync is neither lost nor passed over" with scenarios {
   set_time_limit(120s)
   with_request(() => {
