@@ -91,5 +91,5 @@
   the drive, so its request is dropped.
 - A discarded video that has changed gets its stand-in back even while its request waits.
 - A copy is made under a hidden name, `.standin-draft-…`, in or below FOLDER. Any later sync removes
-  one that was left, even if its request is gone, once FOLDER is at the same path.
+  one that was left, even if its request is gone, unless its folder has been renamed since.
 - Other commands on the tree wait while a sync is copying.

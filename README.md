@@ -50,6 +50,29 @@ drive that's away isn't a problem, unless you named it.
 
 NOTES.md has the finer rules.
 
+## Fetching videos
+
+Ask once, with the drives away, and the videos arrive as each drive appears.
+
+    $ standin where ~/Videos-salon ~/Videos-salon/Trenzas
+    Trenzas/boda.mp4 is on Blue, at clips/0042.mp4
+    Blue: 1 file (1.2 GB)
+    $ standin fetch ~/Videos-salon ~/Videos-salon/Trenzas --to ~/Reel
+    Red has nothing waiting.
+    Blue has 1 change waiting:
+      fetch clips/0042.mp4 -> Reel/Trenzas/boda.mp4 (1.2 GB)
+
+- **Videos land as `cp -r` would put the PATHs in FOLDER,** under the names that the tree showed
+  when you asked. Each is an ordinary file with the video's bytes and date. FOLDER has to exist,
+  outside the tree and its drives, and no two waiting videos may land on one name.
+- **A request follows its video,** however you move or trash the stand-in, and you get the latest
+  version. Asking again replaces it. If the video is no longer on its drive, the request is dropped
+  and reported. `forget` drops a drive's requests, and `adopt` keeps them.
+- **Nothing is replaced.** A file with exactly the video's bytes counts as the copy. The request
+  waits, and the sync says why, if anything else has the name, if FOLDER has gone or is full, or if
+  the video can't be read or changes while it's copied.
+- **A discarded video is fetched first,** and isn't deleted while its request waits.
+
 ## Copies of a drive
 
 A copy is refused and left untouched, and its drive still gets what waits. It's told by when its
@@ -95,15 +118,25 @@ Each item ends with where its proof stops.
   a deletion is refused because the file has changed, the discarded stand-in leaves the catalog.
   That just the stand-ins in the tree get the new id, that no other step records a version, and that
   the catalog is then saved, are only tested.
+- **Fetching.** A file isn't deleted while it has a request, and a sync tries its fetches before it
+  deletes or moves. Fetching crosses off a request only after a draft was synced and then given that
+  name, or a file there was accepted and synced, and the name's folder was synced too. A draft gets
+  the name only if it passed a check for changes after it was written, and none is begun until the
+  catalog has been saved with its name. A new request never lands on another's name, or on one of
+  its folders'. That the bytes are the video's, that the check notices a change, that the folders
+  further up are synced, that drafts are cleared, and that a request follows its video and keeps out
+  of the tree and the drives, are only tested. So is all of `where`, and what a PATH stands for.
 - **Copies.** A sync doesn't list a drive's files until it has checked the drive. That fails if it's
   behind in its revision, or if its disk says that its marker was created after the recorded one, or
   over two seconds before. A time that was only rounded down, as disks do, isn't taken for a copy's.
   Reading those times, and telling a copy on a disk that doesn't keep them, are only tested.
 - **Not overwriting.** The only files that are ever saved over are the program's catalog and a
   drive's revision. The compiler checks that it has no other call that copies a file or replaces
-  one, and that only the seven functions that are named in src/main.stet can remove a file or write
-  to a stand-in. Apart from the deletion above, they only make and clear drafts in `.standin`, and
-  do these things:
+  one, and that only the nine functions that are named in src/main.stet can remove a file or write
+  to one. Apart from the deletion above, they only make and clear drafts in `.standin`, and do these
+  things:
+  - Write a fetch's draft, which is a new file, or remove one. That what's removed has a draft's
+    name is checked on every call.
   - Remove a stand-in, after a check that it is one, or resize it, after the same check of the
     opened file. That check, which looks for real data in it, is only tested.
   - Set a stand-in's attribute and mode, after a quicker check of the opened file.
@@ -125,9 +158,9 @@ Each item ends with where its proof stops.
   tree is synced before the work goes on. That check, what the catalog says at those points, and
   that the next sync finishes the work, are only tested.
 - **The list.** Each file of each drive has a line, unless it's known to be where it belongs and is
-  to be kept there. A discarded file's line begins with "delete". Whatever else fails, a sync makes
-  the list unless the tree can't be read. The rest of the wording, and the printing, are only
-  tested.
+  to be kept there, and so does each request. A discarded file's line begins with "delete". Whatever
+  else fails, a sync makes the list unless the tree can't be read. The rest of the wording, and the
+  printing, are only tested.
 
 That a new stand-in isn't placed in `Discard` is checked on every call.
 
@@ -135,19 +168,23 @@ That a new stand-in isn't placed in `Discard` is checked on every call.
 
 - Generated days of work, against a plain model that also predicts what's listed as waiting. They
   move stand-ins and folders, copy, erase, trash and restore stand-ins, make names clash, and add,
-  edit, move and erase files on the drives.
-- Kills, power cuts and disk errors during an add, moves, discards and the taking in of edits, on a
-  simulated disk. Moves are also tried on one that's full, ignores case, or has no links.
+  edit, move and erase files on the drives. They also ask for videos, and cancel that.
+- Kills, power cuts and disk errors during an add, moves, discards, fetches and the taking in of
+  edits, on a simulated disk. Moves are also tried on one that's full, ignores case, or has no
+  links.
+- Each thing that holds up a fetch. At each step of one: pulling the drive out, editing the video,
+  taking its name, moving its folder, and taking back its discard.
 - A backup that turns up in place of its drive, in each way that a drive is found. An image of a
   disk, and one drive copied over another.
 - A folder in a move's way, with each kind of thing in it, at several depths.
 - Two commands at once. At each step of a sync: pulling the drive out, moving or discarding a
   stand-in, putting a video in its place, and editing or moving the real file.
 - The built program on a real file system. A drive of 200,000 files took 9 s to add and 21 s to
-  rearrange completely, on a fast disk.
+  rearrange completely, on a fast disk. A sync fetched 20,000 of them in 13 s, and a video of 28 GB
+  with 13 MB of memory.
 
 Real USB drives, exFAT and NTFS haven't been tried, and a drive that's pulled out is simulated by an
 empty folder. A change in the instant between the last check of a file or a stand-in and its removal
 or resizing would be missed. So would an edit in the instant of a file's rename, if it kept the size
-and date, and a file that arrives in the instant before a move to its place, on a drive that has no
-links and can't check and rename in one step, as with exFAT under FUSE.
+and date, and a file that arrives in the instant before a move or a fetch to its place, on a disk
+that has no links and can't check and rename in one step, as with exFAT under FUSE.
