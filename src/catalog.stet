@@ -111,7 +111,7 @@ fn Origin.nanos(self) -> i128 { i128(@time.seconds) * 1_000_000_000 + @time.subs
 pub data Catalog {
   drives: Map<DriveId, Drive> = Map(),
   entries: Map<FileId, Entry> = Map(),
-  drafts: Set<Landing> = Set(),  // where a fetch may have left part of a copy
+  drafts: Set<Landing> = Set(),  // parts of copies may be at these, or in folders above
   times_asked: Int = 0,          // how `watch` tells a new request from its own saves
 }
 

@@ -25,7 +25,7 @@ pub fn apply(edit tree: Tree, drive: Mounted, found: Listing, edit report: Repor
 
   // No draft is begun that the next sync wouldn't know of.
   claim before landings.deliver(_, _, _, draft) {
-    last Tree.save(saved) returned _ and saved.catalog.drafts.any(each => each.place == draft)
+    last Tree.save(saved) returned _ and saved.catalog.drafts.any(each => each.place.name == draft)
   }
 
   // The name is random, since another tree may be fetching into the same folder.
@@ -33,12 +33,12 @@ pub fn apply(edit tree: Tree, drive: Mounted, found: Listing, edit report: Repor
   var drafts = Map<FileId, Landing>()
   for id in tree.catalog.files_on(drive.id()) {
     landing = tree.catalog.entries[id].request else continue
-    nearest = landings.check(tree, landing) catch e {
+    landings.check(tree, landing) catch e {
       report.problem(cannot_fetch(tree, id, landing, "{e}"))
       continue
     }
 
-    drafts[id] = Landing { ..landing, place: Place { folder: nearest, name: draft_name } }
+    drafts[id] = Landing { ..landing, place: Place { ..landing.place, name: draft_name } }
   }
 
   if drafts.is_empty() { return false }
@@ -62,7 +62,7 @@ pub fn apply(edit tree: Tree, drive: Mounted, found: Listing, edit report: Repor
     size = {
       video = drive.open_file(place)
       as_listed = listed.get(place) else fail video.error(:changed)
-      landings.deliver(video, as_listed, landing, draft.place)
+      landings.deliver(video, as_listed, landing, draft.place.name)
       printf.format_size(as_listed.size, :decimal)
     } catch e {
       report.problem(cannot_fetch(tree, id, landing, "{e}"))

@@ -12,33 +12,35 @@ pub const draft_prefix = ".standin-draft-"
 const piece_bytes = 1 << 20
 
 // Fails unless the landing's FOLDER is there, and the landing is outside the tree and its drives.
-// On a drive, the copy could be discarded in its turn, or even be the video itself. Returns the
-// last of the landing's own folders that's there already, which is empty for FOLDER itself.
-pub fn check(tree: Tree, landing: Landing) -> Text {
+// On a drive, the copy could be discarded in its turn, or even be the video itself.
+pub fn check(tree: Tree, landing: Landing) {
   if io.stat(mounts.path_below(landing, ""))?.kind != :folder {
     fail error.other("there's no folder at {landing.folder}")
   }
 
-  var nearest = ""
-  for folder in landing.place.folders_above() {
-    if file_details.metadata(mounts.path_below(landing, folder), false)?.kind != :folder { break }
-    nearest = folder
-  }
-
-  path = mounts.path_below(landing, nearest)
+  path = mounts.path_below(landing, folders_so_far(landing).last() else "")
   if io.is_within(path, tree.path) { fail error.other("{path} is inside the tree") }
   if mounts.drive_holding(path, id => tree.catalog.drives.has(id)) is some(drive) {
     fail error.other("{path} is on the drive {tree.catalog.drive(drive.id()).name}")
   }
+}
 
-  nearest
+// The folders between FOLDER and the landing that are there already, from the top down.
+fn folders_so_far(landing: Landing) -> List<Text> {
+  var folders = List<Text>()
+  for folder in landing.place.folders_above() {
+    if file_details.metadata(mounts.path_below(landing, folder), false)?.kind != :folder { break }
+    folders.push(folder)
+  }
+
+  folders
 }
 
 fn open(landing: Landing) -> io.Folder { io.Folder.open_to_edit(mounts.path_below(landing, "")) }
 
 // If this succeeds, a whole copy of the video is on the disk at `landing`. `listed` is how the
-// video was when its drive's changes were taken in, and `draft` is below the same FOLDER.
-pub fn deliver(video: io.File, listed: Metadata, landing: Landing, draft: Place) {
+// video was when its drive's changes were taken in, and `draft` is a name that nothing has.
+pub fn deliver(video: io.File, listed: Metadata, landing: Landing, draft: Str) {
   claim if succeeds { accept_if_same returned _ or copy_by_draft returned _ }
   claim if succeeds { io.Folder.sync(_, landing.place.folder) returned _ }
   claim before copy_by_draft(_, _, _, _, _) { io.Folder.sync never called }
@@ -54,9 +56,11 @@ pub fn deliver(video: io.File, listed: Metadata, landing: Landing, draft: Place)
     accept_if_same(video, listed, folder, path)
     if not open(landing).exists(path) { fail folder.error(path, :missing) }  // That can take long.
   } else {
-    // The draft's folder is held open, so that it's found even if that's renamed meanwhile.
-    drafts = if draft.folder.is_empty() { open(landing) } else { folder.subfolder(draft.folder) }
-    copy_by_draft(video, listed, drafts, draft.name, landing)
+    // The draft is made as near as it can be without new folders, which a failure would leave. Its
+    // folder is held open, so that it's found even if that's renamed meanwhile.
+    nearest = folders_so_far(landing).last() else ""
+    drafts = if nearest.is_empty() { open(landing) } else { folder.subfolder(nearest) }
+    copy_by_draft(video, listed, drafts, draft, landing)
   }
 
   // Even FOLDER may be so new that a power cut would take it away.
@@ -164,13 +168,18 @@ fn remove_draft(folder: io.Folder, draft: Str) {
   folder.remove(draft, durable: false)
 }
 
-// Returns false if its folder can't be reached, as when that's on a disk that's away.
+// Removes the draft from its own folder or one above it, up to FOLDER. Returns false if they can't
+// be reached, as when they're on a disk that's away.
 pub fn clear_draft(draft: Landing) -> Bool {
-  folder = open(draft) catch _ { return false }
-  is_there = folder.exists(draft.place.path()) catch _ { return false }
-  if is_there { remove_draft(folder, draft.place.path()) }
+  (top, below) = (open(draft), folders_so_far(draft)) catch _ { return false }
+  for folder in [""] + below {
+    path = places.join(folder, draft.place.name)
+    is_there = top.exists(path) catch _ { return false }
+    if is_there { remove_draft(top, path) }
 
-  // The run that renamed or removed it may have been killed before it synced.
-  folder.sync(draft.place.folder)
+    // A power cut can undo a draft's rename until both of its folders are synced.
+    top.sync(folder)
+  }
+
   true
 }

@@ -2096,6 +2096,28 @@ test "a draft is cleared up even if its request has gone, once its folder is bac
   })
 }
 
+// A power cut can undo a rename until both of its folders are synced.
+test "a draft that was renamed just before a kill isn't brought back by a later power cut"
+    with scenarios {
+  set_time_limit(120s)
+  with_discarded_request(() => {
+    (_, cut) = sim.pause_at_file_operation(
+      each(1..=most_operations),
+      1m,
+      () => run_command("sync tree"),
+      caller => sim.kill(caller),
+    )
+    if cut is none or read_file("home/Reel/x/a") is none or files_in("red").is_empty() { return }
+
+    _ = standin("fetch tree tree --cancel")
+    drag("red", "drawer")
+    _ = standin("sync tree")
+    main_host().edit_disk(disk => disk.restart(each(0..4)))
+    _ = standin("sync tree")
+    expect not has_draft("home")
+  })
+}
+
 // Does `meanwhile` at each step of a sync that has a discarded video to fetch, until the copy has
 // its name. Then it checks the outcome.
 fn during_fetch(meanwhile: concurrent fn() fails io.Error, check: fn()) {

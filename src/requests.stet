@@ -18,7 +18,7 @@ pub fn ask(edit tree: Tree, selected: [Selected], to: Path) {
 
   // FOLDER is checked even if there's nothing to put in it.
   for below in Set.of([""] + wanted.map((_, landing) => landing.place.folder)) {
-    _ = landings.check(tree, Landing { folder, place: Place { folder: below, name: "" } })
+    landings.check(tree, Landing { folder, place: Place { folder: below, name: "" } })
   }
 
   record(edit tree.catalog, wanted)
