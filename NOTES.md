@@ -1,9 +1,12 @@
 # Notes
 
 ## Open questions about the spec
-- **Should a fetch wait for a video that a program has open for writing?** It doesn't, unless the
-  video changes during that sync. So a recording that has paused is fetched as far as it has got.
-  Its deletion does wait.
+- **Should a sync clear a real file out of Discard?** It doesn't. You asked for all that's listed
+  there as standing for nothing to go, but that list also has real files, such as a video that was
+  dropped in Discard or saved over a stand-in. It may be the only copy, and SPEC.md and rule 1 let a
+  video be deleted only by way of its stand-in. So a file with any real data stays, and is still
+  listed, with exit 0. That includes small ones, such as a file manager's `.directory`, and the
+  folders that they're in. Delete those yourself.
 
 ## Rules that must always hold
 1. A video is deleted only if I put its stand-in in Discard, and it's still there.
@@ -19,6 +22,8 @@
 8. A fetched file appears whole or not at all, and replaces nothing. If I pull the drive out or lose
    power, the next sync with that drive finishes the job and leaves no scraps.
 9. A video that I asked for is never deleted before its whole copy is safely on disk.
+10. Clearing never loses a discard that's still waiting, even one that I make while it's going on.
+11. Nothing outside Discard is cleared, and Discard itself stays.
 
 ## Other rules
 - "Changed" means since the file's drive was last seen before the discard.
@@ -57,9 +62,15 @@
   its own.
 - A copy of a stand-in doesn't copy the video. The one that's still in its place counts. If none is
   and several are outside Discard, the move waits. Discarding a copy removes only that copy.
-- Real files in the tree, including stand-ins that were saved over, are listed and left alone.
-- A stand-in that takes up space is read in full before it's removed, in case real data was written
-  into it. On ext4 a long comment or tag is enough for that, and it takes about a second a gigabyte.
+- Real files in the tree, including stand-ins that were saved over, are listed and left alone, even
+  in Discard.
+- A leftover in Discard is a file that stands for nothing, and is empty or holds only zeros. Links,
+  devices, other mounts, nested drives and trees aren't cleared, and nor are the folders above them.
+- A file in Discard that can't be read isn't cleared, and nor is a leftover that's open for writing,
+  if the system can tell. Each is reported, and still listed.
+- A stand-in or a leftover that takes up space is read in full before it's removed, in case real
+  data was written into it. On ext4 a long comment or tag is enough for that, and it takes about a
+  second a gigabyte.
 - Stand-ins are read-only. One that's found on a drive is reported, if it kept its attribute.
 - Hidden files get stand-ins. Links, devices, other mounts, nested drives and trees don't, and nor
   do the system's folders at the top, such as `lost+found` and `.Trash-1000`.
@@ -86,6 +97,8 @@
 - No video lands in the tree or on one of its drives, even by way of a FOLDER that's above them.
   That's refused, and a request waits if it has become so since. No link below FOLDER is followed.
 - A file that already has the video's bytes keeps its own date and permissions.
+- A fetch waits for a video that's open for writing when its turn comes, if the system can tell,
+  even if a file with its bytes has the name already. That's reported, with exit 1.
 - A video that changes after a sync has listed its drive is fetched by the next one.
 - A video that can't be followed on its drive, as when it's both moved and edited, is no longer on
   the drive, so its request is dropped.
