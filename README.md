@@ -70,7 +70,7 @@ Ask once, with the drives away, and the videos arrive as each drive appears.
   and reported. `forget` drops a drive's requests, and `adopt` keeps them.
 - **Nothing is replaced.** A file with exactly the video's bytes counts as the copy. The request
   waits, and the sync says why, if anything else has the name, if FOLDER has gone or is full, or if
-  the video can't be read or changes while it's copied.
+  the video can't be read, is open for writing or changes while it's copied.
 - **A discarded video is fetched first,** and isn't deleted while its request waits.
 
 ## Copies of a drive

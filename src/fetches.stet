@@ -1,5 +1,6 @@
 // Copies the videos that the owner has asked for from a drive.
 import codec
+import error
 import printf
 import ./catalog { Entry, FileId, Landing }
 import ./drives { Mounted }
@@ -26,6 +27,12 @@ pub fn apply(edit tree: Tree, drive: Mounted, found: Listing, edit report: Repor
   // No draft is begun that the next sync wouldn't know of.
   claim before landings.deliver(_, _, _, draft) {
     last Tree.save(saved) returned _ and saved.catalog.drafts.any(each => each.place.name == draft)
+  }
+
+  // A recording that has only paused isn't taken for the whole video.
+  claim before landings.deliver(_, _, _, _) {
+    last Mounted.open_file(_, place) returned _
+      and last Mounted.is_being_written(_, place) returned false
   }
 
   // The name is random, since another tree may be fetching into the same folder.
@@ -61,6 +68,7 @@ pub fn apply(edit tree: Tree, drive: Mounted, found: Listing, edit report: Repor
     place = entry.place(id)
     size = {
       video = drive.open_file(place)
+      if drive.is_being_written(place) { fail error.other("it's being written to") }
       as_listed = listed.get(place) else fail video.error(:changed)
       landings.deliver(video, as_listed, landing, draft.place.name)
       printf.format_size(as_listed.size, :decimal)

@@ -1879,6 +1879,42 @@ test "a request waits for a folder that has gone, and doesn't make it again" wit
   })
 }
 
+// Starts with one video in a folder.
+fn with_one_video(scene: fn()) {
+  scenarios.run(main, autostart: false, () => {
+    write_file("Red/2019/a.mp4", "first")
+    _ = standin("add tree Red")
+    scene()
+  })
+}
+
+// Runs a command while another program has this file open for writing.
+fn run_while_writing(path: Path, arguments: Str) -> CommandResult {
+  writer = main_host().run_function(() => io.open_to_write(path))
+  ran = run_command(arguments)
+  main_host().run_function(() => writer.sync())  // This keeps it open until now.
+  ran
+}
+
+test "a fetch waits for a video that's open for writing" with scenarios {
+  with_one_video(() => {
+    make_folders(["Reel"])
+    _ = standin("fetch tree tree/2019/a.mp4 --to Reel")
+    if each(false, true) { write_file("Reel/a.mp4", "first") }
+    before = all_in("Reel")
+    expect run_while_writing("Red/2019/a.mp4", "sync tree") == CommandResult {
+      exit_code: 1,
+      stdout: "Red has 1 change waiting:\n  fetch 2019/a.mp4 -> Reel/a.mp4 (5 B)\n",
+      stderr: "standin: Red: can't fetch 2019/a.mp4 -> Reel/a.mp4: it's being written to\n",
+    }
+
+    expect all_in("Reel") == before
+
+    expect standin("sync tree") == "Red: fetched 2019/a.mp4 -> Reel/a.mp4 (5 B)\n{red_is_done}"
+    expect videos_on("Reel") == ["a.mp4 = first"]
+  })
+}
+
 type Hindrance = full | read_only | unreadable | file_in_way | link_in_way | link_to_drive
 
 test "whatever holds up a fetch holds up its deletion, and nothing else" with scenarios {

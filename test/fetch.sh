@@ -44,6 +44,12 @@ code=0
 (trap '' XFSZ && ulimit -f 10000 && "$PROGRAM" sync tree) > out 2> err || code=$?
 same "$code $(grep -c "can't fetch boda.mp4" err) $(ls -A Big)" '1 1 '
 
+# Nor is one made while a program has the video open for writing.
+code=0
+"$PROGRAM" sync tree > out 2> err 3>> Red/boda.mp4 || code=$?
+same "$code $(cat err) $(ls -A Big)" \
+  "1 standin: Red: can't fetch boda.mp4 -> Big/boda.mp4: it's being written to "
+
 sum=$(cksum < Red/boda.mp4)
 same "$("$PROGRAM" sync tree)" 'Red: fetched boda.mp4 -> Big/boda.mp4 (314.6 MB)
 Red: deleted boda.mp4 (314.6 MB)
