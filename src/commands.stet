@@ -5,6 +5,7 @@ import io
 import ./catalog { Drive, DriveId }
 import ./drives { Mounted }
 import ./fetches
+import ./leftovers
 import ./mounts
 import ./places { Place }
 import ./report { Report, say }
@@ -154,6 +155,7 @@ fn finish(edit tree: Tree, edit report: Report) {
   var survey = tree.survey()
   fetches.clear_drafts(edit tree, edit report) catch e { report.problem("{e}") }
   put_in_order(edit tree, edit survey) catch e { report.problem("{e}") }
+  leftovers.clear(tree, edit survey, edit report)
   report.set_waiting(status.lines(tree.catalog, survey))
 }
 

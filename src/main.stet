@@ -63,6 +63,7 @@ claim never uses files except [
   landings.write_draft,
   tree.make_draft,
   tree.Tree.add_id,
+  tree.Tree.clear_file,
   tree.Tree.finish_drafts,
   tree.Tree.refresh,
   tree.Tree.remove_stand_in,

@@ -15,6 +15,7 @@ import ./salon {
 }
 
 const all_done = "red has nothing waiting.\nBlue has nothing waiting.\n"
+const cleared_one = "Cleared 1 file from Discard.\n"
 
 // Starts with two drives that have been added to a tree.
 fn with_drives(scene: fn()) {
@@ -406,7 +407,8 @@ test "a discarded stand-in that comes back from the trash has no say over a late
 
     erase("tree/c")
     drag("trash/c", "tree/Discard/c")
-    expect standin("sync tree red").ends_with("left alone:\n  Discard/c\n")
+    expect standin("status tree").ends_with("left alone:\n  Discard/c\n")
+    expect standin("sync tree red") == "Made 1 stand-in.\n{cleared_one}{all_done}"
     expect read_file("red/c") == "new/c"
   })
 }
@@ -438,9 +440,9 @@ test "a stand-in that missed an edit deletes nothing, even if another had been m
     drag("trash/boda.mp4", "tree/Discard/boda.mp4")
     erase("tree/boda.mp4")
     expect standin("status tree") == only_left_alone("Discard/boda.mp4")
-    expect standin("sync tree") == "Made 1 stand-in.\n{only_left_alone("Discard/boda.mp4")}"
+    expect standin("sync tree") == "Made 1 stand-in.\n{cleared_one}red has nothing waiting.\n"
     expect read_file("red/boda.mp4") == cut
-    expect sizes_in("tree") == [("Discard/boda.mp4", 5), ("boda.mp4", cut.size)]
+    expect sizes_in("tree") == [("boda.mp4", cut.size)]
 
     drag("tree/boda.mp4", "tree/Discard/again.mp4")
     _ = standin("sync tree")
@@ -462,7 +464,8 @@ test "nor does one that missed an edit under an earlier build, if its size shows
     resize("trash/boda.mp4", each(3, 9))
     drag("trash/boda.mp4", "tree/Discard/boda.mp4")
     erase("tree/boda.mp4")
-    expect standin("sync tree") == "Made 1 stand-in.\n{only_left_alone("Discard/boda.mp4")}"
+    expect standin("status tree") == only_left_alone("Discard/boda.mp4")
+    expect standin("sync tree") == "Made 1 stand-in.\n{cleared_one}red has nothing waiting.\n"
     expect files_in("red") == ["boda.mp4"]
   })
 }
@@ -1168,9 +1171,9 @@ fn check_edits_despite(cut_short_sync: fn() -> CommandResult) {
     erase("tree/b1")
     erase("tree/c")
     for name in ["trashed", "trashed later"] { drag(name, "tree/Discard/{name}") }
-    _ = standin("sync tree red")
+    expect standin("sync tree red").contains("Cleared 2 files from Discard.\n")
     expect videos_on("red") == ["b2 = new/b", "c = end/c", "x/a = a longer cut"]
-    expect files_in("tree") == ["Discard/trashed", "Discard/trashed later", "b2", "c", "x/a"]
+    expect files_in("tree") == ["b2", "c", "x/a"]
   })
 }
 
@@ -2301,6 +2304,113 @@ test "watch isn't woken by its own saves while a request waits" with scenarios {
     expect all_in("Reel").is_empty()
     wait(1m)
     expect videos_on("Reel") == ["a.mp4 = first"] and watcher.stderr().lines().size == 1
+    watcher.signal(:kill)
+  })
+}
+
+// Writes what plain `cp` makes of a stand-in.
+fn leave_spares(paths: [Str], size: Size = 7) {
+  for path in paths { write_file(path, "\0".repeat(size)) }
+}
+
+fn left_alone(paths: [Str]) -> Text {
+  listed = paths.map(path => "  {path}\n").join("")
+  "These are in the tree, but stand for nothing and are left alone:\n{listed}"
+}
+
+test "sync and add clear the leftovers in Discard, and the other commands don't" with scenarios {
+  scenarios.run(main, autostart: false, () => {
+    write_file("Red/boda.mp4", "wedding")
+    write_file("Blue/trenzas.mp4", "braids")
+    write_file("Reel/notes.txt", "for Saturday")
+    expect standin("add tree Red") == "Made 1 stand-in.\n{red_is_done}"
+
+    leave_spares(["tree/Discard/2019/boda.mp4", "tree/Discard/boda copy.mp4", "tree/spare.mp4"])
+    all = left_alone(["Discard/2019/boda.mp4", "Discard/boda copy.mp4", "spare.mp4"])
+    expect standin("status tree") == "{red_is_done}{all}"
+    _ = standin("where tree tree")
+    expect standin("fetch tree tree/boda.mp4 --to Reel")
+      == "Red has 1 change waiting:\n  fetch boda.mp4 -> Reel/boda.mp4 (7 B)\n{all}"
+
+    spare = left_alone(["spare.mp4"])
+    fetched = "Red: fetched boda.mp4 -> Reel/boda.mp4 (7 B)\n"
+    expect standin("sync tree") == "{fetched}Cleared 2 files from Discard.\n{red_is_done}{spare}"
+    expect files_in("tree/Discard").is_empty()
+
+    leave_spares(["tree/Discard/again.mp4"])
+    expect standin("add tree Blue")
+      == "Made 1 stand-in.\n{cleared_one}{red_is_done}Blue has nothing waiting.\n{spare}"
+    expect files_in("tree/Discard").is_empty()
+    expect read_file("tree/spare.mp4") == "\0".repeat(7) and read_file("Red/boda.mp4") == "wedding"
+  })
+}
+
+test "a stand-in that came back too late is cleared" with scenarios {
+  with_one_video(() => {
+    drag("tree/2019/a.mp4", "trash/a.mp4")
+    _ = standin("sync tree")
+    write_file("Red/2019/a.mp4", "final cut")
+    _ = standin("sync tree")
+    drag("trash/a.mp4", "tree/Discard/a.mp4")
+    erase("tree/2019/a.mp4")
+    expect standin("sync tree") == "Made 1 stand-in.\n{cleared_one}{red_is_done}"
+    expect all_in("tree/Discard").is_empty() and videos_on("Red") == ["2019/a.mp4 = final cut"]
+  })
+}
+
+test "a file in Discard is cleared just if it has no real data, however little or late"
+    with scenarios {
+  with_one_video(() => {
+    if each(true, false) { drag("Red", "drawer") }
+    real = "{"\0".repeat(each(0, 65_535, 65_536, 200_000))}!{"\0".repeat(each(0, 70_000))}"
+    write_file("tree/Discard/old/real", real)
+    leave_spares(["tree/Discard/old/spare"], real.size)
+    leave_spares(["tree/Discard/.empty"], 0)
+    leave_spares(["tree/2019/Discard/spare", "tree/Discarded/spare"])
+    listed = left_alone(["2019/Discard/spare", "Discard/old/real", "Discarded/spare"])
+    expect standin("sync tree") == "Cleared 2 files from Discard.\n{red_is_done}{listed}"
+    expect files_in("tree/Discard") == ["old/real"] and read_file("tree/Discard/old/real") == real
+  })
+}
+
+type Hold = locked_folder | unreadable | being_written
+
+test "a leftover that can't be cleared is reported and listed, and the sync goes on"
+    with scenarios {
+  with_one_video(() => {
+    leave_spares(["tree/Discard/a", "tree/Discard/m/stuck", "tree/Discard/z"])
+    drag("tree/2019/a.mp4", "tree/b.mp4")
+    hold = each(Hold.all)
+    main_host().run_function(() => match hold {
+      :locked_folder => file_details.chmod("tree/Discard/m", 0o555)
+      :unreadable => file_details.chmod("tree/Discard/m/stuck", 0)
+      :being_written => {}
+    })
+
+    ran = if hold is :being_written {
+      run_while_writing("tree/Discard/m/stuck", "sync tree")
+    } else {
+      run_command("sync tree")
+    }
+
+    done = "Red: moved 2019/a.mp4 -> b.mp4\nCleared 2 files from Discard.\n"
+    expect ran.exit_code == 1
+    expect ran.stdout == "{done}{red_is_done}{left_alone(["Discard/m/stuck"])}"
+    expect ran.stderr.lines() is [line]
+      and line.starts_with("standin: can't clear Discard/m/stuck: ")
+    expect files_in("tree/Discard") == ["m/stuck"]
+  })
+}
+
+test "watch clears a leftover within seconds, and says so once" with scenarios {
+  with_one_video(() => {
+    watcher = start_command("watch tree")
+    wait(10s)
+    leave_spares(["tree/Discard/spare"])
+    wait(10s)
+    expect all_in("tree/Discard").is_empty()
+    wait(11m)
+    expect watcher.stdout() == "{red_is_done}{cleared_one}"
     watcher.signal(:kill)
   })
 }

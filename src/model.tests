@@ -277,9 +277,17 @@ fn Model.perform(edit self, act: Act) {
     }
     :plug_in(drive) => {
       ran = run_command("sync tree {drive.folder}")
+      leftovers = @strays.count(((path, _)) => is_in_discard(path))
       has_problem = @sync(drive)
       expect ran.exit_code == if has_problem { 1 } else { 0 }
-      expect ran.stdout.ends_with(standin("status tree"))
+      cleared = match leftovers {
+        0 => ""
+        1 => "Cleared 1 file from Discard.\n"
+        else => "Cleared {leftovers} files from Discard.\n"
+      }
+
+      expect ran.stdout.ends_with("{cleared}{standin("status tree")}")
+      expect ran.stdout.contains("Cleared") == (leftovers > 0)
     }
     :ask_for(which, with_its_folder) => {
       path = @stand_in(which) else return
@@ -384,6 +392,7 @@ fn Model.sync(edit self, drive: Drive) -> Bool {
   }
 
   @find_new_stand_ins()
+  @strays.retain(((path, _)) => not is_in_discard(path))
   missed_one or kept_one or held_one_up
 }
 

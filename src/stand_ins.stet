@@ -64,6 +64,15 @@ pub fn is_surely(file: io.File, id: FileId) -> Bool {
     and file_details.metadata_of(file).changed == touched
 }
 
+// Whether all of a file is zeros, even if it never was a stand-in. Its start is always read, since
+// a disk may keep a small file's bytes without counting a block for them.
+pub fn holds_nothing(file: io.File) -> Bool {
+  size = file.size()
+  is_hollow(file, max_bytes: size)
+    and file.read_exact(0, min(piece_bytes, size)) is some(start)
+    and start.all(byte => byte == 0)
+}
+
 // A stand-in usually has no blocks. One that has, from a backup or for its attributes, is read.
 pub fn is_hollow(file: io.File, max_bytes: Size) -> Bool {
   metadata = file_details.metadata_of(file)

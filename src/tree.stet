@@ -1,8 +1,10 @@
 // The combined tree of stand-ins, and the catalog that's kept inside it.
+import codec
 import error
 import file_details
 import io
 import tasks
+import unix { Metadata }
 import ./catalog { Catalog, Entry, FileId }
 import ./listing
 import ./places { Place, Space, discard_folder, state_folder }
@@ -86,7 +88,7 @@ fn Tree.identify_all(self, found: listing.Listing) -> Survey {
   for place in found.others { survey.space.add(place) }
   for file in found.files {
     survey.space.add(file.place)
-    if @recognize(file) is some((id, stand_in)) {
+    if @open_file(file.place) is some(opened) and @recognize(opened, file) is some((id, stand_in)) {
       survey.stand_ins.get_or_insert(id, []).push(stand_in)
     } else {
       survey.strangers.push(file.place)
@@ -96,8 +98,7 @@ fn Tree.identify_all(self, found: listing.Listing) -> Survey {
   survey
 }
 
-fn Tree.recognize(self, file: listing.File) -> (FileId, StandIn)? {
-  opened = try @open_file(file.place)
+fn Tree.recognize(self, opened: io.File, file: listing.File) -> (FileId, StandIn)? {
   ids = stand_ins.identify(opened)
   id = try ids.first_where(each => @catalog.entries.has(each))
   real = @catalog.entries[id].version.content
@@ -133,7 +134,7 @@ pub fn Tree.seems_to_have_stand_in(self, id: FileId, place: Place) -> Bool {
   @open_file(place) is some(file) and stand_ins.identify(file).has(id)
 }
 
-// The only way that a file in the tree is removed.
+// Apart from `clear_file`, the only way that a file in the tree is removed.
 fn Tree.remove_stand_in(self, id: FileId, place: Place) {
   claim never uses files except [files.read, io.Folder.remove]
   claim before io.Folder.remove(_, path, _) {
@@ -246,6 +247,54 @@ pub fn Tree.remove_discarded_copies(self, edit survey: Survey) {
   }
 
   @remove_stand_ins(unwanted)
+}
+
+// Removes a file from Discard if it stands for nothing and holds nothing, and returns whether it
+// did.
+pub fn Tree.clear_file(self, place: Place) -> Bool {
+  require place.is_discarded()
+
+  // The survey is out of date, since the owner may have discarded a stand-in under this name.
+  file = @top.open(place.path())
+  (seen, ids) = (file_details.metadata_of(file), stand_ins.identify(file))
+  if @recognize(file, listing.File { place, metadata: seen }) is not none { return false }
+  if not stand_ins.holds_nothing(file) { return false }
+
+  // It may be a video whose bytes are still to come.
+  if @top.is_open_for_writing(place.path()) == true { fail file.error(:busy) }
+  if @metadata_if_same(place, seen)?.changed != seen.changed { return false }
+
+  // She may still do so in the instant before a removal. So the file first gets a name that nothing
+  // else will take. That's in the same folder, where a stand-in would count even after a crash.
+  folder = @top.subfolder(place.folder)
+  aside = Place { ..place, name: "Being cleared {codec.hex(Random.bytes(8))}" }
+  folder.rename_new(place.name, aside.name, durable: false)
+  {
+    if @metadata_if_same(aside, seen) is not none
+        and @top.is_open_for_writing(aside.path()) != true
+        and stand_ins.identify(file) == ids {
+      folder.remove(aside.name, durable: false)
+      return true
+    }
+  } catch e {
+    folder.rename_new(aside.name, place.name) catch _ {}
+    fail e
+  }
+
+  folder.rename_new(aside.name, place.name)
+  false
+}
+
+pub fn Tree.sync_folders(self, folders: [Text]) { @top.sync_all(folders) }
+
+// Returns none unless the file that was `seen` is at this place, with the same size and date.
+fn Tree.metadata_if_same(self, place: Place, seen: Metadata) -> Metadata? {
+  now = try file_details.metadata_in(@top, place.path())
+  if now.is_same_file(seen) and now.size == seen.size and now.modified == seen.modified {
+    now
+  } else {
+    none
+  }
 }
 
 // Gives each stale stand-in its file's size and date.

@@ -104,3 +104,11 @@ test "a video that has taken a stale stand-in's name keeps its permissions" {
   tree.refresh(survey)
   expect file_details.metadata("tree/a/video", false)?.mode == 0o600
 }
+
+test "a small file's bytes are found even if its disk counts no blocks for them" {
+  io.save("small", "real")
+  file = io.open("small")
+  inline = Metadata { ..file_details.metadata_of(file), blocks: 0 }
+  for _ in 0..2 { FileInfo.stat_of.answer_next(:ok(inline)) }
+  expect stand_ins.is_hollow(file, max_bytes: 4) and not stand_ins.holds_nothing(file)
+}
