@@ -6,23 +6,27 @@ import ./tree { Survey, Tree }
 
 // What's cleared is taken out of `survey` too, so that it isn't listed.
 pub fn clear(tree: Tree, edit survey: Survey, edit report: Report) {
-  var cleared = Set<Place>()
-  for place in survey.strangers.filter(each => each.is_discarded()) {
-    is_cleared = tree.clear_file(place) catch e {
-      report_failure(place.path(), e, edit report)
-      continue
-    }
+  files = survey.strangers.filter(place => {
+    place.is_discarded() and attempt(place, edit report, () => tree.clear_file(place))
+  })
 
-    if is_cleared { cleared.add(place) }
+  // The survey has each folder before those in it.
+  folders = survey.folders.reversed().filter(place => {
+    place.is_discarded() and attempt(place, edit report, () => tree.clear_folder(place))
+  })
+
+  gone = Set.of(files + folders)
+  survey.strangers.retain(place => not gone.has(place))
+  emptier = places.folders_of(gone.keys()).filter(path => not gone.has(Place.of(path)))
+  tree.sync_folders(emptier) catch e { report_failure(places.discard_folder, e, edit report) }
+  if not files.is_empty() { say("Cleared {files.size.with_noun("file")} from Discard.") }
+}
+
+fn attempt(place: Place, edit report: Report, remove: fn() -> Bool fails io.Error) -> Bool {
+  remove() catch e {
+    report_failure(place.path(), e, edit report)
+    false
   }
-
-  survey.strangers.retain(place => not cleared.has(place))
-  if cleared.is_empty() { return }
-  tree.sync_folders(places.folders_of(cleared.keys())) catch e {
-    report_failure(places.discard_folder, e, edit report)
-  }
-
-  say("Cleared {cleared.size.with_noun("file")} from Discard.")
 }
 
 fn report_failure(path: Str, failure: io.Error, edit report: Report) {

@@ -2335,12 +2335,12 @@ test "sync and add clear the leftovers in Discard, and the other commands don't"
     spare = left_alone(["spare.mp4"])
     fetched = "Red: fetched boda.mp4 -> Reel/boda.mp4 (7 B)\n"
     expect standin("sync tree") == "{fetched}Cleared 2 files from Discard.\n{red_is_done}{spare}"
-    expect files_in("tree/Discard").is_empty()
+    expect all_in("tree/Discard").is_empty()
 
     leave_spares(["tree/Discard/again.mp4"])
     expect standin("add tree Blue")
       == "Made 1 stand-in.\n{cleared_one}{red_is_done}Blue has nothing waiting.\n{spare}"
-    expect files_in("tree/Discard").is_empty()
+    expect all_in("tree/Discard").is_empty()
     expect read_file("tree/spare.mp4") == "\0".repeat(7) and read_file("Red/boda.mp4") == "wedding"
   })
 }
@@ -2399,6 +2399,66 @@ test "a leftover that can't be cleared is reported and listed, and the sync goes
     expect ran.stderr.lines() is [line]
       and line.starts_with("standin: can't clear Discard/m/stuck: ")
     expect files_in("tree/Discard") == ["m/stuck"]
+  })
+}
+
+test "empty folders are cleared from Discard, and one with a waiting discard stays" with scenarios {
+  with_one_video(() => {
+    drag("Red", "drawer")
+    make_folders(["tree/2019/old/raw", "tree/Ideas"])
+    drag("tree/2019", "tree/Discard/2019")
+    expect standin("sync tree") == "Red has 1 change waiting:\n  delete 2019/a.mp4 (5 B)\n"
+    power_loss()
+    expect all_in("tree/Discard") == ["2019", "2019/a.mp4"] and all_in("tree").has("Ideas")
+
+    drag("drawer", "Red")
+    expect standin("sync tree") == "Red: deleted 2019/a.mp4 (5 B)\n{red_is_done}"
+    expect all_in("tree/Discard").is_empty() and all_in("tree").has("Ideas")
+  })
+}
+
+test "only a sync clears a folder, and one that it can't is reported" with scenarios {
+  with_one_video(() => {
+    make_folders(["Reel", "tree/Discard/a/b", "tree/Discard/m/empty", "tree/Discard/z"])
+    drag("tree/2019", "tree/Discard/m/2019")
+    drag("Red", "drawer")
+    before = all_in("tree/Discard")
+    for arguments in ["status tree", "where tree tree", "fetch tree tree --cancel"] {
+      _ = standin(arguments)
+    }
+
+    expect all_in("tree/Discard") == before
+    main_host().run_function(() => file_details.chmod("tree/Discard/m", 0o555))
+    expect complaint("sync tree") == "standin: can't clear Discard/m/empty: access is denied\n"
+    expect all_in("tree/Discard") == ["m", "m/2019", "m/2019/a.mp4", "m/empty"]
+  })
+}
+
+test "clearing follows no link, and enters no other disk, drive or tree" with scenarios {
+  with_one_video(() => {
+    places = ["outside", "tree/Discard/a/disk", "tree/Discard/b/drive", "tree/Discard/c/tree"]
+    make_folders(["tree/Discard/a/disk", "tree/Discard/c/tree/.standin", "tree/Discard/d"])
+    main_host().edit_disk(disk => disk.mount("tree/Discard/a/disk"))
+    leave_spares(["tree/Discard/b/drive/.standin-drive"])
+    for place in places {
+      leave_spares(["{place}/spare"])
+      make_folders(["{place}/empty"])
+    }
+
+    main_host().run_function(() => {
+      file_details.make_symlink("/here/outside", "tree/Discard/d/to a folder")
+      file_details.make_symlink("/here/outside/spare", "tree/Discard/d/to a file")
+      file_details.make_pipe("tree/Discard/d/pipe", 0o644)
+    })
+
+    before = all_in("tree/Discard")
+    expect standin("sync tree") == red_is_done
+    expect all_in("tree/Discard") == before
+
+    drag("tree/Discard", "tree/was Discard")
+    main_host().run_function(() => file_details.make_symlink("/here/outside", "tree/Discard"))
+    _ = run_command("sync tree")
+    expect all_in("outside") == ["empty", "spare"]
   })
 }
 

@@ -4,7 +4,8 @@ import random
 import tasks
 import server/scenarios { run_command, write_file }
 import ./salon {
-  drag, duplicate, edit_quietly, erase, make_folders, remove_empty_folders, sizes_in, standin,
+  all_in, drag, duplicate, edit_quietly, erase, make_folders, remove_empty_folders, sizes_in,
+  standin,
 }
 
 pub table Drive | folder: Str {
@@ -288,6 +289,9 @@ fn Model.perform(edit self, act: Act) {
 
       expect ran.stdout.ends_with("{cleared}{standin("status tree")}")
       expect ran.stdout.contains("Cleared") == (leftovers > 0)
+      for path in all_in("tree/Discard") {
+        expect @stand_ins().any(stand_in => overlap(stand_in, "Discard/{path}"))
+      }
     }
     :ask_for(which, with_its_folder) => {
       path = @stand_in(which) else return

@@ -58,6 +58,7 @@ pub data StandIn { place: Place, is_stale: Bool }  // stale: with the wrong size
 pub type Survey {
   pub stand_ins: Map<FileId, List<StandIn>>,
   pub strangers: List<Place>,  // files that aren't stand-ins of this tree
+  pub folders: List<Place>,
   pub space: Space,
 }
 
@@ -83,7 +84,8 @@ pub fn Tree.survey(self) -> Survey {
 }
 
 fn Tree.identify_all(self, found: listing.Listing) -> Survey {
-  var survey = Survey { stand_ins: Map(), strangers: [], space: Space.new() }
+  folders = found.folders.map(folder => Place.of(folder.path))
+  var survey = Survey { stand_ins: Map(), strangers: [], folders, space: Space.new() }
   for folder in found.folders { survey.space.add_folder(folder.path) }
   for place in found.others { survey.space.add(place) }
   for file in found.files {
@@ -283,6 +285,15 @@ pub fn Tree.clear_file(self, place: Place) -> Bool {
 
   folder.rename_new(aside.name, place.name)
   false
+}
+
+// Removes a folder from Discard if it's empty, and returns whether it did.
+pub fn Tree.clear_folder(self, place: Place) -> Bool {
+  require place.is_discarded()
+
+  // Without the look, a folder that has to stay anyway could be refused for its permissions.
+  @top.list_names(place.path()).is_empty()
+    and @top.remove_folder_if_empty(place.path(), durable: false)
 }
 
 pub fn Tree.sync_folders(self, folders: [Text]) { @top.sync_all(folders) }
