@@ -2,6 +2,7 @@
 import file_details
 import io
 import sim
+import tasks
 import unicode
 import unix { Metadata }
 import server/scenarios {
@@ -2460,6 +2461,100 @@ test "clearing follows no link, and enters no other disk, drive or tree" with sc
     _ = run_command("sync tree")
     expect all_in("outside") == ["empty", "spare"]
   })
+}
+
+// Does `meanwhile` at each step of a sync that has Discard/old/x and an empty folder to clear. Then
+// it checks the outcome.
+fn during_clearing(meanwhile: concurrent fn() fails io.Error, check: fn()) {
+  scenarios.run(main, autostart: false, () => {
+    film(["red/a"])
+    _ = standin("add tree red")
+    make_folders(["tree/Discard/old/empty"])
+    leave_spares(["tree/Discard/old/x"], "red/a".size)
+    operation = each(1..=most_operations)
+    was_during = during_sync(operation, meanwhile)
+    if operation == most_operations { expect not was_during }
+    check()
+  })
+}
+
+// Moves a file over whatever has the name.
+fn drag_over(from: Str, to: Str) {
+  make_folders([to.cut_last('/').0])
+  main_host().run_function(() => io.Folder.open_to_edit(".").rename(from, to))
+}
+
+test "a discard that's made during the clearing isn't lost, even under a leftover's name"
+    with scenarios {
+  set_time_limit(120s)
+  path = each("Discard/old/x", "Discard/old/empty/a")
+  during_clearing(
+    () => drag_over("tree/a", "tree/{path}"),
+    () => {
+      expect files_in("red").is_empty() or files_in("tree").has(path)
+      expect standin("sync tree red").ends_with("red has nothing waiting.\n")
+      expect files_in("red").is_empty() and all_in("tree/Discard").is_empty()
+    },
+  )
+}
+
+test "nor is a video that replaces a leftover, or is saved over one" with scenarios {
+  set_time_limit(120s)
+  is_saved_over = each(true, false)
+  during_clearing(
+    () => {
+      if is_saved_over and read_file("tree/Discard/old/x") is not none {
+        _ = tasks.sleep(1s)
+        main_host().run_function(() => io.open_to_write("tree/Discard/old/x").write_at(0, "video"))
+      } else {
+        film(["video"])
+        drag_over("video", "tree/Discard/old/x")
+      }
+    },
+    () => { expect videos_on("tree/Discard") == ["old/x = video"] },
+  )
+}
+
+test "a leftover whose folder is dragged out of Discard during the clearing stays" with scenarios {
+  set_time_limit(120s)
+  during_clearing(
+    () => {
+      if read_file("tree/Discard/old/x") is not none { drag("tree/Discard/old", "tree/old") }
+    },
+    () => {
+      expect files_in("tree") == if all_in("tree").has("old") { ["a", "old/x"] } else { ["a"] }
+    },
+  )
+}
+
+fn check_clearing_despite(cut_short_sync: fn() -> CommandResult) {
+  with_drives(() => {
+    drag("tree/d", "tree/Discard/old/d")
+    film(["tree/Discard/old/real"])
+    leave_spares(["tree/Discard/old/spare", "tree/Discard/other/spare"])
+    make_folders(["tree/Discard/old/empty"])
+    _ = cut_short_sync()
+
+    // A power cut can bring back what the first sync removed and didn't get to make durable.
+    for _ in 0..2 {
+      expect standin("sync tree red").contains("Blue has 1 change waiting:\n  delete d (6 B)\n")
+      power_loss()
+    }
+
+    expect all_in("tree/Discard") == ["old", "old/d", "old/real"]
+    expect read_file("tree/Discard/old/real") == "tree/Discard/old/real"
+  })
+}
+
+test "whatever cuts the clearing short, the next sync finishes it and loses nothing"
+    with scenarios {
+  set_time_limit(120s)
+  check_clearing_despite(() => simulate(() => run_command("sync tree red")))
+}
+
+test "so it does wherever the power is cut during the clearing" with scenarios {
+  set_time_limit(120s)
+  check_clearing_despite(() => sync_until_power_cut(ways: 2))
 }
 
 test "watch clears a leftover within seconds, and says so once" with scenarios {
