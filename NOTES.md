@@ -66,8 +66,13 @@
   in Discard.
 - A leftover in Discard is a file that stands for nothing, and is empty or holds only zeros. Links,
   devices, other mounts, nested drives and trees aren't cleared, and nor are the folders above them.
-- A file in Discard that can't be read isn't cleared, and nor is a leftover that's open for writing,
-  if the system can tell. Each is reported, and still listed.
+- A file in Discard that can't be read isn't cleared, and nor is a leftover or a discarded copy
+  that's open for writing, if the system can tell. Each is reported, and still listed.
+- A discarded hard link to a stand-in that still counts stops the work on the drives, and the making
+  of stand-ins, while it can't be removed. Otherwise it could come to delete a later version.
+- A file is renamed to `Being cleared …`, in its own folder, just before it's cleared, and renamed
+  back if I've just made it a discard or a video. It keeps that name if the sync is cut short then,
+  or its own has been taken. The next sync treats it like any other file.
 - A stand-in or a leftover that takes up space is read in full before it's removed, in case real
   data was written into it. On ext4 a long comment or tag is enough for that, and it takes about a
   second a gigabyte.

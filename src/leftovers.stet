@@ -7,7 +7,7 @@ import ./tree { Survey, Tree }
 // What's cleared is taken out of `survey` too, so that it isn't listed.
 pub fn clear(tree: Tree, edit survey: Survey, edit report: Report) {
   files = survey.strangers.filter(place => {
-    place.is_discarded() and attempt(place, edit report, () => tree.clear_file(place))
+    place.is_discarded() and attempt(place, edit report, () => tree.clear_file(place, survey))
   })
 
   // The survey has each folder before those in it.

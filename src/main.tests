@@ -2527,6 +2527,79 @@ test "a leftover whose folder is dragged out of Discard during the clearing stay
   )
 }
 
+test "a discarded copy that's replaced by its stand-in during a sync, or outlasts it, is a discard"
+    with scenarios {
+  set_time_limit(120s)
+  with_drives(() => {
+    duplicate("tree/d", "tree/Discard/d")
+    operation = each(1..=most_operations)
+    is_erased = each(false, true)
+    was_during = during_sync(operation, () => {
+      if is_erased and read_file("tree/Discard/d") is not none {
+        erase("tree/d")
+      } else {
+        drag_over("tree/d", "tree/Discard/d")
+      }
+    })
+
+    if operation == most_operations { expect not was_during }
+
+    // A copy that loses its name while it's set aside stays, and goes with the video.
+    expect files_in("tree/Discard").filter(name => not name.starts_with("Being cleared")) == ["d"]
+    expect standin("sync tree blue") == "Blue: deleted d (6 B)\n{all_done}"
+    expect all_in("tree/Discard").is_empty()
+  })
+}
+
+test "a discarded copy isn't counted among what's cleared" with scenarios {
+  with_drives(() => {
+    leave_spares(["tree/Discard/old/spare"])
+    duplicate("tree/c", "tree/Discard/old/c")
+    expect standin("sync tree") == "{cleared_one}{all_done}"
+    expect all_in("tree/Discard").is_empty()
+  })
+}
+
+// Starts with a copy of c's stand-in in a folder of Discard that can't be changed.
+fn with_stuck_copy(is_hard_link: Bool, scene: fn()) {
+  with_drives(() => {
+    make_folders(["tree/Discard/old"])
+    if is_hard_link {
+      main_host().run_function(() => file_details.make_hard_link("tree/c", "tree/Discard/old/c"))
+    } else {
+      duplicate("tree/c", "tree/Discard/old/c")
+    }
+
+    main_host().run_function(() => file_details.chmod("tree/Discard/old", 0o555))
+    scene()
+  })
+}
+
+test "a discarded copy that can't be removed is reported once, and the sync goes on"
+    with scenarios {
+  with_stuck_copy(is_hard_link: false, () => {
+    drag("tree/d", "tree/f")
+    film(["red/new"])
+    done = "Blue: moved d -> f\nMade 1 stand-in.\n"
+    expect run_command("sync tree") == CommandResult {
+      exit_code: 1,
+      stdout: "{done}{all_done}{left_alone(["Discard/old/c"])}",
+      stderr: "standin: can't clear Discard/old/c: access is denied\n",
+    }
+  })
+}
+
+test "nor does such a discarded copy come to condemn a later version" with scenarios {
+  with_stuck_copy(is_hard_link: each(false, true), () => {
+    write_file("red/c", "a longer cut")
+    _ = complaint("sync tree")
+    main_host().run_function(() => file_details.chmod("tree/Discard/old", 0o755))
+    erase("tree/c")
+    _ = run_command("sync tree")
+    expect read_file("red/c") == "a longer cut" and all_in("tree/Discard").is_empty()
+  })
+}
+
 fn check_clearing_despite(cut_short_sync: fn() -> CommandResult) {
   with_drives(() => {
     drag("tree/d", "tree/Discard/old/d")

@@ -238,43 +238,57 @@ fn Tree.add_id(self, id: FileId, place: Place, new_id: FileId) {
 // Discarding one copy of a stand-in only gets rid of that copy. It mustn't stay in Discard, where
 // it would condemn the real file once the other copy was deleted.
 pub fn Tree.remove_discarded_copies(self, edit survey: Survey) {
-  var unwanted = List<(FileId, Place)>()
-  for id, edit copies in survey.stand_ins {
+  var unwanted = List<Place>()
+  for _, edit copies in survey.stand_ins {
     if copies.all(each => each.place.is_discarded()) { continue }
     for each in copies {
-      if each.place.is_discarded() { unwanted.push((id, each.place)) }
+      if each.place.is_discarded() { unwanted.push(each.place) }
     }
 
     copies.retain(each => not each.place.is_discarded())
   }
 
-  @remove_stand_ins(unwanted)
+  var removed = List<Place>()
+  for place in unwanted {
+    is_removed = @clear_file(place, survey) catch e {
+      // A hard link can't be passed over, since it would get any new id along with its twin.
+      stuck = file_details.metadata_in(@top, place.path()) else continue
+      if stuck.links > 1 { fail e }
+
+      // It's tried again with the leftovers, and reported then.
+      survey.strangers.push(place)
+      continue
+    }
+
+    if is_removed { removed.push(place) }
+  }
+
+  @sync_folders(places.folders_of(removed))
 }
 
-// Removes a file from Discard if it stands for nothing and holds nothing, and returns whether it
-// did.
-pub fn Tree.clear_file(self, place: Place) -> Bool {
+// Removes a file from Discard if it's spare and holds nothing, and returns whether it did.
+pub fn Tree.clear_file(self, place: Place, survey: Survey) -> Bool {
   require place.is_discarded()
 
   // The survey is out of date, since the owner may have discarded a stand-in under this name.
   file = @top.open(place.path())
-  (seen, ids) = (file_details.metadata_of(file), stand_ins.identify(file))
-  if @recognize(file, listing.File { place, metadata: seen }) is not none { return false }
-  if not stand_ins.holds_nothing(file) { return false }
+  seen = file_details.metadata_of(file)
+  found = listing.File { place, metadata: seen }
+  if not @is_spare(file, found, survey) or not stand_ins.holds_nothing(file) { return false }
 
   // It may be a video whose bytes are still to come.
   if @top.is_open_for_writing(place.path()) == true { fail file.error(:busy) }
   if @metadata_if_same(place, seen)?.changed != seen.changed { return false }
 
-  // She may still do so in the instant before a removal. So the file first gets a name that nothing
-  // else will take. That's in the same folder, where a stand-in would count even after a crash.
+  // The owner may also act in the instant before a removal. So the file gets a name that nothing
+  // else will take, and is judged again. In its own folder, a stand-in counts even after a crash.
   folder = @top.subfolder(place.folder)
   aside = Place { ..place, name: "Being cleared {codec.hex(Random.bytes(8))}" }
   folder.rename_new(place.name, aside.name, durable: false)
   {
-    if @metadata_if_same(aside, seen) is not none
-        and @top.is_open_for_writing(aside.path()) != true
-        and stand_ins.identify(file) == ids {
+    if @top.is_open_for_writing(aside.path()) != true
+        and @is_spare(file, found, survey)
+        and @metadata_if_same(aside, seen) is not none {
       folder.remove(aside.name, durable: false)
       return true
     }
@@ -285,6 +299,13 @@ pub fn Tree.clear_file(self, place: Place) -> Bool {
 
   folder.rename_new(aside.name, place.name)
   false
+}
+
+// Whether a file stands for nothing, or is a copy of a stand-in that's still outside Discard.
+fn Tree.is_spare(self, opened: io.File, file: listing.File, survey: Survey) -> Bool {
+  (id, _) = @recognize(opened, file) else return true
+  kept = survey.places_of(id).first_where(at => not at.is_discarded()) else return false
+  @seems_to_have_stand_in(id, kept)
 }
 
 // Removes a folder from Discard if it's empty, and returns whether it did.
