@@ -122,6 +122,8 @@ pub fn forget(tree_path: Path, name: Str) {
 }
 
 pub fn show_status(tree_path: Path, edit report: Report) {
+  claim never uses files except [files.read, Tree.open]
+
   tree = Tree.open(tree_path)
   report.set_waiting(status.lines(tree.catalog, tree.survey()))
 }
@@ -136,6 +138,9 @@ pub fn locate(tree_path: Path, paths: [cli.File]) {
 
 // Asks for the videos at these paths, or with no folder, withdraws the requests for them.
 pub fn fetch(tree_path: Path, paths: [cli.File], to: Path?, edit report: Report) {
+  claim never uses Tree.clear_file
+  claim never uses Tree.clear_folder
+
   var tree = Tree.open(tree_path)
   survey = tree.survey()
   selected = selection.of(paths, tree_path, survey)
@@ -151,6 +156,7 @@ pub fn fetch(tree_path: Path, paths: [cli.File], to: Path?, edit report: Report)
 // Puts the stand-ins in order, which needs no drive, and lists what's waiting.
 fn finish(edit tree: Tree, edit report: Report) {
   claim has_listed_if_able()
+  claim before Report.set_waiting(_, _) { leftovers.clear returned _ }
 
   var survey = tree.survey()
   fetches.clear_drafts(edit tree, edit report) catch e { report.problem("{e}") }

@@ -268,7 +268,31 @@ pub fn Tree.remove_discarded_copies(self, edit survey: Survey) {
 
 // Removes a file from Discard if it's spare and holds nothing, and returns whether it did.
 pub fn Tree.clear_file(self, place: Place, survey: Survey) -> Bool {
-  require place.is_discarded()
+  proved require place.is_discarded()
+  claim never uses files except [files.read, io.Folder.remove, io.Folder.rename_new]
+  claim before io.Folder.subfolder(_, path) { path == place.folder }
+  claim before stand_ins.holds_nothing(file) {
+    any io.Folder.open(_, path) returned opened {
+      path == place.path() and opened.name == file.name
+    }
+  }
+
+  // No real data is removed, and no waiting discard.
+  claim before io.Folder.remove(_, _, _) {
+    last stand_ins.holds_nothing(file) returned true
+      and last Tree.is_spare(_, file, _, _) returned true
+  }
+
+  // What's removed is the file that was set aside, which has since been judged and looked at again.
+  claim before io.Folder.remove(_, name, _) {
+    io.Folder.rename_new(_, place.name, name) returned _
+      and after io.Folder.rename_new(_, _, _, _, _) returned _ {
+        Tree.is_spare returned true
+          and Tree.metadata_if_same(_, Place { ..place, name }) returned some(_)
+      }
+  }
+
+  claim if succeeds and result { io.Folder.remove returned _ }
 
   // The survey is out of date, since the owner may have discarded a stand-in under this name.
   file = @top.open(place.path())
@@ -303,6 +327,13 @@ pub fn Tree.clear_file(self, place: Place, survey: Survey) -> Bool {
 
 // Whether a file stands for nothing, or is a copy of a stand-in that's still outside Discard.
 fn Tree.is_spare(self, opened: io.File, file: listing.File, survey: Survey) -> Bool {
+  claim if succeeds and result {
+    Tree.recognize returned none
+      or any Tree.seems_to_have_stand_in(_, id, at) returned true {
+        not at.is_discarded() and any stand_ins.identify(_) returned ids { ids.has(id) }
+      }
+  }
+
   (id, _) = @recognize(opened, file) else return true
   kept = survey.places_of(id).first_where(at => not at.is_discarded()) else return false
   @seems_to_have_stand_in(id, kept)
@@ -310,7 +341,9 @@ fn Tree.is_spare(self, opened: io.File, file: listing.File, survey: Survey) -> B
 
 // Removes a folder from Discard if it's empty, and returns whether it did.
 pub fn Tree.clear_folder(self, place: Place) -> Bool {
-  require place.is_discarded()
+  proved require place.is_discarded()
+  claim before io.Folder.remove_folder_if_empty(_, path, _) { path == place.path() }
+  claim never uses files except [files.read, io.Folder.remove_folder_if_empty]
 
   // Without the look, a folder that has to stay anyway could be refused for its permissions.
   @top.list_names(place.path()).is_empty()
@@ -321,6 +354,12 @@ pub fn Tree.sync_folders(self, folders: [Text]) { @top.sync_all(folders) }
 
 // Returns none unless the file that was `seen` is at this place, with the same size and date.
 fn Tree.metadata_if_same(self, place: Place, seen: Metadata) -> Metadata? {
+  claim if succeeds and result is some(now) {
+    (now.device, now.inode, now.size) == (seen.device, seen.inode, seen.size)
+      and now.modified == seen.modified
+      and file_details.metadata_in(_, place.path()) returned some(_)
+  }
+
   now = try file_details.metadata_in(@top, place.path())
   if now.is_same_file(seen) and now.size == seen.size and now.modified == seen.modified {
     now
