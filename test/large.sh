@@ -29,3 +29,10 @@ mkdir reel
 "$PROGRAM" fetch tree tree/e/* --to reel > out
 "$PROGRAM" sync tree > out
 diff -r drive/e reel
+
+# Plain copies of stand-ins are cleared, and so are as many empty folders.
+cp -r tree/a tree/b tree/e tree/Discard/
+(cd tree/Discard && seq "$per_folder" | sed 's|$|/old/raw|' | xargs mkdir -p)
+"$PROGRAM" sync tree > out
+[ "$(head -1 out | tr -d ,)" = "Cleared $((per_folder * 3)) files from Discard." ]
+[ -z "$(ls -A tree/Discard)" ]
