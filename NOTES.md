@@ -68,6 +68,8 @@
   devices, other mounts, nested drives and trees aren't cleared, and nor are the folders above them.
 - A file in Discard that can't be read isn't cleared, and nor is a leftover or a discarded copy
   that's open for writing, if the system can tell. Each is reported, and still listed.
+- A folder in Discard that can't be read stops the sync, as any in the tree does, since it may hold
+  a discard.
 - A discarded hard link to a stand-in that still counts stops the work on the drives, and the making
   of stand-ins, while it can't be removed. Otherwise it could come to delete a later version.
 - A file is renamed to `Being cleared …`, in its own folder, just before it's cleared, and renamed

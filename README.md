@@ -28,7 +28,7 @@ Rearrange `~/Videos-salon` whenever you like. Then, with either drive plugged in
 | Command | What it does |
 |-|-|
 | `add TREE DRIVE [--name NAME]` | Makes stand-ins for a drive, or for a folder on one. It leaves a small `.standin-drive` file there, by which the drive is known. Its changes are later counted in `.standin-drive.revision`. |
-| `sync TREE [DRIVE...]` | Makes the changes on the drives that it finds, or on those that you name, and lists what's waiting. It also takes in files that were added, edited, moved or removed on the drive. |
+| `sync TREE [DRIVE...]` | Makes the changes on the drives that it finds, or on those that you name, and lists what's waiting. It also takes in files that were added, edited, moved or removed on the drive, and clears the leftovers out of `Discard`. |
 | `watch TREE` | Keeps running. It syncs when a drive appears, a few seconds after you rearrange or ask for a video, and every five minutes. |
 | `status TREE` | Lists what's waiting, and changes nothing. |
 | `where TREE PATH...` | Says which drive has the video of each stand-in, and where, with a total for each drive. It changes nothing. A PATH is a stand-in, or a folder in the tree for all those in it. |
@@ -43,6 +43,10 @@ drive that's away isn't a problem, unless you named it.
   file. One that's deleted or sent to the trash just comes back.
 - **A file that has changed is kept,** and its stand-in is put back. Discard it again if you mean it.
   A stand-in that was out of the tree when a sync took in an edit stands for nothing.
+- **Each sync clears the leftovers out of `Discard`,** even with no drive, and so do `add` and
+  `watch`. Those are stand-ins that stand for nothing, spare ones from plain `cp`, and empty
+  folders. It says `Cleared 2 files from Discard.` A real file there stays, and is listed until you
+  remove it.
 - **Files stay on their own drive.** If two drives have the same path, the second stand-in is shown
   as `name (Blue).mp4`. The real file doesn't get that label, apart from a few cases in NOTES.md.
 - **Don't drag stand-ins onto a drive yourself.** They hold nothing, and your file manager would
@@ -118,23 +122,31 @@ Each item ends with where its proof stops.
   a deletion is refused because the file has changed, the discarded stand-in leaves the catalog.
   That just the stand-ins in the tree get the new id, that no other step records a version, and that
   the catalog is then saved, are only tested.
+- **Clearing.** Only a place below `Discard` is ever chosen for clearing, and never by `status`,
+  `where` or `fetch`. A sync tries to clear before it makes the list. A file is cleared only if it
+  passed a check for real data, and either wasn't known as a stand-in or had a twin that was seen
+  outside `Discard`. It's first renamed, and is then judged again and looked for under its new name.
+  A folder is removed only by a call that needs it to be empty. The check for real data, knowing a
+  stand-in, that the renamed file is the one that was checked, that all leftovers go, and the count,
+  are only tested.
 - **Fetching.** A file isn't deleted while it has a request, and a sync tries its fetches before it
-  deletes or moves. Fetching crosses off a request only after a draft was synced and then given that
-  name, or a file there was accepted and synced, and the name's folder was synced too. A draft gets
-  the name only if it passed a check for changes after it was written, and none is begun until the
-  catalog has been saved with its name. A new request never lands on another's name, or on one of
-  its folders'. That the bytes are the video's, that the check notices a change, that the folders
-  further up are synced, that drafts are cleared, and that a request follows its video and keeps out
-  of the tree and the drives, are only tested. So is all of `where`, and what a PATH stands for.
+  deletes or moves. No copy is begun of a video that the system has just said is open for writing.
+  Fetching crosses off a request only after a draft was synced and then given that name, or a file
+  there was accepted and synced, and the name's folder was synced too. A draft gets the name only if
+  it passed a check for changes after it was written, and none is begun until the catalog has been
+  saved with its name. A new request never lands on another's name, or on one of its folders'. That
+  the bytes are the video's, that the check notices a change, that the folders further up are
+  synced, that drafts are cleared, and that a request follows its video and keeps out of the tree
+  and the drives, are only tested. So is all of `where`, and what a PATH stands for.
 - **Copies.** A sync doesn't list a drive's files until it has checked the drive. That fails if it's
   behind in its revision, or if its disk says that its marker was created after the recorded one, or
   over two seconds before. A time that was only rounded down, as disks do, isn't taken for a copy's.
   Reading those times, and telling a copy on a disk that doesn't keep them, are only tested.
 - **Not overwriting.** The only files that are ever saved over are the program's catalog and a
   drive's revision. The compiler checks that it has no other call that copies a file or replaces
-  one, and that only the nine functions that are named in src/main.stet can remove a file or write
-  to one. Apart from the deletion above, they only make and clear drafts in `.standin`, and do these
-  things:
+  one, and that only the ten functions that are named in src/main.stet can remove a file or write to
+  one. Apart from the deleting and clearing above, they only make and clear drafts in `.standin`,
+  and do these things:
   - Write a fetch's draft, which is a new file, or remove one. That what's removed has a draft's
     name is checked on every call.
   - Remove a stand-in, after a check that it is one, or resize it, after the same check of the
@@ -169,11 +181,14 @@ That a new stand-in isn't placed in `Discard` is checked on every call.
 - Generated days of work, against a plain model that also predicts what's listed as waiting. They
   move stand-ins and folders, copy, erase, trash and restore stand-ins, make names clash, and add,
   edit, move and erase files on the drives. They also ask for videos, and cancel that.
-- Kills, power cuts and disk errors during an add, moves, discards, fetches and the taking in of
-  edits, on a simulated disk. Moves are also tried on one that's full, ignores case, or has no
+- Kills, power cuts and disk errors during an add, moves, discards, fetches, clearing and the taking
+  in of edits, on a simulated disk. Moves are also tried on one that's full, ignores case, or has no
   links.
 - Each thing that holds up a fetch. At each step of one: pulling the drive out, editing the video,
   taking its name, moving its folder, and taking back its discard.
+- Real data, links, other disks and things that can't be removed, in `Discard`. At each step of the
+  clearing: discarding a stand-in under a leftover's name or into an empty folder, erasing a
+  discarded copy's twin, putting a video in a leftover's place, and dragging its folder out.
 - A backup that turns up in place of its drive, in each way that a drive is found. An image of a
   disk, and one drive copied over another.
 - A folder in a move's way, with each kind of thing in it, at several depths.
@@ -181,10 +196,13 @@ That a new stand-in isn't placed in `Discard` is checked on every call.
   stand-in, putting a video in its place, and editing or moving the real file.
 - The built program on a real file system. A drive of 200,000 files took 9 s to add and 21 s to
   rearrange completely, on a fast disk. A sync fetched 20,000 of them in 13 s, and a video of 28 GB
-  with 13 MB of memory.
+  with 13 MB of memory. One cleared 150,000 leftovers in 9 s.
 
 Real USB drives, exFAT and NTFS haven't been tried, and a drive that's pulled out is simulated by an
 empty folder. A change in the instant between the last check of a file or a stand-in and its removal
 or resizing would be missed. So would an edit in the instant of a file's rename, if it kept the size
 and date, and a file that arrives in the instant before a move or a fetch to its place, on a disk
 that has no links and can't check and rename in one step, as with exFAT under FUSE.
+
+Clearing guards against that first instant by its rename. But a leftover or an empty folder that
+leaves `Discard` with the folder above it, in the instant of its removal, still goes.
