@@ -108,71 +108,79 @@ and then `adopt` it. Don't skip `forget`, or Red's videos will each seem to be o
 
 ## What's proved
 
-Each item ends with where its proof stops.
+Each item ends with where its proof stops. These gaps apply to all of them:
 
-- **Deleting.** A file is deleted only from its own drive, only if every stand-in that was found for
-  it is in `Discard`, and only after one was checked to be there still. The latest look at the file
-  must have shown the recorded size, date and sample, and no later ctime. After all that reading,
-  the stand-in and the file's size and times are checked once more. Finding stand-ins and reading a
-  file's version are only tested.
-- **Keeping a changed file.** Taking in a drive's changes never gives a file's id another version,
-  so a stand-in in the trash can't come to stand for one. A file's stand-ins are given a new id only
-  if one was seen outside `Discard` after the file was read. The ctime that a move sets is recorded
-  only on that condition too, and only if the file's size and times were as recorded just before. If
-  a deletion is refused because the file has changed, the discarded stand-in leaves the catalog.
-  That just the stand-ins in the tree get the new id, that no other step records a version, and that
-  the catalog is then saved, are only tested.
-- **Clearing.** Only a place below `Discard` is ever chosen for clearing, and never by `status`,
-  `where` or `fetch`. A sync tries to clear before it makes the list. A file is cleared only if it
-  passed a check for real data, and either wasn't known as a stand-in or had a twin that was seen
-  outside `Discard`. It's first renamed, and is then judged again and looked for under its new name.
-  A folder is removed only by a call that needs it to be empty. The check for real data, knowing a
-  stand-in, that the renamed file is the one that was checked, that all leftovers go, and the count,
-  are only tested.
+- **A video is known by its path, size, times and sample.** The sample is 64 KiB each from its
+  start, middle and end. Nothing proves that a file which matches is the same video. REVIEWS.md has
+  cases where a twin or a backup is taken for it, and is deleted, moved or fetched in its place.
+- **Where a rule says that something is checked, the proof is that the check is made and obeyed.**
+  That it gives the right answer is only tested. That goes for finding and knowing stand-ins,
+  looking for real data, reading a video's sample, telling a change by size and times alone, and
+  seeing that a drive is still there or that a file is open for writing.
+- **The proofs mostly say what never happens.** That a sync gets its work done is only tested, and
+  so is splitting a path into its folders.
+
+Below, the *catalog* is the program's record of your files, *flushed* means safely on the disk, and
+*ctime* is the time that the system notes whenever a file is touched, even by a rename.
+
+- **Deleting.** A file is deleted only from its own drive, and only if every stand-in that was found
+  for it is in `Discard`. The file at its path must have the recorded size, date and sample, and no
+  later ctime. The stand-in, and the file's size and times, are checked again just before it goes.
+- **Keeping a changed file.** Each stand-in carries a number, and taking in an edit never makes an
+  old number mean the new version. The stand-ins are renumbered only if one was seen outside
+  `Discard` after the file was read. A sync's own move is excused as no change only on that same
+  condition, and only if the file was checked just before it. If a deletion is refused because the
+  file has changed, the discarded stand-in stops counting, unless the sync fails there. That
+  stand-ins in the trash aren't renumbered, that no other step records a new version, and that the
+  catalog is then saved, are only tested.
+- **Clearing.** Only places inside `Discard` are chosen for clearing, and never by `status`, `where`
+  or `fetch`. A sync tries to clear before it lists what's waiting. A file is cleared only if a
+  check found no real data in it, and it either stands for nothing or is a copy of a stand-in that
+  was seen outside `Discard`. It's renamed first, and checked again under that name for having
+  become a discard. A folder is removed only if it's empty. That the renamed file is the one that
+  was checked, and the count of cleared files, are only tested.
 - **Fetching.** A file isn't deleted while it has a request, and a sync tries its fetches before it
-  deletes or moves. No copy is begun of a video that the system has just said is open for writing.
-  Fetching crosses off a request only after a draft was synced and then given that name, or a file
-  there was accepted and synced, and the name's folder was synced too. A draft gets the name only if
-  it passed a check for changes after it was written, and none is begun until the catalog has been
-  saved with its name. A new request never lands on another's name, or on one of its folders'. That
-  the bytes are the video's, that the check notices a change, that the folders further up are
-  synced, that drafts are cleared, and that a request follows its video and keeps out of the tree
-  and the drives, are only tested. So is all of `where`, and what a PATH stands for.
-- **Copies.** A sync doesn't list a drive's files until it has checked the drive. That fails if it's
-  behind in its revision, or if its disk says that its marker was created after the recorded one, or
-  over two seconds before. A time that was only rounded down, as disks do, isn't taken for a copy's.
-  Reading those times, and telling a copy on a disk that doesn't keep them, are only tested.
-- **Not overwriting.** The only files that are ever saved over are the program's catalog and a
-  drive's revision. The compiler checks that it has no other call that copies a file or replaces
-  one, and that only the ten functions that are named in src/main.stet can remove a file or write to
-  one. Apart from the deleting and clearing above, they only make and clear drafts in `.standin`,
-  and do these things:
-  - Write a fetch's draft, which is a new file, or remove one. That what's removed has a draft's
+  deletes or moves. No copy is begun of a video that was just found open for writing. A copy is made
+  under a hidden name, which is first saved in the catalog. It gets its real name only after it's
+  flushed and the video has been checked for changes. A request counts as met only once that copy,
+  or a file that was accepted in its place, is flushed along with its folder. A new request never
+  lands on another's name, or on the name of one of its folders. That the bytes are the video's,
+  that the folders further up are flushed, that half-made copies are removed, and that a request
+  follows its video and keeps out of the tree and the drives, are only tested. So is all of `where`,
+  and what a PATH stands for.
+- **Copies of a drive.** A sync doesn't look through a drive's files until it has checked that it
+  isn't a copy. It's refused if its count of changes is behind the catalog's, or if its disk says
+  that `.standin-drive` was created after the recorded time, or over two seconds before it. A time
+  that was only rounded down, as disks do, isn't taken for a copy's. Reading and recording those
+  times, keeping the count, and telling a copy on a disk that has no such times, are only tested.
+- **Not overwriting.** The only files that are ever saved over are the catalog and a drive's
+  `.standin-drive.revision`. Only the ten functions that are named in src/main.stet can remove a
+  file or write into one. Apart from the deleting and clearing above, they do just these things:
+  - Make new stand-ins, and remove unfinished ones from `.standin`.
+  - Write a fetch's hidden copy, which is a new file, or remove one. That what's removed has such a
     name is checked on every call.
-  - Remove a stand-in, after a check that it is one, or resize it, after the same check of the
-    opened file. That check, which looks for real data in it, is only tested.
-  - Set a stand-in's attribute and mode, after a quicker check of the opened file.
-  - Drop the new name of a rename that the catalog says is under way, and only if the same file was
-    just seen under its old name too. That's what a crash in a rename can leave.
-- **The final result.** What's asked of a file with one stand-in depends only on where that is now.
-  Left in or returned to its place, it asks for nothing. Moved elsewhere outside `Discard`, it gives
-  the file that same path, unless it had been given a drive's label. A sync plans just that one move
-  for each file, unless its folder can't be read. Each move is either ready or held up, and none is
-  held up if all of them fit. One that's ready has a place that no other file keeps or is going to.
-  Splitting a path into its folders, listing what stays on the drive and carrying out the plan are
-  only tested.
-- **Files moved on the drive.** A missing file is taken to have been moved only if just one new file
-  has its size, date and sample, and no other missing file had them. That such a file is always
-  followed is only tested.
-- **Interruptions.** No round of renames starts until the catalog has been saved. No file is given
-  up for lost, no rename is recorded and no deletion is crossed off without a check that the drive
-  is still there. Stand-ins get new ids only after the catalog's folder has been synced, and the
-  tree is synced before the work goes on. That check, what the catalog says at those points, and
-  that the next sync finishes the work, are only tested.
-- **The list.** Each file of each drive has a line, unless it's known to be where it belongs and is
-  to be kept there, and so does each request. A discarded file's line begins with "delete". Whatever
-  else fails, a sync makes the list unless the tree can't be read. The rest of the wording, and the
-  printing, are only tested.
+  - Remove a stand-in, or change its size, date, number or permissions, after a check that it is
+    one.
+  - Remove the second name that a crash in a move can leave. That's only for a move that the catalog
+    says is under way, and only if the same file was just seen under both names.
+- **The final result.** What's asked of a file with one stand-in depends only on where that is now,
+  and on its recorded place. Left in that place or returned to it, it asks for nothing. Moved
+  elsewhere outside `Discard`, it asks for that same path on the drive, apart from a drive's label.
+  A sync plans just that one move for each file whose folder it can read. No move goes ahead to a
+  place that another file keeps or is going to, and none is held up if all of them fit. Recording a
+  stand-in's place, working out what stays on the drive, that one move doesn't hold up unrelated
+  ones, and making the moves, are only tested.
+- **Files moved on the drive.** A file that's missing *or changed* is taken to have been moved only
+  if just one new or changed file has the size, date and sample that it had, and no other missing or
+  changed file had them. Telling which files those are is only tested.
+- **Interruptions.** No moves start until the catalog has been saved. No file is given up for lost,
+  and no move or deletion is recorded as done, without a check that the drive is still there. The
+  catalog's folder is flushed before stand-ins are renumbered, and the tree is flushed afterward.
+  What the catalog says at those points, and that the next sync finishes the work, are only tested.
+- **The list.** Each request has a line, and so does each file, unless it's known to be where it
+  belongs and is to be kept there. A discarded file's line begins with "delete". Whatever else
+  fails, a sync makes the list, unless the catalog or some part of the tree can't be read, or the
+  tree keeps changing. The rest of the wording, and the printing, are only tested.
 
 That a new stand-in isn't placed in `Discard` is checked on every call.
 
