@@ -2643,6 +2643,44 @@ test "watch clears a leftover within seconds, and says so once" with scenarios {
   })
 }
 
+// Starts with one video in Old and its twin in Boda, which has been discarded.
+fn with_discarded_twin(scene: fn()) {
+  scenarios.run(main, autostart: false, () => {
+    write_file("Red/Old/a.mp4", "wedding")
+    make_folders(["Red/Boda", "Reel"])
+    wait(1s)
+    duplicate("Red/Old/a.mp4", "Red/Boda/a.mp4")
+    _ = standin("add tree Red")
+    drag("tree/Boda", "tree/Discard/Boda")
+    scene()
+  })
+}
+
+test "a video that takes its discarded twin's place is kept until it's discarded itself"
+    with scenarios {
+  with_discarded_twin(() => {
+    is_erased = each(true, false)
+    if is_erased { erase("Red/Boda") } else { drag("Red/Boda", "Red/Bad") }
+    drag("Red/Old", "Red/Boda")
+    expect complaint("sync tree").contains("kept Boda/a.mp4")
+    others: List<Text> = if is_erased { [] } else { ["Bad/a.mp4"] }
+    expect files_in("Red") == others + ["Boda/a.mp4"] and files_in("tree") == files_in("Red")
+    expect read_file("Red/Boda/a.mp4") == "wedding"
+    expect standin("sync tree") == red_is_done
+
+    drag("tree/Boda", "tree/Discard/Boda")
+    expect standin("sync tree") == "Red: deleted Boda/a.mp4 (7 B)\n{red_is_done}"
+    expect files_in("Red") == others
+  })
+}
+
+test "a discarded twin is deleted if the other is left alone" with scenarios {
+  with_discarded_twin(() => {
+    expect standin("sync tree") == "Red: deleted Boda/a.mp4 (7 B)\n{red_is_done}"
+    expect videos_on("Red") == ["Old/a.mp4 = wedding"]
+  })
+}
+
 fn follow_model(acts: [Act]) {
   scenarios.run(main, autostart: false, () => {
     var model = Model.start()
