@@ -1,6 +1,7 @@
 // These tests run the real main on a simulated machine.
 import file_details
 import io
+import random
 import sim
 import tasks
 import unicode
@@ -2678,6 +2679,166 @@ test "a discarded twin is deleted if the other is left alone" with scenarios {
   with_discarded_twin(() => {
     expect standin("sync tree") == "Red: deleted Boda/a.mp4 (7 B)\n{red_is_done}"
     expect videos_on("Red") == ["Old/a.mp4 = wedding"]
+  })
+}
+
+// Starts with a video in each of these folders of red. They're twins, made a second apart, and
+// `scene` is given their inodes, which tell them apart.
+fn with_twins(folders: [Str], size: Size, scene: fn([Int])) {
+  scenarios.run(main, autostart: false, () => {
+    write_file("original", "x".repeat(size))
+    make_folders(["Reel"])
+    for folder in folders {
+      wait(1s)
+      make_folders(["red/{folder}"])
+      duplicate("original", "red/{folder}/a")
+    }
+
+    _ = standin("add tree red")
+    scene(folders.map(folder => metadata_at("red/{folder}/a").inode))
+  })
+}
+
+fn inodes_on_red() -> List<Int> {
+  red: Path = "red"
+  files_in(red).map(path => metadata_at(red.inside(path) else panic("it's a plain path")).inode)
+}
+
+test "whatever is done to twins, only the discarded one goes, and only if none has changed"
+    with scenarios {
+  set_time_limit(120s)
+  run_as_written()
+  names = ["p", "q", "r", "spare"]
+  with_twins(names[..3], 1, inodes => {
+    var rng = random.new(each(0..400))
+    discarded = rng.below(3)
+    drag("tree/{names[discarded]}", "tree/Discard/old")
+
+    // Which twin each folder has.
+    var held: List<Int?> = [0, 1, 2, none], was_touched = false
+    for _ in 0..rng.below(7) {
+      wait(1s)
+      from = rng.below(4)
+      to = held.find(none) else panic("there's a spare name")
+      if held[from] is none { continue }
+      match rng.below(8) {
+        0 => {
+          erase("red/{names[from]}")
+          held[from] = none
+        }
+        1 => {
+          edit_quietly("red/{names[from]}/a", "x")
+          was_touched = true
+        }
+        else => {
+          drag("red/{names[from]}", "red/{names[to]}")
+          held.swap(from, to)
+        }
+      }
+    }
+
+    var wanted = held.filter_map(twin => inodes[try twin])
+    if held == [0, 1, 2, none] and not was_touched { _ = wanted.remove(discarded) }
+    _ = run_command("sync tree")
+    expect standin("sync tree") == "red has nothing waiting.\n"
+    expect inodes_on_red() == wanted and files_in("tree") == files_in("red")
+  })
+}
+
+fn put_in_place_of(erased: Str, renamed: Str) {
+  erase("red/{erased}")
+  drag("red/{renamed}", "red/{erased}")
+}
+
+test "wherever the power is cut, no video is deleted in place of its twin" with scenarios {
+  set_time_limit(120s)
+  with_twins(["old", "boda"], 1, inodes => {
+    // A fetch has the catalog saved before the deletion's turn.
+    if each(true, false) { _ = standin("fetch tree tree/boda --to Reel") }
+    drag("tree/boda", "tree/Discard/boda")
+    put_in_place_of("boda", "old")
+    _ = sync_until_power_cut(ways: 2)
+    _ = run_command("sync tree")
+    expect standin("sync tree") == "red has nothing waiting.\n"
+    expect inodes_on_red() == [inodes[0]] and files_in("tree") == ["boda/a"]
+  })
+}
+
+test "nor is one that takes its twin's place during a sync" with scenarios {
+  set_time_limit(120s)
+  kept = each("a", "z")  // It's listed before the others, or after them.
+  with_twins([kept, "m", "n"], 200_000, inodes => {
+    if each(true, false) { _ = standin("fetch tree tree/m --to Reel") }
+    for folder in ["m", "n"] { drag("tree/{folder}", "tree/Discard/{folder}") }
+    operation = each(1..=most_operations)
+
+    // It's in time until the last of the discarded videos has been read.
+    samples_before = reads_at(last_sample)
+    was_during = during_sync(operation, () => {
+      if reads_at(last_sample) < samples_before + 2 { put_in_place_of("n", kept) }
+    })
+
+    if operation == most_operations { expect not was_during }
+    _ = run_command("sync tree")
+    expect standin("sync tree") == "red has nothing waiting.\n"
+    expect inodes_on_red().has(inodes[0])
+  })
+}
+
+type Veil = twin_was_in_locked_folder | discard_is_in_locked_folder | trashed | stuck_stand_in
+
+test "nor is a twin whose exchange a sync couldn't see or deal with at first" with scenarios {
+  with_twins(["old", "boda"], 1, inodes => {
+    veil = each(Veil.all)
+    if veil is :twin_was_in_locked_folder | :discard_is_in_locked_folder {
+      drag("tree/boda", "tree/Discard/boda")
+    }
+
+    if veil is :trashed | :stuck_stand_in { duplicate("tree/boda/a", "trashed") }
+    put_in_place_of("boda", "old")
+    match veil {
+      :twin_was_in_locked_folder => put_in_folder(:locked_folder, "red/old")
+      :discard_is_in_locked_folder =>
+        main_host().run_function(() => file_details.chmod("red/boda", 0))
+      :trashed => {}
+      :stuck_stand_in => FileControl.set_attribute.answer_next(:failed(:denied))
+    }
+
+    _ = run_command("sync tree")
+    main_host().run_function(() => {
+      file_details.chmod("red/boda", 0o755)
+      io.remove("red/old")
+    })
+
+    if veil is :trashed | :stuck_stand_in {
+      erase("tree/boda")
+      drag("trashed", "tree/Discard/a")
+    }
+
+    _ = run_command("sync tree")
+    expect standin("sync tree") == "red has nothing waiting.\n"
+    expect inodes_on_red() == [inodes[0]] and files_in("tree") == ["boda/a"]
+  })
+}
+
+test "a twin that a sync moved, or that was discarded too, saves nothing" with scenarios {
+  with_twins(["old", "boda"], 1, _ => {
+    if each(true, false) {
+      // A rename sets the ctime of each of a file's names.
+      main_host().run_function(() => file_details.make_hard_link("red/old/a", "red/old/link"))
+      _ = standin("sync tree")
+    }
+
+    drag("tree/old/a", "tree/moved")
+    _ = standin("sync tree")
+    if each(true, false) {
+      drag("tree/moved", "tree/Discard/moved")
+      drag("red/moved", "off the drive")
+      if files_in("red").has("old/link") { drag("tree/old", "tree/Discard/old") }
+    }
+
+    drag("tree/boda", "tree/Discard/boda")
+    expect run_command("sync tree").stdout.contains("red: deleted boda/a (1 B)\n")
   })
 }
 
