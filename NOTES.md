@@ -1,12 +1,7 @@
 # Notes
 
 ## Open questions about the spec
-- **Should a sync clear a real file out of Discard?** It doesn't. You asked for all that's listed
-  there as standing for nothing to go, but that list also has real files, such as a video that was
-  dropped in Discard or saved over a stand-in. It may be the only copy, and SPEC.md and rule 1 let a
-  video be deleted only by way of its stand-in. So a file with any real data stays, and is still
-  listed, with exit 0. That includes small ones, such as a file manager's `.directory`, and the
-  folders that they're in. Delete those yourself.
+None.
 
 ## Rules that must always hold
 1. A video is deleted only if I put its stand-in in Discard, and it's still there.
@@ -24,6 +19,8 @@
 9. A video that I asked for is never deleted before its whole copy is safely on disk.
 10. Clearing never loses a discard that's still waiting, even one that I make while it's going on.
 11. Nothing outside Discard is cleared, and Discard itself stays.
+12. A video that I didn't discard is never deleted in place of its twin, even after a sync that was
+    cut short.
 
 ## Other rules
 - "Changed" means since the file's drive was last seen before the discard.
@@ -34,6 +31,11 @@
   missed.
 - A discarded file that has been moved on its drive counts as changed. One that's open for writing
   waits, if the system can tell.
+- Twins are files on one drive with the same size, date and sample. A file counts as changed if a
+  twin that isn't discarded has changed or left its place, and that goes for its stand-ins in the
+  trash too. A sync's own moves don't count, but one that was cut short may save a discard once.
+- A deletion waits while a twin that isn't discarded can't be read, or if one changes during the
+  sync. That's reported.
 - A stand-in that's out of the tree when a sync takes in a change stands for nothing from then on.
   Those in the tree still count, with their waiting moves, and so does a hard link to one. Without a
   change, one that comes back counts, even if another was made.
@@ -63,7 +65,8 @@
 - A copy of a stand-in doesn't copy the video. The one that's still in its place counts. If none is
   and several are outside Discard, the move waits. Discarding a copy removes only that copy.
 - Real files in the tree, including stand-ins that were saved over, are listed and left alone, even
-  in Discard.
+  in Discard, with exit 0. That includes small ones, such as a file manager's `.directory`, and the
+  folders that they're in.
 - A leftover in Discard is a file that stands for nothing, and is empty or holds only zeros. Links,
   devices, other mounts, nested drives and trees aren't cleared, and nor are the folders above them.
 - A file in Discard that can't be read isn't cleared, and nor is a leftover or a discarded copy

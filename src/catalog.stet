@@ -17,10 +17,11 @@ pub data Entry {
   home: Place,
   shown: Place,
   version: Version,
-  is_parked: Bool = false,    // It has left `home` to make way for another file.
-  under_way: Step? = none,    // a rename that may or may not have been made
-  parked_as: FileId? = none,  // the id that it had when it was parked, if it has a new one
-  request: Landing? = none,   // where the owner has asked for a copy of it
+  is_parked: Bool = false,         // It has left `home` to make way for another file.
+  under_way: Step? = none,         // a rename that may or may not have been made
+  parked_as: FileId? = none,       // the id that it had when it was parked, if it has a new one
+  request: Landing? = none,        // where the owner has asked for a copy of it
+  twin_has_changed: Bool = false,  // Then it counts as changed too, until it has a new id.
 }
 
 // `folder` is the full path of the FOLDER that the owner named, and `place` is below that.
@@ -53,7 +54,7 @@ pub fn Entry.renewed(self, id: FileId, version: Version) -> Entry {
   claim every new_id: FileId { result.place(new_id) == @place(id) }
 
   parked_as = if @is_parked { some(@parked_as else id) } else { none }
-  Entry { ..self, shown: @home, version, parked_as }
+  Entry { ..self, shown: @home, version, parked_as, twin_has_changed: false }
 }
 
 // The entry for this file once it has been moved on its drive. Only its request goes with it.

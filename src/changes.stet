@@ -8,11 +8,16 @@ import ./places { Place }
 import ./report { Report, say }
 import ./rules
 import ./tree { Survey, Tree }
+import ./twins
 import ./versions { Content, Version }
 
 type Change = gone | edited(Version) | moved(Place, Version)
 
-pub type Changes { known: Map<FileId, Change>, new_files: Map<Place, Version> }
+pub type Changes {
+  known: Map<FileId, Change>,
+  new_files: Map<Place, Version>,
+  by_owner: List<FileId> = [],  // the files that changed or left, other than by a sync's own move
+}
 
 pub fn find(catalog: Catalog, drive: Mounted, found: Listing, edit report: Report) -> Changes {
   // No file is given up for lost until the drive has been listed again, after all the reading.
@@ -66,7 +71,28 @@ pub fn find(catalog: Catalog, drive: Mounted, found: Listing, edit report: Repor
   }
 
   check_none_was_seen_twice(catalog, drive, Set.of(lost), unexpected)
-  pair_up(catalog, lost, unexpected)
+  excused = as_recorded_by_a_link(catalog, expected, found)
+  Changes { ..pair_up(catalog, lost, unexpected), by_owner: lost.filter(id => not excused.has(id)) }
+}
+
+// The files that are as recorded under one of their hard links. A sync's own move sets the ctime of
+// all of a file's names, and records it for just one.
+fn as_recorded_by_a_link(
+  catalog: Catalog,
+  expected: Map<Place, FileId>,
+  found: Listing,
+) -> Set<FileId> {
+  var links = Map<(Int, Content), List<FileId>>(), as_recorded = Set<(Int, Content)>()
+  for file in found.files {
+    if file.metadata.links == 1 { continue }
+    id = expected.get(file.place) else continue
+    version = catalog.entries[id].version
+    key = (file.metadata.inode, version.content)
+    links.get_or_insert(key, []).push(id)
+    if version.still_describes(file.metadata) { as_recorded.add(key) }
+  }
+
+  Set.of(as_recorded.keys().flat_map(key => links[key]))
 }
 
 fn being_moved() -> error.Error {
@@ -200,10 +226,19 @@ pub fn record(
     if tree.catalog.entries.get(id) is some(entry) { entry.version == before.version }
   }
 
+  // The marks are saved along with the changes, so no later sync can miss them.
+  twins.mark(edit tree.catalog, drive, changes.by_owner, survey)
+  var known = copy changes.known
+  for id, entry in tree.catalog.entries {
+    if entry.drive == drive and entry.twin_has_changed and not known.has(id) {
+      known[id] = :edited(entry.version)
+    }
+  }
+
   name = tree.catalog.drive(drive).name
   var retired = List<FileId>(), edits = Map<FileId, Version>()
   var new_files = changes.new_files.map((home, version) => Entry(drive, home, version))
-  for id, change in changes.known {
+  for id, change in known {
     invariant every other, before in old tree.catalog.entries {
       tree.catalog.entries.get(other) is some(entry) and entry.version == before.version
     }
@@ -221,7 +256,7 @@ pub fn record(
 
         retired.push(id)
       }
-      // The old version stays, and so stops the deletion.
+      // The old version or the mark stays, and so stops the deletion.
       (:edited(_), :discard) => {}
       (:edited(version), :stay | :move(_) | :unclear) => edits[id] = version
       // The stand-in may yet come back from the trash, and mustn't count against this version.
@@ -234,7 +269,8 @@ pub fn record(
       (:moved(home, version), :move(_) | :unclear) => {
         if not version.is_unchanged_since(entry.version) { edits[id] = version }
         shown = rules.shown_after_move(entry, home)
-        entry = Entry { ..entry.found_at(home, entry.version), shown }
+        twin_has_changed = entry.twin_has_changed
+        entry = Entry { ..entry.found_at(home, entry.version), shown, twin_has_changed }
       }
       (:moved(home, version), :stay | :no_stand_in) => {
         say("{name}: found {path} at {home.path()}")

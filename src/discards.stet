@@ -7,14 +7,22 @@ import ./places { Place }
 import ./report { Report, say }
 import ./rules
 import ./tree { Survey, Tree }
+import ./twins { KeptTwins }
 import ./versions { Version }
 
-pub type Outcome = deleted | not_discarded | being_written | awaits_fetch | changed(Version)
+pub type Outcome =
+  | deleted
+  | not_discarded
+  | being_written
+  | awaits_fetch
+  | twin_in_doubt
+  | changed(Version)
 
 spec fn is_before_last_look() -> Bool {
   Tree.seems_to_have_stand_in never called
     and Mounted.is_being_written never called
     and Mounted.metadata_at never called
+    and KeptTwins.are_at_rest never called
 }
 
 // The only way that a real file is deleted. A long sync leaves time for a change of heart, so it
@@ -25,6 +33,7 @@ pub fn delete_if_allowed(
   id: FileId,
   entry: Entry,
   stand_ins: [Place],
+  edit twins: KeptTwins,
 ) -> Outcome {
   // The owner has discarded it, and has kept no copy of its stand-in.
   claim before Mounted.delete(_, _) {
@@ -42,6 +51,11 @@ pub fn delete_if_allowed(
       and last Mounted.version_of(_, place) returned now
       and now.content == entry.version.content
       and now.touched <= entry.version.touched
+  }
+
+  // It isn't a twin that has come to be in that file's place.
+  claim before Mounted.delete(_, _) {
+    not entry.twin_has_changed and last KeptTwins.are_at_rest(_, _, _, id) returned true
   }
 
   // Reading can take many seconds, so all that can save the file is looked at after the last read.
@@ -63,9 +77,10 @@ pub fn delete_if_allowed(
 
   place = entry.place(id)
   now = drive.version_of(place)
-  if not now.is_unchanged_since(entry.version) { return :changed(now) }
+  if entry.twin_has_changed or not now.is_unchanged_since(entry.version) { return :changed(now) }
 
   if entry.request is not none { return :awaits_fetch }
+  if not twins.are_at_rest(tree.catalog, drive, id) { return :twin_in_doubt }
   if drive.is_being_written(place) { return :being_written }
   if not entry.version.still_describes(drive.metadata_at(place)) { return :being_written }
   if not tree.seems_to_have_stand_in(id, stand_ins[0]) { return :not_discarded }
@@ -82,7 +97,7 @@ pub fn apply(
   edit report: Report,
 ) -> Int {
   // Each file is judged by its own record and its own stand-ins, and only on its own drive.
-  claim before delete_if_allowed(_, on, id, entry, stand_ins) {
+  claim before delete_if_allowed(_, on, id, entry, stand_ins, _) {
     (old tree).catalog.entries.get(id) == entry
       and entry.drive == on.id()
       and stand_ins == survey.places_of(id)
@@ -94,7 +109,7 @@ pub fn apply(
   }
 
   claim if succeeds {
-    every delete_if_allowed(_, _, id, _, _) returned outcome {
+    every delete_if_allowed(_, _, id, _, _, _) returned outcome {
       if outcome is :changed(_) { not tree.catalog.entries.has(id) }
     }
   }
@@ -107,12 +122,13 @@ pub fn apply(
 
   name = tree.catalog.drive(drive.id()).name
   var finished = List<FileId>(), deleted = List<Place>()
+  var twins = KeptTwins(tree.catalog, drive.id(), found, survey)
   for id in tree.catalog.files_on(drive.id()) {
     invariant every other, before in old tree.catalog.entries {
       tree.catalog.entries.get(other) == before
     }
 
-    invariant every delete_if_allowed(_, _, other, _, _) returned earlier {
+    invariant every delete_if_allowed(_, _, other, _, _, _) returned earlier {
       if earlier is :changed(_) { finished.has(other) }
     }
 
@@ -121,7 +137,7 @@ pub fn apply(
     entry = tree.catalog.entries[id]
     place = entry.place(id)
     if found.hides(place) { continue }
-    outcome = delete_if_allowed(tree, drive, id, entry, survey.places_of(id)) catch e {
+    outcome = delete_if_allowed(tree, drive, id, entry, survey.places_of(id), edit twins) catch e {
       report.problem("{name}: can't delete {place.path()}: {e.reason}")
       continue
     }
@@ -129,6 +145,9 @@ pub fn apply(
     match outcome {
       :not_discarded | :awaits_fetch => {}
       :being_written => report.problem("{name}: can't delete {place.path()}: it's being written to")
+      :twin_in_doubt => report.problem(
+        "{name}: can't delete {place.path()} yet: a twin of it has just changed, or can't be read"
+      )
       :deleted => {
         size = printf.format_size(entry.version.content.size, :decimal)
         say("{name}: deleted {place.path()} ({size})")
@@ -137,7 +156,13 @@ pub fn apply(
       }
       :changed(version) => {
         // It gets a new id, so that the discarded stand-in can never count against this version.
-        report.problem("{name}: kept {place.path()}: it has changed, so its stand-in was put back")
+        why = if version.is_unchanged_since(entry.version) {
+          "a twin of it has changed or left its place"
+        } else {
+          "it has changed"
+        }
+
+        report.problem("{name}: kept {place.path()}: {why}, so its stand-in was put back")
         tree.catalog.add_file(entry.renewed(id, version))
         finished.push(id)
       }
