@@ -7,8 +7,8 @@ import tasks
 import unicode
 import unix { Metadata }
 import server/scenarios {
-  CommandResult, check_concurrent, main_host, power_loss, read_file, run_command, start_command,
-  wait, write_file,
+  CommandResult, HostProcess, check_concurrent, main_host, power_loss, read_file, run_command,
+  start_command, wait, write_file,
 }
 import ./model { Act, Model, random_acts, with_requests }
 import ./salon {
@@ -2839,6 +2839,63 @@ test "a twin that a sync moved, or that was discarded too, saves nothing" with s
 
     drag("tree/boda", "tree/Discard/boda")
     expect run_command("sync tree").stdout.contains("red: deleted boda/a (1 B)\n")
+  })
+}
+
+// Pauses a sync before each of its file operations in turn. If `is_in_time` is true just then, it
+// starts this command, and does `meanwhile` while that waits. Returns the command if it was
+// started.
+fn start_during_sync(
+  arguments: Str,
+  is_in_time: concurrent fn() -> Bool,
+  meanwhile: concurrent fn(HostProcess),
+) -> HostProcess? {
+  operation = each(1..=most_operations)
+  (_, started) = sim.pause_at_file_operation(
+    operation,
+    1m,
+    () => run_command("sync tree"),
+    _ => {
+      if not is_in_time() { return none }
+      command = start_command(arguments)
+      wait(1s)
+      meanwhile(command)
+      some(command)
+    },
+  )
+
+  if operation == most_operations { expect started is none }
+  command = try try started
+  expect command.wait_for_exit(1m) is not none
+  command
+}
+
+// Starts with two videos, of which big.mp4 has been asked for.
+fn with_long_copy(scene: fn()) {
+  scenarios.run(main, autostart: false, () => {
+    write_file("Red/big.mp4", "hours of it")
+    write_file("Red/a.mp4", "wedding")
+    make_folders(["Reel"])
+    _ = standin("add tree Red")
+    _ = standin("fetch tree tree/big.mp4 --to Reel")
+    scene()
+  })
+}
+
+test "a video that's asked for during a copy is fetched before it's deleted" with scenarios {
+  set_time_limit(120s)
+  with_long_copy(() => {
+    path = each("tree/a.mp4", "tree/Discard/a.mp4")
+    if path != "tree/a.mp4" { drag("tree/a.mp4", path) }
+    fetch = start_during_sync(
+      "fetch tree {path} --to Reel",
+      () => has_draft("Reel"),
+      _ => if path == "tree/a.mp4" { drag(path, "tree/Discard/a.mp4") },
+    ) else return
+
+    expect fetch.exit_code() == 0
+    expect standin("sync tree").ends_with(red_is_done)
+    expect read_file("Reel/a.mp4") == "wedding" and files_in("Red") == ["big.mp4"]
   })
 }
 
