@@ -2899,6 +2899,102 @@ test "a video that's asked for during a copy is fetched before it's deleted" wit
   })
 }
 
+type OnDrive = nothing | edited | renamed
+type Afterward = discarded | trashed | replaced
+
+test "a fetch that waits gets the video that its PATH showed, whatever becomes of either"
+    with scenarios {
+  set_time_limit(120s)
+  scenarios.run(main, autostart: false, () => {
+    film(["red/x/a", "red/b"])
+    make_folders(["Reel"])
+    _ = standin("add tree red")
+    on_drive = each(OnDrive.all)
+    if on_drive is :edited { write_file("red/x/a", "final cut") }
+    if on_drive is :renamed { drag("red/x/a", "red/c") }
+    (path, afterward) =
+      each(("tree/x/a", Afterward.discarded), ("tree/x/.", :trashed), ("tree/x/a", :replaced))
+    fetch = start_during_sync(
+      "fetch tree {path} --to Reel",
+      () => read_file("tree/x/a") is not none,
+      _ => {
+        drag("tree/x/a", if afterward is :discarded { "tree/Discard/a" } else { "trash/a" })
+        if afterward is :replaced { drag("tree/b", "tree/x/a") }
+      },
+    ) else return
+
+    expect fetch.exit_code() == 0
+    _ = run_command("sync tree")
+    expect videos_on("Reel") == [if on_drive is :edited { "a = final cut" } else { "a = red/x/a" }]
+  })
+}
+
+// Starts with three discarded videos. Its scene is given the count of `reads_at(last_sample)` that
+// shows the first one's deletion to have begun.
+fn with_three_discards(scene: fn(Int)) {
+  scenarios.run(main, autostart: false, () => {
+    for name in ["a", "b", "c"] { write_file("red/{name}", name.repeat(200_000)) }
+    make_folders(["Reel"])
+    _ = standin("add tree red")
+    for name in ["a", "b", "c"] { drag("tree/{name}", "tree/Discard/{name}") }
+    scene(reads_at(last_sample) + 1)
+  })
+}
+
+test "a sync spares just the videos that live fetches are waiting to ask for" with scenarios {
+  set_time_limit(120s)
+  with_three_discards(too_late => {
+    is_killed = each(false, true)
+    _ = start_during_sync(
+      "fetch tree tree/Discard/a --to Reel",
+      () => reads_at(last_sample) < too_late,
+      first => {
+        _ = start_command("fetch tree tree/Discard/c --to Reel")
+        wait(1s)
+        if first.exit_code() is not none { film(["had no wait"]) }
+        if is_killed { first.signal(:kill) }
+      },
+    ) else return
+
+    if read_file("had no wait") is not none { return }
+    wait(1s)
+    spared = if is_killed { "c" } else { "a c" }
+    expect files_in("red").join(" ") == spared
+    expect standin("sync tree").ends_with("red has nothing waiting.\n")
+    expect files_in("Reel").join(" ") == spared and files_in("red").is_empty()
+  })
+}
+
+test "a fetch that waits and then succeeds has its video, however late it came" with scenarios {
+  set_time_limit(120s)
+  with_three_discards(_ => {
+    fetch =
+      start_during_sync("fetch tree tree/Discard/b --to Reel", () => true, _ => {}) else return
+    _ = standin("sync tree")
+    expect files_in("Reel") == ["b"] or (fetch.exit_code() == 1 and files_in("Reel").is_empty())
+  })
+}
+
+test "a --cancel that waits withdraws the request that its PATH showed" with scenarios {
+  set_time_limit(120s)
+  with_long_copy(() => {
+    film(["Blue/b.mp4", "Blue/c.mp4"])
+    _ = standin("add tree Blue")
+    _ = standin("fetch tree tree/b.mp4 tree/c.mp4 --to Reel")
+    drag("Blue", "drawer")
+    cancel = start_during_sync(
+      "fetch tree tree/b.mp4 --cancel",
+      () => has_draft("Reel"),
+      _ => {
+        drag("tree/b.mp4", "tree/d.mp4")
+        drag("tree/c.mp4", "tree/b.mp4")
+      },
+    ) else return
+
+    expect cancel.exit_code() == 0 and landings_listed() == ["Reel/c.mp4"]
+  })
+}
+
 fn follow_model(acts: [Act]) {
   scenarios.run(main, autostart: false, () => {
     var model = Model.start()
