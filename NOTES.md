@@ -16,7 +16,8 @@ None.
 7. A copy that's refused is left untouched, and its drive still gets what waits.
 8. A fetched file appears whole or not at all, and replaces nothing. If I pull the drive out or lose
    power, the next sync with that drive finishes the job and leaves no scraps.
-9. A video that I asked for is never deleted before its whole copy is safely on disk.
+9. A video that I asked for is never deleted before its whole copy is safely on disk, even if I
+   asked during a sync.
 10. Clearing never loses a discard that's still waiting, even one that I make while it's going on.
 11. Nothing outside Discard is cleared, and Discard itself stays.
 12. A video that I didn't discard is never deleted in place of its twin, even after a sync that was
@@ -115,4 +116,7 @@ None.
 - A discarded video that has changed gets its stand-in back even while its request waits.
 - A copy is made under a hidden name, `.standin-draft-…`, in or below FOLDER. Any later sync removes
   one that was left, even if its request is gone, unless its folder has been renamed since.
-- Other commands on the tree wait while a sync is copying.
+- Other commands on the tree wait while a sync is copying. A `fetch` looks at its PATHs first, with
+  `--cancel` too. A sync that spares a video for a waiting `fetch` reports that, with exit 1. In the
+  moment that the `fetch` takes to look, it spares every video.
+- A `fetch` reports a video that went from its drive while it waited, and asks for the rest.

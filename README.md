@@ -78,6 +78,8 @@ Ask once, with the drives away, and the videos arrive as each drive appears.
   waits, and the sync says why, if anything else has the name, if FOLDER has gone or is full, or if
   the video can't be read, is open for writing or changes while it's copied.
 - **A discarded video is fetched first,** and isn't deleted while its request waits.
+- **During a sync, `fetch` waits its turn.** It asks for the videos that its PATHs showed when you
+  ran it, and the sync deletes none of them. If you kill it meanwhile, it asks for nothing.
 
 ## Copies of a drive
 

@@ -22,6 +22,7 @@ pub data Entry {
   parked_as: FileId? = none,       // the id that it had when it was parked, if it has a new one
   request: Landing? = none,        // where the owner has asked for a copy of it
   twin_has_changed: Bool = false,  // Then it counts as changed too, until it has a new id.
+  first_id: FileId? = none,        // the id that it began with, if it has had a new one
 }
 
 // `folder` is the full path of the FOLDER that the owner named, and `place` is below that.
@@ -43,6 +44,9 @@ pub fn Entry.place(self, id: FileId) -> Place {
   Place { folder: "Being moved/{Int(@parked_as else id)}", name: @home.name }
 }
 
+// What the file is known by through all its edits and moves, each of which may give it a new id.
+pub fn Entry.lasting_id(self, id: FileId) -> FileId { @first_id else id }
+
 pub fn Entry.new(drive: DriveId, home: Place, version: Version) -> Entry {
   Entry { drive, home, shown: home, version }
 }
@@ -52,14 +56,18 @@ pub fn Entry.renewed(self, id: FileId, version: Version) -> Entry {
   claim result.home == @home and result.is_parked == @is_parked
   claim result.request == @request
   claim every new_id: FileId { result.place(new_id) == @place(id) }
+  claim every new_id: FileId { result.lasting_id(new_id) == @lasting_id(id) }
 
   parked_as = if @is_parked { some(@parked_as else id) } else { none }
-  Entry { ..self, shown: @home, version, parked_as, twin_has_changed: false }
+  first_id = @lasting_id(id)
+  Entry { ..self, shown: @home, version, parked_as, twin_has_changed: false, first_id }
 }
 
-// The entry for this file once it has been moved on its drive. Only its request goes with it.
-pub fn Entry.found_at(self, home: Place, version: Version) -> Entry {
-  Entry { ..Entry(@drive, home, version), request: @request }
+// The entry for this file once it has been moved on its drive. Its request goes with it.
+pub fn Entry.found_at(self, id: FileId, home: Place, version: Version) -> Entry {
+  claim every new_id: FileId { result.lasting_id(new_id) == @lasting_id(id) }
+
+  Entry { ..Entry(@drive, home, version), request: @request, first_id: @lasting_id(id) }
 }
 
 pub fn Entry.after(self, step: Step) -> Entry {

@@ -270,18 +270,18 @@ pub fn record(
         if not version.is_unchanged_since(entry.version) { edits[id] = version }
         shown = rules.shown_after_move(entry, home)
         twin_has_changed = entry.twin_has_changed
-        entry = Entry { ..entry.found_at(home, entry.version), shown, twin_has_changed }
+        entry = Entry { ..entry.found_at(id, home, entry.version), shown, twin_has_changed }
       }
       (:moved(home, version), :stay | :no_stand_in) => {
         say("{name}: found {path} at {home.path()}")
-        new_files.push(entry.found_at(home, version))
+        new_files.push(entry.found_at(id, home, version))
         retired.push(id)
       }
       (:moved(home, version), :discard) => {
         report.problem(
           "{name}: kept {path}: it's now at {home.path()}, so its stand-in was put there"
         )
-        new_files.push(entry.found_at(home, version))
+        new_files.push(entry.found_at(id, home, version))
         retired.push(id)
       }
     }

@@ -5,6 +5,7 @@ import io
 import ./catalog { Drive, DriveId }
 import ./drives { Mounted }
 import ./fetches
+import ./holds
 import ./leftovers
 import ./mounts
 import ./places { Place }
@@ -141,9 +142,18 @@ pub fn fetch(tree_path: Path, paths: [cli.File], to: Path?, edit report: Report)
   claim never uses Tree.clear_file
   claim never uses Tree.clear_folder
 
+  // The wait for a sync can take hours, so the videos are chosen and held before it.
+  claim before Tree.open(_) {
+    selection.shown_now returned _ and (to is none or holds.hold_all returned _)
+  }
+
+  hold = if to is none { none } else { holds.hold_all(tree_path) }
+  shown = selection.shown_now(paths, tree_path)
+  if hold is some(held) { held.narrow_to(shown.map(each => each.id)) }
+
   var tree = Tree.open(tree_path)
   survey = tree.survey()
-  selected = selection.of(paths, tree_path, survey)
+  selected = selection.follow(shown, tree.catalog, edit report)
   match to {
     some(folder) => requests.ask(edit tree, selected, folder)
     none => requests.cancel(edit tree.catalog, selected)

@@ -15,6 +15,7 @@ pub type Outcome =
   | not_discarded
   | being_written
   | awaits_fetch
+  | being_asked_for
   | twin_in_doubt
   | changed(Version)
 
@@ -23,6 +24,7 @@ spec fn is_before_last_look() -> Bool {
     and Mounted.is_being_written never called
     and Mounted.metadata_at never called
     and KeptTwins.are_at_rest never called
+    and Tree.is_held never called
 }
 
 // The only way that a real file is deleted. A long sync leaves time for a change of heart, so it
@@ -41,8 +43,10 @@ pub fn delete_if_allowed(
       and any Tree.has_stand_in(_, found, at) returned true { found == id and at.is_discarded() }
   }
 
-  // Nor is the owner still waiting for a copy of it.
-  claim before Mounted.delete(_, _) { entry.request is none }
+  // Nor is the owner still waiting for a copy of it, or waiting to ask for one.
+  claim before Mounted.delete(_, _) {
+    entry.request is none and last Tree.is_held(_, entry.lasting_id(id)) returned false
+  }
 
   // What's deleted is that file, as it was when its stand-in was made.
   claim before Mounted.delete(on, place) {
@@ -80,6 +84,7 @@ pub fn delete_if_allowed(
   if entry.twin_has_changed or not now.is_unchanged_since(entry.version) { return :changed(now) }
 
   if entry.request is not none { return :awaits_fetch }
+  if tree.is_held(entry.lasting_id(id)) { return :being_asked_for }
   if not twins.are_at_rest(tree.catalog, drive, id) { return :twin_in_doubt }
   if drive.is_being_written(place) { return :being_written }
   if not entry.version.still_describes(drive.metadata_at(place)) { return :being_written }
@@ -145,6 +150,8 @@ pub fn apply(
     match outcome {
       :not_discarded | :awaits_fetch => {}
       :being_written => report.problem("{name}: can't delete {place.path()}: it's being written to")
+      :being_asked_for =>
+        report.problem("{name}: can't delete {place.path()} yet: a fetch is waiting to ask for it")
       :twin_in_doubt => report.problem(
         "{name}: can't delete {place.path()} yet: a twin of it has just changed, or can't be read"
       )

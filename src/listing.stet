@@ -10,19 +10,30 @@ pub data Subfolder { path: Text, changed: FileTime }
 
 pub data Listing {
   files: List<File> = [],
-  folders: List<Subfolder> = [],            // The first is the top itself.
+  folders: List<Subfolder> = [],            // Each is before those in it.
   others: List<Place> = [],                 // links, devices, and whatever else isn't ours to enter
   unreadable: Map<Text, io.Error> = Map(),  // by path
 }
 
-// Follows no link, and stays out of other disks, other drives and other trees.
-pub fn of(top: io.Folder) -> Listing {
+// The paths to list, with all that's in them, and the folders that lead to them.
+data Scope { paths: Set<Text>, above: Set<Text> }
+
+fn Scope.covers(self, place: Place) -> Bool {
+  @paths.has("")
+    or @paths.has(place.path())
+    or place.folders_above().any(folder => @paths.has(folder))
+}
+
+// Lists what's at or below the paths in `only`, where "" is the top. It follows no link, and stays
+// out of other disks, other drives and other trees.
+pub fn of(top: io.Folder, only: [Text] = [""]) -> Listing {
+  above = places.folders_of(only.map(path => Place.of(path)))
   var listing = Listing {}
-  listing.add_folder(top, "")
+  listing.add_folder(top, "", Scope { paths: Set.of(only), above: Set.of(above) })
   listing
 }
 
-fn Listing.add_folder(edit self, folder: io.Folder, path: Str) fails io.Error {
+fn Listing.add_folder(edit self, folder: io.Folder, path: Str, scope: Scope) fails io.Error {
   own = file_details.metadata_of(folder)
   names = folder.list_names()
   if not path.is_empty() and (names.has(places.marker_file) or names.has(places.state_folder)) {
@@ -30,19 +41,23 @@ fn Listing.add_folder(edit self, folder: io.Folder, path: Str) fails io.Error {
     return
   }
 
-  @folders.push(Subfolder { path, changed: own.changed })
+  is_covered = scope.covers(Place.of(path))
+  if is_covered { @folders.push(Subfolder { path, changed: own.changed }) }
   for name in names {
     if path.is_empty() and places.is_reserved(name) { continue }
     place = Place { folder: path, name }
-    @add_entry(folder, place, own.device) catch error { @unreadable[place.path()] = error }
+    if not is_covered and not scope.covers(place) and not scope.above.has(place.path()) { continue }
+    @add_entry(folder, place, own.device, scope) catch error { @unreadable[place.path()] = error }
   }
 }
 
-fn Listing.add_entry(edit self, folder: io.Folder, place: Place, device: Int) fails io.Error {
+fn Listing.add_entry(edit self, folder: io.Folder, place: Place, device: Int, scope: Scope)
+    fails io.Error {
   metadata = file_details.metadata_in(folder, place.name) else return
   match metadata.kind {
     :file => @files.push(File { place, metadata })
-    :folder if metadata.device == device => @add_folder(folder.subfolder(place.name), place.path())
+    :folder if metadata.device == device =>
+      @add_folder(folder.subfolder(place.name), place.path(), scope)
     else => @others.push(place)
   }
 }

@@ -9,6 +9,7 @@ import ./moves
 import ./report { Report }
 import ./tree
 import ./watch
+import ./holds
 
 // Keeps a tree of weightless stand-ins for the files on your drives. Move or rename them, or put
 // them in Discard, and the same is done to the real files when their drive is next plugged in.
@@ -41,12 +42,13 @@ Add is cli.Cli { name as "--name NAME" }
 Fetch is cli.Cli { to as "--to FOLDER" }
 
 // These are all the ways in which a file can be changed. Of std's calls, only `save` can replace
-// one. The program's own either check what they touch, or touch only drafts.
+// one. The program's own either check what they touch, or touch only drafts and holds.
 claim never uses files except [
   files.read,
   io.Folder.open_to_edit,
   io.Folder.open_or_create,
   io.Folder.lock,
+  io.File.lock,
   io.File.sync,
   io.Folder.sync,
   io.Folder.sync_all,
@@ -59,6 +61,8 @@ claim never uses files except [
   io.sync_parent,
   drives.Mounted.delete,
   drives.Mounted.undo_half_rename,
+  holds.Hold.narrow_to,
+  holds.hold_all,
   landings.remove_draft,
   landings.write_draft,
   tree.make_draft,

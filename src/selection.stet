@@ -3,8 +3,9 @@ import cli
 import error
 import file_details
 import io
-import ./catalog { FileId }
+import ./catalog { Catalog, FileId }
 import ./places { Place }
+import ./report { Report }
 import ./tree { Survey }
 
 // `copied_as` is where `cp -r` would put the stand-in, below the folder that it copied to.
@@ -31,6 +32,28 @@ pub fn of(paths: [cli.File], tree_path: Path, survey: Survey) -> List<Selected> 
     rest[..rest.partition_point(each => each.0.starts_with(inside))].map(((found, id)) => {
       Selected { id, path: found, copied_as: places.join(name, found.trim_prefix(inside)) }
     })
+  })
+}
+
+// Like `of`, but it looks at once, even during a sync, and gives each video's lasting id.
+pub fn shown_now(paths: [cli.File], tree_path: Path) -> List<Selected> {
+  top = io.real_path(tree_path)
+  (catalog, survey) = tree.glance(tree_path, paths.filter_map(path => path_below(top, path.path())))
+  of(paths, tree_path, survey).map(each => {
+    Selected { ..each, id: catalog.entries[each.id].lasting_id(each.id) }
+  })
+}
+
+// Gives the videos of `shown_now` the ids that they have by now, and reports any that has gone.
+pub fn follow(shown: [Selected], catalog: Catalog, edit report: Report) -> List<Selected> {
+  ids = Map.of_pairs(catalog.entries.map((id, entry) => (entry.lasting_id(id), id)))
+  shown.filter_map(each => {
+    id = ids.get(each.id) else {
+      report.problem("the video that {each.path} stood for has gone")
+      return none
+    }
+
+    Selected { ..each, id }
   })
 }
 

@@ -6,6 +6,7 @@ import io
 import tasks
 import unix { Metadata }
 import ./catalog { Catalog, Entry, FileId }
+import ./holds
 import ./listing
 import ./places { Place, Space, discard_folder, state_folder }
 import ./stand_ins
@@ -15,8 +16,8 @@ const catalog_file = "{state_folder}/catalog"
 pub const drafts_folder = "{state_folder}/drafts"
 const survey_attempts = 10
 
-// Other runs wait until this is dropped.
-pub type Tree { pub readonly path: Path, top: io.Folder, lock: io.Lock, pub catalog: Catalog }
+// Other runs wait until this is dropped. Only `glance` does without the lock.
+pub type Tree { pub readonly path: Path, top: io.Folder, lock: io.Lock?, pub catalog: Catalog }
 
 pub fn Tree.open(path: Path) -> Tree {
   top = io.Folder.open_to_edit(path)
@@ -40,6 +41,15 @@ pub fn Tree.open_or_create(path: Path) -> Tree {
   Tree { catalog: load(top), path, top, lock }
 }
 
+// Surveys these paths at once, without waiting for a run that has the tree. Even then, each of its
+// stand-ins has an id that's in the saved catalog, since the power might be cut.
+pub fn glance(path: Path, only: [Text]) -> (Catalog, Survey) {
+  top = io.Folder.open_to_edit(path)
+  tree = Tree { catalog: load(top), path, top, lock: none }
+  survey = tree.survey(only)
+  (tree.catalog, survey)
+}
+
 fn load(top: io.Folder) -> Catalog {
   saved = top.read(catalog_file) catch io.Error { reason: :missing, .. } {
     fail error.other("{top.name} isn't a tree of stand-ins. Start one with `standin add`")
@@ -51,6 +61,9 @@ fn load(top: io.Folder) -> Catalog {
 pub fn Tree.reload(edit self) { @catalog = load(@top) }
 
 pub fn Tree.save(self) { @top.save(catalog_file, @catalog.encode()) }
+
+// Whether a fetch that's waiting for the tree is to ask for this video.
+pub fn Tree.is_held(self, lasting_id: FileId) -> Bool { holds.is_held(@top, lasting_id) }
 
 pub data StandIn { place: Place, is_stale: Bool }  // stale: with the wrong size or date
 
@@ -68,9 +81,9 @@ pub fn Survey.places_of(self, id: FileId) -> List<Place> {
 }
 
 // Looks again if the tree changes meanwhile, since a stand-in in motion could be missed.
-pub fn Tree.survey(self) -> Survey {
+pub fn Tree.survey(self, only: [Text] = [""]) -> Survey {
   for _ in 0..survey_attempts {
-    found = listing.of(@top)
+    found = listing.of(@top, only)
     survey = @identify_all(found)
     if found.is_current(@top) {
       if found.unreadable.values().first() is some(failure) { fail failure }
