@@ -2995,6 +2995,28 @@ test "a --cancel that waits withdraws the request that its PATH showed" with sce
   })
 }
 
+test "add warns that a folder may be a drive that has lost its marker" with scenarios {
+  scenarios.run(main, autostart: false, () => {
+    for folder in ["Red", "found/Red", "Blue"] { write_file("{folder}/boda.mp4", "wedding") }
+    for folder in ["Red", "found/Red"] { write_file("{folder}/2019/trenzas.mp4", "braids") }
+    write_file("Blue/2019/trenzas.mp4", "other day")
+    expect standin("add tree Red") == "Made 2 stand-ins.\n{red_is_done}"
+
+    refused = run_command("add tree found/Red")
+    expect refused.exit_code == 1 and refused.stdout == "" and refused.stderr.contains("forget")
+    expect refused.stderr.contains("another drive is called Red")
+    expect read_file("found/Red/.standin-drive") is none
+
+    both = "{red_is_done}Rojo has nothing waiting.\n"
+    added = run_command("add tree found/Red --name Rojo")
+    expect added.exit_code == 1 and added.stdout == "Made 2 stand-ins.\n{both}"
+    expect added.stderr.contains("forget")
+
+    // It has just half of each one's files.
+    expect standin("add tree Blue") == "Made 2 stand-ins.\n{both}Blue has nothing waiting.\n"
+  })
+}
+
 fn follow_model(acts: [Act]) {
   scenarios.run(main, autostart: false, () => {
     var model = Model.start()
