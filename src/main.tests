@@ -3017,6 +3017,75 @@ test "add warns that a folder may be a drive that has lost its marker" with scen
   })
 }
 
+type Likeness = same | other_bytes | other_size | other_path | as_in_tree | folder | missing
+
+test "add warns of each drive that has over half of its files in a folder, and of no other" (
+  files: List<Likeness>,
+  has_same_name: Bool,
+  is_marked: Bool,
+) with scenarios {
+  set_time_limit(120s)
+  scenarios.run(main, autostart: false, () => {
+    make_folders(["red", "blue", "new"])
+    for at, _ in files { write_file("red/x/{at}", "video") }
+    for name in ["0", "other"] { write_file("blue/x/{name}", "video") }
+    _ = run_command("add tree blue")
+    _ = run_command("add tree red")
+    if not files.is_empty() { drag("tree/x", "tree/y") }  // That move is still waiting.
+
+    write_file("new/x/other", "video")
+    for at, likeness in files {
+      match likeness {
+        :same => write_file("new/x/{at}", "video")
+        :other_bytes => write_file("new/x/{at}", "VIDEO")
+        :other_size => write_file("new/x/{at}", "videos")
+        :other_path => write_file("new/{at}", "video")
+        :as_in_tree => write_file("new/y/{at}", "video")
+        :folder => write_file("new/x/{at}/a", "video")
+        :missing => {}
+      }
+    }
+
+    if is_marked { _ = standin("add second new") }
+    matches = files.map(likeness => not is_marked and likeness is :same | :other_bytes)
+    may_be_red = matches.count(each => each) > matches.count(each => not each)
+    may_be_blue = matches.first() == true
+    ran = run_command("add tree new --name {if has_same_name { "red" } else { "third" }}")
+    expect ran.stderr.contains("may be the drive red") == may_be_red
+    expect ran.stderr.contains("may be the drive blue") == may_be_blue
+    expect ran.exit_code == if may_be_red or may_be_blue or has_same_name { 1 } else { 0 }
+    expect standin("status tree").contains("third has nothing waiting") == not has_same_name
+  })
+}
+
+test "an add that's cut short has warned before it marks the folder" with scenarios {
+  set_time_limit(120s)
+  with_one_video(() => {
+    erase("Red/.standin-drive")
+    (ran, _) = sim.pause_at_file_operation(
+      each(1..=most_operations),
+      1m,
+      () => run_command("add tree Red --name Rojo"),
+      caller => sim.kill(caller),
+    )
+    expect read_file("Red/.standin-drive") is none or ran.stderr.contains("forget")
+  })
+}
+
+test "forget and add bring back a drive that has lost its marker" with scenarios {
+  with_one_video(() => {
+    erase("Red/.standin-drive")
+    if each(true, false) {
+      _ = complaint("add tree Red --name Rojo")
+      _ = standin("forget tree Rojo")
+    }
+
+    _ = standin("forget tree Red")
+    expect standin("add tree Red") == "Made 1 stand-in.\n{red_is_done}"
+    expect files_in("tree") == ["2019/a.mp4"] and files_in("Red") == ["2019/a.mp4"]
+  })
+}
+
 fn follow_model(acts: [Act]) {
   scenarios.run(main, autostart: false, () => {
     var model = Model.start()
