@@ -87,6 +87,8 @@ None.
   do the system's folders at the top, such as `lost+found` and `.Trash-1000`.
 - A folder of a drive can't be added to the same tree again. If one becomes a drive in another way,
   as when it's added to another tree, its files count as gone, with what was waiting for them.
+- `add` warns of each drive that a folder may be, and does so before it marks the folder. One that
+  has a marker gets no warning, even if that was made for another tree.
 - A drive's own `Discard` folder is shown as `Discard (Blue)`. A name that's too long for the tree
   is cut and labeled.
 - A label stays off the drive as long as the stand-in keeps that same name, or that same folder. It

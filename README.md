@@ -110,6 +110,17 @@ is refused as a copy of Blue. To use it as Red again:
 Either way, the files from Blue get stand-ins as Red's own. To make it Blue instead, `forget` Red
 and then `adopt` it. Don't skip `forget`, or Red's videos will each seem to be on two drives.
 
+**If Red's `.standin-drive` is erased,** Red seems to be away, and `add` can't tell it from a
+backup. If you add it under another name, each video seems to be on two drives, and **discarding the
+"spare" deletes the only copy.** So `add` warns, and exits with 1, when a folder with no marker has
+more than half of an added drive's files, by path and size. It still adds the folder, if the name is
+free. It says nothing if half or more have since been moved, resized or erased on the drive.
+
+- If it's only a backup, there's nothing to do.
+- If it's Red, discard nothing yet. Copy the marker back from a backup and `adopt` Red, as above, or
+  else note what `status` lists, `forget` Red and `add` it afresh. If you've already added it as
+  Rojo, `forget` Rojo first.
+
 ## What's proved
 
 Each item ends with where its proof stops. These gaps apply to all of them:

@@ -168,6 +168,13 @@ pub fn Catalog.places_on(self, drive: DriveId) -> Map<Place, FileId> {
   Map.of(@files_on(drive), id => (@entries[id].place(id), id))
 }
 
+// Whether more than half of a drive's files are among these, by their places on it and their sizes.
+pub fn Catalog.is_mostly_among(self, drive: DriveId, files: Set<(Place, Int)>) -> Bool {
+  ids = @files_on(drive)
+  found = ids.count(id => files.has((@entries[id].place(id), @entries[id].version.content.size)))
+  found > ids.size - found
+}
+
 // Ids are random, so that no stand-in of another tree, or from before the catalog was restored
 // from a backup, is taken for this file's.
 pub fn Catalog.unused_id(self) -> FileId {

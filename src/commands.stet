@@ -2,11 +2,12 @@
 import cli
 import error
 import io
-import ./catalog { Drive, DriveId }
+import ./catalog { Catalog, Drive, DriveId }
 import ./drives { Mounted }
 import ./fetches
 import ./holds
 import ./leftovers
+import ./listing
 import ./mounts
 import ./places { Place }
 import ./report { Report, say }
@@ -37,6 +38,7 @@ pub fn add(tree_path: Path, drive_path: Path, given_name: Text?, edit report: Re
   var tree = Tree.open_or_create(tree_path)
   marked_as = Mounted.open(drive_path)?.id()
   if tree.catalog.drive_named(name) is some(namesake) and marked_as != namesake {
+    if marked_as is none { warn_of_lookalikes(tree.catalog, drive_path, edit report) }
     fail error.other("another drive is called {name}. Choose a name for this one with --name")
   }
 
@@ -51,10 +53,23 @@ pub fn add(tree_path: Path, drive_path: Path, given_name: Text?, edit report: Re
     fail error.other("{drive_path} is part of {known.name}, which was already added")
   }
 
+  if marked_as is none { warn_of_lookalikes(tree.catalog, drive_path, edit report) }
   drive = Mounted.open_or_mark(drive_path)
   _ = tree.catalog.drives.get_or_insert(drive.id(), Drive { name, last_seen_at: drive.path })
   _ = try_visit(edit tree, drive, edit report)
   finish(edit tree, edit report)
+}
+
+// A folder with no marker may be a drive that has lost its own. That can't be told from a backup.
+fn warn_of_lookalikes(catalog: Catalog, path: Path, edit report: Report) {
+  if catalog.entries.is_empty() { return }
+  found = listing.of(io.Folder.open_to_read(path))
+  files = Set.of(found.files.map(file => (file.place, file.metadata.size)))
+  for id, Drive { name, .. } in catalog.drives {
+    if not catalog.is_mostly_among(id, files) { continue }
+    advice = "If so, `standin forget` {name}, or its videos will seem to be on two drives"
+    report.warn("{path} may be the drive {name}, since it has most of its files. {advice}")
+  }
 }
 
 // Visits the drives at these paths, or if there are none, all that can be found.

@@ -923,7 +923,7 @@ test "a copy whose marker is deleted is a drive of its own, whatever revision it
     _ = standin("sync tree")
     back_up("red", "gray")
     erase("gray/.standin-drive")
-    _ = standin("add tree gray")
+    expect complaint("add tree gray").contains("gray may be the drive red")
 
     drag("tree/b (gray).mp4", "tree/c.mp4")
     expect standin("sync tree").lines()

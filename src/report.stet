@@ -3,7 +3,7 @@ import io
 import printf
 
 // What was done is said at once. What's waiting and what went wrong are kept for the end.
-pub type Report { waiting: List<Text> = [], problems: List<Text> = [] }
+pub type Report { waiting: List<Text> = [], problems: List<Text> = [], has_warned: Bool = false }
 
 pub fn Report.new() -> Report { Report {} }
 
@@ -11,12 +11,20 @@ pub fn Report.set_waiting(edit self, take lines: List<Text>) { @waiting = lines 
 
 pub fn Report.problem(edit self, message: Str) { @problems.push(message) }
 
-pub fn Report.has_problems(self) -> Bool { not @problems.is_empty() }
+// A problem that's said at once, in case the run is cut short.
+pub fn Report.warn(edit self, message: Str) {
+  complain(message)
+  @has_warned = true
+}
+
+pub fn Report.has_problems(self) -> Bool { @has_warned or not @problems.is_empty() }
 
 pub fn Report.print(self) {
   for line in @waiting { say(line) }
-  for problem in @problems { io.print_error("standin: {printable(problem)}") }
+  for problem in @problems { complain(problem) }
 }
+
+fn complain(message: Str) { io.print_error("standin: {printable(message)}") }
 
 pub fn say(line: Str) { Console.print(printable(line)) }
 
