@@ -2870,9 +2870,10 @@ fn start_during_sync(
   command
 }
 
-// Starts with two videos, of which big.mp4 has been asked for.
-fn with_long_copy(scene: fn()) {
+// Starts with a.mp4, any `others`, and big.mp4, which has been asked for.
+fn with_long_copy(others: [(Str, Str)] = [], scene: fn()) {
   scenarios.run(main, autostart: false, () => {
+    for (path, contents) in others { write_file(path, contents) }
     write_file("Red/big.mp4", "hours of it")
     write_file("Red/a.mp4", "wedding")
     make_folders(["Reel"])
@@ -3083,6 +3084,29 @@ test "forget and add bring back a drive that has lost its marker" with scenarios
     _ = standin("forget tree Red")
     expect standin("add tree Red") == "Made 1 stand-in.\n{red_is_done}"
     expect files_in("tree") == ["2019/a.mp4"] and files_in("Red") == ["2019/a.mp4"]
+  })
+}
+
+test "videos that are renamed on the drive during a copy don't trade their moves" with scenarios {
+  set_time_limit(120s)
+  with_long_copy([("Red/b.mp4", "braids")], () => {
+    drag("tree/a.mp4", "tree/boda.mp4")
+    (_, was_in_time) = sim.pause_at_file_operation(
+      each(1..=most_operations),
+      1m,
+      () => run_command("sync tree"),
+      _ => {
+        if not has_draft("Reel") { return false }
+        drag("Red/a.mp4", "Red/old.mp4")
+        drag("Red/b.mp4", "Red/a.mp4")
+        true
+      },
+    )
+    if was_in_time != true { return }
+
+    expect standin("sync tree").ends_with(red_is_done)
+    expect videos_on("Red") == ["a.mp4 = braids", "big.mp4 = hours of it", "boda.mp4 = wedding"]
+    expect files_in("tree") == files_in("Red")
   })
 }
 
