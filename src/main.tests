@@ -8,7 +8,7 @@ import unicode
 import unix { Metadata }
 import server/scenarios {
   CommandResult, HostProcess, check_concurrent, main_host, power_loss, read_file, run_command,
-  start_command, wait, write_file,
+  set_disk_fault, start_command, wait, write_file,
 }
 import ./model { Act, Model, random_acts, with_requests }
 import ./salon {
@@ -3107,6 +3107,77 @@ test "videos that are renamed on the drive during a copy don't trade their moves
     expect standin("sync tree").ends_with(red_is_done)
     expect videos_on("Red") == ["a.mp4 = braids", "big.mp4 = hours of it", "boda.mp4 = wedding"]
     expect files_in("tree") == files_in("Red")
+  })
+}
+
+// Renames, saves and erases a few files on a drive, in a way that the seed chooses.
+fn meddle(drive: Str, seed: Int) {
+  var rng = random.new(seed)
+  names = ["a", "b", "c", "d", "e", "f", "moved"]
+  for turn in 0..=rng.below(4) {
+    wait(1s)
+    path = "{drive}/{names[rng.below(names.size)]}"
+    other = "{drive}/{names[rng.below(names.size)]}"
+    match rng.below(5) {
+      0 => write_file(path, "cut {turn}")
+      1 => erase(path)
+      else => if read_file(path) is not none { drag_over(path, other) }
+    }
+  }
+}
+
+test "changes on the drive during a copy end as if they had been made before the sync"
+    with scenarios {
+  set_time_limit(120s)
+  run_as_written()
+  seed = each(0..300)
+  scenarios.run(main, autostart: false, () => {
+    outcomes = ["before", "during"].map(world => {
+      // One is to be moved, two swapped, one deleted, and one both fetched and moved.
+      for name in ["big", "a", "b", "c", "d", "e"] { write_file("{world}/red/{name}", name) }
+      make_folders(["{world}/Reel"])
+      tree = "{world}/tree"
+      _ = standin("add {tree} {world}/red")
+      _ = standin("fetch {tree} {tree}/big {tree}/e --to {world}/Reel")
+      for (from, to) in [("a", "moved"), ("b", "a"), ("c", "b"), ("a", "c"), ("d", "Discard/d")] {
+        drag("{tree}/{from}", "{tree}/{to}")
+      }
+
+      drag("{tree}/e", "{tree}/x/e")
+      if world == "before" { meddle("before/red", seed) }
+      set_disk_fault(:stalled("{world}/Reel"))
+      sync = start_command("sync {tree}")
+      wait(1m)
+      if world == "during" { meddle("during/red", seed) }
+      expect sync.exit_code() is none
+      set_disk_fault(:ok)
+      expect sync.wait_for_exit(1m) is not none
+
+      _ = run_command("sync {tree}")
+      here: Path = "./{world}"
+      (videos_on("{here}/red"), videos_on("{here}/Reel"), sizes_in("{here}/tree"))
+    })
+
+    expect outcomes[0] == outcomes[1]
+  })
+}
+
+test "at no step of a sync does a video that takes another's place get its move" with scenarios {
+  set_time_limit(120s)
+  with_drives(() => {
+    drag("tree/2019/a", "tree/x/boda")
+    operation = each(1..=most_operations)
+
+    // The folder is made and synced before the rename.
+    was_during = during_sync(operation, () => {
+      if main_host().edit_disk(disk => disk.is_folder("red/x")) { return }
+      drag("red/2019/a", "red/old")
+      drag("red/2019/b", "red/2019/a")
+    })
+
+    if operation == most_operations { expect not was_during }
+    expect standin("sync tree red").ends_with(all_done)
+    expect read_file("red/x/boda") == "red/2019/a" and files_in("red").size == 3
   })
 }
 
