@@ -22,6 +22,7 @@ None.
 11. Nothing outside Discard is cleared, and Discard itself stays.
 12. A video that I didn't discard is never deleted in place of its twin, even after a sync that was
     cut short.
+13. A waiting move is made on the video that I moved, however long a copy takes.
 
 ## Other rules
 - "Changed" means since the file's drive was last seen before the discard.
@@ -51,6 +52,8 @@ None.
   wins. One that was moved into a folder that can't be read counts as gone.
 - A sync stops, and says to try again, if it missed a file that was being moved on the drive, or saw
   one twice.
+- After its copying, a sync takes in the drive's changes again, before it deletes or moves. A move
+  waits for the next sync if another file has taken the video's place since then. That's reported.
 - A move waits if a real file has its place, and so do the moves that depend on it. Moving or
   renaming either stand-in settles it.
 - Files that trade places pass through `Being moved` on the drive. One stays there, listed as
@@ -112,7 +115,7 @@ None.
 - A file that already has the video's bytes keeps its own date and permissions.
 - A fetch waits for a video that's open for writing when its turn comes, if the system can tell,
   even if a file with its bytes has the name already. That's reported, with exit 1.
-- A video that changes after a sync has listed its drive is fetched by the next one.
+- A video that changes or moves after a sync has listed its drive is fetched by the next one.
 - A video that can't be followed on its drive, as when it's both moved and edited, is no longer on
   the drive, so its request is dropped.
 - A discarded video that has changed gets its stand-in back even while its request waits.

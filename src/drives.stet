@@ -4,7 +4,7 @@ import error
 import file_details
 import io
 import json { Json }
-import system { FileTime }
+import system { FileTime, FsError }
 import unix { Metadata }
 import ./catalog { Drive, DriveId, FileId, Origin }
 import ./listing { Listing }
@@ -152,6 +152,10 @@ pub fn Mounted.spell_folders_of(self, files: [Place]) -> Map<Text, Text> {
 // would be recorded there, and the next sync could take one for the other.
 pub fn Mounted.check_is_free(self, place: Place, taken: Map<Place, FileId>) {
   if taken.has(place) or @look_up(place)?.kind == :file { fail @top.error(place.path(), :exists) }
+}
+
+pub fn Mounted.error(self, place: Place, reason: FsError) -> io.Error {
+  @top.error(place.path(), reason)
 }
 
 pub fn Mounted.open_file(self, place: Place) -> io.File { @top.open(place.path()) }

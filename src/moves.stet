@@ -1,5 +1,6 @@
 // Moves the real files of a drive to match their stand-ins.
 import io
+import unix { Metadata }
 import ./catalog { Catalog, FileId, Step }
 import ./drives { Mounted }
 import ./listing { Listing }
@@ -84,12 +85,19 @@ pub fn apply(
     )
   }
 
-  var failures = take_steps(edit tree, drive, survey, Map.of(moving.to_park, id => (id, Step.park)))
+  leaving = Map.of(moves, move => (move.from, move.id))
+  listed =
+    Map.of_pairs(found.files.filter_map(file => (try leaving.get(file.place), file.metadata)))
+  parkings = Map.of(moving.to_park, id => (id, Step.park))
+  var failures = take_steps(edit tree, drive, listed, survey, parkings)
   arrivals = Map.of(
     moving.ready.filter(move => not failures.has(move.id)),
     move => (move.id, arrivals[move.id]),
   )
-  for id, failure in take_steps(edit tree, drive, survey, arrivals) { failures[id] = failure }
+  for id, failure in take_steps(edit tree, drive, listed, survey, arrivals) {
+    failures[id] = failure
+  }
+
   for move in moving.ready {
     change = "{move.from.path()} -> {move.to.path()}"
     if failures.get(move.id) is some(failure) {
@@ -107,7 +115,7 @@ pub fn apply(
     if entry.is_parked { returns[move.id] = :arrive(entry.home, entry.shown) }
   }
 
-  _ = take_steps(edit tree, drive, survey, returns)
+  _ = take_steps(edit tree, drive, listed, survey, returns)
   moving.ready.size - failures.size
 }
 
@@ -127,11 +135,17 @@ fn space_without(tree: Tree, drive: Mounted, found: Listing, moving: Map<FileId,
 fn take_steps(
   edit tree: Tree,
   drive: Mounted,
+  listed: Map<FileId, Metadata>,
   survey: Survey,
   steps: Map<FileId, Step>,
 ) -> Map<FileId, io.Error> {
   claim before Mounted.rename(_, _, _) {
     Tree.save returned _ and Mounted.sync_folders_of returned _
+  }
+
+  // What's renamed has just been seen to be a file that was listed.
+  claim before Mounted.rename(_, from, _) {
+    last Mounted.metadata_at(_, from) returned file and last is_listed_file(file, _) returned true
   }
 
   // The ctime that a rename sets is excused only for a file that was as recorded just before it.
@@ -172,6 +186,7 @@ fn take_steps(
   for move in prepared {
     before_rename = {
       file = drive.metadata_at(move.from)
+      if not is_listed_file(file, listed.get(move.id)) { fail drive.error(move.from, :changed) }
       drive.rename(move.from, move.to)
       file
     } catch failure {
@@ -186,6 +201,13 @@ fn take_steps(
 
   settle(edit tree, drive)
   failures
+}
+
+// A file that's still being written keeps its inode. On FAT, one that's untouched may not.
+fn is_listed_file(now: Metadata, listed: Metadata?) -> Bool {
+  before = listed else return false
+  now.is_same_file(before)
+    or (now.size, now.modified, now.changed) == (before.size, before.modified, before.changed)
 }
 
 // A rename sets the file's ctime, which shouldn't count as a change. But recording that would also

@@ -3,13 +3,14 @@ import io
 import printf
 
 // What was done is said at once. What's waiting and what went wrong are kept for the end.
-pub type Report { waiting: List<Text> = [], problems: List<Text> = [], has_warned: Bool = false }
+pub type Report { waiting: List<Text> = [], problems: Set<Text> = Set(), has_warned: Bool = false }
 
 pub fn Report.new() -> Report { Report {} }
 
 pub fn Report.set_waiting(edit self, take lines: List<Text>) { @waiting = lines }
 
-pub fn Report.problem(edit self, message: Str) { @problems.push(message) }
+// It's said once, however often it's met.
+pub fn Report.problem(edit self, message: Str) { @problems.add(message) }
 
 // A problem that's said at once, in case the run is cut short.
 pub fn Report.warn(edit self, message: Str) {
