@@ -50,6 +50,8 @@ None.
 - A file that was moved on its drive is known by its size, time and sample, if no other file that's
   missing or new has the same. Its stand-in follows it, unless that was moved too, and then the tree
   wins. One that was moved into a folder that can't be read counts as gone.
+- While any file is at a video's own place, a copy of the video is a new file, even one that was
+  written over an older backup. With nothing there, the video is followed to its copy.
 - A sync stops, and says to try again, if it missed a file that was being moved on the drive, or saw
   one twice.
 - After its copying, a sync takes in the drive's changes again, before it deletes or moves. A move

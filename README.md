@@ -81,6 +81,19 @@ Ask once, with the drives away, and the videos arrive as each drive appears.
 - **During a sync, `fetch` waits its turn.** It asks for the videos that its PATHs showed when you
   ran it, and the sync deletes none of them. If you kill it meanwhile, it asks for nothing.
 
+## Backups on the same drive
+
+If you copy a video on its drive and then edit it, its move and its request stay with the video, and
+the copy gets a stand-in of its own. If you rename it, they follow it, even if a new file has its
+old name. The two are told apart by when each file was created.
+
+Where that can't be told, a backup of a video that you then edit is taken for the video under a new
+name, and is fetched and moved in its place. Sync between the backup and the edit to avoid that:
+
+- on a disk that doesn't say when a file was created, such as exFAT or NTFS under FUSE
+- if the copy was given the video's time of creation, as a Mac does
+- before the first sync after `adopt`
+
 ## Copies of a drive
 
 A copy is refused and left untouched, and its drive still gets what waits. It's told by when its

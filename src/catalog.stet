@@ -90,7 +90,9 @@ pub data Drive {
 // the ctime. A chmod advances that too, but leaves the inode as it was.
 pub data Origin { time: FileTime, inode: Int? = none }
 
-spec fn Origin.exact_nanos(self) -> Int { @time.seconds * 1_000_000_000 + @time.subsecond_nanos }
+pub spec fn Origin.exact_nanos(self) -> Int {
+  @time.seconds * 1_000_000_000 + @time.subsecond_nanos
+}
 
 pub fn Origin.is_copy_of(self, original: Origin) -> Bool {
   // Where the disk says when a marker was created, it passes only within 2 s before the original.

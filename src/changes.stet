@@ -1,6 +1,7 @@
 // Takes in what has happened on a drive behind the program's back.
 import error
 import system { FileTime }
+import ./births
 import ./catalog { Catalog, DriveId, Entry, FileId }
 import ./drives { Mounted }
 import ./listing { Listing }
@@ -135,7 +136,14 @@ spec fn content_of(catalog: Catalog, id: FileId) -> Content? {
   catalog.entries.get(id)?.version.content
 }
 
-// Whether the file at `place` has this lost file's content, and no other of either kind has it.
+// Whether a lost file may have become this one. While any file has its place, a copy is a new file.
+spec fn may_have_become(entry: Entry, is_place_taken: Bool, found: Version) -> Bool {
+  found.content == entry.version.content
+    and not (is_place_taken and births.is_another_file(found, entry.version))
+}
+
+// Whether the file at `place` is the only one that this lost file may have become, and no other
+// lost file had its content.
 spec fn is_only_match(
   catalog: Catalog,
   lost: [FileId],
@@ -144,17 +152,20 @@ spec fn is_only_match(
   place: Place,
 ) -> Bool {
   unexpected.get(place) is some(version)
-    and content_of(catalog, id) == version.content
+    and catalog.entries.get(id) is some(entry)
+    and may_have_become(entry, unexpected.has(entry.place(id)), version)
     and lost.count(other => content_of(catalog, other) == version.content) == 1
-    and every at, other in unexpected { at == place or other.content != version.content }
+    and every at, other in unexpected {
+      at == place or not may_have_become(entry, unexpected.has(entry.place(id)), other)
+    }
 }
 
-// Says what became of each lost file. One is taken to have been moved only if its content is in
-// just one unexpected file, and no other lost file had the same.
-fn pair_up(catalog: Catalog, lost: [FileId], take unexpected: Map<Place, Version>) -> Changes {
+// Says what became of each lost file. One is taken to have been moved only if it may have become
+// just one unexpected file, and no other lost file had its content.
+fn pair_up(catalog: Catalog, lost: [FileId], unexpected: Map<Place, Version>) -> Changes {
   claim every id in lost { result.known.has(id) }
   claim every id, change in result.known {
-    if change is :moved(place, _) { is_only_match(catalog, lost, old unexpected, id, place) }
+    if change is :moved(place, _) { is_only_match(catalog, lost, unexpected, id, place) }
   }
 
   var places_with = Map<Content, List<Place>>(), times_lost = Map<Content, Int>()
@@ -179,32 +190,35 @@ fn pair_up(catalog: Catalog, lost: [FileId], take unexpected: Map<Place, Version
     times_lost.increment(catalog.entries[id].version.content)
   }
 
-  var known = Map<FileId, Change>()
+  var known = Map<FileId, Change>(), unclaimed = copy unexpected
   for id in lost {
     invariant every other, change in known {
-      if change is :moved(at, _) { is_only_match(catalog, lost, old unexpected, other, at) }
+      if change is :moved(at, _) { is_only_match(catalog, lost, unexpected, other, at) }
     }
 
     entry = catalog.entries[id]
-    content = entry.version.content
-    if times_lost[content] == 1
-        and places_with.get(content) is some([place])
-        and place != entry.place(id) {
-      known[id] = :moved(place, unexpected.swap_remove(place) else panic("it's paired only once"))
+    if times_lost[entry.version.content] != 1 { continue }
+    same = places_with.get(entry.version.content) else continue
+    is_place_taken = unexpected.has(entry.place(id))
+    matches = same.filter(
+      at => not (is_place_taken and births.is_another_file(unexpected[at], entry.version))
+    )
+    if matches is [place] and place != entry.place(id) {
+      known[id] = :moved(place, unclaimed.swap_remove(place) else panic("it's paired only once"))
     }
   }
 
   for id in lost {
     invariant every other, change in known {
-      if change is :moved(at, _) { is_only_match(catalog, lost, old unexpected, other, at) }
+      if change is :moved(at, _) { is_only_match(catalog, lost, unexpected, other, at) }
     }
 
     if known.has(id) { continue }
-    replacement = unexpected.swap_remove(catalog.entries[id].place(id))
+    replacement = unclaimed.swap_remove(catalog.entries[id].place(id))
     known[id] = if replacement is some(version) { :edited(version) } else { :gone }
   }
 
-  Changes { known, new_files: unexpected }
+  Changes { known, new_files: unclaimed }
 }
 
 // `survey` has to be newer than `changes`. Then a version is only ever recorded for a stand-in

@@ -122,6 +122,9 @@ pub fn adopt(tree_path: Path, drive_path: Path) {
   var tree = Tree.open(tree_path)
   drive = open_added(tree, drive_path)
   drive.take_over(edit tree.catalog.drives[drive.id()])
+
+  // Every file on it is a copy, so that can't tell any from the videos.
+  for id in tree.catalog.files_on(drive.id()) { tree.catalog.entries[id].version.birth = :unknown }
   tree.save()
   say("{drive.path} is now {tree.catalog.drive(drive.id()).name}.")
 }

@@ -4,8 +4,9 @@ import error
 import file_details
 import io
 import json { Json }
-import system { FileTime, FsError }
+import system { FsError }
 import unix { Metadata }
+import ./births
 import ./catalog { Drive, DriveId, FileId, Origin }
 import ./listing { Listing }
 import ./places { Place, marker_file, revision_file }
@@ -84,13 +85,7 @@ pub fn Mounted.check_is_original(self, known: Drive) -> Origin {
 
 fn Mounted.marker_origin(self) -> Origin {
   file = @top.open(marker_file)
-  created = match FileInfo.id_of(file.handle) {
-    :ok(identity) => identity.created
-    :unsupported => none
-    :failed(reason) => fail file.error(reason)
-  }
-
-  if created is some(nanos) { return Origin { time: FileTime.from_nanos(nanos) } }
+  if births.created(file) is some(time) { return Origin { time } }
   metadata = file_details.metadata_of(file)
   Origin { time: metadata.changed, inode: metadata.inode }
 }

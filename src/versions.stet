@@ -4,6 +4,7 @@ import io
 import system { FileTime }
 import unix { Metadata }
 import xxh
+import ./births { Birth }
 
 const sample_bytes = 65_536
 
@@ -11,7 +12,7 @@ const sample_bytes = 65_536
 pub data Content { size: Size, modified: FileTime, sample: u64 }
 
 // `touched` is the file's ctime, which gives away an edit that put the modification time back.
-pub data Version { content: Content, touched: FileTime }
+pub data Version { content: Content, touched: FileTime, birth: Birth = :unrecorded }
 
 pub fn of(file: io.File) -> Version {
   // The times are read first, so that a write during the sampling shows as a change later.
@@ -24,7 +25,7 @@ pub fn of(file: io.File) -> Version {
   }
 
   content = Content { size, modified: metadata.modified, sample: hash.digest() }
-  Version { content, touched: metadata.changed }
+  Version { content, touched: metadata.changed, birth: births.of(file) }
 }
 
 // An earlier ctime isn't a change. FAT and exFAT don't store it, so it falls back at each mount.
