@@ -36,6 +36,8 @@ None.
 - Twins are files on one drive with the same size, date and sample. A file counts as changed if a
   twin that isn't discarded has changed or left its place, and that goes for its stand-ins in the
   trash too. A sync's own moves don't count, but one that was cut short may save a discard once.
+- Twins that trade places by their folders' renames are told by their ctimes, or by when they were
+  created. On a disk that has neither, that's missed.
 - A deletion waits while a twin that isn't discarded can't be read, or if one changes during the
   sync. That's reported.
 - A stand-in that's out of the tree when a sync takes in a change stands for nothing from then on.

@@ -93,6 +93,8 @@ name, and is fetched and moved in its place. Sync between the backup and the edi
 - on a disk that doesn't say when a file was created, such as exFAT or NTFS under FUSE
 - if the copy was given the video's time of creation, as a Mac does
 - before the first sync after `adopt`
+- before the first sync with this version of the program, if the drive is FAT or exFAT, or the
+  backup was written over an older file
 
 ## Copies of a drive
 

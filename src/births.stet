@@ -2,7 +2,10 @@
 import file_details
 import io
 import system { FileTime }
-import ./catalog { Origin }
+import ./catalog { Catalog, FileId, Origin }
+import ./drives { Mounted }
+import ./listing { Listing }
+import ./places { Place }
 import ./versions { Version }
 
 pub type Birth =
@@ -46,4 +49,33 @@ pub fn is_another_file(found: Version, recorded: Version) -> Bool {
     :known(its_time, its_inode) => Origin { time }.is_copy_of(Origin { time: its_time })
       or (is_precise(time) and inode != its_inode)
   }
+}
+
+// Records the births of the files that seem unchanged, and returns those that turn out to be other
+// files, which only twins can be. It opens just the ones whose inodes don't vouch for them.
+pub fn refresh(edit catalog: Catalog, drive: Mounted, found: Listing) -> List<FileId> {
+  var replaced = List<FileId>()
+  if catalog.drive(drive.id()).origin?.inode is not none { return replaced }  // It has no births.
+
+  expected = catalog.places_on(drive.id())
+  for file in found.files {
+    id = expected.get(file.place) else continue
+    edit version = catalog.entries[id].version
+    if version.birth is :known(time, inode) and is_precise(time) and inode == file.metadata.inode {
+      continue
+    }
+
+    // One that can't be opened keeps what was recorded, and is tried again at the next sync.
+    birth = birth_if_unchanged(drive, file.place, version) catch _ { none }
+    now = Version { ..version, birth: birth else continue }
+    if is_another_file(now, version) { replaced.push(id) }
+    version = now
+  }
+
+  replaced
+}
+
+fn birth_if_unchanged(drive: Mounted, place: Place, recorded: Version) -> Birth? {
+  file = drive.open_file(place)
+  if recorded.still_describes(file_details.metadata_of(file)) { of(file) } else { none }
 }

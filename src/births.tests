@@ -1,4 +1,9 @@
+import system { FakeDisk }
+import unix
+import ./catalog { Drive, Entry }
 import ./versions { Content }
+
+with Fs, Disk, FileInfo, FileControl = FakeDisk.new()
 
 fn at(second: Int, nanos: Size = 0) -> FileTime {
   FileTime.from_seconds(second, nanos % 1_000_000_000)
@@ -29,4 +34,36 @@ test "an earlier build's record tells a copy by its ctime, on a disk that keeps 
 
   // On exFAT, the ctime of a video that was copied there is the date on which it was filmed.
   expect not is_another_file(video(:known(at(100, 120_000_000), 7)), video(:unrecorded))
+}
+
+test "a birth that wasn't recorded is read once, and only from a file that's unchanged" {
+  io.make_folders("drive")
+  io.save("drive/a", "first")
+  drive = Mounted.open_or_mark("drive")
+  var catalog = Catalog {}
+  catalog.drives[drive.id()] = Drive {
+    name: "Red",
+    last_seen_at: "",
+    origin: Origin { time: at(1) },
+  }
+
+  before = each(Birth.unrecorded, :unknown)
+  version = Version { ..drive.version_of(Place.of("a")), birth: before }
+  catalog.add_file(Entry(drive.id(), Place.of("a"), version))
+
+  found = drive.list()
+  inode = drive.metadata_at(Place.of("a")).inode
+  is_replaced = each(false, true)
+  if is_replaced {
+    io.save("drive/a", "another")
+  } else {
+    FileInfo.id_of.answer_next(:ok(unix.FileIdentity { mount: 1, created: 5 }))
+  }
+
+  for _ in 0..2 {
+    replaced = refresh(edit catalog, drive, found)
+    expect replaced.is_empty()
+    expect catalog.entries.values()[0].version.birth
+      == if is_replaced { before } else { :known(at(0, 5), inode) }
+  }
 }

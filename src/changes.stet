@@ -17,7 +17,7 @@ type Change = gone | edited(Version) | moved(Place, Version)
 pub type Changes {
   known: Map<FileId, Change>,
   new_files: Map<Place, Version>,
-  by_owner: List<FileId> = [],  // the files that changed or left, other than by a sync's own move
+  pub by_owner: List<FileId> = [],  // the files that changed or left, other than by a sync's own move
 }
 
 pub fn find(catalog: Catalog, drive: Mounted, found: Listing, edit report: Report) -> Changes {

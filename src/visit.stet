@@ -1,4 +1,5 @@
 // Brings one drive and the tree into agreement.
+import ./births
 import ./changes
 import ./discards
 import ./drives { Mounted }
@@ -65,7 +66,8 @@ fn take_in(edit tree: Tree, drive: Mounted, edit report: Report) -> Seen {
     report.problem("{name}: can't read {path}: {error.reason}")
   }
 
-  differences = changes.find(tree.catalog, drive, found, edit report)
+  var differences = changes.find(tree.catalog, drive, found, edit report)
+  differences.by_owner.append(births.refresh(edit tree.catalog, drive, found))
   var survey = tree.survey()
   tree.remove_discarded_copies(edit survey)
   changes.record(edit tree, drive.id(), differences, edit survey, edit report)
