@@ -17,7 +17,8 @@ type Change = gone | edited(Version) | moved(Place, Version)
 pub type Changes {
   known: Map<FileId, Change>,
   new_files: Map<Place, Version>,
-  pub by_owner: List<FileId> = [],  // the files that changed or left, other than by a sync's own move
+  // the files that changed or left, other than by a sync's own move
+  pub by_owner: List<FileId> = [],
 }
 
 pub fn find(catalog: Catalog, drive: Mounted, found: Listing, edit report: Report) -> Changes {

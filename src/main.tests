@@ -2821,6 +2821,26 @@ test "nor is a twin whose exchange a sync couldn't see or deal with at first" wi
   })
 }
 
+test "nor is a discarded twin that has been asked for, even by a fetch that's still waiting"
+    with scenarios {
+  with_twins(["old", "boda"], 1, inodes => {
+    for folder in ["old", "boda"] { drag("tree/{folder}", "tree/Discard/{folder}") }
+    make_folders(["Other"])
+    _ = standin("fetch tree tree/Discard/boda --to Other")
+    request = "fetch tree tree/Discard/old --to Reel"
+    if each(true, false) {
+      _ = standin(request)
+      put_in_place_of("boda", "old")
+      _ = run_command("sync tree")
+    } else {
+      _ = start_during_sync(request, () => has_draft("Other"), _ => put_in_place_of("boda", "old"))
+        else return
+    }
+
+    expect inodes_on_red() == [inodes[0]]
+  })
+}
+
 test "a twin that a sync moved, or that was discarded too, saves nothing" with scenarios {
   with_twins(["old", "boda"], 1, _ => {
     if each(true, false) {
