@@ -1,7 +1,10 @@
 # Notes
 
 ## Open questions about the spec
-None.
+- **Does a discarded twin that you've asked for still protect the other?** It does. The ticket
+  counts only a twin that you didn't discard, but the one that you asked for could then be deleted
+  in the other's place, with no copy made, against rule 9. So until its copy is made, it counts as
+  not discarded.
 
 ## Rules that must always hold
 1. A video is deleted only if I put its stand-in in Discard, and it's still there.

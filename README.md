@@ -43,8 +43,9 @@ drive that's away isn't a problem, unless you named it.
   file. One that's deleted or sent to the trash just comes back.
 - **A file that has changed is kept,** and its stand-in is put back. Discard it again if you mean it.
   A stand-in that was out of the tree when a sync took in an edit stands for nothing.
-- **So is one whose twin has changed or left its place,** unless you discarded that too. Twins are
-  files on one drive with the same size, date and sample, and can't always be told apart.
+- **So is one whose twin has changed or left its place,** unless you discarded that too, and
+  aren't waiting for a copy of it. Twins are files on one drive with the same size, date and sample,
+  and can't always be told apart.
 - **Each sync clears the leftovers out of `Discard`,** even with no drive, and so do `add` and
   `watch`. Those are stand-ins that stand for nothing, spare ones from plain `cp`, and empty
   folders. It says `Cleared 2 files from Discard.` A real file there stays, and is listed until you

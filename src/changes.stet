@@ -236,13 +236,17 @@ pub fn record(
     every id, _ in edits { (old survey).places_of(id).any(at => not at.is_discarded()) }
   }
 
+  // No change is recorded until its file's twins have been marked.
+  claim before Tree.renew(_, _, _) { twins.mark(_, drive, changes.by_owner, _) returned _ }
+  claim before Tree.retire(_, _, _) { twins.mark(_, drive, changes.by_owner, _) returned _ }
+
   // A stand-in in the trash has an id too, so that must never come to mean another version.
   claim every id, before in old tree.catalog.entries {
     if tree.catalog.entries.get(id) is some(entry) { entry.version == before.version }
   }
 
   // The marks are saved along with the changes, so no later sync can miss them.
-  twins.mark(edit tree.catalog, drive, changes.by_owner, survey)
+  twins.mark(edit tree, drive, changes.by_owner, survey)
   var known = copy changes.known
   for id, entry in tree.catalog.entries {
     if entry.drive == drive and entry.twin_has_changed and not known.has(id) {

@@ -127,7 +127,7 @@ pub fn apply(
 
   name = tree.catalog.drive(drive.id()).name
   var finished = List<FileId>(), deleted = List<Place>()
-  var twins = KeptTwins(tree.catalog, drive.id(), found, survey)
+  var twins = KeptTwins(tree, drive.id(), found, survey)
   for id in tree.catalog.files_on(drive.id()) {
     invariant every other, before in old tree.catalog.entries {
       tree.catalog.entries.get(other) == before

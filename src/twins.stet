@@ -5,21 +5,25 @@ import ./drives { Mounted }
 import ./listing { Listing }
 import ./places { Place }
 import ./rules
-import ./tree { Survey }
+import ./tree { Survey, Tree }
 import ./versions { Content }
 
-fn is_discarded(catalog: Catalog, survey: Survey, id: FileId) -> Bool {
-  rules.wish(catalog.entries[id], survey.places_of(id)) is :discard
+// A discarded file is kept too, until the copy that the owner asked for has been made.
+fn is_kept(tree: Tree, survey: Survey, id: FileId) -> Bool {
+  entry = tree.catalog.entries[id]
+  rules.wish(entry, survey.places_of(id)) is not :discard
+    or entry.request is not none
+    or tree.is_held(entry.lasting_id(id))
 }
 
 fn by_content(catalog: Catalog, ids: [FileId]) -> Map<Content, List<FileId>> {
   ids.group_by(id => catalog.entries[id].version.content)
 }
 
-// Marks the twins of the `changed` files, apart from those of a file that was discarded.
-pub fn mark(edit catalog: Catalog, drive: DriveId, changed: [FileId], survey: Survey) {
-  kept = by_content(catalog, changed.filter(id => not is_discarded(catalog, survey, id)))
-  for id, edit entry in catalog.entries {
+// Marks the twins of those of the `changed` files that are to be kept.
+pub fn mark(edit tree: Tree, drive: DriveId, changed: [FileId], survey: Survey) {
+  kept = by_content(tree.catalog, changed.filter(id => is_kept(tree, survey, id)))
+  for id, edit entry in tree.catalog.entries {
     if entry.drive == drive
         and kept.get(entry.version.content) is some(same)
         and same.any(twin => twin != id) {
@@ -28,24 +32,17 @@ pub fn mark(edit catalog: Catalog, drive: DriveId, changed: [FileId], survey: Su
   }
 }
 
-// The twins of a drive's discarded files that are to be kept, and what was listed at each discarded
-// file's place.
+// The twins that are to be kept of the files that a drive is to lose, and what was listed at each
+// of those files' places.
 pub type KeptTwins { with_content: Map<Content, List<FileId>>, inodes: Map<Place, Int> }
 
-pub fn KeptTwins.new(
-  catalog: Catalog,
-  drive: DriveId,
-  found: Listing,
-  survey: Survey,
-) -> KeptTwins {
+pub fn KeptTwins.new(tree: Tree, drive: DriveId, found: Listing, survey: Survey) -> KeptTwins {
+  catalog = tree.catalog
   ids = catalog.files_on(drive)
-  discarded = Set.of(ids.filter(id => is_discarded(catalog, survey, id)))
-  contents = Set.of(discarded.map(id => catalog.entries[id].version.content))
-  kept = ids.filter(id => {
-    not discarded.has(id) and contents.has(catalog.entries[id].version.content)
-  })
-
-  places = Set.of(discarded.map(id => catalog.entries[id].place(id)))
+  going = Set.of(ids.filter(id => not is_kept(tree, survey, id)))
+  contents = Set.of(going.map(id => catalog.entries[id].version.content))
+  kept = ids.filter(id => not going.has(id) and contents.has(catalog.entries[id].version.content))
+  places = Set.of(going.map(id => catalog.entries[id].place(id)))
   listed = found.files.filter(file => places.has(file.place))
   KeptTwins {
     with_content: by_content(catalog, kept),
