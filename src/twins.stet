@@ -1,6 +1,6 @@
 // Twins are files on one drive with the same size, date and sample. Renaming a folder can put one
 // in another's place without touching either, so a change to one casts doubt on the rest.
-import ./catalog { Catalog, DriveId, FileId }
+import ./catalog { Catalog, DriveId, Entry, FileId }
 import ./drives { Mounted }
 import ./listing { Listing }
 import ./places { Place }
@@ -22,10 +22,34 @@ fn by_content(catalog: Catalog, ids: [FileId]) -> Map<Content, List<FileId>> {
 
 // Marks the twins of those of the `changed` files that are to be kept.
 pub fn mark(edit tree: Tree, drive: DriveId, changed: [FileId], survey: Survey) {
-  kept = by_content(tree.catalog, changed.filter(id => is_kept(tree, survey, id)))
-  for id, edit entry in tree.catalog.entries {
+  mark_twins_of(changed.filter(id => is_kept(tree, survey, id)), edit tree.catalog, drive)
+}
+
+spec fn is_twin_of(entry: Entry, id: FileId, others: [FileId], catalog: Catalog) -> Bool {
+  any other in others {
+    other != id and catalog.entries.get(other)?.version.content == entry.version.content
+  }
+}
+
+fn mark_twins_of(changed: [FileId], edit catalog: Catalog, drive: DriveId) {
+  claim every id, entry in catalog.entries {
+    if entry.drive == drive and is_twin_of(entry, id, changed, old catalog) {
+      entry.twin_has_changed
+    }
+  }
+
+  alike = by_content(catalog, changed)
+  for id, edit entry in catalog.entries {
+    invariant every done, marked in catalog.entries {
+      if not _rest.has(done)
+          and marked.drive == drive
+          and is_twin_of(marked, done, changed, old catalog) {
+        marked.twin_has_changed
+      }
+    }
+
     if entry.drive == drive
-        and kept.get(entry.version.content) is some(same)
+        and alike.get(entry.version.content) is some(same)
         and same.any(twin => twin != id) {
       entry.twin_has_changed = true
     }
