@@ -36,3 +36,27 @@ cp -r tree/a tree/b tree/e tree/Discard/
 "$PROGRAM" sync tree > out
 [ "$(head -1 out | tr -d ,)" = "Cleared $((per_folder * 3)) files from Discard." ]
 [ -z "$(ls -A tree/Discard)" ]
+
+# Two folders are discarded, and a fetch for one is stopped as it waits for the tree. Its videos are
+# spared until it's killed.
+mv tree/a tree/b tree/Discard/
+rm tree/.standin/hold-0
+exec 3< tree
+flock 3
+"$PROGRAM" fetch tree tree/Discard/a --to reel > out 3<&- &
+fetch=$!
+trap 'kill -KILL $fetch 2> err || :' EXIT
+for _ in $(seq 600); do
+  if [ -s tree/.standin/hold-0 ]; then break; fi
+  sleep 0.1
+done
+sleep 0.5
+kill -STOP $fetch
+exec 3<&-
+code=0
+"$PROGRAM" sync tree > out 2> err || code=$?
+[ "$code $(ls drive | xargs) $(ls drive/a | wc -l)" = "1 a e $per_folder" ]
+kill -KILL $fetch
+wait $fetch 2> err || :
+"$PROGRAM" sync tree > out
+[ "$(ls drive)" = e ]
