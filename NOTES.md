@@ -131,4 +131,5 @@
 - Other commands on the tree wait while a sync is copying. A `fetch` looks at its PATHs first, with
   `--cancel` too. A sync that spares a video for a waiting `fetch` reports that, with exit 1. In the
   moment that the `fetch` takes to look, it spares every video.
-- A `fetch` reports a video that went from its drive while it waited, and asks for the rest.
+- A `fetch` reports a video that went from its drive while it waited, and asks for the rest. Its
+  requests also stand if it then can't read the rest of the tree for its list.

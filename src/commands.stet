@@ -168,17 +168,17 @@ pub fn fetch(tree_path: Path, paths: [cli.File], to: Path?, edit report: Report)
   hold = if to is none { none } else { holds.hold_all(tree_path) }
   shown = selection.shown_now(paths, tree_path)
   if hold is some(held) { held.narrow_to(shown.map(each => each.id)) }
+  full_path = to.map(folder => requests.full_path(folder))
 
   var tree = Tree.open(tree_path)
-  survey = tree.survey()
   selected = selection.follow(shown, tree.catalog, edit report)
-  match to {
+  match full_path {
     some(folder) => requests.ask(edit tree, selected, folder)
     none => requests.cancel(edit tree.catalog, selected)
   }
 
   tree.save()
-  report.set_waiting(status.lines(tree.catalog, survey))
+  report.set_waiting(status.lines(tree.catalog, tree.survey()))
 }
 
 // Puts the stand-ins in order, which needs no drive, and lists what's waiting.

@@ -2996,6 +2996,24 @@ test "a fetch that waits and then succeeds has its video, however late it came" 
   })
 }
 
+test "a fetch that waits is refused at once for a wrong FOLDER, and not later for a locked folder"
+    with scenarios {
+  set_time_limit(120s)
+  with_long_copy(() => {
+    _ = start_during_sync(
+      "fetch tree tree/a.mp4 --to Reel",
+      () => has_draft("Reel"),
+      _ => {
+        expect complaint("fetch tree tree/a.mp4 --to Nowhere").contains("isn't a folder")
+        put_in_folder(:locked_folder, "tree/locked")
+      },
+    ) else return
+
+    main_host().run_function(() => io.remove("tree/locked"))
+    expect landings_listed() == ["Reel/a.mp4"]
+  })
+}
+
 test "a --cancel that waits withdraws the request that its PATH showed" with scenarios {
   set_time_limit(120s)
   with_long_copy(() => {

@@ -7,10 +7,14 @@ import ./places { Place, Space, clash }
 import ./selection { Selected }
 import ./tree { Tree }
 
-// Changes nothing if it's refused.
-pub fn ask(edit tree: Tree, selected: [Selected], to: Path) {
+// The full path of the FOLDER that the owner has named.
+pub fn full_path(to: Path) -> Text {
   if io.stat(to)?.kind != :folder { fail error.other("{to} isn't a folder") }
-  folder = io.real_path(to)
+  io.real_path(to)
+}
+
+// Changes nothing if it's refused.
+pub fn ask(edit tree: Tree, selected: [Selected], folder: Str) {
   wanted = Map.of(
     one_for_each_video(tree.catalog, selected),
     each => (each.id, Landing { folder, place: Place.of(each.copied_as) }),
