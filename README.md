@@ -41,8 +41,8 @@ drive that's away isn't a problem, unless you named it.
 
 - **Only `Discard` deletes, and it's for good.** Drag a stand-in out before the sync to keep its
   file. One that's deleted or sent to the trash just comes back.
-- **A file that has changed is kept,** and its stand-in is put back. Discard it again if you mean it.
-  A stand-in that was out of the tree when a sync took in an edit stands for nothing.
+- **A file that has changed is kept,** and its stand-in is put back. Discard it again if you mean
+  it. A stand-in that was out of the tree when a sync took in an edit stands for nothing.
 - **So is one whose twin has changed or left its place,** unless you discarded that too, and
   aren't waiting for a copy of it. Twins are files on one drive with the same size, date and sample,
   and can't always be told apart.
@@ -80,7 +80,8 @@ Ask once, with the drives away, and the videos arrive as each drive appears.
   the video can't be read, is open for writing or changes while it's copied.
 - **A discarded video is fetched first,** and isn't deleted while its request waits.
 - **During a sync, `fetch` waits its turn.** It asks for the videos that its PATHs showed when you
-  ran it, and the sync deletes none of them. If you kill it meanwhile, it asks for nothing.
+  ran it, and the sync deletes none of them. If you kill it meanwhile, it asks for nothing. It takes
+  about a second to look at 100,000 stand-ins, and may miss one that you move in that time.
 
 ## Backups on the same drive
 
@@ -142,8 +143,9 @@ free. It says nothing if half or more have since been moved, resized or erased o
 Each item ends with where its proof stops. These gaps apply to all of them:
 
 - **A video is known by its path, size, times and sample.** The sample is 64 KiB each from its
-  start, middle and end. Nothing proves that a file which matches is the same video. REVIEWS.md has
-  cases where a twin or a backup is taken for it, and is deleted, moved or fetched in its place.
+  start, middle and end. Nothing proves that a file which matches is the same video. Twins that
+  trade places on the drive can still get each other's moves and requests, and so can a backup,
+  within the limits above.
 - **Where a rule says that something is checked, the proof is that the check is made and obeyed.**
   That it gives the right answer is only tested. That goes for finding and knowing stand-ins,
   looking for real data, reading a video's sample, telling a change by size and times alone, and
@@ -157,6 +159,10 @@ Below, the *catalog* is the program's record of your files, *flushed* means safe
 - **Deleting.** A file is deleted only from its own drive, and only if every stand-in that was found
   for it is in `Discard`. The file at its path must have the recorded size, date and sample, and no
   later ctime. The stand-in, and the file's size and times, are checked again just before it goes.
+- **Twins.** Before a change is recorded, the changed file's twins are marked, if it was judged to
+  be one that's kept. A marked file is never deleted, and nor is any other without a last check of
+  its twins. Which files count as changed and as kept, what that check looks at, and that a mark
+  lasts until the stand-ins are renumbered, are only tested.
 - **Keeping a changed file.** Each stand-in carries a number, and taking in an edit never makes an
   old number mean the new version. The stand-ins are renumbered only if one was seen outside
   `Discard` after the file was read. A sync's own move is excused as no change only on that same
@@ -179,15 +185,19 @@ Below, the *catalog* is the program's record of your files, *flushed* means safe
   that the folders further up are flushed, that half-made copies are removed, and that a request
   follows its video and keeps out of the tree and the drives, are only tested. So is all of `where`,
   and what a PATH stands for.
+- **Asking during a sync.** `fetch` looks at its PATHs, and sets out to hold their videos, before it
+  waits for the tree. No file is deleted without a check that no `fetch` holds it. How a hold is
+  kept and read, that it ends with its `fetch`, and that it follows its video, are only tested.
 - **Copies of a drive.** A sync doesn't look through a drive's files until it has checked that it
   isn't a copy. It's refused if its count of changes is behind the catalog's, or if its disk says
   that `.standin-drive` was created after the recorded time, or over two seconds before it. A time
   that was only rounded down, as disks do, isn't taken for a copy's. Reading and recording those
   times, keeping the count, and telling a copy on a disk that has no such times, are only tested.
 - **Not overwriting.** The only files that are ever saved over are the catalog and a drive's
-  `.standin-drive.revision`. Only the ten functions that are named in src/main.stet can remove a
+  `.standin-drive.revision`. Only the twelve functions that are named in src/main.stet can remove a
   file or write into one. Apart from the deleting and clearing above, they do just these things:
   - Make new stand-ins, and remove unfinished ones from `.standin`.
+  - Write the list of videos that a waiting `fetch` holds, in `.standin`.
   - Write a fetch's hidden copy, which is a new file, or remove one. That what's removed has such a
     name is checked on every call.
   - Remove a stand-in, or change its size, date, number or permissions, after a check that it is
@@ -203,7 +213,13 @@ Below, the *catalog* is the program's record of your files, *flushed* means safe
   ones, and making the moves, are only tested.
 - **Files moved on the drive.** A file that's missing *or changed* is taken to have been moved only
   if just one new or changed file has the size, date and sample that it had, and no other missing or
-  changed file had them. Telling which files those are is only tested.
+  changed file had them. While a new or changed file has its place, one that was created later than
+  the video's recorded time of creation isn't counted. Telling which files those are, reading those
+  times, and doing without them, are only tested.
+- **Changes during a copy.** After any copying, a sync lists the drive and takes in its changes
+  again before it deletes or moves. Each file is compared with a listed one just before it's
+  renamed. That it's the right one, and that all ends as if the changes had come first, are only
+  tested.
 - **Interruptions.** No moves start until the catalog has been saved. No file is given up for lost,
   and no move or deletion is recorded as done, without a check that the drive is still there. The
   catalog's folder is flushed before stand-ins are renumbered, and the tree is flushed afterward.
@@ -230,6 +246,10 @@ That a new stand-in isn't placed in `Discard` is checked on every call.
   discarded copy's twin, putting a video in a leftover's place, and dragging its folder out.
 - A backup that turns up in place of its drive, in each way that a drive is found. An image of a
   disk, and one drive copied over another.
+- Drawn renames, edits and erasures of twins, an exchange at each step of a sync, and a power cut at
+  each step of the next. Drawn changes during a copy, against the same ones before the sync.
+- A `fetch` at each step of a sync, as its video and its stand-in change, and two that wait at once.
+- Which folders `add` warns of. Each kind of backup and edit, on a real file system.
 - A folder in a move's way, with each kind of thing in it, at several depths.
 - Two commands at once. At each step of a sync: pulling the drive out, moving or discarding a
   stand-in, putting a video in its place, and editing or moving the real file.
@@ -239,9 +259,10 @@ That a new stand-in isn't placed in `Discard` is checked on every call.
 
 Real USB drives, exFAT and NTFS haven't been tried, and a drive that's pulled out is simulated by an
 empty folder. A change in the instant between the last check of a file or a stand-in and its removal
-or resizing would be missed. So would an edit in the instant of a file's rename, if it kept the size
-and date, and a file that arrives in the instant before a move or a fetch to its place, on a disk
-that has no links and can't check and rename in one step, as with exFAT under FUSE.
+or resizing would be missed, as would a `fetch` that starts just then. So would an edit in the
+instant of a file's rename, if it kept the size and date, and a file that arrives in the instant
+before a move or a fetch to its place, on a disk that has no links and can't check and rename in one
+step, as with exFAT under FUSE.
 
 Clearing guards against that first instant by its rename. But a leftover or an empty folder that
 leaves `Discard` with the folder above it, in the instant of its removal, still goes.
