@@ -159,10 +159,10 @@ Below, the *catalog* is the program's record of your files, *flushed* means safe
 - **Deleting.** A file is deleted only from its own drive, and only if every stand-in that was found
   for it is in `Discard`. The file at its path must have the recorded size, date and sample, and no
   later ctime. The stand-in, and the file's size and times, are checked again just before it goes.
-- **Twins.** Before a change is recorded, the changed file's twins are marked, if it was judged to
-  be one that's kept. A marked file is never deleted, and nor is any other without a last check of
-  its twins. Which files count as changed and as kept, what that check looks at, and that a mark
-  lasts until the stand-ins are renumbered, are only tested.
+- **Twins.** As changes are taken in, twins are marked before any stand-in is renumbered or removed,
+  and the marking misses no twin of a file that it's given. A marked file is never deleted, and nor
+  is any other without a last check of its twins. Which files count as changed and as kept, what
+  that check looks at, and that a mark lasts until the stand-ins are renumbered, are only tested.
 - **Keeping a changed file.** Each stand-in carries a number, and taking in an edit never makes an
   old number mean the new version. The stand-ins are renumbered only if one was seen outside
   `Discard` after the file was read. A sync's own move is excused as no change only on that same
