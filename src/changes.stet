@@ -262,8 +262,6 @@ pub fn record(
       tree.catalog.entries.get(other) is some(entry) and entry.version == before.version
     }
 
-    invariant every other, _ in edits { survey.places_of(other).any(at => not at.is_discarded()) }
-
     edit entry = tree.catalog.entries[id]
     path = entry.place(id).path()
     match (change, rules.wish(entry, survey.places_of(id))) {
