@@ -1,11 +1,5 @@
 # Notes
 
-## Open questions about the spec
-- **Does a discarded twin that you've asked for still protect the other?** It does. The ticket
-  counts only a twin that you didn't discard, but the one that you asked for could then be deleted
-  in the other's place, with no copy made, against rule 9. So until its copy is made, it counts as
-  not discarded.
-
 ## Rules that must always hold
 1. A video is deleted only if I put its stand-in in Discard, and it's still there.
 2. A video that has changed since I discarded it is kept, now and at every later sync. Discarding an
@@ -24,7 +18,7 @@
 10. Clearing never loses a discard that's still waiting, even one that I make while it's going on.
 11. Nothing outside Discard is cleared, and Discard itself stays.
 12. A video that I didn't discard is never deleted in place of its twin, even after a sync that was
-    cut short.
+    cut short. A discarded twin that I've asked for counts as not discarded until its copy is made.
 13. A waiting move is made on the video that I moved, however long a copy takes.
 
 ## Other rules
