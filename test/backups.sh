@@ -2,10 +2,7 @@
 # Backs up videos on their own drive. A simulated disk keeps no times of creation, by which a copy is
 # told from a rename, so this needs a real one. It starts in an empty folder.
 set -eu
-
-same() {
-  [ "$1" = "$2" ] || { printf '%s\nexpected: %s\nbut got: %s\n' "$PWD" "$2" "$1"; exit 1; }
-}
+. "$(dirname "$0")/helpers.sh"
 
 top=$PWD
 

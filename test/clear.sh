@@ -1,10 +1,7 @@
 #!/bin/sh
 # Clears Discard on a real file system. It starts in an empty folder.
 set -eu
-
-same() {
-  [ "$1" = "$2" ] || { printf 'expected: %s\nbut got: %s\n' "$2" "$1"; exit 1; }
-}
+. "$(dirname "$0")/helpers.sh"
 
 odd=$(printf 'pe\361a\n.mp4')  # Latin-1 and a line break
 mkdir Red Blue

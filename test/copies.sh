@@ -2,10 +2,7 @@
 # Copies one drive over another, which leaves a marker that's older than the one it passes for. A
 # simulated disk keeps no times of creation, so this needs a real one. It starts in an empty folder.
 set -eu
-
-same() {
-  [ "$1" = "$2" ] || { printf 'expected: %s\nbut got: %s\n' "$2" "$1"; exit 1; }
-}
+. "$(dirname "$0")/helpers.sh"
 
 snapshot() { find "$@" -printf '%p %s %T@ %C@\n' | sort; }
 

@@ -1,19 +1,7 @@
 #!/bin/sh
 # Finds and fetches videos on a real file system. It starts in an empty folder.
 set -eu
-
-same() {
-  [ "$1" = "$2" ] || { printf 'expected: %s\nbut got: %s\n' "$2" "$1"; exit 1; }
-}
-
-eventually() {
-  for _ in $(seq 300); do
-    if "$@"; then return; fi
-    sleep 0.1
-  done
-  echo "this never came true: $*"
-  exit 1
-}
+. "$(dirname "$0")/helpers.sh"
 
 odd=$(printf 'pe\361a\n.mp4')  # Latin-1 and a line break
 reel=$(printf 'A\361o')

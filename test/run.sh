@@ -1,10 +1,7 @@
 #!/bin/sh
 # Runs the built program, $PROGRAM, on a real file system. It starts in an empty folder.
 set -eu
-
-same() {
-  [ "$1" = "$2" ] || { printf 'expected: %s\nbut got: %s\n' "$2" "$1"; exit 1; }
-}
+. "$(dirname "$0")/helpers.sh"
 
 # Expects a sync to exit with 1, and to say this.
 sync_complains() {
@@ -75,15 +72,6 @@ rm -r blue
 mv drawer blue
 
 # The watcher notices both a rearrangement and a drive.
-eventually() {
-  for _ in $(seq 60); do
-    if "$@"; then return; fi
-    sleep 0.5
-  done
-  echo "this never came true: $*"
-  exit 1
-}
-
 mv blue drawer
 timeout 100 "$PROGRAM" watch tree > watched &
 watcher=$!

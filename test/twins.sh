@@ -2,10 +2,7 @@
 # Exchanges twins on a real file system, which says when each was created. It starts in an empty
 # folder.
 set -eu
-
-same() {
-  [ "$1" = "$2" ] || { printf 'expected: %s\nbut got: %s\n' "$2" "$1"; exit 1; }
-}
+. "$(dirname "$0")/helpers.sh"
 
 # These twins have one ctime, as any do on exFAT, so their folders can be swapped without a trace in
 # their sizes or times. It takes a few tries to touch both in one clock tick.
