@@ -16,15 +16,16 @@ import ./salon {
   pull_out, push_back_in, sizes_in, standin, videos_on,
 }
 
-const all_done = "red has nothing waiting.\nBlue has nothing waiting.\n"
+const red_is_done = "Red has nothing waiting.\n"
+const all_done = "{red_is_done}Blue has nothing waiting.\n"
 const cleared_one = "Cleared 1 file from Discard.\n"
 
 // Starts with two drives that have been added to a tree.
 fn with_drives(scene: fn()) {
   scenarios.run(main, autostart: false, () => {
-    film(["red/2019/a", "red/2019/b", "red/c", "blue/2019/a", "blue/d"])
-    expect standin("add tree red") == "Made 3 stand-ins.\nred has nothing waiting.\n"
-    expect standin("add tree blue --name Blue") == "Made 2 stand-ins.\n{all_done}"
+    film(["Red/2019/a", "Red/2019/b", "Red/c", "Blue/2019/a", "Blue/d"])
+    expect standin("add tree Red") == "Made 3 stand-ins.\n{red_is_done}"
+    expect standin("add tree Blue") == "Made 2 stand-ins.\n{all_done}"
     scene()
   })
 }
@@ -32,48 +33,64 @@ fn with_drives(scene: fn()) {
 test "the drives' files are combined in one tree" with scenarios {
   with_drives(() => {
     expect files_in("tree") == ["2019/a", "2019/a (Blue)", "2019/b", "c", "d"]
-    expect read_file("tree/c") == "\0".repeat("red/c".size)
-    expect standin("add tree red") == all_done
+    expect read_file("tree/c") == "\0".repeat("Red/c".size)
+    expect standin("add tree Red") == all_done
+  })
+}
+
+test "a drive goes by the name that it's given, and not by its folder's" with scenarios {
+  with_drives(() => {
+    film(["Untitled/c", "Untitled/e"])
+    make_folders(["Reel"])
+    green_is_done = "{all_done}Green has nothing waiting.\n"
+    expect standin("add tree Untitled --name Green") == "Made 2 stand-ins.\n{green_is_done}"
+    drag("tree/c (Green)", "tree/f")
+    drag("tree/e", "tree/Discard/e")
+    expect standin("where tree tree/f") == "f is on Green, at c\nGreen: 1 file (10 B)\n"
+    expect standin("fetch tree tree/f --to Reel").contains("Green has 3 changes waiting:")
+    expect standin("sync tree Untitled").lines()[..3]
+      == ["Green: fetched c -> Reel/f (10 B)", "Green: deleted e (10 B)", "Green: moved c -> f"]
+    expect standin("forget tree Green") == "Forgot Green and its 1 file.\n"
   })
 }
 
 test "a drive's own Discard folder discards nothing" with scenarios {
   with_drives(() => {
-    film(["green/Discard/e"])
-    _ = standin("add tree green")
-    expect files_in("tree").has("Discard (green)/e") and files_in("tree/Discard").is_empty()
+    film(["Green/Discard/e"])
+    _ = standin("add tree Green")
+    expect files_in("tree").has("Discard (Green)/e") and files_in("tree/Discard").is_empty()
   })
 }
 
 test "add refuses what would mix drives up" with scenarios {
   with_drives(() => {
-    film(["green/e"])
-    expect complaint("add tree green --name Blue").contains("another drive is called Blue")
-    expect complaint("add tree red --name Roja").contains("already added, as red")
-    expect complaint("add tree green --name a/b").contains("slash")
-    expect complaint("add green/tree green").contains("can't be on the drive")
+    film(["Green/e"])
+    expect complaint("add tree Green --name Blue").contains("another drive is called Blue")
+    expect complaint("add tree Red --name Roja").contains("already added, as Red")
+    expect complaint("add tree Green --name a/b").contains("slash")
+    expect complaint("add Green/tree Green").contains("can't be on the drive")
     expect complaint("add tree tree/2019").contains("can't be on the drive")
-    expect complaint("add green tree").contains("isn't empty")
+    expect complaint("add Green tree").contains("isn't empty")
     expect complaint("add tree absent --name A").contains("isn't a folder")
-    expect read_file("green/.standin-drive") is none and files_in("green") == ["e"]
+    expect read_file("Green/.standin-drive") is none and files_in("Green") == ["e"]
     expect run_command("add tree").exit_code == 2
   })
 }
 
 test "a folder of a drive that was added can't be added too" with scenarios {
   with_drives(() => {
-    expect complaint("add tree red/2019").contains("is part of red")
-    expect read_file("red/2019/.standin-drive") is none
+    expect complaint("add tree Red/2019").contains("is part of Red")
+    expect read_file("Red/2019/.standin-drive") is none
   })
 }
 
 test "whichever folders are added, no video gets two stand-ins or loses its move" with scenarios {
   scenarios.run(main, autostart: false, () => {
     // Each has a size of its own.
-    film(["red/a", "red/x/b", "red/x/y/c", "red/disk/d"])
-    main_host().run_function(() => file_details.make_symlink("red/x/y", "link"))
-    main_host().edit_disk(disk => disk.mount("red/disk"))
-    folders = ["red", "red/x", "red/x/y", "link", "red/disk"]
+    film(["Red/a", "Red/x/b", "Red/x/y/c", "Red/disk/d"])
+    main_host().run_function(() => file_details.make_symlink("Red/x/y", "link"))
+    main_host().edit_disk(disk => disk.mount("Red/disk"))
+    folders = ["Red", "Red/x", "Red/x/y", "link", "Red/disk"]
     first = each(folders)
     second = each(folders)
 
@@ -84,9 +101,9 @@ test "whichever folders are added, no video gets two stand-ins or loses its move
     expect Set.of(sizes).size == sizes.size
 
     // Another disk is no part of the one that it's mounted on.
-    if (first, second) == ("red", "red/disk") { expect ran.exit_code == 0 }
+    if (first, second) == ("Red", "Red/disk") { expect ran.exit_code == 0 }
     _ = standin("sync tree")
-    expect files_in("tree").has("moved") and files_in("red").any(path => path.ends_with("moved"))
+    expect files_in("tree").has("moved") and files_in("Red").any(path => path.ends_with("moved"))
   })
 }
 
@@ -99,7 +116,7 @@ test "status lists the final result of several rearrangements" with scenarios {
     drag("tree/2019", "tree/trenzas")
     drag("tree/trenzas/b", "tree/trenzas/boda")
     expect standin("status tree").lines() == [
-      "red has 2 changes waiting:",
+      "Red has 2 changes waiting:",
       "  move 2019/a -> trenzas/a",
       "  move 2019/b -> trenzas/boda",
       "Blue has 2 changes waiting:",
@@ -116,7 +133,7 @@ test "status points out copies of stand-ins, and real files" with scenarios {
     drag("tree/d", "tree/d3")
     film(["tree/real"])
     expect standin("status tree").lines() == [
-      "red has nothing waiting.",
+      "Red has nothing waiting.",
       "Blue has 1 change waiting:",
       "  move d, once just one of these is left: d2, d3",
       "These are in the tree, but stand for nothing and are left alone:",
@@ -128,33 +145,33 @@ test "status points out copies of stand-ins, and real files" with scenarios {
 
 test "a missing or damaged catalog is reported" with scenarios {
   with_drives(() => {
-    expect complaint("status red").contains("isn't a tree")
+    expect complaint("status Red").contains("isn't a tree")
     film(["tree/.standin/catalog"])
     expect complaint("status tree").contains("is damaged")
-    expect complaint("add tree red").contains("is damaged")
+    expect complaint("add tree Red").contains("is damaged")
   })
 }
 
 test "a drive gets its own moves, and the others' are listed" with scenarios {
   with_drives(() => {
     drag("tree/2019", "tree/old/2019")
-    expect standin("sync tree red").lines() == [
-      "red: moved 2019/a -> old/2019/a",
-      "red: moved 2019/b -> old/2019/b",
-      "red has nothing waiting.",
+    expect standin("sync tree Red").lines() == [
+      "Red: moved 2019/a -> old/2019/a",
+      "Red: moved 2019/b -> old/2019/b",
+      "Red has nothing waiting.",
       "Blue has 1 change waiting:",
       "  move 2019/a -> old/2019/a",
     ]
-    expect videos_on("red") == ["c = red/c", "old/2019/a = red/2019/a", "old/2019/b = red/2019/b"]
-    expect not main_host().edit_disk(disk => disk.is_folder("red/2019"))
+    expect videos_on("Red") == ["c = Red/c", "old/2019/a = Red/2019/a", "old/2019/b = Red/2019/b"]
+    expect not main_host().edit_disk(disk => disk.is_folder("Red/2019"))
 
     drag("tree/old/2019/a (Blue)", "tree/rolos")
-    expect standin("sync tree blue") == "Blue: moved 2019/a -> rolos\n{all_done}"
-    expect standin("sync tree red blue") == all_done
+    expect standin("sync tree Blue") == "Blue: moved 2019/a -> rolos\n{all_done}"
+    expect standin("sync tree Red Blue") == all_done
   })
 }
 
-// Each of red's three files goes where another one is, and a folder becomes a file.
+// Each of Red's three files goes where another one is, and a folder becomes a file.
 fn rotate_red() {
   drag("tree/2019/a (Blue)", "tree/a (Blue)")
   drag("tree/2019", "tree/spare")
@@ -162,14 +179,14 @@ fn rotate_red() {
   drag("tree/spare", "tree/c")
 }
 
-const rotated: List<Text> = ["2019 = red/c", "c/a = red/2019/a", "c/b = red/2019/b"]
+const rotated: List<Text> = ["2019 = Red/c", "c/a = Red/2019/a", "c/b = Red/2019/b"]
 
 test "files and folders can trade places" with scenarios {
   with_drives(() => {
     rotate_red()
-    _ = standin("sync tree red")
-    expect videos_on("red") == rotated
-    expect not main_host().edit_disk(disk => disk.is_folder("red/Being moved"))
+    _ = standin("sync tree Red")
+    expect videos_on("Red") == rotated
+    expect not main_host().edit_disk(disk => disk.is_folder("Red/Being moved"))
   })
 }
 
@@ -177,46 +194,46 @@ test "a real file in the way holds up a move, and those that depend on it" with 
   with_drives(() => {
     drag("tree/c", "tree/new")
     drag("tree/2019/b", "tree/c")
-    film(["red/new"])
-    before = videos_on("red")
-    expect complaint("sync tree red").lines() == [
-      "standin: red: can't move 2019/b: a real file is in the way of c",
-      "standin: red: can't move c: a real file is in the way of new",
+    film(["Red/new"])
+    before = videos_on("Red")
+    expect complaint("sync tree Red").lines() == [
+      "standin: Red: can't move 2019/b: a real file is in the way of c",
+      "standin: Red: can't move c: a real file is in the way of new",
     ]
-    expect videos_on("red") == before
+    expect videos_on("Red") == before
 
-    drag("tree/new (red)", "tree/newer")
-    _ = standin("sync tree red")
-    expect videos_on("red")
-      == ["2019/a = red/2019/a", "c = red/2019/b", "new = red/c", "newer = red/new"]
+    drag("tree/new (Red)", "tree/newer")
+    _ = standin("sync tree Red")
+    expect videos_on("Red")
+      == ["2019/a = Red/2019/a", "c = Red/2019/b", "new = Red/c", "newer = Red/new"]
   })
 }
 
 test "an empty folder on the drive doesn't hold up a move" with scenarios {
   with_drives(() => {
-    main_host().run_function(() => io.make_folders("red/e"))
+    main_host().run_function(() => io.make_folders("Red/e"))
     drag("tree/c", "tree/e")
-    expect standin("sync tree red") == "red: moved c -> e\n{all_done}"
+    expect standin("sync tree Red") == "Red: moved c -> e\n{all_done}"
   })
 }
 
 test "nor does one that holds only empty folders, but a link in it does" with scenarios {
   scenarios.run(main, autostart: false, () => {
-    film(["red/clip"])
-    make_folders(["red/boda/old/2019", "red/boda/new"])
-    _ = standin("add tree red")
+    film(["Red/clip"])
+    make_folders(["Red/boda/old/2019", "Red/boda/new"])
+    _ = standin("add tree Red")
     drag("tree/clip", "tree/boda")
     if each(true, false) {
-      main_host().run_function(() => file_details.make_symlink("2019", "red/boda/old/link"))
+      main_host().run_function(() => file_details.make_symlink("2019", "Red/boda/old/link"))
       ran = run_command("sync tree")
       expect ran.exit_code == 1 and ran.stdout.contains("  move clip -> boda\n")
-      expect all_in("red")
+      expect all_in("Red")
         == ["boda", "boda/new", "boda/old", "boda/old/2019", "boda/old/link", "clip"]
-      erase("red/boda/old/link")
+      erase("Red/boda/old/link")
     }
 
-    expect standin("sync tree") == "red: moved clip -> boda\nred has nothing waiting.\n"
-    expect videos_on("red") == ["boda = red/clip"]
+    expect standin("sync tree") == "Red: moved clip -> boda\n{red_is_done}"
+    expect videos_on("Red") == ["boda = Red/clip"]
   })
 }
 
@@ -249,64 +266,64 @@ test "a folder gives way to a file just if nothing but folders would be left in 
     inner = "{wanted}{"/old".repeat(each(0, 1, 12))}"
     contents = each(Contents.all)
     name = each("thing", ".Trash-1000")  // Only at the top of a drive is that the system's.
-    film(["red/clip"])
-    make_folders(["red/{inner}", "red/{wanted}/a/b", "red/{wanted}/z", "red/other/empty"])
-    red: Path = "red"
-    put_in_folder(contents, red.inside("{inner}/{name}") else panic("it's a plain path"))
-    _ = run_command("add tree red")
+    film(["Red/clip"])
+    make_folders(["Red/{inner}", "Red/{wanted}/a/b", "Red/{wanted}/z", "Red/other/empty"])
+    top: Path = "Red"
+    put_in_folder(contents, top.inside("{inner}/{name}") else panic("it's a plain path"))
+    _ = run_command("add tree Red")
 
     if contents is :moving_video { drag("tree/{inner}/{name}", "tree/out") }
     if contents is :discarded_video { drag("tree/{inner}/{name}", "tree/Discard/out") }
     erase("tree/{wanted}")
     drag("tree/clip", "tree/{wanted}")
-    before = all_in("red")
+    before = all_in("Red")
     ran = run_command("sync tree")
     if contents is :nothing | :moving_video | :discarded_video {
-      expect ran.exit_code == 0 and ran.stdout.ends_with("red has nothing waiting.\n")
-      expect read_file("red/{wanted}") == "red/clip" and all_in("red").has("other/empty")
+      expect ran.exit_code == 0 and ran.stdout.ends_with(red_is_done)
+      expect read_file("Red/{wanted}") == "Red/clip" and all_in("Red").has("other/empty")
     } else {
       expect ran.exit_code == 1 and ran.stdout.contains("  move clip -> {wanted}\n")
-      expect all_in("red") == before
+      expect all_in("Red") == before
     }
   })
 }
 
 test "a parked file that can't arrive goes back, or is listed as waiting" with scenarios {
   with_drives(() => {
-    main_host().run_function(() => file_details.make_folder("red/locked", 0o555))
+    main_host().run_function(() => file_details.make_folder("Red/locked", 0o555))
     drag("tree/c", "tree/locked/c")
     drag("tree/2019/b", "tree/c")
-    expect complaint("sync tree red").starts_with("standin: red: can't move c -> locked/c: ")
-    expect videos_on("red")[1].starts_with("Being moved/")
+    expect complaint("sync tree Red").starts_with("standin: Red: can't move c -> locked/c: ")
+    expect videos_on("Red")[1].starts_with("Being moved/")
     expect standin("status tree").contains("/c -> locked/c")
 
     drag("tree/locked/c", "tree/e")
-    _ = standin("sync tree red")
-    expect videos_on("red") == ["2019/a = red/2019/a", "c = red/2019/b", "e = red/c"]
+    _ = standin("sync tree Red")
+    expect videos_on("Red") == ["2019/a = Red/2019/a", "c = Red/2019/b", "e = Red/c"]
 
     // Here both moves fail, so the old place is still free. The first failure took its empty
     // folder.
-    main_host().run_function(() => file_details.make_folder("red/locked", 0o555))
-    main_host().run_function(() => file_details.chmod("red/2019", 0o555))
+    main_host().run_function(() => file_details.make_folder("Red/locked", 0o555))
+    main_host().run_function(() => file_details.chmod("Red/2019", 0o555))
     drag("tree/e", "tree/locked/e")
     drag("tree/2019/a", "tree/e")
-    expect complaint("sync tree red").lines().size == 2
-    expect videos_on("red") == ["2019/a = red/2019/a", "c = red/2019/b", "e = red/c"]
+    expect complaint("sync tree Red").lines().size == 2
+    expect videos_on("Red") == ["2019/a = Red/2019/a", "c = Red/2019/b", "e = Red/c"]
   })
 }
 
 test "the owner's own hard link isn't taken for half a rename" with scenarios {
   with_drives(() => {
     main_host().run_function(() => {
-      file_details.make_hard_link("red/c", "red/twin")
-      file_details.make_folder("red/locked", 0o555)
+      file_details.make_hard_link("Red/c", "Red/twin")
+      file_details.make_folder("Red/locked", 0o555)
     })
 
-    _ = standin("sync tree red")
+    _ = standin("sync tree Red")
     drag("tree/c", "tree/locked/c")
     drag("tree/twin", "tree/c")
-    _ = complaint("sync tree red")
-    expect files_in("red").has("c") and files_in("red").size == 4
+    _ = complaint("sync tree Red")
+    expect files_in("Red").has("c") and files_in("Red").size == 4
   })
 }
 
@@ -315,8 +332,8 @@ test "on a drive that ignores case, a rename may change just that" with scenario
     main_host().edit_disk(disk => { disk.ignores_case = true })
     drag("tree/c", "tree/spare")
     drag("tree/spare", "tree/C")
-    _ = standin("sync tree red")
-    expect videos_on("red") == ["2019/a = red/2019/a", "2019/b = red/2019/b", "C = red/c"]
+    _ = standin("sync tree Red")
+    expect videos_on("Red") == ["2019/a = Red/2019/a", "2019/b = Red/2019/b", "C = Red/c"]
   })
 }
 
@@ -324,11 +341,11 @@ test "on a drive that ignores case, a move to a folder that it spells otherwise 
     with scenarios {
   with_drives(() => {
     main_host().edit_disk(disk => { disk.ignores_case = true })
-    main_host().run_function(() => io.make_folders("red/bodas"))
+    main_host().run_function(() => io.make_folders("Red/bodas"))
     drag("tree/c", "tree/Bodas/c")
-    _ = standin("sync tree red")
-    expect standin("sync tree red") == all_done
-    expect files_in("tree").has("Bodas/c") and files_in("red").has("bodas/c")
+    _ = standin("sync tree Red")
+    expect standin("sync tree Red") == all_done
+    expect files_in("tree").has("Bodas/c") and files_in("Red").has("bodas/c")
   })
 }
 
@@ -337,26 +354,26 @@ fn without_case(paths: [Text]) -> Set<Text> { Set.of(paths.map(path => unicode.l
 test "however a drive spells a folder, its stand-ins stay where they were put" with scenarios {
   scenarios.run(main, autostart: false, () => {
     main_host().edit_disk(disk => { disk.ignores_case = true })
-    film(["red/a", "red/b"])
+    film(["Red/a", "Red/b"])
     on_drive = each("años/bodas", "Años/bodas", "AÑOS", "otros")
-    main_host().run_function(() => io.Folder.open_to_edit("red").make_folders(on_drive))
-    _ = standin("add tree red")
+    main_host().run_function(() => io.Folder.open_to_edit("Red").make_folders(on_drive))
+    _ = standin("add tree Red")
 
     // One at a time, and then once more within the folder.
     folder = each("Años", "Años/Bodas", "años/Bodas/2019")
     for (from, to) in [("a", "a"), ("b", "b"), ("{folder}/a", "c")] {
       drag("tree/{from}", "tree/{folder}/{to}")
       wanted = files_in("tree")
-      _ = standin("sync tree red")
-      expect standin("sync tree red") == "red has nothing waiting.\n"
-      expect files_in("tree") == wanted and without_case(files_in("red")) == without_case(wanted)
+      _ = standin("sync tree Red")
+      expect standin("sync tree Red") == red_is_done
+      expect files_in("tree") == wanted and without_case(files_in("Red")) == without_case(wanted)
     }
 
     drag("tree/{folder}/b", "tree/{folder}/d")
-    _ = standin("sync tree red")
+    _ = standin("sync tree Red")
     drag("tree/{folder}/d", "tree/Discard/d")
-    _ = standin("sync tree red")
-    expect without_case(videos_on("red")) == without_case(["{folder}/c = red/a"])
+    _ = standin("sync tree Red")
+    expect without_case(videos_on("Red")) == without_case(["{folder}/c = Red/a"])
   })
 }
 
@@ -364,15 +381,15 @@ test "a discarded file is deleted when its drive appears" with scenarios {
   with_drives(() => {
     drag("tree/2019", "tree/Discard/2019")
     drag("tree/c", "tree/2019/b")
-    expect standin("sync tree red").lines() == [
-      "red: deleted 2019/a (10 B)",
-      "red: deleted 2019/b (10 B)",
-      "red: moved c -> 2019/b",
-      "red has nothing waiting.",
+    expect standin("sync tree Red").lines() == [
+      "Red: deleted 2019/a (10 B)",
+      "Red: deleted 2019/b (10 B)",
+      "Red: moved c -> 2019/b",
+      "Red has nothing waiting.",
       "Blue has 1 change waiting:",
       "  delete 2019/a (11 B)",
     ]
-    expect videos_on("red") == ["2019/b = red/c"] and files_in("blue") == ["2019/a", "d"]
+    expect videos_on("Red") == ["2019/b = Red/c"] and files_in("Blue") == ["2019/a", "d"]
     expect files_in("tree") == ["2019/b", "Discard/2019/a (Blue)", "d"]
   })
 }
@@ -382,20 +399,20 @@ test "a file that changed after it was discarded is kept until it's discarded ag
   with_drives(() => {
     drag("tree/c", "tree/Discard/c")
     duplicate("tree/Discard/c", "saved")
-    edit_quietly("red/c", "new")
-    expect complaint("sync tree red")
-      == "standin: red: kept c: it has changed, so its stand-in was put back\n"
+    edit_quietly("Red/c", "new")
+    expect complaint("sync tree Red")
+      == "standin: Red: kept c: it has changed, so its stand-in was put back\n"
     expect files_in("tree").has("c") and files_in("tree/Discard").is_empty()
 
     // The old stand-in has no say over the new version.
     erase("tree/c")
     drag("saved", "tree/Discard/saved")
-    _ = standin("sync tree red")
-    expect read_file("red/c") == "new/c"
+    _ = standin("sync tree Red")
+    expect read_file("Red/c") == "new/c"
 
     drag("tree/c", "tree/Discard/c")
-    _ = standin("sync tree red")
-    expect read_file("red/c") is none
+    _ = standin("sync tree Red")
+    expect read_file("Red/c") is none
   })
 }
 
@@ -404,51 +421,45 @@ test "a discarded stand-in that comes back from the trash has no say over a late
   with_drives(() => {
     drag("tree/c", "tree/Discard/c")
     drag("tree/Discard/c", "trash/c")
-    if each(true, false) { edit_quietly("red/c", "new") } else { write_file("red/c", "new/c") }
-    expect standin("sync tree red") == "Made 1 stand-in.\n{all_done}"
+    if each(true, false) { edit_quietly("Red/c", "new") } else { write_file("Red/c", "new/c") }
+    expect standin("sync tree Red") == "Made 1 stand-in.\n{all_done}"
 
     erase("tree/c")
     drag("trash/c", "tree/Discard/c")
     expect standin("status tree").ends_with("left alone:\n  Discard/c\n")
-    expect standin("sync tree red") == "Made 1 stand-in.\n{cleared_one}{all_done}"
-    expect read_file("red/c") == "new/c"
+    expect standin("sync tree Red") == "Made 1 stand-in.\n{cleared_one}{all_done}"
+    expect read_file("Red/c") == "new/c"
   })
 }
 
 // Starts with one video, whose first stand-in is in the trash. A sync has made another.
 fn with_stand_in_in_trash(scene: fn()) {
   scenarios.run(main, autostart: false, () => {
-    write_file("red/boda.mp4", "first")
-    _ = standin("add tree red")
+    write_file("Red/boda.mp4", "first")
+    _ = standin("add tree Red")
     drag("tree/boda.mp4", "tree/Discard/boda.mp4")
     drag("tree/Discard/boda.mp4", "trash/boda.mp4")
-    expect standin("sync tree") == "Made 1 stand-in.\nred has nothing waiting.\n"
+    expect standin("sync tree") == "Made 1 stand-in.\n{red_is_done}"
     scene()
   })
-}
-
-// The list when nothing waits for red, and the file at this path stands for nothing.
-fn only_left_alone(path: Str) -> Text {
-  heading = "These are in the tree, but stand for nothing and are left alone:"
-  "red has nothing waiting.\n{heading}\n  {path}\n"
 }
 
 test "a stand-in that missed an edit deletes nothing, even if another had been made"
     with scenarios {
   with_stand_in_in_trash(() => {
     cut = each("final cut", "FINAL")
-    if cut == "FINAL" { edit_quietly("red/boda.mp4", cut) } else { write_file("red/boda.mp4", cut) }
+    if cut == "FINAL" { edit_quietly("Red/boda.mp4", cut) } else { write_file("Red/boda.mp4", cut) }
     _ = standin("sync tree")
     drag("trash/boda.mp4", "tree/Discard/boda.mp4")
     erase("tree/boda.mp4")
-    expect standin("status tree") == only_left_alone("Discard/boda.mp4")
-    expect standin("sync tree") == "Made 1 stand-in.\n{cleared_one}red has nothing waiting.\n"
-    expect read_file("red/boda.mp4") == cut
+    expect standin("status tree") == "{red_is_done}{left_alone(["Discard/boda.mp4"])}"
+    expect standin("sync tree") == "Made 1 stand-in.\n{cleared_one}{red_is_done}"
+    expect read_file("Red/boda.mp4") == cut
     expect sizes_in("tree") == [("boda.mp4", cut.size)]
 
     drag("tree/boda.mp4", "tree/Discard/again.mp4")
     _ = standin("sync tree")
-    expect files_in("red").is_empty()
+    expect files_in("Red").is_empty()
   })
 }
 
@@ -466,19 +477,19 @@ test "nor does one that missed an edit under an earlier build, if its size shows
     resize("trash/boda.mp4", each(3, 9))
     drag("trash/boda.mp4", "tree/Discard/boda.mp4")
     erase("tree/boda.mp4")
-    expect standin("status tree") == only_left_alone("Discard/boda.mp4")
-    expect standin("sync tree") == "Made 1 stand-in.\n{cleared_one}red has nothing waiting.\n"
-    expect files_in("red") == ["boda.mp4"]
+    expect standin("status tree") == "{red_is_done}{left_alone(["Discard/boda.mp4"])}"
+    expect standin("sync tree") == "Made 1 stand-in.\n{cleared_one}{red_is_done}"
+    expect files_in("Red") == ["boda.mp4"]
   })
 }
 
 test "one that was in the tree at the edit counts, even with its old size" with scenarios {
   with_stand_in_in_trash(() => {
-    write_file("red/boda.mp4", "final cut")
+    write_file("Red/boda.mp4", "final cut")
     _ = standin("sync tree")
     resize("tree/boda.mp4", 5)  // A sync that's cut short can leave it so.
     drag("tree/boda.mp4", "tree/Discard/boda.mp4")
-    expect standin("sync tree") == "red: deleted boda.mp4 (9 B)\nred has nothing waiting.\n"
+    expect standin("sync tree") == "Red: deleted boda.mp4 (9 B)\n{red_is_done}"
   })
 }
 
@@ -493,7 +504,7 @@ test "without an edit, a stand-in that comes back still counts" with scenarios {
 
     drag("trash/boda.mp4", "tree/Discard/boda.mp4")
     erase("tree/{path}")
-    expect standin("sync tree") == "red: deleted {path} (5 B)\nred has nothing waiting.\n"
+    expect standin("sync tree") == "Red: deleted {path} (5 B)\n{red_is_done}"
   })
 }
 
@@ -501,15 +512,15 @@ test "a stand-in in the tree keeps its move through an edit, and one outside mov
     with scenarios {
   with_stand_in_in_trash(() => {
     drag("tree/boda.mp4", "tree/Bodas/boda.mp4")
-    write_file("red/boda.mp4", "final cut")
+    write_file("Red/boda.mp4", "final cut")
     _ = standin("sync tree")
-    expect videos_on("red") == ["Bodas/boda.mp4 = final cut"]
+    expect videos_on("Red") == ["Bodas/boda.mp4 = final cut"]
     expect sizes_in("tree") == [("Bodas/boda.mp4", 9)]
 
     drag("trash/boda.mp4", "tree/vieja.mp4")
     erase("tree/Bodas/boda.mp4")
-    expect standin("sync tree") == "Made 1 stand-in.\n{only_left_alone("vieja.mp4")}"
-    expect files_in("red") == ["Bodas/boda.mp4"]
+    expect standin("sync tree") == "Made 1 stand-in.\n{red_is_done}{left_alone(["vieja.mp4"])}"
+    expect files_in("Red") == ["Bodas/boda.mp4"]
     expect files_in("tree") == ["Bodas/boda.mp4", "vieja.mp4"]
   })
 }
@@ -517,15 +528,15 @@ test "a stand-in in the tree keeps its move through an edit, and one outside mov
 test "an edit waits for a stand-in that can't be updated, and its move doesn't" with scenarios {
   with_stand_in_in_trash(() => {
     drag("tree/boda.mp4", "tree/e")
-    edit_quietly("red/boda.mp4", "f")  // Only the ctime shows it.
+    edit_quietly("Red/boda.mp4", "f")  // Only the ctime shows it.
     FileControl.set_attribute.answer_next(:failed(:denied))
-    expect complaint("sync tree").starts_with("standin: red: can't take in the change to boda.mp4")
-    expect files_in("red") == ["e"]
+    expect complaint("sync tree").starts_with("standin: Red: can't take in the change to boda.mp4")
+    expect files_in("Red") == ["e"]
 
-    expect standin("sync tree") == "red has nothing waiting.\n"
+    expect standin("sync tree") == red_is_done
     drag("trash/boda.mp4", "tree/Discard/boda.mp4")
     erase("tree/e")
-    expect standin("status tree") == only_left_alone("Discard/boda.mp4")
+    expect standin("status tree") == "{red_is_done}{left_alone(["Discard/boda.mp4"])}"
   })
 }
 
@@ -534,8 +545,8 @@ test "deleting a stand-in deletes nothing, and it comes back" with scenarios {
     erase("tree/2019")
     erase("tree/Discard")
     drag("tree/c", "tree/.Trash-1000/c")
-    expect standin("sync tree red") == "Made 4 stand-ins.\n{all_done}"
-    expect files_in("red") == ["2019/a", "2019/b", "c"]
+    expect standin("sync tree Red") == "Made 4 stand-ins.\n{all_done}"
+    expect files_in("Red") == ["2019/a", "2019/b", "c"]
     expect files_in("tree") == [".Trash-1000/c", "2019/a", "2019/a (Blue)", "2019/b", "c", "d"]
     expect main_host().edit_disk(disk => disk.is_folder("tree/Discard"))
   })
@@ -544,21 +555,21 @@ test "deleting a stand-in deletes nothing, and it comes back" with scenarios {
 test "discarding a copy of a stand-in removes only that copy" with scenarios {
   with_drives(() => {
     duplicate("tree/c", "tree/Discard/c")
-    expect standin("sync tree red") == all_done
-    expect files_in("red").has("c") and files_in("tree/Discard").is_empty()
+    expect standin("sync tree Red") == all_done
+    expect files_in("Red").has("c") and files_in("tree/Discard").is_empty()
   })
 }
 
 test "a discarded copy is removed while its drive is away, and so can't condemn the file later"
     with scenarios {
   with_drives(() => {
-    drag("red", "drawer")
-    drag("blue", "shelf")
+    drag("Red", "drawer")
+    drag("Blue", "shelf")
     duplicate("tree/c", "tree/Discard/c")
     expect standin("sync tree") == all_done
     erase("tree/c")
     expect standin("sync tree drawer") == "Made 1 stand-in.\n{all_done}"
-    expect read_file("drawer/c") == "red/c"
+    expect read_file("drawer/c") == "Red/c"
   })
 }
 
@@ -567,8 +578,8 @@ test "real data in Discard is left alone, and condemns nothing" with scenarios {
     film(["tree/Discard/2019/a"])
     edit_quietly("tree/c", "real!")
     drag("tree/c", "tree/Discard/c")
-    _ = standin("sync tree red")
-    expect files_in("red") == ["2019/a", "2019/b", "c"]
+    _ = standin("sync tree Red")
+    expect files_in("Red") == ["2019/a", "2019/b", "c"]
     expect videos_on("tree/Discard") == ["2019/a = tree/Discard/2019/a", "c = real!"]
   })
 }
@@ -576,28 +587,28 @@ test "real data in Discard is left alone, and condemns nothing" with scenarios {
 test "real data deep in a stand-in is never removed or cut off, and condemns nothing"
     with scenarios {
   scenarios.run(main, autostart: false, () => {
-    write_file("red/c", "x".repeat(70_000))
-    _ = standin("add tree red")
+    write_file("Red/c", "x".repeat(70_000))
+    _ = standin("add tree Red")
     edit_quietly("tree/c", "real", at: 69_996)
     place = each("tree/kept", "tree/Discard/c")
     drag("tree/c", place)
-    if each(true, false) { write_file("red/c", "a shorter cut") }
+    if each(true, false) { write_file("Red/c", "a shorter cut") }
 
-    _ = standin("sync tree red")
-    expect files_in("red").size == 1
-    _ = standin("forget tree red")
+    _ = standin("sync tree Red")
+    expect files_in("Red").size == 1
+    _ = standin("forget tree Red")
     expect read_file(place) == "{"\0".repeat(69_996)}real"
   })
 }
 
 test "the tree follows what's done on a drive itself" with scenarios {
   with_drives(() => {
-    erase("red/2019/a")
-    drag("red/2019/b", "red/boda")
-    write_file("red/c", "a longer cut")
-    film(["red/e"])
-    expect standin("sync tree red").lines()[..3]
-      == ["red: found 2019/b at boda", "red: 2019/a is no longer on the drive", "Made 2 stand-ins."]
+    erase("Red/2019/a")
+    drag("Red/2019/b", "Red/boda")
+    write_file("Red/c", "a longer cut")
+    film(["Red/e"])
+    expect standin("sync tree Red").lines()[..3]
+      == ["Red: found 2019/b at boda", "Red: 2019/a is no longer on the drive", "Made 2 stand-ins."]
     expect files_in("tree") == ["2019/a (Blue)", "boda", "c", "d", "e"]
     expect read_file("tree/c") == "\0".repeat("a longer cut".size)
   })
@@ -606,15 +617,15 @@ test "the tree follows what's done on a drive itself" with scenarios {
 test "a waiting move follows its file, and a waiting discard doesn't" with scenarios {
   with_drives(() => {
     drag("tree/2019/b", "tree/boda")
-    drag("red/2019/b", "red/elsewhere")
-    write_file("red/2019/b", "newcomer")
+    drag("Red/2019/b", "Red/elsewhere")
+    write_file("Red/2019/b", "newcomer")
     drag("tree/c", "tree/Discard/c")
-    drag("red/c", "red/favorite")
-    expect complaint("sync tree red")
-      == "standin: red: kept c: it's now at favorite, so its stand-in was put there\n"
-    _ = standin("sync tree red")
-    expect videos_on("red")
-      == ["2019/a = red/2019/a", "2019/b = newcomer", "boda = red/2019/b", "favorite = red/c"]
+    drag("Red/c", "Red/favorite")
+    expect complaint("sync tree Red")
+      == "standin: Red: kept c: it's now at favorite, so its stand-in was put there\n"
+    _ = standin("sync tree Red")
+    expect videos_on("Red")
+      == ["2019/a = Red/2019/a", "2019/b = newcomer", "boda = Red/2019/b", "favorite = Red/c"]
     expect files_in("tree") == ["2019/a", "2019/a (Blue)", "2019/b", "boda", "d", "favorite"]
   })
 }
@@ -622,48 +633,48 @@ test "a waiting move follows its file, and a waiting discard doesn't" with scena
 test "a label stays off a file that was moved both in the tree and on its drive" with scenarios {
   with_drives(() => {
     drag("tree/2019/a (Blue)", "tree/x/a (Blue)")
-    drag("blue/2019/a", "blue/elsewhere/a")
-    expect standin("sync tree blue") == "Blue: moved elsewhere/a -> x/a\n{all_done}"
+    drag("Blue/2019/a", "Blue/elsewhere/a")
+    expect standin("sync tree Blue") == "Blue: moved elsewhere/a -> x/a\n{all_done}"
   })
 }
 
 test "a file can be discarded after an edit that a sync has seen, or after a move" with scenarios {
   with_drives(() => {
-    edit_quietly("red/c", "new")
+    edit_quietly("Red/c", "new")
     drag("tree/2019/b", "tree/b")
-    _ = standin("sync tree red")
+    _ = standin("sync tree Red")
     drag("tree/c", "tree/Discard/c")
     drag("tree/b", "tree/Discard/b")
-    _ = standin("sync tree red")
-    expect files_in("red") == ["2019/a"]
+    _ = standin("sync tree Red")
+    expect files_in("Red") == ["2019/a"]
   })
 }
 
 test "files in a folder that can't be read aren't taken for gone" with scenarios {
   with_drives(() => {
     drag("tree/2019/b", "tree/b")
-    main_host().run_function(() => file_details.chmod("red/2019", 0))
-    expect complaint("sync tree red").starts_with("standin: red: can't read 2019: ")
-    main_host().run_function(() => file_details.chmod("red/2019", 0o755))
-    expect standin("sync tree red") == "red: moved 2019/b -> b\n{all_done}"
+    main_host().run_function(() => file_details.chmod("Red/2019", 0))
+    expect complaint("sync tree Red").starts_with("standin: Red: can't read 2019: ")
+    main_host().run_function(() => file_details.chmod("Red/2019", 0o755))
+    expect standin("sync tree Red") == "Red: moved 2019/b -> b\n{all_done}"
   })
 }
 
 test "a discard waits while its folder can't be read, which is said just once" with scenarios {
   with_drives(() => {
     drag("tree/2019/b", "tree/Discard/b")
-    main_host().run_function(() => file_details.chmod("red/2019", 0))
-    expect complaint("sync tree red").lines().size == 1
-    main_host().run_function(() => file_details.chmod("red/2019", 0o755))
-    expect standin("sync tree red") == "red: deleted 2019/b (10 B)\n{all_done}"
+    main_host().run_function(() => file_details.chmod("Red/2019", 0))
+    expect complaint("sync tree Red").lines().size == 1
+    main_host().run_function(() => file_details.chmod("Red/2019", 0o755))
+    expect standin("sync tree Red") == "Red: deleted 2019/b (10 B)\n{all_done}"
   })
 }
 
 test "a new copy of a video gets a stand-in, even if the first can't be read" with scenarios {
   with_drives(() => {
-    duplicate("red/2019/b", "red/twin")
-    main_host().run_function(() => file_details.chmod("red/2019", each(0, 0o755)))
-    _ = run_command("sync tree red")
+    duplicate("Red/2019/b", "Red/twin")
+    main_host().run_function(() => file_details.chmod("Red/2019", each(0, 0o755)))
+    _ = run_command("sync tree Red")
     expect files_in("tree") == ["2019/a", "2019/a (Blue)", "2019/b", "c", "d", "twin"]
   })
 }
@@ -671,9 +682,9 @@ test "a new copy of a video gets a stand-in, even if the first can't be read" wi
 test "a file that can't be read keeps its waiting move" with scenarios {
   with_drives(() => {
     drag("tree/c", "tree/e")
-    main_host().run_function(() => file_details.chmod("red/c", 0))
-    expect complaint("sync tree red").starts_with("standin: red: can't read c: ")
-    expect files_in("red").has("e") and files_in("tree").has("e")
+    main_host().run_function(() => file_details.chmod("Red/c", 0))
+    expect complaint("sync tree Red").starts_with("standin: Red: can't read c: ")
+    expect files_in("Red").has("e") and files_in("tree").has("e")
   })
 }
 
@@ -681,14 +692,14 @@ test "so does one that was moved on its drive, and can't be read there" with sce
   with_drives(() => {
     drag("tree/c", "tree/e")
     if each(true, false) { drag("tree/2019/b", "tree/c") }
-    drag("red/c", "red/elsewhere")
-    main_host().run_function(() => file_details.chmod("red/elsewhere", 0))
-    expect complaint("sync tree red").starts_with("standin: red: can't read elsewhere: ")
+    drag("Red/c", "Red/elsewhere")
+    main_host().run_function(() => file_details.chmod("Red/elsewhere", 0))
+    expect complaint("sync tree Red").starts_with("standin: Red: can't read elsewhere: ")
     expect standin("status tree").contains("move c -> e")
 
-    main_host().run_function(() => file_details.chmod("red/elsewhere", 0o644))
-    _ = standin("sync tree red")
-    expect read_file("red/e") == "red/c" and files_in("red").size == 3
+    main_host().run_function(() => file_details.chmod("Red/elsewhere", 0o644))
+    _ = standin("sync tree Red")
+    expect read_file("Red/e") == "Red/c" and files_in("Red").size == 3
   })
 }
 
@@ -697,23 +708,23 @@ test "a link or an empty folder isn't replaced by a stand-in, nor a link by a mo
     main_host().run_function(() => {
       file_details.make_symlink("c", "tree/linked")
       io.make_folders("tree/empty")
-      file_details.make_symlink("c", "red/shortcut")
+      file_details.make_symlink("c", "Red/shortcut")
     })
 
-    film(["red/linked", "red/empty"])
+    film(["Red/linked", "Red/empty"])
     drag("tree/c", "tree/shortcut")
-    expect complaint("sync tree red")
-      == "standin: red: can't move c: a real file is in the way of shortcut\n"
-    expect files_in("tree").has("linked (red)") and files_in("tree").has("empty (red)")
+    expect complaint("sync tree Red")
+      == "standin: Red: can't move c: a real file is in the way of shortcut\n"
+    expect files_in("tree").has("linked (Red)") and files_in("tree").has("empty (Red)")
   })
 }
 
 test "a stand-in that was dragged onto a drive isn't taken for a video" with scenarios {
   with_drives(() => {
-    duplicate("tree/d", "red/d")
-    expect complaint("sync tree red")
-      == "standin: red: d is only a stand-in, which was copied to the drive\n"
-    expect not files_in("tree").has("d (red)")
+    duplicate("tree/d", "Red/d")
+    expect complaint("sync tree Red")
+      == "standin: Red: d is only a stand-in, which was copied to the drive\n"
+    expect not files_in("tree").has("d (Red)")
   })
 }
 
@@ -721,19 +732,19 @@ test "drives are found by their markers, even when they take turns at one path" 
   with_drives(() => {
     drag("tree/c", "tree/e")
     drag("tree/d", "tree/Discard/d")
-    drag("red", "drawer")
-    drag("blue", "red")
+    drag("Red", "drawer")
+    drag("Blue", "Red")
     expect standin("sync tree").lines() == [
       "Blue: deleted d (6 B)",
-      "red has 1 change waiting:",
+      "Red has 1 change waiting:",
       "  move c -> e",
       "Blue has nothing waiting.",
     ]
 
     drag("drawer", "media/My Passport")
-    expect standin("sync tree").contains("red has 1 change waiting")
+    expect standin("sync tree").contains("Red has 1 change waiting")
     write_file("/proc/mounts", `/dev/sdb1 /here/media/My\040Passport exfat rw 0 0`)
-    expect standin("sync tree") == "red: moved c -> e\n{all_done}"
+    expect standin("sync tree") == "Red: moved c -> e\n{all_done}"
   })
 }
 
@@ -741,12 +752,12 @@ test "naming a drive that's away doesn't hold up the other, or the list" with sc
   with_drives(() => {
     drag("tree/c", "tree/e")
     drag("tree/d", "tree/f")
-    drag("blue", "drawer")
-    ran = run_command("sync tree blue red")
+    drag("Blue", "drawer")
+    ran = run_command("sync tree Blue Red")
     expect ran.exit_code == 1
       and ran.stdout.lines() == [
-        "red: moved c -> e",
-        "red has nothing waiting.",
+        "Red: moved c -> e",
+        "Red has nothing waiting.",
         "Blue has 1 change waiting:",
         "  move d -> f",
       ]
@@ -760,11 +771,11 @@ test "what waits is listed even if the tree can't be put in order" with scenario
       erase("tree/Discard")
       film(["tree/Discard"])
     } else {
-      film(["red/2019/new"])
+      film(["Red/2019/new"])
       main_host().run_function(() => file_details.chmod("tree/2019", 0o555))
     }
 
-    ran = run_command(each("sync tree red", "add tree red"))
+    ran = run_command(each("sync tree Red", "add tree Red"))
     expect ran.exit_code == 1 and ran.stdout.contains("Blue has 1 change waiting:\n  move d -> f\n")
   })
 }
@@ -772,30 +783,30 @@ test "what waits is listed even if the tree can't be put in order" with scenario
 test "an empty mount point or a stranger's drive is left alone" with scenarios {
   with_drives(() => {
     drag("tree/c", "tree/Discard/c")
-    drag("red", "drawer")
-    film(["red/c"])
-    expect standin("sync tree").contains("red has 1 change waiting")
-    expect complaint("sync tree red").contains("hasn't been added")
-    film(["red/.standin-drive"])
+    drag("Red", "drawer")
+    film(["Red/c"])
+    expect standin("sync tree").contains("Red has 1 change waiting")
+    expect complaint("sync tree Red").contains("hasn't been added")
+    film(["Red/.standin-drive"])
     expect complaint("sync tree").contains("is damaged")
-    expect files_in("red") == ["c"] and files_in("tree/Discard") == ["c"]
+    expect files_in("Red") == ["c"] and files_in("tree/Discard") == ["c"]
   })
 }
 
 test "an old backup of a drive doesn't undo the rearranging" with scenarios {
   with_drives(() => {
     film(["backup/c"])
-    duplicate("red/.standin-drive", "backup/.standin-drive")
+    duplicate("Red/.standin-drive", "backup/.standin-drive")
     drag("tree/c", "tree/e")
-    _ = standin("sync tree red")
+    _ = standin("sync tree Red")
     before = files_in("tree")
     expect complaint("sync tree backup").contains("is an old copy")
     expect complaint("add tree backup").contains("first delete its .standin-drive")
     expect files_in("tree") == before and files_in("backup") == ["c"]
 
     drag("tree/e", "tree/f")
-    expect complaint("sync tree backup red").contains("is an old copy")
-    expect files_in("red").has("f")
+    expect complaint("sync tree backup Red").contains("is an old copy")
+    expect files_in("Red").has("f")
 
     erase("backup/.standin-drive")
     expect standin("add tree backup").starts_with("Made 1 stand-in.")
@@ -804,24 +815,24 @@ test "an old backup of a drive doesn't undo the rearranging" with scenarios {
 
 test "a backup that's kept on another disk doesn't get its drive's changes" with scenarios {
   with_drives(() => {
-    back_up("red", "media/Green/red")
+    back_up("Red", "media/Green/Red")
     write_file("/proc/mounts", "/dev/sdb1 /here/media/Green ext4 rw 0 0")
     drag("tree/c", "tree/e")
-    drag("red", "drawer")
+    drag("Red", "drawer")
     expect complaint("sync tree").contains("is a copy of this drive")
-    expect files_in("media/Green/red") == ["2019/a", "2019/b", "c"]
-    expect standin("sync tree drawer") == "red: moved c -> e\n{all_done}"
+    expect files_in("media/Green/Red") == ["2019/a", "2019/b", "c"]
+    expect standin("sync tree drawer") == "Red: moved c -> e\n{all_done}"
   })
 }
 
 type Meanwhile = nothing | new_video | move | interrupted_move
 
 table Sighting     | place: Str      | arguments: Str {
-  at_the_same_path | "red"           | "sync tree"
-  on_another_disk  | "media/red"     | "sync tree"
+  at_the_same_path | "Red"           | "sync tree"
+  on_another_disk  | "media/Red"     | "sync tree"
   as_a_whole_disk  | "media"         | "sync tree"
   named            | "elsewhere"     | "sync tree elsewhere"
-  added            | "elsewhere/red" | "add tree elsewhere/red"
+  added            | "elsewhere/Red" | "add tree elsewhere/Red"
 }
 
 test "however a backup turns up, nothing changes, and its drive still gets what waits"
@@ -830,31 +841,31 @@ test "however a backup turns up, nothing changes, and its drive still gets what 
   with_drives(() => {
     if each(true, false) {
       // The drive has been changed before.
-      film(["red/blurry"])
-      _ = standin("sync tree red")
+      film(["Red/blurry"])
+      _ = standin("sync tree Red")
       drag("tree/blurry", "tree/Discard/blurry")
-      _ = standin("sync tree red")
+      _ = standin("sync tree Red")
     }
 
-    back_up("red", "backup")
+    back_up("Red", "backup")
     meanwhile = each(Meanwhile.all)
-    if meanwhile is :new_video { film(["red/new"]) }
+    if meanwhile is :new_video { film(["Red/new"]) }
     if meanwhile is :move | :interrupted_move { drag("tree/2019/b", "tree/b") }
     if meanwhile is :interrupted_move {
       // The move is made, but the revision can't be saved.
       drag("tree/b", "tree/2019/boda")
-      main_host().run_function(() => file_details.chmod("red", 0o555))
-      _ = complaint("sync tree red")
-      main_host().run_function(() => file_details.chmod("red", 0o755))
+      main_host().run_function(() => file_details.chmod("Red", 0o555))
+      _ = complaint("sync tree Red")
+      main_host().run_function(() => file_details.chmod("Red", 0o755))
     } else {
-      _ = standin("sync tree red")
+      _ = standin("sync tree Red")
     }
 
     drag("tree/2019/a", "tree/a")
     drag("tree/c", "tree/Discard/c")
     sighting = each(Sighting.all)
     write_file("/proc/mounts", "/dev/sdb1 /here/media ext4 rw 0 0")
-    drag("red", "drawer")
+    drag("Red", "drawer")
     drag("backup", sighting.place)
 
     before = (files_in("tree"), standin("status tree"))
@@ -862,14 +873,14 @@ test "however a backup turns up, nothing changes, and its drive still gets what 
     expect (files_in("tree"), standin("status tree")) == before
     drag(sighting.place, "backup")
     expect files_in("backup") == ["2019/a", "2019/b", "c"]
-    expect standin("sync tree drawer") == "red: deleted c (5 B)\nred: moved 2019/a -> a\n{all_done}"
+    expect standin("sync tree drawer") == "Red: deleted c (5 B)\nRed: moved 2019/a -> a\n{all_done}"
   })
 }
 
 test "a copy is reported whether it's seen before its drive or after" with scenarios {
   with_drives(() => {
     // Red is looked for first, and then Blue.
-    (drive, other) = each(("red", "blue"), ("blue", "red"))
+    (drive, other) = each(("Red", "Blue"), ("Blue", "Red"))
     write_file(
       "{other}/.standin-drive",
       read_file("{drive}/.standin-drive") else panic("it's added"),
@@ -878,78 +889,78 @@ test "a copy is reported whether it's seen before its drive or after" with scena
     drag("tree/d", "tree/f")
     before = videos_on("./{other}")
 
-    arguments = each("sync tree", "sync tree red blue", "sync tree blue red")
+    arguments = each("sync tree", "sync tree Red Blue", "sync tree Blue Red")
     expect complaint(arguments).contains("copy of this drive")
     expect videos_on("./{other}") == before
-    expect files_in("./{drive}").has(if drive == "red" { "e" } else { "f" })
+    expect files_in("./{drive}").has(if drive == "Red" { "e" } else { "f" })
   })
 }
 
 test "a drive that's seen twice isn't taken for a copy of itself" with scenarios {
   with_drives(() => {
-    main_host().run_function(() => file_details.make_symlink("red", "link"))
+    main_host().run_function(() => file_details.make_symlink("Red", "link"))
     drag("tree/c", "tree/e")
-    expect standin("sync tree red link") == "red: moved c -> e\n{all_done}"
+    expect standin("sync tree Red link") == "Red: moved c -> e\n{all_done}"
   })
 }
 
 test "a copy that's adopted gets what was waiting, and its drive is refused" with scenarios {
   with_drives(() => {
-    back_up("red", "bigger")
+    back_up("Red", "bigger")
     if each(true, false) {
       // It's an old copy.
       drag("tree/2019/b", "tree/b")
-      _ = standin("sync tree red")
+      _ = standin("sync tree Red")
     }
 
     drag("tree/c", "tree/e")
     expect complaint("sync tree bigger").contains("standin adopt")
-    expect standin("adopt tree bigger") == "/here/bigger is now red.\n"
-    expect complaint("sync tree red").contains("is an old copy")
+    expect standin("adopt tree bigger") == "/here/bigger is now Red.\n"
+    expect complaint("sync tree Red").contains("is an old copy")
     expect standin("sync tree").ends_with(all_done)
-    expect files_in("bigger") == ["2019/a", "2019/b", "e"] and files_in("red").has("c")
+    expect files_in("bigger") == ["2019/a", "2019/b", "e"] and files_in("Red").has("c")
 
-    film(["green/e"])
-    expect complaint("adopt tree green").contains("hasn't been added")
+    film(["Green/e"])
+    expect complaint("adopt tree Green").contains("hasn't been added")
   })
 }
 
 test "a copy whose marker is deleted is a drive of its own, whatever revision it has"
     with scenarios {
   scenarios.run(main, autostart: false, () => {
-    film(["red/a.mp4"])
-    _ = standin("add tree red")
+    film(["Red/a.mp4"])
+    _ = standin("add tree Red")
     drag("tree/a.mp4", "tree/b.mp4")
     _ = standin("sync tree")
-    back_up("red", "gray")
-    erase("gray/.standin-drive")
-    expect complaint("add tree gray").contains("gray may be the drive red")
+    back_up("Red", "Gray")
+    erase("Gray/.standin-drive")
+    expect complaint("add tree Gray").contains("Gray may be the drive Red")
 
-    drag("tree/b (gray).mp4", "tree/c.mp4")
+    drag("tree/b (Gray).mp4", "tree/c.mp4")
     expect standin("sync tree").lines()
-      == ["gray: moved b.mp4 -> c.mp4", "red has nothing waiting.", "gray has nothing waiting."]
-    expect files_in("red") == ["b.mp4"] and files_in("gray") == ["c.mp4"]
+      == ["Gray: moved b.mp4 -> c.mp4", "Red has nothing waiting.", "Gray has nothing waiting."]
+    expect files_in("Red") == ["b.mp4"] and files_in("Gray") == ["c.mp4"]
   })
 }
 
 test "an image of a disk is refused once a sync has deleted or moved something on the drive"
     with scenarios {
   scenarios.run(main, autostart: false, () => {
-    film(["red/a.mp4", "red/b.mp4"])
-    _ = standin("add tree red")
-    back_up("red", "image")
+    film(["Red/a.mp4", "Red/b.mp4"])
+    _ = standin("add tree Red")
+    back_up("Red", "image")
     erase("image/.standin-drive")
     main_host().run_function(() => {
-      file_details.make_hard_link("red/.standin-drive", "image/.standin-drive")
+      file_details.make_hard_link("Red/.standin-drive", "image/.standin-drive")
     })
 
     drag("tree/a.mp4", each("tree/Discard/a.mp4", "tree/moved.mp4"))
-    _ = standin("sync tree red")
-    drag("red", "drawer")
+    _ = standin("sync tree Red")
+    drag("Red", "drawer")
     drag("tree/b.mp4", "tree/c.mp4")
     ran = run_command("sync tree image")
     expect ran.exit_code == 1 and ran.stderr.contains("is an old copy")
-    expect ran.stdout == "red has 1 change waiting:\n  move b.mp4 -> c.mp4\n"
+    expect ran.stdout == "Red has 1 change waiting:\n  move b.mp4 -> c.mp4\n"
     expect files_in("image") == ["a.mp4", "b.mp4"]
   })
 }
@@ -957,60 +968,60 @@ test "an image of a disk is refused once a sync has deleted or moved something o
 test "a drive whose marker was overwritten gets what waits, once that's restored and adopted"
     with scenarios {
   with_drives(() => {
-    back_up("red", "backup")
+    back_up("Red", "backup")
     drag("tree/2019/b", "tree/b")
     drag("tree/d", "tree/f")
     _ = standin("sync tree")
     drag("tree/c", "tree/e")
     for name in [".standin-drive", ".standin-drive.revision"] {
-      write_file("red/{name}", read_file("blue/{name}") else panic("blue has been changed"))
+      write_file("Red/{name}", read_file("Blue/{name}") else panic("Blue has been changed"))
     }
 
-    expect complaint("sync tree red").contains("is a copy of this drive")
-    write_file("red/.standin-drive", read_file("backup/.standin-drive") else panic("it's copied"))
-    expect standin("adopt tree red") == "/here/red is now red.\n"
-    expect standin("sync tree") == "red: moved c -> e\n{all_done}"
+    expect complaint("sync tree Red").contains("is a copy of this drive")
+    write_file("Red/.standin-drive", read_file("backup/.standin-drive") else panic("it's copied"))
+    expect standin("adopt tree Red") == "/here/Red is now Red.\n"
+    expect standin("sync tree") == "Red: moved c -> e\n{all_done}"
   })
 }
 
 test "forgetting a drive removes its stand-ins and nothing else" with scenarios {
   with_drives(() => {
     drag("tree/d", "tree/Discard/d")
-    expect complaint("forget tree green").contains("no drive is called green")
+    expect complaint("forget tree Green").contains("no drive is called Green")
     expect standin("forget tree Blue") == "Forgot Blue and its 2 files.\n"
-    expect standin("sync tree") == "red has nothing waiting.\n"
+    expect standin("sync tree") == red_is_done
     expect files_in("tree") == ["2019/a", "2019/b", "c"]
 
-    _ = standin("add tree blue")
-    expect files_in("blue") == ["2019/a", "d"] and files_in("tree").has("d")
+    _ = standin("add tree Blue")
+    expect files_in("Blue") == ["2019/a", "d"] and files_in("tree").has("d")
   })
 }
 
 test "watch makes the changes as drives come and go, and doesn't repeat itself" with scenarios {
   with_drives(() => {
-    drag("blue", "drawer")
+    drag("Blue", "drawer")
     watcher = start_command("watch tree")
     wait(10s)
     drag("tree/c", "tree/e")
     drag("tree/d", "tree/Discard/d")
     wait(10s)
-    expect files_in("red").has("e") and standin("status tree").contains("delete d")
+    expect files_in("Red").has("e") and standin("status tree").contains("delete d")
 
-    drag("drawer", "blue")
+    drag("drawer", "Blue")
     wait(10s)
-    expect files_in("blue") == ["2019/a"]
+    expect files_in("Blue") == ["2019/a"]
 
-    film(["red/new"])
+    film(["Red/new"])
     wait(11m)
     expect watcher.stdout().lines() == [
-      "red has nothing waiting.",
+      "Red has nothing waiting.",
       "Blue has nothing waiting.",
-      "red: moved c -> e",
-      "red has nothing waiting.",
+      "Red: moved c -> e",
+      "Red has nothing waiting.",
       "Blue has 1 change waiting:",
       "  delete d (6 B)",
       "Blue: deleted d (6 B)",
-      "red has nothing waiting.",
+      "Red has nothing waiting.",
       "Blue has nothing waiting.",
       "Made 1 stand-in.",
     ]
@@ -1021,11 +1032,11 @@ test "watch makes the changes as drives come and go, and doesn't repeat itself" 
 test "watch lists a move that's held up, and says why once" with scenarios {
   with_drives(() => {
     drag("tree/c", "tree/e")
-    film(["red/e"])
+    film(["Red/e"])
     watcher = start_command("watch tree")
     wait(11m)
-    expect watcher.stdout().contains("red has 1 change waiting:\n  move c -> e\n")
-    expect watcher.stderr() == "standin: red: can't move c: a real file is in the way of e\n"
+    expect watcher.stdout().contains("Red has 1 change waiting:\n  move c -> e\n")
+    expect watcher.stderr() == "standin: Red: can't move c: a real file is in the way of e\n"
     watcher.signal(:kill)
   })
 }
@@ -1033,11 +1044,11 @@ test "watch lists a move that's held up, and says why once" with scenarios {
 test "whatever cuts an add short, running it again makes each stand-in once" with scenarios {
   set_time_limit(120s)
   scenarios.run(main, autostart: false, () => {
-    film(["red/2019/a", "red/c"])
-    _ = simulate(() => run_command("add tree red"))
-    _ = standin("add tree red")
+    film(["Red/2019/a", "Red/c"])
+    _ = simulate(() => run_command("add tree Red"))
+    _ = standin("add tree Red")
     power_loss()
-    expect standin("status tree") == "red has nothing waiting.\n"
+    expect standin("status tree") == red_is_done
     expect files_in("tree") == ["2019/a", "c"]
   })
 }
@@ -1049,7 +1060,7 @@ fn sync_until_power_cut(ways: Int = 4) -> CommandResult {
   (ran, cut) = sim.pause_at_file_operation(
     operation,
     1m,
-    () => run_command("sync tree red"),
+    () => run_command("sync tree Red"),
     caller => {
       sim.kill(caller)
       main_host().edit_disk(disk => disk.restart(what_survives))
@@ -1066,19 +1077,19 @@ fn check_moves_despite(cut_short_sync: fn() -> CommandResult) {
     _ = cut_short_sync()
 
     // Until the next sync, a torn rename may leave a video with both of its names.
-    contents = Set.of(files_in("red").filter_map(path => read_file("red/{path}")))
-    expect contents.keys().sorted() == ["red/2019/a", "red/2019/b", "red/c"]
+    contents = Set.of(files_in("Red").filter_map(path => read_file("Red/{path}")))
+    expect contents.keys().sorted() == ["Red/2019/a", "Red/2019/b", "Red/c"]
 
-    _ = standin("sync tree red")
+    _ = standin("sync tree Red")
     power_loss()
-    expect videos_on("red") == rotated
+    expect videos_on("Red") == rotated
     expect files_in("tree") == ["2019", "a (Blue)", "c/a", "c/b", "d"]
   })
 }
 
 test "whatever cuts the moves short, no video is lost and the next sync finishes" with scenarios {
   set_time_limit(120s)
-  check_moves_despite(() => simulate(() => run_command("sync tree red")))
+  check_moves_despite(() => simulate(() => run_command("sync tree Red")))
 }
 
 // NTFS and exFAT under FUSE can't check a name and rename in one step, and exFAT has no links.
@@ -1099,7 +1110,7 @@ test "a full disk loses nothing, and the sync is finished once there's room" wit
   set_time_limit(120s)
   check_moves_despite(() => {
     main_host().edit_disk(disk => { disk.free_bytes = each(0, 500, 1000, 2000) })
-    ran = run_command("sync tree red")
+    ran = run_command("sync tree Red")
     main_host().edit_disk(disk => { disk.free_bytes = 1_000_000 })
     ran
   })
@@ -1113,14 +1124,14 @@ test "wherever the power is cut during the moves, the next sync finishes them" w
 test "wherever the power is cut as empty folders give way, the next sync finishes" with scenarios {
   set_time_limit(120s)
   scenarios.run(main, autostart: false, () => {
-    film(["red/clip"])
-    make_folders(["red/boda/old/2019", "red/boda/new"])
-    _ = standin("add tree red")
+    film(["Red/clip"])
+    make_folders(["Red/boda/old/2019", "Red/boda/new"])
+    _ = standin("add tree Red")
     drag("tree/clip", "tree/boda")
     _ = sync_until_power_cut()
-    _ = standin("sync tree red")
+    _ = standin("sync tree Red")
     power_loss()
-    expect all_in("red") == ["boda"] and read_file("red/boda") == "red/clip"
+    expect all_in("Red") == ["boda"] and read_file("Red/boda") == "Red/clip"
     expect files_in("tree") == ["boda"]
   })
 }
@@ -1128,21 +1139,21 @@ test "wherever the power is cut as empty folders give way, the next sync finishe
 test "no video is forgotten in Being moved, whatever becomes of its stand-in" with scenarios {
   set_time_limit(120s)
   scenarios.run(main, autostart: false, () => {
-    film(["red/x/a", "red/x/b"])
-    _ = standin("add tree red")
+    film(["Red/x/a", "Red/x/b"])
+    _ = standin("add tree Red")
     drag("tree/x/a", "tree/x/c")
     drag("tree/x/b", "tree/x/a")
     _ = sync_until_power_cut(ways: 1)
 
     // The rename may count as a change, in which case a discarded video is kept.
     if each(true, false) { drag("tree/x", "tree/Discard/x") } else { erase("tree/x") }
-    _ = run_command("sync tree red")
+    _ = run_command("sync tree Red")
     waiting = standin("status tree")
     expect files_in("tree").all(path => path.starts_with("x/"))
-    expect files_in("tree").size == files_in("red").size
-    for path in files_in("red").filter(path => not path.starts_with("x/")) {
+    expect files_in("tree").size == files_in("Red").size
+    for path in files_in("Red").filter(path => not path.starts_with("x/")) {
       // It may wait there only if the other video has taken its old place.
-      expect waiting.contains("move {path} -> x/a\n") and read_file("red/x/a") == "red/x/b"
+      expect waiting.contains("move {path} -> x/a\n") and read_file("Red/x/a") == "Red/x/b"
     }
   })
 }
@@ -1151,37 +1162,37 @@ test "no video is forgotten in Being moved, whatever becomes of its stand-in" wi
 // it makes a sync that may be cut short, and checks that just the one in the trash loses its say.
 fn check_edits_despite(cut_short_sync: fn() -> CommandResult) {
   scenarios.run(main, autostart: false, () => {
-    film(["red/a", "red/b", "red/c"])
-    _ = standin("add tree red")
+    film(["Red/a", "Red/b", "Red/c"])
+    _ = standin("add tree Red")
     drag("tree/a", "tree/x/a")
     drag("tree/b", "tree/b1")
     duplicate("tree/b1", "tree/b2")
     duplicate("tree/c", "trashed")
-    write_file("red/a", "a longer cut")
-    edit_quietly("red/b", "new")
-    edit_quietly("red/c", "new")
+    write_file("Red/a", "a longer cut")
+    edit_quietly("Red/b", "new")
+    edit_quietly("Red/c", "new")
     _ = cut_short_sync()
     expect not standin("status tree").contains("stand for nothing")
 
     // Nor may what was begun for one edit let a stand-in outlast the next.
     duplicate("tree/c", "trashed later")
-    edit_quietly("red/c", "end")
-    _ = standin("sync tree red")
+    edit_quietly("Red/c", "end")
+    _ = standin("sync tree Red")
     power_loss()
     expect standin("status tree").contains("move b, once just one of these is left: b1, b2\n")
 
     erase("tree/b1")
     erase("tree/c")
     for name in ["trashed", "trashed later"] { drag(name, "tree/Discard/{name}") }
-    expect standin("sync tree red").contains("Cleared 2 files from Discard.\n")
-    expect videos_on("red") == ["b2 = new/b", "c = end/c", "x/a = a longer cut"]
+    expect standin("sync tree Red").contains("Cleared 2 files from Discard.\n")
+    expect videos_on("Red") == ["b2 = new/b", "c = end/c", "x/a = a longer cut"]
     expect files_in("tree") == ["b2", "c", "x/a"]
   })
 }
 
 test "whatever cuts short the taking in of an edit, no rearranging is lost" with scenarios {
   set_time_limit(120s)
-  check_edits_despite(() => simulate(() => run_command("sync tree red")))
+  check_edits_despite(() => simulate(() => run_command("sync tree Red")))
 }
 
 test "wherever the power is cut as an edit is taken in, no rearranging is lost" with scenarios {
@@ -1193,11 +1204,11 @@ test "a move that was cut short can still be taken back" with scenarios {
   set_time_limit(120s)
   with_drives(() => {
     drag("tree/c", "tree/x/e")
-    _ = simulate(() => run_command("sync tree red"))
+    _ = simulate(() => run_command("sync tree Red"))
     drag("tree/x/e", "tree/c")
-    if files_in("red").has("x/e") { expect standin("status tree").contains("move x/e -> c") }
-    _ = standin("sync tree red")
-    expect videos_on("red") == ["2019/a = red/2019/a", "2019/b = red/2019/b", "c = red/c"]
+    if files_in("Red").has("x/e") { expect standin("status tree").contains("move x/e -> c") }
+    _ = standin("sync tree Red")
+    expect videos_on("Red") == ["2019/a = Red/2019/a", "2019/b = Red/2019/b", "c = Red/c"]
   })
 }
 
@@ -1207,27 +1218,27 @@ fn check_discards_despite(cut_short_sync: fn() -> CommandResult) {
   with_drives(() => {
     drag("tree/c", "tree/Discard/c")
     drag("tree/2019/b", "tree/Discard/b")
-    edit_quietly("red/c", "new")
+    edit_quietly("Red/c", "new")
     first = cut_short_sync()
-    second = run_command("sync tree red")  // It complains of the change, unless the first one did.
+    second = run_command("sync tree Red")  // It complains of the change, unless the first one did.
 
     // A power cut can undo a deletion and keep the ctime that it set, which counts as a change.
     if second.stderr.contains("kept 2019/b") {
       expect first.exit_code == 137
       drag("tree/2019/b", "tree/Discard/b")
-      _ = standin("sync tree red")
+      _ = standin("sync tree Red")
     }
 
     power_loss()
-    expect standin("sync tree red") == all_done
-    expect videos_on("red") == ["2019/a = red/2019/a", "c = new/c"]
+    expect standin("sync tree Red") == all_done
+    expect videos_on("Red") == ["2019/a = Red/2019/a", "c = new/c"]
     expect files_in("tree") == ["2019/a", "2019/a (Blue)", "c", "d"]
   })
 }
 
 test "whatever cuts the discards short, the changed file is kept" with scenarios {
   set_time_limit(120s)
-  check_discards_despite(() => simulate(() => run_command("sync tree red")))
+  check_discards_despite(() => simulate(() => run_command("sync tree Red")))
 }
 
 // Only a long search by `simulate` finds a power cut that half undoes a deletion. These include
@@ -1238,18 +1249,18 @@ test "wherever the power is cut during the discards, the changed file is kept" w
 }
 
 table Concurrent | arguments: Str {
-  sync_red       | "sync tree red"
+  sync_red       | "sync tree Red"
   status         | "status tree"
-  add_green      | "add tree green"
+  add_green      | "add tree Green"
   forget         | "forget tree Blue"
 }
 
 test "two commands at once act as if one ran after the other" with scenarios {
   set_time_limit(120s)
   with_drives(() => {
-    film(["green/c"])
+    film(["Green/c"])
     drag("tree/c", "tree/e")
-    check_concurrent("sync tree red", each(Concurrent.all).arguments, reads: ["status tree"])
+    check_concurrent("sync tree Red", each(Concurrent.all).arguments, reads: ["status tree"])
   })
 }
 
@@ -1259,7 +1270,7 @@ fn during_sync(operation: Int, meanwhile: concurrent fn() fails io.Error) -> Boo
   (_, interrupted) = sim.pause_at_file_operation(
     operation,
     1m,
-    () => run_command("sync tree red"),
+    () => run_command("sync tree Red"),
     _ => meanwhile() catch e { panic("{e}") },
   )
   if interrupted is none { meanwhile() }
@@ -1274,21 +1285,21 @@ test "a stand-in that's moved during a sync is neither missed nor made twice" wi
     operation = each(1..=most_operations)
     was_during = during_sync(operation, () => drag("tree/2019/b", "tree/a"))
     if operation == most_operations { expect not was_during }
-    _ = standin("sync tree red")
+    _ = standin("sync tree Red")
     expect files_in("tree") == ["2019/a", "2019/a (Blue)", "a", "c", "d"]
-    expect files_in("red") == ["2019/a", "a", "c"]
+    expect files_in("Red") == ["2019/a", "a", "c"]
   })
 }
 
 test "a stand-in that's moved while its video's edit is taken in still counts" with scenarios {
   set_time_limit(120s)
   with_drives(() => {
-    write_file("red/c", "a longer cut")
+    write_file("Red/c", "a longer cut")
     operation = each(1..=most_operations)
     was_during = during_sync(operation, () => drag("tree/c", "tree/e"))
     if operation == most_operations { expect not was_during }
-    expect standin("sync tree red").ends_with(all_done)
-    expect read_file("red/e") == "a longer cut" and sizes_in("tree").has(("e", 12))
+    expect standin("sync tree Red").ends_with(all_done)
+    expect read_file("Red/e") == "a longer cut" and sizes_in("tree").has(("e", 12))
   })
 }
 
@@ -1298,28 +1309,28 @@ test "a video that takes a move's place during a sync isn't overwritten" with sc
     drag("tree/c", "tree/e")
     operation = each(1..=most_operations)
     was_during = during_sync(operation, () => {
-      if read_file("red/e") is none { film(["red/e"]) } else { film(["red/late"]) }
+      if read_file("Red/e") is none { film(["Red/e"]) } else { film(["Red/late"]) }
     })
 
     if operation == most_operations { expect not was_during }
-    expect videos_on("red")[2..] == ["c = red/c", "e = red/e"]
-      or videos_on("red")[2..] == ["e = red/c", "late = red/late"]
+    expect videos_on("Red")[2..] == ["c = Red/c", "e = Red/e"]
+      or videos_on("Red")[2..] == ["e = Red/c", "late = Red/late"]
   })
 }
 
 test "nor is one that's put in an empty folder that's giving way" with scenarios {
   set_time_limit(120s)
   with_drives(() => {
-    make_folders(["red/e/old/2019"])
+    make_folders(["Red/e/old/2019"])
     drag("tree/c", "tree/e")
     operation = each(1..=most_operations)
     was_during = during_sync(operation, () => {
-      if read_file("red/e") is none { film(["red/e/old/late"]) } else { film(["red/late"]) }
+      if read_file("Red/e") is none { film(["Red/e/old/late"]) } else { film(["Red/late"]) }
     })
 
     if operation == most_operations { expect not was_during }
-    expect videos_on("red")[2..] == ["c = red/c", "e/old/late = red/e/old/late"]
-      or videos_on("red")[2..] == ["e = red/c", "late = red/late"]
+    expect videos_on("Red")[2..] == ["c = Red/c", "e/old/late = Red/e/old/late"]
+      or videos_on("Red")[2..] == ["e = Red/c", "late = Red/late"]
   })
 }
 
@@ -1333,14 +1344,14 @@ test "a change of heart or an edit during a sync saves a file" with scenarios {
 
     // 2019/b is deleted first, so c's turn hasn't come while that's still there.
     was_during = during_sync(operation, () => {
-      if read_file("red/2019/b") is none { return }
+      if read_file("Red/2019/b") is none { return }
       film(["was in time"])
-      if takes_it_back { drag("tree/Discard/c", "tree/c") } else { write_file("red/c", "recut") }
+      if takes_it_back { drag("tree/Discard/c", "tree/c") } else { write_file("Red/c", "recut") }
     })
 
     if operation == most_operations { expect not was_during }
-    _ = run_command("sync tree red")
-    expect files_in("red").has("c") == (read_file("was in time") is not none)
+    _ = run_command("sync tree Red")
+    expect files_in("Red").has("c") == (read_file("was in time") is not none)
   })
 }
 
@@ -1354,8 +1365,8 @@ fn reads_at(at: Int) -> Int { Disk.read_at.calls.count(call => call.args.at == a
 test "a change of heart or an edit saves a file that's still being read" with scenarios {
   set_time_limit(120s)
   scenarios.run(main, autostart: false, () => {
-    write_file("red/c", "x".repeat(200_000))
-    _ = standin("add tree red")
+    write_file("Red/c", "x".repeat(200_000))
+    _ = standin("add tree Red")
     drag("tree/c", "tree/Discard/c")
     operation = each(1..=most_operations)
     takes_it_back = each(true, false)
@@ -1364,20 +1375,20 @@ test "a change of heart or an edit saves a file that's still being read" with sc
     was_during = during_sync(operation, () => {
       if reads_at(last_sample) > samples_before { return }
       film(["was in time"])
-      if takes_it_back { drag("tree/Discard/c", "tree/c") } else { edit_quietly("red/c", "!") }
+      if takes_it_back { drag("tree/Discard/c", "tree/c") } else { edit_quietly("Red/c", "!") }
     })
 
     if operation == most_operations { expect not was_during }
-    _ = run_command("sync tree red")
-    expect files_in("red").has("c") == (read_file("was in time") is not none)
+    _ = run_command("sync tree Red")
+    expect files_in("Red").has("c") == (read_file("was in time") is not none)
   })
 }
 
 test "a video that replaces a stand-in that's still being read isn't removed" with scenarios {
   set_time_limit(120s)
   scenarios.run(main, autostart: false, () => {
-    write_file("red/c", "x".repeat(200_000))
-    _ = standin("add tree red")
+    write_file("Red/c", "x".repeat(200_000))
+    _ = standin("add tree Red")
     duplicate("tree/c", "tree/Discard/c")  // This one takes up space, so all of it is read.
     operation = each(1..=most_operations)
     is_saved_over = each(true, false)
@@ -1401,68 +1412,68 @@ test "a video that replaces a stand-in that's still being read isn't removed" wi
 test "a file that's discarded and then edited during a sync is kept" with scenarios {
   set_time_limit(120s)
   with_drives(() => {
-    edit_quietly("red/c", "old")  // This gives the sync a reason to read the file.
+    edit_quietly("Red/c", "old")  // This gives the sync a reason to read the file.
     operation = each(1..=most_operations)
     was_during = during_sync(operation, () => {
       drag("tree/c", "tree/Discard/c")
-      edit_quietly("red/c", "new")
+      edit_quietly("Red/c", "new")
     })
 
     if operation == most_operations { expect not was_during }
-    _ = run_command("sync tree red")
-    expect standin("sync tree red") == all_done
-    expect read_file("red/c") == "new/c" and files_in("tree").has("c")
+    _ = run_command("sync tree Red")
+    expect standin("sync tree Red") == all_done
+    expect read_file("Red/c") == "new/c" and files_in("tree").has("c")
   })
 }
 
 test "moving a file doesn't hide an edit that came after it was discarded" with scenarios {
   set_time_limit(120s)
   scenarios.run(main, autostart: false, () => {
-    write_file("red/c", "x".repeat(200_000))
-    _ = standin("add tree red")
+    write_file("Red/c", "x".repeat(200_000))
+    _ = standin("add tree Red")
     drag("tree/c", "tree/e")
     operation = each(1..=most_operations)
     was_during = during_sync(operation, () => {
       drag("tree/e", "tree/Discard/e")
-      edit_quietly("red/{files_in("red")[0]}", "!", at: 66_000)  // It's between two samples.
+      edit_quietly("Red/{files_in("Red")[0]}", "!", at: 66_000)  // It's between two samples.
     })
 
     if operation == most_operations { expect not was_during }
-    _ = run_command("sync tree red")
-    expect standin("sync tree red") == "red has nothing waiting.\n"
-    expect files_in("red").size == 1
+    _ = run_command("sync tree Red")
+    expect standin("sync tree Red") == red_is_done
+    expect files_in("Red").size == 1
   })
 }
 
 test "nor does it hide an edit from a stand-in that's in the trash" with scenarios {
   set_time_limit(120s)
   scenarios.run(main, autostart: false, () => {
-    write_file("red/c", "x".repeat(200_000))
-    _ = standin("add tree red")
+    write_file("Red/c", "x".repeat(200_000))
+    _ = standin("add tree Red")
     duplicate("tree/c", "trashed")
     drag("tree/c", "tree/x/c")
     operation = each(1..=most_operations)
 
     // The folder is made and synced before the rename.
     was_during = during_sync(operation, () => {
-      if main_host().edit_disk(disk => disk.is_folder("red/x")) { return }
+      if main_host().edit_disk(disk => disk.is_folder("Red/x")) { return }
       film(["was in time"])
-      edit_quietly("red/c", "!", at: 66_000)  // It's between two samples.
+      edit_quietly("Red/c", "!", at: 66_000)  // It's between two samples.
     })
 
     if operation == most_operations { expect not was_during }
-    _ = standin("sync tree red")
+    _ = standin("sync tree Red")
     erase("tree/x/c")
     drag("trashed", "tree/Discard/c")
-    _ = standin("sync tree red")
-    expect files_in("red").has("x/c") == (read_file("was in time") is not none)
+    _ = standin("sync tree Red")
+    expect files_in("Red").has("x/c") == (read_file("was in time") is not none)
   })
 }
 
 test "a video that takes a stale stand-in's name during a sync isn't resized" with scenarios {
   set_time_limit(120s)
   with_drives(() => {
-    write_file("red/c", "a longer cut")
+    write_file("Red/c", "a longer cut")
     film(["exported"])
     operation = each(1..=most_operations)
     was_during = during_sync(operation, () => {
@@ -1470,31 +1481,31 @@ test "a video that takes a stale stand-in's name during a sync isn't resized" wi
     })
 
     if operation == most_operations { expect not was_during }
-    _ = standin("sync tree red")
-    expect read_file("tree/c") == "exported" and read_file("red/c") == "a longer cut"
+    _ = standin("sync tree Red")
+    expect read_file("tree/c") == "exported" and read_file("Red/c") == "a longer cut"
   })
 }
 
 test "a drive that's pulled out during a sync loses no video and no rearranging" with scenarios {
   set_time_limit(120s)
   scenarios.run(main, autostart: false, () => {
-    film(["red/x/a", "red/x/b", "red/x/c", "red/x/d"])
-    _ = standin("add tree red")
+    film(["Red/x/a", "Red/x/b", "Red/x/c", "Red/x/d"])
+    _ = standin("add tree Red")
     drag("tree/x/a", "tree/y/a")
     drag("tree/x/b", "tree/x/a")
     drag("tree/x/c", "tree/y/c")
-    drag("red/x/c", "red/x/elsewhere")
+    drag("Red/x/c", "Red/x/elsewhere")
     drag("tree/x/d", "tree/Discard/d")
 
     operation = each(1..=most_operations)
-    was_during = during_sync(operation, () => pull_out("red"))
+    was_during = during_sync(operation, () => pull_out("Red"))
     if operation == most_operations { expect not was_during }
     _ = standin("sync tree")
     expect files_in("tree").filter(path => path != "Discard/d") == ["x/a", "y/a", "y/c"]
 
-    push_back_in("red")
-    expect standin("sync tree").ends_with("red has nothing waiting.\n")
-    expect videos_on("red") == ["x/a = red/x/b", "y/a = red/x/a", "y/c = red/x/c"]
+    push_back_in("Red")
+    expect standin("sync tree").ends_with(red_is_done)
+    expect videos_on("Red") == ["x/a = Red/x/b", "y/a = Red/x/a", "y/c = Red/x/c"]
     expect files_in("tree") == ["x/a", "y/a", "y/c"]
   })
 }
@@ -1505,12 +1516,12 @@ test "a file that's moved on its drive during a sync keeps its waiting move" wit
     drag("tree/c", "tree/e")
     operation = each(1..=most_operations)
     was_during = during_sync(operation, () => {
-      if read_file("red/c") is not none { drag("red/c", "red/2019/c") }
+      if read_file("Red/c") is not none { drag("Red/c", "Red/2019/c") }
     })
 
     if operation == most_operations { expect not was_during }
-    _ = standin("sync tree red")
-    expect videos_on("red") == ["2019/a = red/2019/a", "2019/b = red/2019/b", "e = red/c"]
+    _ = standin("sync tree Red")
+    expect videos_on("Red") == ["2019/a = Red/2019/a", "2019/b = Red/2019/b", "e = Red/c"]
   })
 }
 
@@ -1519,20 +1530,20 @@ test "a file that's moved on its drive during a sync keeps its waiting move" wit
 test "a waiting move is kept whichever way its file or folder goes during a sync" with scenarios {
   set_time_limit(120s)
   scenarios.run(main, autostart: false, () => {
-    film(["red/a/first", "red/m/video", "red/z/last"])
-    _ = standin("add tree red")
+    film(["Red/a/first", "Red/m/video", "Red/z/last"])
+    _ = standin("add tree Red")
     drag("tree/m/video", "tree/boda")
     from = each("m/video", "m")
     to = each("a/moved", "z/moved")
     operation = each(1..=most_operations)
     was_during = during_sync(operation, () => {
-      if read_file("red/m/video") is not none { drag("red/{from}", "red/{to}") }
+      if read_file("Red/m/video") is not none { drag("Red/{from}", "Red/{to}") }
     })
 
     if operation == most_operations { expect not was_during }
-    _ = standin("sync tree red")
-    expect videos_on("red")
-      == ["a/first = red/a/first", "boda = red/m/video", "z/last = red/z/last"]
+    _ = standin("sync tree Red")
+    expect videos_on("Red")
+      == ["a/first = Red/a/first", "boda = Red/m/video", "z/last = Red/z/last"]
     expect files_in("tree") == ["a/first", "boda", "z/last"]
   })
 }
@@ -1544,18 +1555,18 @@ test "a file that leaves during a sync doesn't pass its move to the one that wan
     (first, second) = each(("c", "2019/b"), ("2019/b", "c"))
     drag("tree/{first}", "tree/e")
     drag("tree/{second}", "tree/{first}")
-    destination = each("red/elsewhere", "off the drive")
+    destination = each("Red/elsewhere", "off the drive")
     operation = each(1..=most_operations)
     was_during = during_sync(operation, () => {
-      if read_file("red/{first}") == "red/{first}" { drag("red/{first}", destination) }
+      if read_file("Red/{first}") == "Red/{first}" { drag("Red/{first}", destination) }
     })
 
     if operation == most_operations { expect not was_during }
-    _ = standin("sync tree red")
-    var wanted: List<Text> = ["2019/a = red/2019/a", "{first} = red/{second}"]
-    if read_file("off the drive") is none { wanted.push("e = red/{first}") }
-    expect videos_on("red") == wanted
-    expect standin("sync tree red") == all_done
+    _ = standin("sync tree Red")
+    var wanted: List<Text> = ["2019/a = Red/2019/a", "{first} = Red/{second}"]
+    if read_file("off the drive") is none { wanted.push("e = Red/{first}") }
+    expect videos_on("Red") == wanted
+    expect standin("sync tree Red") == all_done
   })
 }
 
@@ -1566,9 +1577,8 @@ fn with_weddings(scene: fn()) {
     write_file("Red/2019/boda.mp4", "wedding")
     write_file("Blue/2019/boda.mp4", "other day")
     write_file("Reel/notes.txt", "for Saturday")
-    expect standin("add tree Red") == "Made 2 stand-ins.\nRed has nothing waiting.\n"
-    expect standin("add tree Blue")
-      == "Made 1 stand-in.\nRed has nothing waiting.\nBlue has nothing waiting.\n"
+    expect standin("add tree Red") == "Made 2 stand-ins.\n{red_is_done}"
+    expect standin("add tree Blue") == "Made 1 stand-in.\n{all_done}"
     scene()
   })
 }
@@ -1602,9 +1612,9 @@ test "where gives the place that a video still has, and counts it once" with sce
     drag("tree/d", "tree/x.mp4")
     drag("tree/2019", "tree/x2")
     film(["tree/x/real"])
-    drag("red", "drawer")
+    drag("Red", "drawer")
     expect standin("where tree tree/x").lines()
-      == ["x/deep/e is on red, at c", "x/twin is on red, at c", "red: 1 file (5 B)"]
+      == ["x/deep/e is on Red, at c", "x/twin is on Red, at c", "Red: 1 file (5 B)"]
     expect standin("where tree tree/x.mp4") == "x.mp4 is on Blue, at d\nBlue: 1 file (6 B)\n"
     expect standin("where tree tree/Discard") == ""
   })
@@ -1630,7 +1640,7 @@ fn each_wrong_path() -> Text {
     "tree/.standin",
     "tree/..",
     "tree2/c",
-    "red/c",
+    "Red/c",
     "outside",
     "c",
   )
@@ -1718,8 +1728,6 @@ fn waiting_for(folder: Str) -> Text {
   "Red has 1 change waiting:\n  fetch a.mp4 -> {folder}/a.mp4 (5 B)\n"
 }
 
-const red_is_done = "Red has nothing waiting.\n"
-
 test "asking again replaces a request, a refusal leaves it, and --cancel withdraws it"
     with scenarios {
   with_request(() => {
@@ -1765,8 +1773,8 @@ test "fetch refuses the paths that where does" with scenarios {
 
 test "no video may land in the tree or on a drive by way of a folder above them" with scenarios {
   with_drives(() => {
-    drag("tree/c", "tree/red/c")
-    expect complaint("fetch tree tree/red --to .").contains("is on the drive red")
+    drag("tree/c", "tree/Red/c")
+    expect complaint("fetch tree tree/Red --to .").contains("is on the drive Red")
     expect complaint("fetch tree tree --to .").contains("is inside the tree")
     _ = standin("fetch tree tree/d --to .")
     expect landings_listed() == ["here/d"]
@@ -1924,7 +1932,7 @@ type Hindrance = full | read_only | unreadable | file_in_way | link_in_way | lin
 
 test "whatever holds up a fetch holds up its deletion, and nothing else" with scenarios {
   with_drives(() => {
-    write_file("red/2019/b", "x".repeat(200_000))
+    write_file("Red/2019/b", "x".repeat(200_000))
     make_folders(["Reel", "Other"])
     _ = standin("sync tree")
     _ = standin("fetch tree tree/2019 --to Reel")
@@ -1941,20 +1949,20 @@ test "whatever holds up a fetch holds up its deletion, and nothing else" with sc
     main_host().run_function(() => match hindrance {
       :full => {}
       :read_only => file_details.chmod("Reel", 0o555)
-      :unreadable => file_details.chmod("red/2019/b", 0)
+      :unreadable => file_details.chmod("Red/2019/b", 0)
       :file_in_way => io.save("Reel/2019", "")
-      :link_in_way => file_details.make_symlink("/here/red/2019", "Reel/2019")
+      :link_in_way => file_details.make_symlink("/here/Red/2019", "Reel/2019")
       :link_to_drive => {
         io.remove("Reel")
-        file_details.make_symlink("red", "Reel")
+        file_details.make_symlink("Red", "Reel")
       }
     })
 
-    ran = run_command("sync tree red")
+    ran = run_command("sync tree Red")
     expect ran.exit_code == 1 and ran.stderr.contains("can't fetch 2019/b -> Reel/2019/b: ")
     expect ran.stdout.contains("  fetch 2019/b -> Reel/2019/b (200.0 kB)\n")
-    expect files_in("red") == ["2019/b", "e"]
-    expect videos_on("Other") == ["a = red/2019/a", "c = red/c"]
+    expect files_in("Red") == ["2019/b", "e"]
+    expect videos_on("Other") == ["a = Red/2019/a", "c = Red/c"]
     if hindrance is :full | :read_only | :unreadable { expect all_in("Reel").is_empty() }
   })
 }
@@ -2028,10 +2036,10 @@ test "one for a video in a folder that can't be read isn't" with scenarios {
   with_drives(() => {
     make_folders(["Reel"])
     _ = standin("fetch tree tree/2019/b --to Reel")
-    main_host().run_function(() => file_details.chmod("red/2019", 0))
+    main_host().run_function(() => file_details.chmod("Red/2019", 0))
     expect complaint("sync tree").contains("can't fetch 2019/b -> Reel/b: ")
-    main_host().run_function(() => file_details.chmod("red/2019", 0o755))
-    expect standin("sync tree") == "red: fetched 2019/b -> Reel/b (10 B)\n{all_done}"
+    main_host().run_function(() => file_details.chmod("Red/2019", 0o755))
+    expect standin("sync tree") == "Red: fetched 2019/b -> Reel/b (10 B)\n{all_done}"
   })
 }
 
@@ -2052,9 +2060,9 @@ test "forget drops a drive's requests, and adopt keeps them" with scenarios {
 // Starts with a discarded video that has been asked for, in a FOLDER whose name isn't synced yet.
 fn with_discarded_request(scene: fn()) {
   scenarios.run(main, autostart: false, () => {
-    film(["red/x/a"])
+    film(["Red/x/a"])
     make_folders(["home"])
-    _ = standin("add tree red")
+    _ = standin("add tree Red")
     main_host().run_function(() => io.make_folders("home/Reel", durable: false))
     _ = standin("fetch tree tree/x --to home/Reel")
     drag("tree/x/a", "tree/Discard/a")
@@ -2064,7 +2072,7 @@ fn with_discarded_request(scene: fn()) {
 
 // The copy is whole if it's there, and the video is still there if it isn't.
 fn check_nothing_is_lost() {
-  expect (read_file("home/Reel/x/a") else read_file("red/x/a")) == "red/x/a"
+  expect (read_file("home/Reel/x/a") else read_file("Red/x/a")) == "Red/x/a"
 }
 
 fn check_fetch_despite(cut_short_sync: fn() -> CommandResult) {
@@ -2075,19 +2083,19 @@ fn check_fetch_despite(cut_short_sync: fn() -> CommandResult) {
     check_nothing_is_lost()
 
     make_folders(["home/Reel"])
-    ran = run_command("sync tree red")
+    ran = run_command("sync tree Red")
 
     // A power cut can undo a deletion and keep the ctime that it set, which counts as a change.
     expect ran.stderr.lines().all(line => line.contains("kept x/a"))
-    expect ran.stdout.ends_with("red has nothing waiting.\n")
+    expect ran.stdout.ends_with(red_is_done)
     power_loss()
-    expect all_in("home/Reel") == ["x", "x/a"] and read_file("home/Reel/x/a") == "red/x/a"
+    expect all_in("home/Reel") == ["x", "x/a"] and read_file("home/Reel/x/a") == "Red/x/a"
   })
 }
 
 test "whatever cuts a fetch short, the next sync finishes it and leaves no scraps" with scenarios {
   set_time_limit(120s)
-  check_fetch_despite(() => simulate(() => run_command("sync tree red")))
+  check_fetch_despite(() => simulate(() => run_command("sync tree Red")))
 }
 
 test "so it does wherever the power is cut, even on a disk that lacks some of ext4's calls"
@@ -2104,7 +2112,7 @@ test "a copy that the owner has just made is synced before its video is deleted"
   with_discarded_request(() => {
     main_host().run_function(() => {
       io.make_folders("home/Reel/x", durable: false)
-      io.create_new("home/Reel/x/a", replacing: none).add("red/x/a")
+      io.create_new("home/Reel/x/a", replacing: none).add("Red/x/a")
     })
 
     expect standin("sync tree").contains("deleted")
@@ -2148,10 +2156,10 @@ test "a draft that was renamed just before a kill isn't brought back by a later 
       () => run_command("sync tree"),
       caller => sim.kill(caller),
     )
-    if cut is none or read_file("home/Reel/x/a") is none or files_in("red").is_empty() { return }
+    if cut is none or read_file("home/Reel/x/a") is none or files_in("Red").is_empty() { return }
 
     _ = standin("fetch tree tree --cancel")
-    drag("red", "drawer")
+    drag("Red", "drawer")
     _ = standin("sync tree")
     main_host().edit_disk(disk => disk.restart(each(0..4)))
     _ = standin("sync tree")
@@ -2178,12 +2186,12 @@ fn during_fetch(meanwhile: concurrent fn() fails io.Error, check: fn()) {
 test "a drive that's pulled out during a fetch loses no request" with scenarios {
   set_time_limit(120s)
   during_fetch(
-    () => pull_out("red"),
+    () => pull_out("Red"),
     () => {
       expect not has_draft("home")
-      push_back_in("red")
-      expect standin("sync tree").ends_with("red has nothing waiting.\n")
-      expect videos_on("home/Reel") == ["x/a = red/x/a"] and files_in("red").is_empty()
+      push_back_in("Red")
+      expect standin("sync tree").ends_with(red_is_done)
+      expect videos_on("home/Reel") == ["x/a = Red/x/a"] and files_in("Red").is_empty()
     },
   )
 }
@@ -2193,7 +2201,7 @@ test "a file that takes the name during a fetch isn't replaced" with scenarios {
   during_fetch(
     () => write_file("home/Reel/x/a", "another"),
     () => {
-      expect videos_on("home/Reel") == ["x/a = another"] and files_in("red") == ["x/a"]
+      expect videos_on("home/Reel") == ["x/a = another"] and files_in("Red") == ["x/a"]
     },
   )
 }
@@ -2203,7 +2211,7 @@ test "a discard can be taken back with a copy of its stand-in during a fetch" wi
   during_fetch(
     () => duplicate("tree/Discard/a", "tree/kept"),
     () => {
-      expect files_in("home/Reel") == ["x/a"] and files_in("red") == ["kept"]
+      expect files_in("home/Reel") == ["x/a"] and files_in("Red") == ["kept"]
     },
   )
 }
@@ -2243,11 +2251,11 @@ test "a folder that's renamed in mid-copy keeps no draft, and doesn't pass for t
   set_time_limit(120s)
   scenarios.run(main, autostart: false, () => {
     video = "x".repeat(second_piece + 1)
-    write_file("red/x/a", video)
+    write_file("Red/x/a", video)
     make_folders(["Reel/x"])
     is_there_already = each(true, false)
     if is_there_already { write_file("Reel/x/a", video) }
-    _ = standin("add tree red")
+    _ = standin("add tree Red")
     _ = standin("fetch tree tree/x --to Reel")
 
     reads_before = reads_at(second_piece)
@@ -2287,11 +2295,11 @@ test "watch acts on a new request within seconds, even if it has just met the sa
     for _ in 0..2 {
       _ = run_command("fetch tree tree/c --to Reel")
       wait(1s)
-      expect videos_on("Reel") == ["c = red/c"]
+      expect videos_on("Reel") == ["c = Red/c"]
       erase("Reel/c")
     }
 
-    expect watcher.stdout() == "{all_done}{"red: fetched c -> Reel/c (5 B)\n".repeat(2)}"
+    expect watcher.stdout() == "{all_done}{"Red: fetched c -> Reel/c (5 B)\n".repeat(2)}"
     watcher.signal(:kill)
   })
 }
@@ -2468,10 +2476,10 @@ test "clearing follows no link, and enters no other disk, drive or tree" with sc
 // it checks the outcome.
 fn during_clearing(meanwhile: concurrent fn() fails io.Error, check: fn()) {
   scenarios.run(main, autostart: false, () => {
-    film(["red/a"])
-    _ = standin("add tree red")
+    film(["Red/a"])
+    _ = standin("add tree Red")
     make_folders(["tree/Discard/old/empty"])
-    leave_spares(["tree/Discard/old/x"], "red/a".size)
+    leave_spares(["tree/Discard/old/x"], "Red/a".size)
     operation = each(1..=most_operations)
     was_during = during_sync(operation, meanwhile)
     if operation == most_operations { expect not was_during }
@@ -2492,9 +2500,9 @@ test "a discard that's made during the clearing isn't lost, even under a leftove
   during_clearing(
     () => drag_over("tree/a", "tree/{path}"),
     () => {
-      expect files_in("red").is_empty() or files_in("tree").has(path)
-      expect standin("sync tree red").ends_with("red has nothing waiting.\n")
-      expect files_in("red").is_empty() and all_in("tree/Discard").is_empty()
+      expect files_in("Red").is_empty() or files_in("tree").has(path)
+      expect standin("sync tree Red").ends_with(red_is_done)
+      expect files_in("Red").is_empty() and all_in("tree/Discard").is_empty()
     },
   )
 }
@@ -2547,7 +2555,7 @@ test "a discarded copy that's replaced by its stand-in during a sync, or outlast
 
     // A copy that loses its name while it's set aside stays, and goes with the video.
     expect files_in("tree/Discard").filter(name => not name.starts_with("Being cleared")) == ["d"]
-    expect standin("sync tree blue") == "Blue: deleted d (6 B)\n{all_done}"
+    expect standin("sync tree Blue") == "Blue: deleted d (6 B)\n{all_done}"
     expect all_in("tree/Discard").is_empty()
   })
 }
@@ -2580,7 +2588,7 @@ test "a discarded copy that can't be removed is reported once, and the sync goes
     with scenarios {
   with_stuck_copy(is_hard_link: false, () => {
     drag("tree/d", "tree/f")
-    film(["red/new"])
+    film(["Red/new"])
     done = "Blue: moved d -> f\nMade 1 stand-in.\n"
     expect run_command("sync tree") == CommandResult {
       exit_code: 1,
@@ -2592,12 +2600,12 @@ test "a discarded copy that can't be removed is reported once, and the sync goes
 
 test "nor does such a discarded copy come to condemn a later version" with scenarios {
   with_stuck_copy(is_hard_link: each(false, true), () => {
-    write_file("red/c", "a longer cut")
+    write_file("Red/c", "a longer cut")
     _ = complaint("sync tree")
     main_host().run_function(() => file_details.chmod("tree/Discard/old", 0o755))
     erase("tree/c")
     _ = run_command("sync tree")
-    expect read_file("red/c") == "a longer cut" and all_in("tree/Discard").is_empty()
+    expect read_file("Red/c") == "a longer cut" and all_in("tree/Discard").is_empty()
   })
 }
 
@@ -2611,7 +2619,7 @@ fn check_clearing_despite(cut_short_sync: fn() -> CommandResult) {
 
     // A power cut can bring back what the first sync removed and didn't get to make durable.
     for _ in 0..2 {
-      expect standin("sync tree red").contains("Blue has 1 change waiting:\n  delete d (6 B)\n")
+      expect standin("sync tree Red").contains("Blue has 1 change waiting:\n  delete d (6 B)\n")
       power_loss()
     }
 
@@ -2623,7 +2631,7 @@ fn check_clearing_despite(cut_short_sync: fn() -> CommandResult) {
 test "whatever cuts the clearing short, the next sync finishes it and loses nothing"
     with scenarios {
   set_time_limit(120s)
-  check_clearing_despite(() => simulate(() => run_command("sync tree red")))
+  check_clearing_despite(() => simulate(() => run_command("sync tree Red")))
 }
 
 test "so it does wherever the power is cut during the clearing" with scenarios {
@@ -2682,7 +2690,7 @@ test "a discarded twin is deleted if the other is left alone" with scenarios {
   })
 }
 
-// Starts with a video in each of these folders of red. They're twins, made a second apart, and
+// Starts with a video in each of these folders of Red. They're twins, made a second apart, and
 // `scene` is given their inodes, which tell them apart.
 fn with_twins(folders: [Str], size: Size, scene: fn([Int])) {
   scenarios.run(main, autostart: false, () => {
@@ -2690,18 +2698,18 @@ fn with_twins(folders: [Str], size: Size, scene: fn([Int])) {
     make_folders(["Reel"])
     for folder in folders {
       wait(1s)
-      make_folders(["red/{folder}"])
-      duplicate("original", "red/{folder}/a")
+      make_folders(["Red/{folder}"])
+      duplicate("original", "Red/{folder}/a")
     }
 
-    _ = standin("add tree red")
-    scene(folders.map(folder => metadata_at("red/{folder}/a").inode))
+    _ = standin("add tree Red")
+    scene(folders.map(folder => metadata_at("Red/{folder}/a").inode))
   })
 }
 
 fn inodes_on_red() -> List<Int> {
-  red: Path = "red"
-  files_in(red).map(path => metadata_at(red.inside(path) else panic("it's a plain path")).inode)
+  top: Path = "Red"
+  files_in(top).map(path => metadata_at(top.inside(path) else panic("it's a plain path")).inode)
 }
 
 test "whatever is done to twins, only the discarded one goes, and only if none has changed"
@@ -2723,15 +2731,15 @@ test "whatever is done to twins, only the discarded one goes, and only if none h
       if held[from] is none { continue }
       match rng.below(8) {
         0 => {
-          erase("red/{names[from]}")
+          erase("Red/{names[from]}")
           held[from] = none
         }
         1 => {
-          edit_quietly("red/{names[from]}/a", "x")
+          edit_quietly("Red/{names[from]}/a", "x")
           was_touched = true
         }
         else => {
-          drag("red/{names[from]}", "red/{names[to]}")
+          drag("Red/{names[from]}", "Red/{names[to]}")
           held.swap(from, to)
         }
       }
@@ -2740,14 +2748,14 @@ test "whatever is done to twins, only the discarded one goes, and only if none h
     var wanted = held.filter_map(twin => inodes[try twin])
     if held == [0, 1, 2, none] and not was_touched { _ = wanted.remove(discarded) }
     _ = run_command("sync tree")
-    expect standin("sync tree") == "red has nothing waiting.\n"
-    expect inodes_on_red() == wanted and files_in("tree") == files_in("red")
+    expect standin("sync tree") == red_is_done
+    expect inodes_on_red() == wanted and files_in("tree") == files_in("Red")
   })
 }
 
 fn put_in_place_of(erased: Str, renamed: Str) {
-  erase("red/{erased}")
-  drag("red/{renamed}", "red/{erased}")
+  erase("Red/{erased}")
+  drag("Red/{renamed}", "Red/{erased}")
 }
 
 test "wherever the power is cut, no video is deleted in place of its twin" with scenarios {
@@ -2759,7 +2767,7 @@ test "wherever the power is cut, no video is deleted in place of its twin" with 
     put_in_place_of("boda", "old")
     _ = sync_until_power_cut(ways: 2)
     _ = run_command("sync tree")
-    expect standin("sync tree") == "red has nothing waiting.\n"
+    expect standin("sync tree") == red_is_done
     expect inodes_on_red() == [inodes[0]] and files_in("tree") == ["boda/a"]
   })
 }
@@ -2780,7 +2788,7 @@ test "nor is one that takes its twin's place during a sync" with scenarios {
 
     if operation == most_operations { expect not was_during }
     _ = run_command("sync tree")
-    expect standin("sync tree") == "red has nothing waiting.\n"
+    expect standin("sync tree") == red_is_done
     expect inodes_on_red().has(inodes[0])
   })
 }
@@ -2797,17 +2805,17 @@ test "nor is a twin whose exchange a sync couldn't see or deal with at first" wi
     if veil is :trashed | :stuck_stand_in { duplicate("tree/boda/a", "trashed") }
     put_in_place_of("boda", "old")
     match veil {
-      :twin_was_in_locked_folder => put_in_folder(:locked_folder, "red/old")
+      :twin_was_in_locked_folder => put_in_folder(:locked_folder, "Red/old")
       :discard_is_in_locked_folder =>
-        main_host().run_function(() => file_details.chmod("red/boda", 0))
+        main_host().run_function(() => file_details.chmod("Red/boda", 0))
       :trashed => {}
       :stuck_stand_in => FileControl.set_attribute.answer_next(:failed(:denied))
     }
 
     _ = run_command("sync tree")
     main_host().run_function(() => {
-      file_details.chmod("red/boda", 0o755)
-      io.remove("red/old")
+      file_details.chmod("Red/boda", 0o755)
+      io.remove("Red/old")
     })
 
     if veil is :trashed | :stuck_stand_in {
@@ -2816,7 +2824,7 @@ test "nor is a twin whose exchange a sync couldn't see or deal with at first" wi
     }
 
     _ = run_command("sync tree")
-    expect standin("sync tree") == "red has nothing waiting.\n"
+    expect standin("sync tree") == red_is_done
     expect inodes_on_red() == [inodes[0]] and files_in("tree") == ["boda/a"]
   })
 }
@@ -2845,7 +2853,7 @@ test "a twin that a sync moved, or that was discarded too, saves nothing" with s
   with_twins(["old", "boda"], 1, _ => {
     if each(true, false) {
       // A rename sets the ctime of each of a file's names.
-      main_host().run_function(() => file_details.make_hard_link("red/old/a", "red/old/link"))
+      main_host().run_function(() => file_details.make_hard_link("Red/old/a", "Red/old/link"))
       _ = standin("sync tree")
     }
 
@@ -2853,12 +2861,12 @@ test "a twin that a sync moved, or that was discarded too, saves nothing" with s
     _ = standin("sync tree")
     if each(true, false) {
       drag("tree/moved", "tree/Discard/moved")
-      drag("red/moved", "off the drive")
-      if files_in("red").has("old/link") { drag("tree/old", "tree/Discard/old") }
+      drag("Red/moved", "off the drive")
+      if files_in("Red").has("old/link") { drag("tree/old", "tree/Discard/old") }
     }
 
     drag("tree/boda", "tree/Discard/boda")
-    expect run_command("sync tree").stdout.contains("red: deleted boda/a (1 B)\n")
+    expect run_command("sync tree").stdout.contains("Red: deleted boda/a (1 B)\n")
   })
 }
 
@@ -2927,12 +2935,12 @@ test "a fetch that waits gets the video that its PATH showed, whatever becomes o
     with scenarios {
   set_time_limit(120s)
   scenarios.run(main, autostart: false, () => {
-    film(["red/x/a", "red/b"])
+    film(["Red/x/a", "Red/b"])
     make_folders(["Reel"])
-    _ = standin("add tree red")
+    _ = standin("add tree Red")
     on_drive = each(OnDrive.all)
-    if on_drive is :edited { write_file("red/x/a", "final cut") }
-    if on_drive is :renamed { drag("red/x/a", "red/c") }
+    if on_drive is :edited { write_file("Red/x/a", "final cut") }
+    if on_drive is :renamed { drag("Red/x/a", "Red/c") }
     (path, afterward) =
       each(("tree/x/a", Afterward.discarded), ("tree/x/.", :trashed), ("tree/x/a", :replaced))
     fetch = start_during_sync(
@@ -2946,7 +2954,7 @@ test "a fetch that waits gets the video that its PATH showed, whatever becomes o
 
     expect fetch.exit_code() == 0
     _ = run_command("sync tree")
-    expect videos_on("Reel") == [if on_drive is :edited { "a = final cut" } else { "a = red/x/a" }]
+    expect videos_on("Reel") == [if on_drive is :edited { "a = final cut" } else { "a = Red/x/a" }]
   })
 }
 
@@ -2954,9 +2962,9 @@ test "a fetch that waits gets the video that its PATH showed, whatever becomes o
 // shows the first one's deletion to have begun.
 fn with_three_discards(scene: fn(Int)) {
   scenarios.run(main, autostart: false, () => {
-    for name in ["a", "b", "c"] { write_file("red/{name}", name.repeat(200_000)) }
+    for name in ["a", "b", "c"] { write_file("Red/{name}", name.repeat(200_000)) }
     make_folders(["Reel"])
-    _ = standin("add tree red")
+    _ = standin("add tree Red")
     for name in ["a", "b", "c"] { drag("tree/{name}", "tree/Discard/{name}") }
     scene(reads_at(last_sample) + 1)
   })
@@ -2980,9 +2988,9 @@ test "a sync spares just the videos that live fetches are waiting to ask for" wi
     if read_file("had no wait") is not none { return }
     wait(1s)
     spared = if is_killed { "c" } else { "a c" }
-    expect files_in("red").join(" ") == spared
-    expect standin("sync tree").ends_with("red has nothing waiting.\n")
-    expect files_in("Reel").join(" ") == spared and files_in("red").is_empty()
+    expect files_in("Red").join(" ") == spared
+    expect standin("sync tree").ends_with(red_is_done)
+    expect files_in("Reel").join(" ") == spared and files_in("Red").is_empty()
   })
 }
 
@@ -3065,11 +3073,11 @@ test "add warns of each drive that has over half of its files in a folder, and o
 ) with scenarios {
   set_time_limit(120s)
   scenarios.run(main, autostart: false, () => {
-    make_folders(["red", "blue", "new"])
-    for at, _ in files { write_file("red/x/{at}", "video") }
-    for name in ["0", "other"] { write_file("blue/x/{name}", "video") }
-    _ = run_command("add tree blue")
-    _ = run_command("add tree red")
+    make_folders(["Red", "Blue", "new"])
+    for at, _ in files { write_file("Red/x/{at}", "video") }
+    for name in ["0", "other"] { write_file("Blue/x/{name}", "video") }
+    _ = run_command("add tree Blue")
+    _ = run_command("add tree Red")
     if not files.is_empty() { drag("tree/x", "tree/y") }  // That move is still waiting.
 
     write_file("new/x/other", "video")
@@ -3089,9 +3097,9 @@ test "add warns of each drive that has over half of its files in a folder, and o
     matches = files.map(likeness => not is_marked and likeness is :same | :other_bytes)
     may_be_red = matches.count(each => each) > matches.count(each => not each)
     may_be_blue = matches.first() == true
-    ran = run_command("add tree new --name {if has_same_name { "red" } else { "third" }}")
-    expect ran.stderr.contains("may be the drive red") == may_be_red
-    expect ran.stderr.contains("may be the drive blue") == may_be_blue
+    ran = run_command("add tree new --name {if has_same_name { "Red" } else { "third" }}")
+    expect ran.stderr.contains("may be the drive Red") == may_be_red
+    expect ran.stderr.contains("may be the drive Blue") == may_be_blue
     expect ran.exit_code == if may_be_red or may_be_blue or has_same_name { 1 } else { 0 }
     expect standin("status tree").contains("third has nothing waiting") == not has_same_name
   })
@@ -3172,28 +3180,28 @@ test "changes on the drive during a copy end as if they had been made before the
   scenarios.run(main, autostart: false, () => {
     outcomes = ["before", "during"].map(world => {
       // One is to be moved, two swapped, one deleted, and one both fetched and moved.
-      for name in ["big", "a", "b", "c", "d", "e"] { write_file("{world}/red/{name}", name) }
+      for name in ["big", "a", "b", "c", "d", "e"] { write_file("{world}/Red/{name}", name) }
       make_folders(["{world}/Reel"])
       tree = "{world}/tree"
-      _ = standin("add {tree} {world}/red")
+      _ = standin("add {tree} {world}/Red")
       _ = standin("fetch {tree} {tree}/big {tree}/e --to {world}/Reel")
       for (from, to) in [("a", "moved"), ("b", "a"), ("c", "b"), ("a", "c"), ("d", "Discard/d")] {
         drag("{tree}/{from}", "{tree}/{to}")
       }
 
       drag("{tree}/e", "{tree}/x/e")
-      if world == "before" { meddle("before/red", seed) }
+      if world == "before" { meddle("before/Red", seed) }
       set_disk_fault(:stalled("{world}/Reel"))
       sync = start_command("sync {tree}")
       wait(1m)
-      if world == "during" { meddle("during/red", seed) }
+      if world == "during" { meddle("during/Red", seed) }
       expect sync.exit_code() is none
       set_disk_fault(:ok)
       expect sync.wait_for_exit(1m) is not none
 
       _ = run_command("sync {tree}")
       here: Path = "./{world}"
-      (videos_on("{here}/red"), videos_on("{here}/Reel"), sizes_in("{here}/tree"))
+      (videos_on("{here}/Red"), videos_on("{here}/Reel"), sizes_in("{here}/tree"))
     })
 
     expect outcomes[0] == outcomes[1]
@@ -3208,14 +3216,14 @@ test "at no step of a sync does a video that takes another's place get its move"
 
     // The folder is made and synced before the rename.
     was_during = during_sync(operation, () => {
-      if main_host().edit_disk(disk => disk.is_folder("red/x")) { return }
-      drag("red/2019/a", "red/old")
-      drag("red/2019/b", "red/2019/a")
+      if main_host().edit_disk(disk => disk.is_folder("Red/x")) { return }
+      drag("Red/2019/a", "Red/old")
+      drag("Red/2019/b", "Red/2019/a")
     })
 
     if operation == most_operations { expect not was_during }
-    expect standin("sync tree red").ends_with(all_done)
-    expect read_file("red/x/boda") == "red/2019/a" and files_in("red").size == 3
+    expect standin("sync tree Red").ends_with(all_done)
+    expect read_file("Red/x/boda") == "Red/2019/a" and files_in("Red").size == 3
   })
 }
 

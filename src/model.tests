@@ -9,8 +9,8 @@ import ./salon {
 }
 
 pub table Drive | folder: Str {
-  red           | "red"
-  blue          | "blue"
+  red           | "Red"
+  blue          | "Blue"
 }
 
 pub table Folder | path: Str {
