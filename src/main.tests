@@ -10,6 +10,9 @@ import server/scenarios {
   CommandResult, HostProcess, check_concurrent, main_host, power_loss, read_file, run_command,
   set_disk_fault, start_command, wait, write_file,
 }
+import ./interruptions {
+  during_sync, during_sync_if, kill_at_each_step, start_during_sync, sync_until_power_cut,
+}
 import ./model { Act, Model, random_acts, with_requests }
 import ./salon {
   all_in, back_up, complaint, drag, duplicate, edit_quietly, erase, files_in, film, make_folders,
@@ -1053,24 +1056,6 @@ test "whatever cuts an add short, running it again makes each stand-in once" wit
   })
 }
 
-// Tries a power cut before each file operation, with several choices of what survives it.
-fn sync_until_power_cut(ways: Int = 4) -> CommandResult {
-  operation = each(1..=most_operations)
-  what_survives = each(1..=ways)
-  (ran, cut) = sim.pause_at_file_operation(
-    operation,
-    1m,
-    () => run_command("sync tree Red"),
-    caller => {
-      sim.kill(caller)
-      main_host().edit_disk(disk => disk.restart(what_survives))
-    },
-  )
-
-  if operation == most_operations { expect cut is none }
-  ran
-}
-
 fn check_moves_despite(cut_short_sync: fn() -> CommandResult) {
   with_drives(() => {
     rotate_red()
@@ -1264,27 +1249,10 @@ test "two commands at once act as if one ran after the other" with scenarios {
   })
 }
 
-// Pauses a sync before one of its file operations, and does `meanwhile`. Returns false if the sync
-// had ended first, in which case that's done afterward.
-fn during_sync(operation: Int, meanwhile: concurrent fn() fails io.Error) -> Bool {
-  (_, interrupted) = sim.pause_at_file_operation(
-    operation,
-    1m,
-    () => run_command("sync tree Red"),
-    _ => meanwhile() catch e { panic("{e}") },
-  )
-  if interrupted is none { meanwhile() }
-  interrupted is not none
-}
-
-const most_operations = 600
-
 test "a stand-in that's moved during a sync is neither missed nor made twice" with scenarios {
   set_time_limit(120s)
   with_drives(() => {
-    operation = each(1..=most_operations)
-    was_during = during_sync(operation, () => drag("tree/2019/b", "tree/a"))
-    if operation == most_operations { expect not was_during }
+    during_sync(() => drag("tree/2019/b", "tree/a"))
     _ = standin("sync tree Red")
     expect files_in("tree") == ["2019/a", "2019/a (Blue)", "a", "c", "d"]
     expect files_in("Red") == ["2019/a", "a", "c"]
@@ -1295,9 +1263,7 @@ test "a stand-in that's moved while its video's edit is taken in still counts" w
   set_time_limit(120s)
   with_drives(() => {
     write_file("Red/c", "a longer cut")
-    operation = each(1..=most_operations)
-    was_during = during_sync(operation, () => drag("tree/c", "tree/e"))
-    if operation == most_operations { expect not was_during }
+    during_sync(() => drag("tree/c", "tree/e"))
     expect standin("sync tree Red").ends_with(all_done)
     expect read_file("Red/e") == "a longer cut" and sizes_in("tree").has(("e", 12))
   })
@@ -1307,12 +1273,10 @@ test "a video that takes a move's place during a sync isn't overwritten" with sc
   set_time_limit(120s)
   with_drives(() => {
     drag("tree/c", "tree/e")
-    operation = each(1..=most_operations)
-    was_during = during_sync(operation, () => {
+    during_sync(() => {
       if read_file("Red/e") is none { film(["Red/e"]) } else { film(["Red/late"]) }
     })
 
-    if operation == most_operations { expect not was_during }
     expect videos_on("Red")[2..] == ["c = Red/c", "e = Red/e"]
       or videos_on("Red")[2..] == ["e = Red/c", "late = Red/late"]
   })
@@ -1323,12 +1287,10 @@ test "nor is one that's put in an empty folder that's giving way" with scenarios
   with_drives(() => {
     make_folders(["Red/e/old/2019"])
     drag("tree/c", "tree/e")
-    operation = each(1..=most_operations)
-    was_during = during_sync(operation, () => {
+    during_sync(() => {
       if read_file("Red/e") is none { film(["Red/e/old/late"]) } else { film(["Red/late"]) }
     })
 
-    if operation == most_operations { expect not was_during }
     expect videos_on("Red")[2..] == ["c = Red/c", "e/old/late = Red/e/old/late"]
       or videos_on("Red")[2..] == ["e = Red/c", "late = Red/late"]
   })
@@ -1339,19 +1301,17 @@ test "a change of heart or an edit during a sync saves a file" with scenarios {
   with_drives(() => {
     drag("tree/2019/b", "tree/Discard/b")
     drag("tree/c", "tree/Discard/c")
-    operation = each(1..=most_operations)
     takes_it_back = each(true, false)
 
     // 2019/b is deleted first, so c's turn hasn't come while that's still there.
-    was_during = during_sync(operation, () => {
-      if read_file("Red/2019/b") is none { return }
-      film(["was in time"])
+    was_in_time = during_sync(() => {
+      if read_file("Red/2019/b") is none { return false }
       if takes_it_back { drag("tree/Discard/c", "tree/c") } else { write_file("Red/c", "recut") }
+      true
     })
 
-    if operation == most_operations { expect not was_during }
     _ = run_command("sync tree Red")
-    expect files_in("Red").has("c") == (read_file("was in time") is not none)
+    expect files_in("Red").has("c") == was_in_time
   })
 }
 
@@ -1368,19 +1328,17 @@ test "a change of heart or an edit saves a file that's still being read" with sc
     write_file("Red/c", "x".repeat(200_000))
     _ = standin("add tree Red")
     drag("tree/c", "tree/Discard/c")
-    operation = each(1..=most_operations)
     takes_it_back = each(true, false)
 
     samples_before = reads_at(last_sample)
-    was_during = during_sync(operation, () => {
-      if reads_at(last_sample) > samples_before { return }
-      film(["was in time"])
+    was_in_time = during_sync(() => {
+      if reads_at(last_sample) > samples_before { return false }
       if takes_it_back { drag("tree/Discard/c", "tree/c") } else { edit_quietly("Red/c", "!") }
+      true
     })
 
-    if operation == most_operations { expect not was_during }
     _ = run_command("sync tree Red")
-    expect files_in("Red").has("c") == (read_file("was in time") is not none)
+    expect files_in("Red").has("c") == was_in_time
   })
 }
 
@@ -1390,22 +1348,22 @@ test "a video that replaces a stand-in that's still being read isn't removed" wi
     write_file("Red/c", "x".repeat(200_000))
     _ = standin("add tree Red")
     duplicate("tree/c", "tree/Discard/c")  // This one takes up space, so all of it is read.
-    operation = each(1..=most_operations)
     is_saved_over = each(true, false)
 
     pieces_before = reads_at(last_piece)
-    was_during = during_sync(operation, () => {
-      if reads_at(last_piece) > pieces_before { return }
-      film(["was in time", "exported"])
+    was_in_time = during_sync(() => {
+      if reads_at(last_piece) > pieces_before { return false }
+      film(["exported"])
       if is_saved_over {
         edit_quietly("tree/Discard/c", "exported")
       } else {
         main_host().run_function(() => io.rename("exported", "tree/Discard/c"))
       }
+
+      true
     })
 
-    if operation == most_operations { expect not was_during }
-    expect files_in("tree").has("Discard/c") == (read_file("was in time") is not none)
+    expect files_in("tree").has("Discard/c") == was_in_time
   })
 }
 
@@ -1413,13 +1371,11 @@ test "a file that's discarded and then edited during a sync is kept" with scenar
   set_time_limit(120s)
   with_drives(() => {
     edit_quietly("Red/c", "old")  // This gives the sync a reason to read the file.
-    operation = each(1..=most_operations)
-    was_during = during_sync(operation, () => {
+    during_sync(() => {
       drag("tree/c", "tree/Discard/c")
       edit_quietly("Red/c", "new")
     })
 
-    if operation == most_operations { expect not was_during }
     _ = run_command("sync tree Red")
     expect standin("sync tree Red") == all_done
     expect read_file("Red/c") == "new/c" and files_in("tree").has("c")
@@ -1432,13 +1388,11 @@ test "moving a file doesn't hide an edit that came after it was discarded" with 
     write_file("Red/c", "x".repeat(200_000))
     _ = standin("add tree Red")
     drag("tree/c", "tree/e")
-    operation = each(1..=most_operations)
-    was_during = during_sync(operation, () => {
+    during_sync(() => {
       drag("tree/e", "tree/Discard/e")
       edit_quietly("Red/{files_in("Red")[0]}", "!", at: 66_000)  // It's between two samples.
     })
 
-    if operation == most_operations { expect not was_during }
     _ = run_command("sync tree Red")
     expect standin("sync tree Red") == red_is_done
     expect files_in("Red").size == 1
@@ -1452,21 +1406,19 @@ test "nor does it hide an edit from a stand-in that's in the trash" with scenari
     _ = standin("add tree Red")
     duplicate("tree/c", "trashed")
     drag("tree/c", "tree/x/c")
-    operation = each(1..=most_operations)
 
     // The folder is made and synced before the rename.
-    was_during = during_sync(operation, () => {
-      if main_host().edit_disk(disk => disk.is_folder("Red/x")) { return }
-      film(["was in time"])
+    was_in_time = during_sync(() => {
+      if main_host().edit_disk(disk => disk.is_folder("Red/x")) { return false }
       edit_quietly("Red/c", "!", at: 66_000)  // It's between two samples.
+      true
     })
 
-    if operation == most_operations { expect not was_during }
     _ = standin("sync tree Red")
     erase("tree/x/c")
     drag("trashed", "tree/Discard/c")
     _ = standin("sync tree Red")
-    expect files_in("Red").has("x/c") == (read_file("was in time") is not none)
+    expect files_in("Red").has("x/c") == was_in_time
   })
 }
 
@@ -1475,12 +1427,10 @@ test "a video that takes a stale stand-in's name during a sync isn't resized" wi
   with_drives(() => {
     write_file("Red/c", "a longer cut")
     film(["exported"])
-    operation = each(1..=most_operations)
-    was_during = during_sync(operation, () => {
+    during_sync(() => {
       main_host().run_function(() => io.rename("exported", "tree/c"))
     })
 
-    if operation == most_operations { expect not was_during }
     _ = standin("sync tree Red")
     expect read_file("tree/c") == "exported" and read_file("Red/c") == "a longer cut"
   })
@@ -1497,9 +1447,7 @@ test "a drive that's pulled out during a sync loses no video and no rearranging"
     drag("Red/x/c", "Red/x/elsewhere")
     drag("tree/x/d", "tree/Discard/d")
 
-    operation = each(1..=most_operations)
-    was_during = during_sync(operation, () => pull_out("Red"))
-    if operation == most_operations { expect not was_during }
+    during_sync(() => pull_out("Red"))
     _ = standin("sync tree")
     expect files_in("tree").filter(path => path != "Discard/d") == ["x/a", "y/a", "y/c"]
 
@@ -1514,12 +1462,10 @@ test "a file that's moved on its drive during a sync keeps its waiting move" wit
   set_time_limit(120s)
   with_drives(() => {
     drag("tree/c", "tree/e")
-    operation = each(1..=most_operations)
-    was_during = during_sync(operation, () => {
+    during_sync(() => {
       if read_file("Red/c") is not none { drag("Red/c", "Red/2019/c") }
     })
 
-    if operation == most_operations { expect not was_during }
     _ = standin("sync tree Red")
     expect videos_on("Red") == ["2019/a = Red/2019/a", "2019/b = Red/2019/b", "e = Red/c"]
   })
@@ -1535,12 +1481,10 @@ test "a waiting move is kept whichever way its file or folder goes during a sync
     drag("tree/m/video", "tree/boda")
     from = each("m/video", "m")
     to = each("a/moved", "z/moved")
-    operation = each(1..=most_operations)
-    was_during = during_sync(operation, () => {
+    during_sync(() => {
       if read_file("Red/m/video") is not none { drag("Red/{from}", "Red/{to}") }
     })
 
-    if operation == most_operations { expect not was_during }
     _ = standin("sync tree Red")
     expect videos_on("Red")
       == ["a/first = Red/a/first", "boda = Red/m/video", "z/last = Red/z/last"]
@@ -1556,12 +1500,10 @@ test "a file that leaves during a sync doesn't pass its move to the one that wan
     drag("tree/{first}", "tree/e")
     drag("tree/{second}", "tree/{first}")
     destination = each("Red/elsewhere", "off the drive")
-    operation = each(1..=most_operations)
-    was_during = during_sync(operation, () => {
+    during_sync(() => {
       if read_file("Red/{first}") == "Red/{first}" { drag("Red/{first}", destination) }
     })
 
-    if operation == most_operations { expect not was_during }
     _ = standin("sync tree Red")
     var wanted: List<Text> = ["2019/a = Red/2019/a", "{first} = Red/{second}"]
     if read_file("off the drive") is none { wanted.push("e = Red/{first}") }
@@ -2126,13 +2068,8 @@ fn has_draft(folder: Path) -> Bool { all_in(folder).any(path => path.contains(".
 test "a draft is cleared up even if its request has gone, once its folder is back" with scenarios {
   set_time_limit(120s)
   with_request(() => {
-    (_, cut) = sim.pause_at_file_operation(
-      each(1..=most_operations),
-      1m,
-      () => run_command("sync tree"),
-      caller => sim.kill(caller),
-    )
-    if cut is none or not has_draft("Reel") { return }
+    (_, was_killed) = kill_at_each_step("sync tree")
+    if not was_killed or not has_draft("Reel") { return }
 
     make_folders(["Other"])
     _ = standin(each("fetch tree tree --cancel", "fetch tree tree --to Other", "forget tree Red"))
@@ -2150,13 +2087,8 @@ test "a draft that was renamed just before a kill isn't brought back by a later 
     with scenarios {
   set_time_limit(120s)
   with_discarded_request(() => {
-    (_, cut) = sim.pause_at_file_operation(
-      each(1..=most_operations),
-      1m,
-      () => run_command("sync tree"),
-      caller => sim.kill(caller),
-    )
-    if cut is none or read_file("home/Reel/x/a") is none or files_in("Red").is_empty() { return }
+    (_, was_killed) = kill_at_each_step("sync tree")
+    if not was_killed or read_file("home/Reel/x/a") is none or files_in("Red").is_empty() { return }
 
     _ = standin("fetch tree tree --cancel")
     drag("Red", "drawer")
@@ -2171,15 +2103,13 @@ test "a draft that was renamed just before a kill isn't brought back by a later 
 // its name. Then it checks the outcome.
 fn during_fetch(meanwhile: concurrent fn() fails io.Error, check: fn()) {
   with_discarded_request(() => {
-    operation = each(1..=most_operations)
-    was_during = during_sync(operation, () => {
-      if read_file("home/Reel/x/a") is not none { return }
-      film(["was in time"])
+    was_in_time = during_sync(() => {
+      if read_file("home/Reel/x/a") is not none { return false }
       meanwhile()
+      true
     })
 
-    if operation == most_operations { expect not was_during }
-    if read_file("was in time") is not none { check() }
+    if was_in_time { check() }
   })
 }
 
@@ -2226,17 +2156,10 @@ test "a video that's edited, or a folder that's trashed, in mid-copy makes the r
     write_file("Red/a.mp4", "x".repeat(second_piece + 1))
     is_edited = each(true, false)
     reads_before = reads_at(second_piece)
-    (ran, was_in_time) = sim.pause_at_file_operation(
-      each(1..=most_operations),
-      1m,
-      () => run_command("sync tree"),
-      _ => {
-        if not has_draft("Reel") or reads_at(second_piece) > reads_before { return false }
-        if is_edited { edit_quietly("Red/a.mp4", "!") } else { drag("Reel", "trashed") }
-        true
-      },
-    )
-    if was_in_time != true { return }
+    ran = during_sync_if(
+      () => has_draft("Reel") and reads_at(second_piece) == reads_before,
+      () => if is_edited { edit_quietly("Red/a.mp4", "!") } else { drag("Reel", "trashed") },
+    ) else return
 
     expect ran.exit_code == 1 and ran.stdout.contains("  fetch a.mp4")
     if not is_edited { drag("trashed", "Reel") }
@@ -2259,17 +2182,8 @@ test "a folder that's renamed in mid-copy keeps no draft, and doesn't pass for t
     _ = standin("fetch tree tree/x --to Reel")
 
     reads_before = reads_at(second_piece)
-    (_, was_in_time) = sim.pause_at_file_operation(
-      each(1..=most_operations),
-      1m,
-      () => run_command("sync tree"),
-      _ => {
-        if reads_at(second_piece) > reads_before { return false }
-        drag("Reel/x", "Reel/y")
-        true
-      },
-    )
-    if was_in_time != true { return }
+    _ = during_sync_if(() => reads_at(second_piece) == reads_before, () => drag("Reel/x", "Reel/y"))
+      else return
 
     _ = standin("sync tree")
     expect files_in("Reel").join(", ") == if is_there_already { "x/a, y/a" } else { "x/a" }
@@ -2480,9 +2394,7 @@ fn during_clearing(meanwhile: concurrent fn() fails io.Error, check: fn()) {
     _ = standin("add tree Red")
     make_folders(["tree/Discard/old/empty"])
     leave_spares(["tree/Discard/old/x"], "Red/a".size)
-    operation = each(1..=most_operations)
-    was_during = during_sync(operation, meanwhile)
-    if operation == most_operations { expect not was_during }
+    during_sync(meanwhile)
     check()
   })
 }
@@ -2541,17 +2453,14 @@ test "a discarded copy that's replaced by its stand-in during a sync, or outlast
   set_time_limit(120s)
   with_drives(() => {
     duplicate("tree/d", "tree/Discard/d")
-    operation = each(1..=most_operations)
     is_erased = each(false, true)
-    was_during = during_sync(operation, () => {
+    during_sync(() => {
       if is_erased and read_file("tree/Discard/d") is not none {
         erase("tree/d")
       } else {
         drag_over("tree/d", "tree/Discard/d")
       }
     })
-
-    if operation == most_operations { expect not was_during }
 
     // A copy that loses its name while it's set aside stays, and goes with the video.
     expect files_in("tree/Discard").filter(name => not name.starts_with("Being cleared")) == ["d"]
@@ -2778,15 +2687,13 @@ test "nor is one that takes its twin's place during a sync" with scenarios {
   with_twins([kept, "m", "n"], 200_000, inodes => {
     if each(true, false) { _ = standin("fetch tree tree/m --to Reel") }
     for folder in ["m", "n"] { drag("tree/{folder}", "tree/Discard/{folder}") }
-    operation = each(1..=most_operations)
 
     // It's in time until the last of the discarded videos has been read.
     samples_before = reads_at(last_sample)
-    was_during = during_sync(operation, () => {
+    during_sync(() => {
       if reads_at(last_sample) < samples_before + 2 { put_in_place_of("n", kept) }
     })
 
-    if operation == most_operations { expect not was_during }
     _ = run_command("sync tree")
     expect standin("sync tree") == red_is_done
     expect inodes_on_red().has(inodes[0])
@@ -2868,34 +2775,6 @@ test "a twin that a sync moved, or that was discarded too, saves nothing" with s
     drag("tree/boda", "tree/Discard/boda")
     expect run_command("sync tree").stdout.contains("Red: deleted boda/a (1 B)\n")
   })
-}
-
-// Pauses a sync before each of its file operations in turn. If `is_in_time` is true just then, it
-// starts this command, and does `meanwhile` while that waits. Returns the command if it was
-// started.
-fn start_during_sync(
-  arguments: Str,
-  is_in_time: concurrent fn() -> Bool,
-  meanwhile: concurrent fn(HostProcess),
-) -> HostProcess? {
-  operation = each(1..=most_operations)
-  (_, started) = sim.pause_at_file_operation(
-    operation,
-    1m,
-    () => run_command("sync tree"),
-    _ => {
-      if not is_in_time() { return none }
-      command = start_command(arguments)
-      wait(1s)
-      meanwhile(command)
-      some(command)
-    },
-  )
-
-  if operation == most_operations { expect started is none }
-  command = try try started
-  expect command.wait_for_exit(1m) is not none
-  command
 }
 
 // Starts with a.mp4, any `others`, and big.mp4, which has been asked for.
@@ -3109,12 +2988,7 @@ test "an add that's cut short has warned before it marks the folder" with scenar
   set_time_limit(120s)
   with_one_video(() => {
     erase("Red/.standin-drive")
-    (ran, _) = sim.pause_at_file_operation(
-      each(1..=most_operations),
-      1m,
-      () => run_command("add tree Red --name Rojo"),
-      caller => sim.kill(caller),
-    )
+    (ran, _) = kill_at_each_step("add tree Red --name Rojo")
     expect read_file("Red/.standin-drive") is none or ran.stderr.contains("forget")
   })
 }
@@ -3137,18 +3011,13 @@ test "videos that are renamed on the drive during a copy don't trade their moves
   set_time_limit(120s)
   with_long_copy([("Red/b.mp4", "braids")], () => {
     drag("tree/a.mp4", "tree/boda.mp4")
-    (_, was_in_time) = sim.pause_at_file_operation(
-      each(1..=most_operations),
-      1m,
-      () => run_command("sync tree"),
-      _ => {
-        if not has_draft("Reel") { return false }
+    _ = during_sync_if(
+      () => has_draft("Reel"),
+      () => {
         drag("Red/a.mp4", "Red/old.mp4")
         drag("Red/b.mp4", "Red/a.mp4")
-        true
       },
-    )
-    if was_in_time != true { return }
+    ) else return
 
     expect standin("sync tree").ends_with(red_is_done)
     expect videos_on("Red") == ["a.mp4 = braids", "big.mp4 = hours of it", "boda.mp4 = wedding"]
@@ -3212,16 +3081,14 @@ test "at no step of a sync does a video that takes another's place get its move"
   set_time_limit(120s)
   with_drives(() => {
     drag("tree/2019/a", "tree/x/boda")
-    operation = each(1..=most_operations)
 
     // The folder is made and synced before the rename.
-    was_during = during_sync(operation, () => {
+    during_sync(() => {
       if main_host().edit_disk(disk => disk.is_folder("Red/x")) { return }
       drag("Red/2019/a", "Red/old")
       drag("Red/2019/b", "Red/2019/a")
     })
 
-    if operation == most_operations { expect not was_during }
     expect standin("sync tree Red").ends_with(all_done)
     expect read_file("Red/x/boda") == "Red/2019/a" and files_in("Red").size == 3
   })
