@@ -220,7 +220,8 @@ test "an empty folder on the drive doesn't hold up a move" with scenarios {
   })
 }
 
-test "nor does one that holds only empty folders, but a link in it does" with scenarios {
+test "a folder of empty folders doesn't hold up a move, unless there's a link in it"
+    with scenarios {
   scenarios.run(main, autostart: false, () => {
     film(["Red/clip"])
     make_folders(["Red/boda/old/2019", "Red/boda/new"])
@@ -318,13 +319,13 @@ test "a parked file that can't arrive goes back, or is listed as waiting" with s
 test "the owner's own hard link isn't taken for half a rename" with scenarios {
   with_drives(() => {
     main_host().run_function(() => {
-      file_details.make_hard_link("Red/c", "Red/twin")
+      file_details.make_hard_link("Red/c", "Red/link")
       file_details.make_folder("Red/locked", 0o555)
     })
 
     _ = standin("sync tree Red")
     drag("tree/c", "tree/locked/c")
-    drag("tree/twin", "tree/c")
+    drag("tree/link", "tree/c")
     _ = complaint("sync tree Red")
     expect files_in("Red").has("c") and files_in("Red").size == 4
   })
@@ -473,7 +474,7 @@ fn resize(path: Path, size: Size) {
   })
 }
 
-test "nor does one that missed an edit under an earlier build, if its size shows that"
+test "a stand-in that missed an edit under an earlier build deletes nothing, if its size shows it"
     with scenarios {
   with_stand_in_in_trash(() => {
     // Such a stand-in has the video's present id, and the size of an earlier version.
@@ -486,7 +487,7 @@ test "nor does one that missed an edit under an earlier build, if its size shows
   })
 }
 
-test "one that was in the tree at the edit counts, even with its old size" with scenarios {
+test "a stand-in that was in the tree at an edit counts, even with its old size" with scenarios {
   with_stand_in_in_trash(() => {
     write_file("Red/boda.mp4", "final cut")
     _ = standin("sync tree")
@@ -691,7 +692,8 @@ test "a file that can't be read keeps its waiting move" with scenarios {
   })
 }
 
-test "so does one that was moved on its drive, and can't be read there" with scenarios {
+test "a file that was moved on its drive, and can't be read there, keeps its waiting move"
+    with scenarios {
   with_drives(() => {
     drag("tree/c", "tree/e")
     if each(true, false) { drag("tree/2019/b", "tree/c") }
@@ -1078,7 +1080,8 @@ test "whatever cuts the moves short, no video is lost and the next sync finishes
 }
 
 // NTFS and exFAT under FUSE can't check a name and rename in one step, and exFAT has no links.
-test "the same goes for a drive that lacks some of ext4's calls" with scenarios {
+test "a power cut during the moves loses nothing on a drive that lacks some of ext4's calls"
+    with scenarios {
   set_time_limit(120s)
   has_links = each(true, false)
   check_moves_despite(() => {
@@ -1143,7 +1146,7 @@ test "no video is forgotten in Being moved, whatever becomes of its stand-in" wi
   })
 }
 
-// Edits three videos, whose stand-ins have a move waiting, two copies and a twin in the trash. Then
+// Edits three videos, whose stand-ins have a move waiting, two copies and a copy in the trash. Then
 // it makes a sync that may be cut short, and checks that just the one in the trash loses its say.
 fn check_edits_despite(cut_short_sync: fn() -> CommandResult) {
   scenarios.run(main, autostart: false, () => {
@@ -1282,7 +1285,7 @@ test "a video that takes a move's place during a sync isn't overwritten" with sc
   })
 }
 
-test "nor is one that's put in an empty folder that's giving way" with scenarios {
+test "a video that's put in an empty folder as it gives way to a move isn't lost" with scenarios {
   set_time_limit(120s)
   with_drives(() => {
     make_folders(["Red/e/old/2019"])
@@ -1399,7 +1402,7 @@ test "moving a file doesn't hide an edit that came after it was discarded" with 
   })
 }
 
-test "nor does it hide an edit from a stand-in that's in the trash" with scenarios {
+test "moving a file doesn't hide an edit from a stand-in that's in the trash" with scenarios {
   set_time_limit(120s)
   scenarios.run(main, autostart: false, () => {
     write_file("Red/c", "x".repeat(200_000))
@@ -1512,7 +1515,7 @@ test "a file that leaves during a sync doesn't pass its move to the one that wan
   })
 }
 
-// Starts with the drives and the folder of the ticket's first cases.
+// Starts with Red and Blue, which each have a 2019/boda.mp4, and with a Reel that isn't empty.
 fn with_weddings(scene: fn()) {
   scenarios.run(main, autostart: false, () => {
     write_file("Red/2019/trenzas.mp4", "braids")
@@ -1550,13 +1553,13 @@ test "where says which drive has each video, however its folder is named" with s
 test "where gives the place that a video still has, and counts it once" with scenarios {
   with_drives(() => {
     drag("tree/c", "tree/x/deep/e")
-    duplicate("tree/x/deep/e", "tree/x/twin")
+    duplicate("tree/x/deep/e", "tree/x/spare")
     drag("tree/d", "tree/x.mp4")
     drag("tree/2019", "tree/x2")
     film(["tree/x/real"])
     drag("Red", "drawer")
     expect standin("where tree tree/x").lines()
-      == ["x/deep/e is on Red, at c", "x/twin is on Red, at c", "Red: 1 file (5 B)"]
+      == ["x/deep/e is on Red, at c", "x/spare is on Red, at c", "Red: 1 file (5 B)"]
     expect standin("where tree tree/x.mp4") == "x.mp4 is on Blue, at d\nBlue: 1 file (6 B)\n"
     expect standin("where tree tree/Discard") == ""
   })
@@ -1588,7 +1591,7 @@ fn each_wrong_path() -> Text {
   )
 }
 
-test "where refuses any other path" with scenarios {
+test "where refuses a path that's neither a stand-in nor a folder in the tree" with scenarios {
   with_drives(() => {
     ran = run_command("where tree tree/d {each_wrong_path()}")
     expect ran.exit_code == 1 and ran.stdout == ""
@@ -1643,19 +1646,19 @@ test "videos are to land as cp -r would put them" with scenarios {
 test "a video whose stand-in has copies is asked for once" with scenarios {
   with_drives(() => {
     make_folders(["Reel"])
-    duplicate("tree/c", "tree/twin")
+    duplicate("tree/c", "tree/spare")
     duplicate("tree/c", "tree/Discard/c")
     (paths, landing) = each(
-      ("tree/twin", "Reel/twin"),
-      ("tree/c tree/twin tree/Discard", "Reel/c"),
-      ("tree/twin tree/Discard", "Reel/twin"),
+      ("tree/spare", "Reel/spare"),
+      ("tree/c tree/spare tree/Discard", "Reel/c"),
+      ("tree/spare tree/Discard", "Reel/spare"),
     )
     _ = standin("fetch tree {paths} --to Reel")
     expect landings_listed() == [landing]
   })
 }
 
-// Starts as the ticket's later cases do, with one video that has been asked for.
+// Starts with one video, which has been asked for.
 fn with_request(scene: fn()) {
   scenarios.run(main, autostart: false, () => {
     write_file("Red/a.mp4", "first")
@@ -1705,7 +1708,7 @@ test "asking again replaces a request, a refusal leaves it, and --cancel withdra
   })
 }
 
-test "fetch refuses the paths that where does" with scenarios {
+test "fetch refuses a path that's neither a stand-in nor a folder in the tree" with scenarios {
   with_drives(() => {
     make_folders(["Reel"])
     expect complaint("fetch tree tree/d {each_wrong_path()} --to Reel").contains("isn't a stand-in")
@@ -1932,7 +1935,7 @@ test "a request follows a video that's renamed in the tree and edited" with scen
   })
 }
 
-test "and one that's renamed on its drive" with scenarios {
+test "a request follows a video that's renamed on its drive" with scenarios {
   with_request(() => {
     drag("Red/a.mp4", "Red/c.mp4")
     expect standin("sync tree").lines() == [
@@ -1944,7 +1947,7 @@ test "and one that's renamed on its drive" with scenarios {
   })
 }
 
-test "it follows whatever becomes of the stand-in and the video, even while it waits"
+test "a request follows its video whatever becomes of that and its stand-in, even while it waits"
     with scenarios {
   with_request(() => {
     place = each("tree/a.mp4", "tree/b.mp4", "tree/Discard/a.mp4", "trash/a.mp4")
@@ -1974,7 +1977,7 @@ test "a request for a video that has gone is dropped, and that's reported once" 
   })
 }
 
-test "one for a video in a folder that can't be read isn't" with scenarios {
+test "a request for a video in a folder that can't be read isn't dropped" with scenarios {
   with_drives(() => {
     make_folders(["Reel"])
     _ = standin("fetch tree tree/2019/b --to Reel")
@@ -2040,7 +2043,7 @@ test "whatever cuts a fetch short, the next sync finishes it and leaves no scrap
   check_fetch_despite(() => simulate(() => run_command("sync tree Red")))
 }
 
-test "so it does wherever the power is cut, even on a disk that lacks some of ext4's calls"
+test "wherever the power is cut in a fetch, the next sync finishes it, even without ext4's calls"
     with scenarios {
   set_time_limit(120s)
   is_ext4 = each(true, false)
@@ -2419,7 +2422,8 @@ test "a discard that's made during the clearing isn't lost, even under a leftove
   )
 }
 
-test "nor is a video that replaces a leftover, or is saved over one" with scenarios {
+test "a video that replaces a leftover during the clearing, or is saved over one, isn't lost"
+    with scenarios {
   set_time_limit(120s)
   is_saved_over = each(true, false)
   during_clearing(
@@ -2507,7 +2511,8 @@ test "a discarded copy that can't be removed is reported once, and the sync goes
   })
 }
 
-test "nor does such a discarded copy come to condemn a later version" with scenarios {
+test "a discarded copy that can't be removed doesn't come to condemn a later version"
+    with scenarios {
   with_stuck_copy(is_hard_link: each(false, true), () => {
     write_file("Red/c", "a longer cut")
     _ = complaint("sync tree")
@@ -2543,7 +2548,8 @@ test "whatever cuts the clearing short, the next sync finishes it and loses noth
   check_clearing_despite(() => simulate(() => run_command("sync tree Red")))
 }
 
-test "so it does wherever the power is cut during the clearing" with scenarios {
+test "wherever the power is cut during the clearing, the next sync finishes it and loses nothing"
+    with scenarios {
   set_time_limit(120s)
   check_clearing_despite(() => sync_until_power_cut(ways: 2))
 }
@@ -2681,7 +2687,7 @@ test "wherever the power is cut, no video is deleted in place of its twin" with 
   })
 }
 
-test "nor is one that takes its twin's place during a sync" with scenarios {
+test "a video that takes its discarded twin's place during a sync isn't deleted" with scenarios {
   set_time_limit(120s)
   kept = each("a", "z")  // It's listed before the others, or after them.
   with_twins([kept, "m", "n"], 200_000, inodes => {
@@ -2702,7 +2708,8 @@ test "nor is one that takes its twin's place during a sync" with scenarios {
 
 type Veil = twin_was_in_locked_folder | discard_is_in_locked_folder | trashed | stuck_stand_in
 
-test "nor is a twin whose exchange a sync couldn't see or deal with at first" with scenarios {
+test "a twin isn't deleted after an exchange that a sync couldn't see or deal with at first"
+    with scenarios {
   with_twins(["old", "boda"], 1, inodes => {
     veil = each(Veil.all)
     if veil is :twin_was_in_locked_folder | :discard_is_in_locked_folder {
@@ -2736,7 +2743,7 @@ test "nor is a twin whose exchange a sync couldn't see or deal with at first" wi
   })
 }
 
-test "nor is a discarded twin that has been asked for, even by a fetch that's still waiting"
+test "a discarded twin that's asked for, even by a waiting fetch, isn't deleted for the other"
     with scenarios {
   with_twins(["old", "boda"], 1, inodes => {
     for folder in ["old", "boda"] { drag("tree/{folder}", "tree/Discard/{folder}") }
@@ -3109,11 +3116,11 @@ test "any rearranging ends as a simple model says" (acts: List<Act>) with scenar
 // Generated lists are mostly too short to reach a tangle.
 test "a long day of rearranging goes as the model says" with scenarios {
   set_time_limit(120s)
-  run_as_written()  // The test above is run with damaged inputs.
+  run_as_written()  // The test of generated acts is run with damaged inputs.
   follow_model(random_acts(seed: each(0..100), count: 40))
 }
 
-test "and so does one with requests" with scenarios {
+test "a long day of rearranging and requests goes as the model says" with scenarios {
   set_time_limit(120s)
   run_as_written()
   seed = each(100..200)

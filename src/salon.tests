@@ -93,10 +93,10 @@ pub fn edit_quietly(path: Str, part: Str, at: Size = 0) {
 pub fn duplicate(from: Str, to: Str) {
   main_host().run_function(() => {
     here = io.Folder.open_to_edit(".")
-    twin = here.create_new(to, replacing: from)
-    twin.add(here.read(from))
-    file_details.set_metadata(twin, modified: here.stat(from)?.modified)
-    twin.sync()
+    second = here.create_new(to, replacing: from)
+    second.add(here.read(from))
+    file_details.set_metadata(second, modified: here.stat(from)?.modified)
+    second.sync()
     here.sync(Place.of(to).folder)
   })
 }
