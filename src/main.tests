@@ -2,36 +2,29 @@
 import file_details
 import io
 import random
-import sim
 import tasks
 import unicode
-import unix { Metadata }
 import server/scenarios {
-  CommandResult, HostProcess, check_concurrent, main_host, power_loss, read_file, run_command,
-  set_disk_fault, start_command, wait, write_file,
+  CommandResult, check_concurrent, main_host, power_loss, read_file, run_command, set_disk_fault,
+  start_command, wait, write_file,
 }
-import ./interruptions {
-  during_sync, during_sync_if, kill_at_each_step, start_during_sync, sync_until_power_cut,
+import ./scenes/helpers/interruptions {
+  during_sync, during_sync_if, kill_at_each_step, last_sample, reads_at, start_during_sync,
+  sync_until_power_cut,
 }
-import ./model { Act, Model, random_acts, with_requests }
-import ./salon {
-  all_in, back_up, complaint, drag, duplicate, edit_quietly, erase, files_in, film, make_folders,
-  pull_out, push_back_in, sizes_in, standin, videos_on,
+import ./scenes/helpers/model { Act, Folder, Model, random_acts, with_requests }
+import ./scenes/helpers/salon {
+  all_done, all_in, back_up, cleared_one, complaint, drag, drag_over, duplicate, edit_quietly,
+  erase, files_in, film, has_draft, landings_listed, leave_spares, left_alone, make_folders,
+  make_locked_folder, metadata_at, pull_out, push_back_in, red_is_done, run_while_writing, sizes_in,
+  standin, videos_on,
+}
+import ./scenes/helpers/setups {
+  waiting_for, with_drives, with_long_copy, with_one_video, with_request, with_weddings,
 }
 
-const red_is_done = "Red has nothing waiting.\n"
-const all_done = "{red_is_done}Blue has nothing waiting.\n"
-const cleared_one = "Cleared 1 file from Discard.\n"
-
-// Starts with two drives that have been added to a tree.
-fn with_drives(scene: fn()) {
-  scenarios.run(main, autostart: false, () => {
-    film(["Red/2019/a", "Red/2019/b", "Red/c", "Blue/2019/a", "Blue/d"])
-    expect standin("add tree Red") == "Made 3 stand-ins.\n{red_is_done}"
-    expect standin("add tree Blue") == "Made 2 stand-ins.\n{all_done}"
-    scene()
-  })
-}
+// Starts a scene on an empty machine that has the program installed.
+pub fn with_machine(scene: fn()) { scenarios.run(main, autostart: false, scene) }
 
 test "the drives' files are combined in one tree" with scenarios {
   with_drives(() => {
@@ -88,7 +81,7 @@ test "a folder of a drive that was added can't be added too" with scenarios {
 }
 
 test "whichever folders are added, no video gets two stand-ins or loses its move" with scenarios {
-  scenarios.run(main, autostart: false, () => {
+  with_machine(() => {
     // Each has a size of its own.
     film(["Red/a", "Red/x/b", "Red/x/y/c", "Red/disk/d"])
     main_host().run_function(() => file_details.make_symlink("Red/x/y", "link"))
@@ -222,7 +215,7 @@ test "an empty folder on the drive doesn't hold up a move" with scenarios {
 
 test "a folder of empty folders doesn't hold up a move, unless there's a link in it"
     with scenarios {
-  scenarios.run(main, autostart: false, () => {
+  with_machine(() => {
     film(["Red/clip"])
     make_folders(["Red/boda/old/2019", "Red/boda/new"])
     _ = standin("add tree Red")
@@ -265,7 +258,7 @@ fn put_in_folder(contents: Contents, path: Path) {
 
 test "a folder gives way to a file just if nothing but folders would be left in it" with scenarios {
   set_time_limit(120s)
-  scenarios.run(main, autostart: false, () => {
+  with_machine(() => {
     wanted = each("boda", "x/boda")
     inner = "{wanted}{"/old".repeat(each(0, 1, 12))}"
     contents = each(Contents.all)
@@ -356,7 +349,7 @@ test "on a drive that ignores case, a move to a folder that it spells otherwise 
 fn without_case(paths: [Text]) -> Set<Text> { Set.of(paths.map(path => unicode.lower(path))) }
 
 test "however a drive spells a folder, its stand-ins stay where they were put" with scenarios {
-  scenarios.run(main, autostart: false, () => {
+  with_machine(() => {
     main_host().edit_disk(disk => { disk.ignores_case = true })
     film(["Red/a", "Red/b"])
     on_drive = each("años/bodas", "Años/bodas", "AÑOS", "otros")
@@ -438,7 +431,7 @@ test "a discarded stand-in that comes back from the trash has no say over a late
 
 // Starts with one video, whose first stand-in is in the trash. A sync has made another.
 fn with_stand_in_in_trash(scene: fn()) {
-  scenarios.run(main, autostart: false, () => {
+  with_machine(() => {
     write_file("Red/boda.mp4", "first")
     _ = standin("add tree Red")
     drag("tree/boda.mp4", "tree/Discard/boda.mp4")
@@ -590,7 +583,7 @@ test "real data in Discard is left alone, and condemns nothing" with scenarios {
 
 test "real data deep in a stand-in is never removed or cut off, and condemns nothing"
     with scenarios {
-  scenarios.run(main, autostart: false, () => {
+  with_machine(() => {
     write_file("Red/c", "x".repeat(70_000))
     _ = standin("add tree Red")
     edit_quietly("tree/c", "real", at: 69_996)
@@ -932,7 +925,7 @@ test "a copy that's adopted gets what was waiting, and its drive is refused" wit
 
 test "a copy whose marker is deleted is a drive of its own, whatever revision it has"
     with scenarios {
-  scenarios.run(main, autostart: false, () => {
+  with_machine(() => {
     film(["Red/a.mp4"])
     _ = standin("add tree Red")
     drag("tree/a.mp4", "tree/b.mp4")
@@ -950,7 +943,7 @@ test "a copy whose marker is deleted is a drive of its own, whatever revision it
 
 test "an image of a disk is refused once a sync has deleted or moved something on the drive"
     with scenarios {
-  scenarios.run(main, autostart: false, () => {
+  with_machine(() => {
     film(["Red/a.mp4", "Red/b.mp4"])
     _ = standin("add tree Red")
     back_up("Red", "image")
@@ -1048,7 +1041,7 @@ test "watch lists a move that's held up, and says why once" with scenarios {
 
 test "whatever cuts an add short, running it again makes each stand-in once" with scenarios {
   set_time_limit(120s)
-  scenarios.run(main, autostart: false, () => {
+  with_machine(() => {
     film(["Red/2019/a", "Red/c"])
     _ = simulate(() => run_command("add tree Red"))
     _ = standin("add tree Red")
@@ -1111,7 +1104,7 @@ test "wherever the power is cut during the moves, the next sync finishes them" w
 
 test "wherever the power is cut as empty folders give way, the next sync finishes" with scenarios {
   set_time_limit(120s)
-  scenarios.run(main, autostart: false, () => {
+  with_machine(() => {
     film(["Red/clip"])
     make_folders(["Red/boda/old/2019", "Red/boda/new"])
     _ = standin("add tree Red")
@@ -1126,7 +1119,7 @@ test "wherever the power is cut as empty folders give way, the next sync finishe
 
 test "no video is forgotten in Being moved, whatever becomes of its stand-in" with scenarios {
   set_time_limit(120s)
-  scenarios.run(main, autostart: false, () => {
+  with_machine(() => {
     film(["Red/x/a", "Red/x/b"])
     _ = standin("add tree Red")
     drag("tree/x/a", "tree/x/c")
@@ -1149,7 +1142,7 @@ test "no video is forgotten in Being moved, whatever becomes of its stand-in" wi
 // Edits three videos, whose stand-ins have a move waiting, two copies and a copy in the trash. Then
 // it makes a sync that may be cut short, and checks that just the one in the trash loses its say.
 fn check_edits_despite(cut_short_sync: fn() -> CommandResult) {
-  scenarios.run(main, autostart: false, () => {
+  with_machine(() => {
     film(["Red/a", "Red/b", "Red/c"])
     _ = standin("add tree Red")
     drag("tree/a", "tree/x/a")
@@ -1318,16 +1311,13 @@ test "a change of heart or an edit during a sync saves a file" with scenarios {
   })
 }
 
-// Where the last read begins, in a video of 200,000 bytes and in its stand-in.
-const last_sample = 200_000 - 65_536
+// Where the last read begins when all of a stand-in of 200,000 bytes is checked.
 const last_piece = 3 * 65_536
-
-fn reads_at(at: Int) -> Int { Disk.read_at.calls.count(call => call.args.at == at) }
 
 // Reading a video can take many seconds, as when its drive has to spin up.
 test "a change of heart or an edit saves a file that's still being read" with scenarios {
   set_time_limit(120s)
-  scenarios.run(main, autostart: false, () => {
+  with_machine(() => {
     write_file("Red/c", "x".repeat(200_000))
     _ = standin("add tree Red")
     drag("tree/c", "tree/Discard/c")
@@ -1347,7 +1337,7 @@ test "a change of heart or an edit saves a file that's still being read" with sc
 
 test "a video that replaces a stand-in that's still being read isn't removed" with scenarios {
   set_time_limit(120s)
-  scenarios.run(main, autostart: false, () => {
+  with_machine(() => {
     write_file("Red/c", "x".repeat(200_000))
     _ = standin("add tree Red")
     duplicate("tree/c", "tree/Discard/c")  // This one takes up space, so all of it is read.
@@ -1387,7 +1377,7 @@ test "a file that's discarded and then edited during a sync is kept" with scenar
 
 test "moving a file doesn't hide an edit that came after it was discarded" with scenarios {
   set_time_limit(120s)
-  scenarios.run(main, autostart: false, () => {
+  with_machine(() => {
     write_file("Red/c", "x".repeat(200_000))
     _ = standin("add tree Red")
     drag("tree/c", "tree/e")
@@ -1404,7 +1394,7 @@ test "moving a file doesn't hide an edit that came after it was discarded" with 
 
 test "moving a file doesn't hide an edit from a stand-in that's in the trash" with scenarios {
   set_time_limit(120s)
-  scenarios.run(main, autostart: false, () => {
+  with_machine(() => {
     write_file("Red/c", "x".repeat(200_000))
     _ = standin("add tree Red")
     duplicate("tree/c", "trashed")
@@ -1441,7 +1431,7 @@ test "a video that takes a stale stand-in's name during a sync isn't resized" wi
 
 test "a drive that's pulled out during a sync loses no video and no rearranging" with scenarios {
   set_time_limit(120s)
-  scenarios.run(main, autostart: false, () => {
+  with_machine(() => {
     film(["Red/x/a", "Red/x/b", "Red/x/c", "Red/x/d"])
     _ = standin("add tree Red")
     drag("tree/x/a", "tree/y/a")
@@ -1478,7 +1468,7 @@ test "a file that's moved on its drive during a sync keeps its waiting move" wit
 // to a folder that's still to come.
 test "a waiting move is kept whichever way its file or folder goes during a sync" with scenarios {
   set_time_limit(120s)
-  scenarios.run(main, autostart: false, () => {
+  with_machine(() => {
     film(["Red/a/first", "Red/m/video", "Red/z/last"])
     _ = standin("add tree Red")
     drag("tree/m/video", "tree/boda")
@@ -1512,19 +1502,6 @@ test "a file that leaves during a sync doesn't pass its move to the one that wan
     if read_file("off the drive") is none { wanted.push("e = Red/{first}") }
     expect videos_on("Red") == wanted
     expect standin("sync tree Red") == all_done
-  })
-}
-
-// Starts with Red and Blue, which each have a 2019/boda.mp4, and with a Reel that isn't empty.
-fn with_weddings(scene: fn()) {
-  scenarios.run(main, autostart: false, () => {
-    write_file("Red/2019/trenzas.mp4", "braids")
-    write_file("Red/2019/boda.mp4", "wedding")
-    write_file("Blue/2019/boda.mp4", "other day")
-    write_file("Reel/notes.txt", "for Saturday")
-    expect standin("add tree Red") == "Made 2 stand-ins.\n{red_is_done}"
-    expect standin("add tree Blue") == "Made 1 stand-in.\n{all_done}"
-    scene()
   })
 }
 
@@ -1615,14 +1592,6 @@ test "fetch lists its requests, and copies nothing" with scenarios {
   })
 }
 
-// Where the list says that each video is to land.
-fn landings_listed() -> List<Text> {
-  standin("status tree")
-    .lines()
-    .filter(line => line.starts_with("  fetch "))
-    .filter_map(line => copy (try line.cut_text(" -> ").1).cut_last(' ').0.cut_last(' ').0)
-}
-
 test "videos are to land as cp -r would put them" with scenarios {
   with_drives(() => {
     make_folders(["Reel"])
@@ -1656,21 +1625,6 @@ test "a video whose stand-in has copies is asked for once" with scenarios {
     _ = standin("fetch tree {paths} --to Reel")
     expect landings_listed() == [landing]
   })
-}
-
-// Starts with one video, which has been asked for.
-fn with_request(scene: fn()) {
-  scenarios.run(main, autostart: false, () => {
-    write_file("Red/a.mp4", "first")
-    make_folders(["Reel"])
-    _ = standin("add tree Red")
-    expect standin("fetch tree tree/a.mp4 --to Reel") == waiting_for("Reel")
-    scene()
-  })
-}
-
-fn waiting_for(folder: Str) -> Text {
-  "Red has 1 change waiting:\n  fetch a.mp4 -> {folder}/a.mp4 (5 B)\n"
 }
 
 test "asking again replaces a request, a refusal leaves it, and --cancel withdraws it"
@@ -1744,10 +1698,6 @@ test "two waiting videos can't land on one name" with scenarios {
     _ = standin("fetch tree tree/2019/. tree/y/2019 --to Reel")
     expect landings_listed() == ["Reel/a", "Reel/b", "Reel/a (Blue)", "Reel/2019"]
   })
-}
-
-fn metadata_at(path: Path) -> Metadata {
-  main_host().run_function(() => file_details.metadata(path, false)) else panic("it's there")
 }
 
 test "a sync fetches its own drive's videos, and leaves them as they were" with scenarios {
@@ -1835,23 +1785,6 @@ test "a request waits for a folder that has gone, and doesn't make it again" wit
     expect standin("fetch tree tree/a.mp4 --cancel") == red_is_done
     expect standin("sync tree") == red_is_done
   })
-}
-
-// Starts with one video in a folder.
-fn with_one_video(scene: fn()) {
-  scenarios.run(main, autostart: false, () => {
-    write_file("Red/2019/a.mp4", "first")
-    _ = standin("add tree Red")
-    scene()
-  })
-}
-
-// Runs a command while another program has this file open for writing.
-fn run_while_writing(path: Path, arguments: Str) -> CommandResult {
-  writer = main_host().run_function(() => io.open_to_write(path))
-  ran = run_command(arguments)
-  main_host().run_function(() => writer.sync())  // This keeps it open until now.
-  ran
 }
 
 test "a fetch waits for a video that's open for writing" with scenarios {
@@ -2004,7 +1937,7 @@ test "forget drops a drive's requests, and adopt keeps them" with scenarios {
 
 // Starts with a discarded video that has been asked for, in a FOLDER whose name isn't synced yet.
 fn with_discarded_request(scene: fn()) {
-  scenarios.run(main, autostart: false, () => {
+  with_machine(() => {
     film(["Red/x/a"])
     make_folders(["home"])
     _ = standin("add tree Red")
@@ -2065,8 +1998,6 @@ test "a copy that the owner has just made is synced before its video is deleted"
     check_nothing_is_lost()
   })
 }
-
-fn has_draft(folder: Path) -> Bool { all_in(folder).any(path => path.contains(".standin-draft")) }
 
 test "a draft is cleared up even if its request has gone, once its folder is back" with scenarios {
   set_time_limit(120s)
@@ -2175,7 +2106,7 @@ test "a video that's edited, or a folder that's trashed, in mid-copy makes the r
 test "a folder that's renamed in mid-copy keeps no draft, and doesn't pass for the landing"
     with scenarios {
   set_time_limit(120s)
-  scenarios.run(main, autostart: false, () => {
+  with_machine(() => {
     video = "x".repeat(second_piece + 1)
     write_file("Red/x/a", video)
     make_folders(["Reel/x"])
@@ -2235,18 +2166,8 @@ test "watch isn't woken by its own saves while a request waits" with scenarios {
   })
 }
 
-// Writes what plain `cp` makes of a stand-in.
-fn leave_spares(paths: [Str], size: Size = 7) {
-  for path in paths { write_file(path, "\0".repeat(size)) }
-}
-
-fn left_alone(paths: [Str]) -> Text {
-  listed = paths.map(path => "  {path}\n").join("")
-  "These are in the tree, but stand for nothing and are left alone:\n{listed}"
-}
-
 test "sync and add clear the leftovers in Discard, and the other commands don't" with scenarios {
-  scenarios.run(main, autostart: false, () => {
+  with_machine(() => {
     write_file("Red/boda.mp4", "wedding")
     write_file("Blue/trenzas.mp4", "braids")
     write_file("Reel/notes.txt", "for Saturday")
@@ -2392,7 +2313,7 @@ test "clearing follows no link, and enters no other disk, drive or tree" with sc
 // Does `meanwhile` at each step of a sync that has Discard/old/x and an empty folder to clear. Then
 // it checks the outcome.
 fn during_clearing(meanwhile: concurrent fn() fails io.Error, check: fn()) {
-  scenarios.run(main, autostart: false, () => {
+  with_machine(() => {
     film(["Red/a"])
     _ = standin("add tree Red")
     make_folders(["tree/Discard/old/empty"])
@@ -2400,12 +2321,6 @@ fn during_clearing(meanwhile: concurrent fn() fails io.Error, check: fn()) {
     during_sync(meanwhile)
     check()
   })
-}
-
-// Moves a file over whatever has the name.
-fn drag_over(from: Str, to: Str) {
-  make_folders([to.cut_last('/').0])
-  main_host().run_function(() => io.Folder.open_to_edit(".").rename(from, to))
 }
 
 test "a discard that's made during the clearing isn't lost, even under a leftover's name"
@@ -2569,7 +2484,7 @@ test "watch clears a leftover within seconds, and says so once" with scenarios {
 
 // Starts with one video in Old and its twin in Boda, which has been discarded.
 fn with_discarded_twin(scene: fn()) {
-  scenarios.run(main, autostart: false, () => {
+  with_machine(() => {
     write_file("Red/Old/a.mp4", "wedding")
     make_folders(["Red/Boda", "Reel"])
     wait(1s)
@@ -2608,7 +2523,7 @@ test "a discarded twin is deleted if the other is left alone" with scenarios {
 // Starts with a video in each of these folders of Red. They're twins, made a second apart, and
 // `scene` is given their inodes, which tell them apart.
 fn with_twins(folders: [Str], size: Size, scene: fn([Int])) {
-  scenarios.run(main, autostart: false, () => {
+  with_machine(() => {
     write_file("original", "x".repeat(size))
     make_folders(["Reel"])
     for folder in folders {
@@ -2719,7 +2634,7 @@ test "a twin isn't deleted after an exchange that a sync couldn't see or deal wi
     if veil is :trashed | :stuck_stand_in { duplicate("tree/boda/a", "trashed") }
     put_in_place_of("boda", "old")
     match veil {
-      :twin_was_in_locked_folder => put_in_folder(:locked_folder, "Red/old")
+      :twin_was_in_locked_folder => make_locked_folder("Red/old")
       :discard_is_in_locked_folder =>
         main_host().run_function(() => file_details.chmod("Red/boda", 0))
       :trashed => {}
@@ -2784,19 +2699,6 @@ test "a twin that a sync moved, or that was discarded too, saves nothing" with s
   })
 }
 
-// Starts with a.mp4, any `others`, and big.mp4, which has been asked for.
-fn with_long_copy(others: [(Str, Str)] = [], scene: fn()) {
-  scenarios.run(main, autostart: false, () => {
-    for (path, contents) in others { write_file(path, contents) }
-    write_file("Red/big.mp4", "hours of it")
-    write_file("Red/a.mp4", "wedding")
-    make_folders(["Reel"])
-    _ = standin("add tree Red")
-    _ = standin("fetch tree tree/big.mp4 --to Reel")
-    scene()
-  })
-}
-
 test "a video that's asked for during a copy is fetched before it's deleted" with scenarios {
   set_time_limit(120s)
   with_long_copy(() => {
@@ -2820,7 +2722,7 @@ type Afterward = discarded | trashed | replaced
 test "a fetch that waits gets the video that its PATH showed, whatever becomes of either"
     with scenarios {
   set_time_limit(120s)
-  scenarios.run(main, autostart: false, () => {
+  with_machine(() => {
     film(["Red/x/a", "Red/b"])
     make_folders(["Reel"])
     _ = standin("add tree Red")
@@ -2847,7 +2749,7 @@ test "a fetch that waits gets the video that its PATH showed, whatever becomes o
 // Starts with three discarded videos. Its scene is given the count of `reads_at(last_sample)` that
 // shows the first one's deletion to have begun.
 fn with_three_discards(scene: fn(Int)) {
-  scenarios.run(main, autostart: false, () => {
+  with_machine(() => {
     for name in ["a", "b", "c"] { write_file("Red/{name}", name.repeat(200_000)) }
     make_folders(["Reel"])
     _ = standin("add tree Red")
@@ -2899,7 +2801,7 @@ test "a fetch that waits is refused at once for a wrong FOLDER, and not later fo
       () => has_draft("Reel"),
       _ => {
         expect complaint("fetch tree tree/a.mp4 --to Nowhere").contains("isn't a folder")
-        put_in_folder(:locked_folder, "tree/locked")
+        make_locked_folder("tree/locked")
       },
     ) else return
 
@@ -2929,7 +2831,7 @@ test "a --cancel that waits withdraws the request that its PATH showed" with sce
 }
 
 test "add warns that a folder may be a drive that has lost its marker" with scenarios {
-  scenarios.run(main, autostart: false, () => {
+  with_machine(() => {
     for folder in ["Red", "found/Red", "Blue"] { write_file("{folder}/boda.mp4", "wedding") }
     for folder in ["Red", "found/Red"] { write_file("{folder}/2019/trenzas.mp4", "braids") }
     write_file("Blue/2019/trenzas.mp4", "other day")
@@ -2958,7 +2860,7 @@ test "add warns of each drive that has over half of its files in a folder, and o
   is_marked: Bool,
 ) with scenarios {
   set_time_limit(120s)
-  scenarios.run(main, autostart: false, () => {
+  with_machine(() => {
     make_folders(["Red", "Blue", "new"])
     for at, _ in files { write_file("Red/x/{at}", "video") }
     for name in ["0", "other"] { write_file("Blue/x/{name}", "video") }
@@ -3053,7 +2955,7 @@ test "changes on the drive during a copy end as if they had been made before the
   set_time_limit(120s)
   run_as_written()
   seed = each(0..300)
-  scenarios.run(main, autostart: false, () => {
+  with_machine(() => {
     outcomes = ["before", "during"].map(world => {
       // One is to be moved, two swapped, one deleted, and one both fetched and moved.
       for name in ["big", "a", "b", "c", "d", "e"] { write_file("{world}/Red/{name}", name) }
@@ -3102,7 +3004,7 @@ test "at no step of a sync does a video that takes another's place get its move"
 }
 
 fn follow_model(acts: [Act]) {
-  scenarios.run(main, autostart: false, () => {
+  with_machine(() => {
     var model = Model.start()
     for act in acts + [:plug_in(:red), :plug_in(:blue)] { model.play(act) }
   })

@@ -6,6 +6,12 @@ import server/scenarios { CommandResult, HostProcess, main_host, run_command, st
 
 const most_steps = 600
 
+// Where the last read begins when a video of 200,000 bytes is sampled.
+pub const last_sample = 200_000 - 65_536
+
+// Counts the reads so far that began at this offset, which shows how far a paused command has got.
+pub fn reads_at(at: Int) -> Int { Disk.read_at.calls.count(call => call.args.at == at) }
+
 // Pauses a command before a step, and does `meanwhile`, which is given the command's process.
 // Returns both results. The second is none if the command ended before that step.
 fn pause_at_each_step<T>(

@@ -2,17 +2,39 @@
 import file_details
 import io
 import tasks
-import server/scenarios { main_host, read_file, run_command, write_file }
-import ./places { Place }
+import unix { Metadata }
+import server/scenarios { CommandResult, main_host, read_file, run_command, write_file }
+import /src/places { Place }
+
+// Lines that the program often prints.
+pub const red_is_done = "Red has nothing waiting.\n"
+pub const all_done = "{red_is_done}Blue has nothing waiting.\n"
+pub const cleared_one = "Cleared 1 file from Discard.\n"
+
+// How the list ends when these files stand for nothing.
+pub fn left_alone(paths: [Str]) -> Text {
+  listed = paths.map(path => "  {path}\n").join("")
+  "These are in the tree, but stand for nothing and are left alone:\n{listed}"
+}
 
 pub fn film(paths: [Str]) {
   for path in paths { write_file(path, path) }
+}
+
+// Writes what plain `cp` makes of a stand-in.
+pub fn leave_spares(paths: [Str], size: Size = 7) {
+  for path in paths { write_file(path, "\0".repeat(size)) }
 }
 
 pub fn make_folders(paths: [Str]) {
   main_host().run_function(() => {
     for path in paths { io.Folder.open_to_edit(".").make_folders(path) }
   })
+}
+
+// Makes an empty folder that can't be read.
+pub fn make_locked_folder(path: Path) {
+  main_host().run_function(() => file_details.make_folder(path, 0))
 }
 
 // Runs a command that has to succeed, and returns what it printed.
@@ -29,6 +51,26 @@ pub fn complaint(arguments: Str) -> Text {
   ran = run_command(arguments)
   expect ran.exit_code == 1
   ran.stderr
+}
+
+// Runs a command while another program has this file open for writing.
+pub fn run_while_writing(path: Path, arguments: Str) -> CommandResult {
+  writer = main_host().run_function(() => io.open_to_write(path))
+  ran = run_command(arguments)
+  main_host().run_function(() => writer.sync())  // This keeps it open until now.
+  ran
+}
+
+// Where the list says that each video is to land.
+pub fn landings_listed() -> List<Text> {
+  standin("status tree")
+    .lines()
+    .filter(line => line.starts_with("  fetch "))
+    .filter_map(line => copy (try line.cut_text(" -> ").1).cut_last(' ').0.cut_last(' ').0)
+}
+
+pub fn metadata_at(path: Path) -> Metadata {
+  main_host().run_function(() => file_details.metadata(path, false)) else panic("it's there")
 }
 
 // The path and the size of each file below a folder, apart from the program's own.
@@ -60,6 +102,11 @@ pub fn videos_on(drive: Path) -> List<Text> {
   files_in(drive).map(path => "{path} = {read_file("{drive.display()}/{path}") else "?"}")
 }
 
+// Whether a fetch has begun a copy in or below this folder, and hasn't finished it.
+pub fn has_draft(folder: Path) -> Bool {
+  all_in(folder).any(path => path.contains(".standin-draft"))
+}
+
 // Moves a file or a folder, as a file manager does.
 pub fn drag(from: Str, to: Str) {
   main_host().run_function(() => {
@@ -68,6 +115,12 @@ pub fn drag(from: Str, to: Str) {
     if not folder.is_empty() { here.make_folders(folder) }
     here.rename_new(from, to)
   })
+}
+
+// Moves a file over whatever has the name.
+pub fn drag_over(from: Str, to: Str) {
+  make_folders([to.cut_last('/').0])
+  main_host().run_function(() => io.Folder.open_to_edit(".").rename(from, to))
 }
 
 // Deletes a file or a folder outright, as the Delete key does.
