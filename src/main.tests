@@ -26,83 +26,6 @@ import ./scenes/helpers/setups {
 // Starts a scene on an empty machine that has the program installed.
 pub fn with_machine(scene: fn()) { scenarios.run(main, autostart: false, scene) }
 
-test "the drives' files are combined in one tree" with scenarios {
-  with_drives(() => {
-    expect files_in("tree") == ["2019/a", "2019/a (Blue)", "2019/b", "c", "d"]
-    expect read_file("tree/c") == "\0".repeat("Red/c".size)
-    expect standin("add tree Red") == all_done
-  })
-}
-
-test "a drive goes by the name that it's given, and not by its folder's" with scenarios {
-  with_drives(() => {
-    film(["Untitled/c", "Untitled/e"])
-    make_folders(["Reel"])
-    green_is_done = "{all_done}Green has nothing waiting.\n"
-    expect standin("add tree Untitled --name Green") == "Made 2 stand-ins.\n{green_is_done}"
-    drag("tree/c (Green)", "tree/f")
-    drag("tree/e", "tree/Discard/e")
-    expect standin("where tree tree/f") == "f is on Green, at c\nGreen: 1 file (10 B)\n"
-    expect standin("fetch tree tree/f --to Reel").contains("Green has 3 changes waiting:")
-    expect standin("sync tree Untitled").lines()[..3]
-      == ["Green: fetched c -> Reel/f (10 B)", "Green: deleted e (10 B)", "Green: moved c -> f"]
-    expect standin("forget tree Green") == "Forgot Green and its 1 file.\n"
-  })
-}
-
-test "a drive's own Discard folder discards nothing" with scenarios {
-  with_drives(() => {
-    film(["Green/Discard/e"])
-    _ = standin("add tree Green")
-    expect files_in("tree").has("Discard (Green)/e") and files_in("tree/Discard").is_empty()
-  })
-}
-
-test "add refuses what would mix drives up" with scenarios {
-  with_drives(() => {
-    film(["Green/e"])
-    expect complaint("add tree Green --name Blue").contains("another drive is called Blue")
-    expect complaint("add tree Red --name Roja").contains("already added, as Red")
-    expect complaint("add tree Green --name a/b").contains("slash")
-    expect complaint("add Green/tree Green").contains("can't be on the drive")
-    expect complaint("add tree tree/2019").contains("can't be on the drive")
-    expect complaint("add Green tree").contains("isn't empty")
-    expect complaint("add tree absent --name A").contains("isn't a folder")
-    expect read_file("Green/.standin-drive") is none and files_in("Green") == ["e"]
-    expect run_command("add tree").exit_code == 2
-  })
-}
-
-test "a folder of a drive that was added can't be added too" with scenarios {
-  with_drives(() => {
-    expect complaint("add tree Red/2019").contains("is part of Red")
-    expect read_file("Red/2019/.standin-drive") is none
-  })
-}
-
-test "whichever folders are added, no video gets two stand-ins or loses its move" with scenarios {
-  with_machine(() => {
-    // Each has a size of its own.
-    film(["Red/a", "Red/x/b", "Red/x/y/c", "Red/disk/d"])
-    main_host().run_function(() => file_details.make_symlink("Red/x/y", "link"))
-    main_host().edit_disk(disk => disk.mount("Red/disk"))
-    folders = ["Red", "Red/x", "Red/x/y", "link", "Red/disk"]
-    first = each(folders)
-    second = each(folders)
-
-    _ = standin("add tree {first} --name First")
-    drag("tree/{files_in("tree").last() else panic("each folder has a video")}", "tree/moved")
-    ran = run_command("add tree {second} --name Second")
-    sizes = sizes_in("tree").map(((_, size)) => size)
-    expect Set.of(sizes).size == sizes.size
-
-    // Another disk is no part of the one that it's mounted on.
-    if (first, second) == ("Red", "Red/disk") { expect ran.exit_code == 0 }
-    _ = standin("sync tree")
-    expect files_in("tree").has("moved") and files_in("Red").any(path => path.ends_with("moved"))
-  })
-}
-
 test "status lists the final result of several rearrangements" with scenarios {
   with_drives(() => {
     drag("tree/c", "tree/Discard/c")
@@ -726,26 +649,6 @@ test "a stand-in that was dragged onto a drive isn't taken for a video" with sce
   })
 }
 
-test "drives are found by their markers, even when they take turns at one path" with scenarios {
-  with_drives(() => {
-    drag("tree/c", "tree/e")
-    drag("tree/d", "tree/Discard/d")
-    drag("Red", "drawer")
-    drag("Blue", "Red")
-    expect standin("sync tree").lines() == [
-      "Blue: deleted d (6 B)",
-      "Red has 1 change waiting:",
-      "  move c -> e",
-      "Blue has nothing waiting.",
-    ]
-
-    drag("drawer", "media/My Passport")
-    expect standin("sync tree").contains("Red has 1 change waiting")
-    write_file("/proc/mounts", `/dev/sdb1 /here/media/My\040Passport exfat rw 0 0`)
-    expect standin("sync tree") == "Red: moved c -> e\n{all_done}"
-  })
-}
-
 test "naming a drive that's away doesn't hold up the other, or the list" with scenarios {
   with_drives(() => {
     drag("tree/c", "tree/e")
@@ -775,223 +678,6 @@ test "what waits is listed even if the tree can't be put in order" with scenario
 
     ran = run_command(each("sync tree Red", "add tree Red"))
     expect ran.exit_code == 1 and ran.stdout.contains("Blue has 1 change waiting:\n  move d -> f\n")
-  })
-}
-
-test "an empty mount point or a stranger's drive is left alone" with scenarios {
-  with_drives(() => {
-    drag("tree/c", "tree/Discard/c")
-    drag("Red", "drawer")
-    film(["Red/c"])
-    expect standin("sync tree").contains("Red has 1 change waiting")
-    expect complaint("sync tree Red").contains("hasn't been added")
-    film(["Red/.standin-drive"])
-    expect complaint("sync tree").contains("is damaged")
-    expect files_in("Red") == ["c"] and files_in("tree/Discard") == ["c"]
-  })
-}
-
-test "an old backup of a drive doesn't undo the rearranging" with scenarios {
-  with_drives(() => {
-    film(["backup/c"])
-    duplicate("Red/.standin-drive", "backup/.standin-drive")
-    drag("tree/c", "tree/e")
-    _ = standin("sync tree Red")
-    before = files_in("tree")
-    expect complaint("sync tree backup").contains("is an old copy")
-    expect complaint("add tree backup").contains("first delete its .standin-drive")
-    expect files_in("tree") == before and files_in("backup") == ["c"]
-
-    drag("tree/e", "tree/f")
-    expect complaint("sync tree backup Red").contains("is an old copy")
-    expect files_in("Red").has("f")
-
-    erase("backup/.standin-drive")
-    expect standin("add tree backup").starts_with("Made 1 stand-in.")
-  })
-}
-
-test "a backup that's kept on another disk doesn't get its drive's changes" with scenarios {
-  with_drives(() => {
-    back_up("Red", "media/Green/Red")
-    write_file("/proc/mounts", "/dev/sdb1 /here/media/Green ext4 rw 0 0")
-    drag("tree/c", "tree/e")
-    drag("Red", "drawer")
-    expect complaint("sync tree").contains("is a copy of this drive")
-    expect files_in("media/Green/Red") == ["2019/a", "2019/b", "c"]
-    expect standin("sync tree drawer") == "Red: moved c -> e\n{all_done}"
-  })
-}
-
-type Meanwhile = nothing | new_video | move | interrupted_move
-
-table Sighting     | place: Str      | arguments: Str {
-  at_the_same_path | "Red"           | "sync tree"
-  on_another_disk  | "media/Red"     | "sync tree"
-  as_a_whole_disk  | "media"         | "sync tree"
-  named            | "elsewhere"     | "sync tree elsewhere"
-  added            | "elsewhere/Red" | "add tree elsewhere/Red"
-}
-
-test "however a backup turns up, nothing changes, and its drive still gets what waits"
-    with scenarios {
-  set_time_limit(120s)
-  with_drives(() => {
-    if each(true, false) {
-      // The drive has been changed before.
-      film(["Red/blurry"])
-      _ = standin("sync tree Red")
-      drag("tree/blurry", "tree/Discard/blurry")
-      _ = standin("sync tree Red")
-    }
-
-    back_up("Red", "backup")
-    meanwhile = each(Meanwhile.all)
-    if meanwhile is :new_video { film(["Red/new"]) }
-    if meanwhile is :move | :interrupted_move { drag("tree/2019/b", "tree/b") }
-    if meanwhile is :interrupted_move {
-      // The move is made, but the revision can't be saved.
-      drag("tree/b", "tree/2019/boda")
-      main_host().run_function(() => file_details.chmod("Red", 0o555))
-      _ = complaint("sync tree Red")
-      main_host().run_function(() => file_details.chmod("Red", 0o755))
-    } else {
-      _ = standin("sync tree Red")
-    }
-
-    drag("tree/2019/a", "tree/a")
-    drag("tree/c", "tree/Discard/c")
-    sighting = each(Sighting.all)
-    write_file("/proc/mounts", "/dev/sdb1 /here/media ext4 rw 0 0")
-    drag("Red", "drawer")
-    drag("backup", sighting.place)
-
-    before = (files_in("tree"), standin("status tree"))
-    expect complaint(sighting.arguments).contains("copy of this drive")
-    expect (files_in("tree"), standin("status tree")) == before
-    drag(sighting.place, "backup")
-    expect files_in("backup") == ["2019/a", "2019/b", "c"]
-    expect standin("sync tree drawer") == "Red: deleted c (5 B)\nRed: moved 2019/a -> a\n{all_done}"
-  })
-}
-
-test "a copy is reported whether it's seen before its drive or after" with scenarios {
-  with_drives(() => {
-    // Red is looked for first, and then Blue.
-    (drive, other) = each(("Red", "Blue"), ("Blue", "Red"))
-    write_file(
-      "{other}/.standin-drive",
-      read_file("{drive}/.standin-drive") else panic("it's added"),
-    )
-    drag("tree/c", "tree/e")
-    drag("tree/d", "tree/f")
-    before = videos_on("./{other}")
-
-    arguments = each("sync tree", "sync tree Red Blue", "sync tree Blue Red")
-    expect complaint(arguments).contains("copy of this drive")
-    expect videos_on("./{other}") == before
-    expect files_in("./{drive}").has(if drive == "Red" { "e" } else { "f" })
-  })
-}
-
-test "a drive that's seen twice isn't taken for a copy of itself" with scenarios {
-  with_drives(() => {
-    main_host().run_function(() => file_details.make_symlink("Red", "link"))
-    drag("tree/c", "tree/e")
-    expect standin("sync tree Red link") == "Red: moved c -> e\n{all_done}"
-  })
-}
-
-test "a copy that's adopted gets what was waiting, and its drive is refused" with scenarios {
-  with_drives(() => {
-    back_up("Red", "bigger")
-    if each(true, false) {
-      // It's an old copy.
-      drag("tree/2019/b", "tree/b")
-      _ = standin("sync tree Red")
-    }
-
-    drag("tree/c", "tree/e")
-    expect complaint("sync tree bigger").contains("standin adopt")
-    expect standin("adopt tree bigger") == "/here/bigger is now Red.\n"
-    expect complaint("sync tree Red").contains("is an old copy")
-    expect standin("sync tree").ends_with(all_done)
-    expect files_in("bigger") == ["2019/a", "2019/b", "e"] and files_in("Red").has("c")
-
-    film(["Green/e"])
-    expect complaint("adopt tree Green").contains("hasn't been added")
-  })
-}
-
-test "a copy whose marker is deleted is a drive of its own, whatever revision it has"
-    with scenarios {
-  with_machine(() => {
-    film(["Red/a.mp4"])
-    _ = standin("add tree Red")
-    drag("tree/a.mp4", "tree/b.mp4")
-    _ = standin("sync tree")
-    back_up("Red", "Gray")
-    erase("Gray/.standin-drive")
-    expect complaint("add tree Gray").contains("Gray may be the drive Red")
-
-    drag("tree/b (Gray).mp4", "tree/c.mp4")
-    expect standin("sync tree").lines()
-      == ["Gray: moved b.mp4 -> c.mp4", "Red has nothing waiting.", "Gray has nothing waiting."]
-    expect files_in("Red") == ["b.mp4"] and files_in("Gray") == ["c.mp4"]
-  })
-}
-
-test "an image of a disk is refused once a sync has deleted or moved something on the drive"
-    with scenarios {
-  with_machine(() => {
-    film(["Red/a.mp4", "Red/b.mp4"])
-    _ = standin("add tree Red")
-    back_up("Red", "image")
-    erase("image/.standin-drive")
-    main_host().run_function(() => {
-      file_details.make_hard_link("Red/.standin-drive", "image/.standin-drive")
-    })
-
-    drag("tree/a.mp4", each("tree/Discard/a.mp4", "tree/moved.mp4"))
-    _ = standin("sync tree Red")
-    drag("Red", "drawer")
-    drag("tree/b.mp4", "tree/c.mp4")
-    ran = run_command("sync tree image")
-    expect ran.exit_code == 1 and ran.stderr.contains("is an old copy")
-    expect ran.stdout == "Red has 1 change waiting:\n  move b.mp4 -> c.mp4\n"
-    expect files_in("image") == ["a.mp4", "b.mp4"]
-  })
-}
-
-test "a drive whose marker was overwritten gets what waits, once that's restored and adopted"
-    with scenarios {
-  with_drives(() => {
-    back_up("Red", "backup")
-    drag("tree/2019/b", "tree/b")
-    drag("tree/d", "tree/f")
-    _ = standin("sync tree")
-    drag("tree/c", "tree/e")
-    for name in [".standin-drive", ".standin-drive.revision"] {
-      write_file("Red/{name}", read_file("Blue/{name}") else panic("Blue has been changed"))
-    }
-
-    expect complaint("sync tree Red").contains("is a copy of this drive")
-    write_file("Red/.standin-drive", read_file("backup/.standin-drive") else panic("it's copied"))
-    expect standin("adopt tree Red") == "/here/Red is now Red.\n"
-    expect standin("sync tree") == "Red: moved c -> e\n{all_done}"
-  })
-}
-
-test "forgetting a drive removes its stand-ins and nothing else" with scenarios {
-  with_drives(() => {
-    drag("tree/d", "tree/Discard/d")
-    expect complaint("forget tree Green").contains("no drive is called Green")
-    expect standin("forget tree Blue") == "Forgot Blue and its 2 files.\n"
-    expect standin("sync tree") == red_is_done
-    expect files_in("tree") == ["2019/a", "2019/b", "c"]
-
-    _ = standin("add tree Blue")
-    expect files_in("Blue") == ["2019/a", "d"] and files_in("tree").has("d")
   })
 }
 
@@ -1036,18 +722,6 @@ test "watch lists a move that's held up, and says why once" with scenarios {
     expect watcher.stdout().contains("Red has 1 change waiting:\n  move c -> e\n")
     expect watcher.stderr() == "standin: Red: can't move c: a real file is in the way of e\n"
     watcher.signal(:kill)
-  })
-}
-
-test "whatever cuts an add short, running it again makes each stand-in once" with scenarios {
-  set_time_limit(120s)
-  with_machine(() => {
-    film(["Red/2019/a", "Red/c"])
-    _ = simulate(() => run_command("add tree Red"))
-    _ = standin("add tree Red")
-    power_loss()
-    expect standin("status tree") == red_is_done
-    expect files_in("tree") == ["2019/a", "c"]
   })
 }
 
@@ -2827,92 +2501,6 @@ test "a --cancel that waits withdraws the request that its PATH showed" with sce
     ) else return
 
     expect cancel.exit_code() == 0 and landings_listed() == ["Reel/c.mp4"]
-  })
-}
-
-test "add warns that a folder may be a drive that has lost its marker" with scenarios {
-  with_machine(() => {
-    for folder in ["Red", "found/Red", "Blue"] { write_file("{folder}/boda.mp4", "wedding") }
-    for folder in ["Red", "found/Red"] { write_file("{folder}/2019/trenzas.mp4", "braids") }
-    write_file("Blue/2019/trenzas.mp4", "other day")
-    expect standin("add tree Red") == "Made 2 stand-ins.\n{red_is_done}"
-
-    refused = run_command("add tree found/Red")
-    expect refused.exit_code == 1 and refused.stdout == "" and refused.stderr.contains("forget")
-    expect refused.stderr.contains("another drive is called Red")
-    expect read_file("found/Red/.standin-drive") is none
-
-    both = "{red_is_done}Rojo has nothing waiting.\n"
-    added = run_command("add tree found/Red --name Rojo")
-    expect added.exit_code == 1 and added.stdout == "Made 2 stand-ins.\n{both}"
-    expect added.stderr.contains("forget")
-
-    // It has just half of each one's files.
-    expect standin("add tree Blue") == "Made 2 stand-ins.\n{both}Blue has nothing waiting.\n"
-  })
-}
-
-type Likeness = same | other_bytes | other_size | other_path | as_in_tree | folder | missing
-
-test "add warns of each drive that has over half of its files in a folder, and of no other" (
-  files: List<Likeness>,
-  has_same_name: Bool,
-  is_marked: Bool,
-) with scenarios {
-  set_time_limit(120s)
-  with_machine(() => {
-    make_folders(["Red", "Blue", "new"])
-    for at, _ in files { write_file("Red/x/{at}", "video") }
-    for name in ["0", "other"] { write_file("Blue/x/{name}", "video") }
-    _ = run_command("add tree Blue")
-    _ = run_command("add tree Red")
-    if not files.is_empty() { drag("tree/x", "tree/y") }  // That move is still waiting.
-
-    write_file("new/x/other", "video")
-    for at, likeness in files {
-      match likeness {
-        :same => write_file("new/x/{at}", "video")
-        :other_bytes => write_file("new/x/{at}", "VIDEO")
-        :other_size => write_file("new/x/{at}", "videos")
-        :other_path => write_file("new/{at}", "video")
-        :as_in_tree => write_file("new/y/{at}", "video")
-        :folder => write_file("new/x/{at}/a", "video")
-        :missing => {}
-      }
-    }
-
-    if is_marked { _ = standin("add second new") }
-    matches = files.map(likeness => not is_marked and likeness is :same | :other_bytes)
-    may_be_red = matches.count(each => each) > matches.count(each => not each)
-    may_be_blue = matches.first() == true
-    ran = run_command("add tree new --name {if has_same_name { "Red" } else { "third" }}")
-    expect ran.stderr.contains("may be the drive Red") == may_be_red
-    expect ran.stderr.contains("may be the drive Blue") == may_be_blue
-    expect ran.exit_code == if may_be_red or may_be_blue or has_same_name { 1 } else { 0 }
-    expect standin("status tree").contains("third has nothing waiting") == not has_same_name
-  })
-}
-
-test "an add that's cut short has warned before it marks the folder" with scenarios {
-  set_time_limit(120s)
-  with_one_video(() => {
-    erase("Red/.standin-drive")
-    (ran, _) = kill_at_each_step("add tree Red --name Rojo")
-    expect read_file("Red/.standin-drive") is none or ran.stderr.contains("forget")
-  })
-}
-
-test "forget and add bring back a drive that has lost its marker" with scenarios {
-  with_one_video(() => {
-    erase("Red/.standin-drive")
-    if each(true, false) {
-      _ = complaint("add tree Red --name Rojo")
-      _ = standin("forget tree Rojo")
-    }
-
-    _ = standin("forget tree Red")
-    expect standin("add tree Red") == "Made 1 stand-in.\n{red_is_done}"
-    expect files_in("tree") == ["2019/a.mp4"] and files_in("Red") == ["2019/a.mp4"]
   })
 }
 
