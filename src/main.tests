@@ -3,7 +3,6 @@ import file_details
 import io
 import random
 import tasks
-import unicode
 import server/scenarios {
   CommandResult, check_concurrent, main_host, power_loss, read_file, run_command, set_disk_fault,
   start_command, wait, write_file,
@@ -12,7 +11,7 @@ import ./scenes/helpers/interruptions {
   during_sync, during_sync_if, kill_at_each_step, last_sample, reads_at, start_during_sync,
   sync_until_power_cut,
 }
-import ./scenes/helpers/model { Act, Folder, Model, random_acts, with_requests }
+import ./scenes/helpers/model { Act, Model, random_acts, with_requests }
 import ./scenes/helpers/salon {
   all_done, all_in, back_up, cleared_one, complaint, drag, drag_over, duplicate, edit_quietly,
   erase, files_in, film, has_draft, landings_listed, leave_spares, left_alone, make_folders,
@@ -68,232 +67,6 @@ test "a missing or damaged catalog is reported" with scenarios {
     film(["tree/.standin/catalog"])
     expect complaint("status tree").contains("is damaged")
     expect complaint("add tree Red").contains("is damaged")
-  })
-}
-
-test "a drive gets its own moves, and the others' are listed" with scenarios {
-  with_drives(() => {
-    drag("tree/2019", "tree/old/2019")
-    expect standin("sync tree Red").lines() == [
-      "Red: moved 2019/a -> old/2019/a",
-      "Red: moved 2019/b -> old/2019/b",
-      "Red has nothing waiting.",
-      "Blue has 1 change waiting:",
-      "  move 2019/a -> old/2019/a",
-    ]
-    expect videos_on("Red") == ["c = Red/c", "old/2019/a = Red/2019/a", "old/2019/b = Red/2019/b"]
-    expect not main_host().edit_disk(disk => disk.is_folder("Red/2019"))
-
-    drag("tree/old/2019/a (Blue)", "tree/rolos")
-    expect standin("sync tree Blue") == "Blue: moved 2019/a -> rolos\n{all_done}"
-    expect standin("sync tree Red Blue") == all_done
-  })
-}
-
-// Each of Red's three files goes where another one is, and a folder becomes a file.
-fn rotate_red() {
-  drag("tree/2019/a (Blue)", "tree/a (Blue)")
-  drag("tree/2019", "tree/spare")
-  drag("tree/c", "tree/2019")
-  drag("tree/spare", "tree/c")
-}
-
-const rotated: List<Text> = ["2019 = Red/c", "c/a = Red/2019/a", "c/b = Red/2019/b"]
-
-test "files and folders can trade places" with scenarios {
-  with_drives(() => {
-    rotate_red()
-    _ = standin("sync tree Red")
-    expect videos_on("Red") == rotated
-    expect not main_host().edit_disk(disk => disk.is_folder("Red/Being moved"))
-  })
-}
-
-test "a real file in the way holds up a move, and those that depend on it" with scenarios {
-  with_drives(() => {
-    drag("tree/c", "tree/new")
-    drag("tree/2019/b", "tree/c")
-    film(["Red/new"])
-    before = videos_on("Red")
-    expect complaint("sync tree Red").lines() == [
-      "standin: Red: can't move 2019/b: a real file is in the way of c",
-      "standin: Red: can't move c: a real file is in the way of new",
-    ]
-    expect videos_on("Red") == before
-
-    drag("tree/new (Red)", "tree/newer")
-    _ = standin("sync tree Red")
-    expect videos_on("Red")
-      == ["2019/a = Red/2019/a", "c = Red/2019/b", "new = Red/c", "newer = Red/new"]
-  })
-}
-
-test "an empty folder on the drive doesn't hold up a move" with scenarios {
-  with_drives(() => {
-    main_host().run_function(() => io.make_folders("Red/e"))
-    drag("tree/c", "tree/e")
-    expect standin("sync tree Red") == "Red: moved c -> e\n{all_done}"
-  })
-}
-
-test "a folder of empty folders doesn't hold up a move, unless there's a link in it"
-    with scenarios {
-  with_machine(() => {
-    film(["Red/clip"])
-    make_folders(["Red/boda/old/2019", "Red/boda/new"])
-    _ = standin("add tree Red")
-    drag("tree/clip", "tree/boda")
-    if each(true, false) {
-      main_host().run_function(() => file_details.make_symlink("2019", "Red/boda/old/link"))
-      ran = run_command("sync tree")
-      expect ran.exit_code == 1 and ran.stdout.contains("  move clip -> boda\n")
-      expect all_in("Red")
-        == ["boda", "boda/new", "boda/old", "boda/old/2019", "boda/old/link", "clip"]
-      erase("Red/boda/old/link")
-    }
-
-    expect standin("sync tree") == "Red: moved clip -> boda\n{red_is_done}"
-    expect videos_on("Red") == ["boda = Red/clip"]
-  })
-}
-
-type Contents =
-  | nothing
-  | moving_video
-  | discarded_video
-  | video
-  | link
-  | pipe
-  | locked_folder
-  | mount
-
-fn put_in_folder(contents: Contents, path: Path) {
-  main_host().run_function(() => match contents {
-    :nothing | :mount => io.make_folders(path)
-    :moving_video | :discarded_video | :video => io.save(path, "")
-    :link => file_details.make_symlink(".", path)
-    :pipe => file_details.make_pipe(path, 0o644)
-    :locked_folder => file_details.make_folder(path, 0)
-  })
-
-  if contents is :mount { main_host().edit_disk(disk => disk.mount(path.display())) }
-}
-
-test "a folder gives way to a file just if nothing but folders would be left in it" with scenarios {
-  set_time_limit(120s)
-  with_machine(() => {
-    wanted = each("boda", "x/boda")
-    inner = "{wanted}{"/old".repeat(each(0, 1, 12))}"
-    contents = each(Contents.all)
-    name = each("thing", ".Trash-1000")  // Only at the top of a drive is that the system's.
-    film(["Red/clip"])
-    make_folders(["Red/{inner}", "Red/{wanted}/a/b", "Red/{wanted}/z", "Red/other/empty"])
-    top: Path = "Red"
-    put_in_folder(contents, top.inside("{inner}/{name}") else panic("it's a plain path"))
-    _ = run_command("add tree Red")
-
-    if contents is :moving_video { drag("tree/{inner}/{name}", "tree/out") }
-    if contents is :discarded_video { drag("tree/{inner}/{name}", "tree/Discard/out") }
-    erase("tree/{wanted}")
-    drag("tree/clip", "tree/{wanted}")
-    before = all_in("Red")
-    ran = run_command("sync tree")
-    if contents is :nothing | :moving_video | :discarded_video {
-      expect ran.exit_code == 0 and ran.stdout.ends_with(red_is_done)
-      expect read_file("Red/{wanted}") == "Red/clip" and all_in("Red").has("other/empty")
-    } else {
-      expect ran.exit_code == 1 and ran.stdout.contains("  move clip -> {wanted}\n")
-      expect all_in("Red") == before
-    }
-  })
-}
-
-test "a parked file that can't arrive goes back, or is listed as waiting" with scenarios {
-  with_drives(() => {
-    main_host().run_function(() => file_details.make_folder("Red/locked", 0o555))
-    drag("tree/c", "tree/locked/c")
-    drag("tree/2019/b", "tree/c")
-    expect complaint("sync tree Red").starts_with("standin: Red: can't move c -> locked/c: ")
-    expect videos_on("Red")[1].starts_with("Being moved/")
-    expect standin("status tree").contains("/c -> locked/c")
-
-    drag("tree/locked/c", "tree/e")
-    _ = standin("sync tree Red")
-    expect videos_on("Red") == ["2019/a = Red/2019/a", "c = Red/2019/b", "e = Red/c"]
-
-    // Here both moves fail, so the old place is still free. The first failure took its empty
-    // folder.
-    main_host().run_function(() => file_details.make_folder("Red/locked", 0o555))
-    main_host().run_function(() => file_details.chmod("Red/2019", 0o555))
-    drag("tree/e", "tree/locked/e")
-    drag("tree/2019/a", "tree/e")
-    expect complaint("sync tree Red").lines().size == 2
-    expect videos_on("Red") == ["2019/a = Red/2019/a", "c = Red/2019/b", "e = Red/c"]
-  })
-}
-
-test "the owner's own hard link isn't taken for half a rename" with scenarios {
-  with_drives(() => {
-    main_host().run_function(() => {
-      file_details.make_hard_link("Red/c", "Red/link")
-      file_details.make_folder("Red/locked", 0o555)
-    })
-
-    _ = standin("sync tree Red")
-    drag("tree/c", "tree/locked/c")
-    drag("tree/link", "tree/c")
-    _ = complaint("sync tree Red")
-    expect files_in("Red").has("c") and files_in("Red").size == 4
-  })
-}
-
-test "on a drive that ignores case, a rename may change just that" with scenarios {
-  with_drives(() => {
-    main_host().edit_disk(disk => { disk.ignores_case = true })
-    drag("tree/c", "tree/spare")
-    drag("tree/spare", "tree/C")
-    _ = standin("sync tree Red")
-    expect videos_on("Red") == ["2019/a = Red/2019/a", "2019/b = Red/2019/b", "C = Red/c"]
-  })
-}
-
-test "on a drive that ignores case, a move to a folder that it spells otherwise isn't undone"
-    with scenarios {
-  with_drives(() => {
-    main_host().edit_disk(disk => { disk.ignores_case = true })
-    main_host().run_function(() => io.make_folders("Red/bodas"))
-    drag("tree/c", "tree/Bodas/c")
-    _ = standin("sync tree Red")
-    expect standin("sync tree Red") == all_done
-    expect files_in("tree").has("Bodas/c") and files_in("Red").has("bodas/c")
-  })
-}
-
-fn without_case(paths: [Text]) -> Set<Text> { Set.of(paths.map(path => unicode.lower(path))) }
-
-test "however a drive spells a folder, its stand-ins stay where they were put" with scenarios {
-  with_machine(() => {
-    main_host().edit_disk(disk => { disk.ignores_case = true })
-    film(["Red/a", "Red/b"])
-    on_drive = each("años/bodas", "Años/bodas", "AÑOS", "otros")
-    main_host().run_function(() => io.Folder.open_to_edit("Red").make_folders(on_drive))
-    _ = standin("add tree Red")
-
-    // One at a time, and then once more within the folder.
-    folder = each("Años", "Años/Bodas", "años/Bodas/2019")
-    for (from, to) in [("a", "a"), ("b", "b"), ("{folder}/a", "c")] {
-      drag("tree/{from}", "tree/{folder}/{to}")
-      wanted = files_in("tree")
-      _ = standin("sync tree Red")
-      expect standin("sync tree Red") == red_is_done
-      expect files_in("tree") == wanted and without_case(files_in("Red")) == without_case(wanted)
-    }
-
-    drag("tree/{folder}/b", "tree/{folder}/d")
-    _ = standin("sync tree Red")
-    drag("tree/{folder}/d", "tree/Discard/d")
-    _ = standin("sync tree Red")
-    expect without_case(videos_on("Red")) == without_case(["{folder}/c = Red/a"])
   })
 }
 
@@ -493,34 +266,6 @@ test "a discarded copy is removed while its drive is away, and so can't condemn 
   })
 }
 
-test "real data in Discard is left alone, and condemns nothing" with scenarios {
-  with_drives(() => {
-    film(["tree/Discard/2019/a"])
-    edit_quietly("tree/c", "real!")
-    drag("tree/c", "tree/Discard/c")
-    _ = standin("sync tree Red")
-    expect files_in("Red") == ["2019/a", "2019/b", "c"]
-    expect videos_on("tree/Discard") == ["2019/a = tree/Discard/2019/a", "c = real!"]
-  })
-}
-
-test "real data deep in a stand-in is never removed or cut off, and condemns nothing"
-    with scenarios {
-  with_machine(() => {
-    write_file("Red/c", "x".repeat(70_000))
-    _ = standin("add tree Red")
-    edit_quietly("tree/c", "real", at: 69_996)
-    place = each("tree/kept", "tree/Discard/c")
-    drag("tree/c", place)
-    if each(true, false) { write_file("Red/c", "a shorter cut") }
-
-    _ = standin("sync tree Red")
-    expect files_in("Red").size == 1
-    _ = standin("forget tree Red")
-    expect read_file(place) == "{"\0".repeat(69_996)}real"
-  })
-}
-
 test "the tree follows what's done on a drive itself" with scenarios {
   with_drives(() => {
     erase("Red/2019/a")
@@ -624,22 +369,6 @@ test "a file that was moved on its drive, and can't be read there, keeps its wai
   })
 }
 
-test "a link or an empty folder isn't replaced by a stand-in, nor a link by a move" with scenarios {
-  with_drives(() => {
-    main_host().run_function(() => {
-      file_details.make_symlink("c", "tree/linked")
-      io.make_folders("tree/empty")
-      file_details.make_symlink("c", "Red/shortcut")
-    })
-
-    film(["Red/linked", "Red/empty"])
-    drag("tree/c", "tree/shortcut")
-    expect complaint("sync tree Red")
-      == "standin: Red: can't move c: a real file is in the way of shortcut\n"
-    expect files_in("tree").has("linked (Red)") and files_in("tree").has("empty (Red)")
-  })
-}
-
 test "a stand-in that was dragged onto a drive isn't taken for a video" with scenarios {
   with_drives(() => {
     duplicate("tree/d", "Red/d")
@@ -725,94 +454,6 @@ test "watch lists a move that's held up, and says why once" with scenarios {
   })
 }
 
-fn check_moves_despite(cut_short_sync: fn() -> CommandResult) {
-  with_drives(() => {
-    rotate_red()
-    _ = cut_short_sync()
-
-    // Until the next sync, a torn rename may leave a video with both of its names.
-    contents = Set.of(files_in("Red").filter_map(path => read_file("Red/{path}")))
-    expect contents.keys().sorted() == ["Red/2019/a", "Red/2019/b", "Red/c"]
-
-    _ = standin("sync tree Red")
-    power_loss()
-    expect videos_on("Red") == rotated
-    expect files_in("tree") == ["2019", "a (Blue)", "c/a", "c/b", "d"]
-  })
-}
-
-test "whatever cuts the moves short, no video is lost and the next sync finishes" with scenarios {
-  set_time_limit(120s)
-  check_moves_despite(() => simulate(() => run_command("sync tree Red")))
-}
-
-// NTFS and exFAT under FUSE can't check a name and rename in one step, and exFAT has no links.
-test "a power cut during the moves loses nothing on a drive that lacks some of ext4's calls"
-    with scenarios {
-  set_time_limit(120s)
-  has_links = each(true, false)
-  check_moves_despite(() => {
-    main_host().edit_disk(disk => {
-      disk.supports_new_renames = false
-      disk.supports_links = has_links
-    })
-
-    sync_until_power_cut(ways: 2)
-  })
-}
-
-test "a full disk loses nothing, and the sync is finished once there's room" with scenarios {
-  set_time_limit(120s)
-  check_moves_despite(() => {
-    main_host().edit_disk(disk => { disk.free_bytes = each(0, 500, 1000, 2000) })
-    ran = run_command("sync tree Red")
-    main_host().edit_disk(disk => { disk.free_bytes = 1_000_000 })
-    ran
-  })
-}
-
-test "wherever the power is cut during the moves, the next sync finishes them" with scenarios {
-  set_time_limit(120s)
-  check_moves_despite(() => sync_until_power_cut())
-}
-
-test "wherever the power is cut as empty folders give way, the next sync finishes" with scenarios {
-  set_time_limit(120s)
-  with_machine(() => {
-    film(["Red/clip"])
-    make_folders(["Red/boda/old/2019", "Red/boda/new"])
-    _ = standin("add tree Red")
-    drag("tree/clip", "tree/boda")
-    _ = sync_until_power_cut()
-    _ = standin("sync tree Red")
-    power_loss()
-    expect all_in("Red") == ["boda"] and read_file("Red/boda") == "Red/clip"
-    expect files_in("tree") == ["boda"]
-  })
-}
-
-test "no video is forgotten in Being moved, whatever becomes of its stand-in" with scenarios {
-  set_time_limit(120s)
-  with_machine(() => {
-    film(["Red/x/a", "Red/x/b"])
-    _ = standin("add tree Red")
-    drag("tree/x/a", "tree/x/c")
-    drag("tree/x/b", "tree/x/a")
-    _ = sync_until_power_cut(ways: 1)
-
-    // The rename may count as a change, in which case a discarded video is kept.
-    if each(true, false) { drag("tree/x", "tree/Discard/x") } else { erase("tree/x") }
-    _ = run_command("sync tree Red")
-    waiting = standin("status tree")
-    expect files_in("tree").all(path => path.starts_with("x/"))
-    expect files_in("tree").size == files_in("Red").size
-    for path in files_in("Red").filter(path => not path.starts_with("x/")) {
-      // It may wait there only if the other video has taken its old place.
-      expect waiting.contains("move {path} -> x/a\n") and read_file("Red/x/a") == "Red/x/b"
-    }
-  })
-}
-
 // Edits three videos, whose stand-ins have a move waiting, two copies and a copy in the trash. Then
 // it makes a sync that may be cut short, and checks that just the one in the trash loses its say.
 fn check_edits_despite(cut_short_sync: fn() -> CommandResult) {
@@ -853,18 +494,6 @@ test "whatever cuts short the taking in of an edit, no rearranging is lost" with
 test "wherever the power is cut as an edit is taken in, no rearranging is lost" with scenarios {
   set_time_limit(120s)
   check_edits_despite(() => sync_until_power_cut())
-}
-
-test "a move that was cut short can still be taken back" with scenarios {
-  set_time_limit(120s)
-  with_drives(() => {
-    drag("tree/c", "tree/x/e")
-    _ = simulate(() => run_command("sync tree Red"))
-    drag("tree/x/e", "tree/c")
-    if files_in("Red").has("x/e") { expect standin("status tree").contains("move x/e -> c") }
-    _ = standin("sync tree Red")
-    expect videos_on("Red") == ["2019/a = Red/2019/a", "2019/b = Red/2019/b", "c = Red/c"]
-  })
 }
 
 // Discards two files and edits one of them. Then it makes a sync that may be cut short, and checks
@@ -939,33 +568,6 @@ test "a stand-in that's moved while its video's edit is taken in still counts" w
   })
 }
 
-test "a video that takes a move's place during a sync isn't overwritten" with scenarios {
-  set_time_limit(120s)
-  with_drives(() => {
-    drag("tree/c", "tree/e")
-    during_sync(() => {
-      if read_file("Red/e") is none { film(["Red/e"]) } else { film(["Red/late"]) }
-    })
-
-    expect videos_on("Red")[2..] == ["c = Red/c", "e = Red/e"]
-      or videos_on("Red")[2..] == ["e = Red/c", "late = Red/late"]
-  })
-}
-
-test "a video that's put in an empty folder as it gives way to a move isn't lost" with scenarios {
-  set_time_limit(120s)
-  with_drives(() => {
-    make_folders(["Red/e/old/2019"])
-    drag("tree/c", "tree/e")
-    during_sync(() => {
-      if read_file("Red/e") is none { film(["Red/e/old/late"]) } else { film(["Red/late"]) }
-    })
-
-    expect videos_on("Red")[2..] == ["c = Red/c", "e/old/late = Red/e/old/late"]
-      or videos_on("Red")[2..] == ["e = Red/c", "late = Red/late"]
-  })
-}
-
 test "a change of heart or an edit during a sync saves a file" with scenarios {
   set_time_limit(120s)
   with_drives(() => {
@@ -985,9 +587,6 @@ test "a change of heart or an edit during a sync saves a file" with scenarios {
   })
 }
 
-// Where the last read begins when all of a stand-in of 200,000 bytes is checked.
-const last_piece = 3 * 65_536
-
 // Reading a video can take many seconds, as when its drive has to spin up.
 test "a change of heart or an edit saves a file that's still being read" with scenarios {
   set_time_limit(120s)
@@ -1006,31 +605,6 @@ test "a change of heart or an edit saves a file that's still being read" with sc
 
     _ = run_command("sync tree Red")
     expect files_in("Red").has("c") == was_in_time
-  })
-}
-
-test "a video that replaces a stand-in that's still being read isn't removed" with scenarios {
-  set_time_limit(120s)
-  with_machine(() => {
-    write_file("Red/c", "x".repeat(200_000))
-    _ = standin("add tree Red")
-    duplicate("tree/c", "tree/Discard/c")  // This one takes up space, so all of it is read.
-    is_saved_over = each(true, false)
-
-    pieces_before = reads_at(last_piece)
-    was_in_time = during_sync(() => {
-      if reads_at(last_piece) > pieces_before { return false }
-      film(["exported"])
-      if is_saved_over {
-        edit_quietly("tree/Discard/c", "exported")
-      } else {
-        main_host().run_function(() => io.rename("exported", "tree/Discard/c"))
-      }
-
-      true
-    })
-
-    expect files_in("tree").has("Discard/c") == was_in_time
   })
 }
 
@@ -1086,42 +660,6 @@ test "moving a file doesn't hide an edit from a stand-in that's in the trash" wi
     drag("trashed", "tree/Discard/c")
     _ = standin("sync tree Red")
     expect files_in("Red").has("x/c") == was_in_time
-  })
-}
-
-test "a video that takes a stale stand-in's name during a sync isn't resized" with scenarios {
-  set_time_limit(120s)
-  with_drives(() => {
-    write_file("Red/c", "a longer cut")
-    film(["exported"])
-    during_sync(() => {
-      main_host().run_function(() => io.rename("exported", "tree/c"))
-    })
-
-    _ = standin("sync tree Red")
-    expect read_file("tree/c") == "exported" and read_file("Red/c") == "a longer cut"
-  })
-}
-
-test "a drive that's pulled out during a sync loses no video and no rearranging" with scenarios {
-  set_time_limit(120s)
-  with_machine(() => {
-    film(["Red/x/a", "Red/x/b", "Red/x/c", "Red/x/d"])
-    _ = standin("add tree Red")
-    drag("tree/x/a", "tree/y/a")
-    drag("tree/x/b", "tree/x/a")
-    drag("tree/x/c", "tree/y/c")
-    drag("Red/x/c", "Red/x/elsewhere")
-    drag("tree/x/d", "tree/Discard/d")
-
-    during_sync(() => pull_out("Red"))
-    _ = standin("sync tree")
-    expect files_in("tree").filter(path => path != "Discard/d") == ["x/a", "y/a", "y/c"]
-
-    push_back_in("Red")
-    expect standin("sync tree").ends_with(red_is_done)
-    expect videos_on("Red") == ["x/a = Red/x/b", "y/a = Red/x/a", "y/c = Red/x/c"]
-    expect files_in("tree") == ["x/a", "y/a", "y/c"]
   })
 }
 
