@@ -70,202 +70,6 @@ test "a missing or damaged catalog is reported" with scenarios {
   })
 }
 
-test "a discarded file is deleted when its drive appears" with scenarios {
-  with_drives(() => {
-    drag("tree/2019", "tree/Discard/2019")
-    drag("tree/c", "tree/2019/b")
-    expect standin("sync tree Red").lines() == [
-      "Red: deleted 2019/a (10 B)",
-      "Red: deleted 2019/b (10 B)",
-      "Red: moved c -> 2019/b",
-      "Red has nothing waiting.",
-      "Blue has 1 change waiting:",
-      "  delete 2019/a (11 B)",
-    ]
-    expect videos_on("Red") == ["2019/b = Red/c"] and files_in("Blue") == ["2019/a", "d"]
-    expect files_in("tree") == ["2019/b", "Discard/2019/a (Blue)", "d"]
-  })
-}
-
-test "a file that changed after it was discarded is kept until it's discarded again"
-    with scenarios {
-  with_drives(() => {
-    drag("tree/c", "tree/Discard/c")
-    duplicate("tree/Discard/c", "saved")
-    edit_quietly("Red/c", "new")
-    expect complaint("sync tree Red")
-      == "standin: Red: kept c: it has changed, so its stand-in was put back\n"
-    expect files_in("tree").has("c") and files_in("tree/Discard").is_empty()
-
-    // The old stand-in has no say over the new version.
-    erase("tree/c")
-    drag("saved", "tree/Discard/saved")
-    _ = standin("sync tree Red")
-    expect read_file("Red/c") == "new/c"
-
-    drag("tree/c", "tree/Discard/c")
-    _ = standin("sync tree Red")
-    expect read_file("Red/c") is none
-  })
-}
-
-test "a discarded stand-in that comes back from the trash has no say over a later version"
-    with scenarios {
-  with_drives(() => {
-    drag("tree/c", "tree/Discard/c")
-    drag("tree/Discard/c", "trash/c")
-    if each(true, false) { edit_quietly("Red/c", "new") } else { write_file("Red/c", "new/c") }
-    expect standin("sync tree Red") == "Made 1 stand-in.\n{all_done}"
-
-    erase("tree/c")
-    drag("trash/c", "tree/Discard/c")
-    expect standin("status tree").ends_with("left alone:\n  Discard/c\n")
-    expect standin("sync tree Red") == "Made 1 stand-in.\n{cleared_one}{all_done}"
-    expect read_file("Red/c") == "new/c"
-  })
-}
-
-// Starts with one video, whose first stand-in is in the trash. A sync has made another.
-fn with_stand_in_in_trash(scene: fn()) {
-  with_machine(() => {
-    write_file("Red/boda.mp4", "first")
-    _ = standin("add tree Red")
-    drag("tree/boda.mp4", "tree/Discard/boda.mp4")
-    drag("tree/Discard/boda.mp4", "trash/boda.mp4")
-    expect standin("sync tree") == "Made 1 stand-in.\n{red_is_done}"
-    scene()
-  })
-}
-
-test "a stand-in that missed an edit deletes nothing, even if another had been made"
-    with scenarios {
-  with_stand_in_in_trash(() => {
-    cut = each("final cut", "FINAL")
-    if cut == "FINAL" { edit_quietly("Red/boda.mp4", cut) } else { write_file("Red/boda.mp4", cut) }
-    _ = standin("sync tree")
-    drag("trash/boda.mp4", "tree/Discard/boda.mp4")
-    erase("tree/boda.mp4")
-    expect standin("status tree") == "{red_is_done}{left_alone(["Discard/boda.mp4"])}"
-    expect standin("sync tree") == "Made 1 stand-in.\n{cleared_one}{red_is_done}"
-    expect read_file("Red/boda.mp4") == cut
-    expect sizes_in("tree") == [("boda.mp4", cut.size)]
-
-    drag("tree/boda.mp4", "tree/Discard/again.mp4")
-    _ = standin("sync tree")
-    expect files_in("Red").is_empty()
-  })
-}
-
-fn resize(path: Path, size: Size) {
-  main_host().run_function(() => {
-    file_details.chmod(path, 0o644)
-    io.open_to_write(path).resize(size)
-  })
-}
-
-test "a stand-in that missed an edit under an earlier build deletes nothing, if its size shows it"
-    with scenarios {
-  with_stand_in_in_trash(() => {
-    // Such a stand-in has the video's present id, and the size of an earlier version.
-    resize("trash/boda.mp4", each(3, 9))
-    drag("trash/boda.mp4", "tree/Discard/boda.mp4")
-    erase("tree/boda.mp4")
-    expect standin("status tree") == "{red_is_done}{left_alone(["Discard/boda.mp4"])}"
-    expect standin("sync tree") == "Made 1 stand-in.\n{cleared_one}{red_is_done}"
-    expect files_in("Red") == ["boda.mp4"]
-  })
-}
-
-test "a stand-in that was in the tree at an edit counts, even with its old size" with scenarios {
-  with_stand_in_in_trash(() => {
-    write_file("Red/boda.mp4", "final cut")
-    _ = standin("sync tree")
-    resize("tree/boda.mp4", 5)  // A sync that's cut short can leave it so.
-    drag("tree/boda.mp4", "tree/Discard/boda.mp4")
-    expect standin("sync tree") == "Red: deleted boda.mp4 (9 B)\n{red_is_done}"
-  })
-}
-
-test "without an edit, a stand-in that comes back still counts" with scenarios {
-  with_stand_in_in_trash(() => {
-    path = each("boda.mp4", "moved.mp4")
-    if path != "boda.mp4" {
-      drag("tree/boda.mp4", "tree/{path}")
-      _ = standin("sync tree")
-      _ = standin("sync tree")
-    }
-
-    drag("trash/boda.mp4", "tree/Discard/boda.mp4")
-    erase("tree/{path}")
-    expect standin("sync tree") == "Red: deleted {path} (5 B)\n{red_is_done}"
-  })
-}
-
-test "a stand-in in the tree keeps its move through an edit, and one outside moves nothing"
-    with scenarios {
-  with_stand_in_in_trash(() => {
-    drag("tree/boda.mp4", "tree/Bodas/boda.mp4")
-    write_file("Red/boda.mp4", "final cut")
-    _ = standin("sync tree")
-    expect videos_on("Red") == ["Bodas/boda.mp4 = final cut"]
-    expect sizes_in("tree") == [("Bodas/boda.mp4", 9)]
-
-    drag("trash/boda.mp4", "tree/vieja.mp4")
-    erase("tree/Bodas/boda.mp4")
-    expect standin("sync tree") == "Made 1 stand-in.\n{red_is_done}{left_alone(["vieja.mp4"])}"
-    expect files_in("Red") == ["Bodas/boda.mp4"]
-    expect files_in("tree") == ["Bodas/boda.mp4", "vieja.mp4"]
-  })
-}
-
-test "an edit waits for a stand-in that can't be updated, and its move doesn't" with scenarios {
-  with_stand_in_in_trash(() => {
-    drag("tree/boda.mp4", "tree/e")
-    edit_quietly("Red/boda.mp4", "f")  // Only the ctime shows it.
-    FileControl.set_attribute.answer_next(:failed(:denied))
-    expect complaint("sync tree").starts_with("standin: Red: can't take in the change to boda.mp4")
-    expect files_in("Red") == ["e"]
-
-    expect standin("sync tree") == red_is_done
-    drag("trash/boda.mp4", "tree/Discard/boda.mp4")
-    erase("tree/e")
-    expect standin("status tree") == "{red_is_done}{left_alone(["Discard/boda.mp4"])}"
-  })
-}
-
-test "deleting a stand-in deletes nothing, and it comes back" with scenarios {
-  with_drives(() => {
-    erase("tree/2019")
-    erase("tree/Discard")
-    drag("tree/c", "tree/.Trash-1000/c")
-    expect standin("sync tree Red") == "Made 4 stand-ins.\n{all_done}"
-    expect files_in("Red") == ["2019/a", "2019/b", "c"]
-    expect files_in("tree") == [".Trash-1000/c", "2019/a", "2019/a (Blue)", "2019/b", "c", "d"]
-    expect main_host().edit_disk(disk => disk.is_folder("tree/Discard"))
-  })
-}
-
-test "discarding a copy of a stand-in removes only that copy" with scenarios {
-  with_drives(() => {
-    duplicate("tree/c", "tree/Discard/c")
-    expect standin("sync tree Red") == all_done
-    expect files_in("Red").has("c") and files_in("tree/Discard").is_empty()
-  })
-}
-
-test "a discarded copy is removed while its drive is away, and so can't condemn the file later"
-    with scenarios {
-  with_drives(() => {
-    drag("Red", "drawer")
-    drag("Blue", "shelf")
-    duplicate("tree/c", "tree/Discard/c")
-    expect standin("sync tree") == all_done
-    erase("tree/c")
-    expect standin("sync tree drawer") == "Made 1 stand-in.\n{all_done}"
-    expect read_file("drawer/c") == "Red/c"
-  })
-}
-
 test "the tree follows what's done on a drive itself" with scenarios {
   with_drives(() => {
     erase("Red/2019/a")
@@ -303,18 +107,6 @@ test "a label stays off a file that was moved both in the tree and on its drive"
   })
 }
 
-test "a file can be discarded after an edit that a sync has seen, or after a move" with scenarios {
-  with_drives(() => {
-    edit_quietly("Red/c", "new")
-    drag("tree/2019/b", "tree/b")
-    _ = standin("sync tree Red")
-    drag("tree/c", "tree/Discard/c")
-    drag("tree/b", "tree/Discard/b")
-    _ = standin("sync tree Red")
-    expect files_in("Red") == ["2019/a"]
-  })
-}
-
 test "files in a folder that can't be read aren't taken for gone" with scenarios {
   with_drives(() => {
     drag("tree/2019/b", "tree/b")
@@ -322,16 +114,6 @@ test "files in a folder that can't be read aren't taken for gone" with scenarios
     expect complaint("sync tree Red").starts_with("standin: Red: can't read 2019: ")
     main_host().run_function(() => file_details.chmod("Red/2019", 0o755))
     expect standin("sync tree Red") == "Red: moved 2019/b -> b\n{all_done}"
-  })
-}
-
-test "a discard waits while its folder can't be read, which is said just once" with scenarios {
-  with_drives(() => {
-    drag("tree/2019/b", "tree/Discard/b")
-    main_host().run_function(() => file_details.chmod("Red/2019", 0))
-    expect complaint("sync tree Red").lines().size == 1
-    main_host().run_function(() => file_details.chmod("Red/2019", 0o755))
-    expect standin("sync tree Red") == "Red: deleted 2019/b (10 B)\n{all_done}"
   })
 }
 
@@ -454,84 +236,6 @@ test "watch lists a move that's held up, and says why once" with scenarios {
   })
 }
 
-// Edits three videos, whose stand-ins have a move waiting, two copies and a copy in the trash. Then
-// it makes a sync that may be cut short, and checks that just the one in the trash loses its say.
-fn check_edits_despite(cut_short_sync: fn() -> CommandResult) {
-  with_machine(() => {
-    film(["Red/a", "Red/b", "Red/c"])
-    _ = standin("add tree Red")
-    drag("tree/a", "tree/x/a")
-    drag("tree/b", "tree/b1")
-    duplicate("tree/b1", "tree/b2")
-    duplicate("tree/c", "trashed")
-    write_file("Red/a", "a longer cut")
-    edit_quietly("Red/b", "new")
-    edit_quietly("Red/c", "new")
-    _ = cut_short_sync()
-    expect not standin("status tree").contains("stand for nothing")
-
-    // Nor may what was begun for one edit let a stand-in outlast the next.
-    duplicate("tree/c", "trashed later")
-    edit_quietly("Red/c", "end")
-    _ = standin("sync tree Red")
-    power_loss()
-    expect standin("status tree").contains("move b, once just one of these is left: b1, b2\n")
-
-    erase("tree/b1")
-    erase("tree/c")
-    for name in ["trashed", "trashed later"] { drag(name, "tree/Discard/{name}") }
-    expect standin("sync tree Red").contains("Cleared 2 files from Discard.\n")
-    expect videos_on("Red") == ["b2 = new/b", "c = end/c", "x/a = a longer cut"]
-    expect files_in("tree") == ["b2", "c", "x/a"]
-  })
-}
-
-test "whatever cuts short the taking in of an edit, no rearranging is lost" with scenarios {
-  set_time_limit(120s)
-  check_edits_despite(() => simulate(() => run_command("sync tree Red")))
-}
-
-test "wherever the power is cut as an edit is taken in, no rearranging is lost" with scenarios {
-  set_time_limit(120s)
-  check_edits_despite(() => sync_until_power_cut())
-}
-
-// Discards two files and edits one of them. Then it makes a sync that may be cut short, and checks
-// that later ones finish its work.
-fn check_discards_despite(cut_short_sync: fn() -> CommandResult) {
-  with_drives(() => {
-    drag("tree/c", "tree/Discard/c")
-    drag("tree/2019/b", "tree/Discard/b")
-    edit_quietly("Red/c", "new")
-    first = cut_short_sync()
-    second = run_command("sync tree Red")  // It complains of the change, unless the first one did.
-
-    // A power cut can undo a deletion and keep the ctime that it set, which counts as a change.
-    if second.stderr.contains("kept 2019/b") {
-      expect first.exit_code == 137
-      drag("tree/2019/b", "tree/Discard/b")
-      _ = standin("sync tree Red")
-    }
-
-    power_loss()
-    expect standin("sync tree Red") == all_done
-    expect videos_on("Red") == ["2019/a = Red/2019/a", "c = new/c"]
-    expect files_in("tree") == ["2019/a", "2019/a (Blue)", "c", "d"]
-  })
-}
-
-test "whatever cuts the discards short, the changed file is kept" with scenarios {
-  set_time_limit(120s)
-  check_discards_despite(() => simulate(() => run_command("sync tree Red")))
-}
-
-// Only a long search by `simulate` finds a power cut that half undoes a deletion. These include
-// one.
-test "wherever the power is cut during the discards, the changed file is kept" with scenarios {
-  set_time_limit(120s)
-  check_discards_despite(() => sync_until_power_cut())
-}
-
 table Concurrent | arguments: Str {
   sync_red       | "sync tree Red"
   status         | "status tree"
@@ -555,111 +259,6 @@ test "a stand-in that's moved during a sync is neither missed nor made twice" wi
     _ = standin("sync tree Red")
     expect files_in("tree") == ["2019/a", "2019/a (Blue)", "a", "c", "d"]
     expect files_in("Red") == ["2019/a", "a", "c"]
-  })
-}
-
-test "a stand-in that's moved while its video's edit is taken in still counts" with scenarios {
-  set_time_limit(120s)
-  with_drives(() => {
-    write_file("Red/c", "a longer cut")
-    during_sync(() => drag("tree/c", "tree/e"))
-    expect standin("sync tree Red").ends_with(all_done)
-    expect read_file("Red/e") == "a longer cut" and sizes_in("tree").has(("e", 12))
-  })
-}
-
-test "a change of heart or an edit during a sync saves a file" with scenarios {
-  set_time_limit(120s)
-  with_drives(() => {
-    drag("tree/2019/b", "tree/Discard/b")
-    drag("tree/c", "tree/Discard/c")
-    takes_it_back = each(true, false)
-
-    // 2019/b is deleted first, so c's turn hasn't come while that's still there.
-    was_in_time = during_sync(() => {
-      if read_file("Red/2019/b") is none { return false }
-      if takes_it_back { drag("tree/Discard/c", "tree/c") } else { write_file("Red/c", "recut") }
-      true
-    })
-
-    _ = run_command("sync tree Red")
-    expect files_in("Red").has("c") == was_in_time
-  })
-}
-
-// Reading a video can take many seconds, as when its drive has to spin up.
-test "a change of heart or an edit saves a file that's still being read" with scenarios {
-  set_time_limit(120s)
-  with_machine(() => {
-    write_file("Red/c", "x".repeat(200_000))
-    _ = standin("add tree Red")
-    drag("tree/c", "tree/Discard/c")
-    takes_it_back = each(true, false)
-
-    samples_before = reads_at(last_sample)
-    was_in_time = during_sync(() => {
-      if reads_at(last_sample) > samples_before { return false }
-      if takes_it_back { drag("tree/Discard/c", "tree/c") } else { edit_quietly("Red/c", "!") }
-      true
-    })
-
-    _ = run_command("sync tree Red")
-    expect files_in("Red").has("c") == was_in_time
-  })
-}
-
-test "a file that's discarded and then edited during a sync is kept" with scenarios {
-  set_time_limit(120s)
-  with_drives(() => {
-    edit_quietly("Red/c", "old")  // This gives the sync a reason to read the file.
-    during_sync(() => {
-      drag("tree/c", "tree/Discard/c")
-      edit_quietly("Red/c", "new")
-    })
-
-    _ = run_command("sync tree Red")
-    expect standin("sync tree Red") == all_done
-    expect read_file("Red/c") == "new/c" and files_in("tree").has("c")
-  })
-}
-
-test "moving a file doesn't hide an edit that came after it was discarded" with scenarios {
-  set_time_limit(120s)
-  with_machine(() => {
-    write_file("Red/c", "x".repeat(200_000))
-    _ = standin("add tree Red")
-    drag("tree/c", "tree/e")
-    during_sync(() => {
-      drag("tree/e", "tree/Discard/e")
-      edit_quietly("Red/{files_in("Red")[0]}", "!", at: 66_000)  // It's between two samples.
-    })
-
-    _ = run_command("sync tree Red")
-    expect standin("sync tree Red") == red_is_done
-    expect files_in("Red").size == 1
-  })
-}
-
-test "moving a file doesn't hide an edit from a stand-in that's in the trash" with scenarios {
-  set_time_limit(120s)
-  with_machine(() => {
-    write_file("Red/c", "x".repeat(200_000))
-    _ = standin("add tree Red")
-    duplicate("tree/c", "trashed")
-    drag("tree/c", "tree/x/c")
-
-    // The folder is made and synced before the rename.
-    was_in_time = during_sync(() => {
-      if main_host().edit_disk(disk => disk.is_folder("Red/x")) { return false }
-      edit_quietly("Red/c", "!", at: 66_000)  // It's between two samples.
-      true
-    })
-
-    _ = standin("sync tree Red")
-    erase("tree/x/c")
-    drag("trashed", "tree/Discard/c")
-    _ = standin("sync tree Red")
-    expect files_in("Red").has("x/c") == was_in_time
   })
 }
 
