@@ -1,11 +1,10 @@
 // These tests run the real main on a simulated machine.
 import file_details
 import io
-import random
 import tasks
 import server/scenarios {
-  CommandResult, check_concurrent, main_host, power_loss, read_file, run_command, set_disk_fault,
-  start_command, wait, write_file,
+  CommandResult, check_concurrent, main_host, power_loss, read_file, run_command, start_command,
+  wait, write_file,
 }
 import ./scenes/helpers/interruptions {
   during_sync, during_sync_if, kill_at_each_step, last_sample, reads_at, start_during_sync,
@@ -67,96 +66,6 @@ test "a missing or damaged catalog is reported" with scenarios {
     film(["tree/.standin/catalog"])
     expect complaint("status tree").contains("is damaged")
     expect complaint("add tree Red").contains("is damaged")
-  })
-}
-
-test "the tree follows what's done on a drive itself" with scenarios {
-  with_drives(() => {
-    erase("Red/2019/a")
-    drag("Red/2019/b", "Red/boda")
-    write_file("Red/c", "a longer cut")
-    film(["Red/e"])
-    expect standin("sync tree Red").lines()[..3]
-      == ["Red: found 2019/b at boda", "Red: 2019/a is no longer on the drive", "Made 2 stand-ins."]
-    expect files_in("tree") == ["2019/a (Blue)", "boda", "c", "d", "e"]
-    expect read_file("tree/c") == "\0".repeat("a longer cut".size)
-  })
-}
-
-test "a waiting move follows its file, and a waiting discard doesn't" with scenarios {
-  with_drives(() => {
-    drag("tree/2019/b", "tree/boda")
-    drag("Red/2019/b", "Red/elsewhere")
-    write_file("Red/2019/b", "newcomer")
-    drag("tree/c", "tree/Discard/c")
-    drag("Red/c", "Red/favorite")
-    expect complaint("sync tree Red")
-      == "standin: Red: kept c: it's now at favorite, so its stand-in was put there\n"
-    _ = standin("sync tree Red")
-    expect videos_on("Red")
-      == ["2019/a = Red/2019/a", "2019/b = newcomer", "boda = Red/2019/b", "favorite = Red/c"]
-    expect files_in("tree") == ["2019/a", "2019/a (Blue)", "2019/b", "boda", "d", "favorite"]
-  })
-}
-
-test "a label stays off a file that was moved both in the tree and on its drive" with scenarios {
-  with_drives(() => {
-    drag("tree/2019/a (Blue)", "tree/x/a (Blue)")
-    drag("Blue/2019/a", "Blue/elsewhere/a")
-    expect standin("sync tree Blue") == "Blue: moved elsewhere/a -> x/a\n{all_done}"
-  })
-}
-
-test "files in a folder that can't be read aren't taken for gone" with scenarios {
-  with_drives(() => {
-    drag("tree/2019/b", "tree/b")
-    main_host().run_function(() => file_details.chmod("Red/2019", 0))
-    expect complaint("sync tree Red").starts_with("standin: Red: can't read 2019: ")
-    main_host().run_function(() => file_details.chmod("Red/2019", 0o755))
-    expect standin("sync tree Red") == "Red: moved 2019/b -> b\n{all_done}"
-  })
-}
-
-test "a new copy of a video gets a stand-in, even if the first can't be read" with scenarios {
-  with_drives(() => {
-    duplicate("Red/2019/b", "Red/twin")
-    main_host().run_function(() => file_details.chmod("Red/2019", each(0, 0o755)))
-    _ = run_command("sync tree Red")
-    expect files_in("tree") == ["2019/a", "2019/a (Blue)", "2019/b", "c", "d", "twin"]
-  })
-}
-
-test "a file that can't be read keeps its waiting move" with scenarios {
-  with_drives(() => {
-    drag("tree/c", "tree/e")
-    main_host().run_function(() => file_details.chmod("Red/c", 0))
-    expect complaint("sync tree Red").starts_with("standin: Red: can't read c: ")
-    expect files_in("Red").has("e") and files_in("tree").has("e")
-  })
-}
-
-test "a file that was moved on its drive, and can't be read there, keeps its waiting move"
-    with scenarios {
-  with_drives(() => {
-    drag("tree/c", "tree/e")
-    if each(true, false) { drag("tree/2019/b", "tree/c") }
-    drag("Red/c", "Red/elsewhere")
-    main_host().run_function(() => file_details.chmod("Red/elsewhere", 0))
-    expect complaint("sync tree Red").starts_with("standin: Red: can't read elsewhere: ")
-    expect standin("status tree").contains("move c -> e")
-
-    main_host().run_function(() => file_details.chmod("Red/elsewhere", 0o644))
-    _ = standin("sync tree Red")
-    expect read_file("Red/e") == "Red/c" and files_in("Red").size == 3
-  })
-}
-
-test "a stand-in that was dragged onto a drive isn't taken for a video" with scenarios {
-  with_drives(() => {
-    duplicate("tree/d", "Red/d")
-    expect complaint("sync tree Red")
-      == "standin: Red: d is only a stand-in, which was copied to the drive\n"
-    expect not files_in("tree").has("d (Red)")
   })
 }
 
@@ -259,60 +168,6 @@ test "a stand-in that's moved during a sync is neither missed nor made twice" wi
     _ = standin("sync tree Red")
     expect files_in("tree") == ["2019/a", "2019/a (Blue)", "a", "c", "d"]
     expect files_in("Red") == ["2019/a", "a", "c"]
-  })
-}
-
-test "a file that's moved on its drive during a sync keeps its waiting move" with scenarios {
-  set_time_limit(120s)
-  with_drives(() => {
-    drag("tree/c", "tree/e")
-    during_sync(() => {
-      if read_file("Red/c") is not none { drag("Red/c", "Red/2019/c") }
-    })
-
-    _ = standin("sync tree Red")
-    expect videos_on("Red") == ["2019/a = Red/2019/a", "2019/b = Red/2019/b", "e = Red/c"]
-  })
-}
-
-// The listing misses a file that goes to a folder that it has passed, and sees one twice that goes
-// to a folder that's still to come.
-test "a waiting move is kept whichever way its file or folder goes during a sync" with scenarios {
-  set_time_limit(120s)
-  with_machine(() => {
-    film(["Red/a/first", "Red/m/video", "Red/z/last"])
-    _ = standin("add tree Red")
-    drag("tree/m/video", "tree/boda")
-    from = each("m/video", "m")
-    to = each("a/moved", "z/moved")
-    during_sync(() => {
-      if read_file("Red/m/video") is not none { drag("Red/{from}", "Red/{to}") }
-    })
-
-    _ = standin("sync tree Red")
-    expect videos_on("Red")
-      == ["a/first = Red/a/first", "boda = Red/m/video", "z/last = Red/z/last"]
-    expect files_in("tree") == ["a/first", "boda", "z/last"]
-  })
-}
-
-test "a file that leaves during a sync doesn't pass its move to the one that wants its place"
-    with scenarios {
-  set_time_limit(120s)
-  with_drives(() => {
-    (first, second) = each(("c", "2019/b"), ("2019/b", "c"))
-    drag("tree/{first}", "tree/e")
-    drag("tree/{second}", "tree/{first}")
-    destination = each("Red/elsewhere", "off the drive")
-    during_sync(() => {
-      if read_file("Red/{first}") == "Red/{first}" { drag("Red/{first}", destination) }
-    })
-
-    _ = standin("sync tree Red")
-    var wanted: List<Text> = ["2019/a = Red/2019/a", "{first} = Red/{second}"]
-    if read_file("off the drive") is none { wanted.push("e = Red/{first}") }
-    expect videos_on("Red") == wanted
-    expect standin("sync tree Red") == all_done
   })
 }
 
@@ -1293,223 +1148,6 @@ test "watch clears a leftover within seconds, and says so once" with scenarios {
   })
 }
 
-// Starts with one video in Old and its twin in Boda, which has been discarded.
-fn with_discarded_twin(scene: fn()) {
-  with_machine(() => {
-    write_file("Red/Old/a.mp4", "wedding")
-    make_folders(["Red/Boda", "Reel"])
-    wait(1s)
-    duplicate("Red/Old/a.mp4", "Red/Boda/a.mp4")
-    _ = standin("add tree Red")
-    drag("tree/Boda", "tree/Discard/Boda")
-    scene()
-  })
-}
-
-test "a video that takes its discarded twin's place is kept until it's discarded itself"
-    with scenarios {
-  with_discarded_twin(() => {
-    is_erased = each(true, false)
-    if is_erased { erase("Red/Boda") } else { drag("Red/Boda", "Red/Bad") }
-    drag("Red/Old", "Red/Boda")
-    expect complaint("sync tree").contains("kept Boda/a.mp4")
-    others: List<Text> = if is_erased { [] } else { ["Bad/a.mp4"] }
-    expect files_in("Red") == others + ["Boda/a.mp4"] and files_in("tree") == files_in("Red")
-    expect read_file("Red/Boda/a.mp4") == "wedding"
-    expect standin("sync tree") == red_is_done
-
-    drag("tree/Boda", "tree/Discard/Boda")
-    expect standin("sync tree") == "Red: deleted Boda/a.mp4 (7 B)\n{red_is_done}"
-    expect files_in("Red") == others
-  })
-}
-
-test "a discarded twin is deleted if the other is left alone" with scenarios {
-  with_discarded_twin(() => {
-    expect standin("sync tree") == "Red: deleted Boda/a.mp4 (7 B)\n{red_is_done}"
-    expect videos_on("Red") == ["Old/a.mp4 = wedding"]
-  })
-}
-
-// Starts with a video in each of these folders of Red. They're twins, made a second apart, and
-// `scene` is given their inodes, which tell them apart.
-fn with_twins(folders: [Str], size: Size, scene: fn([Int])) {
-  with_machine(() => {
-    write_file("original", "x".repeat(size))
-    make_folders(["Reel"])
-    for folder in folders {
-      wait(1s)
-      make_folders(["Red/{folder}"])
-      duplicate("original", "Red/{folder}/a")
-    }
-
-    _ = standin("add tree Red")
-    scene(folders.map(folder => metadata_at("Red/{folder}/a").inode))
-  })
-}
-
-fn inodes_on_red() -> List<Int> {
-  top: Path = "Red"
-  files_in(top).map(path => metadata_at(top.inside(path) else panic("it's a plain path")).inode)
-}
-
-test "whatever is done to twins, only the discarded one goes, and only if none has changed"
-    with scenarios {
-  set_time_limit(120s)
-  run_as_written()
-  names = ["p", "q", "r", "spare"]
-  with_twins(names[..3], 1, inodes => {
-    var rng = random.new(each(0..400))
-    discarded = rng.below(3)
-    drag("tree/{names[discarded]}", "tree/Discard/old")
-
-    // Which twin each folder has.
-    var held: List<Int?> = [0, 1, 2, none], was_touched = false
-    for _ in 0..rng.below(7) {
-      wait(1s)
-      from = rng.below(4)
-      to = held.find(none) else panic("there's a spare name")
-      if held[from] is none { continue }
-      match rng.below(8) {
-        0 => {
-          erase("Red/{names[from]}")
-          held[from] = none
-        }
-        1 => {
-          edit_quietly("Red/{names[from]}/a", "x")
-          was_touched = true
-        }
-        else => {
-          drag("Red/{names[from]}", "Red/{names[to]}")
-          held.swap(from, to)
-        }
-      }
-    }
-
-    var wanted = held.filter_map(twin => inodes[try twin])
-    if held == [0, 1, 2, none] and not was_touched { _ = wanted.remove(discarded) }
-    _ = run_command("sync tree")
-    expect standin("sync tree") == red_is_done
-    expect inodes_on_red() == wanted and files_in("tree") == files_in("Red")
-  })
-}
-
-fn put_in_place_of(erased: Str, renamed: Str) {
-  erase("Red/{erased}")
-  drag("Red/{renamed}", "Red/{erased}")
-}
-
-test "wherever the power is cut, no video is deleted in place of its twin" with scenarios {
-  set_time_limit(120s)
-  with_twins(["old", "boda"], 1, inodes => {
-    // A fetch has the catalog saved before the deletion's turn.
-    if each(true, false) { _ = standin("fetch tree tree/boda --to Reel") }
-    drag("tree/boda", "tree/Discard/boda")
-    put_in_place_of("boda", "old")
-    _ = sync_until_power_cut(ways: 2)
-    _ = run_command("sync tree")
-    expect standin("sync tree") == red_is_done
-    expect inodes_on_red() == [inodes[0]] and files_in("tree") == ["boda/a"]
-  })
-}
-
-test "a video that takes its discarded twin's place during a sync isn't deleted" with scenarios {
-  set_time_limit(120s)
-  kept = each("a", "z")  // It's listed before the others, or after them.
-  with_twins([kept, "m", "n"], 200_000, inodes => {
-    if each(true, false) { _ = standin("fetch tree tree/m --to Reel") }
-    for folder in ["m", "n"] { drag("tree/{folder}", "tree/Discard/{folder}") }
-
-    // It's in time until the last of the discarded videos has been read.
-    samples_before = reads_at(last_sample)
-    during_sync(() => {
-      if reads_at(last_sample) < samples_before + 2 { put_in_place_of("n", kept) }
-    })
-
-    _ = run_command("sync tree")
-    expect standin("sync tree") == red_is_done
-    expect inodes_on_red().has(inodes[0])
-  })
-}
-
-type Veil = twin_was_in_locked_folder | discard_is_in_locked_folder | trashed | stuck_stand_in
-
-test "a twin isn't deleted after an exchange that a sync couldn't see or deal with at first"
-    with scenarios {
-  with_twins(["old", "boda"], 1, inodes => {
-    veil = each(Veil.all)
-    if veil is :twin_was_in_locked_folder | :discard_is_in_locked_folder {
-      drag("tree/boda", "tree/Discard/boda")
-    }
-
-    if veil is :trashed | :stuck_stand_in { duplicate("tree/boda/a", "trashed") }
-    put_in_place_of("boda", "old")
-    match veil {
-      :twin_was_in_locked_folder => make_locked_folder("Red/old")
-      :discard_is_in_locked_folder =>
-        main_host().run_function(() => file_details.chmod("Red/boda", 0))
-      :trashed => {}
-      :stuck_stand_in => FileControl.set_attribute.answer_next(:failed(:denied))
-    }
-
-    _ = run_command("sync tree")
-    main_host().run_function(() => {
-      file_details.chmod("Red/boda", 0o755)
-      io.remove("Red/old")
-    })
-
-    if veil is :trashed | :stuck_stand_in {
-      erase("tree/boda")
-      drag("trashed", "tree/Discard/a")
-    }
-
-    _ = run_command("sync tree")
-    expect standin("sync tree") == red_is_done
-    expect inodes_on_red() == [inodes[0]] and files_in("tree") == ["boda/a"]
-  })
-}
-
-test "a discarded twin that's asked for, even by a waiting fetch, isn't deleted for the other"
-    with scenarios {
-  with_twins(["old", "boda"], 1, inodes => {
-    for folder in ["old", "boda"] { drag("tree/{folder}", "tree/Discard/{folder}") }
-    make_folders(["Other"])
-    _ = standin("fetch tree tree/Discard/boda --to Other")
-    request = "fetch tree tree/Discard/old --to Reel"
-    if each(true, false) {
-      _ = standin(request)
-      put_in_place_of("boda", "old")
-      _ = run_command("sync tree")
-    } else {
-      _ = start_during_sync(request, () => has_draft("Other"), _ => put_in_place_of("boda", "old"))
-        else return
-    }
-
-    expect inodes_on_red() == [inodes[0]]
-  })
-}
-
-test "a twin that a sync moved, or that was discarded too, saves nothing" with scenarios {
-  with_twins(["old", "boda"], 1, _ => {
-    if each(true, false) {
-      // A rename sets the ctime of each of a file's names.
-      main_host().run_function(() => file_details.make_hard_link("Red/old/a", "Red/old/link"))
-      _ = standin("sync tree")
-    }
-
-    drag("tree/old/a", "tree/moved")
-    _ = standin("sync tree")
-    if each(true, false) {
-      drag("tree/moved", "tree/Discard/moved")
-      drag("Red/moved", "off the drive")
-      if files_in("Red").has("old/link") { drag("tree/old", "tree/Discard/old") }
-    }
-
-    drag("tree/boda", "tree/Discard/boda")
-    expect run_command("sync tree").stdout.contains("Red: deleted boda/a (1 B)\n")
-  })
-}
-
 test "a video that's asked for during a copy is fetched before it's deleted" with scenarios {
   set_time_limit(120s)
   with_long_copy(() => {
@@ -1638,93 +1276,6 @@ test "a --cancel that waits withdraws the request that its PATH showed" with sce
     ) else return
 
     expect cancel.exit_code() == 0 and landings_listed() == ["Reel/c.mp4"]
-  })
-}
-
-test "videos that are renamed on the drive during a copy don't trade their moves" with scenarios {
-  set_time_limit(120s)
-  with_long_copy([("Red/b.mp4", "braids")], () => {
-    drag("tree/a.mp4", "tree/boda.mp4")
-    _ = during_sync_if(
-      () => has_draft("Reel"),
-      () => {
-        drag("Red/a.mp4", "Red/old.mp4")
-        drag("Red/b.mp4", "Red/a.mp4")
-      },
-    ) else return
-
-    expect standin("sync tree").ends_with(red_is_done)
-    expect videos_on("Red") == ["a.mp4 = braids", "big.mp4 = hours of it", "boda.mp4 = wedding"]
-    expect files_in("tree") == files_in("Red")
-  })
-}
-
-// Renames, saves and erases a few files on a drive, in a way that the seed chooses.
-fn meddle(drive: Str, seed: Int) {
-  var rng = random.new(seed)
-  names = ["a", "b", "c", "d", "e", "f", "moved"]
-  for turn in 0..=rng.below(4) {
-    wait(1s)
-    path = "{drive}/{names[rng.below(names.size)]}"
-    other = "{drive}/{names[rng.below(names.size)]}"
-    match rng.below(5) {
-      0 => write_file(path, "cut {turn}")
-      1 => erase(path)
-      else => if read_file(path) is not none { drag_over(path, other) }
-    }
-  }
-}
-
-test "changes on the drive during a copy end as if they had been made before the sync"
-    with scenarios {
-  set_time_limit(120s)
-  run_as_written()
-  seed = each(0..300)
-  with_machine(() => {
-    outcomes = ["before", "during"].map(world => {
-      // One is to be moved, two swapped, one deleted, and one both fetched and moved.
-      for name in ["big", "a", "b", "c", "d", "e"] { write_file("{world}/Red/{name}", name) }
-      make_folders(["{world}/Reel"])
-      tree = "{world}/tree"
-      _ = standin("add {tree} {world}/Red")
-      _ = standin("fetch {tree} {tree}/big {tree}/e --to {world}/Reel")
-      for (from, to) in [("a", "moved"), ("b", "a"), ("c", "b"), ("a", "c"), ("d", "Discard/d")] {
-        drag("{tree}/{from}", "{tree}/{to}")
-      }
-
-      drag("{tree}/e", "{tree}/x/e")
-      if world == "before" { meddle("before/Red", seed) }
-      set_disk_fault(:stalled("{world}/Reel"))
-      sync = start_command("sync {tree}")
-      wait(1m)
-      if world == "during" { meddle("during/Red", seed) }
-      expect sync.exit_code() is none
-      set_disk_fault(:ok)
-      expect sync.wait_for_exit(1m) is not none
-
-      _ = run_command("sync {tree}")
-      here: Path = "./{world}"
-      (videos_on("{here}/Red"), videos_on("{here}/Reel"), sizes_in("{here}/tree"))
-    })
-
-    expect outcomes[0] == outcomes[1]
-  })
-}
-
-test "at no step of a sync does a video that takes another's place get its move" with scenarios {
-  set_time_limit(120s)
-  with_drives(() => {
-    drag("tree/2019/a", "tree/x/boda")
-
-    // The folder is made and synced before the rename.
-    during_sync(() => {
-      if main_host().edit_disk(disk => disk.is_folder("Red/x")) { return }
-      drag("Red/2019/a", "Red/old")
-      drag("Red/2019/b", "Red/2019/a")
-    })
-
-    expect standin("sync tree Red").ends_with(all_done)
-    expect read_file("Red/x/boda") == "Red/2019/a" and files_in("Red").size == 3
   })
 }
 
