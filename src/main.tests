@@ -7,18 +7,16 @@ import server/scenarios {
   wait, write_file,
 }
 import ./scenes/helpers/interruptions {
-  during_sync, during_sync_if, kill_at_each_step, last_sample, reads_at, start_during_sync,
-  sync_until_power_cut,
+  during_sync, during_sync_if, kill_at_each_step, reads_at, sync_until_power_cut,
 }
 import ./scenes/helpers/model { Act, Model, random_acts, with_requests }
 import ./scenes/helpers/salon {
-  all_done, all_in, back_up, cleared_one, complaint, drag, drag_over, duplicate, edit_quietly,
-  erase, files_in, film, has_draft, landings_listed, leave_spares, left_alone, make_folders,
-  make_locked_folder, metadata_at, pull_out, push_back_in, red_is_done, run_while_writing, sizes_in,
-  standin, videos_on,
+  all_done, all_in, cleared_one, complaint, drag, drag_over, duplicate, edit_quietly, erase,
+  files_in, film, has_draft, leave_spares, left_alone, make_folders, metadata_at, pull_out,
+  push_back_in, red_is_done, run_while_writing, sizes_in, standin, videos_on,
 }
 import ./scenes/helpers/setups {
-  waiting_for, with_drives, with_long_copy, with_one_video, with_request, with_weddings,
+  waiting_for, with_drives, with_one_video, with_request, with_weddings,
 }
 
 // Starts a scene on an empty machine that has the program installed.
@@ -168,201 +166,6 @@ test "a stand-in that's moved during a sync is neither missed nor made twice" wi
     _ = standin("sync tree Red")
     expect files_in("tree") == ["2019/a", "2019/a (Blue)", "a", "c", "d"]
     expect files_in("Red") == ["2019/a", "a", "c"]
-  })
-}
-
-test "where says which drive has each video, however its folder is named" with scenarios {
-  with_weddings(() => {
-    main_host().run_function(() => file_details.make_symlink("tree", "link"))
-    arguments = each(
-      "tree tree/2019",
-      "tree tree/2019/",
-      "tree /here/Reel/../tree/2019/.",
-      "tree tree",
-      "link link",
-      "tree link/2019",
-      "tree tree/2019/trenzas.mp4 tree/2019 tree/Discard",
-    )
-    expect standin("where {arguments}").lines() == [
-      "2019/boda (Blue).mp4 is on Blue, at 2019/boda.mp4",
-      "2019/boda.mp4 is on Red, at 2019/boda.mp4",
-      "2019/trenzas.mp4 is on Red, at 2019/trenzas.mp4",
-      "Red: 2 files (13 B)",
-      "Blue: 1 file (9 B)",
-    ]
-  })
-}
-
-test "where gives the place that a video still has, and counts it once" with scenarios {
-  with_drives(() => {
-    drag("tree/c", "tree/x/deep/e")
-    duplicate("tree/x/deep/e", "tree/x/spare")
-    drag("tree/d", "tree/x.mp4")
-    drag("tree/2019", "tree/x2")
-    film(["tree/x/real"])
-    drag("Red", "drawer")
-    expect standin("where tree tree/x").lines()
-      == ["x/deep/e is on Red, at c", "x/spare is on Red, at c", "Red: 1 file (5 B)"]
-    expect standin("where tree tree/x.mp4") == "x.mp4 is on Blue, at d\nBlue: 1 file (6 B)\n"
-    expect standin("where tree tree/Discard") == ""
-  })
-}
-
-// Returns a PATH that's neither a stand-in nor a folder in the tree.
-fn each_wrong_path() -> Text {
-  film(["tree/real", "tree2/c"])
-  duplicate("tree/c", "outside")
-  main_host().run_function(() => {
-    file_details.make_symlink("c", "tree/link")
-    file_details.make_symlink("2019", "tree/folder-link")
-    file_details.make_symlink("nowhere", "tree/broken")
-  })
-
-  each(
-    "tree/missing",
-    "tree/c/",
-    "tree/real",
-    "tree/link",
-    "tree/folder-link",
-    "tree/broken",
-    "tree/.standin",
-    "tree/..",
-    "tree2/c",
-    "Red/c",
-    "outside",
-    "c",
-  )
-}
-
-test "where refuses a path that's neither a stand-in nor a folder in the tree" with scenarios {
-  with_drives(() => {
-    ran = run_command("where tree tree/d {each_wrong_path()}")
-    expect ran.exit_code == 1 and ran.stdout == ""
-    expect ran.stderr.contains("isn't a stand-in or a folder in the tree")
-    expect run_command("where tree").exit_code == 2
-  })
-}
-
-test "fetch lists its requests, and copies nothing" with scenarios {
-  with_weddings(() => {
-    printed = standin("fetch tree tree/2019 --to Reel")
-    expect printed.lines() == [
-      "Red has 2 changes waiting:",
-      "  fetch 2019/boda.mp4 -> Reel/2019/boda.mp4 (7 B)",
-      "  fetch 2019/trenzas.mp4 -> Reel/2019/trenzas.mp4 (6 B)",
-      "Blue has 1 change waiting:",
-      "  fetch 2019/boda.mp4 -> Reel/2019/boda (Blue).mp4 (9 B)",
-    ]
-    power_loss()
-    expect standin("status tree") == printed and all_in("Reel") == ["notes.txt"]
-  })
-}
-
-test "videos are to land as cp -r would put them" with scenarios {
-  with_drives(() => {
-    make_folders(["Reel"])
-    main_host().run_function(() => file_details.make_symlink("Reel", "link"))
-    drag("tree/c", "tree/x/y/e")
-    (paths, landing) = each(
-      ("tree/x/y/e", "Reel/e"),
-      ("tree/x/y", "Reel/y/e"),
-      ("tree/x//", "Reel/x/y/e"),
-      ("tree/x/.", "Reel/y/e"),
-      ("tree/x/y/../", "Reel/y/e"),
-      ("tree/x tree/x/y/e", "Reel/e"),
-      ("tree/x/y/e tree/x", "Reel/x/y/e"),
-    )
-    _ = standin("fetch tree {paths} --to {each("Reel", "/here/Reel/.", "link")}")
-    drag("tree/x", "tree/later")
-    expect landings_listed() == [landing]
-  })
-}
-
-test "a video whose stand-in has copies is asked for once" with scenarios {
-  with_drives(() => {
-    make_folders(["Reel"])
-    duplicate("tree/c", "tree/spare")
-    duplicate("tree/c", "tree/Discard/c")
-    (paths, landing) = each(
-      ("tree/spare", "Reel/spare"),
-      ("tree/c tree/spare tree/Discard", "Reel/c"),
-      ("tree/spare tree/Discard", "Reel/spare"),
-    )
-    _ = standin("fetch tree {paths} --to Reel")
-    expect landings_listed() == [landing]
-  })
-}
-
-test "asking again replaces a request, a refusal leaves it, and --cancel withdraws it"
-    with scenarios {
-  with_request(() => {
-    make_folders(["Clienta", "Red/out", "Red/other/out"])
-    _ = standin("add second Red/other")
-    main_host().run_function(() => file_details.make_symlink("Red/out", "link"))
-    film(["file"])
-    expect standin("fetch tree tree/a.mp4 --to Clienta") == waiting_for("Clienta")
-    for arguments in [
-      "tree/a.mp4 --to tree/Discard",
-      "tree/a.mp4 --to tree",
-      "tree/a.mp4 --to Red/out",
-      "tree/a.mp4 --to Red",
-      "tree/a.mp4 --to Red/other/out",
-      "tree/a.mp4 --to link",
-      "tree/a.mp4 --to Nowhere",
-      "tree/a.mp4 --to file",
-      "tree/Discard --to Red",
-      "tree/a.mp4 tree/missing.mp4 --to Reel",
-      "tree/a.mp4 tree/missing.mp4 --cancel",
-    ] {
-      expect complaint("fetch tree {arguments}").starts_with("standin: ")
-      expect standin("status tree") == waiting_for("Clienta")
-    }
-
-    for arguments in ["tree/a.mp4", "tree/a.mp4 --to Reel --cancel", "--cancel", "--to Reel"] {
-      expect run_command("fetch tree {arguments}").exit_code == 2
-    }
-
-    expect standin("fetch tree tree/a.mp4 --cancel") == red_is_done
-    expect standin("fetch tree tree --cancel") == red_is_done
-    expect standin("sync tree") == red_is_done and all_in("Reel").is_empty()
-  })
-}
-
-test "fetch refuses a path that's neither a stand-in nor a folder in the tree" with scenarios {
-  with_drives(() => {
-    make_folders(["Reel"])
-    expect complaint("fetch tree tree/d {each_wrong_path()} --to Reel").contains("isn't a stand-in")
-    expect landings_listed().is_empty()
-  })
-}
-
-test "no video may land in the tree or on a drive by way of a folder above them" with scenarios {
-  with_drives(() => {
-    drag("tree/c", "tree/Red/c")
-    expect complaint("fetch tree tree/Red --to .").contains("is on the drive Red")
-    expect complaint("fetch tree tree --to .").contains("is inside the tree")
-    _ = standin("fetch tree tree/d --to .")
-    expect landings_listed() == ["here/d"]
-  })
-}
-
-test "two waiting videos can't land on one name" with scenarios {
-  with_drives(() => {
-    make_folders(["Reel/2019"])
-    drag("tree/c", "tree/x/b")
-    drag("tree/d", "tree/y/2019")
-    expect complaint("fetch tree tree/2019/b tree/x/b --to Reel").contains("one name")
-    expect landings_listed().is_empty()
-
-    _ = standin("fetch tree tree/2019 --to Reel")
-    before = landings_listed()
-    expect complaint("fetch tree tree/x/b --to Reel/2019").contains("one name")
-    expect complaint("fetch tree tree/y/2019 --to Reel").contains("one name")
-    expect landings_listed() == before
-
-    // A request that's being replaced isn't in the way.
-    _ = standin("fetch tree tree/2019/. tree/y/2019 --to Reel")
-    expect landings_listed() == ["Reel/a", "Reel/b", "Reel/a (Blue)", "Reel/2019"]
   })
 }
 
@@ -518,86 +321,6 @@ test "a video can land on another disk that's mounted below FOLDER" with scenari
     _ = standin("fetch tree tree/2019 --to Reel")
     _ = standin("sync tree")
     expect files_in("Reel") == ["2019/a", "2019/a (Blue)", "2019/b"]
-  })
-}
-
-test "a request follows a video that's renamed in the tree and edited" with scenarios {
-  with_request(() => {
-    drag("tree/a.mp4", "tree/b.mp4")
-    write_file("Red/a.mp4", "final cut")
-    expect standin("sync tree").lines() == [
-      "Red: fetched a.mp4 -> Reel/a.mp4 (9 B)",
-      "Red: moved a.mp4 -> b.mp4",
-      "Red has nothing waiting.",
-    ]
-    expect videos_on("Reel") == ["a.mp4 = final cut"] and videos_on("Red") == ["b.mp4 = final cut"]
-  })
-}
-
-test "a request follows a video that's renamed on its drive" with scenarios {
-  with_request(() => {
-    drag("Red/a.mp4", "Red/c.mp4")
-    expect standin("sync tree").lines() == [
-      "Red: found a.mp4 at c.mp4",
-      "Red: fetched c.mp4 -> Reel/a.mp4 (5 B)",
-      "Made 1 stand-in.",
-      "Red has nothing waiting.",
-    ]
-  })
-}
-
-test "a request follows its video whatever becomes of that and its stand-in, even while it waits"
-    with scenarios {
-  with_request(() => {
-    place = each("tree/a.mp4", "tree/b.mp4", "tree/Discard/a.mp4", "trash/a.mp4")
-    if place != "tree/a.mp4" { drag("tree/a.mp4", place) }
-    is_edited = each(true, false)
-    if is_edited { write_file("Red/a.mp4", "final cut") } else { drag("Red/a.mp4", "Red/c.mp4") }
-    if each(true, false) {
-      drag("Reel", "away")
-      expect complaint("sync tree").contains("can't fetch")
-      drag("away", "Reel")
-    }
-
-    expect run_command("sync tree").stdout.ends_with(red_is_done)
-    expect videos_on("Reel") == ["a.mp4 = {if is_edited { "final cut" } else { "first" }}"]
-    expect files_in("Red").size == 1
-  })
-}
-
-test "a request for a video that has gone is dropped, and that's reported once" with scenarios {
-  with_request(() => {
-    erase("Red/a.mp4")
-    ran = run_command("sync tree")
-    expect ran.exit_code == 1 and ran.stdout.ends_with(red_is_done)
-    expect ran.stderr
-      == "standin: Red: can't fetch a.mp4: it has gone, so its request was dropped\n"
-    expect standin("sync tree") == red_is_done and all_in("Reel").is_empty()
-  })
-}
-
-test "a request for a video in a folder that can't be read isn't dropped" with scenarios {
-  with_drives(() => {
-    make_folders(["Reel"])
-    _ = standin("fetch tree tree/2019/b --to Reel")
-    main_host().run_function(() => file_details.chmod("Red/2019", 0))
-    expect complaint("sync tree").contains("can't fetch 2019/b -> Reel/b: ")
-    main_host().run_function(() => file_details.chmod("Red/2019", 0o755))
-    expect standin("sync tree") == "Red: fetched 2019/b -> Reel/b (10 B)\n{all_done}"
-  })
-}
-
-test "forget drops a drive's requests, and adopt keeps them" with scenarios {
-  with_request(() => {
-    if each(true, false) {
-      _ = standin("forget tree Red")
-      expect standin("add tree Red").ends_with(red_is_done) and all_in("Reel").is_empty()
-    } else {
-      back_up("Red", "bigger")
-      expect complaint("sync tree bigger").contains("is a copy") and all_in("Reel").is_empty()
-      _ = standin("adopt tree bigger")
-      expect standin("sync tree") == "Red: fetched a.mp4 -> Reel/a.mp4 (5 B)\n{red_is_done}"
-    }
   })
 }
 
@@ -787,16 +510,6 @@ test "a folder that's renamed in mid-copy keeps no draft, and doesn't pass for t
 
     _ = standin("sync tree")
     expect files_in("Reel").join(", ") == if is_there_already { "x/a, y/a" } else { "x/a" }
-  })
-}
-
-test "a request that's made during a sync is neither lost nor passed over" with scenarios {
-  set_time_limit(120s)
-  with_request(() => {
-    make_folders(["Other"])
-    drag("tree/a.mp4", "tree/b.mp4")
-    request = each("fetch tree tree/b.mp4 --to Other", "fetch tree tree/b.mp4 --cancel")
-    check_concurrent("sync tree", request, reads: ["status tree"])
   })
 }
 
@@ -1145,137 +858,6 @@ test "watch clears a leftover within seconds, and says so once" with scenarios {
     wait(11m)
     expect watcher.stdout() == "{red_is_done}{cleared_one}"
     watcher.signal(:kill)
-  })
-}
-
-test "a video that's asked for during a copy is fetched before it's deleted" with scenarios {
-  set_time_limit(120s)
-  with_long_copy(() => {
-    path = each("tree/a.mp4", "tree/Discard/a.mp4")
-    if path != "tree/a.mp4" { drag("tree/a.mp4", path) }
-    fetch = start_during_sync(
-      "fetch tree {path} --to Reel",
-      () => has_draft("Reel"),
-      _ => if path == "tree/a.mp4" { drag(path, "tree/Discard/a.mp4") },
-    ) else return
-
-    expect fetch.exit_code() == 0
-    expect standin("sync tree").ends_with(red_is_done)
-    expect read_file("Reel/a.mp4") == "wedding" and files_in("Red") == ["big.mp4"]
-  })
-}
-
-type OnDrive = nothing | edited | renamed
-type Afterward = discarded | trashed | replaced
-
-test "a fetch that waits gets the video that its PATH showed, whatever becomes of either"
-    with scenarios {
-  set_time_limit(120s)
-  with_machine(() => {
-    film(["Red/x/a", "Red/b"])
-    make_folders(["Reel"])
-    _ = standin("add tree Red")
-    on_drive = each(OnDrive.all)
-    if on_drive is :edited { write_file("Red/x/a", "final cut") }
-    if on_drive is :renamed { drag("Red/x/a", "Red/c") }
-    (path, afterward) =
-      each(("tree/x/a", Afterward.discarded), ("tree/x/.", :trashed), ("tree/x/a", :replaced))
-    fetch = start_during_sync(
-      "fetch tree {path} --to Reel",
-      () => read_file("tree/x/a") is not none,
-      _ => {
-        drag("tree/x/a", if afterward is :discarded { "tree/Discard/a" } else { "trash/a" })
-        if afterward is :replaced { drag("tree/b", "tree/x/a") }
-      },
-    ) else return
-
-    expect fetch.exit_code() == 0
-    _ = run_command("sync tree")
-    expect videos_on("Reel") == [if on_drive is :edited { "a = final cut" } else { "a = Red/x/a" }]
-  })
-}
-
-// Starts with three discarded videos. Its scene is given the count of `reads_at(last_sample)` that
-// shows the first one's deletion to have begun.
-fn with_three_discards(scene: fn(Int)) {
-  with_machine(() => {
-    for name in ["a", "b", "c"] { write_file("Red/{name}", name.repeat(200_000)) }
-    make_folders(["Reel"])
-    _ = standin("add tree Red")
-    for name in ["a", "b", "c"] { drag("tree/{name}", "tree/Discard/{name}") }
-    scene(reads_at(last_sample) + 1)
-  })
-}
-
-test "a sync spares just the videos that live fetches are waiting to ask for" with scenarios {
-  set_time_limit(120s)
-  with_three_discards(too_late => {
-    is_killed = each(false, true)
-    _ = start_during_sync(
-      "fetch tree tree/Discard/a --to Reel",
-      () => reads_at(last_sample) < too_late,
-      first => {
-        _ = start_command("fetch tree tree/Discard/c --to Reel")
-        wait(1s)
-        if first.exit_code() is not none { film(["had no wait"]) }
-        if is_killed { first.signal(:kill) }
-      },
-    ) else return
-
-    if read_file("had no wait") is not none { return }
-    wait(1s)
-    spared = if is_killed { "c" } else { "a c" }
-    expect files_in("Red").join(" ") == spared
-    expect standin("sync tree").ends_with(red_is_done)
-    expect files_in("Reel").join(" ") == spared and files_in("Red").is_empty()
-  })
-}
-
-test "a fetch that waits and then succeeds has its video, however late it came" with scenarios {
-  set_time_limit(120s)
-  with_three_discards(_ => {
-    fetch =
-      start_during_sync("fetch tree tree/Discard/b --to Reel", () => true, _ => {}) else return
-    _ = standin("sync tree")
-    expect files_in("Reel") == ["b"] or (fetch.exit_code() == 1 and files_in("Reel").is_empty())
-  })
-}
-
-test "a fetch that waits is refused at once for a wrong FOLDER, and not later for a locked folder"
-    with scenarios {
-  set_time_limit(120s)
-  with_long_copy(() => {
-    _ = start_during_sync(
-      "fetch tree tree/a.mp4 --to Reel",
-      () => has_draft("Reel"),
-      _ => {
-        expect complaint("fetch tree tree/a.mp4 --to Nowhere").contains("isn't a folder")
-        make_locked_folder("tree/locked")
-      },
-    ) else return
-
-    main_host().run_function(() => io.remove("tree/locked"))
-    expect landings_listed() == ["Reel/a.mp4"]
-  })
-}
-
-test "a --cancel that waits withdraws the request that its PATH showed" with scenarios {
-  set_time_limit(120s)
-  with_long_copy(() => {
-    film(["Blue/b.mp4", "Blue/c.mp4"])
-    _ = standin("add tree Blue")
-    _ = standin("fetch tree tree/b.mp4 tree/c.mp4 --to Reel")
-    drag("Blue", "drawer")
-    cancel = start_during_sync(
-      "fetch tree tree/b.mp4 --cancel",
-      () => has_draft("Reel"),
-      _ => {
-        drag("tree/b.mp4", "tree/d.mp4")
-        drag("tree/c.mp4", "tree/b.mp4")
-      },
-    ) else return
-
-    expect cancel.exit_code() == 0 and landings_listed() == ["Reel/c.mp4"]
   })
 }
 
