@@ -5,7 +5,6 @@ import unicode
 import server/scenarios { CommandResult, main_host, power_loss, read_file, run_command }
 import /src/main { with_machine }
 import ./helpers/interruptions { during_sync, sync_until_power_cut }
-import ./helpers/model { Folder }
 import ./helpers/salon {
   all_done, complaint, drag, erase, files_in, film, pull_out, push_back_in, red_is_done, standin,
   videos_on,
