@@ -4,10 +4,11 @@ import io
 import tasks
 import server/scenarios { CommandResult, main_host, power_loss, read_file, run_command, write_file }
 import /src/main { with_machine }
-import ./helpers/interruptions { during_sync, sync_until_power_cut }
+import ./helpers/interruptions { during_sync, during_sync_if, sync_until_power_cut }
 import ./helpers/salon {
-  all_done, all_in, cleared_one, complaint, drag, drag_over, duplicate, erase, files_in, film,
-  leave_spares, left_alone, make_folders, red_is_done, run_while_writing, standin, videos_on,
+  all_done, all_in, cleared_one, complaint, drag, drag_over, duplicate, edit_quietly, erase,
+  files_in, film, leave_spares, left_alone, make_folders, red_is_done, run_while_writing, standin,
+  videos_on,
 }
 import ./helpers/setups { with_drives, with_one_video }
 
@@ -58,6 +59,22 @@ fn check_clearing_despite(cut_short_sync: fn() -> CommandResult) {
     expect all_in("tree/Discard") == ["old", "old/d", "old/real"]
     expect read_file("tree/Discard/old/real") == "tree/Discard/old/real"
   })
+}
+
+// Starts with one leftover, Discard/x.
+fn with_leftover(scene: fn()) {
+  with_one_video(() => {
+    leave_spares(["tree/Discard/x"])
+    scene()
+  })
+}
+
+// A sync first does that when it has read a leftover, and before it looks at its times again.
+fn has_looked_for_a_writer() -> Bool { FileInfo.has_writer_in returned _ }
+
+fn check_leftover_stayed(ran: CommandResult) {
+  expect ran == CommandResult { exit_code: 0, stdout: "{red_is_done}{left_alone(["Discard/x"])}" }
+  expect all_in("tree/Discard") == ["x"]
 }
 
 test "sync and add clear the leftovers in Discard, and the other commands don't" with scenarios {
@@ -232,6 +249,34 @@ test "a video that replaces a leftover during the clearing, or is saved over one
     },
     () => { expect videos_on("tree/Discard") == ["old/x = video"] },
   )
+}
+
+test "a leftover that's written to after it was read stays, even if its date is put back"
+    with scenarios {
+  set_time_limit(120s)
+  with_leftover(() => {
+    (ran, _) = during_sync_if(
+      () => not has_looked_for_a_writer(),
+      () => edit_quietly("tree/Discard/x", "!"),
+    ) else return
+
+    check_leftover_stayed(ran)
+    expect read_file("tree/Discard/x") == "!{"\0".repeat(6)}"
+  })
+}
+
+test "a leftover that's opened for writing just before it's set aside stays" with scenarios {
+  set_time_limit(120s)
+  with_leftover(() => {
+    (ran, writer) = during_sync_if(
+      () => has_looked_for_a_writer() and all_in("tree/Discard") == ["x"],
+      () => main_host()
+        .run_function(() => io.open_to_write("tree/Discard/x") catch e { panic("{e}") }),
+    ) else return
+
+    check_leftover_stayed(ran)
+    main_host().run_function(() => writer.sync())  // This keeps it open until now.
+  })
 }
 
 test "a leftover whose folder is dragged out of Discard during the clearing stays" with scenarios {

@@ -7,8 +7,9 @@ import ./helpers/interruptions {
   during_sync, during_sync_if, kill_at_each_step, reads_at, sync_until_power_cut,
 }
 import ./helpers/salon {
-  all_in, complaint, drag, duplicate, edit_quietly, erase, files_in, film, has_draft, make_folders,
-  metadata_at, pull_out, push_back_in, red_is_done, run_while_writing, sizes_in, standin, videos_on,
+  all_in, complaint, drag, duplicate, edit_quietly, erase, files_in, film, has_draft, left_alone,
+  make_folders, metadata_at, pull_out, push_back_in, red_is_done, run_while_writing, sizes_in,
+  standin, videos_on,
 }
 import ./helpers/setups { waiting_for, with_drives, with_one_video, with_request, with_weddings }
 
@@ -150,6 +151,39 @@ test "a request waits for a folder that has gone, and doesn't make it again" wit
     expect not main_host().edit_disk(disk => disk.is_folder("Reel"))
     expect standin("fetch tree tree/a.mp4 --cancel") == red_is_done
     expect standin("sync tree") == red_is_done
+  })
+}
+
+test "a request that's held up by another file stays with its edited video until it's withdrawn"
+    with scenarios {
+  with_machine(() => {
+    write_file("Red/boda.mp4", "wedding")
+    write_file("Red/Discard/old.mp4", "blurry")
+    write_file("Reel/boda.mp4", "another")
+    expect standin("add tree Red") == "Made 2 stand-ins.\n{red_is_done}"
+    expect standin("fetch tree tree/boda.mp4 'tree/Discard (Red)' --to Reel").lines() == [
+      "Red has 2 changes waiting:",
+      "  fetch Discard/old.mp4 -> Reel/Discard (Red)/old.mp4 (6 B)",
+      "  fetch boda.mp4 -> Reel/boda.mp4 (7 B)",
+    ]
+
+    write_file("Red/boda.mp4", "final cut")
+    write_file("tree/Discard/export.mp4", "a real video")
+    export = left_alone(["Discard/export.mp4"])
+    fetched = "Red: fetched Discard/old.mp4 -> Reel/Discard (Red)/old.mp4 (6 B)\n"
+    waiting = "Red has 1 change waiting:\n  fetch boda.mp4 -> Reel/boda.mp4 (9 B)\n"
+    synced = run_command("sync tree")
+    expect synced.exit_code == 1 and synced.stdout == "{fetched}{waiting}{export}"
+    expect synced.stderr.contains("something")
+
+    refused = run_command("fetch tree tree/boda.mp4")
+    expect refused.exit_code == 2 and refused.stdout == "" and refused.stderr.contains("either")
+    expect standin("fetch tree tree/boda.mp4 --cancel") == "{red_is_done}{export}"
+    expect standin("forget tree Red") == "Forgot Red and its 2 files.\n"
+
+    expect videos_on("Red") == ["Discard/old.mp4 = blurry", "boda.mp4 = final cut"]
+    expect videos_on("Reel") == ["Discard (Red)/old.mp4 = blurry", "boda.mp4 = another"]
+    expect videos_on("tree") == ["Discard/export.mp4 = a real video"]
   })
 }
 
@@ -321,7 +355,7 @@ test "a video that's edited, or a folder that's trashed, in mid-copy makes the r
     write_file("Red/a.mp4", "x".repeat(second_piece + 1))
     is_edited = each(true, false)
     reads_before = reads_at(second_piece)
-    ran = during_sync_if(
+    (ran, _) = during_sync_if(
       () => has_draft("Reel") and reads_at(second_piece) == reads_before,
       () => if is_edited { edit_quietly("Red/a.mp4", "!") } else { drag("Reel", "trashed") },
     ) else return
@@ -331,6 +365,34 @@ test "a video that's edited, or a folder that's trashed, in mid-copy makes the r
     expect all_in("Reel").is_empty()
     _ = standin("sync tree")
     expect read_file("Reel/a.mp4") == read_file("Red/a.mp4")
+  })
+}
+
+test "a file that changes while it's compared with its video isn't taken for the copy"
+    with scenarios {
+  set_time_limit(120s)
+  with_machine(() => {
+    video = "x".repeat(second_piece + 1)
+    for path in ["Red/a.mp4", "Reel/a.mp4"] { write_file(path, video) }
+    _ = standin("add tree Red")
+    _ = standin("fetch tree tree/a.mp4 --to Reel")
+    drag("tree/a.mp4", "tree/Discard/a.mp4")
+
+    // The first pieces have been compared when the sync goes on to read a second one.
+    reads_before = reads_at(second_piece)
+    (ran, _) = during_sync_if(
+      () => reads_at(second_piece) == reads_before + 1,
+      () => edit_quietly("Reel/a.mp4", "!"),
+    ) else return
+
+    expect ran.exit_code == 1
+    expect ran.stderr.starts_with("standin: Red: can't fetch a.mp4 -> Reel/a.mp4: ")
+    expect ran.stdout.lines() == [
+      "Red has 2 changes waiting:",
+      "  delete a.mp4 (1.0 MB)",
+      "  fetch a.mp4 -> Reel/a.mp4 (1.0 MB)",
+    ]
+    expect read_file("Red/a.mp4") == video
   })
 }
 

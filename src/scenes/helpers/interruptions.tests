@@ -9,7 +9,7 @@ const most_steps = 600
 // Where the last read begins when a video of 200,000 bytes is sampled.
 pub const last_sample = 200_000 - 65_536
 
-// Counts the reads so far that began at this offset, which shows how far a paused command has got.
+// Counts the reads at this offset so far, including one that a command is paused before.
 pub fn reads_at(at: Int) -> Int { Disk.read_at.calls.count(call => call.args.at == at) }
 
 // Pauses a command before a step, and does `meanwhile`, which is given the command's process.
@@ -48,18 +48,14 @@ pub fn during_sync<T>(meanwhile: concurrent fn() -> T fails io.Error) -> T {
 }
 
 // Does `meanwhile` during a sync of every drive, but only at the steps where `is_in_time` is true.
-// Returns the sync's result at those steps, and none at the others.
-pub fn during_sync_if(
+// Returns both results at those steps, and none at the others.
+pub fn during_sync_if<T>(
   is_in_time: concurrent fn() -> Bool,
-  meanwhile: concurrent fn(),
-) -> CommandResult? {
-  (ran, was_in_time) = pause_at_each_step("sync tree", _ => {
-    if not is_in_time() { return false }
-    meanwhile()
-    true
-  })
-
-  if was_in_time == true { ran } else { none }
+  meanwhile: concurrent fn() -> T,
+) -> (CommandResult, T)? {
+  (ran, result) =
+    pause_at_each_step("sync tree", _ => if is_in_time() { some(meanwhile()) } else { none })
+  (ran, try try result)
 }
 
 // Like `during_sync_if`, but it first starts another command, which has to wait for the sync.
@@ -69,15 +65,13 @@ pub fn start_during_sync(
   is_in_time: concurrent fn() -> Bool,
   meanwhile: concurrent fn(HostProcess),
 ) -> HostProcess? {
-  (_, started) = pause_at_each_step("sync tree", _ => {
-    if not is_in_time() { return none }
-    command = start_command(arguments)
+  (_, command) = try during_sync_if(is_in_time, () => {
+    started = start_command(arguments)
     wait(1s)
-    meanwhile(command)
-    some(command)
+    meanwhile(started)
+    started
   })
 
-  command = try try started
   expect command.wait_for_exit(1m) is not none
   command
 }
