@@ -63,7 +63,19 @@ pub fn Entry.renewed(self, id: FileId, version: Version) -> Entry {
   Entry { ..self, shown: @home, version, parked_as, twin_has_changed: false, first_id }
 }
 
-// The entry for this file once it has been moved on its drive. Its request goes with it.
+// The entry for this file once it has been moved on its drive, if it keeps its id and stand-ins.
+pub fn Entry.followed_to(self, home: Place, shown: Place) -> Entry {
+  claim every id: FileId {
+    result.place(id) == home and result.lasting_id(id) == @lasting_id(id)
+  }
+
+  claim result.version == @version and result.request == @request
+  claim result.twin_has_changed == @twin_has_changed
+
+  Entry { ..self, home, shown, is_parked: false, under_way: none, parked_as: none }
+}
+
+// The same if it's to get a new id and a new stand-in. Its request goes with it.
 pub fn Entry.found_at(self, id: FileId, home: Place, version: Version) -> Entry {
   claim every new_id: FileId { result.lasting_id(new_id) == @lasting_id(id) }
 

@@ -1,24 +1,21 @@
-// Takes in what has happened on a drive behind the program's back.
+// Finds out what has happened on a drive behind the program's back.
 import error
 import system { FileTime }
 import ./births
-import ./catalog { Catalog, DriveId, Entry, FileId }
+import ./catalog { Catalog, Entry, FileId }
 import ./drives { Mounted }
 import ./listing { Listing }
 import ./places { Place }
-import ./report { Report, say }
-import ./rules
-import ./tree { Survey, Tree }
-import ./twins
+import ./report { Report }
 import ./versions { Content, Version }
 
-type Change = gone | edited(Version) | moved(Place, Version)
+pub type Change = gone | edited(Version) | moved(Place, Version)
 
 pub type Changes {
-  known: Map<FileId, Change>,
-  new_files: Map<Place, Version>,
+  pub readonly known: Map<FileId, Change>,
+  pub readonly new_files: Map<Place, Version>,
   // the files that changed or left, other than by a sync's own move
-  pub by_owner: List<FileId> = [],
+  pub readonly by_owner: List<FileId> = [],
 }
 
 pub fn find(catalog: Catalog, drive: Mounted, found: Listing, edit report: Report) -> Changes {
@@ -220,102 +217,4 @@ fn pair_up(catalog: Catalog, lost: [FileId], unexpected: Map<Place, Version>) ->
   }
 
   Changes { known, new_files: unclaimed }
-}
-
-// `survey` has to be newer than `changes`. Then a version is only ever recorded for a stand-in
-// that was still outside Discard after the version was read.
-pub fn record(
-  edit tree: Tree,
-  drive: DriveId,
-  changes: Changes,
-  edit survey: Survey,
-  edit report: Report,
-) {
-  // A file's stand-ins pass to a new version only if one of them was seen outside Discard.
-  claim before Tree.renew(_, edits, _) {
-    every id, _ in edits { (old survey).places_of(id).any(at => not at.is_discarded()) }
-  }
-
-  // No change is recorded until its file's twins have been marked.
-  claim before Tree.renew(_, _, _) { twins.mark(_, drive, changes.by_owner, _) returned _ }
-  claim before Tree.retire(_, _, _) { twins.mark(_, drive, changes.by_owner, _) returned _ }
-
-  // A stand-in in the trash has an id too, so that must never come to mean another version.
-  claim every id, before in old tree.catalog.entries {
-    if tree.catalog.entries.get(id) is some(entry) { entry.version == before.version }
-  }
-
-  // The marks are saved along with the changes, so no later sync can miss them.
-  twins.mark(edit tree, drive, changes.by_owner, survey)
-  var known = copy changes.known
-  for id, entry in tree.catalog.entries {
-    if entry.drive == drive and entry.twin_has_changed and not known.has(id) {
-      known[id] = :edited(entry.version)
-    }
-  }
-
-  name = tree.catalog.drive(drive).name
-  var retired = List<FileId>(), edits = Map<FileId, Version>()
-  var new_files = changes.new_files.map((home, version) => Entry(drive, home, version))
-  for id, change in known {
-    invariant every other, before in old tree.catalog.entries {
-      tree.catalog.entries.get(other) is some(entry) and entry.version == before.version
-    }
-
-    edit entry = tree.catalog.entries[id]
-    path = entry.place(id).path()
-    match (change, rules.wish(entry, survey.places_of(id))) {
-      (:gone, _) => {
-        say("{name}: {path} is no longer on the drive")
-        if entry.request is not none {
-          report.problem("{name}: can't fetch {path}: it has gone, so its request was dropped")
-        }
-
-        retired.push(id)
-      }
-      // The old version or the mark stays, and so stops the deletion.
-      (:edited(_), :discard) => {}
-      (:edited(version), :stay | :move(_) | :unclear) => edits[id] = version
-      // The stand-in may yet come back from the trash, and mustn't count against this version.
-      (:edited(version), :no_stand_in) => {
-        new_files.push(entry.renewed(id, version))
-        retired.push(id)
-      }
-      // It was moved on the drive and in the tree. The tree wins. The ctime that the move set may
-      // hide an edit.
-      (:moved(home, version), :move(_) | :unclear) => {
-        if not version.is_unchanged_since(entry.version) { edits[id] = version }
-        shown = rules.shown_after_move(entry, home)
-        twin_has_changed = entry.twin_has_changed
-        entry = Entry { ..entry.found_at(id, home, entry.version), shown, twin_has_changed }
-      }
-      (:moved(home, version), :stay | :no_stand_in) => {
-        say("{name}: found {path} at {home.path()}")
-        new_files.push(entry.found_at(id, home, version))
-        retired.push(id)
-      }
-      (:moved(home, version), :discard) => {
-        report.problem(
-          "{name}: kept {path}: it's now at {home.path()}, so its stand-in was put there"
-        )
-        new_files.push(entry.found_at(id, home, version))
-        retired.push(id)
-      }
-    }
-  }
-
-  // The new ids are drawn first, so that none can be one of the retired.
-  spec updated = tree.catalog.entries
-  for file in take new_files {
-    invariant every id, entry in updated { tree.catalog.entries.get(id) == entry }
-
-    tree.catalog.add_file(file)
-  }
-
-  for id, failure in tree.renew(edits, edit survey) {
-    path = tree.catalog.entries[id].place(id).path()
-    report.problem("{name}: can't take in the change to {path} yet: {failure.unquoted()}")
-  }
-
-  tree.retire(retired, survey)
 }

@@ -1,4 +1,5 @@
 import system { FileTime }
+import ./catalog { DriveId }
 
 const filmed = FileTime.from_seconds(1_500_000_000)
 

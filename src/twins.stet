@@ -1,5 +1,9 @@
 // Twins are files on one drive with the same size, date and sample. Renaming a folder can put one
 // in another's place without touching either, so a change to one casts doubt on the rest.
+//
+// The rule has two parts. When a sync takes in a change, it marks the file's twins. A marked file
+// isn't deleted, and loses its mark only by getting a new id, which no discarded stand-in has. And
+// since a sync takes time, it checks a file's twins again just before it deletes that file.
 import ./catalog { Catalog, DriveId, Entry, FileId }
 import ./drives { Mounted }
 import ./listing { Listing }
@@ -22,7 +26,18 @@ fn by_content(catalog: Catalog, ids: [FileId]) -> Map<Content, List<FileId>> {
 
 // Marks the twins of those of the `changed` files that are to be kept.
 pub fn mark(edit tree: Tree, drive: DriveId, changed: [FileId], survey: Survey) {
+  claim every id, before in old tree.catalog.entries {
+    tree.catalog.entries.get(id)?.version == before.version
+  }
+
   mark_twins_of(changed.filter(id => is_kept(tree, survey, id)), edit tree.catalog, drive)
+}
+
+// A mark may be from an earlier sync, which couldn't give the file its new id.
+pub fn marked_on(catalog: Catalog, drive: DriveId) -> List<FileId> {
+  catalog.entries.filter_map((id, entry) => {
+    if entry.drive == drive and entry.twin_has_changed { id } else { none }
+  })
 }
 
 spec fn is_twin_of(entry: Entry, id: FileId, others: [FileId], catalog: Catalog) -> Bool {

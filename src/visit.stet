@@ -8,6 +8,8 @@ import ./listing { Listing }
 import ./moves
 import ./report { Report }
 import ./tree { Survey, Tree }
+import ./twins
+import ./updates
 
 // Whether changes have been taken in since the last copying, if there was any.
 spec fn is_up_to_date() -> Bool {
@@ -50,15 +52,26 @@ data Seen { found: Listing, survey: Survey }
 
 // Looks over the drive and the tree, and brings the catalog up to date with the drive.
 fn take_in(edit tree: Tree, drive: Mounted, edit report: Report) -> Seen {
-  claim if succeeds { Mounted.list returned _ and changes.record returned _ }
+  claim if succeeds { Mounted.list returned _ and updates.record returned _ }
 
   // The tree is looked at only after the drive's versions have been read. Otherwise a file could be
   // discarded and edited in between, and the edit would pass for the version that was discarded.
   claim before changes.find(_, _, _, _) { Tree.survey never called }
-  claim before changes.record(_, _, _, _, _) { changes.find returned _ and Tree.survey returned _ }
+  claim before updates.record(_, _, _, _, _) { changes.find returned _ and Tree.survey returned _ }
 
   // Nor may a discarded copy still be there when a new version is recorded for its id.
-  claim before changes.record(_, _, _, _, _) { Tree.remove_discarded_copies returned _ }
+  claim before updates.record(_, _, _, _, _) { Tree.remove_discarded_copies returned _ }
+
+  // No change is recorded until the twins of all that changed or traded places have been marked.
+  claim before updates.record(_, on, differences, _, _) {
+    any twins.mark(_, marked_on, changed, _) returned _ {
+      marked_on == on
+        and any births.refresh returned exchanged { changed == differences.by_owner + exchanged }
+    }
+  }
+
+  claim never uses Tree.renew except [updates.record]
+  claim never uses Tree.retire except [updates.record]
 
   name = tree.catalog.drive(drive.id()).name
   found = drive.list()
@@ -66,10 +79,13 @@ fn take_in(edit tree: Tree, drive: Mounted, edit report: Report) -> Seen {
     report.problem("{name}: can't read {path}: {error.reason}")
   }
 
-  var differences = changes.find(tree.catalog, drive, found, edit report)
-  differences.by_owner.append(births.refresh(edit tree.catalog, drive, found))
+  differences = changes.find(tree.catalog, drive, found, edit report)
+  exchanged = births.refresh(edit tree.catalog, drive, found)
   var survey = tree.survey()
   tree.remove_discarded_copies(edit survey)
-  changes.record(edit tree, drive.id(), differences, edit survey, edit report)
+
+  // The marks are saved along with the changes, so no later sync can miss them.
+  twins.mark(edit tree, drive.id(), differences.by_owner + exchanged, survey)
+  updates.record(edit tree, drive.id(), differences, edit survey, edit report)
   Seen { found, survey }
 }
