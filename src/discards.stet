@@ -17,13 +17,18 @@ pub type Outcome =
   | awaits_fetch
   | being_asked_for
   | twin_in_doubt
-  | changed(Version)
+  | kept(Reason, Version)  // with the version that the file has now
+
+pub table Reason | text: Str {
+  edited         | "it has changed"
+  twin_changed   | "a twin of it has changed or left its place"
+}
 
 spec fn is_before_last_look() -> Bool {
   Tree.seems_to_have_stand_in never called
     and Mounted.is_being_written never called
     and Mounted.metadata_at never called
-    and KeptTwins.are_at_rest never called
+    and KeptTwins.recheck never called
     and Tree.is_held never called
 }
 
@@ -59,7 +64,7 @@ pub fn delete_if_allowed(
 
   // It isn't a twin that has come to be in that file's place.
   claim before Mounted.delete(_, _) {
-    not entry.twin_has_changed and last KeptTwins.are_at_rest(_, _, _, id) returned true
+    not entry.twin_has_changed and last KeptTwins.recheck(_, _, _, id) returned :at_rest
   }
 
   // Reading can take many seconds, so all that can save the file is looked at after the last read.
@@ -81,11 +86,12 @@ pub fn delete_if_allowed(
 
   place = entry.place(id)
   now = drive.version_of(place)
-  if entry.twin_has_changed or not now.is_unchanged_since(entry.version) { return :changed(now) }
+  if not now.is_unchanged_since(entry.version) { return :kept(:edited, now) }
+  if entry.twin_has_changed { return :kept(:twin_changed, now) }
 
   if entry.request is not none { return :awaits_fetch }
   if tree.is_held(entry.lasting_id(id)) { return :being_asked_for }
-  if not twins.are_at_rest(tree.catalog, drive, id) { return :twin_in_doubt }
+  if twins.recheck(tree.catalog, drive, id) is :in_doubt { return :twin_in_doubt }
   if drive.is_being_written(place) { return :being_written }
   if not entry.version.still_describes(drive.metadata_at(place)) { return :being_written }
   if not tree.seems_to_have_stand_in(id, stand_ins[0]) { return :not_discarded }
@@ -115,7 +121,7 @@ pub fn apply(
 
   claim if succeeds {
     every delete_if_allowed(_, _, id, _, _, _) returned outcome {
-      if outcome is :changed(_) { not tree.catalog.entries.has(id) }
+      if outcome is :kept(_, _) { not tree.catalog.entries.has(id) }
     }
   }
 
@@ -134,7 +140,7 @@ pub fn apply(
     }
 
     invariant every delete_if_allowed(_, _, other, _, _, _) returned earlier {
-      if earlier is :changed(_) { finished.has(other) }
+      if earlier is :kept(_, _) { finished.has(other) }
     }
 
     invariant not delete_if_allowed returned :deleted or not deleted.is_empty()
@@ -161,15 +167,9 @@ pub fn apply(
         deleted.push(place)
         finished.push(id)
       }
-      :changed(version) => {
+      :kept(reason, version) => {
         // It gets a new id, so that the discarded stand-in can never count against this version.
-        why = if version.is_unchanged_since(entry.version) {
-          "a twin of it has changed or left its place"
-        } else {
-          "it has changed"
-        }
-
-        report.problem("{name}: kept {place.path()}: {why}, so its stand-in was put back")
+        report.problem("{name}: kept {place.path()}: {reason.text}, so its stand-in was put back")
         tree.catalog.add_file(entry.renewed(id, version))
         finished.push(id)
       }

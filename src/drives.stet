@@ -198,17 +198,17 @@ pub fn Mounted.undo_half_rename(self, from: Place, to: Place) {
     path == to.path()
       and from.without_case() != to.without_case()
       and last Mounted.look_up(_, from) returned some(original)
-      and last Mounted.look_up(_, to) returned some(twin)
-      and (twin.device, twin.inode) == (original.device, original.inode)
-      and twin.links > 1
+      and last Mounted.look_up(_, to) returned some(second)
+      and (second.device, second.inode) == (original.device, original.inode)
+      and second.links > 1
   }
 
   claim never uses files except [files.read, io.Folder.remove]
 
   if from.without_case() == to.without_case() { return }
   original = @look_up(from) else return
-  twin = @look_up(to) else return
-  if twin.is_same_file(original) and twin.links > 1 { @top.remove(to.path()) }
+  second = @look_up(to) else return
+  if second.is_same_file(original) and second.links > 1 { @top.remove(to.path()) }
 }
 
 pub fn Mounted.sync_folders(self, folders: [Text]) {

@@ -264,7 +264,7 @@ pub fn Tree.remove_discarded_copies(self, edit survey: Survey) {
   var removed = List<Place>()
   for place in unwanted {
     is_removed = @clear_file(place, survey) catch e {
-      // A hard link can't be passed over, since it would get any new id along with its twin.
+      // A hard link can't be passed over, since it would get any new id that the stand-in gets.
       stuck = file_details.metadata_in(@top, place.path()) else continue
       if stuck.links > 1 { fail e }
 

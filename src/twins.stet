@@ -71,9 +71,11 @@ fn mark_twins_of(changed: [FileId], edit catalog: Catalog, drive: DriveId) {
   }
 }
 
-// The twins that are to be kept of the files that a drive is to lose, and what was listed at each
-// of those files' places.
-pub type KeptTwins { with_content: Map<Content, List<FileId>>, inodes: Map<Place, Int> }
+// The twins that are to be kept of the files that a drive is to lose.
+pub type KeptTwins {
+  to_check: Map<Content, List<FileId>>,  // in the order in which `recheck` is to look at them
+  inodes: Map<Place, Int>,               // what was listed at the place of each file that's to go
+}
 
 pub fn KeptTwins.new(tree: Tree, drive: DriveId, found: Listing, survey: Survey) -> KeptTwins {
   catalog = tree.catalog
@@ -84,26 +86,27 @@ pub fn KeptTwins.new(tree: Tree, drive: DriveId, found: Listing, survey: Survey)
   places = Set.of(going.map(id => catalog.entries[id].place(id)))
   listed = found.files.filter(file => places.has(file.place))
   KeptTwins {
-    with_content: by_content(catalog, kept),
+    to_check: by_content(catalog, kept),
     inodes: Map.of(listed, file => (file.place, file.metadata.inode)),
   }
 }
 
-// Whether this discarded file's twins are as recorded, and none has taken its place since the drive
-// was listed.
-pub fn KeptTwins.are_at_rest(edit self, catalog: Catalog, drive: Mounted, id: FileId) -> Bool {
-  entry = catalog.entries[id]
-  edit twins = @with_content.get(entry.version.content) else return true
+pub type Verdict = at_rest | in_doubt
 
-  // There can be thousands, so the next file's turn starts with one that has just failed. If none
-  // has, it looks at only one, and at its own inode, which gives away any exchange since.
+// Checks that this discarded file's twins are as recorded, and that none has taken its place since
+// the drive was listed. There can be thousands, so it leaves less to check for the next such file.
+pub fn KeptTwins.recheck(edit self, catalog: Catalog, drive: Mounted, id: FileId) -> Verdict {
+  entry = catalog.entries[id]
+  edit twins = @to_check.get(entry.version.content) else return :at_rest
   if twins.find_where(twin => not is_as_recorded(catalog, drive, twin)) is some(at) {
-    twins.swap(0, at)
-    return false
+    twins.swap(0, at)  // The next check starts with the one that failed.
+    return :in_doubt
   }
 
+  // From now on one twin is enough, since a discarded file's own inode gives away any exchange.
   twins.truncate(1)
-  @inodes.get(entry.place(id)) == drive.metadata_at(entry.place(id)).inode
+  place = entry.place(id)
+  if @inodes.get(place) == drive.metadata_at(place).inode { :at_rest } else { :in_doubt }
 }
 
 // It's false for a file that can't be seen, whatever the reason.
