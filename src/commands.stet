@@ -14,7 +14,8 @@ import ./report { Report, say }
 import ./requests
 import ./selection
 import ./status
-import ./tree { Survey, Tree }
+import ./surveys { Survey }
+import ./tree { Tree }
 import ./visit
 
 // Only a tree that can't be read excuses a command from listing what waits.

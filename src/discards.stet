@@ -6,7 +6,8 @@ import ./listing { Listing }
 import ./places { Place }
 import ./report { Report, say }
 import ./rules
-import ./tree { Survey, Tree }
+import ./surveys { Survey }
+import ./tree { Tree }
 import ./twins { KeptTwins }
 import ./versions { Version }
 

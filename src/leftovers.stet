@@ -2,7 +2,8 @@
 import io
 import ./places { Place }
 import ./report { Report, say }
-import ./tree { Survey, Tree }
+import ./surveys { Survey }
+import ./tree { Tree }
 
 // What's cleared is taken out of `survey` too, so that it isn't listed.
 pub fn clear(tree: Tree, edit survey: Survey, edit report: Report) {

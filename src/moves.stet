@@ -8,7 +8,8 @@ import ./places { Place, Space }
 import ./plan { Move }
 import ./report { Report, say }
 import ./rules
-import ./tree { Survey, Tree }
+import ./surveys { Survey }
+import ./tree { Tree }
 
 // The one move that takes this file from where it is to where the tree now says, if it needs one.
 spec fn wanted_move(catalog: Catalog, survey: Survey, id: FileId) -> Move? {

@@ -6,7 +6,8 @@ import io
 import ./catalog { Catalog, FileId }
 import ./places { Place }
 import ./report { Report }
-import ./tree { Survey }
+import ./surveys { Survey }
+import ./tree
 
 // `copied_as` is where `cp -r` would put the stand-in, below the folder that it copied to.
 pub data Selected { id: FileId, path: Text, copied_as: Text }

@@ -4,6 +4,7 @@
 import file_details
 import io
 import ./catalog { FileId }
+import ./places { Place }
 import ./versions { Content }
 
 const attribute = "user.standin"
@@ -36,6 +37,13 @@ fn set_attribute(file: io.File, value: Str) {
 pub fn imitate(file: io.File, content: Content) {
   file.resize(content.size)
   file_details.set_metadata(file, mode: read_only, modified: content.modified)
+}
+
+// Opens what may be a stand-in. Returns none if the file has gone, or isn't ours to read.
+pub fn open(top: io.Folder, place: Place) -> io.File? {
+  top.open(place.path()) catch io.Error { reason: :missing | :not_folder | :denied, .. } {
+    return none
+  }
 }
 
 // Returns a stand-in's ids. Any other file has none. That includes a stand-in that a video has been

@@ -4,7 +4,7 @@ import ./catalog { Catalog, DriveId, Entry, FileId }
 import ./places { Place }
 import ./rules
 import ./selection { Selected }
-import ./tree { Survey }
+import ./surveys { Survey }
 
 pub fn lines(catalog: Catalog, survey: Survey) -> List<Text> {
   claim every id, entry in catalog.entries {

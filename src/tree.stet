@@ -3,21 +3,20 @@ import codec
 import error
 import file_details
 import io
-import tasks
 import unix { Metadata }
 import ./catalog { Catalog, Entry, FileId }
 import ./holds
 import ./listing
-import ./places { Place, Space, discard_folder, state_folder }
+import ./places { Place, discard_folder, state_folder }
 import ./stand_ins
+import ./surveys { StandIn, Survey }
 import ./versions { Content, Version }
 
 const catalog_file = "{state_folder}/catalog"
 pub const drafts_folder = "{state_folder}/drafts"
-const survey_attempts = 10
 
-// Other runs wait until this is dropped. Only `glance` does without the lock.
-pub type Tree { pub readonly path: Path, top: io.Folder, lock: io.Lock?, pub catalog: Catalog }
+// Other runs wait until this is dropped.
+pub type Tree { pub readonly path: Path, top: io.Folder, lock: io.Lock, pub catalog: Catalog }
 
 pub fn Tree.open(path: Path) -> Tree {
   top = io.Folder.open_to_edit(path)
@@ -45,9 +44,9 @@ pub fn Tree.open_or_create(path: Path) -> Tree {
 // stand-ins has an id that's in the saved catalog, since the power might be cut.
 pub fn glance(path: Path, only: [Text]) -> (Catalog, Survey) {
   top = io.Folder.open_to_edit(path)
-  tree = Tree { catalog: load(top), path, top, lock: none }
-  survey = tree.survey(only)
-  (tree.catalog, survey)
+  catalog = load(top)
+  survey = surveys.of(top, catalog, only)
+  (catalog, survey)
 }
 
 fn load(top: io.Folder) -> Catalog {
@@ -65,80 +64,14 @@ pub fn Tree.save(self) { @top.save(catalog_file, @catalog.encode()) }
 // Whether a fetch that's waiting for the tree is to ask for this video.
 pub fn Tree.is_held(self, lasting_id: FileId) -> Bool { holds.is_held(@top, lasting_id) }
 
-pub data StandIn { place: Place, is_stale: Bool }  // stale: with the wrong size or date
-
-// What's in the tree. A file has several stand-ins if the owner has copied one.
-pub type Survey {
-  pub stand_ins: Map<FileId, List<StandIn>>,
-  pub strangers: List<Place>,  // files that aren't stand-ins of this tree
-  pub folders: List<Place>,
-  pub space: Space,
-}
-
-pub fn Survey.places_of(self, id: FileId) -> List<Place> {
-  found = @stand_ins.get(id) else return []
-  found.map(stand_in => stand_in.place)
-}
-
-// Looks again if the tree changes meanwhile, since a stand-in in motion could be missed.
-pub fn Tree.survey(self, only: [Text] = [""]) -> Survey {
-  for _ in 0..survey_attempts {
-    found = listing.of(@top, only)
-    survey = @identify_all(found)
-    if found.is_current(@top) {
-      if found.unreadable.values().first() is some(failure) { fail failure }
-      return survey
-    }
-
-    _ = tasks.sleep(500ms)
-  }
-
-  fail error.other("the tree keeps changing. Try again when it's at rest")
-}
-
-fn Tree.identify_all(self, found: listing.Listing) -> Survey {
-  folders = found.folders.map(folder => Place.of(folder.path))
-  var survey = Survey { stand_ins: Map(), strangers: [], folders, space: Space.new() }
-  for folder in found.folders { survey.space.add_folder(folder.path) }
-  for place in found.others { survey.space.add(place) }
-  for file in found.files {
-    survey.space.add(file.place)
-    if @open_file(file.place) is some(opened) and @recognize(opened, file) is some((id, stand_in)) {
-      survey.stand_ins.get_or_insert(id, []).push(stand_in)
-    } else {
-      survey.strangers.push(file.place)
-    }
-  }
-
-  survey
-}
-
-fn Tree.recognize(self, opened: io.File, file: listing.File) -> (FileId, StandIn)? {
-  ids = stand_ins.identify(opened)
-  id = try ids.first_where(each => @catalog.entries.has(each))
-  real = @catalog.entries[id].version.content
-
-  // In a tree from an earlier build, one with a single id may have missed an edit.
-  if ids.size == 1 and file.metadata.size != real.size and file.place.is_discarded() { return none }
-
-  is_stale = file.metadata.size != real.size or file.metadata.modified != real.modified
-  if is_stale and not stand_ins.is_hollow(opened, max_bytes: opened.size()) { return none }
-  (id, StandIn { place: file.place, is_stale })
-}
-
-// Returns none if the file has gone, or isn't ours to read.
-fn Tree.open_file(self, place: Place) -> io.File? {
-  @top.open(place.path()) catch io.Error { reason: :missing | :not_folder | :denied, .. } {
-    return none
-  }
-}
+pub fn Tree.survey(self) -> Survey { surveys.of(@top, @catalog) }
 
 pub fn Tree.has_stand_in(self, id: FileId, place: Place) -> Bool {
   claim before io.Folder.open(_, path) { path == place.path() }
   claim if succeeds and result { stand_ins.is_surely(_, id) returned true }
 
   // Another file may take its name while it's being read.
-  @open_file(place) is some(file)
+  stand_ins.open(@top, place) is some(file)
     and stand_ins.is_surely(file, id)
     and file_details.metadata_in(@top, place.path()) is some(named)
     and named.is_same_file(file_details.metadata_of(file))
@@ -146,7 +79,7 @@ pub fn Tree.has_stand_in(self, id: FileId, place: Place) -> Bool {
 
 // A quicker check, like the survey's. It isn't enough to remove or resize the stand-in.
 pub fn Tree.seems_to_have_stand_in(self, id: FileId, place: Place) -> Bool {
-  @open_file(place) is some(file) and stand_ins.identify(file).has(id)
+  stand_ins.open(@top, place) is some(file) and stand_ins.identify(file).has(id)
 }
 
 // Apart from `clear_file`, the only way that a file in the tree is removed.
@@ -341,13 +274,13 @@ pub fn Tree.clear_file(self, place: Place, survey: Survey) -> Bool {
 // Whether a file stands for nothing, or is a copy of a stand-in that's still outside Discard.
 fn Tree.is_spare(self, opened: io.File, file: listing.File, survey: Survey) -> Bool {
   claim if succeeds and result {
-    Tree.recognize returned none
+    surveys.recognize returned none
       or any Tree.seems_to_have_stand_in(_, id, at) returned true {
         not at.is_discarded() and any stand_ins.identify(_) returned ids { ids.has(id) }
       }
   }
 
-  (id, _) = @recognize(opened, file) else return true
+  (id, _) = surveys.recognize(@catalog, opened, file) else return true
   kept = survey.places_of(id).first_where(at => not at.is_discarded()) else return false
   @seems_to_have_stand_in(id, kept)
 }

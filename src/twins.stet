@@ -9,7 +9,8 @@ import ./drives { Mounted }
 import ./listing { Listing }
 import ./places { Place }
 import ./rules
-import ./tree { Survey, Tree }
+import ./surveys { Survey }
+import ./tree { Tree }
 import ./versions { Content }
 
 // A discarded file is kept too, until the copy that the owner asked for has been made.

@@ -4,7 +4,8 @@ import ./changes { Changes }
 import ./places { Place }
 import ./report { Report, say }
 import ./rules
-import ./tree { Survey, Tree }
+import ./surveys { Survey }
+import ./tree { Tree }
 import ./twins
 import ./versions { Version }
 

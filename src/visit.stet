@@ -7,7 +7,8 @@ import ./fetches
 import ./listing { Listing }
 import ./moves
 import ./report { Report }
-import ./tree { Survey, Tree }
+import ./surveys { Survey }
+import ./tree { Tree }
 import ./twins
 import ./updates
 
