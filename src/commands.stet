@@ -158,8 +158,8 @@ pub fn locate(tree_path: Path, paths: [cli.File]) {
 
 // Asks for the videos at these paths, or with no folder, withdraws the requests for them.
 pub fn fetch(tree_path: Path, paths: [cli.File], to: Path?, edit report: Report) {
-  claim never uses Tree.clear_file
-  claim never uses Tree.clear_folder
+  claim never uses leftovers.clear_file
+  claim never uses leftovers.clear_folder
 
   // The wait for a sync can take hours, so the videos are chosen and held before it.
   claim before Tree.open(_) {
@@ -195,7 +195,7 @@ fn finish(edit tree: Tree, edit report: Report) {
 }
 
 fn put_in_order(edit tree: Tree, edit survey: Survey) {
-  tree.remove_discarded_copies(edit survey)
+  leftovers.remove_discarded_copies(tree, edit survey)
   tree.refresh(survey)
   made = tree.make_missing(edit survey)
   if made > 0 { say("Made {made.with_noun("stand-in")}.") }

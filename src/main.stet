@@ -4,12 +4,13 @@ import io
 import ./commands
 import ./discards
 import ./drives
+import ./holds
 import ./landings
+import ./leftovers
 import ./moves
 import ./report { Report }
 import ./tree
 import ./watch
-import ./holds
 
 // Keeps a tree of weightless stand-ins for the files on your drives. Move or rename them, or put
 // them in Discard, and the same is done to the real files when their drive is next plugged in.
@@ -65,9 +66,9 @@ claim never uses files except [
   holds.hold_all,
   landings.remove_draft,
   landings.write_draft,
+  leftovers.clear_file,
   tree.make_draft,
   tree.Tree.add_id,
-  tree.Tree.clear_file,
   tree.Tree.finish_drafts,
   tree.Tree.refresh,
   tree.Tree.remove_stand_in,

@@ -1,12 +1,9 @@
 // The combined tree of stand-ins, and the catalog that's kept inside it.
-import codec
 import error
 import file_details
 import io
-import unix { Metadata }
 import ./catalog { Catalog, Entry, FileId }
 import ./holds
-import ./listing
 import ./places { Place, discard_folder, state_folder }
 import ./stand_ins
 import ./surveys { StandIn, Survey }
@@ -16,7 +13,12 @@ const catalog_file = "{state_folder}/catalog"
 pub const drafts_folder = "{state_folder}/drafts"
 
 // Other runs wait until this is dropped.
-pub type Tree { pub readonly path: Path, top: io.Folder, lock: io.Lock, pub catalog: Catalog }
+pub type Tree {
+  pub readonly path: Path,
+  pub readonly top: io.Folder,
+  lock: io.Lock,
+  pub catalog: Catalog,
+}
 
 pub fn Tree.open(path: Path) -> Tree {
   top = io.Folder.open_to_edit(path)
@@ -179,139 +181,6 @@ fn Tree.add_id(self, id: FileId, place: Place, new_id: FileId) {
   file = @top.open(place.path())
   if not stand_ins.identify(file).has(id) { fail file.error(:changed) }
   stand_ins.add_id(file, id, new_id)
-}
-
-// Discarding one copy of a stand-in only gets rid of that copy. It mustn't stay in Discard, where
-// it would condemn the real file once the other copy was deleted.
-pub fn Tree.remove_discarded_copies(self, edit survey: Survey) {
-  var unwanted = List<Place>()
-  for _, edit copies in survey.stand_ins {
-    if copies.all(each => each.place.is_discarded()) { continue }
-    for each in copies {
-      if each.place.is_discarded() { unwanted.push(each.place) }
-    }
-
-    copies.retain(each => not each.place.is_discarded())
-  }
-
-  var removed = List<Place>()
-  for place in unwanted {
-    is_removed = @clear_file(place, survey) catch e {
-      // A hard link can't be passed over, since it would get any new id that the stand-in gets.
-      stuck = file_details.metadata_in(@top, place.path()) else continue
-      if stuck.links > 1 { fail e }
-
-      // It's tried again with the leftovers, and reported then.
-      survey.strangers.push(place)
-      continue
-    }
-
-    if is_removed { removed.push(place) }
-  }
-
-  @sync_folders(places.folders_of(removed))
-}
-
-// Removes a file from Discard if it's spare and holds nothing, and returns whether it did.
-pub fn Tree.clear_file(self, place: Place, survey: Survey) -> Bool {
-  proved require place.is_discarded()
-  claim never uses files except [files.read, io.Folder.remove, io.Folder.rename_new]
-  claim before io.Folder.subfolder(_, path) { path == place.folder }
-  claim before stand_ins.holds_nothing(file) {
-    any io.Folder.open(_, path) returned opened {
-      path == place.path() and opened.name == file.name
-    }
-  }
-
-  // No real data is removed, and no waiting discard.
-  claim before io.Folder.remove(_, _, _) {
-    last stand_ins.holds_nothing(file) returned true
-      and last Tree.is_spare(_, file, _, _) returned true
-  }
-
-  // What's removed is the file that was set aside, which has since been judged and looked at again.
-  claim before io.Folder.remove(_, name, _) {
-    io.Folder.rename_new(_, place.name, name) returned _
-      and after io.Folder.rename_new(_, _, _, _, _) returned _ {
-        Tree.is_spare returned true
-          and Tree.metadata_if_same(_, Place { ..place, name }) returned some(_)
-      }
-  }
-
-  claim if succeeds and result { io.Folder.remove returned _ }
-
-  // The survey is out of date, since the owner may have discarded a stand-in under this name.
-  file = @top.open(place.path())
-  seen = file_details.metadata_of(file)
-  found = listing.File { place, metadata: seen }
-  if not @is_spare(file, found, survey) or not stand_ins.holds_nothing(file) { return false }
-
-  // It may be a video whose bytes are still to come.
-  if @top.is_open_for_writing(place.path()) == true { fail file.error(:busy) }
-  if @metadata_if_same(place, seen)?.changed != seen.changed { return false }
-
-  // The owner may also act in the instant before a removal. So the file gets a name that nothing
-  // else will take, and is judged again. In its own folder, a stand-in counts even after a crash.
-  folder = @top.subfolder(place.folder)
-  aside = Place { ..place, name: "Being cleared {codec.hex(Random.bytes(8))}" }
-  folder.rename_new(place.name, aside.name, durable: false)
-  {
-    if @top.is_open_for_writing(aside.path()) != true
-        and @is_spare(file, found, survey)
-        and @metadata_if_same(aside, seen) is not none {
-      folder.remove(aside.name, durable: false)
-      return true
-    }
-  } catch e {
-    folder.rename_new(aside.name, place.name) catch _ {}
-    fail e
-  }
-
-  folder.rename_new(aside.name, place.name)
-  false
-}
-
-// Whether a file stands for nothing, or is a copy of a stand-in that's still outside Discard.
-fn Tree.is_spare(self, opened: io.File, file: listing.File, survey: Survey) -> Bool {
-  claim if succeeds and result {
-    surveys.recognize returned none
-      or any Tree.seems_to_have_stand_in(_, id, at) returned true {
-        not at.is_discarded() and any stand_ins.identify(_) returned ids { ids.has(id) }
-      }
-  }
-
-  (id, _) = surveys.recognize(@catalog, opened, file) else return true
-  kept = survey.places_of(id).first_where(at => not at.is_discarded()) else return false
-  @seems_to_have_stand_in(id, kept)
-}
-
-// Removes a folder from Discard if it's empty, and returns whether it did.
-pub fn Tree.clear_folder(self, place: Place) -> Bool {
-  proved require place.is_discarded()
-  claim before io.Folder.remove_folder_if_empty(_, path, _) { path == place.path() }
-  claim never uses files except [files.read, io.Folder.remove_folder_if_empty]
-
-  // Without the look, a folder that has to stay anyway could be refused for its permissions.
-  @top.list_names(place.path()).is_empty()
-    and @top.remove_folder_if_empty(place.path(), durable: false)
-}
-
-pub fn Tree.sync_folders(self, folders: [Text]) { @top.sync_all(folders) }
-
-// Returns none unless the file that was `seen` is at this place, with the same size and date.
-fn Tree.metadata_if_same(self, place: Place, seen: Metadata) -> Metadata? {
-  claim if succeeds and result is some(now) {
-    (now.device, now.inode, now.size) == (seen.device, seen.inode, seen.size)
-      and now.modified == seen.modified
-      and file_details.metadata_in(_, place.path()) returned some(_)
-  }
-
-  now = try file_details.metadata_in(@top, place.path())
-  if now.is_same_file(seen) and now.size == seen.size and now.modified == seen.modified {
-    now
-  } else {
-    none
-  }
 }
 
 // Gives each stale stand-in its file's size and date.

@@ -1,4 +1,5 @@
 import system { FakeDisk, FileTime }
+import unix
 import ./catalog { Drive, DriveId, Entry }
 import ./versions { Version }
 
@@ -108,7 +109,7 @@ test "a video that has taken a stale stand-in's name keeps its permissions" {
 test "a small file's bytes are found even if its disk counts no blocks for them" {
   io.save("small", "real")
   file = io.open("small")
-  inline = Metadata { ..file_details.metadata_of(file), blocks: 0 }
+  inline = unix.Metadata { ..file_details.metadata_of(file), blocks: 0 }
   for _ in 0..2 { FileInfo.stat_of.answer_next(:ok(inline)) }
   expect stand_ins.is_hollow(file, max_bytes: 4) and not stand_ins.holds_nothing(file)
 }

@@ -4,6 +4,7 @@ import ./changes
 import ./discards
 import ./drives { Mounted }
 import ./fetches
+import ./leftovers
 import ./listing { Listing }
 import ./moves
 import ./report { Report }
@@ -61,7 +62,7 @@ fn take_in(edit tree: Tree, drive: Mounted, edit report: Report) -> Seen {
   claim before updates.record(_, _, _, _, _) { changes.find returned _ and Tree.survey returned _ }
 
   // Nor may a discarded copy still be there when a new version is recorded for its id.
-  claim before updates.record(_, _, _, _, _) { Tree.remove_discarded_copies returned _ }
+  claim before updates.record(_, _, _, _, _) { leftovers.remove_discarded_copies returned _ }
 
   // No change is recorded until the twins of all that changed or traded places have been marked.
   claim before updates.record(_, on, differences, _, _) {
@@ -83,7 +84,7 @@ fn take_in(edit tree: Tree, drive: Mounted, edit report: Report) -> Seen {
   differences = changes.find(tree.catalog, drive, found, edit report)
   exchanged = births.refresh(edit tree.catalog, drive, found)
   var survey = tree.survey()
-  tree.remove_discarded_copies(edit survey)
+  leftovers.remove_discarded_copies(tree, edit survey)
 
   // The marks are saved along with the changes, so no later sync can miss them.
   twins.mark(edit tree, drive.id(), differences.by_owner + exchanged, survey)
