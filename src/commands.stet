@@ -16,6 +16,7 @@ import ./selection
 import ./status
 import ./surveys { Survey }
 import ./tree { Tree }
+import ./upkeep
 import ./visit
 
 // Only a tree that can't be read excuses a command from listing what waits.
@@ -135,7 +136,8 @@ pub fn forget(tree_path: Path, name: Str) {
   var tree = Tree.open(tree_path)
   drive = tree.catalog.drive_named(name) else fail error.other("no drive is called {name}")
   files = tree.catalog.files_on(drive)
-  tree.retire(files, tree.survey())
+  survey = tree.survey()
+  upkeep.retire(edit tree, files, survey)
   tree.catalog.drives.retain((id, _) => id != drive)
   tree.save()
   say("Forgot {name} and its {files.size.with_noun("file")}.")
@@ -196,7 +198,7 @@ fn finish(edit tree: Tree, edit report: Report) {
 
 fn put_in_order(edit tree: Tree, edit survey: Survey) {
   leftovers.remove_discarded_copies(tree, edit survey)
-  tree.refresh(survey)
-  made = tree.make_missing(edit survey)
+  upkeep.refresh(tree, survey)
+  made = upkeep.make_missing(edit tree, edit survey)
   if made > 0 { say("Made {made.with_noun("stand-in")}.") }
 }

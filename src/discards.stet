@@ -9,6 +9,7 @@ import ./rules
 import ./surveys { Survey }
 import ./tree { Tree }
 import ./twins { KeptTwins }
+import ./upkeep
 import ./versions { Version }
 
 pub type Outcome =
@@ -127,7 +128,7 @@ pub fn apply(
   }
 
   // A discard isn't forgotten until its deletion is known to be on the drive.
-  claim before Tree.retire(_, _, _) {
+  claim before upkeep.retire(_, _, _) {
     not delete_if_allowed returned :deleted
       or (Mounted.sync_folders_of returned _ and Mounted.check_still_plugged_in returned _)
   }
@@ -183,6 +184,6 @@ pub fn apply(
     drive.check_still_plugged_in()  // Removing a file from a drive that looks empty succeeds.
   }
 
-  tree.retire(finished, survey)
+  upkeep.retire(edit tree, finished, survey)
   deleted.size
 }

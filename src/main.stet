@@ -8,8 +8,9 @@ import ./holds
 import ./landings
 import ./leftovers
 import ./moves
+import ./numbering
 import ./report { Report }
-import ./tree
+import ./upkeep
 import ./watch
 
 // Keeps a tree of weightless stand-ins for the files on your drives. Move or rename them, or put
@@ -43,7 +44,7 @@ Add is cli.Cli { name as "--name NAME" }
 Fetch is cli.Cli { to as "--to FOLDER" }
 
 // These are all the ways in which a file can be changed. Of std's calls, only `save` can replace
-// one. The program's own either check what they touch, or touch only drafts and holds.
+// one. The program's own either check what they touch, or touch only working files of its own.
 claim never uses files except [
   files.read,
   io.Folder.open_to_edit,
@@ -67,11 +68,11 @@ claim never uses files except [
   landings.remove_draft,
   landings.write_draft,
   leftovers.clear_file,
-  tree.make_draft,
-  tree.Tree.add_id,
-  tree.Tree.finish_drafts,
-  tree.Tree.refresh,
-  tree.Tree.remove_stand_in,
+  numbering.add_id,
+  upkeep.finish_staging,
+  upkeep.refresh,
+  upkeep.remove_stand_in,
+  upkeep.stage,
 ]
 
 claim before io.Folder.save(_, path, _, _, _) {

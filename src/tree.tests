@@ -1,7 +1,8 @@
 import system { FakeDisk, FileTime }
-import unix
+import unix { Metadata }
 import ./catalog { Drive, DriveId, Entry }
-import ./versions { Version }
+import ./upkeep
+import ./versions { Content, Version }
 
 with Fs, Disk, FileInfo, FileControl = FakeDisk.new()
 
@@ -17,7 +18,7 @@ fn small_tree() -> (Tree, FileId) {
   version = Version { content: video, touched: filmed }
   tree.catalog.add_file(Entry(drive, home, version))
   var survey = tree.survey()
-  made = tree.make_missing(edit survey)
+  made = upkeep.make_missing(edit tree, edit survey)
   expect made == 1
   id = tree.catalog.entries.keys()[0]
   (tree, id)
@@ -102,14 +103,14 @@ test "a video that has taken a stale stand-in's name keeps its permissions" {
   survey = tree.survey()
   io.save_private("private", "real")
   io.rename("private", "tree/a/video")
-  tree.refresh(survey)
+  upkeep.refresh(tree, survey)
   expect file_details.metadata("tree/a/video", false)?.mode == 0o600
 }
 
 test "a small file's bytes are found even if its disk counts no blocks for them" {
   io.save("small", "real")
   file = io.open("small")
-  inline = unix.Metadata { ..file_details.metadata_of(file), blocks: 0 }
+  inline = Metadata { ..file_details.metadata_of(file), blocks: 0 }
   for _ in 0..2 { FileInfo.stat_of.answer_next(:ok(inline)) }
   expect stand_ins.is_hollow(file, max_bytes: 4) and not stand_ins.holds_nothing(file)
 }

@@ -1,12 +1,14 @@
 // Brings the catalog and the stand-ins up to date with the changes that were found on a drive.
 import ./catalog { DriveId, Entry, FileId }
 import ./changes { Changes }
+import ./numbering
 import ./places { Place }
 import ./report { Report, say }
 import ./rules
 import ./surveys { Survey }
 import ./tree { Tree }
 import ./twins
+import ./upkeep
 import ./versions { Version }
 
 // What's to be done to the catalog's ids, once every change has been looked at.
@@ -83,7 +85,7 @@ pub fn record(
   edit report: Report,
 ) {
   // A file's stand-ins pass to a new version only if one of them was seen outside Discard.
-  claim before Tree.renew(_, edits, _) {
+  claim before numbering.renumber(_, edits, _) {
     every id, _ in edits { (old survey).places_of(id).any(at => not at.is_discarded()) }
   }
 
@@ -131,12 +133,12 @@ pub fn record(
     tree.catalog.add_file(file)
   }
 
-  for id, failure in tree.renew(updates.renumbered, edit survey) {
+  for id, failure in numbering.renumber(edit tree, updates.renumbered, edit survey) {
     path = tree.catalog.entries[id].place(id).path()
     report.problem("{name}: can't take in the change to {path} yet: {failure.unquoted()}")
   }
 
-  tree.retire(updates.retired, survey)
+  upkeep.retire(edit tree, updates.retired, survey)
 }
 
 fn report_gone(drive_name: Str, id: FileId, entry: Entry, edit report: Report) {

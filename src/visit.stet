@@ -7,11 +7,13 @@ import ./fetches
 import ./leftovers
 import ./listing { Listing }
 import ./moves
+import ./numbering
 import ./report { Report }
 import ./surveys { Survey }
 import ./tree { Tree }
 import ./twins
 import ./updates
+import ./upkeep
 
 // Whether changes have been taken in since the last copying, if there was any.
 spec fn is_up_to_date() -> Bool {
@@ -72,8 +74,8 @@ fn take_in(edit tree: Tree, drive: Mounted, edit report: Report) -> Seen {
     }
   }
 
-  claim never uses Tree.renew except [updates.record]
-  claim never uses Tree.retire except [updates.record]
+  claim never uses numbering.renumber except [updates.record]
+  claim never uses upkeep.retire except [updates.record]
 
   name = tree.catalog.drive(drive.id()).name
   found = drive.list()

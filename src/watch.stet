@@ -8,6 +8,7 @@ import ./mounts
 import ./places
 import ./report { Report }
 import ./tree { Tree }
+import ./upkeep
 
 const poll_interval = 2s   // The system doesn't announce mounts to a file watch.
 const quiet_time = 3s      // A file manager is left to finish what it's doing.
@@ -15,7 +16,7 @@ const retry_interval = 5m  // This takes in new videos, and tries again what was
 
 // Runs until it's killed, which is safe at any moment, or until the tree is removed.
 pub fn run(tree_path: Path) {
-  var tree_changes = file_watch.watch_tree(tree_path, ["/{tree.drafts_folder}"])
+  var tree_changes = file_watch.watch_tree(tree_path, ["/{upkeep.staging_folder}"])
   var last_report = Report.new()
   while not tasks.is_canceled() {
     // No lock or drive is held between syncs, so other commands work and drives can be ejected.
