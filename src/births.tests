@@ -27,6 +27,12 @@ test "exFAT's rounding and renumbering don't make a file another" {
   expect is_another_file(video(:known(at(100, 130_000_000), 7)), recorded)
 }
 
+test "a marker whose disk has begun to give births is allowed two seconds before its ctime" {
+  recorded = Origin { time: at(100, 5), inode: 7 }
+  expect not Origin { time: at(each(98, 100), 5) }.is_copy_of(recorded)
+  expect Origin { time: each(at(98, 4), at(100, 6)) }.is_copy_of(recorded)
+}
+
 test "an earlier build's record tells a copy by its ctime, on a disk that keeps one" {
   recorded = video(:unrecorded, touched: at(100, 5))
   expect is_another_file(video(:known(at(100, 6), 7)), recorded)

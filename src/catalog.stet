@@ -1,7 +1,7 @@
 // What the program remembers about each drive and each real file.
 import bytes { Bytes }
-import system { FileTime }
 import xxh
+import ./births { Origin }
 import ./places { Place }
 import ./versions { Version }
 
@@ -97,39 +97,6 @@ pub data Drive {
   revision: Int = 0,       // counts the syncs that changed the drive
   origin: Origin? = none,  // its marker's
 }
-
-// When a file was created, which a copy on Linux can't keep. On a disk that doesn't say, `time` is
-// the ctime. A chmod advances that too, but leaves the inode as it was.
-pub data Origin { time: FileTime, inode: Int? = none }
-
-pub spec fn Origin.exact_nanos(self) -> Int {
-  @time.seconds * 1_000_000_000 + @time.subsecond_nanos
-}
-
-pub fn Origin.is_copy_of(self, original: Origin) -> Bool {
-  // Where the disk says when a marker was created, it passes only within 2 s before the original.
-  claim if @inode is none and not result {
-    0 <= original.exact_nanos() - @exact_nanos() <= 2_000_000_000
-  }
-
-  // The original passes, whichever of these steps its disk rounds times down to.
-  claim every step in [1, 100, 1000, 1_000_000, 10_000_000, 1_000_000_000, 2_000_000_000] {
-    if @exact_nanos() == original.exact_nanos().floor_div(step) * step { not result }
-  }
-
-  earlier_by = original.nanos() - @nanos()
-
-  // Writing over a marker advances its ctime. An earlier one says nothing, since FAT keeps none.
-  if @inode is not none { return earlier_by < 0 and @inode != original.inode }
-
-  // A marker that was written over keeps its time of creation, so only rounding excuses an earlier
-  // one. A time with a fraction of a millisecond can't have been rounded by more than that.
-  is_precise = original.inode is none and @time.subsecond_nanos % 1_000_000 != 0
-  most_rounding = if is_precise { 1_000_000 } else { 2_000_000_000 }
-  earlier_by < 0 or earlier_by > most_rounding
-}
-
-fn Origin.nanos(self) -> i128 { i128(@time.seconds) * 1_000_000_000 + @time.subsecond_nanos }
 
 pub data Catalog {
   drives: Map<DriveId, Drive> = Map(),

@@ -6,8 +6,8 @@ import io
 import json { Json }
 import system { FsError }
 import unix { Metadata }
-import ./births
-import ./catalog { Drive, DriveId, FileId, Origin }
+import ./births { Origin }
+import ./catalog { Drive, DriveId, FileId }
 import ./listing { Listing }
 import ./places { Place, marker_file, revision_file }
 import ./stand_ins
@@ -83,12 +83,7 @@ pub fn Mounted.check_is_original(self, known: Drive) -> Origin {
   origin
 }
 
-fn Mounted.marker_origin(self) -> Origin {
-  file = @top.open(marker_file)
-  if births.created(file) is some(time) { return Origin { time } }
-  metadata = file_details.metadata_of(file)
-  Origin { time: metadata.changed, inode: metadata.inode }
-}
+fn Mounted.marker_origin(self) -> Origin { Origin.of(@top.open(marker_file)) }
 
 // Makes this the drive that's `known`, and every other with its id an old copy.
 pub fn Mounted.take_over(self, edit known: Drive) {
