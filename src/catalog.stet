@@ -5,7 +5,12 @@ import ./births { Origin }
 import ./places { Place }
 import ./versions { Version }
 
+// A file's current id, which its stand-ins carry. An edit or a move on its drive may change it.
 pub type FileId = distinct Int
+
+// What a file is known by through all of its ids, as a fetch that waits has to know it.
+pub type LastingId = distinct Int
+
 pub type DriveId = distinct Text
 
 // A real file. `shown` is where its stand-in was when the tree and the drive last agreed. That's
@@ -44,8 +49,7 @@ pub fn Entry.place(self, id: FileId) -> Place {
   Place { folder: "Being moved/{Int(@parked_as else id)}", name: @home.name }
 }
 
-// What the file is known by through all its edits and moves, each of which may give it a new id.
-pub fn Entry.lasting_id(self, id: FileId) -> FileId { @first_id else id }
+pub fn Entry.lasting_id(self, id: FileId) -> LastingId { LastingId(Int(@first_id else id)) }
 
 pub fn Entry.new(drive: DriveId, home: Place, version: Version) -> Entry {
   Entry { drive, home, shown: home, version }
@@ -59,7 +63,7 @@ pub fn Entry.renewed(self, id: FileId, version: Version) -> Entry {
   claim every new_id: FileId { result.lasting_id(new_id) == @lasting_id(id) }
 
   parked_as = if @is_parked { some(@parked_as else id) } else { none }
-  first_id = @lasting_id(id)
+  first_id = @first_id else id
   Entry { ..self, shown: @home, version, parked_as, twin_has_changed: false, first_id }
 }
 
@@ -79,7 +83,7 @@ pub fn Entry.followed_to(self, home: Place, shown: Place) -> Entry {
 pub fn Entry.found_at(self, id: FileId, home: Place, version: Version) -> Entry {
   claim every new_id: FileId { result.lasting_id(new_id) == @lasting_id(id) }
 
-  Entry { ..Entry(@drive, home, version), request: @request, first_id: @lasting_id(id) }
+  Entry { ..Entry(@drive, home, version), request: @request, first_id: @first_id else id }
 }
 
 pub fn Entry.after(self, step: Step) -> Entry {

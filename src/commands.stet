@@ -170,7 +170,7 @@ pub fn fetch(tree_path: Path, paths: [cli.File], to: Path?, edit report: Report)
 
   hold = if to is none { none } else { holds.hold_all(tree_path) }
   shown = selection.shown_now(paths, tree_path)
-  if hold is some(held) { held.narrow_to(shown.map(each => each.id)) }
+  if hold is some(held) { held.narrow_to(shown.map(each => each.lasting_id)) }
   full_path = to.map(folder => requests.full_path(folder))
 
   var tree = Tree.open(tree_path)

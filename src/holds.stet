@@ -4,7 +4,7 @@
 // The file has 8-byte words: a mark that the list is complete, and then lasting ids in order. Until
 // then it holds every video. The files are numbered from 0, and are used again and never removed.
 import io
-import ./catalog { FileId }
+import ./catalog { LastingId }
 import ./places { state_folder }
 
 const word_bytes = 8
@@ -48,7 +48,7 @@ fn try_lock(file: io.File, shared: Bool) -> Bool {
   true
 }
 
-pub fn Hold.narrow_to(self, lasting_ids: [FileId]) {
+pub fn Hold.narrow_to(self, lasting_ids: [LastingId]) {
   claim never uses files except [io.File.write_at]
 
   var words = List<u8>()
@@ -58,7 +58,7 @@ pub fn Hold.narrow_to(self, lasting_ids: [FileId]) {
 }
 
 // Whether any fetch holds this video, in the tree at `top`.
-pub fn is_held(top: io.Folder, lasting_id: FileId) -> Bool {
+pub fn is_held(top: io.Folder, lasting_id: LastingId) -> Bool {
   var number = 0
   loop {
     file = top.open(path_of(number)) catch io.Error { reason: :missing, .. } { return false }

@@ -3,8 +3,8 @@ import system { FakeDisk }
 with Fs, Disk, FileInfo, FileControl = FakeDisk.new()
 
 test "a hold has every video, then just its own, and none once it's dropped" (
-  asked: List<FileId>,
-  other: FileId,
+  asked: List<LastingId>,
+  other: LastingId,
 ) {
   io.make_folders("tree/.standin")
   top = io.Folder.open_to_edit("tree")
@@ -25,5 +25,5 @@ test "a file that can't be written is passed over" {
   io.make_folders("tree/.standin")
   io.Folder.open_to_edit("tree").save(path_of(0), "", mode: 0o444)
   _hold = hold_all("tree")
-  expect is_held(io.Folder.open_to_edit("tree"), FileId(1))
+  expect is_held(io.Folder.open_to_edit("tree"), LastingId(1))
 }

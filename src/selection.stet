@@ -3,7 +3,7 @@ import cli
 import error
 import file_details
 import io
-import ./catalog { Catalog, FileId }
+import ./catalog { Catalog, FileId, LastingId }
 import ./places { Place }
 import ./report { Report }
 import ./surveys { Survey }
@@ -11,6 +11,10 @@ import ./tree
 
 // `copied_as` is where `cp -r` would put the stand-in, below the folder that it copied to.
 pub data Selected { id: FileId, path: Text, copied_as: Text }
+
+// The same for a stand-in that was chosen without the tree's lock, so its video's id may yet
+// change.
+pub data Glimpsed { lasting_id: LastingId, path: Text, copied_as: Text }
 
 // Returns each PATH's stand-ins in turn. It fails if one is neither a stand-in nor a folder.
 pub fn of(paths: [cli.File], tree_path: Path, survey: Survey) -> List<Selected> {
@@ -36,25 +40,26 @@ pub fn of(paths: [cli.File], tree_path: Path, survey: Survey) -> List<Selected> 
   })
 }
 
-// Like `of`, but it looks at once, even during a sync, and gives each video's lasting id.
-pub fn shown_now(paths: [cli.File], tree_path: Path) -> List<Selected> {
+// Like `of`, but it looks at once, even during a sync.
+pub fn shown_now(paths: [cli.File], tree_path: Path) -> List<Glimpsed> {
   top = io.real_path(tree_path)
   (catalog, survey) = tree.glance(tree_path, paths.filter_map(path => path_below(top, path.path())))
   of(paths, tree_path, survey).map(each => {
-    Selected { ..each, id: catalog.entries[each.id].lasting_id(each.id) }
+    lasting_id = catalog.entries[each.id].lasting_id(each.id)
+    Glimpsed { lasting_id, path: each.path, copied_as: each.copied_as }
   })
 }
 
 // Gives the videos of `shown_now` the ids that they have by now, and reports any that has gone.
-pub fn follow(shown: [Selected], catalog: Catalog, edit report: Report) -> List<Selected> {
+pub fn follow(shown: [Glimpsed], catalog: Catalog, edit report: Report) -> List<Selected> {
   ids = Map.of_pairs(catalog.entries.map((id, entry) => (entry.lasting_id(id), id)))
   shown.filter_map(each => {
-    id = ids.get(each.id) else {
+    id = ids.get(each.lasting_id) else {
       report.problem("the video that {each.path} stood for has gone")
       return none
     }
 
-    Selected { ..each, id }
+    Selected { id, path: each.path, copied_as: each.copied_as }
   })
 }
 

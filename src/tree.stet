@@ -2,7 +2,7 @@
 import error
 import file_details
 import io
-import ./catalog { Catalog, FileId }
+import ./catalog { Catalog, FileId, LastingId }
 import ./holds
 import ./places { Place, state_folder }
 import ./stand_ins
@@ -62,7 +62,7 @@ pub fn Tree.reload(edit self) { @catalog = load(@top) }
 pub fn Tree.save(self) { @top.save(catalog_file, @catalog.encode()) }
 
 // Whether a fetch that's waiting for the tree is to ask for this video.
-pub fn Tree.is_held(self, lasting_id: FileId) -> Bool { holds.is_held(@top, lasting_id) }
+pub fn Tree.is_held(self, lasting_id: LastingId) -> Bool { holds.is_held(@top, lasting_id) }
 
 pub fn Tree.survey(self) -> Survey { surveys.of(@top, @catalog) }
 
