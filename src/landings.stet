@@ -6,6 +6,7 @@ import unix { Metadata }
 import ./catalog { Landing }
 import ./mounts
 import ./places { Place }
+import ./sameness { Stamp }
 import ./tree { Tree }
 
 pub const draft_prefix = ".standin-draft-"
@@ -73,8 +74,7 @@ fn taken(folder: io.Folder, path: Str) -> error.Error {
 }
 
 fn check_unchanged(file: io.File, before: Metadata) {
-  now = file_details.metadata_of(file)
-  if now.size != before.size or now.modified != before.modified or now.changed > before.changed {
+  if not sameness.is_unedited(file_details.metadata_of(file), Stamp.of(before)) {
     fail file.error(:changed)
   }
 }

@@ -6,6 +6,7 @@ import unix { Metadata }
 import ./listing
 import ./places { Place }
 import ./report { Report, say }
+import ./sameness
 import ./stand_ins
 import ./surveys { Survey }
 import ./tree { Tree }
@@ -92,7 +93,7 @@ fn clear_file(tree: Tree, place: Place, survey: Survey) -> Bool {
   claim before io.Folder.remove(_, name, _) {
     io.Folder.rename_new(_, place.name, name) returned _
       and after io.Folder.rename_new(_, _, _, _, _) returned _ {
-        is_spare returned true and metadata_if_same(_, Place { ..place, name }) returned some(_)
+        is_spare returned true and is_set_aside_at(_, Place { ..place, name }) returned true
       }
   }
 
@@ -106,7 +107,8 @@ fn clear_file(tree: Tree, place: Place, survey: Survey) -> Bool {
 
   // It may be a video whose bytes are still to come.
   if tree.top.is_open_for_writing(place.path()) == true { fail file.error(:busy) }
-  if metadata_if_same(tree, place, seen)?.changed != seen.changed { return false }
+  after_reading = file_details.metadata_in(tree.top, place.path()) else return false
+  if not sameness.is_untouched(after_reading, seen) { return false }
 
   // The owner may also act in the instant before a removal. So the file gets a name that nothing
   // else will take, and is judged again. In its own folder, a stand-in counts even after a crash.
@@ -116,7 +118,7 @@ fn clear_file(tree: Tree, place: Place, survey: Survey) -> Bool {
   {
     if tree.top.is_open_for_writing(aside.path()) != true
         and is_spare(tree, file, found, survey)
-        and metadata_if_same(tree, aside, seen) is not none {
+        and is_set_aside_at(tree, aside, seen) {
       folder.remove(aside.name, durable: false)
       return true
     }
@@ -127,6 +129,18 @@ fn clear_file(tree: Tree, place: Place, survey: Survey) -> Bool {
 
   folder.rename_new(aside.name, place.name)
   false
+}
+
+// Whether the file that was `seen` has come to this place, with the same size and date.
+fn is_set_aside_at(tree: Tree, place: Place, seen: Metadata) -> Bool {
+  claim if succeeds and result {
+    last file_details.metadata_in(_, place.path()) returned some(now)
+      and (now.device, now.inode, now.size) == (seen.device, seen.inode, seen.size)
+      and now.modified == seen.modified
+  }
+
+  now = file_details.metadata_in(tree.top, place.path()) else return false
+  sameness.is_only_renamed(now, seen)
 }
 
 // Whether a file stands for nothing, or is a copy of a stand-in that's still outside Discard.
@@ -152,20 +166,4 @@ fn clear_folder(tree: Tree, place: Place) -> Bool {
   // Without the look, a folder that has to stay anyway could be refused for its permissions.
   tree.top.list_names(place.path()).is_empty()
     and tree.top.remove_folder_if_empty(place.path(), durable: false)
-}
-
-// Returns none unless the file that was `seen` is at this place, with the same size and date.
-fn metadata_if_same(tree: Tree, place: Place, seen: Metadata) -> Metadata? {
-  claim if succeeds and result is some(now) {
-    (now.device, now.inode, now.size) == (seen.device, seen.inode, seen.size)
-      and now.modified == seen.modified
-      and file_details.metadata_in(_, place.path()) returned some(_)
-  }
-
-  now = try file_details.metadata_in(tree.top, place.path())
-  if now.is_same_file(seen) and now.size == seen.size and now.modified == seen.modified {
-    now
-  } else {
-    none
-  }
 }

@@ -8,6 +8,7 @@ import ./places { Place, Space }
 import ./plan { Move }
 import ./report { Report, say }
 import ./rules
+import ./sameness
 import ./surveys { Survey }
 import ./tree { Tree }
 
@@ -146,7 +147,8 @@ fn take_steps(
 
   // What's renamed has just been seen to be a file that was listed.
   claim before Mounted.rename(_, from, _) {
-    last Mounted.metadata_at(_, from) returned file and last is_listed_file(file, _) returned true
+    last Mounted.metadata_at(_, from) returned file
+      and last sameness.is_same_video(file, _) returned true
   }
 
   // The ctime that a rename sets is excused only for a file that was as recorded just before it.
@@ -187,7 +189,8 @@ fn take_steps(
   for move in prepared {
     before_rename = {
       file = drive.metadata_at(move.from)
-      if not is_listed_file(file, listed.get(move.id)) { fail drive.error(move.from, :changed) }
+      is_listed_file = listed.get(move.id) is some(before) and sameness.is_same_video(file, before)
+      if not is_listed_file { fail drive.error(move.from, :changed) }
       drive.rename(move.from, move.to)
       file
     } catch failure {
@@ -202,13 +205,6 @@ fn take_steps(
 
   settle(edit tree, drive)
   failures
-}
-
-// A file that's still being written keeps its inode. On FAT, one that's untouched may not.
-fn is_listed_file(now: Metadata, listed: Metadata?) -> Bool {
-  before = listed else return false
-  now.is_same_file(before)
-    or (now.size, now.modified, now.changed) == (before.size, before.modified, before.changed)
 }
 
 // A rename sets the file's ctime, which shouldn't count as a change. But recording that would also

@@ -5,6 +5,7 @@ import system { FileTime }
 import unix { Metadata }
 import xxh
 import ./births { Birth }
+import ./sameness { Stamp }
 
 const sample_bytes = 65_536
 
@@ -35,5 +36,6 @@ pub fn Version.is_unchanged_since(self, before: Version) -> Bool {
 
 // The same test without the sample, so that a drive can be looked over without reading its files.
 pub fn Version.still_describes(self, file: Metadata) -> Bool {
-  file.size == @content.size and file.modified == @content.modified and file.changed <= @touched
+  recorded = Stamp { size: @content.size, modified: @content.modified, changed: @touched }
+  sameness.is_unedited(file, recorded)
 }
