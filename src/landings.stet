@@ -15,11 +15,11 @@ const piece_bytes = 1 << 20
 // Fails unless the landing's FOLDER is there, and the landing is outside the tree and its drives.
 // On a drive, the copy could be discarded in its turn, or even be the video itself.
 pub fn check(tree: Tree, landing: Landing) {
-  if io.stat(mounts.path_below(landing, ""))?.kind != :folder {
+  if io.stat(mounts.landing_folder(landing))?.kind != :folder {
     fail error.other("there's no folder at {landing.folder}")
   }
 
-  path = mounts.path_below(landing, folders_so_far(landing).last() else "")
+  path = mounts.landing_folder(landing, folders_so_far(landing).last() else "")
   if io.is_within(path, tree.path) { fail error.other("{path} is inside the tree") }
   if mounts.drive_holding(path, id => tree.catalog.drives.has(id)) is some(drive) {
     fail error.other("{path} is on the drive {tree.catalog.drive(drive.id()).name}")
@@ -30,14 +30,17 @@ pub fn check(tree: Tree, landing: Landing) {
 fn folders_so_far(landing: Landing) -> List<Text> {
   var folders = List<Text>()
   for folder in landing.place.folders_above() {
-    if file_details.metadata(mounts.path_below(landing, folder), false)?.kind != :folder { break }
+    if file_details.metadata(mounts.landing_folder(landing, folder), false)?.kind != :folder {
+      break
+    }
+
     folders.push(folder)
   }
 
   folders
 }
 
-fn open(landing: Landing) -> io.Folder { io.Folder.open_to_edit(mounts.path_below(landing, "")) }
+fn open(landing: Landing) -> io.Folder { io.Folder.open_to_edit(mounts.landing_folder(landing)) }
 
 // If this succeeds, a whole copy of the video is on the disk at `landing`. `listed` is how the
 // video was when its drive's changes were taken in, and `draft` is a name that nothing has.

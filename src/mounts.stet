@@ -1,4 +1,6 @@
-// Finds the drives that are plugged in, wherever they have been mounted.
+// Reaches the folders that no command line names: the drives, wherever they have been mounted, and
+// the FOLDER of an earlier fetch. Both are here because package.stet lets only this module turn a
+// saved text into a path, which could lead anywhere.
 import file_details
 import io
 import system
@@ -45,15 +47,6 @@ pub fn drive_holding(path: Path, counts: fn(DriveId) -> Bool) -> Mounted? {
   none
 }
 
-// Like a drive, the FOLDER of a fetch is remembered from an earlier command line.
-pub fn path_below(landing: Landing, below: Str) -> Path {
-  system.any_path(if below.is_empty() { landing.folder } else { "{landing.folder}/{below}" })
-}
-
-pub fn folders_above(landing: Landing) -> List<Path> {
-  landing.full_place().folders_above().map(folder => system.any_path("/{folder}"))
-}
-
 fn open_if_there(folder: Str) -> Mounted? {
   Mounted.open(system.any_path(folder)) catch io.Error { reason: :missing | :not_folder, .. } {
     none
@@ -87,4 +80,14 @@ fn mount_points(mounts: [u8]) -> List<Text> {
 // The kernel escapes just these four characters. The backslash has to be restored last.
 fn unescape(field: Str) -> Text {
   field.replace(`\040`, " ").replace(`\011`, "\t").replace(`\012`, "\n").replace(`\134`, `\`)
+}
+
+// The full path of the landing's FOLDER, or of a folder below that.
+pub fn landing_folder(landing: Landing, below: Str = "") -> Path {
+  system.any_path(if below.is_empty() { landing.folder } else { "{landing.folder}/{below}" })
+}
+
+// The full path of each folder that the landing is in, from the top down.
+pub fn folders_above(landing: Landing) -> List<Path> {
+  landing.full_place().folders_above().map(folder => system.any_path("/{folder}"))
 }

@@ -24,7 +24,7 @@ pub fn of(paths: [cli.File], tree_path: Path, survey: Survey) -> List<Selected> 
     .sorted_by(each => each.0[..])
   top = io.real_path(tree_path)
   paths.flat_map(path => {
-    named = path_below(top, path.path()) else fail not_in_tree(path)
+    named = relative_to(top, path.path()) else fail not_in_tree(path)
     name = copied_name(path)
     if not survey.space.has_folder(named) {
       (found, id) = all.get(all.partition_point(each => each.0 < named)) else fail not_in_tree(path)
@@ -43,7 +43,8 @@ pub fn of(paths: [cli.File], tree_path: Path, survey: Survey) -> List<Selected> 
 // Like `of`, but it looks at once, even during a sync.
 pub fn shown_now(paths: [cli.File], tree_path: Path) -> List<Glimpsed> {
   top = io.real_path(tree_path)
-  (catalog, survey) = tree.glance(tree_path, paths.filter_map(path => path_below(top, path.path())))
+  (catalog, survey) =
+    tree.glance(tree_path, paths.filter_map(path => relative_to(top, path.path())))
   of(paths, tree_path, survey).map(each => {
     lasting_id = catalog.entries[each.id].lasting_id(each.id)
     Glimpsed { lasting_id, path: each.path, copied_as: each.copied_as }
@@ -73,8 +74,9 @@ fn not_in_tree(path: cli.File) -> error.Error {
   error.other("{path} isn't a stand-in or a folder in the tree")
 }
 
-// It's empty for `top` itself, and none for a link or for what isn't there.
-fn path_below(top: Str, path: Path) -> Text? {
+// The part of a path that's below `top`. It's empty for `top` itself, and none for a link or for
+// what isn't there.
+fn relative_to(top: Str, path: Path) -> Text? {
   if file_details.metadata(path, true) is none { return none }
   real = io.real_path(path)
   if real == top { return "" }
