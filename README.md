@@ -1,29 +1,105 @@
 # standin
 
-Sort the videos on drives that aren't plugged in.
+`standin` lets you sort the videos on drives that aren't plugged in.
 
-`standin` builds one tree of stand-ins for the files on all your drives. They show the real names,
-sizes and dates, and take almost no space. Move them, rename them or put them in `Discard` with any
-file manager. When a drive is next plugged in, the same is done to its real files.
+It builds one folder, called the *tree*, with a *stand-in* for each file on all your drives. A
+stand-in shows its file's real name, size and date, but holds nothing and takes almost no space. You
+move the stand-ins, rename them or put them in `Discard` with any file manager. When a drive is next
+plugged in, you run a *sync*, which does the same to the real files.
+
+## Building it
+
+It runs on Linux. These commands, run in this project's folder, build it and put it on your PATH
+for as long as the terminal is open.
+
+    stet build
+    cp tmp/main tmp/standin
+    export PATH="$PWD/tmp:$PATH"
+
+The tree has to be on a disk with extended attributes, such as ext4, Btrfs or XFS. The drives don't
+need them.
+
+## Trying it
+
+Any folder can be a drive, so you can run this example in an empty folder. First make two drives,
+Red and Blue, and add them. The first `add` makes the tree.
+
+```sh
+mkdir -p Red/2019 Blue/clips
+echo braids > Red/2019/trenzas.mp4
+echo blurry > Red/2019/blurry.mp4
+echo wedding > Blue/clips/0042.mp4
+standin add tree Red
+standin add tree Blue
+```
+
+```text
+Made 2 stand-ins.
+Red has nothing waiting.
+Made 1 stand-in.
+Red has nothing waiting.
+Blue has nothing waiting.
+```
+
+Now "unplug" Blue by renaming it, rearrange the tree, and sync. Red gets its changes, and Blue's
+has to wait.
+
+```sh
+mv Blue drawer
+mkdir tree/Braids
+mv tree/2019/trenzas.mp4 tree/Braids/
+mv tree/clips/0042.mp4 tree/Braids/boda.mp4
+mv tree/2019/blurry.mp4 tree/Discard/
+standin sync tree
+```
+
+```text
+Red: deleted 2019/blurry.mp4 (7 B)
+Red: moved 2019/trenzas.mp4 -> Braids/trenzas.mp4
+Red has nothing waiting.
+Blue has 1 change waiting:
+  move clips/0042.mp4 -> Braids/boda.mp4
+```
+
+Plug Blue back in, and sync again.
+
+```sh
+mv drawer Blue
+standin sync tree
+```
+
+```text
+Blue: moved clips/0042.mp4 -> Braids/boda.mp4
+Red has nothing waiting.
+Blue has nothing waiting.
+```
+
+You can also ask where a video is, and ask for a copy of it. Neither needs its drive, and the copy
+arrives at the next sync that finds the drive.
+
+```sh
+mkdir Reel
+standin where tree tree/Braids/boda.mp4
+standin fetch tree tree/Braids/boda.mp4 --to Reel
+standin sync tree
+```
+
+```text
+Braids/boda.mp4 is on Blue, at Braids/boda.mp4
+Blue: 1 file (8 B)
+Red has nothing waiting.
+Blue has 1 change waiting:
+  fetch Braids/boda.mp4 -> Reel/boda.mp4 (8 B)
+Blue: fetched Braids/boda.mp4 -> Reel/boda.mp4 (8 B)
+Red has nothing waiting.
+Blue has nothing waiting.
+```
 
 ## Using it
 
-It runs on Linux. `stet build` writes the program to `tmp/main`. Put that on your PATH as `standin`.
-The tree has to be on a disk with extended attributes, such as ext4, Btrfs or XFS. The drives don't.
-
-Plug in each drive once, and add it. The first `add` makes the tree, in a new or empty folder.
-
-    standin add ~/Videos-salon /media/yoli/Red
-    standin add ~/Videos-salon /media/yoli/Untitled --name Blue
-
-Rearrange `~/Videos-salon` whenever you like. Then, with either drive plugged in:
-
-    $ standin sync ~/Videos-salon
-    Red: deleted 2019/blurry.mp4 (1.2 GB)
-    Red: moved 2019/trenzas.mp4 -> Braids/trenzas.mp4
-    Red has nothing waiting.
-    Blue has 1 change waiting:
-      move clips/0042.mp4 -> Braids/boda.mp4
+With real drives, plug each one in once and `add` the folder where it's mounted. Keep the tree in a
+new or empty folder on your computer. From then on, rearrange it whenever you like, and sync when a
+drive is plugged in. Read [Limits](#limits) before you trust it with your only copy of a video.
 
 | Command | What it does |
 |-|-|
@@ -59,15 +135,7 @@ NOTES.md has the finer rules.
 
 ## Fetching videos
 
-Ask once, with the drives away, and the videos arrive as each drive appears.
-
-    $ standin where ~/Videos-salon ~/Videos-salon/Trenzas
-    Trenzas/boda.mp4 is on Blue, at clips/0042.mp4
-    Blue: 1 file (1.2 GB)
-    $ standin fetch ~/Videos-salon ~/Videos-salon/Trenzas --to ~/Reel
-    Red has nothing waiting.
-    Blue has 1 change waiting:
-      fetch clips/0042.mp4 -> Reel/Trenzas/boda.mp4 (1.2 GB)
+You ask once, with the drives away, and the videos arrive as each drive is synced.
 
 - **Videos land as `cp -r` would put the PATHs in FOLDER,** under the names that the tree showed
   when you asked. Each is an ordinary file with the video's bytes and date. FOLDER has to exist,
