@@ -103,37 +103,39 @@ drive is plugged in. Read [Limits](#limits) before you trust it with your only c
 
 | Command | What it does |
 |-|-|
-| `add TREE DRIVE [--name NAME]` | Makes stand-ins for a drive, or for a folder on one. It leaves a small `.standin-drive` file there, by which the drive is known. Its changes are later counted in `.standin-drive.revision`. |
-| `sync TREE [DRIVE...]` | Makes the changes on the drives that it finds, or on those that you name, and lists what's waiting. It also takes in files that were added, edited, moved or removed on the drive, and clears the leftovers out of `Discard`. |
-| `watch TREE` | Keeps running. It syncs when a drive appears, a few seconds after you rearrange or ask for a video, and every five minutes. |
-| `status TREE` | Lists what's waiting, and changes nothing. |
-| `where TREE PATH...` | Says which drive has the video of each stand-in, and where, with a total for each drive. It changes nothing. A PATH is a stand-in, or a folder in the tree for all those in it. |
-| `fetch TREE PATH... --to FOLDER` | Asks for copies of those videos, which a sync makes when it finds their drive. It needs no drive, and lists what's waiting. `--cancel`, in place of `--to`, withdraws the requests. |
-| `adopt TREE COPY` | Lets a copy of a drive take its place, as after a move to a new disk. Until then a copy is refused, and afterward the old drive is. The next sync takes in how the copy differs. |
-| `forget TREE NAME` | Removes a drive's stand-ins, with whatever was waiting for it. The drive isn't touched. |
+| `add TREE DRIVE [--name NAME]` | It makes stand-ins for a drive, or for a folder on one. It leaves a small *marker* there, `.standin-drive`, by which the drive is known. |
+| `sync TREE [DRIVE...]` | It makes the changes on the drives that it finds, or on those that you name, and lists what's waiting. It also updates the tree for files that were added, edited, moved or removed on a drive. |
+| `watch TREE` | It keeps running, and syncs when a drive appears, a few seconds after you rearrange or ask for a video, and every five minutes. It puts that off while a file in the tree is being written. |
+| `status TREE` | It lists what's waiting, and changes nothing. |
+| `where TREE PATH...` | It says which drive has the video of each stand-in, and where, with a total for each drive. It changes nothing. A PATH is a stand-in, or a folder in the tree for all those in it. |
+| `fetch TREE PATH... --to FOLDER` | It asks for copies of those videos, which a sync makes when it finds their drive, and lists what's waiting. `--cancel`, in place of `--to`, withdraws the requests. |
+| `adopt TREE COPY` | It lets a copy of a drive take its place, as after a move to a new disk. From then on the old drive is refused. The next sync makes the tree match the copy. |
+| `forget TREE NAME` | It removes a drive's stand-ins, with whatever was waiting for it. The drive isn't touched. |
 
 A command exits with 1 if something needs your attention, and with 2 for a wrong command line. A
 drive that's away isn't a problem, unless you named it.
 
-- **Only `Discard` deletes, and it's for good.** Drag a stand-in out before the sync to keep its
-  file. One that's deleted or sent to the trash just comes back.
-- **A file that has changed is kept,** and its stand-in is put back. Discard it again if you mean
-  it. A stand-in that was out of the tree when a sync took in an edit stands for nothing.
-- **So is one whose twin has changed or left its place,** unless you discarded that too, and
-  aren't waiting for a copy of it. Twins are files on one drive with the same size, date and sample,
-  and can't always be told apart.
-- **Each sync clears the leftovers out of `Discard`,** even with no drive, and so do `add` and
-  `watch`. Those are stand-ins that stand for nothing, spare ones from plain `cp`, and empty
-  folders. It says `Cleared 2 files from Discard.` A real file there stays, and is listed until you
-  remove it.
-- **Files stay on their own drive.** If two drives have the same path, the second stand-in is shown
-  as `name (Blue).mp4`. The real file doesn't get that label, apart from a few cases in NOTES.md.
-- **Don't drag stand-ins onto a drive yourself.** They hold nothing, and your file manager would
-  replace a real video with one if you told it to.
-
+The rest of this section says how things normally go. [Limits](#limits) has the exceptions, and
 NOTES.md has the finer rules.
 
-## Fetching videos
+### Discarding and moving
+
+- **Only `Discard` deletes, and it's for good.** Drag a stand-in out before the sync to keep its
+  file. If you erase a stand-in or send it to the trash, the next sync just makes another.
+- **A file that has changed is kept,** and its stand-in is put back. Discard it again if you mean
+  it. A change shows in a file's size, its date, its *ctime* (the time that the system notes
+  whenever a file is touched) or its *sample* (64 KiB each from its start, middle and end).
+- **A file is also kept if its twin has changed or left its place.** *Twins* are files on one drive
+  with the same size, date and sample, so they can't always be told apart. A twin that you discarded
+  too doesn't count, unless you're waiting for a copy of it.
+- **Each sync clears the leftovers out of `Discard`,** even with no drive, and so does `add`.
+  Leftovers are empty folders, and files that hold only zeros or nothing and stand for no video,
+  such as a plain `cp` makes of a stand-in. The sync says how many files it cleared.
+- **A real file in the tree is left alone,** even in `Discard`, and is listed until you remove it.
+- **Files stay on their own drive.** If two drives have the same path, the second stand-in gets a
+  *label*, as in `name (Blue).mp4`. The real file doesn't normally get that label.
+
+### Fetching videos
 
 You ask once, with the drives away, and the videos arrive as each drive is synced.
 
@@ -141,70 +143,154 @@ You ask once, with the drives away, and the videos arrive as each drive is synce
   when you asked. Each is an ordinary file with the video's bytes and date. FOLDER has to exist,
   outside the tree and its drives, and no two waiting videos may land on one name.
 - **A request follows its video,** however you move or trash the stand-in, and you get the latest
-  version. Asking again replaces it. If the video is no longer on its drive, the request is dropped
-  and reported. `forget` drops a drive's requests, and `adopt` keeps them.
+  version. Asking again replaces it. If a sync can't find the video on its drive any more, it drops
+  the request and says so. `forget` drops a drive's requests, and `adopt` keeps them.
 - **Nothing is replaced.** A file with exactly the video's bytes counts as the copy. The request
   waits, and the sync says why, if anything else has the name, if FOLDER has gone or is full, or if
   the video can't be read, is open for writing or changes while it's copied.
 - **A discarded video is fetched first,** and isn't deleted while its request waits.
-- **During a sync, `fetch` waits its turn.** It asks for the videos that its PATHs showed when you
-  ran it, and the sync deletes none of them. If you kill it meanwhile, it asks for nothing. It takes
-  about a second to look at 100,000 stand-ins, and may miss one that you move in that time.
+- **During a sync, other commands wait their turn.** A `fetch` still asks for the videos that its
+  PATHs showed when you ran it, and the sync deletes none of them. If you kill it meanwhile, it asks
+  for nothing.
 
-## Backups on the same drive
+### Backups
 
-If you copy a video on its drive and then edit it, its move and its request stay with the video, and
-the copy gets a stand-in of its own. If you rename it, they follow it, even if a new file has its
-old name. The two are told apart by when each file was created.
+- **If you copy a video on its drive and then edit it,** its move and its request stay with the
+  video, and the copy gets a stand-in of its own. If you rename the video instead, they follow it,
+  even if a new file has its old name. The two are told apart by when each file was created.
+- **A copy of a whole drive is refused** and left untouched, and the drive still gets what waits. A
+  copy is told by when its marker was created, or by having missed a sync that moved or deleted
+  something. Those syncs are counted on the drive, in `.standin-drive.revision`.
+- **`add` warns if a folder may be a drive that has lost its marker,** and exits with 1. That's a
+  folder with no marker that has more than half of an added drive's files, by path and size. It
+  still adds the folder, if the name is free. If it's only a backup, there's nothing to do.
 
-Where that can't be told, a backup of a video that you then edit is taken for the video under a new
-name, and is fetched and moved in its place. Sync between the backup and the edit to avoid that:
+### Recovering a drive that has lost its marker
 
-- on a disk that doesn't say when a file was created, such as exFAT or NTFS under FUSE
-- if the copy was given the video's time of creation, as a Mac does
-- before the first sync after `adopt`
-- before the first sync with this version of the program, if the drive is FAT or exFAT, or the
-  backup was written over an older file
+Suppose that Red's marker was erased, or overwritten by Blue's. Discard nothing until you've done
+one of the following. If you've already added Red again as Rojo, `forget` Rojo first.
 
-## Copies of a drive
+- If you have a backup of Red, copy its `.standin-drive` back to Red, and `adopt` Red. That keeps
+  what was waiting for it.
+- Otherwise note what `status` lists, since that will be dropped. Then remove any `.standin-drive`
+  from Red, `forget` Red, and `add` it afresh.
 
-A copy is refused and left untouched, and its drive still gets what waits. It's told by when its
-`.standin-drive` was created. That has limits:
+Either way, any files from Blue get stand-ins as Red's own. To make that drive Blue instead,
+`forget` Red and then `adopt` the drive. Don't skip `forget`, or Red's videos will each seem to be
+on two drives.
 
-- On a disk that rounds times, such as FAT or exFAT, a marker that was created up to two seconds
-  before the drive's own passes for it. On ext4 that's a millisecond.
-- A disk that doesn't say when a file was created is judged by the marker's ctime and inode. There a
-  copy passes if it has the same inode number, or if `cp` could keep the ctime, as on exFAT under
-  FUSE.
-- An image of the whole disk keeps all the times.
+## Limits
 
-Such a copy is still refused if a sync has moved or deleted something on the drive since it was
-made. If a real drive is ever refused, as when a change of time zone shifts FAT's times, `adopt` it.
+These are the known bugs and gaps. Many give no warning, so it's a good habit to read what `status`
+lists before you plug a drive in.
 
-**If you copied Blue over Red,** as with `cp -a Blue/. Red/`, Red's marker was overwritten, and Red
-is refused as a copy of Blue. To use it as Red again:
+### You could lose a video
 
-- If you have a backup of Red, copy its `.standin-drive` back, and run `standin adopt TREE
-  /media/yoli/Red`. That keeps what was waiting for Red.
-- Otherwise add it afresh. That drops what was waiting for Red, so note what `status` lists first.
+- **A stand-in holds nothing, so dragging or copying one over its video destroys the video,** and a
+  sync may take that for an edit without a word. Never put stand-ins on a drive, and use `fetch` to
+  get a real file.
+- **A copy of a stand-in that's listed as standing for nothing can still delete its video,** if it's
+  in `Discard` and you erase or trash the other before the next sync. Erase spare copies, and don't
+  discard them.
+- **If a drive's marker is erased and you add it under another name, discarding a "spare" deletes
+  the only copy.** `add` gives no warning if half or more of its files have been moved, resized or
+  erased, so [recover](#recovering-a-drive-that-has-lost-its-marker) a drive that's plugged in but
+  seems to be away.
+- **What you do in the instant after a sync's last check of a file is missed,** so an edit, a
+  `fetch` or a change of heart just then doesn't save a discarded video. The same goes for a file
+  that's saved over a stand-in or a leftover, or a leftover that's dragged out of `Discard`, so
+  leave those alone during a sync.
+- **An edit that keeps a video's size, date and sample is missed on FAT and exFAT,** which have no
+  ctime, and on any disk in the instant when a sync renames the video. Take a stand-in out of
+  `Discard` before you edit its video.
+- **On exFAT under FUSE, a file that arrives in the instant before a move or a fetch to its name is
+  replaced.** Don't save to such a disk during a sync.
+- **Twins that trade places on the drive can get each other's moves and requests.** On a disk that
+  has no ctimes and doesn't say when files were created, they can get each other's discards too, so
+  sync before you rename their folders by hand.
+- **Real USB drives, FAT, exFAT and NTFS haven't been tried.** Keep a backup until you've seen it
+  work on yours.
 
-      rm /media/yoli/Red/.standin-drive
-      standin forget TREE Red
-      standin add TREE /media/yoli/Red
+### You could lose some of your sorting
 
-Either way, the files from Blue get stand-ins as Red's own. To make it Blue instead, `forget` Red
-and then `adopt` it. Don't skip `forget`, or Red's videos will each seem to be on two drives.
+- **A sync loses track of a video that was both moved and edited on its drive, or was moved and has
+  a hard link or a twin that was moved or touched too.** Its waiting move and request are dropped,
+  so sync before you change a drive by hand, or else make them again.
+- **They're also dropped if the video goes where a sync can't look,** even for one sync. Keep videos
+  out of folders that can't be read, and out of any name at a drive's top that begins with `.Trash`.
+- **A folder on a drive that has a marker of its own is passed over without a word,** and whatever
+  waited for its videos is dropped. That happens if it's ever added as a drive, to any tree, or has
+  another drive copied into it, so remove a stray `.standin-drive` before you sync.
+- **After an interrupted sync, a new file under a video's old name can be taken for the video.** It
+  may get the video's move, and leave the video unlisted in `Being moved`, so finish the sync before
+  a camera or anything else writes to that drive.
+- **A video can also stay in `Being moved/<number>/` if its move fails and another has taken its
+  place.** That one is listed as waiting, so mend the cause and sync before you use the drive
+  elsewhere.
+- **A backup of a video that you then edit can be fetched and moved in the video's place,** so sync
+  between the backup and the edit. That matters if the disk doesn't say when files were created
+  (exFAT or NTFS under FUSE), if the copy was given the video's time of creation (as on a Mac), and
+  until the drive's first sync after `adopt` or after an upgrade from an early build.
+- **A stand-in that's in the trash during a sync loses its move,** since the one that's made in its
+  place counts. Restore it and erase the new one, or just move the new one.
+- **A label can reach the drive if you restore a labeled stand-in and erase an unlabeled one** that
+  was made while it was away. Rename the stand-in and sync to take the label off.
+- **A copy of a stand-in cancels a discard,** and the video is moved to the copy's name. Erase the
+  copies when you discard a video.
+- **If you remove `Discard` and then run `mv a.mp4 Discard`, the video is renamed `Discard`,** and
+  syncs fail and make no stand-ins. Rename that stand-in back, and sync.
+- **A tree that's restored without its extended attributes loses all that was waiting,** and plain
+  `tar` drops them. Back the tree up with `cp -a`, or pack and unpack it with `tar --xattrs`.
+- **Adopting an old or incomplete copy undoes the sorting that it lacks,** including the waiting
+  moves of its missing videos, and adopting the real drive again doesn't bring those back. Adopt
+  only a whole copy that was made after the last sync.
+- **Adopting a copy also undoes the waiting discards,** since each video counts as changed. Sync
+  before you make the copy, or discard them again.
 
-**If Red's `.standin-drive` is erased,** Red seems to be away, and `add` can't tell it from a
-backup. If you add it under another name, each video seems to be on two drives, and **discarding the
-"spare" deletes the only copy.** So `add` warns, and exits with 1, when a folder with no marker has
-more than half of an added drive's files, by path and size. It still adds the folder, if the name is
-free. It says nothing if half or more have since been moved, resized or erased on the drive.
+### A copy could pass for its drive, or a drive for a copy
 
-- If it's only a backup, there's nothing to do.
-- If it's Red, discard nothing yet. Copy the marker back from a backup and `adopt` Red, as above, or
-  else note what `status` lists, `forget` Red and `add` it afresh. If you've already added it as
-  Rojo, `forget` Rojo first.
+A copy that passes gets the waiting changes, and the real drive is then refused as an old copy. If
+that happens, `adopt` the one that you want to keep, and redo any sorting that it missed.
+
+- **An image of the whole disk, or a copy by `cp -al`, passes** until a sync has moved or deleted
+  something on the drive. Keep such a copy unplugged when you sync.
+- **So can a copy whose marker seems to have the same time of creation,** to within two seconds on
+  FAT or exFAT, or a millisecond on ext4. On a disk that doesn't give that time, it passes if its
+  marker has the same inode number or kept its ctime, so keep copies on such disks unplugged too.
+- **In a tree from an early build, whichever is synced first is taken for the drive.** After an
+  upgrade, sync each real drive before you plug in a copy.
+- **A drive that has had another copied over it, as by `cp -a Blue/. Red/`, is refused as a copy.**
+  Its marker was overwritten, so [recover](#recovering-a-drive-that-has-lost-its-marker) it.
+- **A real drive can be refused if two trees sync it at once,** or if a change of time zone shifts
+  FAT's times. Keep each drive in one tree, and `adopt` it if it's refused.
+
+### Work could be held up
+
+- **`watch` doesn't sync while a file in the tree is being written,** even if a drive appears. Save
+  downloads elsewhere, or run `sync` yourself.
+- **One stand-in that can't be removed stops its drive's work at every sync,** and a video that's
+  already deleted is still listed. Make its folder writable, as `chmod -R u+w TREE/Discard` does for
+  a discarded one, and sync again.
+- **One stand-in that can't be made stops the making of the rest, for every drive.** The message
+  names only `.standin/drafts`, so look for a folder in the tree that you can't write to, and make
+  it writable.
+- **A folder in the tree that can't be read stops every sync, and `status` too,** even in `Discard`.
+  A discarded hard link to a stand-in stops the work on the drives and the making of stand-ins while
+  it can't be removed, so mend the permissions in either case.
+- **`where` piped into `fetch` can hang for good,** since `where` keeps other commands waiting until
+  its output has been read. Send a long list to a file first, and not to a pipe or a pager.
+- **A stand-in with a long comment or tag is slow to discard,** at about two seconds for each
+  gigabyte of its video, since it's read in full. Don't put comments on stand-ins.
+
+### Fetching has a few more
+
+- **`--cancel` can't stop a copy that has begun.** Kill the sync first, and then cancel.
+- **A killed fetch leaves a hidden `.standin-draft-…` file for good if FOLDER is then renamed.**
+  Sync before you rename it, or erase that file yourself.
+- **A fetched copy of a private video isn't private,** since it gets ordinary permissions. Fetch it
+  into a private folder.
+- **`fetch` may miss a stand-in that you move while it looks,** which takes about a second for
+  100,000 of them. Check its list, and ask again.
 
 ## What's proved
 
