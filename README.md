@@ -213,9 +213,9 @@ lists before you plug a drive in.
 
 ### You could lose some of your sorting
 
-- **A sync loses track of a video that was both moved and edited on its drive, or was moved and has
-  a hard link or a twin that was moved or touched too.** Its waiting move and request are dropped,
-  so sync before you change a drive by hand, or else make them again.
+- **A video's waiting move and request are dropped if a sync loses track of it.** That happens if
+  you move it on its drive and also edit it, or it has a hard link, or you also move or touch its
+  twin, so sync before you change a drive by hand.
 - **They're also dropped if the video goes where a sync can't look,** even for one sync. Keep videos
   out of folders that can't be read, and out of any name at a drive's top that begins with `.Trash`.
 - **A folder on a drive that has a marker of its own is passed over without a word,** and whatever
@@ -292,131 +292,93 @@ that happens, `adopt` the one that you want to keep, and redo any sorting that i
 - **`fetch` may miss a stand-in that you move while it looks,** which takes about a second for
   100,000 of them. Check its list, and ask again.
 
-## What's proved
+## What's proved and what's tested
 
-Each item ends with where its proof stops. These gaps apply to all of them:
+The program is written in Stet, whose compiler can prove that a statement about the code is true for
+every input. A test shows only that the cases which it tried went well.
 
-- **A video is known by its path, size, times and sample.** The sample is 64 KiB each from its
-  start, middle and end. Nothing proves that a file which matches is the same video. Twins that
-  trade places on the drive can still get each other's moves and requests, and so can a backup,
-  within the limits above.
-- **Where a rule says that something is checked, the proof is that the check is made and obeyed.**
-  That it gives the right answer is only tested. That goes for finding and knowing stand-ins,
-  looking for real data, reading a video's sample, telling a change by size and times alone, and
-  seeing that a drive is still there or that a file is open for writing.
-- **The proofs mostly say what never happens.** That a sync gets its work done is only tested, and
-  so is splitting a path into its folders.
+**In short, it's proved that the program makes its checks before it does anything risky, and obeys
+them.** It deletes a video only after checking that its stand-in is in `Discard`, that the video
+hasn't changed, and that you aren't waiting for a copy of it. It moves a video, or names a fetched
+copy, only by a kind of rename that refuses a name that's taken. It clears a file from `Discard`
+only after checking that it holds no real data.
 
-Below, the *catalog* is the program's record of your files, *flushed* means safely on the disk, and
-*ctime* is the time that the system notes whenever a file is touched, even by a rename.
+**It's only tested that those checks give the right answers,** that a sync gets its work done, and
+that it recovers from a power cut or an unplugged drive. Nothing proves that a file with a video's
+path, size, times and sample really is that video. The bugs under [Limits](#limits) lie in what
+isn't proved.
 
-- **Deleting.** A file is deleted only from its own drive, and only if every stand-in that was found
-  for it is in `Discard`. The file at its path must have the recorded size, date and sample, and no
-  later ctime. The stand-in, and the file's size and times, are checked again just before it goes.
-- **Twins.** As changes are taken in, twins are marked before any stand-in is renumbered or removed,
-  and the marking misses no twin of a file that it's given. A marked file is never deleted, and nor
-  is any other without a last check of its twins. Which files count as changed and as kept, what
-  that check looks at, and that a mark lasts until the stand-ins are renumbered, are only tested.
-- **Keeping a changed file.** Each stand-in carries a number, and taking in an edit never makes an
-  old number mean the new version. The stand-ins are renumbered only if one was seen outside
-  `Discard` after the file was read. A sync's own move is excused as no change only on that same
-  condition, and only if the file was checked just before it. If a deletion is refused because the
-  file has changed, the discarded stand-in stops counting, unless the sync fails there. That
-  stand-ins in the trash aren't renumbered, that no other step records a new version, and that the
-  catalog is then saved, are only tested.
-- **Clearing.** Only places inside `Discard` are chosen for clearing, and never by `status`, `where`
-  or `fetch`. A sync tries to clear before it lists what's waiting. A file is cleared only if a
-  check found no real data in it, and it either stands for nothing or is a copy of a stand-in that
-  was seen outside `Discard`. It's renamed first, and checked again under that name for having
-  become a discard. A folder is removed only if it's empty. That the renamed file is the one that
-  was checked, and the count of cleared files, are only tested.
-- **Fetching.** A file isn't deleted while it has a request, and a sync tries its fetches before it
-  deletes or moves. No copy is begun of a video that was just found open for writing. A copy is made
-  under a hidden name, which is first saved in the catalog. It gets its real name only after it's
-  flushed and the video has been checked for changes. A request counts as met only once that copy,
-  or a file that was accepted in its place, is flushed along with its folder. A new request never
-  lands on another's name, or on the name of one of its folders. That the bytes are the video's,
-  that the folders further up are flushed, that half-made copies are removed, and that a request
-  follows its video and keeps out of the tree and the drives, are only tested. So is all of `where`,
-  and what a PATH stands for.
-- **Asking during a sync.** `fetch` looks at its PATHs, and sets out to hold their videos, before it
-  waits for the tree. No file is deleted without a check that no `fetch` holds it. How a hold is
-  kept and read, that it ends with its `fetch`, and that it follows its video, are only tested.
-- **Copies of a drive.** A sync doesn't look through a drive's files until it has checked that it
-  isn't a copy. It's refused if its count of changes is behind the catalog's, or if its disk says
-  that `.standin-drive` was created after the recorded time, or over two seconds before it. A time
-  that was only rounded down, as disks do, isn't taken for a copy's. Reading and recording those
-  times, keeping the count, and telling a copy on a disk that has no such times, are only tested.
-- **Not overwriting.** The only files that are ever saved over are the catalog and a drive's
-  `.standin-drive.revision`. Only the twelve functions that are named in src/main.stet can remove a
-  file or write into one. Apart from the deleting and clearing above, they do just these things:
-  - Make new stand-ins, and remove unfinished ones from `.standin`.
-  - Write the list of videos that a waiting `fetch` holds, in `.standin`.
-  - Write a fetch's hidden copy, which is a new file, or remove one. That what's removed has such a
-    name is checked on every call.
-  - Remove a stand-in, or change its size, date, number or permissions, after a check that it is
-    one.
-  - Remove the second name that a crash in a move can leave. That's only for a move that the catalog
-    says is under way, and only if the same file was just seen under both names.
-- **The final result.** What's asked of a file with one stand-in depends only on where that is now,
-  and on its recorded place. Left in that place or returned to it, it asks for nothing. Moved
-  elsewhere outside `Discard`, it asks for that same path on the drive, apart from a drive's label.
-  A sync plans just that one move for each file whose folder it can read. No move goes ahead to a
-  place that another file keeps or is going to, and none is held up if all of them fit. Recording a
-  stand-in's place, working out what stays on the drive, that one move doesn't hold up unrelated
-  ones, and making the moves, are only tested.
-- **Files moved on the drive.** A file that's missing *or changed* is taken to have been moved only
-  if just one new or changed file has the size, date and sample that it had, and no other missing or
-  changed file had them. While a new or changed file has its place, one that was created later than
-  the video's recorded time of creation isn't counted. Telling which files those are, reading those
-  times, and doing without them, are only tested.
-- **Changes during a copy.** After any copying, a sync lists the drive and takes in its changes
-  again before it deletes or moves. Each file is compared with a listed one just before it's
-  renamed. That it's the right one, and that all ends as if the changes had come first, are only
+### What's proved, in more detail
+
+Each item ends with where its proof stops. In all of them, finding and recognizing stand-ins,
+reading files and their times, and splitting a path into its folders are only tested.
+
+- **Deleting.** A video is deleted only from its own drive, and only if every stand-in that was
+  found for it is in `Discard`. It must have the recorded size, date and sample, and no later ctime.
+  The stand-in and the video are checked again just before it goes, but what those last checks
+  compare is only tested.
+- **Twins.** Before a sync records any change, it flags every twin of the videos that it counts as
+  changed and not discarded. A flagged video is never deleted, and no other is without a last check
+  of its twins. Which videos count, what that check looks at, and how long a flag lasts are only
   tested.
-- **Interruptions.** No moves start until the catalog has been saved. No file is given up for lost,
-  and no move or deletion is recorded as done, without a check that the drive is still there. The
-  catalog's folder is flushed before stand-ins are renumbered, and the tree is flushed afterward.
-  What the catalog says at those points, and that the next sync finishes the work, are only tested.
-- **The list.** Each request has a line, and so does each file, unless it's known to be where it
-  belongs and is to be kept there. A discarded file's line begins with "delete". Whatever else
-  fails, a sync makes the list, unless the catalog or some part of the tree can't be read, or the
-  tree keeps changing. The rest of the wording, and the printing, are only tested.
+- **Edited videos.** A stand-in is tied to one version of its video. A sync ties a video's stand-ins
+  to a new version only if it saw one of them outside `Discard` after it read the video. If a
+  deletion is refused for a change, the discarded stand-in stops counting, unless the sync fails
+  there. That stand-ins in the trash stay tied to the old version, that no other step records a new
+  one, and that all this is then saved, are only tested.
+- **Clearing.** Only places inside `Discard` are chosen, and never by `status`, `where` or `fetch`.
+  A file is cleared only if it stands for nothing or is a copy of a stand-in that was seen outside
+  `Discard`, and a folder only if it's empty. That the file which goes is the one that was checked
+  is only tested.
+- **Fetching.** A video isn't deleted while it has a request, or without a check that no `fetch` is
+  waiting to ask for it. A copy gets its name only after it's safely on the disk and the video has
+  been checked for changes. A request counts as met only once that copy, or a file that was accepted
+  in its place, is safely on the disk. No two requests land on one name. That the bytes are the
+  video's, that the folders further up are on the disk too, that unfinished copies are removed, and
+  that a request follows its video, are only tested, as is all of `where`.
+- **Copies of a drive.** A sync doesn't look through a drive's files until it has checked that it
+  isn't a copy. A drive is refused if it has missed a counted sync, or if its disk says that its
+  marker was created after the recorded time, or over two seconds before it. Keeping the count and
+  the time, and telling a copy on a disk that has no such times, are only tested.
+- **Not overwriting.** The only files that are ever saved over are the program's own record and a
+  drive's `.standin-drive.revision`. Only twelve functions, which src/main.stet names, can remove a
+  file or write into one. Apart from the deleting and clearing above, they touch only new files, the
+  program's working files, a file that was just checked to be a stand-in, or the second name that a
+  crash in a move can leave. That an unfinished copy has the hidden name of one is checked on every
+  call that removes it.
+- **The final result.** What's asked of a video with one stand-in depends only on where that is now
+  and on its recorded place, and not on how it got there. A sync plans just that one move for each
+  video whose folder it can read. No move goes ahead to a place that another file keeps or is going
+  to, and none is held up by the plan if all of them fit. Recording the places, working out what
+  stays on the drive, and making the moves are only tested.
+- **Changes on a drive.** A missing or changed video is taken to have been moved only if just one
+  new or changed file could be it, and no other missing or changed video had the same size, date and
+  sample. After any copying, a sync looks over the drive again before it deletes or moves. Telling
+  which files are missing, new or changed, and that each move goes to the right one, are only
+  tested.
+- **Interruptions.** No move starts until the program's record has been saved. No video is given up
+  for lost, and no move or deletion is recorded as done, without a check that the drive is still
+  there. What the record says, and that the next sync finishes the work, are only tested.
+- **The list.** Each request has a line, and so does each video, unless the record says that it's
+  where it belongs and it's to be kept there. A sync makes the list whatever else fails, unless it
+  can't read the tree or its record, or the tree keeps changing. The wording and the printing are
+  only tested.
 
 That a new stand-in isn't placed in `Discard` is checked on every call.
 
-## What's tested
+### What's tested
 
-- Generated days of work, against a plain model that also predicts what's listed as waiting. They
-  move stand-ins and folders, copy, erase, trash and restore stand-ins, make names clash, and add,
-  edit, move and erase files on the drives. They also ask for videos, and cancel that.
-- Kills, power cuts and disk errors during an add, moves, discards, fetches, clearing and the taking
-  in of edits, on a simulated disk. Moves are also tried on one that's full, ignores case, or has no
-  links.
-- Each thing that holds up a fetch. At each step of one: pulling the drive out, editing the video,
-  taking its name, moving its folder, and taking back its discard.
-- Real data, links, other disks and things that can't be removed, in `Discard`. At each step of the
-  clearing: discarding a stand-in under a leftover's name or into an empty folder, erasing a
-  discarded copy's twin, putting a video in a leftover's place, and dragging its folder out.
-- A backup that turns up in place of its drive, in each way that a drive is found. An image of a
-  disk, and one drive copied over another.
-- Drawn renames, edits and erasures of twins, an exchange at each step of a sync, and a power cut at
-  each step of the next. Drawn changes during a copy, against the same ones before the sync.
-- A `fetch` at each step of a sync, as its video and its stand-in change, and two that wait at once.
-- Which folders `add` warns of. Each kind of backup and edit, on a real file system.
-- A folder in a move's way, with each kind of thing in it, at several depths.
-- Two commands at once. At each step of a sync: pulling the drive out, moving or discarding a
-  stand-in, putting a video in its place, and editing or moving the real file.
-- The built program on a real file system. A drive of 200,000 files took 9 s to add and 21 s to
-  rearrange completely, on a fast disk. A sync fetched 20,000 of them in 13 s, and a video of 28 GB
-  with 13 MB of memory. One cleared 150,000 leftovers in 9 s.
+- Randomly made days of sorting, editing and fetching are compared with a simple model of what
+  should happen.
+- On a simulated disk, adding, moving, deleting, fetching and clearing are cut short by kills, power
+  cuts and disk errors. Moves are also tried on a disk that's full, ignores case or has no links.
+- A sync is paused at each of its steps while a drive is pulled out, another command is run, or a
+  video or a stand-in is moved, edited or discarded.
+- Twins, backups, copies of drives, things in a move's way, and real data in `Discard` are tried in
+  many combinations.
+- The built program is run on a real file system, with the example above and with 20,000 files. In
+  a run by hand on a fast disk, a drive of 200,000 files took 9 s to add and 21 s to rearrange
+  completely, and fetching a video of 28 GB took 13 MB of memory.
 
-Real USB drives, exFAT and NTFS haven't been tried, and a drive that's pulled out is simulated by an
-empty folder. A change in the instant between the last check of a file or a stand-in and its removal
-or resizing would be missed, as would a `fetch` that starts just then. So would an edit in the
-instant of a file's rename, if it kept the size and date, and a file that arrives in the instant
-before a move or a fetch to its place, on a disk that has no links and can't check and rename in one
-step, as with exFAT under FUSE.
-
-Clearing guards against that first instant by its rename. But a leftover or an empty folder that
-leaves `Discard` with the folder above it, in the instant of its removal, still goes.
+To check all of this, run `stet prove --thorough` and `stet test --thorough --scripts`. The top of
+src/main.tests says where each rule's tests are.

@@ -27,6 +27,7 @@ fn by_content(catalog: Catalog, ids: [FileId]) -> Map<Content, List<FileId>> {
 
 // Marks the twins of those of the `changed` files that are to be kept.
 pub fn mark(edit tree: Tree, drive: DriveId, changed: [FileId], survey: Survey) {
+  claim if succeeds { mark_twins_of(_, _, drive) returned _ }
   claim every id, before in old tree.catalog.entries {
     tree.catalog.entries.get(id)?.version == before.version
   }
