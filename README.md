@@ -132,6 +132,7 @@ NOTES.md has the finer rules.
   Leftovers are empty folders, and files that hold only zeros or nothing and stand for no video,
   such as a plain `cp` makes of a stand-in. The sync says how many files it cleared.
 - **A real file in the tree is left alone,** even in `Discard`, and is listed until you remove it.
+  That includes a stand-in that a video was saved over.
 - **Files stay on their own drive.** If two drives have the same path, the second stand-in gets a
   *label*, as in `name (Blue).mp4`. The real file doesn't normally get that label.
 
@@ -333,9 +334,9 @@ reading files and their times, and splitting a path into its folders are only te
 - **Fetching.** A video isn't deleted while it has a request, or without a check that no `fetch` is
   waiting to ask for it. A copy gets its name only after it's safely on the disk and the video has
   been checked for changes. A request counts as met only once that copy, or a file that was accepted
-  in its place, is safely on the disk. No two requests land on one name. That the bytes are the
-  video's, that the folders further up are on the disk too, that unfinished copies are removed, and
-  that a request follows its video, are only tested, as is all of `where`.
+  in its place, is safely on the disk. A new request never lands on another's name. That the bytes
+  are the video's, that the folders further up are on the disk too, that unfinished copies are
+  removed, and that a request follows its video, are only tested, as is all of `where`.
 - **Copies of a drive.** A sync doesn't look through a drive's files until it has checked that it
   isn't a copy. A drive is refused if it has missed a counted sync, or if its disk says that its
   marker was created after the recorded time, or over two seconds before it. Keeping the count and
@@ -344,8 +345,8 @@ reading files and their times, and splitting a path into its folders are only te
   drive's `.standin-drive.revision`. Only twelve functions, which src/main.stet names, can remove a
   file or write into one. Apart from the deleting and clearing above, they touch only new files, the
   program's working files, a file that was just checked to be a stand-in, or the second name that a
-  crash in a move can leave. That an unfinished copy has the hidden name of one is checked on every
-  call that removes it.
+  crash in a move can leave. That a file which is removed as an unfinished copy has the hidden name
+  of one is checked on every call.
 - **The final result.** What's asked of a video with one stand-in depends only on where that is now
   and on its recorded place, and not on how it got there. A sync plans just that one move for each
   video whose folder it can read. No move goes ahead to a place that another file keeps or is going
