@@ -79,7 +79,8 @@ pub fn Entry.followed_to(self, home: Place, shown: Place) -> Entry {
   Entry { ..self, home, shown, is_parked: false, under_way: none, parked_as: none }
 }
 
-// The same if it's to get a new id and a new stand-in. Its request goes with it.
+// The entry for this file once it has been moved on its drive, if it's to get a new id and a new
+// stand-in. Its request goes with it.
 pub fn Entry.found_at(self, id: FileId, home: Place, version: Version) -> Entry {
   claim every new_id: FileId { result.lasting_id(new_id) == @lasting_id(id) }
 

@@ -12,8 +12,7 @@ import ./tree
 // `copied_as` is where `cp -r` would put the stand-in, below the folder that it copied to.
 pub data Selected { id: FileId, path: Text, copied_as: Text }
 
-// The same for a stand-in that was chosen without the tree's lock, so its video's id may yet
-// change.
+// A stand-in that was selected without the tree's lock, so its video's id may yet change.
 pub data Glimpsed { lasting_id: LastingId, path: Text, copied_as: Text }
 
 // Returns each PATH's stand-ins in turn. It fails if one is neither a stand-in nor a folder.
